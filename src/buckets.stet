@@ -1,0 +1,105 @@
+// The Park-Chen-Yu filter. Each pair is hashed to a bucket, whose counter it shares with others. A
+// pair can't be more frequent than its bucket, so one in a quiet bucket needn't be counted exactly.
+import ./baskets { Reader, max_shards }
+import ./catalog { ProductId }
+
+// A counter stops here instead of wrapping, so a full one stands for any larger count.
+const full: u16 = 0xffff
+
+// The counters are too large for the cache, so this many are fetched ahead of their updates.
+const batch_size = 256
+
+pub type BucketsPerShard = Int where 1 <= it <= 1 << 48
+
+pub type Counters { per_shard: BucketsPerShard, counts: List<u16> }
+
+// One bit for each bucket, which is set if a frequent pair could be in it.
+pub type BusyBuckets { per_shard: BucketsPerShard, words: List<u64> }
+
+pub fn Counters.new(per_shard: BucketsPerShard) -> Counters {
+  Counters { per_shard, counts: List.filled(per_shard * max_shards, u16(0)) }
+}
+
+// Adds every pair in the reader's latest block. The reader has to have max_shards shards.
+pub fn Counters.add_pairs(edit self, reader: Reader) {
+  @counts.parallel_chunks(@per_shard, (first, edit counts) => {
+    add_shard_pairs(edit counts, reader, first / counts.size)
+  })
+}
+
+// The product with the higher id owns a pair. It was first seen later, so it's usually the rarer
+// one, and the best sellers' pairs are spread over all the shards.
+fn add_shard_pairs(edit counts: [u16], reader: Reader, shard: Int) {
+  var batch = [0; batch_size], size = 0
+  reader.each_purchase(shard, (basket, at) => {
+    for partner in basket[..at] {
+      bucket = bucket_in_shard(basket[at], partner, counts.size)
+      counts.prefetch(bucket)
+      batch[size] = bucket
+      size += 1
+      if size == batch_size {
+        add_batch(edit counts, batch)
+        size = 0
+      }
+    }
+  })
+
+  add_batch(edit counts, batch[..size])
+}
+
+fn add_batch(edit counts: [u16], buckets: [Int]) {
+  for bucket in buckets { counts[bucket] = incremented(counts[bucket]) }
+}
+
+inline fn incremented(counter: u16) -> u16 { counter + u16(Int(counter < full)) }
+
+inline fn is_busy(counter: u16, min_count: Int) -> Bool { counter >= min(min_count, Int(full)) }
+
+// What a counter holds after some number of pairs have been added to it.
+spec fn counter_after(pairs: Int) -> u16 { u16(pairs.clamp(0, 0xffff)) }
+
+pub proof fn a_counter_never_hides_a_frequent_pair(pairs: Size, min_count: Int) {
+  claim counter_after(0) == 0 and incremented(counter_after(pairs)) == counter_after(pairs + 1)
+  claim if pairs >= min_count { is_busy(counter_after(pairs), min_count) }
+
+  // Nor does it let everything through.
+  claim if pairs < min_count <= 0xffff { not is_busy(counter_after(pairs), min_count) }
+}
+
+// Keeps one bit of each counter, and frees the rest.
+pub fn Counters.into_busy(take self, min_count: Int) -> BusyBuckets {
+  var words = List.filled(@counts.size.ceil_div(64), u64(0))
+  words.parallel_chunks(4096, (first, edit part) => {
+    for i, edit word in part {
+      word = busy_bits(@counts.chunk_up_to(first + i, 64), min_count)
+    }
+  })
+
+  BusyBuckets { per_shard: @per_shard, words }
+}
+
+fn busy_bits(counts: [u16], min_count: Int) -> u64 {
+  require counts.size <= 64
+
+  var bits: u64 = 0
+  for i, counter in counts { bits |= u64(Int(is_busy(counter, min_count))) << i }
+  bits
+}
+
+// Returns false only for a pair that's in fewer baskets than the minimum count.
+pub inline fn BusyBuckets.may_be_frequent(self, a: ProductId, b: ProductId) -> Bool {
+  owner = max(a, b)
+  first = baskets.shard_of(owner, max_shards) * @per_shard
+  bucket = first + bucket_in_shard(owner, min(a, b), @per_shard)
+  (@words[bucket >> 6] >> (bucket & 63)) & 1 == 1
+}
+
+pub fn BusyBuckets.size(self) -> Int { @per_shard * max_shards }
+
+pub fn BusyBuckets.busy_count(self) -> Int { @words.sum(word => word.count_ones()) }
+
+inline fn bucket_in_shard(owner: ProductId, partner: ProductId, per_shard: Size) -> Int {
+  mixed = ((u64(owner) << 32) | u64(partner)) *% 0x9e37_79b9_7f4a_7c15
+  hash = (mixed ^ (mixed >> 32)) *% 0xd6e8_feb8_6659_fd93
+  Int(hash.mul_high(u64(per_shard)))
+}
