@@ -24,6 +24,13 @@ pub fn Catalog.find_or_add(edit self, name: [u8]) -> ProductId {
   @find(name) else @add(checked_name(name))
 }
 
+// Returns a catalog of just these products, numbered in the order given. None may be repeated.
+pub fn Catalog.subset(self, ids: [ProductId]) -> Catalog {
+  var subset = Catalog.new()
+  for id in ids { _ = subset.add(@name(id)) }
+  subset
+}
+
 // The name has to be new.
 fn Catalog.add(edit self, name: Str) -> ProductId {
   id = ProductId(@names.size)

@@ -1,0 +1,64 @@
+// The first pass counts the baskets and each product exactly, and the pairs only by their buckets.
+import ./baskets { Reader, Separator, max_shards }
+import ./buckets { BucketsPerShard, BusyBuckets, Counters }
+import ./catalog { Catalog, ProductId }
+
+pub type FirstPass {
+  reader: Reader,
+  catalog: Catalog,
+  basket_count: Size = 0,
+  product_counts: List<List<Size>>,  // A list for each shard, indexed by id / max_shards.
+  counters: Counters,
+}
+
+// What the later passes need to know. A product that's rarer than the minimum count can't be in a
+// frequent pair, so only the frequent products are kept. They get new ids, in order of name.
+pub type Survey {
+  pub readonly min_count: Int,
+  pub readonly basket_count: Size,
+  pub readonly product_count: Size,
+  pub readonly frequent: Catalog,
+  pub readonly counts: List<Size>,          // How many baskets have each frequent product.
+  pub readonly first_ids: List<ProductId>,  // The id that the buckets know each one by.
+  pub readonly busy: BusyBuckets,
+}
+
+pub fn FirstPass.new(separator: Separator, buckets_per_shard: BucketsPerShard) -> FirstPass {
+  FirstPass {
+    reader: Reader.new(separator, max_shards),
+    catalog: Catalog.new(),
+    product_counts: List.filled(max_shards, List<Size>()),
+    counters: Counters.new(buckets_per_shard),
+  }
+}
+
+// The block has to be whole lines.
+pub fn FirstPass.add(edit self, block: [u8]) {
+  @reader.read_all_products(block, edit @catalog)
+  @basket_count += @reader.basket_count()
+  @counters.add_pairs(@reader)
+  @product_counts.parallel_each((shard, edit counts) => {
+    counts.grow_to(@catalog.size().ceil_div(max_shards), 0)
+    @reader.each_purchase(shard, (basket, at) => { counts[basket[at] / max_shards] += 1 })
+  })
+}
+
+pub fn FirstPass.finish(take self, min_count: Int) -> Survey {
+  first_ids = List
+    .filled_by(@catalog.size(), id => ProductId(id))
+    .filter(id => @count_of(id) >= min_count)
+    .sorted_by(id => @catalog.name(id))
+  Survey {
+    min_count,
+    basket_count: @basket_count,
+    product_count: @catalog.size(),
+    frequent: @catalog.subset(first_ids),
+    counts: first_ids.map(id => @count_of(id)),
+    first_ids,
+    busy: (take @counters).into_busy(min_count),
+  }
+}
+
+fn FirstPass.count_of(self, id: ProductId) -> Size {
+  @product_counts[baskets.shard_of(id, max_shards)][id / max_shards]
+}
