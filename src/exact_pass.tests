@@ -1,0 +1,81 @@
+import ./first_pass { FirstPass }
+
+type Product = u8 where it < 12
+
+// The names are letters, so a frequent product's id depends on which others are frequent.
+fn letter(product: u8) -> Text { "{Char('a' + product)}" }
+
+// Makes as many passes as it takes, and returns how many that was. Each pass has to find exactly
+// the frequent pairs that have a product in its range.
+fn check_passes(lines: [List<u8>], min_count: Int, plan: Plan) -> Int {
+  blocks = lines.chunks(3).map(some_lines => {
+    some_lines.map(line => line.map(letter).join(",")).join("\n")
+  })
+
+  var first_pass = FirstPass.new(:comma, 2)
+  for block in blocks { first_pass.add(block) }
+  survey = first_pass.finish(min_count)
+  products = List.filled_by(survey.frequent.size(), id => survey.frequent.name(u32(id))[0] - 'a')
+
+  var first = 0, passes = 0
+  while first < products.size {
+    var pass = ExactPass.new(:comma, survey, plan, first)
+    for block in blocks { pass.add(block, survey) }
+    found = pass.finish(min_count)
+    expect found.first == first and found.end > first
+
+    var expected = List<(Int, Int, Int)>()
+    for a in 0..products.size {
+      for b in a + 1..products.size {
+        together = lines.count(line => line.has(products[a]) and line.has(products[b]))
+        if together >= min_count and (first <= a < found.end or first <= b < found.end) {
+          expected.push((a, b, together))
+        }
+      }
+    }
+
+    expect found.lists.flatten().map(as_tuple).sorted() == expected
+    first = found.end
+    passes += 1
+  }
+
+  passes
+}
+
+fn as_tuple(entry: PairCount) -> (Int, Int, Int) {
+  (
+    min(entry.pair.owner, entry.pair.partner),
+    max(entry.pair.owner, entry.pair.partner),
+    entry.count,
+  )
+}
+
+test "each pass is exact for its range" (lines: List<List<Product>>, threshold: u8, shape: u8) {
+  plan = Plan {
+    shard_count: 1 << (Int(shape) % 3),
+    slots_per_shard: 16 + Int(shape) % 8,
+    spare_slots: 0,
+  }
+
+  _ = check_passes(lines.map(line => line.map(id => u8(id))), 1 + Int(threshold) % 3, plan)
+}
+
+test "there are extra passes only if the survivors don't fit" {
+  // Twelve products make 66 pairs.
+  lines = List.filled(7, List.filled_by(12, product => u8(product)))
+  expect check_passes(lines, 7, Plan { shard_count: 1, slots_per_shard: 90, spare_slots: 0 }) == 1
+  expect check_passes(lines, 7, Plan { shard_count: 1, slots_per_shard: 88, spare_slots: 0 }) == 2
+  expect check_passes(lines, 7, Plan { shard_count: 1, slots_per_shard: 16, spare_slots: 0 }) == 12
+}
+
+test "a pair in a quiet bucket never enters a table" {
+  block = "a,b\na,b\na,c\nb,c\n"
+  var first_pass = FirstPass.new(:comma, 1000)
+  first_pass.add(block)
+  survey = first_pass.finish(2)
+  plan = Plan { shard_count: 1, slots_per_shard: 16, spare_slots: 0 }
+  var pass = ExactPass.new(:comma, survey, plan, 0)
+  pass.add(block, survey)
+  expect survey.frequent.size() == 3
+  expect pass.finish(1).lists.flatten().map(as_tuple) == [(0, 1, 2)]
+}
