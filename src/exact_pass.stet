@@ -19,8 +19,9 @@ type Shard { table: PairTable, first: Size, end: Size }
 
 pub type ExactPass { reader: Reader, shards: List<Shard>, first: Size, end: Size }
 
-// Each frequent pair that has a product in first..end, once, in one of the lists.
-pub data FrequentPairs { first: Size, end: Size, lists: List<List<PairCount>> }
+// Each frequent pair that has a product in first..end, once, in one of the lists. `survivors` is
+// how many pairs were counted to find them.
+pub data FrequentPairs { first: Size, end: Size, lists: List<List<PairCount>>, survivors: Size }
 
 pub fn ExactPass.new(separator: Separator, survey: Survey, plan: Plan, first: Size) -> ExactPass {
   end = survey.frequent.size()
@@ -44,12 +45,18 @@ pub fn ExactPass.add(edit self, block: [u8], survey: Survey) {
 }
 
 pub fn ExactPass.finish(take self, min_count: Int) -> FrequentPairs {
+  survivors = @shards.sum(shard => Int(shard.table.size))
   var lists = List<List<PairCount>>()
   for shard in take @shards {
     lists.push((take shard.table).into_counts(entry => entry.count >= min_count))
   }
 
-  FrequentPairs { first: @first, end: @end, lists }
+  FrequentPairs { first: @first, end: @end, lists, survivors }
+}
+
+pub fn FrequentPairs.summary(self) -> Text {
+  products = if @end - @first == 1 { "product {@end}" } else { "products {@first + 1} to {@end}" }
+  "{products}, {@lists.sum(list => list.size)} of {@survivors} surviving pairs frequent"
 }
 
 fn Shard.add_survivors(edit self, reader: Reader, number: Int, survey: Survey) {

@@ -62,3 +62,9 @@ pub fn FirstPass.finish(take self, min_count: Int) -> Survey {
 fn FirstPass.count_of(self, id: ProductId) -> Size {
   @product_counts[baskets.shard_of(id, max_shards)][id / max_shards]
 }
+
+pub fn Survey.summary(self) -> Text {
+  baskets_read = @basket_count.with_noun("basket", "baskets")
+  products = "{@frequent.size()} of {@product_count} products frequent"
+  "{baskets_read}, {products}, {@busy.busy_count()} of {@busy.size()} buckets busy"
+}

@@ -7,17 +7,19 @@ import settings
 import system
 import ./basket_file { BasketFile, NotRegular }
 import ./baskets { BadLine, Separator }
-import ./budget { Allowance, Plan }
-import ./exact_pass { ExactPass, FrequentPairs }
-import ./first_pass { FirstPass, Survey }
+import ./budget { Allowance }
+import ./exact_pass { ExactPass }
+import ./first_pass { FirstPass }
 import ./report
 
 // Suggests products that are often bought together. FILE has a basket on each line.
 data Options {
   file: cli.File,
-  min_count: MinCount = 10,                     // how many baskets a pair has to be in
+  min_count: MinCount = 10,  // how many baskets a pair has to be in
   memory: Memory = Memory { bytes: 64 << 20 },  // how much the pairs may take, such as 500K or 2G
-  separator: Separator = :comma,                // what's between the products on a line
+  separator: Separator = :comma,  // what's between the products on a line
+  all: Bool,  // print every pair that reaches the minimum count, even if it's not a suggestion
+  stats: Bool,  // say what each pass found, on standard error
 }
 
 Options is cli.Cli {
@@ -52,31 +54,26 @@ fn run(options: Options) {
   var first_pass = FirstPass.new(options.separator, per_shard)
   file.each_block(block => first_pass.add(block))
   survey = first_pass.finish(options.min_count)
+  if options.stats { io.print_error("pass 1: {survey.summary()}") }
 
   plan = budget.plan(options.memory.bytes, per_shard, u32(survey.frequent.size()))
-  io.with_stdout(print => print(report.header)) catch cause { fail OutputLost { cause } }
-  var first = 0
+  write_output(print => print(report.header))
+  var first = 0, pass_number = 1
   while first < survey.frequent.size() {
-    var pairs = count_pairs(file, options.separator, survey, plan, first)
-    for edit list in pairs.lists { list.retain(entry => report.is_suggested(entry, survey)) }
-    io.with_stdout(print => report.write(pairs, survey, plan.spare_slots, print)) catch cause {
-      fail OutputLost { cause }
-    }
+    pass_number += 1
+    var pass = ExactPass.new(options.separator, survey, plan, first)
+    file.each_block(block => pass.add(block, survey))
+    var pairs = pass.finish(survey.min_count)
+    if options.stats { io.print_error("pass {pass_number}: {pairs.summary()}") }
 
+    if not options.all { report.keep_suggestions(edit pairs, survey) }
+    write_output(print => report.write(pairs, survey, plan.spare_slots, print))
     first = pairs.end
   }
 }
 
-fn count_pairs(
-  file: BasketFile,
-  separator: Separator,
-  survey: Survey,
-  plan: Plan,
-  first: Size,
-) -> FrequentPairs {
-  var pass = ExactPass.new(separator, survey, plan, first)
-  file.each_block(block => pass.add(block, survey))
-  pass.finish(survey.min_count)
+fn write_output(write: fn(fn([u8]) fails io.Error) fails io.Error) {
+  io.with_stdout(write) catch cause { fail OutputLost { cause } }
 }
 
 fn report_error(exit_code: u8, message: Str) -> u8 {

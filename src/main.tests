@@ -39,6 +39,21 @@ test "it suggests the frequent pairs that beat chance" with scenarios {
   })
 }
 
+test "--all prints the frequent pairs that don't beat chance too" with scenarios {
+  with_tool(() => {
+    expect run_command("in -c 4 --all") == printing(["poşet\tçay\t4\t1.00", "çay\tpoşet\t4\t1.00"])
+  })
+}
+
+test "--stats says what each pass found" with scenarios {
+  with_tool(() => {
+    expect run_command("in -c 3 --stats").stderr.lines() == [
+      "pass 1: 6 baskets, 4 of 6 products frequent, 4 of 560 buckets busy",
+      "pass 2: products 1 to 4, 4 of 4 surviving pairs frequent",
+    ]
+  })
+}
+
 test "it reads a spreadsheet's export, and an empty file" with scenarios {
   with_tool(() => {
     write_file("export", "\u{feff}süt 1,5 L;un\r\nun;süt 1,5 L\r\ntuz;\r\n;\r\n")

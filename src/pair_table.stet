@@ -17,7 +17,7 @@ pub data PairCount { pair: Pair, count: Size }
 
 const empty = PairCount { pair: Pair { owner: 0, partner: 0 }, count: 0 }
 
-pub type PairTable { slots: List<PairCount>, size: Size = 0, max_slots: Size }
+pub type PairTable { slots: List<PairCount>, pub readonly size: Size = 0, max_slots: Size }
 
 // Returns how many pairs fit in this many slots. The rest stay empty, so that a search soon ends.
 pub fn capacity(slots: Size) -> Size { slots * 3 / 4 }

@@ -10,10 +10,14 @@ pub const header = "product\tcompanion\ttogether\tlift\n"
 // It's no larger than a table's slot, which is the unit that room is given in.
 type Companion { id: ProductId, together: Size }
 
-// Returns whether a pair that reached the minimum count is a suggestion.
-pub fn is_suggested(entry: PairCount, survey: Survey) -> Bool {
-  companion = Companion { id: entry.pair.partner, together: entry.count }
-  companion.counts(entry.pair.owner, survey).is_suggested()
+// Lift is the same in both directions, so a pair is a suggestion for both its products or neither.
+pub fn keep_suggestions(edit pairs: FrequentPairs, survey: Survey) {
+  for edit list in pairs.lists {
+    list.retain(entry => {
+      companion = Companion { id: entry.pair.partner, together: entry.count }
+      companion.counts(entry.pair.owner, survey).is_suggested()
+    })
+  }
 }
 
 // Writes the lines of the products in the pairs' range. A pair is stored once and printed for both

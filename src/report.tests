@@ -10,7 +10,12 @@ fn report_on(first: Size, end: Size, room: Size) -> Text {
   })
 
   var out = List<u8>()
-  write(FrequentPairs { first, end, lists }, pass.finish(1), room, lines => out.extend(lines))
+  write(
+    FrequentPairs { first, end, lists, survivors: 4 },
+    pass.finish(1),
+    room,
+    lines => out.extend(lines),
+  )
   out.utf8_lossy()
 }
 
