@@ -35,3 +35,12 @@ test "a pass fails if the file has changed since it was opened" {
 
   expect file.each_block(_ => {}) fails io.Error { reason: :changed, .. }
 }
+
+test "a failed read isn't taken for the end of the file" {
+  io.save("baskets", "a,b\nc,d\n")
+  file = BasketFile.open("baskets")
+  expect file.each_block(
+    _ => Disk.read_at_yielding.answer_next(:failed(:denied)),
+    4,
+  ) fails io.Error { reason: :denied, .. }
+}

@@ -1,5 +1,7 @@
 // These tests run the real main on a simulated machine.
+import random
 import server/scenarios { CommandResult, run_command, start_command, write_file }
+import ./model
 
 const breakfasts = """
   çay,simit,poşet
@@ -9,6 +11,8 @@ const breakfasts = """
   beyaz peynir,zeytin,çay,poşet
   ekmek,poşet
   """
+
+const blank = ascii_set(" \t\r")
 
 fn with_tool(scene: fn()) {
   scenarios.run(main, autostart: false, files: [("in", breakfasts)], scene)
@@ -89,5 +93,77 @@ test "a reader that goes away ends the tool with 141" with scenarios {
     process = start_command("in")
     process.close_output()
     expect process.wait_for_exit(1m) == 141
+  })
+}
+
+fn write_baskets(baskets: [List<Text>]) {
+  write_file("baskets", baskets.map(basket => basket.join(",")).join("\n"))
+}
+
+// Some products come up far more often than others, as they would in a shop.
+fn random_baskets(seed: u64) -> List<List<Text>> {
+  var rng = random.new(seed), baskets = List<List<Text>>()
+  for _ in 0..40 {
+    baskets.push(List.filled_by(rng.below(12), _ => "ürün {rng.below(1 + rng.below(30))}"))
+  }
+
+  baskets
+}
+
+test "it matches the model on a few baskets" (lines: List<List<u8>>, threshold: u8, all: Bool)
+    with scenarios {
+  baskets = lines.map(line => line.map(product => "ürün {product % 12}"))
+  min_count = 1 + Int(threshold) % 3
+  with_tool(() => {
+    write_baskets(baskets)
+    expect run_command("baskets -c {min_count} {if all { "--all" } else { "" }}")
+      == CommandResult { stdout: model.expected_output(baskets, min_count, all) }
+  })
+}
+
+test "it matches the model whatever the allowance" (seed: u64, extra_bytes: u16, all: Bool)
+    with scenarios {
+  baskets = random_baskets(seed)
+  min_count = 1 + Int(seed % 3)
+  memory = 1024 + Int(extra_bytes) % 8192
+  with_tool(() => {
+    write_baskets(baskets)
+    expect run_command("baskets -c {min_count} -m {memory} {if all { "--all" } else { "" }}")
+      == CommandResult { stdout: model.expected_output(baskets, min_count, all) }
+  })
+}
+
+test "a small allowance takes extra passes to print the same" with scenarios {
+  with_tool(() => {
+    write_baskets(random_baskets(1))
+    roomy = run_command("baskets -c 2 --stats")
+    tight = run_command("baskets -c 2 --stats -m 1K")
+    expect tight.stdout == roomy.stdout and roomy.stdout.lines().size > 100
+    expect roomy.stderr.lines().size == 2 and tight.stderr.lines().size > 5
+  })
+}
+
+test "a damaged byte gives the right answer for what's there, or an error" (
+  position: u16,
+  new_byte: u8,
+) with scenarios {
+  var input = copy breakfasts.bytes
+  input[Int(position) % input.size] = new_byte
+  with_tool(() => {
+    write_file("damaged", input)
+    outcome = run_command("damaged -c 1")
+    baskets = input.utf8_lossy().split('\n').map(line => {
+      line.split(',').map(name => "{name.trim_chars(blank)}").filter(name => not name.is_empty())
+    })
+
+    is_damaged = input.utf8() is none or baskets.flatten().any(name => {
+      name.starts_with("\"") or name.chars.any(c => c is '\u{0}'..='\u{1f}' | '\u{7f}'..='\u{9f}')
+    })
+
+    if is_damaged {
+      expect outcome.exit_code == 1 and outcome.stdout == ""
+    } else {
+      expect outcome == CommandResult { stdout: model.expected_output(baskets, 1, false) }
+    }
   })
 }

@@ -1,0 +1,30 @@
+// The spec, done in the slow and obvious way. It shares no code with the program.
+
+data Line { product: Text, companion: Text, together: Int, lift: F64 }
+
+pub fn expected_output(baskets: [List<Text>], min_count: Int, all: Bool) -> Text {
+  sets = baskets.filter(basket => not basket.is_empty()).map(basket => Set.of(basket))
+  products = Set.of(baskets.flatten()).keys()
+  var lines = List<Line>()
+  for product in products {
+    with_product = sets.filter(set => set.has(product))
+    for companion in products {
+      together = with_product.count(set => set.has(companion))
+      if companion == product or together < min_count { continue }
+
+      // One division of small whole numbers is exact enough to keep every tie.
+      with_companion = sets.count(set => set.has(companion))
+      lift = F64(together * sets.size) / F64(with_product.size * with_companion)
+      if all or lift > 1.0 { lines.push(Line { product, companion, together, lift }) }
+    }
+  }
+
+  lines.sort_by(line => (line.product[..], -line.lift, -line.together, line.companion[..]))
+  var output = "product\tcompanion\ttogether\tlift\n"
+  for line in lines {
+    lift = (line.lift + 1e-9).to_fixed(2)  // A half is rounded up.
+    output.add("{line.product}\t{line.companion}\t{line.together}\t{lift}\n")
+  }
+
+  output
+}
