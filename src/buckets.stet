@@ -88,10 +88,17 @@ fn busy_bits(counts: [u16], min_count: Int) -> u64 {
 
 // Returns false only for a pair that's in fewer baskets than the minimum count.
 pub inline fn BusyBuckets.may_be_frequent(self, a: ProductId, b: ProductId) -> Bool {
-  owner = max(a, b)
-  first = baskets.shard_of(owner, max_shards) * @per_shard
-  bucket = first + bucket_in_shard(owner, min(a, b), @per_shard)
+  bucket = @bucket_of(a, b)
   (@words[bucket >> 6] >> (bucket & 63)) & 1 == 1
+}
+
+pub inline fn BusyBuckets.prefetch(self, a: ProductId, b: ProductId) {
+  @words.prefetch(@bucket_of(a, b) >> 6)
+}
+
+inline fn BusyBuckets.bucket_of(self, a: ProductId, b: ProductId) -> Int {
+  owner = max(a, b)
+  baskets.shard_of(owner, max_shards) * @per_shard + bucket_in_shard(owner, min(a, b), @per_shard)
 }
 
 pub fn BusyBuckets.size(self) -> Int { @per_shard * max_shards }

@@ -11,8 +11,9 @@ import ./budget { Plan }
 import ./first_pass { Survey }
 import ./pair_table { Pair, PairCount, PairTable }
 
-// A table is too large for the cache, so this many slots are fetched ahead of their updates.
-const batch_size = 128
+// The bits and the tables are too large for the cache, so they're fetched for this many pairs
+// ahead.
+const batch_size = 256
 
 // The table has every survivor so far whose owner is in this shard and in first..end.
 type Shard { table: PairTable, first: Size, end: Size }
@@ -66,17 +67,17 @@ fn Shard.add_survivors(edit self, reader: Reader, number: Int, survey: Survey) {
     if not @first <= owner < @end { return }
     owner_id = survey.first_ids[owner]
     each_partner(basket, at, @first, partner => {
-      // Whether a pair survives is too hard to predict for a branch.
+      survey.busy.prefetch(owner_id, survey.first_ids[partner])
       batch[size] = Pair { owner, partner }
-      size += Int(survey.busy.may_be_frequent(owner_id, survey.first_ids[partner]))
+      size += 1
       if size == batch_size {
-        @add_batch(batch)
+        @add_batch(edit batch, survey)
         size = 0
       }
     })
   })
 
-  @add_batch(batch[..size])
+  @add_batch(edit batch[..size], survey)
 }
 
 // Visits the other product of each pair that basket[at] owns.
@@ -88,13 +89,29 @@ inline fn each_partner(basket: [u32], at: Int, first: Size, visit: fn(u32)) {
   }
 }
 
-fn Shard.add_batch(edit self, pairs: [Pair]) {
-  for pair in pairs { @table.prefetch(pair) }
-  for pair in pairs {
+fn Shard.add_batch(edit self, edit pairs: [Pair], survey: Survey) {
+  size = keep_survivors(edit pairs, survey)
+  for pair in pairs[..size] { @table.prefetch(pair) }
+  for pair in pairs[..size] {
     if pair.owner >= @end { continue }
     @table.increment(pair)
     while @table.is_full() { @shrink_range(shorter_end(@first, @end)) }
   }
+}
+
+// Moves the pairs whose buckets were busy to the front, and returns how many there are.
+fn keep_survivors(edit pairs: [Pair], survey: Survey) -> Size {
+  var size = 0
+  for at in 0..pairs.size {
+    // Whether a pair survives is too hard to predict for a branch.
+    pair = pairs[at]
+    pairs[size] = pair
+    size += Int(
+      survey.busy.may_be_frequent(survey.first_ids[pair.owner], survey.first_ids[pair.partner])
+    )
+  }
+
+  size
 }
 
 fn Shard.shrink_range(edit self, end: Size) {
