@@ -2,8 +2,20 @@
 
 pub type ProductId = u32
 
-// The ids count up from 0, in the order that the names were added.
-pub type Catalog { ids: Map<Text, ProductId> = Map(), names: List<Text> = [] }
+const initial_slots = 16
+
+// The tag is part of the name's hash, which spares most comparisons. It's 0 in an empty slot.
+type Slot { tag: u32, id: ProductId }
+
+const empty = Slot { tag: 0, id: 0 }
+
+// The ids count up from 0, in the order that the names were added. Every pass looks up every name
+// in the file, so this isn't a Map, but a compact hash table that takes unchecked bytes.
+pub type Catalog {
+  slots: List<Slot> = List.filled(initial_slots, empty),  // A power of two, and at most half full.
+  names: Text = "",
+  starts: List<Size> = [0],  // A product's name is names[starts[id]..starts[id + 1]].
+}
 
 pub table BadName | message: Str {
   not_utf8        | "a product's name isn't UTF-8"
@@ -13,11 +25,24 @@ pub table BadName | message: Str {
 
 pub fn Catalog.new() -> Catalog { Catalog {} }
 
-pub fn Catalog.size(self) -> Size { @names.size }
+pub fn Catalog.size(self) -> Size { @starts.size - 1 }
 
-pub fn Catalog.name(self, id: ProductId) -> Str { @names[id] }
+pub inline fn Catalog.name(self, id: ProductId) -> Str { @names[@starts[id]..@starts[id + 1]] }
 
-pub fn Catalog.find(self, name: [u8]) -> ProductId? { try @ids.get(try name.utf8()) }
+pub inline fn Catalog.find(self, name: [u8]) -> ProductId? {
+  hash = hash_of(name)
+  var at = @wrapped(Int.wrap(hash))
+  while @slots[at].tag != 0 {
+    id = @slots[at].id
+    if @slots[at].tag == tag_of(hash) and @names.bytes[@starts[id]..@starts[id + 1]] == name {
+      return id
+    }
+
+    at = @wrapped(at + 1)
+  }
+
+  none
+}
 
 // Returns the name's id, which is a new one if the name is new.
 pub fn Catalog.find_or_add(edit self, name: [u8]) -> ProductId {
@@ -33,10 +58,43 @@ pub fn Catalog.subset(self, ids: [ProductId]) -> Catalog {
 
 // The name has to be new.
 fn Catalog.add(edit self, name: Str) -> ProductId {
-  id = ProductId(@names.size)
-  @ids[name] = id
-  @names.push(name)
+  id = ProductId(@size())
+  @names.add(name)
+  @starts.push(@names.size)
+  if 2 * @size() > @slots.size {
+    @slots = List.filled(2 * @slots.size, empty)
+    for earlier in 0..id { @fill_slot(ProductId(earlier)) }
+  }
+
+  @fill_slot(id)
   id
+}
+
+fn Catalog.fill_slot(edit self, id: ProductId) {
+  hash = hash_of(@name(id))
+  var at = @wrapped(Int.wrap(hash))
+  while @slots[at].tag != 0 { at = @wrapped(at + 1) }
+  @slots[at] = Slot { tag: tag_of(hash), id }
+}
+
+inline fn Catalog.wrapped(self, at: Int) -> Int { at & (@slots.size - 1) }
+
+inline fn tag_of(hash: u64) -> u32 { u32(hash >> 32) | 1 }
+
+// The last eight bytes may overlap the ones before them.
+inline fn hash_of(name: [u8]) -> u64 {
+  var hash = u64(name.size) *% 0xd6e8_feb8_6659_fd93, at = 0
+  if name.size < 8 { return mixed(hash ^ name.load_le64_padded()) }
+  while at + 8 < name.size {
+    hash = mixed(hash ^ name.load_le64(at))
+    at += 8
+  }
+
+  mixed(hash ^ name.load_le64(name.size - 8))
+}
+
+inline fn mixed(word: u64) -> u64 {
+  (word *% 0x9e37_79b9_7f4a_7c15) ^ word.mul_high(0x9e37_79b9_7f4a_7c15)
 }
 
 // A tab in a name would shift the output's columns, and a quoted name from a CSV file would be cut

@@ -25,3 +25,18 @@ test "it agrees with a plain list of names" (shapes: List<(u8, u8)>) {
     expect model[id] == name and catalog.name(id) == name
   }
 }
+
+test "two names with the same slot and the same tag are told apart" {
+  (one, other) = ("ürün 195546", "ürün 335002")
+  var catalog = Catalog.new()
+  expect tag_of(hash_of(one)) == tag_of(hash_of(other))
+  expect (hash_of(one) ^ hash_of(other)) % initial_slots == 0
+  expect catalog.find_or_add(one) == 0 and catalog.find(other) is none
+  expect catalog.find_or_add(other) == 1 and catalog.find(one) == 0
+}
+
+test "every name is still found after the table has grown many times" {
+  var catalog = Catalog.new()
+  for id in 0..5000 { expect catalog.find_or_add("{id}") == u32(id) }
+  for id in 0..5000 { expect catalog.find("{id}") == u32(id) }
+}
