@@ -36,3 +36,24 @@ test "only the products in the range get lines" {
   expect report_on(1, 3, 4) == "b\ta\t1\t3.00\nc\ta\t2\t2.00\n"
   expect report_on(5, 6, 4) == ""
 }
+
+test "more lines than one round's are printed in order" {
+  names = List.filled_by(200, number => number.zero_pad(3))
+  var pass = FirstPass.new(:comma, 1), entries = List<PairCount>(), expected = ""
+  pass.add(names.join(","))
+  for a in 0..200 {
+    for b in 0..200 {
+      if a < b {
+        entries.push(PairCount { pair: Pair { owner: u32(a), partner: u32(b) }, count: 1 })
+      }
+
+      if a != b { expected.add("{names[a]}\t{names[b]}\t1\t1.00\n") }
+    }
+  }
+
+  expect 2 * entries.size > lines_per_job * jobs_per_round
+  pairs = FrequentPairs { first: 0, end: 200, lists: [entries.reversed()], survivors: entries.size }
+  var out = List<u8>()
+  write(pairs, pass.finish(1), 40_000, lines => out.extend(lines))
+  expect out.utf8_lossy() == expected
+}
