@@ -4,13 +4,11 @@
 // are then counted in shards. Each pair has one product that *owns* it, and each product belongs to
 // one shard. A shard goes through the purchases of its own products, and writes only to its own
 // counters. Nothing here lists the pairs, so a huge basket takes no more room than its products.
-import ./catalog { BadName, Catalog, ProductId }
+import masks
+import ./catalog { BadName, Catalog, ProductId, Span, unknown }
 
 pub const max_shards = 16
 const piece_count = 16
-
-// It stands for a name that isn't in the catalog, and sorts after every real product.
-const unknown: ProductId = 0xffff_ffff
 
 pub type ShardCount = Int where 1 <= it <= max_shards and it.is_power_of_two()
 
@@ -27,15 +25,12 @@ pub data BadLine { number: Int, problem: BadName }
 // A product in a basket. These are positions in a piece's products.
 type Purchase { basket_start: u32, at: u32, basket_end: u32 }
 
-// A name that isn't in the catalog. These are positions in a piece's text.
-type Span { start: Size, end: Size }
-
 // Some whole lines of a block. Its lists are used again for each block.
 type Piece {
   text_start: Size = 0,
-  products: List<ProductId> = [],
-  line_ends: List<Size> = [],  // For each line, where its products end.
-  unknown_names: List<Span> = [],
+  names: List<Span> = [],
+  products: List<ProductId> = [],  // One for each name.
+  line_ends: List<Size> = [],      // For each line, where its names end.
   basket_count: Size = 0,
   by_shard: List<List<Purchase>>,
 }
@@ -112,37 +107,52 @@ fn Reader.arrange(edit self) {
 }
 
 fn Piece.parse(edit self, text: [u8], separator: u8, catalog: Catalog) {
+  @split(text, separator)
   @products.clear()
+  catalog.find_all(text, @names, edit @products)
+}
+
+// Finds the names and the lines, by testing 64 bytes at a time for the ends of both.
+simd fn Piece.split(edit self, text: [u8], separator: u8) {
+  @names.clear()
   @line_ends.clear()
-  @unknown_names.clear()
-  var start = 0
-  while start < text.size {
-    line_end = start + text[start..].find_or_end('\n')
-    while start <= line_end {
-      end = start + text[start..line_end].find_or_end(separator)
-      @add_name(text, trimmed(text, Span { start, end }), catalog)
-      start = end + 1
+  var start = 0, padded = [u8(0); 64]
+  for at in 0..text.size by 64 {
+    rest = text[at..]
+    var ends = if rest.size >= 64 {
+      field_ends(rest, separator)
+    } else {
+      padded[..rest.size].copy_from(rest)
+      field_ends(padded, separator)
     }
 
-    @line_ends.push(@products.size)
+    while ends != 0 {
+      end = at + masks.first_set_bit(ends)
+      ends = masks.clear_first_set_bit(ends)
+      @add_name(text, start, end)
+      if text[end] == '\n' { @line_ends.push(@names.size) }
+      start = end + 1
+    }
+  }
+
+  if text.last() is some(byte) and byte != '\n' {
+    @add_name(text, start, text.size)
+    @line_ends.push(@names.size)
   }
 }
 
-inline fn Piece.add_name(edit self, text: [u8], name: Span, catalog: Catalog) {
-  if name.start == name.end { return }
-  if catalog.find(text[name.start..name.end]) is some(id) {
-    @products.push(id)
-  } else {
-    @products.push(unknown)
-    @unknown_names.push(name)
-  }
+inline fn field_ends(text: [u8], separator: u8) -> u64 {
+  require text.size >= 64
+
+  masks.bitmask_x64(k => (text[k] == separator) | (text[k] == '\n'))
 }
 
-inline fn trimmed(text: [u8], field: Span) -> Span {
-  var start = field.start, end = field.end
+// Adds the field without the blanks around it, unless that leaves nothing.
+inline fn Piece.add_name(edit self, text: [u8], field_start: Size, field_end: Size) {
+  var start = field_start, end = field_end
   while start < end and is_blank(text[start]) { start += 1 }
   while start < end and is_blank(text[end - 1]) { end -= 1 }
-  Span { start, end }
+  if start < end { @names.push(Span { start: u32(start), end: u32(end) }) }
 }
 
 inline fn is_blank(byte: u8) -> Bool { byte is ' ' | '\t' | '\r' }
@@ -150,8 +160,9 @@ inline fn is_blank(byte: u8) -> Bool { byte is ' ' | '\t' | '\r' }
 // The pieces take turns at this, so the ids don't depend on which thread was first.
 fn Piece.add_unknown_names(edit self, text: [u8], lines_before: Size, edit catalog: Catalog) {
   var at = 0
-  for name in @unknown_names {
-    while @products[at] != unknown { at += 1 }
+  while @products[at..].find(unknown) is some(known) {
+    at += known
+    name = @names[at]
     @products[at] = catalog.find_or_add(text[name.start..name.end]) catch problem {
       line = @line_ends.partition_point(end => end <= at)
       fail BadLine { number: lines_before + line + 1, problem }

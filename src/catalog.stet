@@ -2,7 +2,16 @@
 
 pub type ProductId = u32
 
+// It stands for a name that isn't in the catalog, and sorts after every real product.
+pub const unknown: ProductId = 0xffff_ffff
+
+// Where a name is in some text.
+pub data Span { start: u32, end: u32 }
+
 const initial_slots = 16
+
+// A lookup reads three lists in turn, so each list is fetched for this many names before the next.
+const batch_size = 64
 
 // The tag is part of the name's hash, which spares most comparisons. It's 0 in an empty slot.
 type Slot { tag: u32, id: ProductId }
@@ -29,16 +38,34 @@ pub fn Catalog.size(self) -> Size { @starts.size - 1 }
 
 pub inline fn Catalog.name(self, id: ProductId) -> Str { @names[@starts[id]..@starts[id + 1]] }
 
-pub inline fn Catalog.find(self, name: [u8]) -> ProductId? {
-  hash = hash_of(name)
-  var at = @wrapped(Int.wrap(hash))
+pub fn Catalog.find(self, name: [u8]) -> ProductId? { @find_hashed(name, hash_of(name)) }
+
+// Appends each name's id, or else `unknown`. It's faster than finding them one by one.
+pub fn Catalog.find_all(self, text: [u8], names: [Span], edit ids: List<ProductId>) {
+  var hashes = [u64(0); batch_size]
+  for batch in names.chunks(batch_size) {
+    for i, name in batch {
+      hashes[i] = hash_of(text[name.start..name.end])
+      @slots.prefetch(@home_slot(hashes[i]))
+    }
+
+    for hash in hashes[..batch.size] { @starts.prefetch(@slots[@home_slot(hash)].id) }
+    for hash in hashes[..batch.size] { @names.bytes.prefetch(@starts[@slots[@home_slot(hash)].id]) }
+    for i, name in batch {
+      ids.push(@find_hashed(text[name.start..name.end], hashes[i]) else unknown)
+    }
+  }
+}
+
+inline fn Catalog.find_hashed(self, name: [u8], hash: u64) -> ProductId? {
+  var at = @home_slot(hash)
   while @slots[at].tag != 0 {
     id = @slots[at].id
     if @slots[at].tag == tag_of(hash) and @names.bytes[@starts[id]..@starts[id + 1]] == name {
       return id
     }
 
-    at = @wrapped(at + 1)
+    at = @next_slot(at)
   }
 
   none
@@ -72,12 +99,14 @@ fn Catalog.add(edit self, name: Str) -> ProductId {
 
 fn Catalog.fill_slot(edit self, id: ProductId) {
   hash = hash_of(@name(id))
-  var at = @wrapped(Int.wrap(hash))
-  while @slots[at].tag != 0 { at = @wrapped(at + 1) }
+  var at = @home_slot(hash)
+  while @slots[at].tag != 0 { at = @next_slot(at) }
   @slots[at] = Slot { tag: tag_of(hash), id }
 }
 
-inline fn Catalog.wrapped(self, at: Int) -> Int { at & (@slots.size - 1) }
+inline fn Catalog.home_slot(self, hash: u64) -> Int { Int.wrap(hash) & (@slots.size - 1) }
+
+inline fn Catalog.next_slot(self, at: Int) -> Int { (at + 1) & (@slots.size - 1) }
 
 inline fn tag_of(hash: u64) -> u32 { u32(hash >> 32) | 1 }
 

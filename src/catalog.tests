@@ -40,3 +40,15 @@ test "every name is still found after the table has grown many times" {
   for id in 0..5000 { expect catalog.find_or_add("{id}") == u32(id) }
   for id in 0..5000 { expect catalog.find("{id}") == u32(id) }
 }
+
+test "finding many names gives the same as finding each" (text: List<u8>, known: u8) {
+  var catalog = Catalog.new(), ids: List<ProductId> = [7]
+  for digit in 0..Int(known) % 10 { _ = catalog.find_or_add("{digit}") }
+  digits = text.map(byte => "{byte}").join("").repeat(10)
+  catalog.find_all(
+    digits,
+    List.filled_by(digits.size, at => Span { start: u32(at), end: u32(at + 1) }),
+    edit ids,
+  )
+  expect ids[0] == 7 and ids[1..] == digits.bytes.map(digit => catalog.find([digit]) else unknown)
+}
