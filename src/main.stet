@@ -16,7 +16,7 @@ import ./report
 data Options {
   file: cli.File,
   min_count: MinCount = 10,  // how many baskets a pair has to be in
-  memory: Memory = Memory { bytes: 64 << 20 },  // how much the pairs may take, such as 500K or 2G
+  memory: Memory = Memory { bytes: 512 << 20 },  // how much the pairs may take, such as 500K or 2G
   separator: Separator = :comma,  // what's between the products on a line
   all: Bool,  // print every pair that reaches the minimum count, even if it's not a suggestion
   stats: Bool,  // say what each pass found, on standard error

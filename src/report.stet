@@ -39,6 +39,8 @@ pub fn write<E>(pairs: FrequentPairs, survey: Survey, room: Size, print: fn([u8]
     bounds = rest[..rest.partition_point(start => start - rest[0] <= room)].map(at => at - rest[0])
     if bounds.size < 2 { panic("there's always room for one product's companions") }
     gather(pairs, first, bounds, edit lines)
+
+    // allow(slow-guard): Checking the bounds costs far less than sorting between them.
     parallel.parts(edit lines, bounds, (_, edit own) => {
       own.sort_with((a, b) => goes_before(a, b, survey))
     })
