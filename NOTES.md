@@ -5,8 +5,8 @@
   the minimum count is missed, and also that a companion has to beat its general popularity. Every
   such pair is found, but only the suggestions are printed unless `--all` is given.
 - **What does the memory allowance cover?** Here it's all that grows with the number of pairs: the
-  counters, the bits, the exact table and the lines that wait to be printed. The list of products
-  and the block of input that's being read come on top of it.
+  counters, the bits, the exact table and the pairs that wait to be printed. The list of products
+  and the buffers for input and output come on top of it.
 - **What does the input look like?** The spec doesn't say. It's a UTF-8 file with a basket on each
   line. There's no quoting, so a name such as `süt 1,5 L` needs another separator than the comma.
 
@@ -16,6 +16,20 @@
 3. A product that's in a basket twice counts once.
 4. A companion is suggested only if it's bought with the product more often than its general
    popularity predicts.
-5. Too little memory costs extra passes. It never changes the answer, and the pairs never take more
-   than the allowance.
-6. A file that's damaged, or that changes between passes, gives an error and never wrong counts.
+5. Too little memory costs extra passes, and never changes the answer. The pairs stay within the
+   allowance, unless it's too small for even one product's companions, when they take that much.
+6. A file that isn't valid text, or that changes between passes, gives an error and never wrong
+   counts.
+
+## Other rules
+- Names are compared byte for byte, so `ıhlamur`, `Ihlamur` and `ihlamur` are three products.
+- Spaces, tabs and carriage returns around a name are ignored, and so is a byte order mark.
+- An empty name is ignored, and a line with no names isn't a basket. A line with one name is.
+- A name is refused if it isn't UTF-8, has a control character or begins with `"`. The error gives
+  the first such line, and nothing else is printed.
+- Products are printed in the order of their bytes, so `çay` comes after `zeytin`.
+- Companions with the same lift go by their count, highest first, and then by name.
+- Lift is rounded to two places, with a half going up. The exact value decides what's suggested and
+  in what order, so a suggestion can show 1.00.
+- A change to the file is noticed by its size and its time of modification, at the end of each pass.
+  The lines that earlier passes printed are right for the file as it was.
