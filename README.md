@@ -49,9 +49,9 @@ many passes, raise the allowance or the minimum count.
 - Given its counts, a companion passes the test for a suggestion exactly when it beats its
   popularity, with no rounding. A product that's in every basket never passes.
 - A counter never wraps, and one that was added to at least the minimum number of times is busy.
-- The sizes that are planned for the counters, the bits and the tables fit the allowance. If that's
-  too small for one product's companions, the tables get about 144 bytes at most for each frequent
-  product.
+- The sizes that are planned for the counters, the bits and the tables fit the allowance, or else
+  the tables get no more than about 144 bytes for each frequent product. They always have room for
+  one product's companions.
 
 **Only tested:** that no frequent pair is missed, that every count is exact, that a repeated product
 counts once, and that the allowance doesn't change the answer. The whole command is compared with a
