@@ -4,33 +4,21 @@
 // are then counted in shards. Each pair has one product that *owns* it, and each product belongs to
 // one shard. A shard goes through the purchases of its own products, and writes only to its own
 // counters. Nothing here lists the pairs, so a huge basket takes no more room than its products.
-import masks
-import ./catalog { BadName, Catalog, ProductId, Span, unknown }
+import ./catalog { Catalog, ProductId, unknown }
+import ./lines { Lines, Separator }
 
 pub const max_shards = 16
 const piece_count = 16
 
 pub type ShardCount = Int where 1 <= it <= max_shards and it.is_power_of_two()
 
-pub table Separator | byte: u8 {
-  comma             | ','
-  semicolon         | ';'
-  tab               | '\t'
-  space             | ' '
-}
-
-// The number counts from 1.
-pub data BadLine { number: Int, problem: BadName }
-
 // A product in a basket. These are positions in a piece's products.
 type Purchase { basket_start: u32, at: u32, basket_end: u32 }
 
 // Some whole lines of a block. Its lists are used again for each block.
 type Piece {
-  text_start: Size = 0,
-  names: List<Span> = [],
-  products: List<ProductId> = [],  // One for each name.
-  line_ends: List<Size> = [],      // For each line, where its names end.
+  lines: Lines = lines.parse("", 0, Catalog.new()),
+  products: List<ProductId> = [],
   basket_count: Size = 0,
   by_shard: List<List<Purchase>>,
 }
@@ -55,8 +43,8 @@ pub fn Reader.new(separator: Separator, shard_count: ShardCount) -> Reader {
 pub fn Reader.read_all_products(edit self, block: [u8], edit catalog: Catalog) {
   @parse(block, catalog)
   for edit piece in @pieces {
-    piece.add_unknown_names(block[piece.text_start..], @lines_read, edit catalog)
-    @lines_read += piece.line_ends.size
+    piece.lines.add_new_products(@lines_read, edit catalog)
+    @lines_read += piece.lines.ends.size
   }
 
   @arrange()
@@ -89,8 +77,7 @@ fn Reader.parse(edit self, block: [u8], catalog: Catalog) {
 
   separator = @separator.byte
   @pieces.parallel_each((number, edit piece) => {
-    piece.text_start = bounds[number]
-    piece.parse(block[bounds[number]..bounds[number + 1]], separator, catalog)
+    piece.lines = lines.parse(block[bounds[number]..bounds[number + 1]], separator, catalog)
   })
 }
 
@@ -106,76 +93,14 @@ fn Reader.arrange(edit self) {
   @pieces.parallel_each((_, edit piece) => piece.arrange(shard_count))
 }
 
-fn Piece.parse(edit self, text: [u8], separator: u8, catalog: Catalog) {
-  @split(text, separator)
-  @products.clear()
-  catalog.find_all(text, @names, edit @products)
-}
-
-// Finds the names and the lines, by testing 64 bytes at a time for the ends of both.
-simd fn Piece.split(edit self, text: [u8], separator: u8) {
-  @names.clear()
-  @line_ends.clear()
-  var start = 0, padded = [u8(0); 64]
-  for at in 0..text.size by 64 {
-    rest = text[at..]
-    var ends = if rest.size >= 64 {
-      field_ends(rest, separator)
-    } else {
-      padded[..rest.size].copy_from(rest)
-      field_ends(padded, separator)
-    }
-
-    while ends != 0 {
-      end = at + masks.first_set_bit(ends)
-      ends = masks.clear_first_set_bit(ends)
-      @add_name(text, start, end)
-      if text[end] == '\n' { @line_ends.push(@names.size) }
-      start = end + 1
-    }
-  }
-
-  if text.last() is some(byte) and byte != '\n' {
-    @add_name(text, start, text.size)
-    @line_ends.push(@names.size)
-  }
-}
-
-inline fn field_ends(text: [u8], separator: u8) -> u64 {
-  require text.size >= 64
-
-  masks.bitmask_x64(k => (text[k] == separator) | (text[k] == '\n'))
-}
-
-// Adds the field without the blanks around it, unless that leaves nothing.
-inline fn Piece.add_name(edit self, text: [u8], field_start: Size, field_end: Size) {
-  var start = field_start, end = field_end
-  while start < end and is_blank(text[start]) { start += 1 }
-  while start < end and is_blank(text[end - 1]) { end -= 1 }
-  if start < end { @names.push(Span { start: u32(start), end: u32(end) }) }
-}
-
-inline fn is_blank(byte: u8) -> Bool { byte is ' ' | '\t' | '\r' }
-
-// The pieces take turns at this, so the ids don't depend on which thread was first.
-fn Piece.add_unknown_names(edit self, text: [u8], lines_before: Size, edit catalog: Catalog) {
-  var at = 0
-  while @products[at..].find(unknown) is some(known) {
-    at += known
-    name = @names[at]
-    @products[at] = catalog.find_or_add(text[name.start..name.end]) catch problem {
-      line = @line_ends.partition_point(end => end <= at)
-      fail BadLine { number: lines_before + line + 1, problem }
-    }
-  }
-}
-
 // Puts each line's products in order, and files each purchase under its shard.
 fn Piece.arrange(edit self, shard_count: ShardCount) {
   for edit purchases in @by_shard { purchases.clear() }
   @basket_count = 0
+  @products.clear()
+  @products.extend(@lines.products)
   var start = 0
-  for line_end in @line_ends {
+  for line_end in @lines.ends {
     end = start + sort_distinct(edit @products[start..line_end])
     for at in start..end {
       purchase = Purchase { basket_start: u32(start), at: u32(at), basket_end: u32(end) }

@@ -1,3 +1,5 @@
+import ./lines { BadLine }
+
 // Returns the latest block's baskets, as lists of names.
 fn Reader.named_baskets(self, catalog: Catalog) -> List<List<Text>> {
   var baskets = List<List<Text>>()
@@ -64,18 +66,4 @@ test "each product of each basket is visited once, by its own shard" (lines: Lis
 
     expect visited == expected
   }
-}
-
-test "it splits as a plain parser would, wherever the 64-byte steps fall" (choices: List<u8>) {
-  parts = ["a", "ç", " ", ",", "\n", "\r\n", "uzun bir ürün adı"]
-  text = choices.map(choice => "{parts[Int(choice) % parts.size]}").join("").repeat(5)
-  var piece = Piece { by_shard: [] }, names = List<Str>(), line_ends = List<Int>()
-  for line in text.lines() {
-    names.append(line.split(',').map(name => name.trim()).filter(name => not name.is_empty()))
-    line_ends.push(names.size)
-  }
-
-  piece.split(text, ',')
-  expect piece.names.map(name => text[name.start..name.end]) == names
-  expect piece.line_ends == line_ends
 }

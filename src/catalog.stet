@@ -1,4 +1,5 @@
 // Gives each product's name a small number, so that a pair of products fits in one word.
+import ./short_names { ShortNames }
 
 pub type ProductId = u32
 
@@ -24,6 +25,7 @@ pub type Catalog {
   slots: List<Slot> = List.filled(initial_slots, empty),  // A power of two, and at most half full.
   names: Text = "",
   starts: List<Size> = [0],  // A product's name is names[starts[id]..starts[id + 1]].
+  pub readonly short_names: ShortNames = ShortNames.new(),
 }
 
 pub table BadName | message: Str {
@@ -88,6 +90,7 @@ fn Catalog.add(edit self, name: Str) -> ProductId {
   id = ProductId(@size())
   @names.add(name)
   @starts.push(@names.size)
+  @short_names.add(id, name)
   if 2 * @size() > @slots.size {
     @slots = List.filled(2 * @slots.size, empty)
     for earlier in 0..id { @fill_slot(ProductId(earlier)) }

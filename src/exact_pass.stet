@@ -6,9 +6,10 @@
 //
 // A pair is owned by its lower product, unless that one was dealt with in an earlier pass. So if a
 // product is in the range, the owners of all its pairs are too, however much the range shrinks.
-import ./baskets { Reader, Separator }
+import ./baskets { Reader }
 import ./budget { Plan }
 import ./first_pass { Survey }
+import ./lines { Separator }
 import ./pair_table { Pair, PairCount, PairTable }
 
 // The bits and the tables are too large for the cache, so they're fetched for this many pairs

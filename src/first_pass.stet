@@ -1,7 +1,8 @@
 // The first pass counts the baskets and each product exactly, and the pairs only by their buckets.
-import ./baskets { Reader, Separator, max_shards }
+import ./baskets { Reader, max_shards }
 import ./buckets { BucketsPerShard, BusyBuckets, Counters }
 import ./catalog { Catalog, ProductId }
+import ./lines { Separator }
 
 pub type FirstPass {
   reader: Reader,

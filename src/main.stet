@@ -6,10 +6,10 @@ import io
 import settings
 import system
 import ./basket_file { BasketFile, NotRegular }
-import ./baskets { BadLine, Separator }
 import ./budget { Allowance }
 import ./exact_pass { ExactPass }
 import ./first_pass { FirstPass }
+import ./lines { BadLine, Separator }
 import ./report
 
 // Suggests products that are often bought together. FILE has a basket on each line.
