@@ -1,4 +1,5 @@
-import ./lines { BadLine }
+import ./catalog { Catalog }
+import ./lines { Separator, parse }
 
 // Returns the latest block's baskets, as lists of names.
 fn Reader.named_baskets(self, catalog: Catalog) -> List<List<Text>> {
@@ -11,8 +12,10 @@ fn Reader.named_baskets(self, catalog: Catalog) -> List<List<Text>> {
 }
 
 fn baskets_in(block: Str, separator: Separator = :comma) -> List<List<Text>> {
-  var reader = Reader.new(separator, 1), catalog = Catalog.new()
-  reader.read_all_products(block, edit catalog)
+  var reader = Reader.new(1), catalog = Catalog.new()
+  var parsed = lines.parse(block, separator.byte, catalog)
+  parsed.add_new_products(0, edit catalog)
+  reader.read([parsed])
   baskets = reader.named_baskets(catalog)
   expect reader.basket_count() == baskets.size
   baskets
@@ -33,28 +36,18 @@ test "a name may hold any separator but the chosen one" {
   expect baskets_in("17  4 ", :space) == [["17", "4"]]
 }
 
-test "a bad name is reported by its line in the whole file" {
-  var reader = Reader.new(:comma, 1), catalog = Catalog.new()
-  reader.read_all_products("a,b\n\nc\n", edit catalog)
-  lines_before = each(0, 1, 100)
-  expect reader.read_all_products(
-    "a\n".repeat(lines_before) + "\nd,x\ty\ne\n",
-    edit catalog,
-  ) fails BadLine { number: 5 + lines_before, problem: :control }
-}
-
 test "a later pass leaves out the products that it isn't given" {
-  var reader = Reader.new(:comma, 1), catalog = Catalog.new()
+  var reader = Reader.new(1), catalog = Catalog.new()
   for name in ["b", "d"] { _ = catalog.find_or_add(name) }
-  reader.read_known_products("a,d,c,b,d\na,c\nb", catalog)
+  reader.read([lines.parse("a,d,c,b,d\na,c\nb", ',', catalog)])
   expect reader.named_baskets(catalog) == [["b", "d"], ["b"]]
 }
 
 test "each product of each basket is visited once, by its own shard" (lines: List<List<u8>>) {
-  var reader = Reader.new(:comma, max_shards), catalog = Catalog.new()
+  var reader = Reader.new(max_shards), catalog = Catalog.new()
   for id in 0..256 { _ = catalog.find_or_add("{id}") }
   block = lines.map(line => line.map(id => "{id}").join(",")).join("\n")
-  reader.read_known_products(block, catalog)
+  reader.read([parse(block, ',', catalog)])
 
   baskets = lines.map(line => Set.of(line.map(id => u32(id))).keys().sorted())
   for shard in 0..max_shards {

@@ -1,11 +1,12 @@
 import ./catalog { Catalog }
+import ./lines { parse }
 
 // Counts baskets whose products are named by their ids, from 0 to 255.
 fn busy_after(lines: [List<u8>], per_shard: BucketsPerShard, min_count: Int) -> BusyBuckets {
-  var catalog = Catalog.new(), reader = Reader.new(:comma, max_shards)
+  var catalog = Catalog.new(), reader = Reader.new(max_shards)
   for id in 0..256 { _ = catalog.find_or_add("{id}") }
   block = lines.map(line => line.map(id => "{id}").join(",")).join("\n")
-  reader.read_known_products(block, catalog)
+  reader.read([parse(block, ',', catalog)])
 
   var counters = Counters.new(per_shard)
   counters.add_pairs(reader)

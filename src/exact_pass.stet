@@ -9,7 +9,7 @@
 import ./baskets { Reader }
 import ./budget { Plan }
 import ./first_pass { Survey }
-import ./lines { Separator }
+import ./lines { Lines }
 import ./pair_table { Pair, PairCount, PairTable }
 
 // The bits and the tables are too large for the cache, so they're fetched for this many pairs
@@ -25,7 +25,7 @@ pub type ExactPass { reader: Reader, shards: List<Shard>, first: Size, end: Size
 // how many pairs were counted to find them.
 pub data FrequentPairs { first: Size, end: Size, lists: List<List<PairCount>>, survivors: Size }
 
-pub fn ExactPass.new(separator: Separator, survey: Survey, plan: Plan, first: Size) -> ExactPass {
+pub fn ExactPass.new(survey: Survey, plan: Plan, first: Size) -> ExactPass {
   end = survey.frequent.size()
   shards = List.filled_by(plan.shard_count, _ => Shard {
     table: PairTable.new(plan.slots_per_shard),
@@ -33,12 +33,12 @@ pub fn ExactPass.new(separator: Separator, survey: Survey, plan: Plan, first: Si
     end,
   })
 
-  ExactPass { reader: Reader.new(separator, plan.shard_count), shards, first, end }
+  ExactPass { reader: Reader.new(plan.shard_count), shards, first, end }
 }
 
-// The block has to be whole lines.
-pub fn ExactPass.add(edit self, block: [u8], survey: Survey) {
-  @reader.read_known_products(block, survey.frequent)
+// The blocks have to have been parsed with the catalog of frequent products.
+pub fn ExactPass.add(edit self, blocks: [Lines], survey: Survey) {
+  @reader.read(blocks)
   @shards.parallel_each((number, edit shard) => shard.add_survivors(@reader, number, survey))
 
   // The range is only complete as far as every shard has kept up.

@@ -1,4 +1,5 @@
-import ./first_pass { FirstPass }
+import ./lines { parse }
+import ./surveys { survey_of }
 
 type Product = u8 where it < 12
 
@@ -12,15 +13,13 @@ fn check_passes(lines: [List<u8>], min_count: Int, plan: Plan) -> Int {
     some_lines.map(line => line.map(letter).join(",")).join("\n")
   })
 
-  var first_pass = FirstPass.new(:comma, 2)
-  for block in blocks { first_pass.add(block) }
-  survey = first_pass.finish(min_count)
+  survey = survey_of(blocks, min_count, 2)
   products = List.filled_by(survey.frequent.size(), id => survey.frequent.name(u32(id))[0] - 'a')
 
   var first = 0, passes = 0
   while first < products.size {
-    var pass = ExactPass.new(:comma, survey, plan, first)
-    for block in blocks { pass.add(block, survey) }
+    var pass = ExactPass.new(survey, plan, first)
+    for block in blocks { pass.add([parse(block, ',', survey.frequent)], survey) }
     found = pass.finish(min_count)
     expect found.first == first and found.end > first
 
@@ -70,12 +69,10 @@ test "there are extra passes only if the survivors don't fit" {
 
 test "a pair in a quiet bucket never enters a table" {
   block = "a,b\na,b\na,c\nb,c\n"
-  var first_pass = FirstPass.new(:comma, 1000)
-  first_pass.add(block)
-  survey = first_pass.finish(2)
+  survey = survey_of([block], 2, 1000)
   plan = Plan { shard_count: 1, slots_per_shard: 16, spare_slots: 0 }
-  var pass = ExactPass.new(:comma, survey, plan, 0)
-  pass.add(block, survey)
+  var pass = ExactPass.new(survey, plan, 0)
+  pass.add([parse(block, ',', survey.frequent)], survey)
   expect survey.frequent.size() == 3
   expect pass.finish(1).lists.flatten().map(as_tuple) == [(0, 1, 2)]
 }

@@ -2,11 +2,12 @@
 import ./baskets { Reader, max_shards }
 import ./buckets { BucketsPerShard, BusyBuckets, Counters }
 import ./catalog { Catalog, ProductId }
-import ./lines { Separator }
+import ./lines { Lines }
 
 pub type FirstPass {
   reader: Reader,
-  catalog: Catalog,
+  pub readonly catalog: Catalog,
+  line_count: Size = 0,
   basket_count: Size = 0,
   product_counts: List<List<Size>>,  // A list for each shard, indexed by id / max_shards.
   counters: Counters,
@@ -24,18 +25,24 @@ pub type Survey {
   pub readonly busy: BusyBuckets,
 }
 
-pub fn FirstPass.new(separator: Separator, buckets_per_shard: BucketsPerShard) -> FirstPass {
+pub fn FirstPass.new(buckets_per_shard: BucketsPerShard) -> FirstPass {
   FirstPass {
-    reader: Reader.new(separator, max_shards),
+    reader: Reader.new(max_shards),
     catalog: Catalog.new(),
     product_counts: List.filled(max_shards, List<Size>()),
     counters: Counters.new(buckets_per_shard),
   }
 }
 
-// The block has to be whole lines.
-pub fn FirstPass.add(edit self, block: [u8]) {
-  @reader.read_all_products(block, edit @catalog)
+// The blocks have to have been parsed with this pass's catalog.
+pub fn FirstPass.add(edit self, take blocks: List<Lines>) {
+  // The blocks take turns at this, so the ids don't depend on which thread was first.
+  for edit block in blocks {
+    block.add_new_products(@line_count, edit @catalog)
+    @line_count += block.ends.size
+  }
+
+  @reader.read(blocks)
   @basket_count += @reader.basket_count()
   @counters.add_pairs(@reader)
   @product_counts.parallel_each((shard, edit counts) => {

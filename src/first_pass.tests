@@ -1,8 +1,5 @@
-fn survey_of(blocks: [Str], min_count: Int) -> Survey {
-  var pass = FirstPass.new(:comma, 100)
-  for block in blocks { pass.add(block) }
-  pass.finish(min_count)
-}
+import ./lines { BadLine }
+import ./surveys { survey_of }
 
 test "the frequent products are counted across blocks, and put in order of name" {
   survey = survey_of(["simit,simit,tuz\n\nsimit,ayran\n", "ayran,simit,zeytin,zeytin\n"], 2)
@@ -16,4 +13,12 @@ test "the frequent products are counted across blocks, and put in order of name"
 test "no input has no products" {
   survey = survey_of([], 1)
   expect survey.basket_count == 0 and survey.frequent.size() == 0
+}
+
+test "a bad name is reported by its line in the whole file" {
+  lines_before = each(0, 1, 100)
+  expect survey_of(["a,b\n\nc\n", "a\n".repeat(lines_before) + "\nd,x\ty\ne\n"], 1) fails BadLine {
+    number: 5 + lines_before,
+    problem: :control,
+  }
 }

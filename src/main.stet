@@ -7,9 +7,10 @@ import settings
 import system
 import ./basket_file { BasketFile, NotRegular }
 import ./budget { Allowance }
+import ./catalog { Catalog }
 import ./exact_pass { ExactPass }
 import ./first_pass { FirstPass }
-import ./lines { BadLine, Separator }
+import ./lines { BadLine, Lines, Separator }
 import ./report
 
 // Suggests products that are often bought together. FILE has a basket on each line.
@@ -51,8 +52,8 @@ type OutputLost { cause: io.Error }
 fn run(options: Options) {
   file = BasketFile.open(options.file.path())
   per_shard = budget.buckets_per_shard(options.memory.bytes, file.size())
-  var first_pass = FirstPass.new(options.separator, per_shard)
-  file.each_block(block => first_pass.add(block))
+  var first_pass = FirstPass.new(per_shard)
+  file.each_batch(numbers => first_pass.add(parse(file, numbers, options, first_pass.catalog)))
   survey = first_pass.finish(options.min_count)
   if options.stats { io.print_error("pass 1: {survey.summary()}") }
 
@@ -61,8 +62,8 @@ fn run(options: Options) {
   var first = 0, pass_number = 1
   while first < survey.frequent.size() {
     pass_number += 1
-    var pass = ExactPass.new(options.separator, survey, plan, first)
-    file.each_block(block => pass.add(block, survey))
+    var pass = ExactPass.new(survey, plan, first)
+    file.each_batch(numbers => pass.add(parse(file, numbers, options, survey.frequent), survey))
     var pairs = pass.finish(survey.min_count)
     if options.stats { io.print_error("pass {pass_number}: {pairs.summary()}") }
 
@@ -70,6 +71,10 @@ fn run(options: Options) {
     write_output(print => report.write(pairs, survey, plan.spare_slots, print))
     first = pairs.end
   }
+}
+
+fn parse(file: BasketFile, numbers: [Int], options: Options, catalog: Catalog) -> List<Lines> {
+  file.map_blocks(numbers, text => lines.parse(text, options.separator.byte, catalog))
 }
 
 fn write_output(write: fn(fn([u8]) fails io.Error) fails io.Error) {

@@ -1,21 +1,15 @@
-import ./first_pass { FirstPass }
 import ./pair_table { Pair }
+import ./surveys { survey_of }
 
 // Reports on the products in first..end, of which a is 0 and e is 4.
 fn report_on(first: Size, end: Size, room: Size) -> Text {
-  var pass = FirstPass.new(:comma, 1)
-  pass.add("a,b,c,d,e\na,c\nc\nf\nf\nf\n")
+  survey = survey_of(["a,b,c,d,e\na,c\nc\nf\nf\nf\n"], 1)
   lists = [(1, 0, 1), (0, 2, 2), (0, 4, 1), (0, 3, 1)].map(((owner, partner, count)) => {
     List.filled(1, PairCount { pair: Pair { owner: u32(owner), partner: u32(partner) }, count })
   })
 
   var out = List<u8>()
-  write(
-    FrequentPairs { first, end, lists, survivors: 4 },
-    pass.finish(1),
-    room,
-    lines => out.extend(lines),
-  )
+  write(FrequentPairs { first, end, lists, survivors: 4 }, survey, room, lines => out.extend(lines))
   out.utf8_lossy()
 }
 
@@ -39,8 +33,8 @@ test "only the products in the range get lines" {
 
 test "more lines than one round's are printed in order" {
   names = List.filled_by(200, number => number.zero_pad(3))
-  var pass = FirstPass.new(:comma, 1), entries = List<PairCount>(), expected = ""
-  pass.add(names.join(","))
+  var entries = List<PairCount>(), expected = ""
+  survey = survey_of([names.join(",")], 1)
   for a in 0..200 {
     for b in 0..200 {
       if a < b {
@@ -54,6 +48,6 @@ test "more lines than one round's are printed in order" {
   expect 2 * entries.size > lines_per_job * jobs_per_round
   pairs = FrequentPairs { first: 0, end: 200, lists: [entries.reversed()], survivors: entries.size }
   var out = List<u8>()
-  write(pairs, pass.finish(1), 40_000, lines => out.extend(lines))
+  write(pairs, survey, 40_000, lines => out.extend(lines))
   expect out.utf8_lossy() == expected
 }
