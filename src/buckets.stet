@@ -1,7 +1,7 @@
 // The Park-Chen-Yu filter. Each pair is hashed to a bucket, whose counter it shares with others. A
 // pair can't be more frequent than its bucket, so one in a quiet bucket needn't be counted exactly.
-import ./baskets { Reader, max_shards }
 import ./catalog { ProductId }
+import ./purchases { Purchases, shard_count, shard_of }
 
 // A counter stops here instead of wrapping, so a full one stands for any larger count.
 const full: u16 = 0xffff
@@ -17,23 +17,21 @@ pub type Counters { per_shard: BucketsPerShard, counts: List<u16> }
 pub type BusyBuckets { per_shard: BucketsPerShard, words: List<u64> }
 
 pub fn Counters.new(per_shard: BucketsPerShard) -> Counters {
-  Counters { per_shard, counts: List.filled(per_shard * max_shards, u16(0)) }
+  Counters { per_shard, counts: List.filled(per_shard * shard_count, u16(0)) }
 }
 
-// Adds every pair in the reader's latest block. The reader has to have max_shards shards.
-pub fn Counters.add_pairs(edit self, reader: Reader) {
+// Adds every pair in the batch.
+pub fn Counters.add_pairs(edit self, purchases: Purchases) {
   @counts.parallel_chunks(@per_shard, (first, edit counts) => {
-    add_shard_pairs(edit counts, reader, first / counts.size)
+    add_shard_pairs(edit counts, purchases, first / counts.size)
   })
 }
 
-// The product with the higher id owns a pair. It was first seen later, so it's usually the rarer
-// one, and the best sellers' pairs are spread over all the shards.
-fn add_shard_pairs(edit counts: [u16], reader: Reader, shard: Int) {
+fn add_shard_pairs(edit counts: [u16], purchases: Purchases, shard: Int) {
   var batch = [0; batch_size], size = 0
-  reader.each_purchase(shard, (basket, at) => {
-    for partner in basket[..at] {
-      bucket = bucket_in_shard(basket[at], partner, counts.size)
+  purchases.each(shard, (owner, partners) => {
+    for partner in partners {
+      bucket = bucket_in_shard(owner, partner, counts.size)
       counts.prefetch(bucket)
       batch[size] = bucket
       size += 1
@@ -98,10 +96,10 @@ pub inline fn BusyBuckets.prefetch(self, a: ProductId, b: ProductId) {
 
 inline fn BusyBuckets.bucket_of(self, a: ProductId, b: ProductId) -> Int {
   owner = max(a, b)
-  baskets.shard_of(owner, max_shards) * @per_shard + bucket_in_shard(owner, min(a, b), @per_shard)
+  shard_of(owner) * @per_shard + bucket_in_shard(owner, min(a, b), @per_shard)
 }
 
-pub fn BusyBuckets.size(self) -> Int { @per_shard * max_shards }
+pub fn BusyBuckets.size(self) -> Int { @per_shard * shard_count }
 
 pub fn BusyBuckets.busy_count(self) -> Int { @words.sum(word => word.count_ones()) }
 

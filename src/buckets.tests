@@ -1,15 +1,9 @@
-import ./catalog { Catalog }
-import ./lines { parse }
+import ./surveys { numbered }
 
-// Counts baskets whose products are named by their ids, from 0 to 255.
 fn busy_after(lines: [List<u8>], per_shard: BucketsPerShard, min_count: Int) -> BusyBuckets {
-  var catalog = Catalog.new(), reader = Reader.new(max_shards)
-  for id in 0..256 { _ = catalog.find_or_add("{id}") }
-  block = lines.map(line => line.map(id => "{id}").join(",")).join("\n")
-  reader.read([parse(block, ',', catalog)])
-
-  var counters = Counters.new(per_shard)
-  counters.add_pairs(reader)
+  var purchases = Purchases.new(), counters = Counters.new(per_shard)
+  purchases.read([numbered(lines)], none)
+  counters.add_pairs(purchases)
   counters.into_busy(min_count)
 }
 
@@ -30,7 +24,7 @@ test "a rare pair is turned away, unless it shares a busy bucket" {
   lines: List<List<u8>> = [[1, 3], [1, 3], [2, 3]]
   roomy = busy_after(lines, 1000, 2)
   expect roomy.may_be_frequent(1, 3) and not roomy.may_be_frequent(2, 3)
-  expect roomy.busy_count() == 1 and roomy.size() == 16_000
+  expect roomy.busy_count() == 1 and roomy.size() == 8000
   expect busy_after(lines, 1, 2).may_be_frequent(2, 3)
 }
 
@@ -42,6 +36,6 @@ test "a counter doesn't wrap" {
 
 test "the hash spreads the pairs evenly" {
   // By chance alone, 32,640 pairs would fill about 25,700 of 65,536 buckets.
-  busy = busy_after([List.filled_by(256, id => u8(id))], 4096, 1)
+  busy = busy_after([List.filled_by(256, id => u8(id))], 8192, 1)
   expect 25_000 < busy.busy_count() < 26_400
 }

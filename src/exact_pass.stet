@@ -4,53 +4,86 @@
 // gives up on the last of those products, and leaves them for another pass. So it ends with all the
 // pairs of a range of products, which can be printed and forgotten.
 //
-// A pair is owned by its lower product, unless that one was dealt with in an earlier pass. So if a
-// product is in the range, the owners of all its pairs are too, however much the range shrinks.
-import ./baskets { Reader }
+// Products are given by their places here. A pair is *due* with its lower product, unless that one
+// was dealt with in an earlier pass. So if a product is in the range, all its pairs are due in it,
+// however much the range shrinks.
 import ./budget { Plan }
-import ./first_pass { Survey }
+import ./catalog { ProductId }
+import ./first_pass { Place, Survey, no_place }
 import ./lines { Lines }
 import ./pair_table { Pair, PairCount, PairTable }
+import ./purchases { Interest, Purchases, shard_count }
 
 // The bits and the tables are too large for the cache, so they're fetched for this many pairs
 // ahead.
 const batch_size = 256
 
-// The table has every survivor so far whose owner is in this shard and in first..end.
-type Shard { table: PairTable, first: Size, end: Size }
+// The table has every survivor so far that's due in first..end, from the shards that share it.
+type Tally { table: PairTable, first: Size, end: Size }
 
-pub type ExactPass { reader: Reader, shards: List<Shard>, first: Size, end: Size }
+pub type ExactPass {
+  purchases: Purchases,
+  interests: List<Interest>?,
+  tallies: List<Tally>,
+  first: Size,
+  end: Size,
+}
 
 // Each frequent pair that has a product in first..end, once, in one of the lists. `survivors` is
 // how many pairs were counted to find them.
 pub data FrequentPairs { first: Size, end: Size, lists: List<List<PairCount>>, survivors: Size }
 
 pub fn ExactPass.new(survey: Survey, plan: Plan, first: Size) -> ExactPass {
-  end = survey.frequent.size()
-  shards = List.filled_by(plan.shard_count, _ => Shard {
-    table: PairTable.new(plan.slots_per_shard),
+  end = survey.frequent.size
+  tallies = List.filled_by(plan.table_count, _ => Tally {
+    table: PairTable.new(plan.slots_per_table),
     first,
     end,
   })
 
-  ExactPass { reader: Reader.new(plan.shard_count), shards, first, end }
+  interests = interests_in(survey, first, end)
+  ExactPass { purchases: Purchases.new(), interests, tallies, first, end }
 }
 
-// The blocks have to have been parsed with the catalog of frequent products.
-pub fn ExactPass.add(edit self, blocks: [Lines], survey: Survey) {
-  @reader.read(blocks)
-  @shards.parallel_each((number, edit shard) => shard.add_survivors(@reader, number, survey))
+// Returns none if nearly every purchase is wanted, when leaving out the rest would cost more than
+// it saves.
+fn interests_in(survey: Survey, first: Size, end: Size) -> List<Interest>? {
+  if survey.counts[first..end].sum() >= survey.purchase_count - survey.purchase_count / 16 {
+    return none
+  }
 
-  // The range is only complete as far as every shard has kept up.
-  for shard in @shards { @end = min(@end, shard.end) }
-  @shards.parallel_each((_, edit shard) => if shard.end > @end { shard.shrink_range(@end) })
+  survey.places.map(place => {
+    if place == no_place {
+      Interest.ignored
+    } else if first <= place < end {
+      :wanted
+    } else {
+      :partner
+    }
+  })
+}
+
+// The blocks have to have been parsed with the survey's catalog.
+pub fn ExactPass.add(edit self, blocks: [Lines], survey: Survey) {
+  @purchases.read(blocks, @interests)
+  step = @tallies.size
+  @tallies.parallel_each((number, edit tally) => {
+    for shard in number..shard_count by step { tally.add_survivors(@purchases, shard, survey) }
+  })
+
+  // The range is only complete as far as every tally has kept up.
+  if @tallies.any(tally => tally.end < @end) {
+    for tally in @tallies { @end = min(@end, tally.end) }
+    @tallies.parallel_each((_, edit tally) => if tally.end > @end { tally.shrink_range(@end) })
+    @interests = interests_in(survey, @first, @end)
+  }
 }
 
 pub fn ExactPass.finish(take self, min_count: Int) -> FrequentPairs {
-  survivors = @shards.sum(shard => Int(shard.table.size))
+  survivors = @tallies.sum(tally => Int(tally.table.size))
   var lists = List<List<PairCount>>()
-  for shard in take @shards {
-    lists.push((take shard.table).into_counts(entry => entry.count >= min_count))
+  for tally in take @tallies {
+    lists.push((take tally.table).into_counts(entry => entry.count >= min_count))
   }
 
   FrequentPairs { first: @first, end: @end, lists, survivors }
@@ -61,63 +94,51 @@ pub fn FrequentPairs.summary(self) -> Text {
   "{products}, {@lists.sum(list => list.size)} of {@survivors} surviving pairs frequent"
 }
 
-fn Shard.add_survivors(edit self, reader: Reader, number: Int, survey: Survey) {
-  var batch = [Pair { owner: 0, partner: 0 }; batch_size], size = 0
-  reader.each_purchase(number, (basket, at) => {
-    owner = basket[at]
-    if not @first <= owner < @end { return }
-    owner_id = survey.first_ids[owner]
-    each_partner(basket, at, @first, partner => {
-      survey.busy.prefetch(owner_id, survey.first_ids[partner])
-      batch[size] = Pair { owner, partner }
+type Candidate { owner: ProductId, partner: ProductId }
+
+fn Tally.add_survivors(edit self, purchases: Purchases, shard: Int, survey: Survey) {
+  var batch = [Candidate { owner: 0, partner: 0 }; batch_size], size = 0
+  purchases.each(shard, (owner, partners) => {
+    for partner in partners {
+      survey.busy.prefetch(owner, partner)
+      batch[size] = Candidate { owner, partner }
       size += 1
       if size == batch_size {
-        @add_batch(edit batch, survey)
+        @add_batch(batch, survey)
         size = 0
       }
-    })
+    }
   })
 
-  @add_batch(edit batch[..size], survey)
+  @add_batch(batch[..size], survey)
 }
 
-// Visits the other product of each pair that basket[at] owns.
-inline fn each_partner(basket: [u32], at: Int, first: Size, visit: fn(u32)) {
-  for partner in basket[at + 1..] { visit(partner) }
-  for partner in basket {
-    if partner >= first { break }
-    visit(partner)
-  }
-}
-
-fn Shard.add_batch(edit self, edit pairs: [Pair], survey: Survey) {
-  size = keep_survivors(edit pairs, survey)
-  for pair in pairs[..size] { @table.prefetch(pair) }
-  for pair in pairs[..size] {
-    if pair.owner >= @end { continue }
-    @table.increment(pair)
-    while @table.is_full() { @shrink_range(shorter_end(@first, @end)) }
-  }
-}
-
-// Moves the pairs whose buckets were busy to the front, and returns how many there are.
-fn keep_survivors(edit pairs: [Pair], survey: Survey) -> Size {
-  var size = 0
-  for at in 0..pairs.size {
+fn Tally.add_batch(edit self, candidates: [Candidate], survey: Survey) {
+  var pairs = [Pair { due: 0, other: 0 }; batch_size], size = 0
+  for pair in candidates {
     // Whether a pair survives is too hard to predict for a branch.
-    pair = pairs[at]
-    pairs[size] = pair
-    size += Int(
-      survey.busy.may_be_frequent(survey.first_ids[pair.owner], survey.first_ids[pair.partner])
-    )
+    pairs[size] = pair_of(survey.places[pair.owner], survey.places[pair.partner], @first)
+    size += Int(survey.busy.may_be_frequent(pair.owner, pair.partner))
   }
 
-  size
+  for pair in pairs[..size] { @table.prefetch(pair) }
+  for pair in pairs[..size] { @count(pair) }
 }
 
-fn Shard.shrink_range(edit self, end: Size) {
+inline fn pair_of(a: Place, b: Place, first: Size) -> Pair {
+  (low, high) = (min(a, b), max(a, b))
+  if low >= first { Pair { due: low, other: high } } else { Pair { due: high, other: low } }
+}
+
+inline fn Tally.count(edit self, pair: Pair) {
+  if not @first <= pair.due < @end or pair.other == no_place { return }
+  @table.increment(pair)
+  while @table.is_full() { @shrink_range(shorter_end(@first, @end)) }
+}
+
+fn Tally.shrink_range(edit self, end: Size) {
   @end = end
-  @table.keep_owners_below(end)
+  @table.keep_due_below(end)
 }
 
 // Gives up a quarter of the range. The plan has room for one product's pairs, so a table that's

@@ -14,12 +14,12 @@ fn check_passes(lines: [List<u8>], min_count: Int, plan: Plan) -> Int {
   })
 
   survey = survey_of(blocks, min_count, 2)
-  products = List.filled_by(survey.frequent.size(), id => survey.frequent.name(u32(id))[0] - 'a')
+  products = List.filled_by(survey.frequent.size, id => survey.name(u32(id))[0] - 'a')
 
   var first = 0, passes = 0
   while first < products.size {
     var pass = ExactPass.new(survey, plan, first)
-    for block in blocks { pass.add([parse(block, ',', survey.frequent)], survey) }
+    for block in blocks { pass.add([parse(block, ',', survey.catalog)], survey) }
     found = pass.finish(min_count)
     expect found.first == first and found.end > first
 
@@ -42,17 +42,13 @@ fn check_passes(lines: [List<u8>], min_count: Int, plan: Plan) -> Int {
 }
 
 fn as_tuple(entry: PairCount) -> (Int, Int, Int) {
-  (
-    min(entry.pair.owner, entry.pair.partner),
-    max(entry.pair.owner, entry.pair.partner),
-    entry.count,
-  )
+  (min(entry.pair.due, entry.pair.other), max(entry.pair.due, entry.pair.other), entry.count)
 }
 
 test "each pass is exact for its range" (lines: List<List<Product>>, threshold: u8, shape: u8) {
   plan = Plan {
-    shard_count: 1 << (Int(shape) % 3),
-    slots_per_shard: 16 + Int(shape) % 8,
+    table_count: 1 << (Int(shape) % 4),
+    slots_per_table: 16 + Int(shape) % 8,
     spare_slots: 0,
   }
 
@@ -62,17 +58,17 @@ test "each pass is exact for its range" (lines: List<List<Product>>, threshold: 
 test "there are extra passes only if the survivors don't fit" {
   // Twelve products make 66 pairs.
   lines = List.filled(7, List.filled_by(12, product => u8(product)))
-  expect check_passes(lines, 7, Plan { shard_count: 1, slots_per_shard: 90, spare_slots: 0 }) == 1
-  expect check_passes(lines, 7, Plan { shard_count: 1, slots_per_shard: 88, spare_slots: 0 }) == 2
-  expect check_passes(lines, 7, Plan { shard_count: 1, slots_per_shard: 16, spare_slots: 0 }) == 12
+  expect check_passes(lines, 7, Plan { table_count: 1, slots_per_table: 90, spare_slots: 0 }) == 1
+  expect check_passes(lines, 7, Plan { table_count: 1, slots_per_table: 88, spare_slots: 0 }) == 2
+  expect check_passes(lines, 7, Plan { table_count: 1, slots_per_table: 16, spare_slots: 0 }) == 12
 }
 
 test "a pair in a quiet bucket never enters a table" {
   block = "a,b\na,b\na,c\nb,c\n"
   survey = survey_of([block], 2, 1000)
-  plan = Plan { shard_count: 1, slots_per_shard: 16, spare_slots: 0 }
+  plan = Plan { table_count: 1, slots_per_table: 16, spare_slots: 0 }
   var pass = ExactPass.new(survey, plan, 0)
-  pass.add([parse(block, ',', survey.frequent)], survey)
-  expect survey.frequent.size() == 3
+  pass.add([parse(block, ',', survey.catalog)], survey)
+  expect survey.frequent.size == 3
   expect pass.finish(1).lists.flatten().map(as_tuple) == [(0, 1, 2)]
 }

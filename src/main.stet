@@ -12,6 +12,7 @@ import ./exact_pass { ExactPass }
 import ./first_pass { FirstPass }
 import ./lines { BadLine, Lines, Separator }
 import ./report
+import ./sample { Sample }
 
 // Suggests products that are often bought together. FILE has a basket on each line.
 data Options {
@@ -52,18 +53,18 @@ type OutputLost { cause: io.Error }
 fn run(options: Options) {
   file = BasketFile.open(options.file.path())
   per_shard = budget.buckets_per_shard(options.memory.bytes, file.size())
-  var first_pass = FirstPass.new(per_shard)
+  var first_pass = FirstPass.new(take_sample(file, options), per_shard)
   file.each_batch(numbers => first_pass.add(parse(file, numbers, options, first_pass.catalog)))
   survey = first_pass.finish(options.min_count)
   if options.stats { io.print_error("pass 1: {survey.summary()}") }
 
-  plan = budget.plan(options.memory.bytes, per_shard, u32(survey.frequent.size()))
+  plan = budget.plan(options.memory.bytes, per_shard, u32(survey.frequent.size))
   write_output(print => print(report.header))
   var first = 0, pass_number = 1
-  while first < survey.frequent.size() {
+  while first < survey.frequent.size {
     pass_number += 1
     var pass = ExactPass.new(survey, plan, first)
-    file.each_batch(numbers => pass.add(parse(file, numbers, options, survey.frequent), survey))
+    file.each_batch(numbers => pass.add(parse(file, numbers, options, survey.catalog), survey))
     var pairs = pass.finish(survey.min_count)
     if options.stats { io.print_error("pass {pass_number}: {pairs.summary()}") }
 
@@ -71,6 +72,15 @@ fn run(options: Options) {
     write_output(print => report.write(pairs, survey, plan.spare_slots, print))
     first = pairs.end
   }
+}
+
+fn take_sample(file: BasketFile, options: Options) -> Sample {
+  var found = Sample.new()
+  for numbers in sample.batches(file.block_count()) {
+    found.add(parse(file, numbers, options, found.catalog))
+  }
+
+  found.ranked()
 }
 
 fn parse(file: BasketFile, numbers: [Int], options: Options, catalog: Catalog) -> List<Lines> {

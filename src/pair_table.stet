@@ -1,6 +1,6 @@
 // The exact table: a hash table of pairs and their counts, with open addressing and a limit on its
 // size.
-import ./catalog { ProductId }
+import ./first_pass { Place }
 
 pub const slot_bytes = 16
 const initial_slots = 64
@@ -9,13 +9,13 @@ const initial_slots = 64
 // take beside the new ones.
 pub const last_growth = 8
 
-// Two different products.
-pub data Pair { owner: ProductId, partner: ProductId }
+// Two different products. `due` is the one that a pass has to have in its range to count the pair.
+pub data Pair { due: Place, other: Place }
 
 // A slot is empty if its count is 0.
 pub data PairCount { pair: Pair, count: Size }
 
-const empty = PairCount { pair: Pair { owner: 0, partner: 0 }, count: 0 }
+const empty = PairCount { pair: Pair { due: 0, other: 0 }, count: 0 }
 
 pub type PairTable { slots: List<PairCount>, pub readonly size: Size = 0, max_slots: Size }
 
@@ -49,7 +49,7 @@ pub inline fn PairTable.increment(edit self, pair: Pair) {
 }
 
 fn PairTable.grow(edit self) {
-  var larger = List.filled(size_within(4 * @slots.size, @max_slots), empty)
+  var larger = List.filled(size_within(2 * @slots.size, @max_slots), empty)
   for entry in @slots {
     if entry.count > 0 { larger[find_slot(larger, entry.pair)] = entry }
   }
@@ -57,8 +57,8 @@ fn PairTable.grow(edit self) {
   @slots = larger
 }
 
-// Removes the pairs whose owner is `end` or above, without a second table.
-pub fn PairTable.keep_owners_below(edit self, end: Int) {
+// Removes the pairs whose `due` is `end` or above, without a second table.
+pub fn PairTable.keep_due_below(edit self, end: Int) {
   // A gap could hide the entries after it, so each one is taken out and put back. The sweep starts
   // at an empty slot, so that it never begins in the middle of a run.
   var at = @slots.find_where(entry => entry.count == 0) else panic("some slots are always empty")
@@ -66,7 +66,7 @@ pub fn PairTable.keep_owners_below(edit self, end: Int) {
     at = next_slot(at, @slots.size)
     if @slots[at].count == 0 { continue }
     entry = replace(edit @slots[at], empty)
-    if entry.pair.owner < end { @slots[find_slot(@slots, entry.pair)] = entry } else { @size -= 1 }
+    if entry.pair.due < end { @slots[find_slot(@slots, entry.pair)] = entry } else { @size -= 1 }
   }
 }
 
@@ -88,7 +88,7 @@ inline fn next_slot(at: Size, slot_count: Size) -> Int {
 
 // This mustn't be the buckets' hash, or the survivors would bunch up where the buckets were busy.
 inline fn home_slot(pair: Pair, slot_count: Size) -> Int {
-  mixed = ((u64(pair.partner) << 32) | u64(pair.owner)) *% 0xbf58_476d_1ce4_e5b9
+  mixed = ((u64(pair.other) << 32) | u64(pair.due)) *% 0xbf58_476d_1ce4_e5b9
   hash = (mixed ^ (mixed >> 32)) *% 0x94d0_49bb_1331_11eb
   Int(hash.mul_high(u64(slot_count)))
 }

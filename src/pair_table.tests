@@ -1,5 +1,5 @@
 type Small = u32 where it < 6
-type Step = increment(Small, Small) | keep_owners_below(Small)
+type Step = increment(Small, Small) | keep_due_below(Small)
 
 fn counts_in(take table: PairTable) -> Map<Pair, Int> {
   counts = table.into_counts(_ => true)
@@ -14,14 +14,14 @@ test "it agrees with a Map" (steps: List<Step>, extra_slots: u8) {
   var table = PairTable.new(max_slots), model = Map<Pair, Int>()
   for step in steps {
     match step {
-      :increment(owner, offset) => if not table.is_full() {
-        pair = Pair { owner, partner: owner + 1 + offset }
+      :increment(due, offset) => if not table.is_full() {
+        pair = Pair { due, other: due + 1 + offset }
         table.increment(pair)
         model.increment(pair)
       }
-      :keep_owners_below(end) => {
-        table.keep_owners_below(end)
-        model.retain((pair, _) => pair.owner < end)
+      :keep_due_below(end) => {
+        table.keep_due_below(end)
+        model.retain((pair, _) => pair.due < end)
       }
     }
 
@@ -34,14 +34,14 @@ test "counts survive growth and removal, and the table stays within its limit" {
   max_slots = each(511, 512, 3000)
   var table = PairTable.new(max_slots), model = Map<Pair, Int>()
   while not table.is_full() {
-    pair = Pair { owner: u32(model.size % 50), partner: u32(50 + model.size) }
+    pair = Pair { due: u32(model.size % 50), other: u32(50 + model.size) }
     table.increment(pair)
     model.increment(pair)
   }
 
   expect table.slots.size == max_slots and model.size == max_slots * 3 / 4
-  table.keep_owners_below(30)
-  model.retain((pair, _) => pair.owner < 30)
+  table.keep_due_below(30)
+  model.retain((pair, _) => pair.due < 30)
   for pair in model.keys() {
     table.increment(pair)
     model.increment(pair)

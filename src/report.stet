@@ -1,8 +1,7 @@
 // Prints each product's companions, a line for each, with the highest lift first.
 import parallel
-import ./catalog { ProductId }
 import ./exact_pass { FrequentPairs }
-import ./first_pass { Survey }
+import ./first_pass { Place, Survey }
 import ./lift { Counts }
 import ./pair_table { PairCount }
 
@@ -13,14 +12,14 @@ const lines_per_job = 1024
 const jobs_per_round = 32
 
 // It's no larger than a table's slot, which is the unit that room is given in.
-type Line { product: ProductId, companion: ProductId, together: Size }
+type Line { product: Place, companion: Place, together: Size }
 
 const blank_line = Line { product: 0, companion: 0, together: 0 }
 
 // Lift is the same in both directions, so a pair is a suggestion for both its products or neither.
 pub fn keep_suggestions(edit pairs: FrequentPairs, survey: Survey) {
   pairs.lists.parallel_each((_, edit list) => {
-    list.retain(entry => owners_line(entry).counts(survey).is_suggested())
+    list.retain(entry => due_line(entry).counts(survey).is_suggested())
   })
 }
 
@@ -63,7 +62,7 @@ fn gather(pairs: FrequentPairs, first: Size, bounds: [Int], edit lines: [Line]) 
 inline fn each_line(pairs: FrequentPairs, first: Size, end: Size, visit: fn(Line)) {
   for list in pairs.lists {
     for entry in list {
-      line = owners_line(entry)
+      line = due_line(entry)
       if first <= line.product < end { visit(line) }
       if first <= line.companion < end {
         visit(Line { ..line, product: line.companion, companion: line.product })
@@ -72,8 +71,8 @@ inline fn each_line(pairs: FrequentPairs, first: Size, end: Size, visit: fn(Line
   }
 }
 
-fn owners_line(entry: PairCount) -> Line {
-  Line { product: entry.pair.owner, companion: entry.pair.partner, together: entry.count }
+fn due_line(entry: PairCount) -> Line {
+  Line { product: entry.pair.due, companion: entry.pair.other, together: entry.count }
 }
 
 // Orders two lines of the same product. Equal lifts go by count, and then by name.
@@ -95,7 +94,7 @@ fn text_of(lines: [Line], survey: Survey) -> Text {
   var text = ""
   for line in lines {
     hundredths = line.counts(survey).lift_in_hundredths()
-    text.add("{survey.frequent.name(line.product)}\t{survey.frequent.name(line.companion)}\t")
+    text.add("{survey.name(line.product)}\t{survey.name(line.companion)}\t")
     text.add("{line.together}\t{hundredths / 100}.{(hundredths % 100).zero_pad(2)}\n")
   }
 

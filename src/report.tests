@@ -4,8 +4,8 @@ import ./surveys { survey_of }
 // Reports on the products in first..end, of which a is 0 and e is 4.
 fn report_on(first: Size, end: Size, room: Size) -> Text {
   survey = survey_of(["a,b,c,d,e\na,c\nc\nf\nf\nf\n"], 1)
-  lists = [(1, 0, 1), (0, 2, 2), (0, 4, 1), (0, 3, 1)].map(((owner, partner, count)) => {
-    List.filled(1, PairCount { pair: Pair { owner: u32(owner), partner: u32(partner) }, count })
+  lists = [(1, 0, 1), (0, 2, 2), (0, 4, 1), (0, 3, 1)].map(((due, other, count)) => {
+    List.filled(1, PairCount { pair: Pair { due: u32(due), other: u32(other) }, count })
   })
 
   var out = List<u8>()
@@ -38,7 +38,7 @@ test "more lines than one round's are printed in order" {
   for a in 0..200 {
     for b in 0..200 {
       if a < b {
-        entries.push(PairCount { pair: Pair { owner: u32(a), partner: u32(b) }, count: 1 })
+        entries.push(PairCount { pair: Pair { due: u32(a), other: u32(b) }, count: 1 })
       }
 
       if a != b { expected.add("{names[a]}\t{names[b]}\t1\t1.00\n") }

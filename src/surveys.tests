@@ -1,9 +1,21 @@
-// Makes a first pass for the tests of what comes after it.
+// Prepares the input of the tests of the passes.
+import ./catalog { Catalog }
 import ./first_pass { FirstPass, Survey }
-import ./lines
+import ./lines { Lines }
+import ./sample { Sample }
 
+// Parses baskets whose products are named by their ids.
+pub fn numbered(baskets: [List<u8>]) -> Lines {
+  var catalog = Catalog.new()
+  for id in 0..256 { _ = catalog.find_or_add("{id}") }
+  lines.parse(baskets.map(basket => basket.map(id => "{id}").join(",")).join("\n"), ',', catalog)
+}
+
+// The first block is the sample.
 pub fn survey_of(blocks: [Text], min_count: Int, buckets_per_shard: Size = 100) -> Survey {
-  var pass = FirstPass.new(buckets_per_shard)
+  var sample = Sample.new()
+  for block in blocks.first_items(1) { sample.add([lines.parse(block, ',', sample.catalog)]) }
+  var pass = FirstPass.new(sample.ranked(), buckets_per_shard)
   for block in blocks { pass.add([lines.parse(block, ',', pass.catalog)]) }
   pass.finish(min_count)
 }
