@@ -1,110 +1,128 @@
-// The Park-Chen-Yu filter. Each pair is hashed to a bucket, whose counter it shares with others. A
-// pair can't be more frequent than its bucket, so one in a quiet bucket needn't be counted exactly.
-import ./catalog { ProductId }
-import ./purchases { Purchases, shard_count, shard_of }
+// The Park-Chen-Yu filter, for one shard. Each pair is hashed to a bucket, whose counter it may
+// share with others. A pair can't be more frequent than its bucket, so one in a quiet bucket
+// needn't be counted exactly.
+import ./layout { Layout, fetch_ahead }
+import ./purchases { Purchases }
 
-// A counter stops here instead of wrapping, so a full one stands for any larger count.
-const full: u16 = 0xffff
+// A counter stops when it's full instead of wrapping, so a full one stands for any larger count.
+// The narrower the counters are, the more of them stay in the cache.
+pub table Width | bits: Int | full: u16 {
+  four          | 4         | 0xf
+  eight         | 8         | 0xff
+  sixteen       | 16        | 0xffff
+}
 
-// The counters are too large for the cache, so this many are fetched ahead of their updates.
-const batch_size = 256
+pub fn Width.for_count(min_count: Int) -> Width {
+  if min_count <= 0xf { :four } else if min_count <= 0xff { :eight } else { :sixteen }
+}
 
-pub type BucketsPerShard = Int where 1 <= it <= 1 << 48
-
-pub type Counters { per_shard: BucketsPerShard, counts: List<u16> }
+// Each word holds one or more counters, with the first in its lowest bits.
+pub type Counters { layout: Layout, min_count: Int, words: List<u16> }
 
 // One bit for each bucket, which is set if a frequent pair could be in it.
-pub type BusyBuckets { per_shard: BucketsPerShard, words: List<u64> }
+pub type BusyBuckets { pub readonly layout: Layout, words: List<u64> }
 
-pub fn Counters.new(per_shard: BucketsPerShard) -> Counters {
-  Counters { per_shard, counts: List.filled(per_shard * shard_count, u16(0)) }
+pub fn Counters.new(take layout: Layout, min_count: Int) -> Counters {
+  words = List.filled((layout.size * Width.for_count(min_count).bits).ceil_div(16), u16(0))
+  Counters { layout, min_count, words }
 }
 
-// Adds every pair in the batch.
-pub fn Counters.add_pairs(edit self, purchases: Purchases) {
-  @counts.parallel_chunks(@per_shard, (first, edit counts) => {
-    add_shard_pairs(edit counts, purchases, first / counts.size)
-  })
-}
-
-fn add_shard_pairs(edit counts: [u16], purchases: Purchases, shard: Int) {
-  var batch = [0; batch_size], size = 0
-  purchases.each(shard, (owner, partners) => {
-    for partner in partners {
-      bucket = bucket_in_shard(owner, partner, counts.size)
-      counts.prefetch(bucket)
-      batch[size] = bucket
-      size += 1
-      if size == batch_size {
-        add_batch(edit counts, batch)
-        size = 0
-      }
+// Adds every pair that the shard owns.
+pub simd fn Counters.add_pairs(edit self, purchases: Purchases, shard: Int) {
+  width = Width.for_count(@min_count)
+  edit words = @words[..]
+  @layout.each_batch(purchases, shard, false, (batch, size) => {
+    // Each width gets its own copy of the loop.
+    match width {
+      :four => add_batch(edit words, batch.buckets, size, :four)
+      :eight => add_batch(edit words, batch.buckets, size, :eight)
+      :sixteen => add_batch(edit words, batch.buckets, size, :sixteen)
     }
   })
-
-  add_batch(edit counts, batch[..size])
 }
 
-fn add_batch(edit counts: [u16], buckets: [Int]) {
-  for bucket in buckets { counts[bucket] = incremented(counts[bucket]) }
+inline fn add_batch(edit words: [u16], buckets: [u32], size: Size, width: Width) {
+  require size + fetch_ahead <= buckets.size
+
+  per_word = 16 / width.bits
+  for bucket in buckets[..fetch_ahead] { words.prefetch(Int(bucket) / per_word) }
+  for n in 0..size {
+    words.prefetch(Int(buckets[n + fetch_ahead]) / per_word)
+    edit word = words[Int(buckets[n]) / per_word]
+    word = incremented(word, Int(buckets[n]) % per_word, width)
+  }
 }
 
-inline fn incremented(counter: u16) -> u16 { counter + u16(Int(counter < full)) }
+inline fn counter_in(word: u16, position: Int, width: Width) -> u16 {
+  (word >> (position * width.bits)) & width.full
+}
 
-inline fn is_busy(counter: u16, min_count: Int) -> Bool { counter >= min(min_count, Int(full)) }
+inline fn incremented(word: u16, position: Int, width: Width) -> u16 {
+  word + (u16(Int(counter_in(word, position, width) != width.full)) << (position * width.bits))
+}
+
+inline fn is_busy(counter: u16, min_count: Int, width: Width) -> Bool {
+  counter >= u16(min_count.clamp(0, width.full))
+}
 
 // What a counter holds after some number of pairs have been added to it.
-spec fn counter_after(pairs: Int) -> u16 { u16(pairs.clamp(0, 0xffff)) }
+spec fn counter_after(pairs: Int, width: Width) -> u16 { u16(pairs.clamp(0, width.full)) }
 
-pub proof fn a_counter_never_hides_a_frequent_pair(pairs: Size, min_count: Int) {
-  claim counter_after(0) == 0 and incremented(counter_after(pairs)) == counter_after(pairs + 1)
-  claim if pairs >= min_count { is_busy(counter_after(pairs), min_count) }
+pub proof fn a_counter_never_hides_a_frequent_pair(pairs: Size, min_count: Int, width: Width) {
+  require width == Width.for_count(min_count)
+
+  claim if pairs >= min_count { is_busy(counter_after(pairs, width), min_count, width) }
 
   // Nor does it let everything through.
-  claim if pairs < min_count <= 0xffff { not is_busy(counter_after(pairs), min_count) }
+  claim if pairs < min_count <= 0xffff {
+    not is_busy(counter_after(pairs, width), min_count, width)
+  }
 }
 
-// Keeps one bit of each counter, and frees the rest.
-pub fn Counters.into_busy(take self, min_count: Int) -> BusyBuckets {
-  var words = List.filled(@counts.size.ceil_div(64), u64(0))
-  words.parallel_chunks(4096, (first, edit part) => {
-    for i, edit word in part {
-      word = busy_bits(@counts.chunk_up_to(first + i, 64), min_count)
+pub proof fn a_pair_adds_to_its_own_counter_alone(word: u16, own: Int, any: Int, width: Width) {
+  require 0 <= own < 16 / width.bits, 0 <= any < 16 / width.bits
+
+  claim counter_in(incremented(word, own, width), any, width)
+    == counter_after(Int(counter_in(word, any, width)) + Int(any == own), width)
+}
+
+// Keeps one bit of each counter.
+pub simd fn Counters.busy(self) -> BusyBuckets {
+  words = match Width.for_count(@min_count) {
+    :four => busy_bits(@words, @min_count, :four)
+    :eight => busy_bits(@words, @min_count, :eight)
+    :sixteen => busy_bits(@words, @min_count, :sixteen)
+  }
+
+  BusyBuckets { layout: @layout, words }
+}
+
+inline fn busy_bits(words: [u16], min_count: Int, width: Width) -> List<u64> {
+  per_word = 16 / width.bits
+  step = 64 / per_word
+  var bits = List.filled(words.size.ceil_div(step), u64(0))
+  for n, edit some_bits in bits {
+    var found: u64 = 0
+    for at, word in words.chunk_up_to(n, step) {
+      var of_word: u64 = 0
+      for k in 0..per_word {
+        of_word |= u64(Int(is_busy(counter_in(word, k, width), min_count, width))) << k
+      }
+
+      found |= of_word << (at * per_word)
     }
-  })
 
-  BusyBuckets { per_shard: @per_shard, words }
-}
+    some_bits = found
+  }
 
-fn busy_bits(counts: [u16], min_count: Int) -> u64 {
-  require counts.size <= 64
-
-  var bits: u64 = 0
-  for i, counter in counts { bits |= u64(Int(is_busy(counter, min_count))) << i }
   bits
 }
 
-// Returns false only for a pair that's in fewer baskets than the minimum count.
-pub inline fn BusyBuckets.may_be_frequent(self, a: ProductId, b: ProductId) -> Bool {
-  bucket = @bucket_of(a, b)
-  (@words[bucket >> 6] >> (bucket & 63)) & 1 == 1
+// Returns false only if each of the bucket's pairs is in fewer baskets than the minimum count.
+pub inline fn BusyBuckets.has(self, bucket: u32) -> Bool {
+  (@words[bucket >> 6] >> Int(bucket & 63)) & 1 == 1
 }
 
-pub inline fn BusyBuckets.prefetch(self, a: ProductId, b: ProductId) {
-  @words.prefetch(@bucket_of(a, b) >> 6)
-}
+pub inline fn BusyBuckets.prefetch(self, bucket: u32) { @words.prefetch(bucket >> 6) }
 
-inline fn BusyBuckets.bucket_of(self, a: ProductId, b: ProductId) -> Int {
-  owner = max(a, b)
-  shard_of(owner) * @per_shard + bucket_in_shard(owner, min(a, b), @per_shard)
-}
-
-pub fn BusyBuckets.size(self) -> Int { @per_shard * shard_count }
-
-pub fn BusyBuckets.busy_count(self) -> Int { @words.sum(word => word.count_ones()) }
-
-inline fn bucket_in_shard(owner: ProductId, partner: ProductId, per_shard: Size) -> Int {
-  mixed = ((u64(owner) << 32) | u64(partner)) *% 0x9e37_79b9_7f4a_7c15
-  hash = (mixed ^ (mixed >> 32)) *% 0xd6e8_feb8_6659_fd93
-  Int(hash.mul_high(u64(per_shard)))
-}
+pub simd fn BusyBuckets.count(self) -> Int { @words.sum(word => word.count_ones()) }

@@ -1,17 +1,37 @@
+import ./purchases { shard_of }
 import ./surveys { numbered }
 
-fn busy_after(lines: [List<u8>], per_shard: BucketsPerShard, min_count: Int) -> BusyBuckets {
-  var purchases = Purchases.new(), counters = Counters.new(per_shard)
+type Filter { shards: List<BusyBuckets> }
+
+// Each of the first products has a row of up to `row_width` buckets.
+fn busy_after(lines: [List<u8>], scattered: Size, min_count: Int, row_width: u32 = 0) -> Filter {
+  var purchases = Purchases.new(), shards = List<BusyBuckets>()
   purchases.read([numbered(lines)], none)
-  counters.add_pairs(purchases)
-  counters.into_busy(min_count)
+  widths = List.filled_by(16, id => min(u32(id), row_width))
+  for shard, own in layout.by_shard(widths, layout.row_buckets(widths) + scattered) {
+    var counters = Counters.new(own, min_count)
+    counters.add_pairs(purchases, shard)
+    shards.push(counters.busy())
+  }
+
+  Filter { shards }
 }
+
+fn Filter.may_be_frequent(self, a: u32, b: u32) -> Bool {
+  busy = @shards[shard_of(max(a, b))]
+  busy.has(busy.layout.bucket_of(max(a, b), min(a, b)))
+}
+
+fn Filter.busy_count(self) -> Int { @shards.sum(busy => busy.count()) }
+
+fn Filter.size(self) -> Int { @shards.sum(busy => Int(busy.layout.size)) }
 
 type FewProducts = u8 where it < 20
 
 test "a frequent pair survives" (lines: List<List<FewProducts>>, size: u8, threshold: u8) {
   min_count = 1 + Int(threshold) % 4
-  busy = busy_after(lines.map(line => line.map(id => u8(id))), 1 + Int(size), min_count)
+  busy =
+    busy_after(lines.map(line => line.map(id => u8(id))), 2 + Int(size), min_count, u32(size % 7))
   for a in 0..20 {
     for b in 0..20 {
       together = lines.count(line => line.has(u8(a)) and line.has(u8(b)))
@@ -25,13 +45,26 @@ test "a rare pair is turned away, unless it shares a busy bucket" {
   roomy = busy_after(lines, 1000, 2)
   expect roomy.may_be_frequent(1, 3) and not roomy.may_be_frequent(2, 3)
   expect roomy.busy_count() == 1 and roomy.size() == 8000
-  expect busy_after(lines, 1, 2).may_be_frequent(2, 3)
+
+  // With only two buckets, product 2 or 0 has to share one with product 1.
+  crowded = busy_after([[1, 3], [1, 3], [2, 3], [0, 3]], 2, 2)
+  expect crowded.may_be_frequent(2, 3) or crowded.may_be_frequent(0, 3)
+  expect not busy_after(lines, 2, 2, row_width: 3).may_be_frequent(2, 3)
 }
 
 test "a counter doesn't wrap" {
   pair: List<u8> = [1, 2]
   busy = busy_after(List.filled(65_540, pair), 10, each(65_535, 65_540))
   expect busy.may_be_frequent(1, 2)
+}
+
+test "a counter of each width is busy from the minimum count on" {
+  pair: List<u8> = [1, u8(each(8..12))]
+  min_count = each(15, 16, 255, 256)
+  count = min_count + each(-1, 0, 1, 300)
+  busy = busy_after(List.filled(count, pair), each(9, 100), min_count)
+  expect busy.may_be_frequent(1, pair[1]) == (count >= min_count)
+  expect busy.busy_count() == Int(count >= min_count)
 }
 
 test "the hash spreads the pairs evenly" {

@@ -1,33 +1,65 @@
 // Divides the memory allowance. The first pass spends it on counters and their bits. The later
 // passes keep the bits, and spend the rest on the exact tables and on some spare room, which holds
 // a table's old slots while it grows, and then the companions that wait to be printed.
-import ./buckets { BucketsPerShard }
+import ./buckets { Width }
+import ./layout { BucketCount, Layout }
 import ./pair_table { capacity, last_growth, slot_bytes }
 import ./purchases { shard_count }
+import ./sample { Sample }
 
 // In bytes. The upper limit is more than any machine can address.
 pub type Allowance = Int where 1 << 10 <= it <= 1 << 48
 
-// More buckets than this would be nearly all empty, and would only slow down a small job.
-const max_buckets_per_input_byte = 4
+// In case the sample misleads, a file gets this many buckets for each of its first 256K bytes.
+const least_buckets_per_byte = 4
 
 pub type TableCount = Int where 1 <= it <= shard_count
 
 pub data Plan { table_count: TableCount, slots_per_table: Size, spare_slots: Size }
 
-pub fn buckets_per_shard(allowance: Allowance, input_bytes: Size) -> BucketsPerShard {
+// Returns the most buckets that a shard can have.
+fn affordable_buckets(allowance: Allowance, width: Width) -> BucketCount {
   // The counters and their bits fit together.
-  claim 2 * shard_count * result + bit_bytes(result) <= allowance
+  claim counter_bytes(result, width) + bit_bytes(result) <= allowance
 
-  // A bucket takes 17 bits, and the last word of bits may be partly unused.
-  affordable = (allowance - 8) * 8 / (17 * shard_count)
-  min(affordable, 1 + input_bytes * max_buckets_per_input_byte / shard_count)
+  // The last word of counters and the last of bits may be partly unused.
+  min((allowance / shard_count - 10) * 8 / (width.bits + 1), 1 << 31)
 }
 
-fn bit_bytes(per_shard: BucketsPerShard) -> Int { (per_shard * shard_count).ceil_div(64) * 8 }
+spec fn counter_bytes(per_shard: BucketCount, width: Width) -> Int {
+  shard_count * (per_shard * width.bits).ceil_div(16) * 2
+}
+
+fn bit_bytes(per_shard: BucketCount) -> Int { shard_count * per_shard.ceil_div(64) * 8 }
+
+// Returns each shard's layout. It has just enough buckets that few will be busy by chance, since
+// any more would only fall out of the cache.
+pub fn layouts(
+  allowance: Allowance,
+  min_count: Int,
+  sample: Sample,
+  input_bytes: Size,
+  block_count: Size,
+) -> List<Layout> {
+  affordable = affordable_buckets(allowance, Width.for_count(min_count))
+  fewest = 2 + min(input_bytes, 1 << 18) * least_buckets_per_byte / shard_count
+
+  // This is how many pairs a bucket is meant to get.
+  var load = min(F64(min_count) / 4.0, 8.0 + F64(min(min_count, 0xffff)) / 16.0)
+  loop {
+    forecast = sample.forecast(block_count, load)
+    in_rows = layout.row_buckets(forecast.widths)
+    scattered = (forecast.other_pairs / load / F64(shard_count)).to_int_clamped(2, 1 << 40)
+    if in_rows + scattered <= affordable or in_rows == 0 {
+      return layout.by_shard(forecast.widths, min(in_rows + max(scattered, fewest), affordable))
+    }
+
+    load *= 1.2
+  }
+}
 
 // `products` is the number of frequent products.
-pub fn plan(allowance: Allowance, per_shard: BucketsPerShard, products: u32) -> Plan {
+pub fn plan(allowance: Allowance, per_shard: BucketCount, products: u32) -> Plan {
   require bit_bytes(per_shard) <= allowance
 
   // There's always room for one product's companions, so every pass gets somewhere.

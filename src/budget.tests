@@ -1,17 +1,29 @@
+import ./lines
+
 test "nearly all of the allowance is used" {
-  per_shard = buckets_per_shard(64 << 20, 1 << 30)
-  expect per_shard * shard_count == 31_580_632
+  per_shard = affordable_buckets(64 << 20, :sixteen)
+  expect per_shard * shard_count == 31_580_600
   expect plan(64 << 20, per_shard, 50_000)
     == Plan { table_count: 8, slots_per_table: 438_620, spare_slots: 438_616 }
 }
 
 test "a small input gets few buckets" {
-  expect buckets_per_shard(1 << 40, 0) == 1
-  expect buckets_per_shard(1 << 40, 1000) == 501
+  expect layouts(1 << 40, 10, Sample.new(), 0, 0)[0].size == 2
+  expect layouts(1 << 40, 10, Sample.new(), 1000, 1)[0].size == 502
 }
 
 test "a tight allowance has fewer tables, and in the end room for just one product" {
   expect plan(1 << 19, 100, 5000).table_count == 4
   expect plan(1 << 10, 29, 5000)
     == Plan { table_count: 1, slots_per_table: 6668, spare_slots: 5000 }
+}
+
+test "the buckets fit the allowance, however many the sample asks for" (kilobytes: u8, count: u16) {
+  var sample = Sample.new()
+  sample.add([lines.parse(List.filled_by(300, n => "{n}").join(","), ',', sample.catalog)])
+  allowance = (1 + Int(kilobytes)) << 10
+  min_count = 1 + Int(count) % 300
+  for own in layouts(allowance, min_count, sample.ranked(), 1 << 40, 1 << 23) {
+    expect own.size <= affordable_buckets(allowance, Width.for_count(min_count))
+  }
 }

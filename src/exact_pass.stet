@@ -7,16 +7,13 @@
 // Products are given by their places here. A pair is *due* with its lower product, unless that one
 // was dealt with in an earlier pass. So if a product is in the range, all its pairs are due in it,
 // however much the range shrinks.
+import ./buckets { BusyBuckets }
 import ./budget { Plan }
-import ./catalog { ProductId }
 import ./first_pass { Place, Survey, no_place }
+import ./layout { Batch, BatchSize, batch_room, fetch_ahead }
 import ./lines { Lines }
 import ./pair_table { Pair, PairCount, PairTable }
 import ./purchases { Interest, Purchases, shard_count }
-
-// The bits and the tables are too large for the cache, so they're fetched for this many pairs
-// ahead.
-const batch_size = 256
 
 // The table has every survivor so far that's due in first..end, from the shards that share it.
 type Tally { table: PairTable, first: Size, end: Size }
@@ -94,35 +91,37 @@ pub fn FrequentPairs.summary(self) -> Text {
   "{products}, {@lists.sum(list => list.size)} of {@survivors} surviving pairs frequent"
 }
 
-type Candidate { owner: ProductId, partner: ProductId }
-
-fn Tally.add_survivors(edit self, purchases: Purchases, shard: Int, survey: Survey) {
-  var batch = [Candidate { owner: 0, partner: 0 }; batch_size], size = 0
-  purchases.each(shard, (owner, partners) => {
-    for partner in partners {
-      survey.busy.prefetch(owner, partner)
-      batch[size] = Candidate { owner, partner }
-      size += 1
-      if size == batch_size {
-        @add_batch(batch, survey)
-        size = 0
-      }
+simd fn Tally.add_survivors(edit self, purchases: Purchases, shard: Int, survey: Survey) {
+  busy = survey.busy[shard]
+  var survivors = [u16(0); batch_room], pairs = [Pair { due: 0, other: 0 }; batch_room]
+  busy.layout.each_batch(purchases, shard, true, (batch, size) => {
+    count = list_survivors(batch, size, busy, edit survivors)
+    for n, at in survivors[..count] {
+      pairs[n] = pair_of(survey.places[batch.owners[at]], survey.places[batch.partners[at]], @first)
+      @table.prefetch(pairs[n])
     }
-  })
 
-  @add_batch(batch[..size], survey)
+    for pair in pairs[..count] { @count(pair) }
+  })
 }
 
-fn Tally.add_batch(edit self, candidates: [Candidate], survey: Survey) {
-  var pairs = [Pair { due: 0, other: 0 }; batch_size], size = 0
-  for pair in candidates {
+// Lists the positions of the pairs whose buckets were busy, and returns how many there are.
+inline fn list_survivors(
+  batch: Batch,
+  size: BatchSize,
+  busy: BusyBuckets,
+  edit survivors: [u16; batch_room],
+) -> Size {
+  var count = 0
+  for at in 0..size {
+    busy.prefetch(batch.buckets[at + fetch_ahead])
+
     // Whether a pair survives is too hard to predict for a branch.
-    pairs[size] = pair_of(survey.places[pair.owner], survey.places[pair.partner], @first)
-    size += Int(survey.busy.may_be_frequent(pair.owner, pair.partner))
+    survivors[count] = u16(at)
+    count += Int(busy.has(batch.buckets[at]))
   }
 
-  for pair in pairs[..size] { @table.prefetch(pair) }
-  for pair in pairs[..size] { @count(pair) }
+  count
 }
 
 inline fn pair_of(a: Place, b: Place, first: Size) -> Pair {

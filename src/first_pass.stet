@@ -1,17 +1,21 @@
 // The first pass counts the baskets and each product exactly, and the pairs only by their buckets.
-import ./buckets { BucketsPerShard, BusyBuckets, Counters }
+import parallel
+import ./buckets { BusyBuckets, Counters }
 import ./catalog { Catalog, ProductId }
+import ./layout { Layout }
 import ./lines { Lines }
 import ./purchases { Purchases, row_of, shard_count, shard_of }
-import ./sample { Sample }
+
+// The product counts are by row.
+type Shard { counters: Counters, product_counts: List<Size> = [] }
 
 pub type FirstPass {
+  min_count: Int,
   purchases: Purchases = Purchases.new(),
   pub readonly catalog: Catalog,
   line_count: Size = 0,
   basket_count: Size = 0,
-  product_counts: List<List<Size>>,  // By shard, and then by row.
-  counters: Counters,
+  shards: List<Shard>,
 }
 
 // A frequent product's position among them all, in order of name.
@@ -30,15 +34,13 @@ pub type Survey {
   pub readonly places: List<Place>,        // By id.
   pub readonly frequent: List<ProductId>,  // By place.
   pub readonly counts: List<Size>,         // By place: how many baskets have the product.
-  pub readonly busy: BusyBuckets,
+  pub readonly busy: List<BusyBuckets>,    // By shard.
 }
 
-pub fn FirstPass.new(take sample: Sample, buckets_per_shard: BucketsPerShard) -> FirstPass {
-  FirstPass {
-    catalog: sample.catalog,
-    product_counts: List.filled(shard_count, List<Size>()),
-    counters: Counters.new(buckets_per_shard),
-  }
+// The catalog has the products that the layouts were made for.
+pub fn FirstPass.new(take catalog: Catalog, layouts: [Layout], min_count: Int) -> FirstPass {
+  shards = layouts.map(layout => Shard { counters: Counters.new(layout, min_count) })
+  FirstPass { min_count, catalog, shards }
 }
 
 // The blocks have to have been parsed with this pass's catalog.
@@ -51,39 +53,42 @@ pub fn FirstPass.add(edit self, take blocks: List<Lines>) {
 
   @purchases.read(blocks, none)
   @basket_count += @purchases.basket_count()
-  @counters.add_pairs(@purchases)
-  @product_counts.parallel_each((shard, edit counts) => {
-    counts.grow_to(@catalog.size().ceil_div(shard_count), 0)
-    @purchases.each(shard, (owner, _) => { counts[row_of(owner)] += 1 })
+  @shards.parallel_each((number, edit shard) => {
+    shard.product_counts.grow_to(@catalog.size().ceil_div(shard_count), 0)
+    @purchases.each(number, (owner, _) => { shard.product_counts[row_of(owner)] += 1 })
+    shard.counters.add_pairs(@purchases, number)
   })
 }
 
-pub fn FirstPass.finish(take self, min_count: Int) -> Survey {
+pub fn FirstPass.finish(take self) -> Survey {
   frequent = List
     .filled_by(@catalog.size(), id => ProductId(id))
-    .filter(id => @count_of(id) >= min_count)
+    .filter(id => @count_of(id) >= @min_count)
     .sorted_by(id => @catalog.name(id))
   var places = List.filled(@catalog.size(), no_place)
   for place, id in frequent { places[id] = Place(place) }
   counts = frequent.map(id => @count_of(id))
   Survey {
-    min_count,
+    min_count: @min_count,
     basket_count: @basket_count,
-    purchase_count: @product_counts.sum(of_shard => of_shard.sum()),
+    purchase_count: @shards.sum(shard => shard.product_counts.sum()),
     catalog: take @catalog,
     places,
     frequent,
     counts,
-    busy: (take @counters).into_busy(min_count),
+    busy: parallel.map(@shards, shard => shard.counters.busy()),
   }
 }
 
-fn FirstPass.count_of(self, id: ProductId) -> Size { @product_counts[shard_of(id)][row_of(id)] }
+fn FirstPass.count_of(self, id: ProductId) -> Size {
+  @shards[shard_of(id)].product_counts[row_of(id)]
+}
 
 pub inline fn Survey.name(self, place: Place) -> Str { @catalog.name(@frequent[place]) }
 
 pub fn Survey.summary(self) -> Text {
   baskets_read = @basket_count.with_noun("basket", "baskets")
   products = "{@frequent.size} of {@catalog.size()} products frequent"
-  "{baskets_read}, {products}, {@busy.busy_count()} of {@busy.size()} buckets busy"
+  busy_count = @busy.sum(busy => busy.count())
+  "{baskets_read}, {products}, {busy_count} of {@busy.sum(busy => Int(busy.layout.size))} buckets busy"
 }

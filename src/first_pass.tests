@@ -6,8 +6,10 @@ test "the frequent products are counted across blocks, and put in order of name"
   expect survey.basket_count == 3 and survey.catalog.size() == 4 and survey.frequent.size == 2
   expect survey.name(0) == "ayran" and survey.name(1) == "simit"
   expect survey.counts == [2, 3]
-  expect survey.busy.may_be_frequent(survey.frequent[0], survey.frequent[1])
-  expect survey.busy.busy_count() == 1
+  (owner, partner) = (survey.frequent[0], survey.frequent[1])
+  busy = survey.busy[shard_of(owner)]
+  expect busy.has(busy.layout.bucket_of(owner, partner))
+  expect survey.busy.sum(of_shard => of_shard.count()) == 1
 }
 
 test "no input has no products" {

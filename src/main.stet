@@ -52,13 +52,20 @@ type OutputLost { cause: io.Error }
 
 fn run(options: Options) {
   file = BasketFile.open(options.file.path())
-  per_shard = budget.buckets_per_shard(options.memory.bytes, file.size())
-  var first_pass = FirstPass.new(take_sample(file, options), per_shard)
+  sampled = take_sample(file, options)
+  layouts = budget.layouts(
+    options.memory.bytes,
+    options.min_count,
+    sampled,
+    file.size(),
+    file.block_count(),
+  )
+  var first_pass = FirstPass.new(sampled.catalog, layouts, options.min_count)
   file.each_batch(numbers => first_pass.add(parse(file, numbers, options, first_pass.catalog)))
-  survey = first_pass.finish(options.min_count)
+  survey = first_pass.finish()
   if options.stats { io.print_error("pass 1: {survey.summary()}") }
 
-  plan = budget.plan(options.memory.bytes, per_shard, u32(survey.frequent.size))
+  plan = budget.plan(options.memory.bytes, layouts[0].size, u32(survey.frequent.size))
   write_output(print => print(report.header))
   var first = 0, pass_number = 1
   while first < survey.frequent.size {

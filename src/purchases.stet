@@ -12,6 +12,9 @@ import ./lines { Lines }
 const shard_bits = 3
 pub const shard_count = 1 << shard_bits
 
+// The partners are read this many at a time.
+pub const lanes = 16
+
 pub inline fn shard_of(product: ProductId) -> Int { Int(product) & (shard_count - 1) }
 
 // Numbers a shard's products from 0.
@@ -56,10 +59,25 @@ pub inline fn Purchases.each(self, shard: Int, visit: fn(ProductId, [ProductId])
   }
 }
 
+// Like `each`, but gives the partners as the start of a longer list and their number. At least
+// `lanes` more items follow them.
+pub inline fn Purchases.each_with_padding(
+  self,
+  shard: Int,
+  visit: fn(ProductId, [ProductId], Size),
+) {
+  for piece in @pieces {
+    for purchase in piece.by_shard[shard] {
+      visit(purchase.owner, piece.partners[purchase.first_partner..], purchase.partner_count)
+    }
+  }
+}
+
 fn Piece.deal(edit self, interests: [Interest]?) {
   for edit purchases in @by_shard { purchases.clear() }
   @partners.clear()
   if interests is some(some_interests) { @deal_some(some_interests) } else { @deal_all() }
+  @partners.grow_by(lanes, 0)
 }
 
 fn Piece.deal_all(edit self) {

@@ -1,6 +1,6 @@
 // A look at a small part of the file, before the first pass. It numbers the products by popularity,
-// so that the busiest counters end up side by side. A sample that's misleading costs time, and
-// never changes the answer.
+// so that the busiest counters end up side by side, and says how many buckets are worth having. A
+// sample that's misleading costs time, and never changes the answer.
 import ./baskets { Baskets }
 import ./catalog { Catalog, ProductId }
 import ./lines { Lines }
@@ -12,7 +12,9 @@ const max_blocks = 128
 // A product's count is how many of the sampled baskets have it.
 pub type Sample {
   pub readonly catalog: Catalog = Catalog.new(),
-  pub readonly counts: List<Size> = [],
+  counts: List<Size> = [],
+  block_count: Size = 0,
+  pair_count: F64 = 0.0,
 }
 
 pub fn Sample.new() -> Sample { Sample {} }
@@ -39,7 +41,9 @@ pub fn Sample.add(edit self, take blocks: List<Lines>) {
   var arranged = List.filled(blocks.size, Baskets.new())
   arranged.parallel_each((number, edit baskets) => baskets.read(blocks[number]))
   @counts.grow_to(@catalog.size(), 0)
+  @block_count += blocks.size
   for baskets in arranged {
+    for size in baskets.sizes { @pair_count += F64(size) * F64(size - 1) / 2.0 }
     for product in baskets.products { @counts[product] += 1 }
   }
 }
@@ -48,5 +52,38 @@ pub fn Sample.add(edit self, take blocks: List<Lines>) {
 pub fn Sample.ranked(take self) -> Sample {
   var ids = List.filled_by(@counts.size, id => ProductId(id))
   ids.sort_by_int(id => -@counts[id])
-  Sample { catalog: @catalog.subset(ids), counts: ids.map(id => @counts[id]) }
+  Sample { ..self, catalog: @catalog.subset(ids), counts: ids.map(id => @counts[id]) }
+}
+
+// The width of each product's row of buckets, and how many of the file's pairs the rows leave out.
+pub data Forecast { widths: List<u32>, other_pairs: F64 }
+
+// Gives a row each pair that's expected in at least `least` baskets of a file of `block_count`
+// blocks, if products were bought independently. The sample has to have been ranked.
+pub fn Sample.forecast(self, block_count: Size, least: F64) -> Forecast {
+  require least > 0.0
+
+  // The products that were seen once stand in for those that weren't seen, and take their share.
+  purchases = F64(max(@counts.sum() + @counts.count(count => count == 1), 1))
+  all_pairs = @pair_count * F64(block_count) / F64(max(@block_count, 1))
+  scale = 2.0 * all_pairs / (purchases * purchases)
+
+  // `in_row` is the sum of the counts of the row's products.
+  var widths = List<u32>(), other_pairs = all_pairs, width = 0, in_row = 0
+  for owner, count in @counts {
+    if width + 1 == owner {
+      in_row += @counts[width]
+      width += 1
+    }
+
+    while width > 0 and scale * F64(count) * F64(@counts[width - 1]) < least {
+      width -= 1
+      in_row -= @counts[width]
+    }
+
+    widths.push(u32(width))
+    other_pairs -= scale * F64(count) * F64(in_row)
+  }
+
+  Forecast { widths, other_pairs }
 }

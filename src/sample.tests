@@ -14,3 +14,14 @@ test "the most popular products come first, and a bad name is left for the first
   expect ranked.counts == [3, 2, 1]
   expect ["çay", "un", "tuz"].map(name => ranked.catalog.find(name)) == [0, 1, 2]
 }
+
+test "the rows take the pairs that are expected often enough" {
+  var sample = Sample.new()
+  sample.add([lines.parse("a,b,c\na,b,d\na,b,c\na,d\n", ',', sample.catalog)])
+
+  // In 121 such blocks, a pair is expected 20 times the product of its counts, 4, 3, 2 and 2.
+  ranked = sample.ranked()
+  expect ranked.forecast(121, 150.0) == Forecast { widths: [0, 1, 1, 1], other_pairs: 650.0 }
+  expect ranked.forecast(121, 100.0).widths == [0, 1, 2, 2]
+  expect ranked.forecast(121, 300.0) == Forecast { widths: [0, 0, 0, 0], other_pairs: 1210.0 }
+}

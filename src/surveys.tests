@@ -1,6 +1,7 @@
 // Prepares the input of the tests of the passes.
 import ./catalog { Catalog }
 import ./first_pass { FirstPass, Survey }
+import ./layout
 import ./lines { Lines }
 import ./sample { Sample }
 
@@ -12,10 +13,13 @@ pub fn numbered(baskets: [List<u8>]) -> Lines {
 }
 
 // The first block is the sample.
-pub fn survey_of(blocks: [Text], min_count: Int, buckets_per_shard: Size = 100) -> Survey {
+pub fn survey_of(blocks: [Text], min_count: Int, scattered_buckets: Size = 100) -> Survey {
   var sample = Sample.new()
   for block in blocks.first_items(1) { sample.add([lines.parse(block, ',', sample.catalog)]) }
-  var pass = FirstPass.new(sample.ranked(), buckets_per_shard)
+  ranked = sample.ranked()
+  widths = ranked.forecast(1, 1.0).widths
+  layouts = layout.by_shard(widths, layout.row_buckets(widths) + scattered_buckets)
+  var pass = FirstPass.new(ranked.catalog, layouts, min_count)
   for block in blocks { pass.add([lines.parse(block, ',', pass.catalog)]) }
-  pass.finish(min_count)
+  pass.finish()
 }

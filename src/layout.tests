@@ -1,0 +1,47 @@
+import ./surveys { numbered }
+
+test "the batches have each pair once, with its bucket" (
+  lines: List<List<u8>>,
+  width: u8,
+  extra: u8,
+) {
+  // The last basket has more pairs than a batch, and more partners than there are lanes.
+  baskets = lines + [List.filled_by(140, id => u8(id))]
+  var purchases = Purchases.new()
+  purchases.read([numbered(baskets)], none)
+  widths = List.filled_by(100, id => min(u32(id), u32(width)))
+  shard = Int(extra) % shard_count
+  layout = by_shard(widths, row_buckets(widths) + 2 + extra)[shard]
+
+  var expected = List<(u32, u32, u32)>(), found = List<(u32, u32, u32)>()
+  purchases.each(shard, (owner, partners) => {
+    for partner in partners {
+      expected.push((owner, partner, layout.bucket_of(owner, partner)))
+    }
+  })
+
+  layout.each_batch(purchases, shard, true, (batch, size) => {
+    for at in 0..size {
+      found.push((batch.owners[at], batch.partners[at], batch.buckets[at]))
+    }
+  })
+
+  expect found == expected and found.all(((_, _, bucket)) => bucket < layout.size)
+}
+
+test "a pair in a row has its bucket to itself" {
+  widths = List.filled_by(30, id => u32(min(id, 5)))
+  layout = by_shard(widths, row_buckets(widths) + 2)[1]
+  var pairs_in = Map<u32, Int>()
+  for owner in 1..50 by shard_count {
+    for partner in 0..owner {
+      pairs_in.increment(layout.bucket_of(u32(owner), u32(partner)))
+    }
+  }
+
+  for bucket in 0..16 { expect pairs_in.get(u32(bucket)) == 1 }
+}
+
+test "any pair has a bucket" (owner: u32, partner: u32, size: BucketCount) {
+  expect by_shard([], size)[0].bucket_of(owner, partner) < size
+}
