@@ -1,6 +1,7 @@
 // The Park-Chen-Yu filter, for one shard. Each pair is hashed to a bucket, whose counter it may
 // share with others. A pair can't be more frequent than its bucket, so one in a quiet bucket
 // needn't be counted exactly.
+import masks
 import ./layout { Layout, fetch_ahead }
 import ./purchases { Purchases }
 
@@ -120,7 +121,22 @@ inline fn busy_bits(words: [u16], min_count: Int, width: Width) -> List<u64> {
 
 // Returns false only if each of the bucket's pairs is in fewer baskets than the minimum count.
 pub inline fn BusyBuckets.has(self, bucket: u32) -> Bool {
-  (@words[bucket >> 6] >> Int(bucket & 63)) & 1 == 1
+  (@word(bucket) >> Int(bucket & 63)) & 1 == 1
+}
+
+// Returns the 64 bits that the bucket's is among.
+pub inline fn BusyBuckets.word(self, bucket: u32) -> u64 { @words[bucket >> 6] }
+
+// Visits the busy buckets in start..end, in order.
+pub inline fn BusyBuckets.each_in(self, start: u32, end: u32, visit: fn(u32)) {
+  for first in Int(start & ~63)..Int(end) by 64 {
+    var bits = @word(u32(first))
+    while bits != 0 {
+      bucket = u32(first + masks.first_set_bit(bits))
+      if start <= bucket < end { visit(bucket) }
+      bits = masks.clear_first_set_bit(bits)
+    }
+  }
 }
 
 pub inline fn BusyBuckets.prefetch(self, bucket: u32) { @words.prefetch(bucket >> 6) }

@@ -1,6 +1,7 @@
 // Divides the memory allowance. The first pass spends it on counters and their bits. The later
-// passes keep the bits, and spend the rest on the exact tables and on some spare room, which holds
-// a table's old slots while it grows, and then the companions that wait to be printed.
+// passes keep the bits, and spend up to half of the rest on the rows' exact counts. What's left
+// goes to the exact tables and to some spare room, which holds a table's old slots while it grows,
+// and then the companions that wait to be printed.
 import ./buckets { Width }
 import ./layout { BucketCount, Layout }
 import ./pair_table { capacity, last_growth, slot_bytes }
@@ -58,19 +59,32 @@ pub fn layouts(
   }
 }
 
-// `products` is the number of frequent products.
-pub fn plan(allowance: Allowance, per_shard: BucketCount, products: u32) -> Plan {
+// Returns how many bytes the exact counts of each shard's rows may take. `products` is the number
+// of frequent products.
+pub fn room_for_rows(allowance: Allowance, per_shard: BucketCount, products: u32) -> Size {
   require bit_bytes(per_shard) <= allowance
+
+  // They get nothing that the tables need for one product's companions.
+  claim result == 0
+    or bit_bytes(per_shard) + shard_count * result + 3 * Int(products) * slot_bytes <= allowance
+
+  left = allowance - bit_bytes(per_shard)
+  max(min(left / 2, left - 3 * Int(products) * slot_bytes), 0) / shard_count
+}
+
+// `row_bytes` is what the rows' exact counts have taken.
+pub fn plan(allowance: Allowance, per_shard: BucketCount, row_bytes: Size, products: u32) -> Plan {
+  require bit_bytes(per_shard) + row_bytes <= allowance
 
   // There's always room for one product's companions, so every pass gets somewhere.
   claim capacity(result.slots_per_table) >= products and result.spare_slots >= products
 
   // The plan fits the allowance, unless that leaves too little for one product's companions.
-  claim bit_bytes(per_shard) + slots_in(result) * slot_bytes <= allowance
+  claim bit_bytes(per_shard) + row_bytes + slots_in(result) * slot_bytes <= allowance
     or slots_in(result) <= 9 * Int(products) + 2
   claim result.spare_slots >= result.table_count * (result.slots_per_table / last_growth)
 
-  affordable = (allowance - bit_bytes(per_shard)) / slot_bytes
+  affordable = (allowance - bit_bytes(per_shard) - row_bytes) / slot_bytes
   for_one_product = Int(products) * 4 / 3 + 2
   table_slots = affordable * last_growth / (last_growth + 1)
   table_count = table_count_for(table_slots, for_one_product)

@@ -7,16 +7,20 @@
 // Products are given by their places here. A pair is *due* with its lower product, unless that one
 // was dealt with in an earlier pass. So if a product is in the range, all its pairs are due in it,
 // however much the range shrinks.
+import parallel
 import ./buckets { BusyBuckets }
 import ./budget { Plan }
+import ./counted { Counted }
 import ./first_pass { Place, Survey, no_place }
 import ./layout { Batch, BatchSize, batch_room, fetch_ahead }
 import ./lines { Lines }
 import ./pair_table { Pair, PairCount, PairTable }
 import ./purchases { Interest, Purchases, shard_count }
+import ./row_counts { RowCounts }
 
-// The table has every survivor so far that's due in first..end, from the shards that share it.
-type Tally { table: PairTable, first: Size, end: Size }
+// The counts of some consecutive shards. The table has every survivor so far that's due in
+// first..end, unless its shard's rows cover it.
+type Tally { rows: List<RowCounts>, table: PairTable, first: Size, end: Size }
 
 pub type ExactPass {
   purchases: Purchases,
@@ -26,17 +30,23 @@ pub type ExactPass {
   end: Size,
 }
 
-// Each frequent pair that has a product in first..end, once, in one of the lists. `survivors` is
-// how many pairs were counted to find them.
-pub data FrequentPairs { first: Size, end: Size, lists: List<List<PairCount>>, survivors: Size }
+// Returns the counters that each shard's rows get in a pass, given `room` bytes each.
+pub fn new_rows(survey: Survey, room: Size) -> List<RowCounts> {
+  parallel.map(survey.busy, busy => RowCounts.new(busy, room))
+}
 
-pub fn ExactPass.new(survey: Survey, plan: Plan, first: Size) -> ExactPass {
+pub fn ExactPass.new(
+  survey: Survey,
+  take rows: List<RowCounts>,
+  plan: Plan,
+  first: Size,
+) -> ExactPass {
   end = survey.frequent.size
-  tallies = List.filled_by(plan.table_count, _ => Tally {
-    table: PairTable.new(plan.slots_per_table),
-    first,
-    end,
-  })
+  var tallies = List<Tally>()
+  for number in reverse 0..plan.table_count {
+    own = rows.split_off(number * shard_count / plan.table_count)
+    tallies.insert(0, Tally { rows: own, table: PairTable.new(plan.slots_per_table), first, end })
+  }
 
   interests = interests_in(survey, first, end)
   ExactPass { purchases: Purchases.new(), interests, tallies, first, end }
@@ -45,9 +55,8 @@ pub fn ExactPass.new(survey: Survey, plan: Plan, first: Size) -> ExactPass {
 // Returns none if nearly every purchase is wanted, when leaving out the rest would cost more than
 // it saves.
 fn interests_in(survey: Survey, first: Size, end: Size) -> List<Interest>? {
-  if survey.counts[first..end].sum() >= survey.purchase_count - survey.purchase_count / 16 {
-    return none
-  }
+  all = survey.counts.sum()
+  if survey.frequent[first..end].sum(id => survey.counts[id]) >= all - all / 16 { return none }
 
   survey.places.map(place => {
     if place == no_place {
@@ -63,9 +72,10 @@ fn interests_in(survey: Survey, first: Size, end: Size) -> List<Interest>? {
 // The blocks have to have been parsed with the survey's catalog.
 pub fn ExactPass.add(edit self, blocks: [Lines], survey: Survey) {
   @purchases.read(blocks, @interests)
-  step = @tallies.size
   @tallies.parallel_each((number, edit tally) => {
-    for shard in number..shard_count by step { tally.add_survivors(@purchases, shard, survey) }
+    for own in 0..tally.rows.size {
+      tally.add_survivors(@purchases, number * tally.rows.size + own, own, survey)
+    }
   })
 
   // The range is only complete as far as every tally has kept up.
@@ -76,32 +86,42 @@ pub fn ExactPass.add(edit self, blocks: [Lines], survey: Survey) {
   }
 }
 
-pub fn ExactPass.finish(take self, min_count: Int) -> FrequentPairs {
-  survivors = @tallies.sum(tally => Int(tally.table.size))
-  var lists = List<List<PairCount>>()
+pub fn ExactPass.finish(take self, min_count: Int) -> Counted {
+  table_survivors = @tallies.sum(tally => Int(tally.table.size))
+  var lists = List<List<PairCount>>(), rows = List<RowCounts>()
   for tally in take @tallies {
     lists.push((take tally.table).into_counts(entry => entry.count >= min_count))
+    rows.append(take tally.rows)
   }
 
-  FrequentPairs { first: @first, end: @end, lists, survivors }
+  Counted { first: @first, end: @end, lists, table_survivors, rows }
 }
 
-pub fn FrequentPairs.summary(self) -> Text {
-  products = if @end - @first == 1 { "product {@end}" } else { "products {@first + 1} to {@end}" }
-  "{products}, {@lists.sum(list => list.size)} of {@survivors} surviving pairs frequent"
-}
-
-simd fn Tally.add_survivors(edit self, purchases: Purchases, shard: Int, survey: Survey) {
+// The shard has the tally's rows number `own`. Each loop fetches what the next one reads.
+simd fn Tally.add_survivors(edit self, purchases: Purchases, shard: Int, own: Int, survey: Survey) {
   busy = survey.busy[shard]
-  var survivors = [u16(0); batch_room], pairs = [Pair { due: 0, other: 0 }; batch_room]
+  rows_end = @rows[own].end
+  var survivors = [u16(0); batch_room], for_table = [u16(0); batch_room]
+  var for_rows = [u32(0); batch_room], pairs = [Pair { due: 0, other: 0 }; batch_room]
   busy.layout.each_batch(purchases, shard, true, (batch, size) => {
-    count = list_survivors(batch, size, busy, edit survivors)
-    for n, at in survivors[..count] {
+    // Where a pair goes is too hard to predict for a branch.
+    var row_count = 0, table_count = 0
+    survivor_count = list_survivors(batch, size, busy, edit survivors)
+    for at in survivors[..survivor_count] {
+      for_rows[row_count] = batch.buckets[at]
+      for_table[table_count] = at
+      is_in_rows = batch.buckets[at] < rows_end
+      row_count += Int(is_in_rows)
+      table_count += Int(not is_in_rows)
+    }
+
+    for n, at in for_table[..table_count] {
       pairs[n] = pair_of(survey.places[batch.owners[at]], survey.places[batch.partners[at]], @first)
       @table.prefetch(pairs[n])
     }
 
-    for pair in pairs[..count] { @count(pair) }
+    @rows[own].add(edit for_rows[..row_count], busy)
+    for pair in pairs[..table_count] { @count(pair) }
   })
 }
 
@@ -115,8 +135,6 @@ inline fn list_survivors(
   var count = 0
   for at in 0..size {
     busy.prefetch(batch.buckets[at + fetch_ahead])
-
-    // Whether a pair survives is too hard to predict for a branch.
     survivors[count] = u16(at)
     count += Int(busy.has(batch.buckets[at]))
   }

@@ -8,17 +8,17 @@ fn letter(product: u8) -> Text { "{Char('a' + product)}" }
 
 // Makes as many passes as it takes, and returns how many that was. Each pass has to find exactly
 // the frequent pairs that have a product in its range.
-fn check_passes(lines: [List<u8>], min_count: Int, plan: Plan) -> Int {
+fn check_passes(lines: [List<u8>], min_count: Int, plan: Plan, row_room: Size = 0) -> Int {
   blocks = lines.chunks(3).map(some_lines => {
     some_lines.map(line => line.map(letter).join(",")).join("\n")
   })
 
   survey = survey_of(blocks, min_count, 2)
-  products = List.filled_by(survey.frequent.size, id => survey.name(u32(id))[0] - 'a')
+  products = survey.frequent.map(id => survey.catalog.name(id)[0] - 'a')
 
   var first = 0, passes = 0
   while first < products.size {
-    var pass = ExactPass.new(survey, plan, first)
+    var pass = ExactPass.new(survey, new_rows(survey, row_room), plan, first)
     for block in blocks { pass.add([parse(block, ',', survey.catalog)], survey) }
     found = pass.finish(min_count)
     expect found.first == first and found.end > first
@@ -33,7 +33,7 @@ fn check_passes(lines: [List<u8>], min_count: Int, plan: Plan) -> Int {
       }
     }
 
-    expect found.lists.flatten().map(as_tuple).sorted() == expected
+    expect pairs_in(found, survey, min_count) == expected
     first = found.end
     passes += 1
   }
@@ -41,18 +41,43 @@ fn check_passes(lines: [List<u8>], min_count: Int, plan: Plan) -> Int {
   passes
 }
 
+// Returns each pair once, as its places and its count.
+fn pairs_in(found: Counted, survey: Survey, min_count: Int) -> List<(Int, Int, Int)> {
+  var pairs = found.lists.flatten().map(as_tuple)
+  for place in found.first..found.end {
+    found.each_in_rows(survey.frequent[place], survey, (other, count) => {
+      other_place = Int(survey.places[other])
+      if count >= min_count and not found.first <= other_place < place {
+        pairs.push((min(place, other_place), max(place, other_place), count))
+      }
+    })
+  }
+
+  pairs.sorted()
+}
+
 fn as_tuple(entry: PairCount) -> (Int, Int, Int) {
   (min(entry.pair.due, entry.pair.other), max(entry.pair.due, entry.pair.other), entry.count)
 }
 
-test "each pass is exact for its range" (lines: List<List<Product>>, threshold: u8, shape: u8) {
+test "each pass is exact for its range" (
+  lines: List<List<Product>>,
+  threshold: u8,
+  shape: u8,
+  room: u8,
+) {
   plan = Plan {
     table_count: 1 << (Int(shape) % 4),
     slots_per_table: 16 + Int(shape) % 8,
     spare_slots: 0,
   }
 
-  _ = check_passes(lines.map(line => line.map(id => u8(id))), 1 + Int(threshold) % 3, plan)
+  _ = check_passes(
+    lines.map(line => line.map(id => u8(id))),
+    1 + Int(threshold) % 3,
+    plan,
+    room % 32,
+  )
 }
 
 test "there are extra passes only if the survivors don't fit" {
@@ -67,8 +92,8 @@ test "a pair in a quiet bucket never enters a table" {
   block = "a,b\na,b\na,c\nb,c\n"
   survey = survey_of([block], 2, 1000)
   plan = Plan { table_count: 1, slots_per_table: 16, spare_slots: 0 }
-  var pass = ExactPass.new(survey, plan, 0)
+  var pass = ExactPass.new(survey, new_rows(survey, each(0, 1000)), plan, 0)
   pass.add([parse(block, ',', survey.catalog)], survey)
   expect survey.frequent.size == 3
-  expect pass.finish(1).lists.flatten().map(as_tuple) == [(0, 1, 2)]
+  expect pairs_in(pass.finish(1), survey, 1) == [(0, 1, 2)]
 }

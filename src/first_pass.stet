@@ -29,12 +29,12 @@ pub const no_place: Place = 0xffff_ffff
 pub type Survey {
   pub readonly min_count: Int,
   pub readonly basket_count: Size,
-  pub readonly purchase_count: Size,
   pub readonly catalog: Catalog,
-  pub readonly places: List<Place>,        // By id.
+  pub readonly places: List<Place>,  // By id.
   pub readonly frequent: List<ProductId>,  // By place.
-  pub readonly counts: List<Size>,         // By place: how many baskets have the product.
-  pub readonly busy: List<BusyBuckets>,    // By shard.
+  pub readonly counts: List<Size>,  // By id: how many baskets have the product.
+  pub readonly busy: List<BusyBuckets>,  // By shard.
+  last_owners: List<u32>,  // By id: the last product whose row has it, or else itself.
 }
 
 // The catalog has the products that the layouts were made for.
@@ -61,30 +61,44 @@ pub fn FirstPass.add(edit self, take blocks: List<Lines>) {
 }
 
 pub fn FirstPass.finish(take self) -> Survey {
-  frequent = List
-    .filled_by(@catalog.size(), id => ProductId(id))
-    .filter(id => @count_of(id) >= @min_count)
-    .sorted_by(id => @catalog.name(id))
+  ids = List.filled_by(@catalog.size(), id => ProductId(id))
+  counts = ids.map(id => @shards[shard_of(id)].product_counts[row_of(id)])
+  frequent = ids.filter(id => counts[id] >= @min_count).sorted_by(id => @catalog.name(id))
   var places = List.filled(@catalog.size(), no_place)
   for place, id in frequent { places[id] = Place(place) }
-  counts = frequent.map(id => @count_of(id))
+
+  busy = parallel.map(@shards, shard => shard.counters.busy())
+  var last_owners = ids
+  for owner in 0..last_owners.size {
+    width = busy[shard_of(u32(owner))].layout.row(u32(owner)).1
+    if width > 0 { last_owners[width - 1] = u32(owner) }
+  }
+
+  for id in reverse 1..last_owners.size {
+    if last_owners[id] > id {
+      last_owners[id - 1] = max(last_owners[id - 1], last_owners[id])
+    }
+  }
+
   Survey {
     min_count: @min_count,
     basket_count: @basket_count,
-    purchase_count: @shards.sum(shard => shard.product_counts.sum()),
     catalog: take @catalog,
     places,
     frequent,
     counts,
-    busy: parallel.map(@shards, shard => shard.counters.busy()),
+    busy,
+    last_owners,
   }
 }
 
-fn FirstPass.count_of(self, id: ProductId) -> Size {
-  @shards[shard_of(id)].product_counts[row_of(id)]
-}
+// The products between this one and the result have it in their rows, and no others do.
+pub inline fn Survey.owners_end(self, product: ProductId) -> Int { Int(@last_owners[product]) + 1 }
 
-pub inline fn Survey.name(self, place: Place) -> Str { @catalog.name(@frequent[place]) }
+// Returns how many of the product's pairs have buckets in the rows.
+pub fn Survey.most_in_rows(self, product: ProductId) -> Int {
+  Int(@busy[shard_of(product)].layout.row(product).1) + Int(@last_owners[product] - product)
+}
 
 pub fn Survey.summary(self) -> Text {
   baskets_read = @basket_count.with_noun("basket", "baskets")

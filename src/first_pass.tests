@@ -4,8 +4,8 @@ import ./surveys { survey_of }
 test "the frequent products are counted across blocks, and put in order of name" {
   survey = survey_of(["simit,simit,tuz\n\nsimit,ayran\n", "ayran,simit,zeytin,zeytin\n"], 2)
   expect survey.basket_count == 3 and survey.catalog.size() == 4 and survey.frequent.size == 2
-  expect survey.name(0) == "ayran" and survey.name(1) == "simit"
-  expect survey.counts == [2, 3]
+  expect survey.frequent.map(id => survey.catalog.name(id)) == ["ayran", "simit"]
+  expect survey.frequent.map(id => survey.counts[id]) == [2, 3]
   (owner, partner) = (survey.frequent[0], survey.frequent[1])
   busy = survey.busy[shard_of(owner)]
   expect busy.has(busy.layout.bucket_of(owner, partner))

@@ -14,9 +14,15 @@ pub type BucketCount = Int where 2 <= it <= 1 << 31
 // One shard's buckets. The product with row n has row_starts[n]..row_starts[n + 1].
 pub type Layout { row_starts: List<u32>, pub readonly size: BucketCount }
 
-// Returns each shard's layout. `widths` has the size of each of the first products' rows.
+// Returns each shard's layout. `widths` has the size of each of the first products' rows. They
+// take all the earlier products at first, and once one doesn't, they never widen again.
 pub fn by_shard(widths: [u32], size: BucketCount) -> List<Layout> {
   require row_buckets(widths) + 2 <= size
+  require every id in 0..widths.size {
+    widths[id] == id or (id > 0 and widths[id] <= widths[id - 1])
+  }
+
+  require every id in 1..widths.size { widths[id] < id or widths[id - 1] == id - 1 }
 
   var layouts = List.filled(shard_count, Layout { row_starts: [0], size })
   for id, width in widths {
@@ -34,6 +40,15 @@ pub fn row_buckets(widths: [u32]) -> Size {
   totals.max() else 0
 }
 
+// Returns the first bucket of the product's row, and the row's width.
+pub inline fn Layout.row(self, owner: ProductId) -> (u32, u32) {
+  last = @row_starts.size - 1
+  start = @row_starts[min(row_of(owner), last)]
+  (start, @row_starts[min(row_of(owner) + 1, last)] - start)
+}
+
+pub inline fn Layout.rows_end(self) -> Int { @row_starts[@row_starts.size - 1] }
+
 // All that the hash of a pair needs to know about its owner.
 type Hasher {
   row_start: u32,
@@ -45,14 +60,13 @@ type Hasher {
 }
 
 inline fn Layout.hasher(self, owner: ProductId) -> Hasher {
-  last = @row_starts.size - 1
-  row_start = @row_starts[min(row_of(owner), last)]
-  scattered_size = u32(@size) - @row_starts[last]
+  (row_start, row_width) = @row(owner)
+  scattered_size = u32(@size - @rows_end())
   mixed = u64(owner) *% 0x9e37_79b9_7f4a_7c15
   Hasher {
     row_start,
-    row_width: @row_starts[min(row_of(owner) + 1, last)] - row_start,
-    scattered_start: @row_starts[last],
+    row_width,
+    scattered_start: u32(@rows_end()),
     scattered_size,
     rotation: u32(((mixed ^ (mixed >> 32)) *% 0xd6e8_feb8_6659_fd93).mul_high(scattered_size)),
     shift: scattered_size.leading_zeros() + 1,

@@ -2,14 +2,16 @@
 //
 // Makes the passes over the file, and prints each product's companions as soon as they're counted.
 import cli
+import cores
 import io
 import settings
 import system
 import ./basket_file { BasketFile, NotRegular }
 import ./budget { Allowance }
 import ./catalog { Catalog }
+import ./counted { Counted }
 import ./exact_pass { ExactPass }
-import ./first_pass { FirstPass }
+import ./first_pass { FirstPass, Survey }
 import ./lines { BadLine, Lines, Separator }
 import ./report
 import ./sample { Sample }
@@ -65,19 +67,22 @@ fn run(options: Options) {
   survey = first_pass.finish()
   if options.stats { io.print_error("pass 1: {survey.summary()}") }
 
-  plan = budget.plan(options.memory.bytes, layouts[0].size, u32(survey.frequent.size))
-  write_output(print => print(report.header))
+  print(report.header)
+  (allowance, products) = (options.memory.bytes, u32(survey.frequent.size))
   var first = 0, pass_number = 1
   while first < survey.frequent.size {
     pass_number += 1
-    var pass = ExactPass.new(survey, plan, first)
+    rows = exact_pass.new_rows(survey, budget.room_for_rows(allowance, layouts[0].size, products))
+    plan = budget.plan(allowance, layouts[0].size, rows.sum(own => own.bytes()), products)
+    var pass = ExactPass.new(survey, rows, plan, first)
     file.each_batch(numbers => pass.add(parse(file, numbers, options, survey.catalog), survey))
-    var pairs = pass.finish(survey.min_count)
-    if options.stats { io.print_error("pass {pass_number}: {pairs.summary()}") }
+    counted = pass.finish(survey.min_count)
+    if options.stats {
+      io.print_error("pass {pass_number}: {counted.summary(survey)}")
+    }
 
-    if not options.all { report.keep_suggestions(edit pairs, survey) }
-    write_output(print => report.write(pairs, survey, plan.spare_slots, print))
-    first = pairs.end
+    print_companions(counted, survey, plan.spare_slots, options.all)
+    first = counted.end
   }
 }
 
@@ -94,8 +99,21 @@ fn parse(file: BasketFile, numbers: [Int], options: Options, catalog: Catalog) -
   file.map_blocks(numbers, text => lines.parse(text, options.separator.byte, catalog))
 }
 
-fn write_output(write: fn(fn([u8]) fails io.Error) fails io.Error) {
-  io.with_stdout(write) catch cause { fail OutputLost { cause } }
+// One core prints a job's text while the others make the next jobs'.
+fn print_companions(counted: Counted, survey: Survey, room: Size, all: Bool) {
+  report.each_round(counted, survey, room, round => {
+    _ = cores.fold(
+      round.jobs(survey),
+      :in_order,
+      0,
+      job => round.text_of(job, counted, survey, all),
+      (edit _, take text) => print(text),
+    )
+  })
+}
+
+fn print(text: [u8]) {
+  io.with_stdout(add => add(text)) catch cause { fail OutputLost { cause } }
 }
 
 fn report_error(exit_code: u8, message: Str) -> u8 {

@@ -1,111 +1,126 @@
-// Prints each product's companions, a line for each, with the highest lift first.
-import parallel
-import ./exact_pass { FrequentPairs }
-import ./first_pass { Place, Survey }
+// Turns each product's companions into text, a line for each, with the highest lift first.
+import ./catalog { ProductId }
+import ./counted { Counted }
+import ./first_pass { Survey }
 import ./lift { Counts }
-import ./pair_table { PairCount }
 
 pub const header = "product\tcompanion\ttogether\tlift\n"
 
-// A thread turns this many lines into text at once, and this many of those jobs are then printed.
-const lines_per_job = 1024
-const jobs_per_round = 32
+// A job has as many products as could have this many lines between them, or else just one.
+const lines_per_job = 16 << 10
 
 // It's no larger than a table's slot, which is the unit that room is given in.
-type Line { product: Place, companion: Place, together: Size }
+type Companion { product: ProductId, together: Size }
 
-const blank_line = Line { product: 0, companion: 0, together: 0 }
+// Some products with consecutive places, whose text one core makes.
+pub data Job { first: Size, end: Size }
 
-// Lift is the same in both directions, so a pair is a suggestion for both its products or neither.
-pub fn keep_suggestions(edit pairs: FrequentPairs, survey: Survey) {
-  pairs.lists.parallel_each((_, edit list) => {
-    list.retain(entry => due_line(entry).counts(survey).is_suggested())
-  })
-}
+// The products from `first` on that are printed together. Product `first + n` has the companions
+// listed[bounds[n]..bounds[n + 1]], and those in the rows.
+pub type Round { first: Size, bounds: List<Int>, listed: List<Companion> }
 
-// Writes the lines of the products in the pairs' range. A pair is stored once and printed for both
-// of its products, so the lines are gathered for a few products at a time, at most `room` of them.
-pub fn write<E>(pairs: FrequentPairs, survey: Survey, room: Size, print: fn([u8]) fails E) {
-  // The lines of the range's product number n are those from starts[n] to starts[n + 1].
-  var starts = List.filled(pairs.end - pairs.first + 1, 0)
-  each_line(pairs, pairs.first, pairs.end, line => { starts[line.product - pairs.first + 1] += 1 })
+// Visits rounds that cover the counted range. The lists have a pair once, and it's printed for both
+// of its products, so its lines are gathered for a few products at a time, at most `room` of them.
+pub fn each_round<E>(counted: Counted, survey: Survey, room: Size, visit: fn(Round) fails E) {
+  // The range's product number n has the listed companions from starts[n] to starts[n + 1].
+  var starts = List.filled(counted.end - counted.first + 1, 0)
+  each_listed(counted, counted.first, counted.end, (number, _, _) => { starts[number + 1] += 1 })
   for number in 1..starts.size { starts[number] += starts[number - 1] }
 
-  var lines = List.filled(min(room, starts[starts.size - 1]), blank_line)
-  var first = pairs.first
-  while first < pairs.end {
-    rest = starts[first - pairs.first..]
-    bounds = rest[..rest.partition_point(start => start - rest[0] <= room)].map(at => at - rest[0])
-    if bounds.size < 2 { panic("there's always room for one product's companions") }
-    gather(pairs, first, bounds, edit lines)
-
-    // allow(slow-guard): Checking the bounds costs far less than sorting between them.
-    parallel.parts(edit lines, bounds, (_, edit own) => {
-      own.sort_with((a, b) => goes_before(a, b, survey))
-    })
-
-    print_lines(lines[..bounds[bounds.size - 1]], survey, print)
-    first += bounds.size - 1
+  listed = List.filled(min(room, starts[starts.size - 1]), Companion { product: 0, together: 0 })
+  var round = Round { first: counted.first, bounds: [], listed }
+  while round.first < counted.end {
+    rest = starts[round.first - counted.first..]
+    round.bounds =
+      rest[..rest.partition_point(start => start - rest[0] <= room)].map(at => at - rest[0])
+    if round.bounds.size < 2 { panic("there's always room for one product's companions") }
+    round.gather(counted, survey)
+    visit(round)
+    round.first = round.end()
   }
 }
 
-// Puts the lines of product `first + n` in lines[bounds[n]..bounds[n + 1]].
-fn gather(pairs: FrequentPairs, first: Size, bounds: [Int], edit lines: [Line]) {
-  var next = copy bounds[..bounds.size - 1]
-  each_line(pairs, first, first + next.size, line => {
-    lines[next[line.product - first]] = line
-    next[line.product - first] += 1
+fn Round.end(self) -> Size { @first + @bounds.size - 1 }
+
+fn Round.gather(edit self, counted: Counted, survey: Survey) {
+  var next = copy @bounds
+  each_listed(counted, @first, @end(), (number, other, together) => {
+    @listed[next[number]] = Companion { product: survey.frequent[other], together }
+    next[number] += 1
   })
 }
 
-// Visits the lines of the products in first..end, in no particular order.
-inline fn each_line(pairs: FrequentPairs, first: Size, end: Size, visit: fn(Line)) {
-  for list in pairs.lists {
+// Visits the listed pairs of the products in first..end, in no particular order. It gives the
+// product's number in that range, the other one's place and their count.
+inline fn each_listed(counted: Counted, first: Size, end: Size, visit: fn(Int, u32, Size)) {
+  for list in counted.lists {
     for entry in list {
-      line = due_line(entry)
-      if first <= line.product < end { visit(line) }
-      if first <= line.companion < end {
-        visit(Line { ..line, product: line.companion, companion: line.product })
-      }
+      (due, other) = (entry.pair.due, entry.pair.other)
+      if first <= due < end { visit(due - first, other, entry.count) }
+      if first <= other < end { visit(other - first, due, entry.count) }
     }
   }
 }
 
-fn due_line(entry: PairCount) -> Line {
-  Line { product: entry.pair.due, companion: entry.pair.other, together: entry.count }
+fn Round.listed_of(self, place: Size) -> [Companion] {
+  @listed[@bounds[place - @first]..@bounds[place - @first + 1]]
 }
 
-// Orders two lines of the same product. Equal lifts go by count, and then by name.
-fn goes_before(a: Line, b: Line, survey: Survey) -> Bool {
-  (of_a, of_b) = (a.counts(survey), b.counts(survey))
-  if of_a.has_more_lift_than(of_b) { return true }
-  if of_b.has_more_lift_than(of_a) { return false }
-  (-a.together, a.companion) < (-b.together, b.companion)
-}
+pub fn Round.jobs(self, survey: Survey) -> List<Job> {
+  var jobs = List<Job>(), lines = lines_per_job
+  for place in @first..@end() {
+    most = 1 + @listed_of(place).size + survey.most_in_rows(survey.frequent[place])
+    if lines + most > lines_per_job {
+      jobs.push(Job { first: place, end: place })
+      lines = 0
+    }
 
-fn print_lines<E>(lines: [Line], survey: Survey, print: fn([u8]) fails E) {
-  for round in lines.chunks(lines_per_job * jobs_per_round) {
-    texts = parallel.map(round.chunks(lines_per_job).list(), job => text_of(job, survey))
-    for text in texts { print(text) }
+    jobs[jobs.size - 1].end += 1
+    lines += most
   }
+
+  jobs
 }
 
-fn text_of(lines: [Line], survey: Survey) -> Text {
-  var text = ""
-  for line in lines {
-    hundredths = line.counts(survey).lift_in_hundredths()
-    text.add("{survey.name(line.product)}\t{survey.name(line.companion)}\t")
-    text.add("{line.together}\t{hundredths / 100}.{(hundredths % 100).zero_pad(2)}\n")
+// Returns the job's lines. They're just the suggestions, unless `all` is true.
+pub simd fn Round.text_of(self, job: Job, counted: Counted, survey: Survey, all: Bool) -> Text {
+  var text = "", companions = List<Companion>()
+  for place in job.first..job.end {
+    product = survey.frequent[place]
+    companions.clear()
+    companions.extend(@listed_of(place))
+    counted.each_in_rows(product, survey, (other, together) => {
+      if together >= survey.min_count { companions.push(Companion { product: other, together }) }
+    })
+
+    if not all {
+      companions.retain(companion => companion.counts(product, survey).is_suggested())
+    }
+
+    companions.sort_with((a, b) => goes_before(a, b, product, survey))
+    for companion in companions {
+      hundredths = companion.counts(product, survey).lift_in_hundredths()
+      text.add("{survey.catalog.name(product)}\t{survey.catalog.name(companion.product)}\t")
+      text.add("{companion.together}\t{hundredths / 100}.{(hundredths % 100).zero_pad(2)}\n")
+    }
   }
 
   text
 }
 
-fn Line.counts(self, survey: Survey) -> Counts {
+// Equal lifts go by count, and then by name.
+fn goes_before(a: Companion, b: Companion, product: ProductId, survey: Survey) -> Bool {
+  (of_a, of_b) = (a.counts(product, survey), b.counts(product, survey))
+  if of_a.has_more_lift_than(of_b) { return true }
+  if of_b.has_more_lift_than(of_a) { return false }
+  (-a.together, survey.places[a.product]) < (-b.together, survey.places[b.product])
+}
+
+inline fn Companion.counts(self, product: ProductId, survey: Survey) -> Counts {
   Counts {
     baskets: survey.basket_count,
-    product: survey.counts[@product],
-    companion: survey.counts[@companion],
+    product: survey.counts[product],
+    companion: survey.counts[@product],
     together: @together,
   }
 }

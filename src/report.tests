@@ -1,5 +1,22 @@
-import ./pair_table { Pair }
+import ./exact_pass { new_rows }
+import ./pair_table { Pair, PairCount }
 import ./surveys { survey_of }
+
+fn text_from(
+  first: Size,
+  end: Size,
+  lists: List<List<PairCount>>,
+  survey: Survey,
+  room: Size,
+) -> Text {
+  counted = Counted { first, end, lists, table_survivors: 0, rows: new_rows(survey, 0) }
+  var text = ""
+  each_round(counted, survey, room, round => {
+    for job in round.jobs(survey) { text.add(round.text_of(job, counted, survey, true)) }
+  })
+
+  text
+}
 
 // Reports on the products in first..end, of which a is 0 and e is 4.
 fn report_on(first: Size, end: Size, room: Size) -> Text {
@@ -8,9 +25,7 @@ fn report_on(first: Size, end: Size, room: Size) -> Text {
     List.filled(1, PairCount { pair: Pair { due: u32(due), other: u32(other) }, count })
   })
 
-  var out = List<u8>()
-  write(FrequentPairs { first, end, lists, survivors: 4 }, survey, room, lines => out.extend(lines))
-  out.utf8_lossy()
+  text_from(first, end, lists, survey, room)
 }
 
 test "a pair is printed for both of its products, however little room there is" {
@@ -31,7 +46,7 @@ test "only the products in the range get lines" {
   expect report_on(5, 6, 4) == ""
 }
 
-test "more lines than one round's are printed in order" {
+test "more lines than one job's are printed in order" {
   names = List.filled_by(200, number => number.zero_pad(3))
   var entries = List<PairCount>(), expected = ""
   survey = survey_of([names.join(",")], 1)
@@ -45,9 +60,6 @@ test "more lines than one round's are printed in order" {
     }
   }
 
-  expect 2 * entries.size > lines_per_job * jobs_per_round
-  pairs = FrequentPairs { first: 0, end: 200, lists: [entries.reversed()], survivors: entries.size }
-  var out = List<u8>()
-  write(pairs, survey, 40_000, lines => out.extend(lines))
-  expect out.utf8_lossy() == expected
+  expect 2 * entries.size > 2 * lines_per_job
+  expect text_from(0, 200, [entries.reversed()], survey, 40_000) == expected
 }

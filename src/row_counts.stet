@@ -1,0 +1,85 @@
+// Exact counts for the survivors in one shard's rows of buckets.
+//
+// Such a pair has its bucket to itself, so it needs no key. Its counter is found by counting the
+// busy buckets before its own, and takes two bytes where a slot of the table takes sixteen.
+import ./buckets { BusyBuckets }
+
+pub type RowCounts {
+  pub readonly end: u32,   // The buckets below this are covered. The rest are left to the table.
+  busy_before: List<u32>,  // For each word of the buckets' bits.
+  low_counts: List<u16>,
+
+  // How many times each counter has gone back to 0, if it has, and the last counter that has.
+  wraps: Map<u32, Size> = Map(),
+  last_wrapped: Int = -1,
+}
+
+// Covers as many of the rows' buckets as fit in `room` bytes.
+pub simd fn RowCounts.new(busy: BusyBuckets, room: Size) -> RowCounts {
+  var busy_before = List<u32>(), total = 0, end = 0
+  while end < busy.layout.rows_end() {
+    step = min(busy.layout.rows_end() - end, 64)
+    more = (busy.word(u32(end)) <<% (64 - step)).count_ones()
+    if bytes_for(busy_before.size + 1, total + more) > room { break }
+    busy_before.push(u32(total))
+    total += more
+    end += step
+  }
+
+  busy_before.shrink_to_fit()
+  RowCounts { end: u32(end), busy_before, low_counts: List.filled(total, u16(0)) }
+}
+
+fn bytes_for(words: Size, counters: Size) -> Int { 4 * words + 2 * counters }
+
+pub fn RowCounts.bytes(self) -> Size { bytes_for(@busy_before.size, @low_counts.size) }
+
+// Returns how many busy buckets come before this one, which has to be covered.
+inline fn RowCounts.counter_of(self, bucket: u32, busy: BusyBuckets) -> u32 {
+  earlier = busy.word(bucket) & ((u64(1) << Int(bucket & 63)) - 1)
+  @busy_before[bucket >> 6] + u32(earlier.count_ones())
+}
+
+// Adds a pair for each of these buckets, which have to be busy and covered. It overwrites them.
+pub inline fn RowCounts.add(edit self, edit buckets: [u32], busy: BusyBuckets) {
+  for edit item in buckets {
+    item = @counter_of(item, busy)
+    @low_counts.prefetch(item)
+  }
+
+  for counter in buckets {
+    edit low = @low_counts[counter]
+    low = low +% 1
+    if low == 0 {
+      @wraps.get_or_insert(counter, 0) += 1
+      @last_wrapped = max(@last_wrapped, Int(counter))
+    }
+  }
+}
+
+inline fn RowCounts.count(self, counter: u32) -> Size {
+  wraps = if counter > @last_wrapped { 0 } else { @wraps.get(counter) else 0 }
+  (wraps << 16) + Int(@low_counts[counter])
+}
+
+// Returns none unless the bucket is busy and covered.
+pub inline fn RowCounts.get(self, bucket: u32, busy: BusyBuckets) -> Size? {
+  if bucket < @end and busy.has(bucket) { @count(@counter_of(bucket, busy)) } else { none }
+}
+
+// Visits the covered survivors among these buckets, as a position among them and a count.
+pub inline fn RowCounts.each_in(
+  self,
+  start: u32,
+  size: u32,
+  busy: BusyBuckets,
+  visit: fn(u32, Size),
+) {
+  end = min(start + size, @end)
+  if start >= end { return }
+  var counter = @counter_of(start, busy)
+  busy.each_in(start, end, bucket => {
+    visit(bucket - start, @count(counter))
+    counter += 1
+  })
+}

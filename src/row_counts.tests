@@ -1,0 +1,37 @@
+import ./surveys { survey_of }
+
+// Returns a shard's buckets for 100 products that all meet once, or twice if their numbers are
+// even.
+fn busy_buckets() -> BusyBuckets {
+  all = List.filled_by(100, n => "{n}").join(",")
+  evens = List.filled_by(50, n => "{2 * n}").join(",")
+  survey_of(["{all}\n{all}\n{all}", evens], 4).busy[2]
+}
+
+test "each survivor that fits has its own counter" (room: u8, picks: List<u16>) {
+  busy = busy_buckets()
+  var rows = RowCounts.new(busy, 4 * Int(room)), covered = List<u32>()
+  expect rows.bytes() <= 4 * Int(room)
+  for bucket in 0..rows.end {
+    if busy.has(bucket) { covered.push(bucket) } else { expect rows.get(bucket, busy) is none }
+  }
+
+  if covered.is_empty() { return }
+  added = picks.map(pick => covered[Int(pick) % covered.size])
+  var buckets = copy added, visited = List<(u32, Int)>()
+  rows.add(edit buckets, busy)
+  rows.each_in(3, 1000, busy, (position, count) => visited.push((3 + position, count)))
+  expected = covered.map(bucket => (bucket, added.count(other => other == bucket)))
+  expect visited == expected.filter(((bucket, _)) => bucket >= 3)
+  for (bucket, count) in expected { expect rows.get(bucket, busy) == count }
+}
+
+test "a count goes on past 16 bits" {
+  busy = busy_buckets()
+  var rows = RowCounts.new(busy, 1000)
+  expect rows.end == u32(busy.layout.rows_end())
+  count = each(65_535, 65_536, 200_000)
+  var buckets = List.filled(count, u32(2)) + [4, 0]
+  rows.add(edit buckets, busy)
+  expect [0, 2, 4].map(bucket => rows.get(u32(bucket), busy)) == [1, count, 1]
+}
