@@ -3,15 +3,12 @@
 // Such a pair has its bucket to itself, so it needs no key. Its counter is found by counting the
 // busy buckets before its own, and takes two bytes where a slot of the table takes sixteen.
 import ./buckets { BusyBuckets }
+import ./exact_counts { ExactCounts, bytes_each }
 
 pub type RowCounts {
   pub readonly end: u32,   // The buckets below this are covered. The rest are left to the table.
   busy_before: List<u32>,  // For each word of the buckets' bits.
-  low_counts: List<u16>,
-
-  // How many times each counter has gone back to 0, if it has, and the last counter that has.
-  wraps: Map<u32, Size> = Map(),
-  last_wrapped: Int = -1,
+  counts: ExactCounts,
 }
 
 // Covers as many of the rows' buckets as fit in `room` bytes.
@@ -27,12 +24,12 @@ pub simd fn RowCounts.new(busy: BusyBuckets, room: Size) -> RowCounts {
   }
 
   busy_before.shrink_to_fit()
-  RowCounts { end: u32(end), busy_before, low_counts: List.filled(total, u16(0)) }
+  RowCounts { end: u32(end), busy_before, counts: ExactCounts.new(total) }
 }
 
-fn bytes_for(words: Size, counters: Size) -> Int { 4 * words + 2 * counters }
+fn bytes_for(words: Size, counters: Size) -> Int { 4 * words + bytes_each * counters }
 
-pub fn RowCounts.bytes(self) -> Size { bytes_for(@busy_before.size, @low_counts.size) }
+pub fn RowCounts.bytes(self) -> Size { bytes_for(@busy_before.size, @counts.size()) }
 
 // Returns how many busy buckets come before this one, which has to be covered.
 inline fn RowCounts.counter_of(self, bucket: u32, busy: BusyBuckets) -> u32 {
@@ -44,27 +41,15 @@ inline fn RowCounts.counter_of(self, bucket: u32, busy: BusyBuckets) -> u32 {
 pub inline fn RowCounts.add(edit self, edit buckets: [u32], busy: BusyBuckets) {
   for edit item in buckets {
     item = @counter_of(item, busy)
-    @low_counts.prefetch(item)
+    @counts.prefetch(item)
   }
 
-  for counter in buckets {
-    edit low = @low_counts[counter]
-    low = low +% 1
-    if low == 0 {
-      @wraps.get_or_insert(counter, 0) += 1
-      @last_wrapped = max(@last_wrapped, Int(counter))
-    }
-  }
-}
-
-inline fn RowCounts.count(self, counter: u32) -> Size {
-  wraps = if counter > @last_wrapped { 0 } else { @wraps.get(counter) else 0 }
-  (wraps << 16) + Int(@low_counts[counter])
+  for counter in buckets { @counts.add(counter, 1) }
 }
 
 // Returns none unless the bucket is busy and covered.
 pub inline fn RowCounts.get(self, bucket: u32, busy: BusyBuckets) -> Size? {
-  if bucket < @end and busy.has(bucket) { @count(@counter_of(bucket, busy)) } else { none }
+  if bucket < @end and busy.has(bucket) { @counts.get(@counter_of(bucket, busy)) } else { none }
 }
 
 // Visits the covered survivors among these buckets, as a position among them and a count.
@@ -79,7 +64,7 @@ pub inline fn RowCounts.each_in(
   if start >= end { return }
   var counter = @counter_of(start, busy)
   busy.each_in(start, end, bucket => {
-    visit(bucket - start, @count(counter))
+    visit(bucket - start, @counts.get(counter))
     counter += 1
   })
 }

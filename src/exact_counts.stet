@@ -1,0 +1,48 @@
+// Exact counts of any size, which take two bytes each until they outgrow them.
+import hint
+import masks
+
+pub type ExactCounts {
+  low: List<u16>,
+  high: Map<Int, Size> = Map(),  // What a count has above its low 16 bits, if it has anything.
+  last_high: Int = -1,           // The popular pairs come first, so most counts are after this.
+}
+
+pub const bytes_each = 2
+
+pub fn ExactCounts.new(size: Size) -> ExactCounts { ExactCounts { low: List.filled(size, u16(0)) } }
+
+pub inline fn ExactCounts.size(self) -> Size { @low.size }
+
+pub inline fn ExactCounts.prefetch(self, at: Int) { @low.prefetch(at) }
+
+pub inline fn ExactCounts.get(self, at: Int) -> Size {
+  high = if at > @last_high { 0 } else { @high.get(at) else 0 }
+  (high << 16) + Int(@low[at])
+}
+
+pub inline fn ExactCounts.add(edit self, at: Int, amount: u32) {
+  sum = Int(@low[at]) + Int(amount)
+  @low[at] = u16.wrap(sum)
+  if sum > 0xffff { @carry(at, sum >> 16) }
+}
+
+// Adds 1 to count `first + k` for each bit k that's set.
+pub inline fn ExactCounts.add_bits(edit self, first: Int, bits: u64) {
+  edit low = @low[first..first + 64]
+  var wrapping = bits & masks.bitmask_x64(k => low[k] == 0xffff)
+  for k in 0..64 {
+    low[k] = if (bits >> k) & 1 == 1 { low[k] +% 1 } else { low[k] }
+  }
+
+  while wrapping != 0 {
+    @carry(first + masks.first_set_bit(wrapping), 1)
+    wrapping = masks.clear_first_set_bit(wrapping)
+  }
+}
+
+fn ExactCounts.carry(edit self, at: Int, amount: Size) {
+  hint.no_inline()
+  @high.get_or_insert(at, 0) += amount
+  @last_high = max(@last_high, at)
+}
