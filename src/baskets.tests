@@ -1,10 +1,13 @@
 import ./catalog { Catalog }
 import ./lines { Separator, parse }
+import ./surveys { numbered }
 
 fn Baskets.lists(self) -> List<List<ProductId>> {
   var lists = List<List<ProductId>>(), start = 0
-  for size in @sizes {
-    lists.push(copy @products[start..start + size])
+  for n, size in @sizes {
+    best_sellers =
+      List.filled_by(64, id => u32(id)).filter(id => (@best_sellers[n] >> Int(id)) & 1 == 1)
+    lists.push(best_sellers + @products[start..start + size])
     start += size
   }
 
@@ -42,4 +45,25 @@ test "a later pass leaves out the products that it isn't given" {
   var catalog = Catalog.new()
   for name in ["b", "d"] { _ = catalog.find_or_add(name) }
   expect named_baskets(parse("a,d,c,b,d\na,c\nb", ',', catalog), catalog) == [["b", "d"], ["b"]]
+}
+
+test "each basket is a sorted set, however long its line" (
+  lines: List<List<u8>>,
+  size: u8,
+  step: u8,
+) {
+  // An odd step gives no repeats, and an even one gives some if the line is long enough.
+  all_lines = lines + [List.filled_by(size, n => u8.wrap(n * Int(step)))]
+  var baskets = Baskets.new()
+  baskets.read(numbered([List.filled_by(256, id => u8(id))]))
+  baskets.read(numbered(all_lines))
+  sets = all_lines.map(line => Set.of(line.map(id => u32(id))).keys().sorted())
+  expect baskets.lists() == sets.filter(set => not set.is_empty())
+}
+
+test "a list of any size around a number of lanes is sorted" {
+  line = List.filled_by(each(0..70), n => u8(255 - n))
+  var baskets = Baskets.new()
+  baskets.read(numbered([line, [64]]))
+  expect baskets.products == line.reversed().map(id => u32(id)) + [64]
 }

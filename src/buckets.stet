@@ -62,7 +62,7 @@ inline fn incremented(word: u16, position: Int, width: Width) -> u16 {
   word + (u16(Int(counter_in(word, position, width) != width.full)) << (position * width.bits))
 }
 
-inline fn is_busy(counter: u16, min_count: Int, width: Width) -> Bool {
+pub inline fn is_busy(counter: u16, min_count: Int, width: Width) -> Bool {
   counter >= u16(min_count.clamp(0, width.full))
 }
 
@@ -70,12 +70,11 @@ inline fn is_busy(counter: u16, min_count: Int, width: Width) -> Bool {
 spec fn counter_after(pairs: Int, width: Width) -> u16 { u16(pairs.clamp(0, width.full)) }
 
 pub proof fn a_counter_never_hides_a_frequent_pair(pairs: Size, min_count: Int, width: Width) {
-  require width == Width.for_count(min_count)
-
   claim if pairs >= min_count { is_busy(counter_after(pairs, width), min_count, width) }
 
   // Nor does it let everything through.
-  claim if pairs < min_count <= 0xffff {
+  claim if min_count <= 0xffff { min_count <= Width.for_count(min_count).full }
+  claim if pairs < min_count <= width.full {
     not is_busy(counter_after(pairs, width), min_count, width)
   }
 }

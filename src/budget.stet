@@ -1,7 +1,9 @@
 // Divides the memory allowance. The first pass spends it on counters and their bits. The later
-// passes keep the bits, and spend up to half of the rest on the rows' exact counts. What's left
-// goes to the exact tables and to some spare room, which holds a table's old slots while it grows,
-// and then the companions that wait to be printed.
+// passes keep the bits, and spend up to three fifths of the rest on the exact counts of rows and
+// strips. What's left goes to the exact tables and to some spare room, which holds a table's old
+// slots while it grows, and then the companions that wait to be printed.
+import ./baskets { best_seller_count }
+import ./best_sellers { StripCount }
 import ./buckets { Width }
 import ./layout { BucketCount, Layout }
 import ./pair_table { capacity, last_growth, slot_bytes }
@@ -18,20 +20,35 @@ pub type TableCount = Int where 1 <= it <= shard_count
 
 pub data Plan { table_count: TableCount, slots_per_table: Size, spare_slots: Size }
 
-// Returns the most buckets that a shard can have.
-fn affordable_buckets(allowance: Allowance, width: Width) -> BucketCount {
+// A strip has a byte and a bit for each best seller.
+const strip_bytes = best_seller_count + best_seller_count / 8
+
+// Returns how many strips each shard gets.
+pub fn strips(allowance: Allowance, sample: Sample, input_bytes: Size) -> StripCount {
+  claim result <= most_strips(allowance)
+
+  wanted = max(sample.likely_products(), min(input_bytes, 1 << 18) / 32).ceil_div(shard_count)
+  wanted.clamp(1, most_strips(allowance))
+}
+
+fn most_strips(allowance: Allowance) -> StripCount {
+  max(allowance / 3 / shard_count / strip_bytes, 1)
+}
+
+// Returns the most buckets that a shard can have besides its strips.
+fn affordable_buckets(allowance: Allowance, strip_count: StripCount, width: Width) -> BucketCount {
+  require strip_count <= most_strips(allowance)
+
   // The counters and their bits fit together.
-  claim counter_bytes(result, width) + bit_bytes(result) <= allowance
+  claim shard_count * (strip_count * strip_bytes + bucket_bytes(result, width)) <= allowance
 
   // The last word of counters and the last of bits may be partly unused.
-  min((allowance / shard_count - 10) * 8 / (width.bits + 1), 1 << 31)
+  min((allowance / shard_count - strip_count * strip_bytes - 10) * 8 / (width.bits + 1), 1 << 31)
 }
 
-spec fn counter_bytes(per_shard: BucketCount, width: Width) -> Int {
-  shard_count * (per_shard * width.bits).ceil_div(16) * 2
+spec fn bucket_bytes(count: BucketCount, width: Width) -> Int {
+  (count * width.bits).ceil_div(16) * 2 + count.ceil_div(64) * 8
 }
-
-fn bit_bytes(per_shard: BucketCount) -> Int { shard_count * per_shard.ceil_div(64) * 8 }
 
 // Returns each shard's layout. It has just enough buckets that few will be busy by chance, since
 // any more would only fall out of the cache.
@@ -42,7 +59,11 @@ pub fn layouts(
   input_bytes: Size,
   block_count: Size,
 ) -> List<Layout> {
-  affordable = affordable_buckets(allowance, Width.for_count(min_count))
+  affordable = affordable_buckets(
+    allowance,
+    strips(allowance, sample, input_bytes),
+    Width.for_count(min_count),
+  )
   fewest = 2 + min(input_bytes, 1 << 18) * least_buckets_per_byte / shard_count
 
   // This is how many pairs a bucket is meant to get.
@@ -59,32 +80,32 @@ pub fn layouts(
   }
 }
 
-// Returns how many bytes the exact counts of each shard's rows may take. `products` is the number
-// of frequent products.
-pub fn room_for_rows(allowance: Allowance, per_shard: BucketCount, products: u32) -> Size {
-  require bit_bytes(per_shard) <= allowance
+// Returns how many bytes each shard's exact counts may take, apart from its table. `bit_bytes` is
+// what the buckets' bits take, and `products` is the number of frequent products.
+pub fn room_for_counts(allowance: Allowance, bit_bytes: Size, products: u32) -> Size {
+  require bit_bytes <= allowance
 
   // They get nothing that the tables need for one product's companions.
   claim result == 0
-    or bit_bytes(per_shard) + shard_count * result + 3 * Int(products) * slot_bytes <= allowance
+    or bit_bytes + shard_count * result + 3 * Int(products) * slot_bytes <= allowance
 
-  left = allowance - bit_bytes(per_shard)
-  max(min(left / 2, left - 3 * Int(products) * slot_bytes), 0) / shard_count
+  left = allowance - bit_bytes
+  max(min(left * 3 / 5, left - 3 * Int(products) * slot_bytes), 0) / shard_count
 }
 
-// `row_bytes` is what the rows' exact counts have taken.
-pub fn plan(allowance: Allowance, per_shard: BucketCount, row_bytes: Size, products: u32) -> Plan {
-  require bit_bytes(per_shard) + row_bytes <= allowance
+// `taken` is what the rest of the pass has taken.
+pub fn plan(allowance: Allowance, taken: Size, products: u32) -> Plan {
+  require taken <= allowance
 
   // There's always room for one product's companions, so every pass gets somewhere.
   claim capacity(result.slots_per_table) >= products and result.spare_slots >= products
 
   // The plan fits the allowance, unless that leaves too little for one product's companions.
-  claim bit_bytes(per_shard) + row_bytes + slots_in(result) * slot_bytes <= allowance
+  claim taken + slots_in(result) * slot_bytes <= allowance
     or slots_in(result) <= 9 * Int(products) + 2
   claim result.spare_slots >= result.table_count * (result.slots_per_table / last_growth)
 
-  affordable = (allowance - bit_bytes(per_shard) - row_bytes) / slot_bytes
+  affordable = (allowance - taken) / slot_bytes
   for_one_product = Int(products) * 4 / 3 + 2
   table_slots = affordable * last_growth / (last_growth + 1)
   table_count = table_count_for(table_slots, for_one_product)

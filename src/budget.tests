@@ -1,9 +1,8 @@
 import ./lines
 
 test "nearly all of the allowance is used" {
-  per_shard = affordable_buckets(64 << 20, :sixteen)
-  expect per_shard * shard_count == 31_580_600
-  expect plan(64 << 20, per_shard, 0, 50_000)
+  expect affordable_buckets(64 << 20, 1000, :sixteen) == 3_913_693
+  expect plan(64 << 20, 3_947_584, 50_000)
     == Plan { table_count: 8, slots_per_table: 438_620, spare_slots: 438_616 }
 }
 
@@ -13,8 +12,8 @@ test "a small input gets few buckets" {
 }
 
 test "a tight allowance has fewer tables, and in the end room for just one product" {
-  expect plan(1 << 19, 100, 0, 5000).table_count == 4
-  expect plan(1 << 10, 29, 0, 5000)
+  expect plan(1 << 19, 100, 5000).table_count == 4
+  expect plan(1 << 10, 64, 5000)
     == Plan { table_count: 1, slots_per_table: 6668, spare_slots: 5000 }
 }
 
@@ -24,12 +23,13 @@ test "the buckets fit the allowance, however many the sample asks for" (kilobyte
   allowance = (1 + Int(kilobytes)) << 10
   min_count = 1 + Int(count) % 300
   for own in layouts(allowance, min_count, sample.ranked(), 1 << 40, 1 << 23) {
-    expect own.size <= affordable_buckets(allowance, Width.for_count(min_count))
+    expect own.size
+      <= affordable_buckets(allowance, most_strips(allowance), Width.for_count(min_count))
   }
 }
 
-test "the rows get half of what the bits leave, unless the tables need it" {
-  expect room_for_rows(1 << 20, 64, 100) * shard_count == ((1 << 20) - 64) / 2
-  expect room_for_rows(1 << 20, 64, 20_000) * shard_count == (1 << 20) - 64 - 960_000
-  expect room_for_rows(1 << 20, 64, 30_000) == 0
+test "the counts get most of what the bits leave, unless the tables need it" {
+  expect room_for_counts(1_000_064, 64, 100) * shard_count == 600_000
+  expect room_for_counts(1_000_064, 64, 20_000) * shard_count == 40_000
+  expect room_for_counts(1_000_064, 64, 30_000) == 0
 }

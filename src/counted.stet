@@ -1,54 +1,95 @@
 // What an exact pass has found. Its counts are complete for the pairs of the products whose places
 // are in first..end.
 import parallel
+import ./baskets { best_seller_count }
+import ./best_sellers { StripCounts, each_bit }
 import ./catalog { ProductId }
 import ./first_pass { Survey, no_place }
 import ./pair_table { PairCount }
-import ./purchases { shard_of }
+import ./purchases { row_of, shard_of }
 import ./row_counts { RowCounts }
 
-// Each frequent pair is in one of the `lists`, which come from the tables, or else in the rows of
+// One shard's exact counts, apart from those in a table.
+pub data ShardCounts { rows: RowCounts, strips: StripCounts }
+
+// Returns each shard's counters for a pass, which take at most `room` bytes each.
+pub fn new_counts(survey: Survey, room: Size) -> List<ShardCounts> {
+  strip_count = row_of(survey.frequent.max() else 0) + 1
+  parallel.map(survey.busy, busy => {
+    rows = RowCounts.new(busy, room)
+    ShardCounts { strips: StripCounts.new(strip_count, room - rows.bytes()), rows }
+  })
+}
+
+pub fn ShardCounts.bytes(self) -> Size { @rows.bytes() + @strips.bytes() }
+
+// Each frequent pair is in one of the `lists`, which come from the tables, or else in the counts of
 // its owner's shard. `table_survivors` is how many pairs the tables had.
 pub data Counted {
   first: Size,
   end: Size,
   lists: List<List<PairCount>>,
   table_survivors: Size,
-  rows: List<RowCounts>,
+  shards: List<ShardCounts>,
 }
 
 // Visits the product's survivors that aren't in the lists, as the other product and a count.
-pub inline fn Counted.each_in_rows(
+pub inline fn Counted.each_outside_tables(
   self,
   product: ProductId,
   survey: Survey,
   visit: fn(ProductId, Size),
 ) {
-  own = survey.busy[shard_of(product)]
-  (start, width) = own.layout.row(product)
-  @rows[shard_of(product)].each_in(start, width, own, visit)
+  own = @shards[shard_of(product)]
+  if own.strips.covers(product) {
+    each_bit(survey.busy_strips[shard_of(product)].partners(product), best_seller => {
+      count = own.strips.get(product, best_seller)
+      if count > 0 { visit(best_seller, count) }
+    })
+  }
 
+  if product < best_seller_count {
+    for id in Int(product) + 1..survey.catalog.size() {
+      owner = ProductId(id)
+      strips = @shards[shard_of(owner)].strips
+      if not strips.covers(owner) { continue }
+      if (survey.busy_strips[shard_of(owner)].partners(owner) >> Int(product)) & 1 == 0 { continue }
+      count = strips.get(owner, product)
+      if count > 0 { visit(owner, count) }
+    }
+
+    return
+  }
+
+  own_busy = survey.busy[shard_of(product)]
+  (start, width) = own_busy.layout.row(product)
+  own.rows.each_in(
+    start,
+    width,
+    own_busy,
+    (position, count) => visit(best_seller_count + position, count),
+  )
   for id in Int(product) + 1..survey.owners_end(product) {
     owner = ProductId(id)
     busy = survey.busy[shard_of(owner)]
-    bucket = busy.layout.row(owner).0 + product
-    if @rows[shard_of(owner)].get(bucket, busy) is some(count) { visit(owner, count) }
+    bucket = busy.layout.row(owner).0 + product - best_seller_count
+    if @shards[shard_of(owner)].rows.get(bucket, busy) is some(count) { visit(owner, count) }
   }
 }
 
 pub fn Counted.summary(self, survey: Survey) -> Text {
-  in_rows = parallel.filled_by(@end - @first, n => @row_totals(@first + n, survey))
-  survivors = @table_survivors + in_rows.sum(totals => totals.0)
-  frequent = @lists.sum(list => list.size) + in_rows.sum(totals => totals.1)
+  outside = parallel.filled_by(@end - @first, n => @totals_outside_tables(@first + n, survey))
+  survivors = @table_survivors + outside.sum(totals => totals.0)
+  frequent = @lists.sum(list => list.size) + outside.sum(totals => totals.1)
   products = if @end - @first == 1 { "product {@end}" } else { "products {@first + 1} to {@end}" }
   "{products}, {frequent} of {survivors} surviving pairs frequent"
 }
 
-// Returns how many of the rows' pairs are due with this product, and how many of those are
+// Returns how many of those pairs are due with this product, and how many of those are
 // frequent.
-fn Counted.row_totals(self, place: Size, survey: Survey) -> (Int, Int) {
+fn Counted.totals_outside_tables(self, place: Size, survey: Survey) -> (Int, Int) {
   var survivors = 0, frequent = 0
-  @each_in_rows(survey.frequent[place], survey, (other, count) => {
+  @each_outside_tables(survey.frequent[place], survey, (other, count) => {
     if survey.places[other] != no_place and not @first <= survey.places[other] < place {
       survivors += 1
       frequent += Int(count >= survey.min_count)

@@ -7,20 +7,21 @@
 // Products are given by their places here. A pair is *due* with its lower product, unless that one
 // was dealt with in an earlier pass. So if a product is in the range, all its pairs are due in it,
 // however much the range shrinks.
-import parallel
 import ./buckets { BusyBuckets }
 import ./budget { Plan }
-import ./counted { Counted }
-import ./first_pass { Place, Survey, no_place }
+import ./catalog { ProductId }
+import ./counted { Counted, ShardCounts }
+import ./first_pass { Survey, no_place }
 import ./layout { Batch, BatchSize, batch_room, fetch_ahead }
 import ./lines { Lines }
 import ./pair_table { Pair, PairCount, PairTable }
 import ./purchases { Interest, Purchases, shard_count }
-import ./row_counts { RowCounts }
 
-// The counts of some consecutive shards. The table has every survivor so far that's due in
-// first..end, unless its shard's rows cover it.
-type Tally { rows: List<RowCounts>, table: PairTable, first: Size, end: Size }
+// It has every survivor so far that's due in first..end, of those that its shards leave to it.
+type RangeTable { pairs: PairTable, first: Size, end: Size }
+
+// The counts of some consecutive shards.
+type Tally { shards: List<ShardCounts>, table: RangeTable }
 
 pub type ExactPass {
   purchases: Purchases,
@@ -30,22 +31,18 @@ pub type ExactPass {
   end: Size,
 }
 
-// Returns the counters that each shard's rows get in a pass, given `room` bytes each.
-pub fn new_rows(survey: Survey, room: Size) -> List<RowCounts> {
-  parallel.map(survey.busy, busy => RowCounts.new(busy, room))
-}
-
 pub fn ExactPass.new(
   survey: Survey,
-  take rows: List<RowCounts>,
+  take shards: List<ShardCounts>,
   plan: Plan,
   first: Size,
 ) -> ExactPass {
   end = survey.frequent.size
   var tallies = List<Tally>()
   for number in reverse 0..plan.table_count {
-    own = rows.split_off(number * shard_count / plan.table_count)
-    tallies.insert(0, Tally { rows: own, table: PairTable.new(plan.slots_per_table), first, end })
+    own = shards.split_off(number * shard_count / plan.table_count)
+    table = RangeTable { pairs: PairTable.new(plan.slots_per_table), first, end }
+    tallies.insert(0, Tally { shards: own, table })
   }
 
   interests = interests_in(survey, first, end)
@@ -73,34 +70,57 @@ fn interests_in(survey: Survey, first: Size, end: Size) -> List<Interest>? {
 pub fn ExactPass.add(edit self, blocks: [Lines], survey: Survey) {
   @purchases.read(blocks, @interests)
   @tallies.parallel_each((number, edit tally) => {
-    for own in 0..tally.rows.size {
-      tally.add_survivors(@purchases, number * tally.rows.size + own, own, survey)
+    first_shard = number * tally.shards.size
+    for n, edit counts in tally.shards {
+      add_with_best_sellers(edit counts, edit tally.table, @purchases, first_shard + n, survey)
+      add_others(edit counts, edit tally.table, @purchases, first_shard + n, survey)
     }
   })
 
-  // The range is only complete as far as every tally has kept up.
-  if @tallies.any(tally => tally.end < @end) {
-    for tally in @tallies { @end = min(@end, tally.end) }
-    @tallies.parallel_each((_, edit tally) => if tally.end > @end { tally.shrink_range(@end) })
+  // The range is only complete as far as every table has kept up.
+  if @tallies.any(tally => tally.table.end < @end) {
+    for tally in @tallies { @end = min(@end, tally.table.end) }
+    @tallies.parallel_each((_, edit tally) => if tally.table.end > @end {
+      tally.table.shrink_range(@end)
+    })
+
     @interests = interests_in(survey, @first, @end)
   }
 }
 
 pub fn ExactPass.finish(take self, min_count: Int) -> Counted {
-  table_survivors = @tallies.sum(tally => Int(tally.table.size))
-  var lists = List<List<PairCount>>(), rows = List<RowCounts>()
+  table_survivors = @tallies.sum(tally => Int(tally.table.pairs.size))
+  var lists = List<List<PairCount>>(), shards = List<ShardCounts>()
   for tally in take @tallies {
-    lists.push((take tally.table).into_counts(entry => entry.count >= min_count))
-    rows.append(take tally.rows)
+    lists.push((take tally.table.pairs).into_counts(entry => entry.count >= min_count))
+    shards.append(take tally.shards)
   }
 
-  Counted { first: @first, end: @end, lists, table_survivors, rows }
+  Counted { first: @first, end: @end, lists, table_survivors, shards }
 }
 
-// The shard has the tally's rows number `own`. Each loop fetches what the next one reads.
-simd fn Tally.add_survivors(edit self, purchases: Purchases, shard: Int, own: Int, survey: Survey) {
+simd fn add_with_best_sellers(
+  edit counts: ShardCounts,
+  edit table: RangeTable,
+  purchases: Purchases,
+  shard: Int,
+  survey: Survey,
+) {
+  counts.strips.add(purchases, shard, survey.busy_strips[shard], (owner, partner, amount) => {
+    table.add(table.pair_of(owner, partner, survey), amount)
+  })
+}
+
+// Each loop fetches what the next one reads.
+simd fn add_others(
+  edit counts: ShardCounts,
+  edit table: RangeTable,
+  purchases: Purchases,
+  shard: Int,
+  survey: Survey,
+) {
   busy = survey.busy[shard]
-  rows_end = @rows[own].end
+  rows_end = counts.rows.end
   var survivors = [u16(0); batch_room], for_table = [u16(0); batch_room]
   var for_rows = [u32(0); batch_room], pairs = [Pair { due: 0, other: 0 }; batch_room]
   busy.layout.each_batch(purchases, shard, true, (batch, size) => {
@@ -116,12 +136,12 @@ simd fn Tally.add_survivors(edit self, purchases: Purchases, shard: Int, own: In
     }
 
     for n, at in for_table[..table_count] {
-      pairs[n] = pair_of(survey.places[batch.owners[at]], survey.places[batch.partners[at]], @first)
-      @table.prefetch(pairs[n])
+      pairs[n] = table.pair_of(batch.owners[at], batch.partners[at], survey)
+      table.pairs.prefetch(pairs[n])
     }
 
-    @rows[own].add(edit for_rows[..row_count], busy)
-    for pair in pairs[..table_count] { @count(pair) }
+    counts.rows.add(edit for_rows[..row_count], busy)
+    for pair in pairs[..table_count] { table.add(pair, 1) }
   })
 }
 
@@ -142,20 +162,21 @@ inline fn list_survivors(
   count
 }
 
-inline fn pair_of(a: Place, b: Place, first: Size) -> Pair {
+inline fn RangeTable.pair_of(self, one: ProductId, other: ProductId, survey: Survey) -> Pair {
+  (a, b) = (survey.places[one], survey.places[other])
   (low, high) = (min(a, b), max(a, b))
-  if low >= first { Pair { due: low, other: high } } else { Pair { due: high, other: low } }
+  if low >= @first { Pair { due: low, other: high } } else { Pair { due: high, other: low } }
 }
 
-inline fn Tally.count(edit self, pair: Pair) {
+inline fn RangeTable.add(edit self, pair: Pair, amount: u32) {
   if not @first <= pair.due < @end or pair.other == no_place { return }
-  @table.increment(pair)
-  while @table.is_full() { @shrink_range(shorter_end(@first, @end)) }
+  @pairs.add(pair, amount)
+  while @pairs.is_full() { @shrink_range(shorter_end(@first, @end)) }
 }
 
-fn Tally.shrink_range(edit self, end: Size) {
+fn RangeTable.shrink_range(edit self, end: Size) {
   @end = end
-  @table.keep_due_below(end)
+  @pairs.keep_due_below(end)
 }
 
 // Gives up a quarter of the range. The plan has room for one product's pairs, so a table that's

@@ -1,3 +1,4 @@
+import ./counted { new_counts }
 import ./lines { parse }
 import ./surveys { survey_of }
 
@@ -8,17 +9,24 @@ fn letter(product: u8) -> Text { "{Char('a' + product)}" }
 
 // Makes as many passes as it takes, and returns how many that was. Each pass has to find exactly
 // the frequent pairs that have a product in its range.
-fn check_passes(lines: [List<u8>], min_count: Int, plan: Plan, row_room: Size = 0) -> Int {
+fn check_passes(
+  lines: [List<u8>],
+  min_count: Int,
+  plan: Plan,
+  room: Size = 0,
+  decoy_count: Size = 0,
+  strips: Size = 20,
+) -> Int {
   blocks = lines.chunks(3).map(some_lines => {
     some_lines.map(line => line.map(letter).join(",")).join("\n")
   })
 
-  survey = survey_of(blocks, min_count, 2)
+  survey = survey_of(blocks, min_count, 2, decoy_count, strips)
   products = survey.frequent.map(id => survey.catalog.name(id)[0] - 'a')
 
   var first = 0, passes = 0
   while first < products.size {
-    var pass = ExactPass.new(survey, new_rows(survey, row_room), plan, first)
+    var pass = ExactPass.new(survey, new_counts(survey, room), plan, first)
     for block in blocks { pass.add([parse(block, ',', survey.catalog)], survey) }
     found = pass.finish(min_count)
     expect found.first == first and found.end > first
@@ -45,7 +53,7 @@ fn check_passes(lines: [List<u8>], min_count: Int, plan: Plan, row_room: Size = 
 fn pairs_in(found: Counted, survey: Survey, min_count: Int) -> List<(Int, Int, Int)> {
   var pairs = found.lists.flatten().map(as_tuple)
   for place in found.first..found.end {
-    found.each_in_rows(survey.frequent[place], survey, (other, count) => {
+    found.each_outside_tables(survey.frequent[place], survey, (other, count) => {
       other_place = Int(survey.places[other])
       if count >= min_count and not found.first <= other_place < place {
         pairs.push((min(place, other_place), max(place, other_place), count))
@@ -64,7 +72,8 @@ test "each pass is exact for its range" (
   lines: List<List<Product>>,
   threshold: u8,
   shape: u8,
-  room: u8,
+  room: u16,
+  mix: u8,
 ) {
   plan = Plan {
     table_count: 1 << (Int(shape) % 4),
@@ -72,11 +81,14 @@ test "each pass is exact for its range" (
     spare_slots: 0,
   }
 
+  // Some, all or none of the products are best sellers, and few or all are covered by counts.
   _ = check_passes(
     lines.map(line => line.map(id => u8(id))),
     1 + Int(threshold) % 3,
     plan,
-    room % 32,
+    room: room % (if mix < 64 { 16 } else { 1500 }),
+    decoy_count: [0, 56, 60, 64][mix % 4],
+    strips: 1 + Int(mix / 4) % 12,
   )
 }
 
@@ -90,9 +102,9 @@ test "there are extra passes only if the survivors don't fit" {
 
 test "a pair in a quiet bucket never enters a table" {
   block = "a,b\na,b\na,c\nb,c\n"
-  survey = survey_of([block], 2, 1000)
+  survey = survey_of([block], 2, 1000, each(0, 64))
   plan = Plan { table_count: 1, slots_per_table: 16, spare_slots: 0 }
-  var pass = ExactPass.new(survey, new_rows(survey, each(0, 1000)), plan, 0)
+  var pass = ExactPass.new(survey, new_counts(survey, each(0, 2000)), plan, 0)
   pass.add([parse(block, ',', survey.catalog)], survey)
   expect survey.frequent.size == 3
   expect pairs_in(pass.finish(1), survey, 1) == [(0, 1, 2)]

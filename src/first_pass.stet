@@ -1,5 +1,7 @@
 // The first pass counts the baskets and each product exactly, and the pairs only by their buckets.
 import parallel
+import ./baskets { best_seller_count }
+import ./best_sellers { BusyStrips, StripCount, Strips }
 import ./buckets { BusyBuckets, Counters }
 import ./catalog { Catalog, ProductId }
 import ./layout { Layout }
@@ -7,7 +9,7 @@ import ./lines { Lines }
 import ./purchases { Purchases, row_of, shard_count, shard_of }
 
 // The product counts are by row.
-type Shard { counters: Counters, product_counts: List<Size> = [] }
+type Shard { strips: Strips, counters: Counters, product_counts: List<Size> }
 
 pub type FirstPass {
   min_count: Int,
@@ -34,13 +36,29 @@ pub type Survey {
   pub readonly frequent: List<ProductId>,  // By place.
   pub readonly counts: List<Size>,  // By id: how many baskets have the product.
   pub readonly busy: List<BusyBuckets>,  // By shard.
+  pub readonly busy_strips: List<BusyStrips>,  // By shard.
   last_owners: List<u32>,  // By id: the last product whose row has it, or else itself.
 }
 
 // The catalog has the products that the layouts were made for.
-pub fn FirstPass.new(take catalog: Catalog, layouts: [Layout], min_count: Int) -> FirstPass {
-  shards = layouts.map(layout => Shard { counters: Counters.new(layout, min_count) })
+pub fn FirstPass.new(
+  take catalog: Catalog,
+  layouts: [Layout],
+  strips: StripCount,
+  min_count: Int,
+) -> FirstPass {
+  shards = layouts.map(layout => Shard {
+    strips: Strips.new(strips),
+    counters: Counters.new(layout, min_count),
+    product_counts: List.filled(rows_for(catalog), 0),
+  })
+
   FirstPass { min_count, catalog, shards }
+}
+
+// Every best seller has a row, even if there are fewer products than that.
+fn rows_for(catalog: Catalog) -> Size {
+  max(catalog.size(), best_seller_count).ceil_div(shard_count)
 }
 
 // The blocks have to have been parsed with this pass's catalog.
@@ -54,8 +72,8 @@ pub fn FirstPass.add(edit self, take blocks: List<Lines>) {
   @purchases.read(blocks, none)
   @basket_count += @purchases.basket_count()
   @shards.parallel_each((number, edit shard) => {
-    shard.product_counts.grow_to(@catalog.size().ceil_div(shard_count), 0)
-    @purchases.each(number, (owner, _) => { shard.product_counts[row_of(owner)] += 1 })
+    shard.product_counts.grow_to(rows_for(@catalog), 0)
+    shard.strips.add(@purchases, number, edit shard.product_counts)
     shard.counters.add_pairs(@purchases, number)
   })
 }
@@ -71,10 +89,10 @@ pub fn FirstPass.finish(take self) -> Survey {
   var last_owners = ids
   for owner in 0..last_owners.size {
     width = busy[shard_of(u32(owner))].layout.row(u32(owner)).1
-    if width > 0 { last_owners[width - 1] = u32(owner) }
+    if width > 0 { last_owners[best_seller_count + width - 1] = u32(owner) }
   }
 
-  for id in reverse 1..last_owners.size {
+  for id in reverse best_seller_count + 1..last_owners.size {
     if last_owners[id] > id {
       last_owners[id - 1] = max(last_owners[id - 1], last_owners[id])
     }
@@ -88,6 +106,7 @@ pub fn FirstPass.finish(take self) -> Survey {
     frequent,
     counts,
     busy,
+    busy_strips: parallel.map(@shards, shard => shard.strips.busy(@min_count)),
     last_owners,
   }
 }
@@ -95,14 +114,25 @@ pub fn FirstPass.finish(take self) -> Survey {
 // The products between this one and the result have it in their rows, and no others do.
 pub inline fn Survey.owners_end(self, product: ProductId) -> Int { Int(@last_owners[product]) + 1 }
 
-// Returns how many of the product's pairs have buckets in the rows.
-pub fn Survey.most_in_rows(self, product: ProductId) -> Int {
-  Int(@busy[shard_of(product)].layout.row(product).1) + Int(@last_owners[product] - product)
+// Returns how many of the product's pairs have buckets in the rows or the strips, at most.
+pub fn Survey.most_outside_tables(self, product: ProductId) -> Int {
+  if product < best_seller_count { return @frequent.size }
+  best_seller_count
+    + Int(@busy[shard_of(product)].layout.row(product).1)
+    + Int(@last_owners[product] - product)
 }
 
 pub fn Survey.summary(self) -> Text {
   baskets_read = @basket_count.with_noun("basket", "baskets")
   products = "{@frequent.size} of {@catalog.size()} products frequent"
-  busy_count = @busy.sum(busy => busy.count())
-  "{baskets_read}, {products}, {busy_count} of {@busy.sum(busy => Int(busy.layout.size))} buckets busy"
+  busy_count = @busy.sum(busy => busy.count()) + @busy_strips.sum(busy => busy.count())
+  "{baskets_read}, {products}, {busy_count} of {@bucket_count()} buckets busy"
+}
+
+fn Survey.bucket_count(self) -> Size {
+  @busy.sum(busy => Int(busy.layout.size)) + @busy_strips.sum(busy => busy.size())
+}
+
+pub fn Survey.bit_bytes(self) -> Size {
+  @busy.sum(busy => busy.layout.size.ceil_div(64) * 8) + @busy_strips.sum(busy => busy.size() / 8)
 }

@@ -2,14 +2,26 @@ import ./lines { BadLine }
 import ./surveys { survey_of }
 
 test "the frequent products are counted across blocks, and put in order of name" {
-  survey = survey_of(["simit,simit,tuz\n\nsimit,ayran\n", "ayran,simit,zeytin,zeytin\n"], 2)
-  expect survey.basket_count == 3 and survey.catalog.size() == 4 and survey.frequent.size == 2
+  decoys = each(0, 63, 64)
+  survey = survey_of(
+    ["simit,simit,tuz\n\nsimit,ayran\n", "ayran,simit,zeytin,zeytin\n"],
+    2,
+    decoy_count: decoys,
+  )
+  expect survey.basket_count == 3
+    and survey.catalog.size() == decoys + 4
+    and survey.frequent.size == 2
   expect survey.frequent.map(id => survey.catalog.name(id)) == ["ayran", "simit"]
   expect survey.frequent.map(id => survey.counts[id]) == [2, 3]
   (owner, partner) = (survey.frequent[0], survey.frequent[1])
   busy = survey.busy[shard_of(owner)]
-  expect busy.has(busy.layout.bucket_of(owner, partner))
-  expect survey.busy.sum(of_shard => of_shard.count()) == 1
+  expect if partner < best_seller_count {
+    survey.busy_strips[shard_of(owner)].partners(owner) == u64(1) << Int(partner)
+  } else {
+    busy.has(busy.layout.bucket_of(owner, partner))
+  }
+
+  expect survey.summary().contains(" 1 of ")
 }
 
 test "no input has no products" {

@@ -1,21 +1,23 @@
-// The hash that sends each pair to one of its shard's buckets.
+// The hash that sends each pair without a best seller to one of its shard's buckets.
 //
-// Most of what's counted is pairs of popular products. So each product has a *row* of buckets, one
-// for each of the first few products, as far as the sample says that they're worth it. The rows
-// stay in the cache, and no rare pair shares their buckets. The other pairs are scattered over the
-// buckets that follow the rows.
+// Most of these pairs are of popular products. So each product has a *row* of buckets, one
+// for each of the first few after the best sellers, as far as the sample says that they're worth
+// it. The rows stay in the cache, and no rare pair shares their buckets. The other pairs are
+// scattered over the buckets that follow the rows.
 import cpu/simd512
+import ./baskets { best_seller_count }
 import ./catalog { ProductId }
 import ./purchases { Purchases, lanes, row_of, shard_count, shard_of }
 
 // Two of these can be added in a u32.
 pub type BucketCount = Int where 2 <= it <= 1 << 31
 
-// One shard's buckets. The product with row n has row_starts[n]..row_starts[n + 1].
+// One shard's buckets. Its nth product after the best sellers has row_starts[n]..row_starts[n + 1].
 pub type Layout { row_starts: List<u32>, pub readonly size: BucketCount }
 
-// Returns each shard's layout. `widths` has the size of each of the first products' rows. They
-// take all the earlier products at first, and once one doesn't, they never widen again.
+// Returns each shard's layout. `widths` has the sizes of the rows, for the products after the best
+// sellers. They take all the earlier products at first, and once one doesn't, they never widen
+// again.
 pub fn by_shard(widths: [u32], size: BucketCount) -> List<Layout> {
   require row_buckets(widths) + 2 <= size
   require every id in 0..widths.size {
@@ -43,8 +45,9 @@ pub fn row_buckets(widths: [u32]) -> Size {
 // Returns the first bucket of the product's row, and the row's width.
 pub inline fn Layout.row(self, owner: ProductId) -> (u32, u32) {
   last = @row_starts.size - 1
-  start = @row_starts[min(row_of(owner), last)]
-  (start, @row_starts[min(row_of(owner) + 1, last)] - start)
+  number = row_of(owner) - row_of(best_seller_count)
+  start = @row_starts[number.clamp(0, last)]
+  (start, @row_starts[(number + 1).clamp(0, last)] - start)
 }
 
 pub inline fn Layout.rows_end(self) -> Int { @row_starts[@row_starts.size - 1] }
@@ -77,7 +80,8 @@ inline fn Layout.hasher(self, owner: ProductId) -> Hasher {
 inline fn Hasher.bucket(self, partner: ProductId) -> u32 {
   rotated = ((partner *% 0x9e37_79b1) >> @shift) +% @rotation
   scattered = @scattered_start +% min(rotated, rotated -% @scattered_size)
-  if partner < @row_width { @row_start +% partner } else { scattered }
+  position = partner -% best_seller_count
+  if position < @row_width { @row_start +% position } else { scattered }
 }
 
 pub fn Layout.bucket_of(self, owner: ProductId, partner: ProductId) -> u32 {
@@ -110,7 +114,7 @@ pub inline fn Layout.each_batch(
 ) {
   simd512.enable()
   var batch = Batch {}, size = 0
-  purchases.each_with_padding(shard, (owner, partners, count) => {
+  purchases.each_with_partners(shard, (owner, partners, count) => {
     hasher = @hasher(owner)
     var done = 0
     loop {

@@ -8,14 +8,14 @@ test "the batches have each pair once, with its bucket" (
   // The last basket has more pairs than a batch, and more partners than there are lanes.
   baskets = lines + [List.filled_by(140, id => u8(id))]
   var purchases = Purchases.new()
-  purchases.read([numbered(baskets)], none)
+  purchases.read([numbered(baskets, 64)], none)
   widths = List.filled_by(100, id => min(u32(id), u32(width)))
   shard = Int(extra) % shard_count
   layout = by_shard(widths, row_buckets(widths) + 2 + extra)[shard]
 
   var expected = List<(u32, u32, u32)>(), found = List<(u32, u32, u32)>()
-  purchases.each(shard, (owner, partners) => {
-    for partner in partners {
+  purchases.each_with_partners(shard, (owner, partners, count) => {
+    for partner in partners[..count] {
       expected.push((owner, partner, layout.bucket_of(owner, partner)))
     }
   })
@@ -35,7 +35,7 @@ test "a pair in a row has its bucket to itself" {
   var pairs_in = Map<u32, Int>()
   for owner in 1..50 by shard_count {
     for partner in 0..owner {
-      pairs_in.increment(layout.bucket_of(u32(owner), u32(partner)))
+      pairs_in.increment(layout.bucket_of(u32(64 + owner), u32(64 + partner)))
     }
   }
 

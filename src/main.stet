@@ -9,7 +9,7 @@ import system
 import ./basket_file { BasketFile, NotRegular }
 import ./budget { Allowance }
 import ./catalog { Catalog }
-import ./counted { Counted }
+import ./counted { Counted, new_counts }
 import ./exact_pass { ExactPass }
 import ./first_pass { FirstPass, Survey }
 import ./lines { BadLine, Lines, Separator }
@@ -62,7 +62,8 @@ fn run(options: Options) {
     file.size(),
     file.block_count(),
   )
-  var first_pass = FirstPass.new(sampled.catalog, layouts, options.min_count)
+  strips = budget.strips(options.memory.bytes, sampled, file.size())
+  var first_pass = FirstPass.new(sampled.catalog, layouts, strips, options.min_count)
   file.each_batch(numbers => first_pass.add(parse(file, numbers, options, first_pass.catalog)))
   survey = first_pass.finish()
   if options.stats { io.print_error("pass 1: {survey.summary()}") }
@@ -72,9 +73,9 @@ fn run(options: Options) {
   var first = 0, pass_number = 1
   while first < survey.frequent.size {
     pass_number += 1
-    rows = exact_pass.new_rows(survey, budget.room_for_rows(allowance, layouts[0].size, products))
-    plan = budget.plan(allowance, layouts[0].size, rows.sum(own => own.bytes()), products)
-    var pass = ExactPass.new(survey, rows, plan, first)
+    counts = new_counts(survey, budget.room_for_counts(allowance, survey.bit_bytes(), products))
+    plan = budget.plan(allowance, survey.bit_bytes() + counts.sum(own => own.bytes()), products)
+    var pass = ExactPass.new(survey, counts, plan, first)
     file.each_batch(numbers => pass.add(parse(file, numbers, options, survey.catalog), survey))
     counted = pass.finish(survey.min_count)
     if options.stats {

@@ -52,7 +52,7 @@ test "--all prints the frequent pairs that don't beat chance too" with scenarios
 test "--stats says what each pass found" with scenarios {
   with_tool(() => {
     expect run_command("in -c 3 --stats").stderr.lines() == [
-      "pass 1: 6 baskets, 4 of 6 products frequent, 4 of 584 buckets busy",
+      "pass 1: 6 baskets, 4 of 6 products frequent, 4 of 1072 buckets busy",
       "pass 2: products 1 to 4, 4 of 4 surviving pairs frequent",
     ]
   })
@@ -130,6 +130,20 @@ test "it matches the model whatever the allowance" (seed: u64, extra_bytes: u16,
     write_baskets(baskets)
     expect run_command("baskets -c {min_count} -m {memory} {if all { "--all" } else { "" }}")
       == CommandResult { stdout: model.expected_output(baskets, min_count, all) }
+  })
+}
+
+// There are enough products here that many aren't best sellers.
+test "it matches the model in a larger shop" (seed: u64, kilobytes: u8, all: Bool) with scenarios {
+  var rng = random.new(seed)
+  baskets =
+    List.filled_by(25, _ => List.filled_by(rng.below(45), _ => "{rng.below(1 + rng.below(150))}"))
+  min_count = 1 + Int(seed % 3)
+  with_tool(() => {
+    write_baskets(baskets)
+    expect run_command(
+      "baskets -c {min_count} -m {8 + Int(kilobytes)}K {if all { "--all" } else { "" }}"
+    ) == CommandResult { stdout: model.expected_output(baskets, min_count, all) }
   })
 }
 

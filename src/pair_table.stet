@@ -36,12 +36,12 @@ pub inline fn PairTable.is_full(self) -> Bool { @size == capacity(@max_slots) }
 
 pub inline fn PairTable.prefetch(self, pair: Pair) { @slots.prefetch(home_slot(pair, @slots.size)) }
 
-pub inline fn PairTable.increment(edit self, pair: Pair) {
-  require not @is_full()
+pub inline fn PairTable.add(edit self, pair: Pair, amount: u32) {
+  require not @is_full(), amount > 0
 
   edit slot = @slots[find_slot(@slots, pair)]
-  slot.count += 1
-  if slot.count == 1 {
+  slot.count += amount
+  if slot.count == amount {
     slot.pair = pair
     @size += 1
     if @size == capacity(@slots.size) and not @is_full() { @grow() }

@@ -16,7 +16,7 @@ test "it agrees with a Map" (steps: List<Step>, extra_slots: u8) {
     match step {
       :increment(due, offset) => if not table.is_full() {
         pair = Pair { due, other: due + 1 + offset }
-        table.increment(pair)
+        table.add(pair, 1)
         model.increment(pair)
       }
       :keep_due_below(end) => {
@@ -35,7 +35,7 @@ test "counts survive growth and removal, and the table stays within its limit" {
   var table = PairTable.new(max_slots), model = Map<Pair, Int>()
   while not table.is_full() {
     pair = Pair { due: u32(model.size % 50), other: u32(50 + model.size) }
-    table.increment(pair)
+    table.add(pair, 1)
     model.increment(pair)
   }
 
@@ -43,7 +43,7 @@ test "counts survive growth and removal, and the table stays within its limit" {
   table.keep_due_below(30)
   model.retain((pair, _) => pair.due < 30)
   for pair in model.keys() {
-    table.increment(pair)
+    table.add(pair, 1)
     model.increment(pair)
   }
 

@@ -16,7 +16,7 @@ type Companion { product: ProductId, together: Size }
 pub data Job { first: Size, end: Size }
 
 // The products from `first` on that are printed together. Product `first + n` has the companions
-// listed[bounds[n]..bounds[n + 1]], and those in the rows.
+// listed[bounds[n]..bounds[n + 1]], and those outside the tables.
 pub type Round { first: Size, bounds: List<Int>, listed: List<Companion> }
 
 // Visits rounds that cover the counted range. The lists have a pair once, and it's printed for both
@@ -69,7 +69,7 @@ fn Round.listed_of(self, place: Size) -> [Companion] {
 pub fn Round.jobs(self, survey: Survey) -> List<Job> {
   var jobs = List<Job>(), lines = lines_per_job
   for place in @first..@end() {
-    most = 1 + @listed_of(place).size + survey.most_in_rows(survey.frequent[place])
+    most = 1 + @listed_of(place).size + survey.most_outside_tables(survey.frequent[place])
     if lines + most > lines_per_job {
       jobs.push(Job { first: place, end: place })
       lines = 0
@@ -89,7 +89,7 @@ pub simd fn Round.text_of(self, job: Job, counted: Counted, survey: Survey, all:
     product = survey.frequent[place]
     companions.clear()
     companions.extend(@listed_of(place))
-    counted.each_in_rows(product, survey, (other, together) => {
+    counted.each_outside_tables(product, survey, (other, together) => {
       if together >= survey.min_count { companions.push(Companion { product: other, together }) }
     })
 

@@ -1,4 +1,4 @@
-import ./exact_pass { new_rows }
+import ./counted { new_counts }
 import ./pair_table { Pair, PairCount }
 import ./surveys { survey_of }
 
@@ -9,7 +9,7 @@ fn text_from(
   survey: Survey,
   room: Size,
 ) -> Text {
-  counted = Counted { first, end, lists, table_survivors: 0, rows: new_rows(survey, 0) }
+  counted = Counted { first, end, lists, table_survivors: 0, shards: new_counts(survey, 0) }
   var text = ""
   each_round(counted, survey, room, round => {
     for job in round.jobs(survey) { text.add(round.text_of(job, counted, survey, true)) }

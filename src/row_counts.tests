@@ -1,11 +1,10 @@
 import ./surveys { survey_of }
 
-// Returns a shard's buckets for 100 products that all meet once, or twice if their numbers are
-// even.
+// Returns a shard's buckets for 100 products, whose pairs survive only if both numbers are even.
 fn busy_buckets() -> BusyBuckets {
   all = List.filled_by(100, n => "{n}").join(",")
   evens = List.filled_by(50, n => "{2 * n}").join(",")
-  survey_of(["{all}\n{all}\n{all}", evens], 4).busy[2]
+  survey_of(["{all}\n{all}\n{all}", evens], 4, decoy_count: 64).busy[2]
 }
 
 test "each survivor that fits has its own counter" (room: u8, picks: List<u16>) {

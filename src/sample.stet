@@ -1,7 +1,8 @@
 // A look at a small part of the file, before the first pass. It numbers the products by popularity,
 // so that the busiest counters end up side by side, and says how many buckets are worth having. A
 // sample that's misleading costs time, and never changes the answer.
-import ./baskets { Baskets }
+import ./baskets { Baskets, best_seller_count }
+import ./best_sellers { each_bit }
 import ./catalog { Catalog, ProductId }
 import ./lines { Lines }
 
@@ -43,7 +44,12 @@ pub fn Sample.add(edit self, take blocks: List<Lines>) {
   @counts.grow_to(@catalog.size(), 0)
   @block_count += blocks.size
   for baskets in arranged {
-    for size in baskets.sizes { @pair_count += F64(size) * F64(size - 1) / 2.0 }
+    for n, bits in baskets.best_sellers {
+      each_bit(bits, product => { @counts[product] += 1 })
+      size = F64(bits.count_ones() + Int(baskets.sizes[n]))
+      @pair_count += size * (size - 1.0) / 2.0
+    }
+
     for product in baskets.products { @counts[product] += 1 }
   }
 }
@@ -55,7 +61,14 @@ pub fn Sample.ranked(take self) -> Sample {
   Sample { ..self, catalog: @catalog.subset(ids), counts: ids.map(id => @counts[id]) }
 }
 
-// The width of each product's row of buckets, and how many of the file's pairs the rows leave out.
+// Returns a guess at how many products there are. Those that were seen once stand in for those that
+// weren't seen.
+pub fn Sample.likely_products(self) -> Size { @counts.size + @seen_once() }
+
+fn Sample.seen_once(self) -> Size { @counts.count(count => count == 1) }
+
+// The width of each row of buckets, and how many of the file's pairs have neither a best seller nor
+// a place in a row.
 pub data Forecast { widths: List<u32>, other_pairs: F64 }
 
 // Gives a row each pair that's expected in at least `least` baskets of a file of `block_count`
@@ -63,22 +76,24 @@ pub data Forecast { widths: List<u32>, other_pairs: F64 }
 pub fn Sample.forecast(self, block_count: Size, least: F64) -> Forecast {
   require least > 0.0
 
-  // The products that were seen once stand in for those that weren't seen, and take their share.
-  purchases = F64(max(@counts.sum() + @counts.count(count => count == 1), 1))
+  purchases = F64(max(@counts.sum() + @seen_once(), 1))
   all_pairs = @pair_count * F64(block_count) / F64(max(@block_count, 1))
   scale = 2.0 * all_pairs / (purchases * purchases)
 
+  counts = @counts[min(best_seller_count, @counts.size)..]
+  others = F64(counts.sum() + @seen_once())
+
   // `in_row` is the sum of the counts of the row's products.
-  var widths = List<u32>(), other_pairs = all_pairs, width = 0, in_row = 0
-  for owner, count in @counts {
+  var widths = List<u32>(), other_pairs = scale * others * others / 2.0, width = 0, in_row = 0
+  for owner, count in counts {
     if width + 1 == owner {
-      in_row += @counts[width]
+      in_row += counts[width]
       width += 1
     }
 
-    while width > 0 and scale * F64(count) * F64(@counts[width - 1]) < least {
+    while width > 0 and scale * F64(count) * F64(counts[width - 1]) < least {
       width -= 1
-      in_row -= @counts[width]
+      in_row -= counts[width]
     }
 
     widths.push(u32(width))
