@@ -22,6 +22,14 @@ pub type Baskets {
   unsorted: List<ProductId> = [],
 }
 
+// A copy of some baskets, in less memory.
+pub type Packed { best_sellers: List<u64>, sizes: Numbers, products: Numbers }
+
+type Numbers = narrow(List<u16>) | wide(List<u32>)
+
+// What a Packed and its allocations take, even if it has no baskets.
+const packed_overhead = 160
+
 pub fn Baskets.new() -> Baskets { Baskets {} }
 
 // Replaces the baskets with these lines', and leaves out the unknown products.
@@ -107,4 +115,40 @@ fn plain_sort_distinct(edit products: [ProductId]) -> Size {
   }
 
   size
+}
+
+pub simd fn Baskets.packed(self) -> Packed {
+  Packed { best_sellers: @best_sellers, sizes: Numbers.of(@sizes), products: Numbers.of(@products) }
+}
+
+pub simd fn Baskets.unpack(edit self, packed: Packed) {
+  @best_sellers.clear()
+  @best_sellers.extend(packed.best_sellers)
+  packed.sizes.copy_to(edit @sizes)
+  packed.products.copy_to(edit @products)
+}
+
+pub fn Packed.bytes(self) -> Size {
+  packed_overhead + 8 * @best_sellers.size + @sizes.bytes() + @products.bytes()
+}
+
+inline fn Numbers.of(numbers: [u32]) -> Numbers {
+  var all_bits: u32 = 0
+  for number in numbers { all_bits |= number }
+  if all_bits > 0xffff { :wide(copy numbers) } else { :narrow(numbers.map(n => u16.wrap(n))) }
+}
+
+inline fn Numbers.copy_to(self, edit numbers: List<u32>) {
+  numbers.clear()
+  match self {
+    :narrow(items) => for item in items { numbers.push(item) }
+    :wide(items) => numbers.extend(items)
+  }
+}
+
+fn Numbers.bytes(self) -> Size {
+  match self {
+    :narrow(items) => 2 * items.size
+    :wide(items) => 4 * items.size
+  }
 }

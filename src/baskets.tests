@@ -67,3 +67,12 @@ test "a list of any size around a number of lanes is sorted" {
   baskets.read(numbered([line, [64]]))
   expect baskets.products == line.reversed().map(id => u32(id)) + [64]
 }
+
+test "packing loses nothing" (best_sellers: List<u64>, sizes: List<u16>, products: List<u32>) {
+  baskets = Baskets { best_sellers, sizes: sizes.map(size => u32(size)), products }
+  var unpacked = Baskets { best_sellers: [1], sizes: [1], products: [64] }
+  unpacked.unpack(baskets.packed())
+  expect unpacked == baskets
+}
+
+expect Numbers.of([1, 0xffff]).bytes() == 4 and Numbers.of([1, 0x1_0000]).bytes() == 8

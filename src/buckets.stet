@@ -141,3 +141,8 @@ pub inline fn BusyBuckets.each_in(self, start: u32, end: u32, visit: fn(u32)) {
 pub inline fn BusyBuckets.prefetch(self, bucket: u32) { @words.prefetch(bucket >> 6) }
 
 pub simd fn BusyBuckets.count(self) -> Int { @words.sum(word => word.count_ones()) }
+
+// Returns how many of the buckets after the rows are busy, give or take a word of them.
+pub simd fn BusyBuckets.scattered_count(self) -> Int {
+  @words[@layout.rows_end() / 64..].sum(word => word.count_ones())
+}

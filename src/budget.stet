@@ -1,7 +1,8 @@
 // Divides the memory allowance. The first pass spends it on counters and their bits. The later
 // passes keep the bits, and spend up to three fifths of the rest on the exact counts of rows and
 // strips. What's left goes to the exact tables and to some spare room, which holds a table's old
-// slots while it grows, and then the companions that wait to be printed.
+// slots while it grows, and then the companions that wait to be printed. Baskets are kept for the
+// second pass in what none of those is expected to need.
 import ./baskets { best_seller_count }
 import ./best_sellers { StripCount }
 import ./buckets { Width }
@@ -24,7 +25,7 @@ pub data Plan { table_count: TableCount, slots_per_table: Size, spare_slots: Siz
 const strip_bytes = best_seller_count + best_seller_count / 8
 
 // Returns how many strips each shard gets.
-pub fn strips(allowance: Allowance, sample: Sample, input_bytes: Size) -> StripCount {
+fn strips(allowance: Allowance, sample: Sample, input_bytes: Size) -> StripCount {
   claim result <= most_strips(allowance)
 
   wanted = max(sample.likely_products(), min(input_bytes, 1 << 18) / 32).ceil_div(shard_count)
@@ -46,34 +47,41 @@ fn affordable_buckets(allowance: Allowance, strip_count: StripCount, width: Widt
   min((allowance / shard_count - strip_count * strip_bytes - 10) * 8 / (width.bits + 1), 1 << 31)
 }
 
-spec fn bucket_bytes(count: BucketCount, width: Width) -> Int {
+fn bucket_bytes(count: BucketCount, width: Width) -> Int {
   (count * width.bits).ceil_div(16) * 2 + count.ceil_div(64) * 8
 }
 
-// Returns each shard's layout. It has just enough buckets that few will be busy by chance, since
-// any more would only fall out of the cache.
-pub fn layouts(
+// The first pass's shape. `load` is how many pairs a scattered bucket is expected to get.
+pub data Filter { layouts: List<Layout>, strips: StripCount, load: F64, room_for_baskets: Size }
+
+// It has just enough buckets that few will be busy by chance, since any more would only fall out of
+// the cache.
+pub fn filter(
   allowance: Allowance,
   min_count: Int,
   sample: Sample,
   input_bytes: Size,
   block_count: Size,
-) -> List<Layout> {
-  affordable = affordable_buckets(
-    allowance,
-    strips(allowance, sample, input_bytes),
-    Width.for_count(min_count),
-  )
+) -> Filter {
+  width = Width.for_count(min_count)
+  strip_count = strips(allowance, sample, input_bytes)
+  affordable = affordable_buckets(allowance, strip_count, width)
   fewest = 2 + min(input_bytes, 1 << 18) * least_buckets_per_byte / shard_count
 
-  // This is how many pairs a bucket is meant to get.
   var load = min(F64(min_count) / 4.0, 8.0 + F64(min(min_count, 0xffff)) / 16.0)
   loop {
     forecast = sample.forecast(block_count, load)
     in_rows = layout.row_buckets(forecast.widths)
     scattered = (forecast.other_pairs / load / F64(shard_count)).to_int_clamped(2, 1 << 40)
     if in_rows + scattered <= affordable or in_rows == 0 {
-      return layout.by_shard(forecast.widths, min(in_rows + max(scattered, fewest), affordable))
+      size = min(in_rows + max(scattered, fewest), affordable)
+      return Filter {
+        layouts: layout.by_shard(forecast.widths, size),
+        strips: strip_count,
+        load: max(forecast.other_pairs, 0.0) / F64(shard_count * (size - in_rows)),
+        room_for_baskets: allowance
+          - shard_count * (strip_count * strip_bytes + bucket_bytes(size, width)),
+      }
     }
 
     load *= 1.2
@@ -91,6 +99,24 @@ pub fn room_for_counts(allowance: Allowance, bit_bytes: Size, products: u32) -> 
 
   left = allowance - bit_bytes
   max(min(left * 3 / 5, left - 3 * Int(products) * slot_bytes), 0) / shard_count
+}
+
+// Returns how many bytes of baskets the second pass may start with. `taken` is what its bits and
+// counts take, and `busy` is how many scattered buckets were busy.
+pub fn room_for_baskets(
+  allowance: Allowance,
+  taken: Size,
+  filter: Filter,
+  busy: Size,
+  min_count: Int,
+  products: u32,
+) -> Size {
+  // They get nothing that the tables need for one product's companions.
+  claim result == 0 or taken + result + 3 * Int(products) * slot_bytes <= allowance
+
+  // A busy bucket has as many pairs as any other, and a few more that made it busy.
+  survivors = (F64(busy) * (filter.load + F64(min_count.clamp(1, 4)))).to_int_clamped(0, 1 << 48)
+  max(allowance - taken - (2 * survivors + 2 * shard_count * Int(products)) * slot_bytes, 0)
 }
 
 // `taken` is what the rest of the pass has taken.

@@ -7,8 +7,8 @@ test "nearly all of the allowance is used" {
 }
 
 test "a small input gets few buckets" {
-  expect layouts(1 << 40, 10, Sample.new(), 0, 0)[0].size == 2
-  expect layouts(1 << 40, 10, Sample.new(), 1000, 1)[0].size == 502
+  expect filter(1 << 40, 10, Sample.new(), 0, 0).layouts[0].size == 2
+  expect filter(1 << 40, 10, Sample.new(), 1000, 1).layouts[0].size == 502
 }
 
 test "a tight allowance has fewer tables, and in the end room for just one product" {
@@ -22,7 +22,7 @@ test "the buckets fit the allowance, however many the sample asks for" (kilobyte
   sample.add([lines.parse(List.filled_by(300, n => "{n}").join(","), ',', sample.catalog)])
   allowance = (1 + Int(kilobytes)) << 10
   min_count = 1 + Int(count) % 300
-  for own in layouts(allowance, min_count, sample.ranked(), 1 << 40, 1 << 23) {
+  for own in filter(allowance, min_count, sample.ranked(), 1 << 40, 1 << 23).layouts {
     expect own.size
       <= affordable_buckets(allowance, most_strips(allowance), Width.for_count(min_count))
   }
@@ -32,4 +32,10 @@ test "the counts get most of what the bits leave, unless the tables need it" {
   expect room_for_counts(1_000_064, 64, 100) * shard_count == 600_000
   expect room_for_counts(1_000_064, 64, 20_000) * shard_count == 40_000
   expect room_for_counts(1_000_064, 64, 30_000) == 0
+}
+
+test "baskets are kept only in what the tables aren't expected to need" {
+  shape = Filter { layouts: [], strips: 1, load: 2.0, room_for_baskets: 0 }
+  expect room_for_baskets(1_000_000, 100_000, shape, 1000, 10, 100) == 900_000 - 192_000 - 25_600
+  expect room_for_baskets(1_000_000, 100_000, shape, 5000, 10, 100) == 0
 }

@@ -7,6 +7,7 @@
 // Products are given by their places here. A pair is *due* with its lower product, unless that one
 // was dealt with in an earlier pass. So if a product is in the range, all its pairs are due in it,
 // however much the range shrinks.
+import ./baskets { Packed }
 import ./buckets { BusyBuckets }
 import ./budget { Plan }
 import ./catalog { ProductId }
@@ -69,6 +70,15 @@ fn interests_in(survey: Survey, first: Size, end: Size) -> List<Interest>? {
 // The blocks have to have been parsed with the survey's catalog.
 pub fn ExactPass.add(edit self, blocks: [Lines], survey: Survey) {
   @purchases.read(blocks, @interests)
+  @count_batch(survey)
+}
+
+pub fn ExactPass.add_packed(edit self, blocks: [Packed], survey: Survey) {
+  @purchases.unpack(blocks, @interests)
+  @count_batch(survey)
+}
+
+fn ExactPass.count_batch(edit self, survey: Survey) {
   @tallies.parallel_each((number, edit tally) => {
     first_shard = number * tally.shards.size
     for n, edit counts in tally.shards {

@@ -1,6 +1,6 @@
 // The first pass counts the baskets and each product exactly, and the pairs only by their buckets.
 import parallel
-import ./baskets { best_seller_count }
+import ./baskets { Packed, best_seller_count }
 import ./best_sellers { BusyStrips, StripCount, Strips }
 import ./buckets { BusyBuckets, Counters }
 import ./catalog { Catalog, ProductId }
@@ -78,6 +78,9 @@ pub fn FirstPass.add(edit self, take blocks: List<Lines>) {
   })
 }
 
+// Returns the baskets that were added last.
+pub fn FirstPass.latest_batch(self) -> List<Packed> { @purchases.packed() }
+
 pub fn FirstPass.finish(take self) -> Survey {
   ids = List.filled_by(@catalog.size(), id => ProductId(id))
   counts = ids.map(id => @shards[shard_of(id)].product_counts[row_of(id)])
@@ -128,6 +131,8 @@ pub fn Survey.summary(self) -> Text {
   busy_count = @busy.sum(busy => busy.count()) + @busy_strips.sum(busy => busy.count())
   "{baskets_read}, {products}, {busy_count} of {@bucket_count()} buckets busy"
 }
+
+pub fn Survey.busy_scattered(self) -> Size { @busy.sum(busy => busy.scattered_count()) }
 
 fn Survey.bucket_count(self) -> Size {
   @busy.sum(busy => Int(busy.layout.size)) + @busy_strips.sum(busy => busy.size())

@@ -7,11 +7,12 @@ import io
 import settings
 import system
 import ./basket_file { BasketFile, NotRegular }
-import ./budget { Allowance }
+import ./budget { Allowance, Filter, Plan }
 import ./catalog { Catalog }
 import ./counted { Counted, new_counts }
 import ./exact_pass { ExactPass }
 import ./first_pass { FirstPass, Survey }
+import ./kept { Kept }
 import ./lines { BadLine, Lines, Separator }
 import ./report
 import ./sample { Sample }
@@ -55,29 +56,23 @@ type OutputLost { cause: io.Error }
 fn run(options: Options) {
   file = BasketFile.open(options.file.path())
   sampled = take_sample(file, options)
-  layouts = budget.layouts(
-    options.memory.bytes,
-    options.min_count,
-    sampled,
-    file.size(),
-    file.block_count(),
-  )
-  strips = budget.strips(options.memory.bytes, sampled, file.size())
-  var first_pass = FirstPass.new(sampled.catalog, layouts, strips, options.min_count)
-  file.each_batch(numbers => first_pass.add(parse(file, numbers, options, first_pass.catalog)))
+  filter =
+    budget.filter(options.memory.bytes, options.min_count, sampled, file.size(), file.block_count())
+  var kept = Kept.new(filter.room_for_baskets)
+  var first_pass = FirstPass.new(sampled.catalog, filter.layouts, filter.strips, options.min_count)
+  file.each_batch(numbers => {
+    first_pass.add(parse(file, numbers, options, first_pass.catalog))
+    kept.offer(() => first_pass.latest_batch())
+  })
+
   survey = first_pass.finish()
   if options.stats { io.print_error("pass 1: {survey.summary()}") }
 
   print(report.header)
-  (allowance, products) = (options.memory.bytes, u32(survey.frequent.size))
   var first = 0, pass_number = 1
   while first < survey.frequent.size {
     pass_number += 1
-    counts = new_counts(survey, budget.room_for_counts(allowance, survey.bit_bytes(), products))
-    plan = budget.plan(allowance, survey.bit_bytes() + counts.sum(own => own.bytes()), products)
-    var pass = ExactPass.new(survey, counts, plan, first)
-    file.each_batch(numbers => pass.add(parse(file, numbers, options, survey.catalog), survey))
-    counted = pass.finish(survey.min_count)
+    (counted, plan) = count_exactly(file, options, survey, filter, edit kept, first)
     if options.stats {
       io.print_error("pass {pass_number}: {counted.summary(survey)}")
     }
@@ -85,6 +80,42 @@ fn run(options: Options) {
     print_companions(counted, survey, plan.spare_slots, options.all)
     first = counted.end
   }
+}
+
+// Makes a pass for the products from `first` on, which uses up any baskets that were kept.
+fn count_exactly(
+  file: BasketFile,
+  options: Options,
+  survey: Survey,
+  filter: Filter,
+  edit kept: Kept,
+  first: Size,
+) -> (Counted, Plan) {
+  (allowance, products) = (options.memory.bytes, u32(survey.frequent.size))
+  counts = new_counts(survey, budget.room_for_counts(allowance, survey.bit_bytes(), products))
+  taken = survey.bit_bytes() + counts.sum(own => own.bytes())
+  kept.trim(
+    budget.room_for_baskets(
+      allowance,
+      taken,
+      filter,
+      survey.busy_scattered(),
+      survey.min_count,
+      products,
+    )
+  )
+  plan = budget.plan(allowance, taken + kept.bytes, products)
+
+  var pass = ExactPass.new(survey, counts, plan, first)
+  file.each_batch(numbers => {
+    if kept.next() is some(blocks) {
+      pass.add_packed(blocks, survey)
+    } else {
+      pass.add(parse(file, numbers, options, survey.catalog), survey)
+    }
+  })
+
+  (pass.finish(survey.min_count), plan)
 }
 
 fn take_sample(file: BasketFile, options: Options) -> Sample {

@@ -5,8 +5,9 @@
 // and writes only to its own counters. The owner is the product with the higher id, which is
 // usually the rarer one, so the popular products' pairs are spread over all the shards. Nothing
 // here lists the pairs, so a huge basket takes no more room than its products.
+import parallel
 import cpu/simd512
-import ./baskets { Baskets, best_seller_count }
+import ./baskets { Baskets, Packed, best_seller_count }
 import ./catalog { ProductId }
 import ./lines { Lines }
 
@@ -49,12 +50,29 @@ pub fn Purchases.new() -> Purchases { Purchases {} }
 // Replaces the batch. If there are `interests`, one for each product, it may leave out the pairs
 // that they don't ask for.
 pub fn Purchases.read(edit self, blocks: [Lines], interests: [Interest]?) {
-  @pieces.grow_to(blocks.size, Piece {})
-  @pieces.truncate(blocks.size)
+  @resize(blocks.size)
   @pieces.parallel_each((number, edit piece) => {
     piece.baskets.read(blocks[number])
     piece.deal(interests)
   })
+}
+
+// Like `read`, for a batch that was packed.
+pub fn Purchases.unpack(edit self, blocks: [Packed], interests: [Interest]?) {
+  @resize(blocks.size)
+  @pieces.parallel_each((number, edit piece) => {
+    piece.baskets.unpack(blocks[number])
+    piece.deal(interests)
+  })
+}
+
+fn Purchases.resize(edit self, piece_count: Size) {
+  @pieces.grow_to(piece_count, Piece {})
+  @pieces.truncate(piece_count)
+}
+
+pub fn Purchases.packed(self) -> List<Packed> {
+  parallel.map(@pieces, piece => piece.baskets.packed())
 }
 
 pub fn Purchases.basket_count(self) -> Int { @pieces.sum(piece => piece.baskets.sizes.size) }

@@ -1,0 +1,28 @@
+import ./baskets { Baskets }
+import ./surveys { numbered }
+
+fn batch_of(basket_count: Size) -> List<Packed> {
+  var baskets = Baskets.new()
+  baskets.read(numbered(List.filled(basket_count, [u8(1), 100].list())))
+  [baskets.packed()]
+}
+
+test "it gives back an unbroken run of the first batches, as many as fit" (
+  sizes: List<u8>,
+  room: u16,
+  later_room: u16,
+) {
+  batches = sizes.map(size => batch_of(size % 50))
+  var kept = Kept.new(room % 4000)
+  for batch in batches { kept.offer(() => batch) }
+  expect kept.bytes <= room % 4000
+  kept.trim(later_room % 4000)
+
+  var total = 0
+  for batch in batches {
+    total += bytes_in(batch)
+    expect kept.next() == (if total <= min(room % 4000, later_room % 4000) { batch } else { none })
+  }
+
+  expect kept.bytes == 0
+}
