@@ -40,6 +40,11 @@ pub fn Catalog.size(self) -> Size { @starts.size - 1 }
 
 pub inline fn Catalog.name(self, id: ProductId) -> Str { @names[@starts[id]..@starts[id + 1]] }
 
+// Returns bytes that start with the name, and the name's size.
+pub inline fn Catalog.name_and_beyond(self, id: ProductId) -> ([u8], Size) {
+  (@names.bytes[@starts[id]..], @starts[id + 1] - @starts[id])
+}
+
 pub fn Catalog.find(self, name: [u8]) -> ProductId? { @find_hashed(name, hash_of(name)) }
 
 // Appends each name's id, or else `unknown`. It's faster than finding them one by one.

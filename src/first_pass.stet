@@ -35,6 +35,7 @@ pub type Survey {
   pub readonly places: List<Place>,  // By id.
   pub readonly frequent: List<ProductId>,  // By place.
   pub readonly counts: List<Size>,  // By id: how many baskets have the product.
+  pub readonly standings: List<u32>,  // By id: its order by falling count, and then by name.
   pub readonly busy: List<BusyBuckets>,  // By shard.
   pub readonly busy_strips: List<BusyStrips>,  // By shard.
   last_owners: List<u32>,  // By id: the last product whose row has it, or else itself.
@@ -88,6 +89,10 @@ pub fn FirstPass.finish(take self) -> Survey {
   var places = List.filled(@catalog.size(), no_place)
   for place, id in frequent { places[id] = Place(place) }
 
+  var by_count = copy frequent, standings = List.filled(@catalog.size(), u32(0))
+  by_count.sort_by_int(id => -counts[id])
+  for standing, id in by_count { standings[id] = u32(standing) }
+
   busy = parallel.map(@shards, shard => shard.counters.busy())
   var last_owners = ids
   for owner in 0..last_owners.size {
@@ -108,6 +113,7 @@ pub fn FirstPass.finish(take self) -> Survey {
     places,
     frequent,
     counts,
+    standings,
     busy,
     busy_strips: parallel.map(@shards, shard => shard.strips.busy(@min_count)),
     last_owners,

@@ -23,10 +23,8 @@ pub fn Counts.lift_in_hundredths(self) -> Int {
   require @product > 0, @companion > 0
 
   by_chance = i128(@product) * i128(@companion)
-  Int((200 * i128(@together) * i128(@baskets) + by_chance) / (2 * by_chance))
-}
+  (above, below) = (200 * i128(@together) * i128(@baskets) + by_chance, 2 * by_chance)
 
-// Compares two companions of the same product.
-pub fn Counts.has_more_lift_than(self, other: Counts) -> Bool {
-  i128(@together) * i128(other.companion) > i128(other.together) * i128(@companion)
+  // Dividing 64 bits is much faster than dividing 128.
+  if above < 1 << 62 { Int(above) / Int(below) } else { Int(above / below) }
 }

@@ -15,3 +15,9 @@ test "a lift is rounded to the nearest hundredth" {
   expect Counts { baskets: 9, product: 2, companion: 4, together: 1 }.lift_in_hundredths() == 113
   expect Counts { baskets: 4, product: 3, companion: 3, together: 3 }.lift_in_hundredths() == 133
 }
+
+test "a lift is rounded the same way in very many baskets" {
+  scale = 1 << each(0..50)
+  counts = Counts { baskets: 9 * scale, product: 2 * scale, companion: 4 * scale, together: scale }
+  expect counts.lift_in_hundredths() == 113
+}

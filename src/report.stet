@@ -3,6 +3,8 @@ import ./catalog { ProductId }
 import ./counted { Counted }
 import ./first_pass { Survey }
 import ./lift { Counts }
+import ./line_text
+import ./ranking { Companion }
 
 pub const header = "product\tcompanion\ttogether\tlift\n"
 
@@ -10,14 +12,14 @@ pub const header = "product\tcompanion\ttogether\tlift\n"
 const lines_per_job = 16 << 10
 
 // It's no larger than a table's slot, which is the unit that room is given in.
-type Companion { product: ProductId, together: Size }
+type Listed { product: ProductId, together: Size }
 
 // Some products with consecutive places, whose text one core makes.
 pub data Job { first: Size, end: Size }
 
 // The products from `first` on that are printed together. Product `first + n` has the companions
 // listed[bounds[n]..bounds[n + 1]], and those outside the tables.
-pub type Round { first: Size, bounds: List<Int>, listed: List<Companion> }
+pub type Round { first: Size, bounds: List<Int>, listed: List<Listed> }
 
 // Visits rounds that cover the counted range. The lists have a pair once, and it's printed for both
 // of its products, so its lines are gathered for a few products at a time, at most `room` of them.
@@ -27,7 +29,7 @@ pub fn each_round<E>(counted: Counted, survey: Survey, room: Size, visit: fn(Rou
   each_listed(counted, counted.first, counted.end, (number, _, _) => { starts[number + 1] += 1 })
   for number in 1..starts.size { starts[number] += starts[number - 1] }
 
-  listed = List.filled(min(room, starts[starts.size - 1]), Companion { product: 0, together: 0 })
+  listed = List.filled(min(room, starts[starts.size - 1]), Listed { product: 0, together: 0 })
   var round = Round { first: counted.first, bounds: [], listed }
   while round.first < counted.end {
     rest = starts[round.first - counted.first..]
@@ -45,7 +47,7 @@ fn Round.end(self) -> Size { @first + @bounds.size - 1 }
 fn Round.gather(edit self, counted: Counted, survey: Survey) {
   var next = copy @bounds
   each_listed(counted, @first, @end(), (number, other, together) => {
-    @listed[next[number]] = Companion { product: survey.frequent[other], together }
+    @listed[next[number]] = Listed { product: survey.frequent[other], together }
     next[number] += 1
   })
 }
@@ -62,7 +64,7 @@ inline fn each_listed(counted: Counted, first: Size, end: Size, visit: fn(Int, u
   }
 }
 
-fn Round.listed_of(self, place: Size) -> [Companion] {
+fn Round.listed_of(self, place: Size) -> [Listed] {
   @listed[@bounds[place - @first]..@bounds[place - @first + 1]]
 }
 
@@ -83,44 +85,71 @@ pub fn Round.jobs(self, survey: Survey) -> List<Job> {
 }
 
 // Returns the job's lines. They're just the suggestions, unless `all` is true.
-pub simd fn Round.text_of(self, job: Job, counted: Counted, survey: Survey, all: Bool) -> Text {
-  var text = "", companions = List<Companion>()
+pub simd fn Round.text_of(self, job: Job, counted: Counted, survey: Survey, all: Bool) -> List<u8> {
+  var text = List<u8>(), companions = List<Companion>(), order = List<u64>()
   for place in job.first..job.end {
     product = survey.frequent[place]
     companions.clear()
-    companions.extend(@listed_of(place))
+    for listed in @listed_of(place) {
+      offer(edit companions, product, listed.product, listed.together, survey, all)
+    }
+
     counted.each_outside_tables(product, survey, (other, together) => {
-      if together >= survey.min_count { companions.push(Companion { product: other, together }) }
+      offer(edit companions, product, other, together, survey, all)
     })
 
-    if not all {
-      companions.retain(companion => companion.counts(product, survey).is_suggested())
-    }
-
-    companions.sort_with((a, b) => goes_before(a, b, product, survey))
-    for companion in companions {
-      hundredths = companion.counts(product, survey).lift_in_hundredths()
-      text.add("{survey.catalog.name(product)}\t{survey.catalog.name(companion.product)}\t")
-      text.add("{companion.together}\t{hundredths / 100}.{(hundredths % 100).zero_pad(2)}\n")
-    }
+    ranking.rank(companions, survey.frequent.size.bit_width(), edit order)
+    write_lines(edit text, product, companions, order, survey)
   }
 
   text
 }
 
-// Equal lifts go by count, and then by name.
-fn goes_before(a: Companion, b: Companion, product: ProductId, survey: Survey) -> Bool {
-  (of_a, of_b) = (a.counts(product, survey), b.counts(product, survey))
-  if of_a.has_more_lift_than(of_b) { return true }
-  if of_b.has_more_lift_than(of_a) { return false }
-  (-a.together, survey.places[a.product]) < (-b.together, survey.places[b.product])
+inline fn offer(
+  edit companions: List<Companion>,
+  product: ProductId,
+  other: ProductId,
+  together: Size,
+  survey: Survey,
+  all: Bool,
+) {
+  if together < survey.min_count { return }
+  companion = Companion {
+    together,
+    count: survey.counts[other],
+    product: other,
+    standing: survey.standings[other],
+  }
+
+  if all or counts_of(product, companion, survey).is_suggested() { companions.push(companion) }
 }
 
-inline fn Companion.counts(self, product: ProductId, survey: Survey) -> Counts {
+inline fn write_lines(
+  edit text: List<u8>,
+  product: ProductId,
+  companions: [Companion],
+  order: [u64],
+  survey: Survey,
+) {
+  name = survey.catalog.name_and_beyond(product)
+  var at = text.size
+  for position in order {
+    companion = companions[Int(position)]
+    other_name = survey.catalog.name_and_beyond(companion.product)
+    room = name.1 + other_name.1 + line_text.room_besides_names
+    if at + room > text.size { text.grow_by(room + 2048, 0) }
+    lift = counts_of(product, companion, survey).lift_in_hundredths()
+    at = line_text.write_line(edit text, at, name, other_name, companion.together, lift)
+  }
+
+  text.truncate(at)
+}
+
+inline fn counts_of(product: ProductId, companion: Companion, survey: Survey) -> Counts {
   Counts {
     baskets: survey.basket_count,
     product: survey.counts[product],
-    companion: survey.counts[@product],
-    together: @together,
+    companion: companion.count,
+    together: companion.together,
   }
 }

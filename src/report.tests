@@ -12,7 +12,9 @@ fn text_from(
   counted = Counted { first, end, lists, table_survivors: 0, shards: new_counts(survey, 0) }
   var text = ""
   each_round(counted, survey, room, round => {
-    for job in round.jobs(survey) { text.add(round.text_of(job, counted, survey, true)) }
+    for job in round.jobs(survey) {
+      text.add(round.text_of(job, counted, survey, true).utf8_lossy())
+    }
   })
 
   text
