@@ -10,8 +10,10 @@ const byte_order_mark: [u8] = [0xef, 0xbb, 0xbf]
 // A block's text stays in its core's cache while it's parsed.
 const default_block_bytes = 1 << 17
 
-// The cores wait for each other after this many blocks.
-pub const blocks_per_batch = 32
+// A shard's counters are fetched into the cache once for each batch, so large ones are faster. But
+// the first are small, since a block that has a new name takes more memory until it's counted.
+const fewest_per_batch = 16
+const most_per_batch = 256
 
 // This much more is read with a block, which is usually enough to finish its last line.
 const overhang_bytes = 1 << 11
@@ -38,8 +40,11 @@ pub fn BasketFile.block_count(self) -> Size { @size().ceil_div(@block_bytes) }
 // Visits the numbers of the blocks, a batch at a time. It then fails if the file has changed since
 // it was opened, because the passes' counts wouldn't belong together.
 pub fn BasketFile.each_batch<E>(self, visit: fn([Int]) fails E) {
-  for first in 0..@block_count() by blocks_per_batch {
-    visit(List.filled_by(min(blocks_per_batch, @block_count() - first), n => first + n))
+  var first = 0
+  while first < @block_count() {
+    size = min((first / 3).clamp(fewest_per_batch, most_per_batch), @block_count() - first)
+    visit(List.filled_by(size, n => first + n))
+    first += size
   }
 
   now = @file.stat()

@@ -3,21 +3,16 @@ import ./lines { Separator, parse }
 import ./surveys { numbered }
 
 fn Baskets.lists(self) -> List<List<ProductId>> {
-  var lists = List<List<ProductId>>(), start = 0
-  for n, size in @sizes {
-    best_sellers =
-      List.filled_by(64, id => u32(id)).filter(id => (@best_sellers[n] >> Int(id)) & 1 == 1)
-    lists.push(best_sellers + @products[start..start + size])
-    start += size
-  }
+  var lists = List<List<ProductId>>()
+  @each((bits, others) => {
+    lists.push(List.filled_by(64, id => u32(id)).filter(id => (bits >> Int(id)) & 1 == 1) + others)
+  })
 
   lists
 }
 
 fn named_baskets(block: Lines, catalog: Catalog) -> List<List<Text>> {
-  var baskets = Baskets.new()
-  baskets.read(block)
-  baskets.lists().map(basket => basket.map(id => "{catalog.name(id)}"))
+  Baskets.of(block).lists().map(basket => basket.map(id => "{catalog.name(id)}"))
 }
 
 fn baskets_in(text: Str, separator: Separator = :comma) -> List<List<Text>> {
@@ -54,25 +49,24 @@ test "each basket is a sorted set, however long its line" (
 ) {
   // An odd step gives no repeats, and an even one gives some if the line is long enough.
   all_lines = lines + [List.filled_by(size, n => u8.wrap(n * Int(step)))]
-  var baskets = Baskets.new()
-  baskets.read(numbered([List.filled_by(256, id => u8(id))]))
-  baskets.read(numbered(all_lines))
   sets = all_lines.map(line => Set.of(line.map(id => u32(id))).keys().sorted())
-  expect baskets.lists() == sets.filter(set => not set.is_empty())
+  expect numbered(all_lines).lists().sorted() == sets.filter(set => not set.is_empty()).sorted()
 }
 
 test "a list of any size around a number of lanes is sorted" {
   line = List.filled_by(each(0..70), n => u8(255 - n))
-  var baskets = Baskets.new()
-  baskets.read(numbered([line, [64]]))
-  expect baskets.products == line.reversed().map(id => u32(id)) + [64]
+  expect numbered([line, [64]]).lists().flatten() == line.reversed().map(id => u32(id)) + [64]
 }
 
-test "packing loses nothing" (best_sellers: List<u64>, sizes: List<u16>, products: List<u32>) {
-  baskets = Baskets { best_sellers, sizes: sizes.map(size => u32(size)), products }
-  var unpacked = Baskets { best_sellers: [1], sizes: [1], products: [64] }
-  unpacked.unpack(baskets.packed())
-  expect unpacked == baskets
+test "ids of any size are kept whole" (ids: List<u32>, narrow_ids: List<u16>) {
+  for own in [ids, narrow_ids.map(id => u32(id))] {
+    var out: List<u32> = [1, 2]
+    Baskets { best_sellers: [], products: Ids.of(own), size: 0, starts: [] }.copy_products(
+      edit out,
+      3,
+    )
+    expect out.starts_with(own) and out.size >= own.size + 3
+  }
 }
 
-expect Numbers.of([1, 0xffff]).bytes() == 4 and Numbers.of([1, 0x1_0000]).bytes() == 8
+expect Ids.of([1, 0xffff]) is :narrow(_) and Ids.of([1, 0x1_0000]) is :wide(_)

@@ -6,54 +6,63 @@
 import masks
 import cpu/simd512
 import ./baskets { best_seller_count }
+import ./best_seller_pairs { Together }
+import ./bits { each_bit, low_bits }
 import ./buckets { is_busy }
 import ./catalog { ProductId }
 import ./exact_counts { ExactCounts, bytes_each }
-import ./purchases { Purchases, row_of }
+import ./purchases { Purchases, row_of, shard_count }
 
-pub type StripCount = Int where it >= 1
-
-// One shard's strips in the first pass. A counter stops when it's full.
+// One shard's strips in the first pass. A counter stops when it's full. If the allowance is too
+// small for any, every pair with a best seller survives.
 pub type Strips { counters: List<u8> }
 
 // For each strip, the best sellers that could be in a frequent pair with one of its products.
-pub type BusyStrips { bits: List<u64> } where bits.size >= 1
+pub type BusyStrips { bits: List<u64> }
 
 // The exact counts of a shard's first few products. The pairs of the rest are left to the table.
 pub type StripCounts { counts: ExactCounts }
 
-pub fn Strips.new(count: StripCount) -> Strips {
+pub fn Strips.new(count: Size) -> Strips {
   Strips { counters: List.filled(count * best_seller_count, u8(0)) }
 }
 
 // If there are more products than strips, the extra ones share those of the least popular.
-inline fn strip_of(owner: ProductId, count: StripCount) -> Int {
+inline fn strip_of(owner: ProductId, count: Size) -> Int {
+  require count > 0
+
   if row_of(owner) < count { row_of(owner) } else { count - 1 - row_of(owner) % count }
 }
 
-// Adds every pair with a best seller that the shard owns, and adds each purchase to the count of
-// its product, which is by row.
-pub simd fn Strips.add(edit self, purchases: Purchases, shard: Int, edit product_counts: [Size]) {
+// Adds the pair of each purchase with each of its basket's best sellers.
+pub simd fn Strips.add(edit self, purchases: Purchases) {
   simd512.enable()
   count = @counters.size / best_seller_count
+  if count == 0 { return }
   edit counters = @counters[..]
-  purchases.each_with_best_sellers(shard, (owner, best_sellers, later_owner) => {
-    counters.prefetch(row_of(later_owner) * best_seller_count)
-    counters.prefetch(row_of(later_owner) * best_seller_count + best_seller_count - 1)
-    product_counts[row_of(owner)] += 1
-    edit strip = counters.chunk(strip_of(owner, count), best_seller_count)
-    for k in 0..best_seller_count {
-      strip[k] = if (best_sellers >> k) & 1 == 1 { strip[k].saturating_add(1) } else { strip[k] }
-    }
-  })
+  for purchase in purchases.list {
+    counters.prefetch(row_of(purchase.owner) * best_seller_count)
+  }
 
-  purchases.each_best_seller(shard, (owner, together) => {
-    product_counts[row_of(owner)] += together[owner]
-    edit strip = counters.chunk(strip_of(owner, count), best_seller_count)
-    for k in 0..owner {
-      strip[k] = strip[k].saturating_add(u8(min(together[k], 0xff)))
+  for purchase in purchases.list {
+    bits = purchase.best_sellers
+    edit strip = counters.chunk(strip_of(purchase.owner, count), best_seller_count)
+    for k in 0..best_seller_count {
+      strip[k] = if (bits >> k) & 1 == 1 { strip[k].saturating_add(1) } else { strip[k] }
     }
-  })
+  }
+}
+
+// Adds the pairs that the shard's own best sellers own.
+pub fn Strips.add_together(edit self, together: Together, shard: Int) {
+  if @counters.is_empty() { return }
+  for owner in shard..best_seller_count by shard_count {
+    number = strip_of(u32(owner), @counters.size / best_seller_count)
+    edit strip = @counters.chunk(number, best_seller_count)
+    for k in 0..owner {
+      strip[k] = strip[k].saturating_add(u8(min(together[owner][k], 0xff)))
+    }
+  }
 }
 
 // Keeps one bit of each counter.
@@ -67,7 +76,7 @@ pub simd fn Strips.busy(self, min_count: Int) -> BusyStrips {
 }
 
 pub inline fn BusyStrips.partners(self, owner: ProductId) -> u64 {
-  @bits[strip_of(owner, @bits.size)]
+  if @bits.is_empty() { u64.max_value() } else { @bits[strip_of(owner, @bits.size)] }
 }
 
 pub fn BusyStrips.size(self) -> Int { @bits.size * best_seller_count }
@@ -86,47 +95,53 @@ pub inline fn StripCounts.covers(self, owner: ProductId) -> Bool {
   row_of(owner) * best_seller_count < @counts.size()
 }
 
-// Counts the shard's survivors. It passes those that it doesn't cover to `count_elsewhere`, as the
-// owner, the best seller and how many baskets have both.
+// Counts the survivors among the purchases' pairs with best sellers. It passes those that it
+// doesn't cover to `count_elsewhere`, as the owner, the best seller and how many baskets have both.
 pub inline fn StripCounts.add(
   edit self,
   purchases: Purchases,
-  shard: Int,
   busy: BusyStrips,
   count_elsewhere: fn(ProductId, ProductId, u32),
 ) {
   simd512.enable()
-  purchases.each_with_best_sellers(shard, (owner, best_sellers, later_owner) => {
-    @counts.prefetch(row_of(later_owner) * best_seller_count)
-    @counts.prefetch(row_of(later_owner) * best_seller_count + best_seller_count / 2)
-    survivors = best_sellers & busy.partners(owner)
+  for purchase in purchases.list {
+    @counts.prefetch(row_of(purchase.owner) * best_seller_count)
+    @counts.prefetch(row_of(purchase.owner) * best_seller_count + best_seller_count / 2)
+  }
+
+  for purchase in purchases.list {
+    owner = purchase.owner
+    survivors = purchase.best_sellers & busy.partners(owner)
     if @covers(owner) {
       @counts.add_bits(row_of(owner) * best_seller_count, survivors)
     } else {
       each_bit(survivors, partner => count_elsewhere(owner, partner, 1))
     }
-  })
+  }
+}
 
-  purchases.each_best_seller(shard, (owner, together) => {
-    each_bit(busy.partners(owner) & ((u64(1) << Int(owner)) - 1), partner => {
+// Does the same for the pairs that the shard's own best sellers own.
+pub fn StripCounts.add_together(
+  edit self,
+  together: Together,
+  shard: Int,
+  busy: BusyStrips,
+  count_elsewhere: fn(ProductId, ProductId, u32),
+) {
+  for id in shard..best_seller_count by shard_count {
+    owner = ProductId(id)
+    each_bit(busy.partners(owner) & low_bits(id), partner => {
+      amount = together[owner][partner]
       if @covers(owner) {
-        @counts.add(row_of(owner) * best_seller_count + Int(partner), together[partner])
-      } else if together[partner] > 0 {
-        count_elsewhere(owner, partner, together[partner])
+        @counts.add(row_of(owner) * best_seller_count + Int(partner), amount)
+      } else if amount > 0 {
+        count_elsewhere(owner, partner, amount)
       }
     })
-  })
+  }
 }
 
 // Returns 0 for a pair that didn't survive. The owner has to be covered.
 pub inline fn StripCounts.get(self, owner: ProductId, best_seller: ProductId) -> Size {
   @counts.get(row_of(owner) * best_seller_count + Int(best_seller))
-}
-
-pub inline fn each_bit(bits: u64, visit: fn(ProductId)) {
-  var left = bits
-  while left != 0 {
-    visit(ProductId(masks.first_set_bit(left)))
-    left = masks.clear_first_set_bit(left)
-  }
 }

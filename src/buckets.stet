@@ -2,7 +2,8 @@
 // share with others. A pair can't be more frequent than its bucket, so one in a quiet bucket
 // needn't be counted exactly.
 import masks
-import ./layout { Layout, fetch_ahead }
+import cpu/simd
+import ./layout { Batch, Layout, fetch_ahead }
 import ./purchases { Purchases }
 
 // A counter stops when it's full instead of wrapping, so a full one stands for any larger count.
@@ -17,49 +18,68 @@ pub fn Width.for_count(min_count: Int) -> Width {
   if min_count <= 0xf { :four } else if min_count <= 0xff { :eight } else { :sixteen }
 }
 
-// Each word holds one or more counters, with the first in its lowest bits.
-pub type Counters { layout: Layout, min_count: Int, words: List<u16> }
+// A byte holds two counters of four bits, with the first in its low half.
+pub type Counters { layout: Layout, min_count: Int, bytes: List<u8> }
 
 // One bit for each bucket, which is set if a frequent pair could be in it.
 pub type BusyBuckets { pub readonly layout: Layout, words: List<u64> }
 
 pub fn Counters.new(take layout: Layout, min_count: Int) -> Counters {
-  words = List.filled((layout.size * Width.for_count(min_count).bits).ceil_div(16), u16(0))
-  Counters { layout, min_count, words }
+  size = (layout.size * Width.for_count(min_count).bits).ceil_div(8)
+  Counters { layout, min_count, bytes: List.filled(size, u8(0)) }
 }
 
-// Adds every pair that the shard owns.
-pub simd fn Counters.add_pairs(edit self, purchases: Purchases, shard: Int) {
+// Adds the pair of each purchase with each of its partners.
+pub simd fn Counters.add_pairs(edit self, purchases: Purchases, edit scratch: Batch) {
   width = Width.for_count(@min_count)
-  edit words = @words[..]
-  @layout.each_batch(purchases, shard, false, (batch, size) => {
+  edit bytes = @bytes[..]
+  @layout.each_batch(purchases, edit scratch, false, (batch, size) => {
     // Each width gets its own copy of the loop.
     match width {
-      :four => add_batch(edit words, batch.buckets, size, :four)
-      :eight => add_batch(edit words, batch.buckets, size, :eight)
-      :sixteen => add_batch(edit words, batch.buckets, size, :sixteen)
+      :four => add_batch(edit bytes, batch.buckets, size, :four)
+      :eight => add_batch(edit bytes, batch.buckets, size, :eight)
+      :sixteen => add_batch(edit bytes, batch.buckets, size, :sixteen)
     }
   })
 }
 
-inline fn add_batch(edit words: [u16], buckets: [u32], size: Size, width: Width) {
+inline fn add_batch(edit bytes: [u8], buckets: [u32], size: Size, width: Width) {
   require size + fetch_ahead <= buckets.size
 
-  per_word = 16 / width.bits
-  for bucket in buckets[..fetch_ahead] { words.prefetch(Int(bucket) / per_word) }
+  for bucket in buckets[..fetch_ahead] { bytes.prefetch(Int(bucket) * width.bits / 8) }
   for n in 0..size {
-    words.prefetch(Int(buckets[n + fetch_ahead]) / per_word)
-    edit word = words[Int(buckets[n]) / per_word]
-    word = incremented(word, Int(buckets[n]) % per_word, width)
+    bytes.prefetch(Int(buckets[n + fetch_ahead]) * width.bits / 8)
+    at = Int(buckets[n]) * width.bits / 8
+    match width {
+      :four => bytes[at] = half_incremented[buckets[n] % 2][bytes[at]]
+      :eight => bytes[at] = u8(incremented(bytes[at], width))
+      :sixteen => bytes.store_le16(at, incremented(bytes.load_le16(at), width))
+    }
   }
 }
 
-inline fn counter_in(word: u16, position: Int, width: Width) -> u16 {
-  (word >> (position * width.bits)) & width.full
+inline fn incremented(counter: u16, width: Width) -> u16 {
+  counter + u16(Int(counter < width.full))
 }
 
-inline fn incremented(word: u16, position: Int, width: Width) -> u16 {
-  word + (u16(Int(counter_in(word, position, width) != width.full)) << (position * width.bits))
+// For each half of a byte, what each byte becomes when that half's counter is incremented.
+const half_incremented: [[u8; 256]; 2] = [halves_incremented(0), halves_incremented(1)]
+
+fn halves_incremented(half: Int) -> [u8; 256] {
+  var results = [u8(0); 256]
+  for byte in 0..256 { results[byte] = with_half_incremented(u8(byte), half == 1) }
+  results
+}
+
+fn with_half_incremented(byte: u8, is_high: Bool) -> u8 {
+  // The other counter stays as it was.
+  claim Int(result) % 16 == (if is_high { Int(byte) % 16 } else { min(Int(byte) % 16 + 1, 15) })
+  claim Int(result) / 16 == (if is_high { min(Int(byte) / 16 + 1, 15) } else { Int(byte) / 16 })
+
+  (low, high) = (u16(byte % 16), u16(byte / 16))
+  u8(
+    if is_high { 16 * incremented(high, :four) + low } else { 16 * high + incremented(low, :four) }
+  )
 }
 
 pub inline fn is_busy(counter: u16, min_count: Int, width: Width) -> Bool {
@@ -70,6 +90,8 @@ pub inline fn is_busy(counter: u16, min_count: Int, width: Width) -> Bool {
 spec fn counter_after(pairs: Int, width: Width) -> u16 { u16(pairs.clamp(0, width.full)) }
 
 pub proof fn a_counter_never_hides_a_frequent_pair(pairs: Size, min_count: Int, width: Width) {
+  claim counter_after(0, width) == 0
+  claim incremented(counter_after(pairs, width), width) == counter_after(pairs + 1, width)
   claim if pairs >= min_count { is_busy(counter_after(pairs, width), min_count, width) }
 
   // Nor does it let everything through.
@@ -79,43 +101,49 @@ pub proof fn a_counter_never_hides_a_frequent_pair(pairs: Size, min_count: Int, 
   }
 }
 
-pub proof fn a_pair_adds_to_its_own_counter_alone(word: u16, own: Int, any: Int, width: Width) {
-  require 0 <= own < 16 / width.bits, 0 <= any < 16 / width.bits
-
-  claim counter_in(incremented(word, own, width), any, width)
-    == counter_after(Int(counter_in(word, any, width)) + Int(any == own), width)
-}
-
 // Keeps one bit of each counter.
 pub simd fn Counters.busy(self) -> BusyBuckets {
-  words = match Width.for_count(@min_count) {
-    :four => busy_bits(@words, @min_count, :four)
-    :eight => busy_bits(@words, @min_count, :eight)
-    :sixteen => busy_bits(@words, @min_count, :sixteen)
+  width = Width.for_count(@min_count)
+  step = 8 * width.bits
+  var words = List.filled(@layout.size.ceil_div(64), u64(0)), padded = [u8(0); 128]
+  for n in 0..@bytes.size / step {
+    words[n] = busy_bits(@bytes.chunk(n, step), @min_count, width)
+  }
+
+  if @bytes.size % step > 0 {
+    rest = @bytes.last_items(@bytes.size % step)
+    padded[..rest.size].copy_from(rest)
+    words[words.size - 1] = busy_bits(padded, @min_count, width)
   }
 
   BusyBuckets { layout: @layout, words }
 }
 
-inline fn busy_bits(words: [u16], min_count: Int, width: Width) -> List<u64> {
-  per_word = 16 / width.bits
-  step = 64 / per_word
-  var bits = List.filled(words.size.ceil_div(step), u64(0))
-  for n, edit some_bits in bits {
-    var found: u64 = 0
-    for at, word in words.chunk_up_to(n, step) {
-      var of_word: u64 = 0
-      for k in 0..per_word {
-        of_word |= u64(Int(is_busy(counter_in(word, k, width), min_count, width))) << k
-      }
-
-      found |= of_word << (at * per_word)
+// Returns the bits of the first 64 counters.
+inline fn busy_bits(bytes: [u8], min_count: Int, width: Width) -> u64 {
+  match width {
+    :four => {
+      own = bytes[..32]
+      low = masks.bitmask_x32(k => is_busy(own[k] % 16, min_count, :four))
+      high = masks.bitmask_x32(k => is_busy(own[k] / 16, min_count, :four))
+      spread(low) | (spread(high) <<% 1)
     }
-
-    some_bits = found
+    :eight => {
+      own = bytes[..64]
+      masks.bitmask_x64(k => is_busy(own[k], min_count, :eight))
+    }
+    :sixteen => masks.bitmask_x64(k => is_busy(bytes.load_le16(2 * k), min_count, :sixteen))
   }
+}
 
-  bits
+// Moves each bit k to bit 2k.
+inline fn spread(bits: u32) -> u64 {
+  var word = u64(bits)
+  word = (word | (word <<% 16)) & 0x0000_ffff_0000_ffff
+  word = (word | (word <<% 8)) & 0x00ff_00ff_00ff_00ff
+  word = (word | (word <<% 4)) & 0x0f0f_0f0f_0f0f_0f0f
+  word = (word | (word <<% 2)) & 0x3333_3333_3333_3333
+  (word | (word <<% 1)) & 0x5555_5555_5555_5555
 }
 
 // Returns false only if each of the bucket's pairs is in fewer baskets than the minimum count.
@@ -138,7 +166,24 @@ pub inline fn BusyBuckets.each_in(self, start: u32, end: u32, visit: fn(u32)) {
   }
 }
 
-pub inline fn BusyBuckets.prefetch(self, bucket: u32) { @words.prefetch(bucket >> 6) }
+// Returns a bit for each of 64 buckets, which is set if it's busy.
+pub inline fn BusyBuckets.among(self, buckets: [u32]) -> u64 {
+  require buckets.size == 64
+
+  simd.enable_gathers()
+  all_words = @words[..]
+  var found: u64 = 0
+  for step in 0..4 {
+    some_buckets = buckets[16 * step..16 * step + 16]
+    var at = [u32(0); 16], words = [u64(0); 16]
+    for k in 0..16 { at[k] = some_buckets[k] >> 6 }
+    for k in 0..16 { words[k] = all_words[Int(at[k])] }
+    found |= u64(masks.bitmask_x16(k => (words[k] >> Int(some_buckets[k] & 63)) & 1 == 1))
+      << (16 * step)
+  }
+
+  found
+}
 
 pub simd fn BusyBuckets.count(self) -> Int { @words.sum(word => word.count_ones()) }
 

@@ -1,17 +1,17 @@
 import ./purchases { shard_of }
-import ./surveys { numbered }
+import ./surveys { numbered, picked }
 
 type Filter { shards: List<BusyBuckets> }
 
 // The products are numbered from the end of the best sellers. Each of the first has a row of up to
 // `row_width` buckets.
 fn busy_after(lines: [List<u8>], scattered: Size, min_count: Int, row_width: u32 = 0) -> Filter {
-  var purchases = Purchases.new(), shards = List<BusyBuckets>()
-  purchases.read([numbered(lines, 64)], none)
+  var shards = List<BusyBuckets>(), scratch = Batch {}
+  block = numbered(lines, 64)
   widths = List.filled_by(16, id => min(u32(id), row_width))
   for shard, own in layout.by_shard(widths, layout.row_buckets(widths) + scattered) {
     var counters = Counters.new(own, min_count)
-    counters.add_pairs(purchases, shard)
+    counters.add_pairs(picked(block, shard), edit scratch)
     shards.push(counters.busy())
   }
 
@@ -45,7 +45,7 @@ test "a rare pair is turned away, unless it shares a busy bucket" {
   lines: List<List<u8>> = [[1, 3], [1, 3], [2, 3]]
   roomy = busy_after(lines, 1000, 2)
   expect roomy.may_be_frequent(1, 3) and not roomy.may_be_frequent(2, 3)
-  expect roomy.busy_count() == 1 and roomy.size() == 8000
+  expect roomy.busy_count() == 1 and roomy.size() == 16_000
 
   // With only two buckets, product 2 or 0 has to share one with product 1.
   crowded = busy_after([[1, 3], [1, 3], [2, 3], [0, 3]], 2, 2)
@@ -60,7 +60,7 @@ test "a counter doesn't wrap" {
 }
 
 test "a counter of each width is busy from the minimum count on" {
-  pair: List<u8> = [1, u8(each(8..12))]
+  pair: List<u8> = [1, u8(each(16..20))]
   min_count = each(15, 16, 255, 256)
   count = min_count + each(-1, 0, 1, 300)
   busy = busy_after(List.filled(count, pair), each(9, 100), min_count)
@@ -71,6 +71,17 @@ test "a counter of each width is busy from the minimum count on" {
 test "the hash spreads the pairs evenly" {
   // By chance alone, 32,640 pairs would fill about 25,700 of 65,536 buckets. This hash can do
   // better, since it keeps one owner's partners apart.
-  busy = busy_after([List.filled_by(256, id => u8(id))], 8192, 1)
+  busy = busy_after([List.filled_by(256, id => u8(id))], 4096, 1)
   expect busy.busy_count() > 25_000
+}
+
+test "the buckets are tested 64 at a time as they are one by one" (
+  words: [u64; 3],
+  picks: [u8; 64],
+) {
+  busy = BusyBuckets { layout: layout.by_shard([], 192)[0], words: words.list() }
+  buckets = picks.map(pick => u32(pick % 192))
+  for k, bucket in buckets {
+    expect ((busy.among(buckets) >> k) & 1 == 1) == busy.has(bucket)
+  }
 }

@@ -4,7 +4,6 @@
 // slots while it grows, and then the companions that wait to be printed. Baskets are kept for the
 // second pass in what none of those is expected to need.
 import ./baskets { best_seller_count }
-import ./best_sellers { StripCount }
 import ./buckets { Width }
 import ./layout { BucketCount, Layout }
 import ./pair_table { capacity, last_growth, slot_bytes }
@@ -25,34 +24,32 @@ pub data Plan { table_count: TableCount, slots_per_table: Size, spare_slots: Siz
 const strip_bytes = best_seller_count + best_seller_count / 8
 
 // Returns how many strips each shard gets.
-fn strips(allowance: Allowance, sample: Sample, input_bytes: Size) -> StripCount {
+fn strips(allowance: Allowance, sample: Sample, input_bytes: Size) -> Size {
   claim result <= most_strips(allowance)
 
   wanted = max(sample.likely_products(), min(input_bytes, 1 << 18) / 32).ceil_div(shard_count)
-  wanted.clamp(1, most_strips(allowance))
+  min(wanted, most_strips(allowance))
 }
 
-fn most_strips(allowance: Allowance) -> StripCount {
-  max(allowance / 3 / shard_count / strip_bytes, 1)
-}
+fn most_strips(allowance: Allowance) -> Size { allowance / 3 / shard_count / strip_bytes }
 
 // Returns the most buckets that a shard can have besides its strips.
-fn affordable_buckets(allowance: Allowance, strip_count: StripCount, width: Width) -> BucketCount {
+fn affordable_buckets(allowance: Allowance, strip_count: Size, width: Width) -> BucketCount {
   require strip_count <= most_strips(allowance)
 
   // The counters and their bits fit together.
   claim shard_count * (strip_count * strip_bytes + bucket_bytes(result, width)) <= allowance
 
-  // The last word of counters and the last of bits may be partly unused.
+  // The last byte of counters and the last word of bits may be partly unused.
   min((allowance / shard_count - strip_count * strip_bytes - 10) * 8 / (width.bits + 1), 1 << 31)
 }
 
 fn bucket_bytes(count: BucketCount, width: Width) -> Int {
-  (count * width.bits).ceil_div(16) * 2 + count.ceil_div(64) * 8
+  (count * width.bits).ceil_div(8) + count.ceil_div(64) * 8
 }
 
 // The first pass's shape. `load` is how many pairs a scattered bucket is expected to get.
-pub data Filter { layouts: List<Layout>, strips: StripCount, load: F64, room_for_baskets: Size }
+pub data Filter { layouts: List<Layout>, strips: Size, load: F64, room_for_baskets: Size }
 
 // It has just enough buckets that few will be busy by chance, since any more would only fall out of
 // the cache.
@@ -146,7 +143,7 @@ spec fn slots_in(plan: Plan) -> Int { plan.table_count * plan.slots_per_table + 
 fn table_count_for(table_slots: Size, for_one_product: Size) -> TableCount {
   claim result == 1 or table_slots / result >= for_one_product
 
-  for count in [8, 4, 2] {
+  for count in [16, 8, 4, 2] {
     if table_slots / count >= for_one_product { return count }
   }
 

@@ -1,14 +1,14 @@
 import ./lines
 
 test "nearly all of the allowance is used" {
-  expect affordable_buckets(64 << 20, 1000, :sixteen) == 3_913_693
+  expect affordable_buckets(64 << 20, 1000, :sixteen) == 1_939_903
   expect plan(64 << 20, 3_947_584, 50_000)
-    == Plan { table_count: 8, slots_per_table: 438_620, spare_slots: 438_616 }
+    == Plan { table_count: 16, slots_per_table: 219_310, spare_slots: 438_608 }
 }
 
 test "a small input gets few buckets" {
   expect filter(1 << 40, 10, Sample.new(), 0, 0).layouts[0].size == 2
-  expect filter(1 << 40, 10, Sample.new(), 1000, 1).layouts[0].size == 502
+  expect filter(1 << 40, 10, Sample.new(), 1000, 1).layouts[0].size == 252
 }
 
 test "a tight allowance has fewer tables, and in the end room for just one product" {
@@ -36,6 +36,6 @@ test "the counts get most of what the bits leave, unless the tables need it" {
 
 test "baskets are kept only in what the tables aren't expected to need" {
   shape = Filter { layouts: [], strips: 1, load: 2.0, room_for_baskets: 0 }
-  expect room_for_baskets(1_000_000, 100_000, shape, 1000, 10, 100) == 900_000 - 192_000 - 25_600
+  expect room_for_baskets(1_000_000, 100_000, shape, 1000, 10, 100) == 900_000 - 192_000 - 51_200
   expect room_for_baskets(1_000_000, 100_000, shape, 5000, 10, 100) == 0
 }

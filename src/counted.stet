@@ -2,7 +2,8 @@
 // are in first..end.
 import parallel
 import ./baskets { best_seller_count }
-import ./best_sellers { StripCounts, each_bit }
+import ./best_sellers { StripCounts }
+import ./bits { each_bit }
 import ./catalog { ProductId }
 import ./first_pass { Survey, no_place }
 import ./pair_table { PairCount }
@@ -62,17 +63,17 @@ pub inline fn Counted.each_outside_tables(
   }
 
   own_busy = survey.busy[shard_of(product)]
-  (start, width) = own_busy.layout.row(product)
+  row = own_busy.layout.row(product)
   own.rows.each_in(
-    start,
-    width,
+    row.start,
+    row.width,
     own_busy,
     (position, count) => visit(best_seller_count + position, count),
   )
   for id in Int(product) + 1..survey.owners_end(product) {
     owner = ProductId(id)
     busy = survey.busy[shard_of(owner)]
-    bucket = busy.layout.row(owner).0 + product - best_seller_count
+    bucket = busy.layout.row(owner).start + product - best_seller_count
     if @shards[shard_of(owner)].rows.get(bucket, busy) is some(count) { visit(owner, count) }
   }
 }

@@ -7,16 +7,21 @@
 // Products are given by their places here. A pair is *due* with its lower product, unless that one
 // was dealt with in an earlier pass. So if a product is in the range, all its pairs are due in it,
 // however much the range shrinks.
-import ./baskets { Packed }
+import masks
+import parallel
+import cpu/simd512
+import ./baskets { Baskets, Interest }
+import ./best_seller_pairs { Together }
+import ./bits { each_bit, low_bits }
 import ./buckets { BusyBuckets }
 import ./budget { Plan }
 import ./catalog { ProductId }
 import ./counted { Counted, ShardCounts }
 import ./first_pass { Survey, no_place }
-import ./layout { Batch, BatchSize, batch_room, fetch_ahead }
-import ./lines { Lines }
+import ./layout { Batch, BatchSize, batch_room }
 import ./pair_table { Pair, PairCount, PairTable }
-import ./purchases { Interest, Purchases, shard_count }
+import ./purchases { Purchases, shard_count }
+import ./row_counts { RowCounts }
 
 // It has every survivor so far that's due in first..end, of those that its shards leave to it.
 type RangeTable { pairs: PairTable, first: Size, end: Size }
@@ -24,13 +29,7 @@ type RangeTable { pairs: PairTable, first: Size, end: Size }
 // The counts of some consecutive shards.
 type Tally { shards: List<ShardCounts>, table: RangeTable }
 
-pub type ExactPass {
-  purchases: Purchases,
-  interests: List<Interest>?,
-  tallies: List<Tally>,
-  first: Size,
-  end: Size,
-}
+pub type ExactPass { interests: List<Interest>?, tallies: List<Tally>, first: Size, end: Size }
 
 pub fn ExactPass.new(
   survey: Survey,
@@ -47,7 +46,7 @@ pub fn ExactPass.new(
   }
 
   interests = interests_in(survey, first, end)
-  ExactPass { purchases: Purchases.new(), interests, tallies, first, end }
+  ExactPass { interests, tallies, first, end }
 }
 
 // Returns none if nearly every purchase is wanted, when leaving out the rest would cost more than
@@ -67,23 +66,20 @@ fn interests_in(survey: Survey, first: Size, end: Size) -> List<Interest>? {
   })
 }
 
-// The blocks have to have been parsed with the survey's catalog.
-pub fn ExactPass.add(edit self, blocks: [Lines], survey: Survey) {
-  @purchases.read(blocks, @interests)
-  @count_batch(survey)
+pub fn ExactPass.add(edit self, batch: [Baskets], survey: Survey) {
+  if @interests is some(interests) {
+    @count(parallel.map(batch, block => block.narrowed(interests)), survey)
+  } else {
+    @count(batch, survey)
+  }
 }
 
-pub fn ExactPass.add_packed(edit self, blocks: [Packed], survey: Survey) {
-  @purchases.unpack(blocks, @interests)
-  @count_batch(survey)
-}
-
-fn ExactPass.count_batch(edit self, survey: Survey) {
+fn ExactPass.count(edit self, batch: [Baskets], survey: Survey) {
+  together = best_seller_pairs.count(batch)
   @tallies.parallel_each((number, edit tally) => {
     first_shard = number * tally.shards.size
     for n, edit counts in tally.shards {
-      add_with_best_sellers(edit counts, edit tally.table, @purchases, first_shard + n, survey)
-      add_others(edit counts, edit tally.table, @purchases, first_shard + n, survey)
+      count_shard(edit counts, edit tally.table, batch, together, first_shard + n, survey)
     }
   })
 
@@ -109,67 +105,70 @@ pub fn ExactPass.finish(take self, min_count: Int) -> Counted {
   Counted { first: @first, end: @end, lists, table_survivors, shards }
 }
 
-simd fn add_with_best_sellers(
+// Each loop over a batch of pairs fetches what the next one reads.
+simd fn count_shard(
   edit counts: ShardCounts,
   edit table: RangeTable,
-  purchases: Purchases,
+  blocks: [Baskets],
+  together: Together,
   shard: Int,
   survey: Survey,
 ) {
-  counts.strips.add(purchases, shard, survey.busy_strips[shard], (owner, partner, amount) => {
+  (busy, busy_strips) = (survey.busy[shard], survey.busy_strips[shard])
+  counts.strips.add_together(together, shard, busy_strips, (owner, partner, amount) => {
     table.add(table.pair_of(owner, partner, survey), amount)
   })
+
+  var purchases = Purchases.new(), scratch = Batch {}, survivors = Survivors {}
+  for number in 0..blocks.size {
+    purchases.pick(blocks, number, shard)
+    counts.strips.add(purchases, busy_strips, (owner, partner, amount) => {
+      table.add(table.pair_of(owner, partner, survey), amount)
+    })
+
+    busy.layout.each_batch(purchases, edit scratch, true, (batch, size) => {
+      count_survivors(edit counts.rows, edit table, batch, size, edit survivors, busy, survey)
+    })
+  }
 }
 
-// Each loop fetches what the next one reads.
-simd fn add_others(
-  edit counts: ShardCounts,
+// A batch's survivors, as the buckets of those that the rows cover, and the pairs of the rest.
+type Survivors {
+  for_rows: [u32; batch_room] = [0; batch_room],
+  for_table: [Pair; batch_room] = [Pair { due: 0, other: 0 }; batch_room],
+}
+
+simd fn count_survivors(
+  edit rows: RowCounts,
   edit table: RangeTable,
-  purchases: Purchases,
-  shard: Int,
-  survey: Survey,
-) {
-  busy = survey.busy[shard]
-  rows_end = counts.rows.end
-  var survivors = [u16(0); batch_room], for_table = [u16(0); batch_room]
-  var for_rows = [u32(0); batch_room], pairs = [Pair { due: 0, other: 0 }; batch_room]
-  busy.layout.each_batch(purchases, shard, true, (batch, size) => {
-    // Where a pair goes is too hard to predict for a branch.
-    var row_count = 0, table_count = 0
-    survivor_count = list_survivors(batch, size, busy, edit survivors)
-    for at in survivors[..survivor_count] {
-      for_rows[row_count] = batch.buckets[at]
-      for_table[table_count] = at
-      is_in_rows = batch.buckets[at] < rows_end
-      row_count += Int(is_in_rows)
-      table_count += Int(not is_in_rows)
-    }
-
-    for n, at in for_table[..table_count] {
-      pairs[n] = table.pair_of(batch.owners[at], batch.partners[at], survey)
-      table.pairs.prefetch(pairs[n])
-    }
-
-    counts.rows.add(edit for_rows[..row_count], busy)
-    for pair in pairs[..table_count] { table.add(pair, 1) }
-  })
-}
-
-// Lists the positions of the pairs whose buckets were busy, and returns how many there are.
-inline fn list_survivors(
   batch: Batch,
   size: BatchSize,
+  edit survivors: Survivors,
   busy: BusyBuckets,
-  edit survivors: [u16; batch_room],
-) -> Size {
-  var count = 0
-  for at in 0..size {
-    busy.prefetch(batch.buckets[at + fetch_ahead])
-    survivors[count] = u16(at)
-    count += Int(busy.has(batch.buckets[at]))
+  survey: Survey,
+) {
+  simd512.enable()
+  rows_end = rows.end
+  var row_count = 0, table_count = 0
+  for first in 0..size by 64 {
+    buckets = batch.buckets[first..first + 64]
+    surviving = busy.among(buckets) & low_bits(size - first)
+    in_rows = masks.bitmask_x64(k => buckets[k] < rows_end)
+    each_bit(surviving & in_rows, k => {
+      survivors.for_rows[row_count] = rows.fetch_counter(buckets[k], busy)
+      row_count += 1
+    })
+
+    each_bit(surviving & ~in_rows, k => {
+      pair = table.pair_of(batch.owners[first + k], batch.partners[first + k], survey)
+      table.pairs.prefetch(pair)
+      survivors.for_table[table_count] = pair
+      table_count += 1
+    })
   }
 
-  count
+  rows.increment_each(survivors.for_rows[..row_count])
+  for pair in survivors.for_table[..table_count] { table.add(pair, 1) }
 }
 
 inline fn RangeTable.pair_of(self, one: ProductId, other: ProductId, survey: Survey) -> Pair {

@@ -27,7 +27,10 @@ fn check_passes(
   var first = 0, passes = 0
   while first < products.size {
     var pass = ExactPass.new(survey, new_counts(survey, room), plan, first)
-    for block in blocks { pass.add([parse(block, ',', survey.catalog)], survey) }
+    for block in blocks {
+      pass.add([Baskets.of(parse(block, ',', survey.catalog))], survey)
+    }
+
     found = pass.finish(min_count)
     expect found.first == first and found.end > first
 
@@ -76,7 +79,7 @@ test "each pass is exact for its range" (
   mix: u8,
 ) {
   plan = Plan {
-    table_count: 1 << (Int(shape) % 4),
+    table_count: 1 << (Int(shape) % 5),
     slots_per_table: 16 + Int(shape) % 8,
     spare_slots: 0,
   }
@@ -88,7 +91,7 @@ test "each pass is exact for its range" (
     plan,
     room: room % (if mix < 64 { 16 } else { 1500 }),
     decoy_count: [0, 56, 60, 64][mix % 4],
-    strips: 1 + Int(mix / 4) % 12,
+    strips: Int(mix / 4) % 8,
   )
 }
 
@@ -105,7 +108,7 @@ test "a pair in a quiet bucket never enters a table" {
   survey = survey_of([block], 2, 1000, each(0, 64))
   plan = Plan { table_count: 1, slots_per_table: 16, spare_slots: 0 }
   var pass = ExactPass.new(survey, new_counts(survey, each(0, 2000)), plan, 0)
-  pass.add([parse(block, ',', survey.catalog)], survey)
+  pass.add([Baskets.of(parse(block, ',', survey.catalog))], survey)
   expect survey.frequent.size == 3
   expect pairs_in(pass.finish(1), survey, 1) == [(0, 1, 2)]
 }

@@ -1,19 +1,30 @@
 // The first pass counts the baskets and each product exactly, and the pairs only by their buckets.
 import parallel
-import ./baskets { Packed, best_seller_count }
-import ./best_sellers { BusyStrips, StripCount, Strips }
+import ./baskets { Baskets, best_seller_count }
+import ./best_seller_pairs { Together }
+import ./best_sellers { BusyStrips, Strips }
 import ./buckets { BusyBuckets, Counters }
 import ./catalog { Catalog, ProductId }
-import ./layout { Layout }
+import ./layout { Batch, Layout }
 import ./lines { Lines }
 import ./purchases { Purchases, row_of, shard_count, shard_of }
+
+// A block is as far along as it can get before its new names are in the catalog.
+pub type Parsed = ready(Baskets, line_count: Size) | has_new_names(Lines)
+
+pub fn Parsed.of(take lines: Lines) -> Parsed {
+  if lines.has_new_names() {
+    :has_new_names(lines)
+  } else {
+    :ready(Baskets.of(lines), lines.ends.size)
+  }
+}
 
 // The product counts are by row.
 type Shard { strips: Strips, counters: Counters, product_counts: List<Size> }
 
 pub type FirstPass {
   min_count: Int,
-  purchases: Purchases = Purchases.new(),
   pub readonly catalog: Catalog,
   line_count: Size = 0,
   basket_count: Size = 0,
@@ -45,7 +56,7 @@ pub type Survey {
 pub fn FirstPass.new(
   take catalog: Catalog,
   layouts: [Layout],
-  strips: StripCount,
+  strips: Size,
   min_count: Int,
 ) -> FirstPass {
   shards = layouts.map(layout => Shard {
@@ -62,25 +73,52 @@ fn rows_for(catalog: Catalog) -> Size {
   max(catalog.size(), best_seller_count).ceil_div(shard_count)
 }
 
-// The blocks have to have been parsed with this pass's catalog.
-pub fn FirstPass.add(edit self, take blocks: List<Lines>) {
+// The blocks have to have been parsed with this pass's catalog. Returns their baskets.
+pub fn FirstPass.add(edit self, take blocks: List<Parsed>) -> ignorable List<Baskets> {
   // The blocks take turns at this, so the ids don't depend on which thread was first.
   for edit block in blocks {
-    block.add_new_products(@line_count, edit @catalog)
-    @line_count += block.ends.size
+    if edit block is :has_new_names(lines) { lines.add_new_products(@line_count, edit @catalog) }
+    @line_count += match block {
+      :ready(_, line_count) => line_count
+      :has_new_names(lines) => lines.ends.size
+    }
   }
 
-  @purchases.read(blocks, none)
-  @basket_count += @purchases.basket_count()
+  blocks.parallel_each((_, edit block) => {
+    if block is :has_new_names(lines) { block = :ready(Baskets.of(lines), lines.ends.size) }
+  })
+
+  var batch = List<Baskets>()
+  for block in take blocks {
+    :ready(baskets, _) = take block else panic("every block has been made ready")
+    batch.push(baskets)
+  }
+
+  together = best_seller_pairs.count(batch)
+  @basket_count += batch.sum(block => block.best_sellers.size)
   @shards.parallel_each((number, edit shard) => {
     shard.product_counts.grow_to(rows_for(@catalog), 0)
-    shard.strips.add(@purchases, number, edit shard.product_counts)
-    shard.counters.add_pairs(@purchases, number)
+    shard.add(batch, together, number)
   })
+
+  batch
 }
 
-// Returns the baskets that were added last.
-pub fn FirstPass.latest_batch(self) -> List<Packed> { @purchases.packed() }
+fn Shard.add(edit self, batch: [Baskets], together: Together, shard: Int) {
+  for id in shard..best_seller_count by shard_count {
+    @product_counts[row_of(u32(id))] += together[id][id]
+  }
+
+  @strips.add_together(together, shard)
+
+  var purchases = Purchases.new(), scratch = Batch {}
+  for number in 0..batch.size {
+    purchases.pick(batch, number, shard)
+    for purchase in purchases.list { @product_counts[row_of(purchase.owner)] += 1 }
+    @strips.add(purchases)
+    @counters.add_pairs(purchases, edit scratch)
+  }
+}
 
 pub fn FirstPass.finish(take self) -> Survey {
   ids = List.filled_by(@catalog.size(), id => ProductId(id))
@@ -96,7 +134,7 @@ pub fn FirstPass.finish(take self) -> Survey {
   busy = parallel.map(@shards, shard => shard.counters.busy())
   var last_owners = ids
   for owner in 0..last_owners.size {
-    width = busy[shard_of(u32(owner))].layout.row(u32(owner)).1
+    width = busy[shard_of(u32(owner))].layout.row(u32(owner)).width
     if width > 0 { last_owners[best_seller_count + width - 1] = u32(owner) }
   }
 
@@ -127,7 +165,7 @@ pub inline fn Survey.owners_end(self, product: ProductId) -> Int { Int(@last_own
 pub fn Survey.most_outside_tables(self, product: ProductId) -> Int {
   if product < best_seller_count { return @frequent.size }
   best_seller_count
-    + Int(@busy[shard_of(product)].layout.row(product).1)
+    + Int(@busy[shard_of(product)].layout.row(product).width)
     + Int(@last_owners[product] - product)
 }
 

@@ -1,15 +1,13 @@
 // Keeps the first batches of baskets in memory, as far as the allowance has room to spare, so that
 // the second pass needn't parse them again.
-import ./baskets { Packed }
+import ./baskets { Baskets }
 
-pub type Kept { batches: Deque<List<Packed>> = Deque(), pub readonly bytes: Size = 0, room: Size }
+pub type Kept { batches: Deque<List<Baskets>> = Deque(), pub readonly bytes: Size = 0, room: Size }
 
 pub fn Kept.new(room: Size) -> Kept { Kept { room } }
 
 // Keeps the file's next batch, if it fits and all the earlier ones did.
-pub fn Kept.offer(edit self, pack: fn() -> List<Packed>) {
-  if @bytes >= @room { return }
-  batch = pack()
+pub fn Kept.offer(edit self, take batch: List<Baskets>) {
   if @bytes + bytes_in(batch) > @room {
     @room = 0
   } else {
@@ -24,10 +22,10 @@ pub fn Kept.trim(edit self, room: Size) {
 }
 
 // Gives up the batches in order, and then returns none.
-pub fn Kept.next(edit self) -> List<Packed>? {
+pub fn Kept.next(edit self) -> List<Baskets>? {
   batch = try @batches.pop_front()
   @bytes -= bytes_in(batch)
   batch
 }
 
-fn bytes_in(batch: [Packed]) -> Size { batch.sum(block => block.bytes()) }
+fn bytes_in(batch: [Baskets]) -> Size { batch.sum(block => block.bytes()) }

@@ -1,11 +1,6 @@
-import ./baskets { Baskets }
 import ./surveys { numbered }
 
-fn batch_of(basket_count: Size) -> List<Packed> {
-  var baskets = Baskets.new()
-  baskets.read(numbered(List.filled(basket_count, [u8(1), 100].list())))
-  [baskets.packed()]
-}
+fn batch_of(size: Size) -> List<Baskets> { [numbered(List.filled(size, [u8(1), 100].list()))] }
 
 test "it gives back an unbroken run of the first batches, as many as fit" (
   sizes: List<u8>,
@@ -14,7 +9,7 @@ test "it gives back an unbroken run of the first batches, as many as fit" (
 ) {
   batches = sizes.map(size => batch_of(size % 50))
   var kept = Kept.new(room % 4000)
-  for batch in batches { kept.offer(() => batch) }
+  for batch in batches { kept.offer(batch) }
   expect kept.bytes <= room % 4000
   kept.trim(later_room % 4000)
 

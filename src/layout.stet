@@ -12,8 +12,10 @@ import ./purchases { Purchases, lanes, row_of, shard_count, shard_of }
 // Two of these can be added in a u32.
 pub type BucketCount = Int where 2 <= it <= 1 << 31
 
-// One shard's buckets. Its nth product after the best sellers has row_starts[n]..row_starts[n + 1].
-pub type Layout { row_starts: List<u32>, pub readonly size: BucketCount }
+pub data Row { start: u32, width: u32 }
+
+// One shard's buckets. The last row is empty, and stands for those of all the later products.
+pub type Layout { rows: List<Row>, pub readonly size: BucketCount } where rows.size >= 1
 
 // Returns each shard's layout. `widths` has the sizes of the rows, for the products after the best
 // sellers. They take all the earlier products at first, and once one doesn't, they never widen
@@ -26,13 +28,19 @@ pub fn by_shard(widths: [u32], size: BucketCount) -> List<Layout> {
 
   require every id in 1..widths.size { widths[id] < id or widths[id - 1] == id - 1 }
 
-  var layouts = List.filled(shard_count, Layout { row_starts: [0], size })
+  var rows =
+    List.filled(shard_count, List.filled(row_of(best_seller_count), Row { start: 0, width: 0 }))
+  var ends = [u32(0); shard_count]
   for id, width in widths {
-    edit starts = layouts[shard_of(u32(id))].row_starts
-    starts.push(starts[starts.size - 1] + width)
+    shard = shard_of(u32(id))
+    rows[shard].push(Row { start: ends[shard], width })
+    ends[shard] += width
   }
 
-  layouts
+  List.filled_by(shard_count, shard => Layout {
+    rows: rows[shard] + [Row { start: ends[shard], width: 0 }],
+    size,
+  })
 }
 
 // Returns the most buckets that these rows take in one shard.
@@ -42,57 +50,43 @@ pub fn row_buckets(widths: [u32]) -> Size {
   totals.max() else 0
 }
 
-// Returns the first bucket of the product's row, and the row's width.
-pub inline fn Layout.row(self, owner: ProductId) -> (u32, u32) {
-  last = @row_starts.size - 1
-  number = row_of(owner) - row_of(best_seller_count)
-  start = @row_starts[number.clamp(0, last)]
-  (start, @row_starts[(number + 1).clamp(0, last)] - start)
+pub inline fn Layout.row(self, owner: ProductId) -> Row {
+  @rows[min(row_of(owner), @rows.size - 1)]
 }
 
-pub inline fn Layout.rows_end(self) -> Int { @row_starts[@row_starts.size - 1] }
+pub inline fn Layout.rows_end(self) -> u32 { @rows[@rows.size - 1].start }
 
-// All that the hash of a pair needs to know about its owner.
-type Hasher {
-  row_start: u32,
-  row_width: u32,
-  scattered_start: u32,
-  scattered_size: u32,
-  rotation: u32,
-  shift: Int where 0 <= it < 32,
+// The buckets after the rows. A partner is hashed to a number that `shift` keeps below their size,
+// and its owner rotates that.
+type Scattered { start: u32, size: u32, shift: Int where 0 <= it < 32 }
+
+inline fn Layout.scattered(self) -> Scattered {
+  size = u32(@size) - @rows_end()
+  Scattered { start: @rows_end(), size, shift: size.leading_zeros() + 1 }
 }
 
-inline fn Layout.hasher(self, owner: ProductId) -> Hasher {
-  (row_start, row_width) = @row(owner)
-  scattered_size = u32(@size - @rows_end())
-  mixed = u64(owner) *% 0x9e37_79b9_7f4a_7c15
-  Hasher {
-    row_start,
-    row_width,
-    scattered_start: u32(@rows_end()),
-    scattered_size,
-    rotation: u32(((mixed ^ (mixed >> 32)) *% 0xd6e8_feb8_6659_fd93).mul_high(scattered_size)),
-    shift: scattered_size.leading_zeros() + 1,
-  }
+inline fn Scattered.rotation(self, owner: ProductId) -> u32 {
+  hash = ((u64(owner) * u64(owner)) *% 0xd6e8_feb8_6659_fd93) >> 32
+  u32((hash * u64(@size)) >> 32)
 }
 
 // It's run on a vector of partners at once, some of them just padding, so nothing may overflow.
-inline fn Hasher.bucket(self, partner: ProductId) -> u32 {
-  rotated = ((partner *% 0x9e37_79b1) >> @shift) +% @rotation
-  scattered = @scattered_start +% min(rotated, rotated -% @scattered_size)
+inline fn bucket_in(row: Row, scattered: Scattered, rotation: u32, partner: ProductId) -> u32 {
+  rotated = ((partner *% 0x9e37_79b1) >> scattered.shift) +% rotation
+  elsewhere = scattered.start +% min(rotated, rotated -% scattered.size)
   position = partner -% best_seller_count
-  if position < @row_width { @row_start +% position } else { scattered }
+  if position < row.width { row.start +% position } else { elsewhere }
 }
 
 pub fn Layout.bucket_of(self, owner: ProductId, partner: ProductId) -> u32 {
-  @hasher(owner).bucket(partner)
+  bucket_in(@row(owner), @scattered(), @scattered().rotation(owner), partner)
 }
 
 // A loop over a batch fetches the counter that it will need this many pairs later.
 pub const fetch_ahead = 40
 
 pub const batch_size = 1024
-pub const batch_room = batch_size + lanes + fetch_ahead
+pub const batch_room = batch_size + 64
 
 pub type BatchSize = Int where 0 <= it < batch_size + lanes
 
@@ -104,37 +98,43 @@ pub data Batch {
   partners: [ProductId; batch_room] = [0; batch_room],
 }
 
-// Visits all of the shard's pairs. The batches have only their buckets, unless `with_products`.
+// Visits all the pairs of these purchases. The batch has only their buckets, unless
+// `with_products`.
 pub inline fn Layout.each_batch(
   self,
   purchases: Purchases,
-  shard: Int,
+  edit batch: Batch,
   with_products: Bool,
   visit: fn(Batch, BatchSize),
 ) {
   simd512.enable()
-  var batch = Batch {}, size = 0
-  purchases.each_with_partners(shard, (owner, partners, count) => {
-    hasher = @hasher(owner)
-    var done = 0
+  scattered = @scattered()
+  var size = 0
+  for purchase in purchases.list {
+    (row, rotation) = (@row(purchase.owner), scattered.rotation(purchase.owner))
+    var at = Int(purchase.first_partner)
+    end = at + Int(purchase.partner_count)
     loop {
-      step = partners[done..done + lanes]
-      for k in 0..lanes { batch.buckets[size + k] = hasher.bucket(step[k]) }
-      if with_products {
-        for k in 0..lanes { batch.owners[size + k] = owner }
-        for k in 0..lanes { batch.partners[size + k] = step[k] }
+      partners = purchases.partners[at..at + lanes]
+      for k in 0..lanes {
+        batch.buckets[size + k] = bucket_in(row, scattered, rotation, partners[k])
       }
 
-      size += min(count - done, lanes)
+      if with_products {
+        for k in 0..lanes { batch.owners[size + k] = purchase.owner }
+        for k in 0..lanes { batch.partners[size + k] = partners[k] }
+      }
+
+      size += min(end - at, lanes)
       if size >= batch_size {
         visit(batch, size)
         size = 0
       }
 
-      done += lanes
-      if done >= count { break }
+      at += lanes
+      if at >= end { break }
     }
-  })
+  }
 
   visit(batch, size)
 }

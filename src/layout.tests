@@ -1,4 +1,4 @@
-import ./surveys { numbered }
+import ./surveys { numbered, picked }
 
 test "the batches have each pair once, with its bucket" (
   lines: List<List<u8>>,
@@ -6,21 +6,21 @@ test "the batches have each pair once, with its bucket" (
   extra: u8,
 ) {
   // The last basket has more pairs than a batch, and more partners than there are lanes.
-  baskets = lines + [List.filled_by(140, id => u8(id))]
-  var purchases = Purchases.new()
-  purchases.read([numbered(baskets, 64)], none)
+  baskets = lines + [List.filled_by(200, id => u8(id))]
   widths = List.filled_by(100, id => min(u32(id), u32(width)))
   shard = Int(extra) % shard_count
   layout = by_shard(widths, row_buckets(widths) + 2 + extra)[shard]
 
   var expected = List<(u32, u32, u32)>(), found = List<(u32, u32, u32)>()
-  purchases.each_with_partners(shard, (owner, partners, count) => {
-    for partner in partners[..count] {
-      expected.push((owner, partner, layout.bucket_of(owner, partner)))
+  purchases = picked(numbered(baskets, 64), shard)
+  for purchase in purchases.list {
+    for partner in purchases.partners[purchase.first_partner..][..purchase.partner_count] {
+      expected.push((purchase.owner, partner, layout.bucket_of(purchase.owner, partner)))
     }
-  })
+  }
 
-  layout.each_batch(purchases, shard, true, (batch, size) => {
+  var scratch = Batch {}
+  layout.each_batch(purchases, edit scratch, true, (batch, size) => {
     for at in 0..size {
       found.push((batch.owners[at], batch.partners[at], batch.buckets[at]))
     }
@@ -30,10 +30,10 @@ test "the batches have each pair once, with its bucket" (
 }
 
 test "a pair in a row has its bucket to itself" {
-  widths = List.filled_by(30, id => u32(min(id, 5)))
+  widths = List.filled_by(60, id => u32(min(id, 5)))
   layout = by_shard(widths, row_buckets(widths) + 2)[1]
   var pairs_in = Map<u32, Int>()
-  for owner in 1..50 by shard_count {
+  for owner in 1..100 by shard_count {
     for partner in 0..owner {
       pairs_in.increment(layout.bucket_of(u32(64 + owner), u32(64 + partner)))
     }

@@ -1,5 +1,6 @@
 // Splits whole lines into fields, and looks up the product that each one names.
 import masks
+import ./bits { list_bits }
 import ./catalog { BadName, Catalog, ProductId, Span, unknown }
 import ./short_names { Key, ShortNames, key_bytes }
 
@@ -34,7 +35,6 @@ type Batch {
   starts: [u32; batch_room + 1] = [0; batch_room + 1],
   keys: [Key; batch_room] = [[0; 4]; batch_room],
   products: [ProductId; batch_room] = [0; batch_room],
-  line_ends: [u32; batch_room] = [0; batch_room],
   missed: [u8; batch_room] = [0; batch_room],
 }
 
@@ -44,45 +44,52 @@ type Missed { fields: List<u32> = [], names: List<Span> = [] }
 // Tests 64 bytes at a time for the ends of fields.
 pub simd fn parse(text: [u8], separator: u8, catalog: Catalog) -> Lines {
   var lines = Lines {}, batch = Batch {}, missed = Missed {}, at = 0, size = 0
+  var line_ends = [u32(0); batch_room], line_count = 0
   lines.products.reserve(text.size / 12)
   while at + 64 + key_bytes <= text.size {
     step = text[at..at + 64]
-    ends = masks.bitmask_x64(k => (step[k] == separator) | (step[k] == '\n'))
-    size += list_starts(ends, u32(at + 1), edit batch.starts[size + 1..size + 65])
+    breaks = masks.bitmask_x64(k => step[k] == '\n')
+    ends = breaks | masks.bitmask_x64(k => step[k] == separator)
+    line_count += list_line_ends(
+      breaks,
+      ends,
+      lines.products.size + size,
+      edit line_ends[line_count..line_count + 64],
+    )
+    size += list_bits(ends, at + 1, 6, edit batch.starts[size + 1..size + 65])
     at += 64
     if size >= batch_size {
       lines.add_batch(text, edit batch, size, catalog.short_names, edit missed)
-      size = 0
+      lines.ends.extend(line_ends[..line_count])
+      (size, line_count) = (0, 0)
     }
   }
 
   lines.add_batch(text, edit batch, size, catalog.short_names, edit missed)
+  lines.ends.extend(line_ends[..line_count])
   lines.add_last_fields(text, batch.starts[0], separator, edit missed)
   lines.look_up(text, missed, catalog)
   lines
 }
 
-// Lists `offset` plus the position of each set bit, and returns how many there are. It writes a few
-// more than that, since a loop that stopped exactly would be mispredicted.
-inline fn list_starts(bits: u64, offset: u32, edit starts: [u32]) -> Int {
-  require starts.size == 64
+// For each line break, lists `fields_before` plus how many fields end up to it. Returns how many
+// there are. It always writes two, since a step seldom has more.
+inline fn list_line_ends(breaks: u64, ends: u64, fields_before: Size, edit out: [u32]) -> Int {
+  require out.size == 64
 
-  var left = bits
-  for k in 0..6 {
-    starts[k] = offset + u32(masks.first_set_bit(left))
-    left = masks.clear_first_set_bit(left)
+  var left = breaks, count = 0
+  loop {
+    for k in count..count + 2 {
+      out[k] = u32(fields_before + (ends & (left ^ (left -% 1))).count_ones())
+      left = masks.clear_first_set_bit(left)
+    }
+
+    if left == 0 { return breaks.count_ones() }
+    count += 2
   }
-
-  count = bits.count_ones()
-  for k in 6..count {
-    starts[k] = offset + u32(masks.first_set_bit(left))
-    left = masks.clear_first_set_bit(left)
-  }
-
-  count
 }
 
-// Each loop fetches what the next one reads.
+// The loops have no branch, and each fetches what the next one reads.
 inline fn Lines.add_batch(
   edit self,
   text: [u8],
@@ -94,21 +101,17 @@ inline fn Lines.add_batch(
   require size < batch_room
 
   first = u32(@products.size)
-  var line_count = 0, missed_count = 0
+  var missed_count = 0
   for n in 0..size {
-    (start, end) = (Int(batch.starts[n]), Int(batch.starts[n + 1]) - 1)
-    key = short_names.key_of(text[start..start + key_bytes], end - start)
-    slot = shortcut.slot_of(key)
-    shortcut.prefetch_slot(slot)
-    batch.keys[n] = key
-    batch.products[n] = u32(slot)
-    batch.line_ends[line_count] = first + u32(n + 1)
-    line_count += Int(text[end] == '\n')
+    start = Int(batch.starts[n])
+    batch.keys[n] =
+      short_names.key_of(text[start..start + key_bytes], Int(batch.starts[n + 1]) - 1 - start)
   }
 
+  for n in 0..size { batch.products[n] = shortcut.fetch_slot(batch.keys[n]) }
   for n in 0..size {
     batch.products[n] = shortcut.guess(batch.products[n])
-    shortcut.prefetch_key(batch.products[n])
+    shortcut.prefetch(batch.products[n])
   }
 
   for n in 0..size {
@@ -117,12 +120,14 @@ inline fn Lines.add_batch(
   }
 
   for n in batch.missed[..missed_count] {
-    batch.products[n] = unknown
-    missed.add(first + n, text, batch.starts[n], batch.starts[Int(n) + 1] - 1)
+    batch.products[n] = shortcut.second_guess(batch.keys[n])
+    if not shortcut.is_right(batch.products[n], batch.keys[n]) {
+      batch.products[n] = unknown
+      missed.add(first + n, text, batch.starts[n], batch.starts[Int(n) + 1] - 1)
+    }
   }
 
   @products.extend(batch.products[..size])
-  @ends.extend(batch.line_ends[..line_count])
   batch.starts[0] = batch.starts[size]
 }
 
@@ -177,3 +182,5 @@ pub fn Lines.add_new_products(edit self, lines_before: Size, edit catalog: Catal
     }
   }
 }
+
+pub fn Lines.has_new_names(self) -> Bool { not @new_names.is_empty() }

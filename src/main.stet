@@ -7,11 +7,12 @@ import io
 import settings
 import system
 import ./basket_file { BasketFile, NotRegular }
+import ./baskets { Baskets }
 import ./budget { Allowance, Filter, Plan }
 import ./catalog { Catalog }
 import ./counted { Counted, new_counts }
 import ./exact_pass { ExactPass }
-import ./first_pass { FirstPass, Survey }
+import ./first_pass { FirstPass, Parsed, Survey }
 import ./kept { Kept }
 import ./lines { BadLine, Lines, Separator }
 import ./report
@@ -61,8 +62,8 @@ fn run(options: Options) {
   var kept = Kept.new(filter.room_for_baskets)
   var first_pass = FirstPass.new(sampled.catalog, filter.layouts, filter.strips, options.min_count)
   file.each_batch(numbers => {
-    first_pass.add(parse(file, numbers, options, first_pass.catalog))
-    kept.offer(() => first_pass.latest_batch())
+    blocks = file.map_blocks(numbers, text => Parsed.of(parse(text, options, first_pass.catalog)))
+    kept.offer(first_pass.add(blocks))
   })
 
   survey = first_pass.finish()
@@ -108,11 +109,9 @@ fn count_exactly(
 
   var pass = ExactPass.new(survey, counts, plan, first)
   file.each_batch(numbers => {
-    if kept.next() is some(blocks) {
-      pass.add_packed(blocks, survey)
-    } else {
-      pass.add(parse(file, numbers, options, survey.catalog), survey)
-    }
+    batch = kept.next()
+      else file.map_blocks(numbers, text => Baskets.of(parse(text, options, survey.catalog)))
+    pass.add(batch, survey)
   })
 
   (pass.finish(survey.min_count), plan)
@@ -121,14 +120,14 @@ fn count_exactly(
 fn take_sample(file: BasketFile, options: Options) -> Sample {
   var found = Sample.new()
   for numbers in sample.batches(file.block_count()) {
-    found.add(parse(file, numbers, options, found.catalog))
+    found.add(file.map_blocks(numbers, text => parse(text, options, found.catalog)))
   }
 
   found.ranked()
 }
 
-fn parse(file: BasketFile, numbers: [Int], options: Options, catalog: Catalog) -> List<Lines> {
-  file.map_blocks(numbers, text => lines.parse(text, options.separator.byte, catalog))
+fn parse(text: [u8], options: Options, catalog: Catalog) -> Lines {
+  lines.parse(text, options.separator.byte, catalog)
 }
 
 // One core prints a job's text while the others make the next jobs'.
@@ -154,6 +153,7 @@ fn report_error(exit_code: u8, message: Str) -> u8 {
 
 fn main() -> u8 {
   options = cli.read<Options>("bought-together") catch e { return cli.report(e) }
+  cores.use_huge_pages()
   name = options.file.text()
   run(options) catch e {
     return match e {

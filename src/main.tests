@@ -52,7 +52,7 @@ test "--all prints the frequent pairs that don't beat chance too" with scenarios
 test "--stats says what each pass found" with scenarios {
   with_tool(() => {
     expect run_command("in -c 3 --stats").stderr.lines() == [
-      "pass 1: 6 baskets, 4 of 6 products frequent, 4 of 1072 buckets busy",
+      "pass 1: 6 baskets, 4 of 6 products frequent, 4 of 1600 buckets busy",
       "pass 2: products 1 to 4, 4 of 4 surviving pairs frequent",
     ]
   })

@@ -1,23 +1,27 @@
+import ./baskets { Interest, best_seller_count }
+import ./best_seller_pairs
 import ./surveys { numbered }
 
-// Returns the shard's pairs, each as often as it was dealt, and its products as their own partners.
-fn Purchases.pairs(self, shard: Int) -> List<(u32, u32)> {
-  var pairs = List<(u32, u32)>()
-  @each_with_partners(shard, (owner, partners, count) => {
-    expect partners.size >= count + lanes
-    for partner in partners[..count] { pairs.push((owner, partner)) }
-  })
-
-  @each_with_best_sellers(shard, (owner, bits, _) => {
-    pairs.push((owner, owner))
-    for id in 0..64 {
-      if (bits >> id) & 1 == 1 { pairs.push((owner, u32(id))) }
+// Returns the shard's pairs, each as often as it comes up, and its products as their own partners.
+fn pairs_of(blocks: [Baskets], shard: Int) -> List<(u32, u32)> {
+  var purchases = Purchases.new(), pairs = List<(u32, u32)>()
+  for number in 0..blocks.size {
+    purchases.pick(blocks, number, shard)
+    for purchase in purchases.list {
+      partners = purchases.partners[purchase.first_partner..]
+      expect partners.size >= Int(purchase.partner_count) + lanes
+      for partner in partners[..purchase.partner_count] { pairs.push((purchase.owner, partner)) }
+      pairs.push((purchase.owner, purchase.owner))
+      for id in 0..64 {
+        if (purchase.best_sellers >> id) & 1 == 1 { pairs.push((purchase.owner, u32(id))) }
+      }
     }
-  })
+  }
 
-  @each_best_seller(shard, (owner, together) => {
-    for id, count in together { pairs.grow_by(count, (owner, u32(id))) }
-  })
+  together = best_seller_pairs.count(blocks)
+  for owner in shard..best_seller_count by shard_count {
+    for id in 0..=owner { pairs.grow_by(together[owner][id], (u32(owner), u32(id))) }
+  }
 
   pairs.sorted()
 }
@@ -35,27 +39,33 @@ fn pairs_in(lines: [List<u8>], shard: Int) -> List<(u32, u32)> {
   pairs.sorted()
 }
 
-test "each pair of each basket is visited once, by its owner's shard" (lines: List<List<u8>>) {
-  var purchases = Purchases.new()
-  purchases.read([numbered(lines), numbered(lines), numbered(lines)], none)
-  purchases.read([numbered(lines[..lines.size / 2]), numbered(lines[lines.size / 2..])], none)
-  expect purchases.basket_count() == lines.count(line => not line.is_empty())
-  for shard in 0..shard_count { expect purchases.pairs(shard) == pairs_in(lines, shard) }
+test "each pair of each basket comes up once, in its owner's shard" (lines: List<List<u8>>) {
+  blocks = [numbered(lines[..lines.size / 2]), numbered(lines[lines.size / 2..])]
+  expect blocks.sum(block => block.best_sellers.size) == lines.count(line => not line.is_empty())
+  for shard in 0..shard_count { expect pairs_of(blocks, shard) == pairs_in(lines, shard) }
 }
 
-test "the best sellers are counted across words of baskets" {
+test "a basket may span several words of starts, or end with one" {
+  lines = [List.filled_by(each(63, 64, 65, 192), n => u8(64 + n)), [70, 86, 1], [2]]
+  for shard in [0, 6, 15] {
+    expect pairs_of([numbered(lines)], shard) == pairs_in(lines, shard)
+  }
+}
+
+test "the best sellers are counted across words of baskets, and across jobs" {
   lines = List.filled_by(each(63, 64, 65, 200), n => [u8(n % 64), u8(n * n % 61), 63].list())
-  var purchases = Purchases.new()
-  purchases.read([numbered(lines)], none)
-  for shard in 0..shard_count { expect purchases.pairs(shard) == pairs_in(lines, shard) }
+  blocks = lines.chunks(each(10, 1000)).map(some_lines => numbered(some_lines))
+  for shard in 0..shard_count { expect pairs_of(blocks, shard) == pairs_in(lines, shard) }
 }
 
-test "every pair of interest is dealt" (lines: List<List<u8>>, choices: [Interest; 5]) {
+test "narrowed baskets have every pair of interest" (
+  lines: List<List<u8>>,
+  choices: [Interest; 5],
+) {
   interests = List.filled_by(256, id => choices[id % 5])
-  var purchases = Purchases.new()
-  purchases.read([numbered(lines)], interests[..])
+  block = numbered(lines).narrowed(interests)
   for shard in 0..shard_count {
-    dealt = purchases.pairs(shard).filter(((owner, partner)) => partner < owner)
+    dealt = pairs_of([block], shard).filter(((owner, partner)) => partner < owner)
     expected = pairs_in(lines, shard).filter(pair => pair.1 < pair.0 and is_wanted(pair, interests))
     expect dealt.filter(pair => is_wanted(pair, interests)) == expected
     expect dealt.all(pair => pair.1 < best_seller_count or is_wanted(pair, interests))

@@ -15,7 +15,7 @@ pub type RowCounts {
 pub simd fn RowCounts.new(busy: BusyBuckets, room: Size) -> RowCounts {
   var busy_before = List<u32>(), total = 0, end = 0
   while end < busy.layout.rows_end() {
-    step = min(busy.layout.rows_end() - end, 64)
+    step = min(Int(busy.layout.rows_end()) - end, 64)
     more = (busy.word(u32(end)) <<% (64 - step)).count_ones()
     if bytes_for(busy_before.size + 1, total + more) > room { break }
     busy_before.push(u32(total))
@@ -37,14 +37,15 @@ inline fn RowCounts.counter_of(self, bucket: u32, busy: BusyBuckets) -> u32 {
   @busy_before[bucket >> 6] + u32(earlier.count_ones())
 }
 
-// Adds a pair for each of these buckets, which have to be busy and covered. It overwrites them.
-pub inline fn RowCounts.add(edit self, edit buckets: [u32], busy: BusyBuckets) {
-  for edit item in buckets {
-    item = @counter_of(item, busy)
-    @counts.prefetch(item)
-  }
+// Returns the counter of a bucket that's busy and covered, and starts to fetch it.
+pub inline fn RowCounts.fetch_counter(self, bucket: u32, busy: BusyBuckets) -> u32 {
+  counter = @counter_of(bucket, busy)
+  @counts.prefetch(counter)
+  counter
+}
 
-  for counter in buckets { @counts.add(counter, 1) }
+pub inline fn RowCounts.increment_each(edit self, counters: [u32]) {
+  for counter in counters { @counts.add(counter, 1) }
 }
 
 // Returns none unless the bucket is busy and covered.

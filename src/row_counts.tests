@@ -17,8 +17,8 @@ test "each survivor that fits has its own counter" (room: u8, picks: List<u16>) 
 
   if covered.is_empty() { return }
   added = picks.map(pick => covered[Int(pick) % covered.size])
-  var buckets = copy added, visited = List<(u32, Int)>()
-  rows.add(edit buckets, busy)
+  var visited = List<(u32, Int)>()
+  rows.increment_each(added.map(bucket => rows.fetch_counter(bucket, busy)))
   rows.each_in(3, 1000, busy, (position, count) => visited.push((3 + position, count)))
   expected = covered.map(bucket => (bucket, added.count(other => other == bucket)))
   expect visited == expected.filter(((bucket, _)) => bucket >= 3)
@@ -28,9 +28,9 @@ test "each survivor that fits has its own counter" (room: u8, picks: List<u16>) 
 test "a count goes on past 16 bits" {
   busy = busy_buckets()
   var rows = RowCounts.new(busy, 1000)
-  expect rows.end == u32(busy.layout.rows_end())
+  expect rows.end == busy.layout.rows_end()
   count = each(65_535, 65_536, 200_000)
-  var buckets = List.filled(count, u32(2)) + [4, 0]
-  rows.add(edit buckets, busy)
+  buckets = List.filled(count, u32(2)) + [4, 0]
+  rows.increment_each(buckets.map(bucket => rows.fetch_counter(bucket, busy)))
   expect [0, 2, 4].map(bucket => rows.get(u32(bucket), busy)) == [1, count, 1]
 }

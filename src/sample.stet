@@ -1,8 +1,9 @@
 // A look at a small part of the file, before the first pass. It numbers the products by popularity,
 // so that the busiest counters end up side by side, and says how many buckets are worth having. A
 // sample that's misleading costs time, and never changes the answer.
+import parallel
 import ./baskets { Baskets, best_seller_count }
-import ./best_sellers { each_bit }
+import ./bits { each_bit }
 import ./catalog { Catalog, ProductId }
 import ./lines { Lines }
 
@@ -39,18 +40,15 @@ pub fn Sample.add(edit self, take blocks: List<Lines>) {
     block.add_new_products(0, edit @catalog) catch _ {}
   }
 
-  var arranged = List.filled(blocks.size, Baskets.new())
-  arranged.parallel_each((number, edit baskets) => baskets.read(blocks[number]))
   @counts.grow_to(@catalog.size(), 0)
   @block_count += blocks.size
-  for baskets in arranged {
-    for n, bits in baskets.best_sellers {
-      each_bit(bits, product => { @counts[product] += 1 })
-      size = F64(bits.count_ones() + Int(baskets.sizes[n]))
+  for baskets in parallel.map(blocks, Baskets.of) {
+    baskets.each((best_sellers, others) => {
+      each_bit(best_sellers, product => { @counts[product] += 1 })
+      for product in others { @counts[product] += 1 }
+      size = F64(best_sellers.count_ones() + others.size)
       @pair_count += size * (size - 1.0) / 2.0
-    }
-
-    for product in baskets.products { @counts[product] += 1 }
+    })
   }
 }
 

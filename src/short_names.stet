@@ -1,5 +1,7 @@
 // A shortcut to the ids of the first products whose names are short. A lookup makes one guess and
-// tests it without a branch. If the guess is wrong, the caller has to ask the catalog.
+// tests it without a branch. If that guess and a second are wrong, the caller has to ask the
+// catalog.
+import ./bits { low_bits }
 
 pub const key_bytes = 32
 
@@ -23,9 +25,7 @@ const filled_bits: List<Key> = List.filled_by(key_bytes + 1, size => {
   [low_bytes(size), low_bytes(size - 8), low_bytes(size - 16), low_bytes(size - 24)]
 })
 
-fn low_bytes(count: Int) -> u64 {
-  if count >= 8 { u64.max_value() } else { (u64(1) << (8 * max(count, 0))) - 1 }
-}
+fn low_bytes(count: Int) -> u64 { low_bits(8 * max(count, 0)) }
 
 // Product 0 is the guess of an empty slot, so it always has a key.
 pub type ShortNames {
@@ -63,14 +63,20 @@ pub fn ShortNames.add(edit self, id: u32, name: [u8]) {
   @offer_slot(u16(id))
 }
 
-// A slot stays with the first product that wanted it, which is likely to be the more popular.
+// A slot stays with the first product that wanted it, which is likely to be the more popular. One
+// that finds its slot taken tries the slot beside it.
 fn ShortNames.offer_slot(edit self, id: u16) {
-  slot = @slot_of(@keys[id])
-  is_taken = @slot_of(@keys[@slots[slot]]) == slot
-  if not is_taken and @keys[id] != no_key { @slots[slot] = id }
+  if @keys[id] == no_key { return }
+  home = @slot_of(@keys[id])
+  for slot in [home, home ^ 1] {
+    if @slots[slot] == 0 and slot != @slot_of(@keys[0]) {
+      @slots[slot] = id
+      return
+    }
+  }
 }
 
-pub inline fn ShortNames.slot_of(self, key: Key) -> Int {
+inline fn ShortNames.slot_of(self, key: Key) -> Int {
   hash = (key[0] *% 0x9e37_79b9_7f4a_7c15)
     +% (key[1] *% 0xd6e8_feb8_6659_fd93)
     +% (key[2] *% 0xbf58_476d_1ce4_e5b9)
@@ -78,11 +84,18 @@ pub inline fn ShortNames.slot_of(self, key: Key) -> Int {
   Int(hash.mul_high(u64(@slots.size)))
 }
 
-pub inline fn ShortNames.guess(self, slot: Int) -> u16 { @slots[slot] }
+// Returns the key's slot, and starts to fetch it.
+pub inline fn ShortNames.fetch_slot(self, key: Key) -> u32 {
+  slot = @slot_of(key)
+  @slots.prefetch(slot)
+  u32(slot)
+}
 
-pub inline fn ShortNames.prefetch_slot(self, slot: Int) { @slots.prefetch(slot) }
+pub inline fn ShortNames.guess(self, slot: u32) -> u16 { @slots[slot] }
 
-pub inline fn ShortNames.prefetch_key(self, id: u32) { @keys.prefetch(id) }
+pub inline fn ShortNames.second_guess(self, key: Key) -> u16 { @slots[@slot_of(key) ^ 1] }
+
+pub inline fn ShortNames.prefetch(self, id: u32) { @keys.prefetch(id) }
 
 pub inline fn ShortNames.is_right(self, guess: u32, key: Key) -> Bool {
   known = @keys[guess]

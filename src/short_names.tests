@@ -1,7 +1,6 @@
 fn ShortNames.find(self, name: Str) -> u32? {
   key = key_of("{name},{"x".repeat(key_bytes)}", name.size)
-  guess = u32(@guess(@slot_of(key)))
-  if @is_right(guess, key) { guess } else { none }
+  [u32(@guess(@fetch_slot(key))), @second_guess(key)].filter(guess => @is_right(guess, key)).min()
 }
 
 test "most short names are found, and none is taken for another" {
@@ -15,7 +14,7 @@ test "most short names are found, and none is taken for another" {
     }
   }
 
-  expect 55_000 < found <= max_products
+  expect 60_000 < found <= max_products
 }
 
 test "a name is only found if it's shorter than a key" {

@@ -1,15 +1,18 @@
 // Prepares the input of the tests of the passes.
+import ./baskets { Baskets }
 import ./catalog { Catalog }
-import ./first_pass { FirstPass, Survey }
+import ./first_pass { FirstPass, Parsed, Survey }
 import ./layout
-import ./lines { Lines }
+import ./lines
+import ./purchases { Purchases }
 import ./sample { Sample }
 
-// Parses baskets whose products have these ids, plus `offset`.
-pub fn numbered(baskets: [List<u8>], offset: Size = 0) -> Lines {
+// Returns baskets whose products have these ids, plus `offset`.
+pub fn numbered(baskets: [List<u8>], offset: Size = 0) -> Baskets {
   var catalog = Catalog.new()
   for id in -offset..256 { _ = catalog.find_or_add("{id}") }
-  lines.parse(baskets.map(basket => basket.map(id => "{id}").join(",")).join("\n"), ',', catalog)
+  text = baskets.map(basket => basket.map(id => "{id}").join(",")).join("\n")
+  Baskets.of(lines.parse(text, ',', catalog))
 }
 
 // Returns baskets that make this many products the best sellers, to keep others from being.
@@ -30,6 +33,12 @@ pub fn survey_of(
   widths = ranked.forecast(1 << 30, 1.0).widths
   layouts = layout.by_shard(widths, layout.row_buckets(widths) + scattered_buckets)
   var pass = FirstPass.new(ranked.catalog, layouts, strips, min_count)
-  for block in blocks { pass.add([lines.parse(block, ',', pass.catalog)]) }
+  for block in blocks { pass.add([Parsed.of(lines.parse(block, ',', pass.catalog))]) }
   pass.finish()
+}
+
+pub fn picked(block: Baskets, shard: Int) -> Purchases {
+  var purchases = Purchases.new()
+  purchases.pick([block], 0, shard)
+  purchases
 }

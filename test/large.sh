@@ -24,7 +24,8 @@ awk 'BEGIN {
 tail -n +2 roomy | sort | cmp - expected
 [ "$(wc -l < stats)" -eq 2 ] || fail "expected two passes, but got: $(cat stats)"
 
-"$PROGRAM" baskets --min-count 3 --memory 3M --stats > tight 2> stats
+"$PROGRAM" baskets --min-count 3 --memory 3M | cmp - roomy
+"$PROGRAM" baskets --min-count 3 --memory 1M --stats > tight 2> stats
 cmp roomy tight
 [ "$(wc -l < stats)" -gt 4 ] || fail "expected extra passes, but got: $(cat stats)"
 
@@ -32,7 +33,7 @@ cmp roomy tight
 # changed. What it prints before it notices still has to be right.
 {
   code=0
-  "$PROGRAM" baskets --min-count 3 --memory 3M 2> err || code=$?
+  "$PROGRAM" baskets --min-count 3 --memory 1M 2> err || code=$?
   echo "$code" > code
 } | {
   read -r header
