@@ -65,9 +65,9 @@ pub fn filter(
   affordable = affordable_buckets(allowance, strip_count, width)
   fewest = 2 + min(input_bytes, 1 << 18) * least_buckets_per_byte / shard_count
 
-  var load = min(F64(min_count) / 4.0, 8.0 + F64(min(min_count, 0xffff)) / 16.0)
+  var load = min(F64(min_count) / 5.5, 8.0 + F64(min(min_count, 0xffff)) / 16.0)
   loop {
-    forecast = sample.forecast(block_count, load)
+    forecast = sample.forecast(block_count, 0.6 * load)
     in_rows = layout.row_buckets(forecast.widths)
     scattered = (forecast.other_pairs / load / F64(shard_count)).to_int_clamped(2, 1 << 40)
     if in_rows + scattered <= affordable or in_rows == 0 {

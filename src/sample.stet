@@ -8,8 +8,8 @@ import ./catalog { Catalog, ProductId }
 import ./lines { Lines }
 
 // About one block in this many is sampled, but a large file's sample is no larger than it needs.
-const stride = 64
-const max_blocks = 128
+const stride = 48
+const max_blocks = 256
 
 // A product's count is how many of the sampled baskets have it.
 pub type Sample {

@@ -2,7 +2,7 @@ import ./surveys { decoys }
 
 test "the sample is spread over the file" {
   expect batches(0).is_empty() and batches(1) == [[0]]
-  expect batches(300).flatten().sorted() == [0, 60, 120, 180, 240]
+  expect batches(240).flatten().sorted() == [0, 48, 96, 144, 192]
   expect batches(1 << 30).flatten().size == max_blocks
 }
 
