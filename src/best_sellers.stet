@@ -91,7 +91,7 @@ pub fn StripCounts.new(rows: Size, room: Size) -> StripCounts {
 
 pub fn StripCounts.bytes(self) -> Size { bytes_each * @counts.size() }
 
-pub inline fn StripCounts.covers(self, owner: ProductId) -> Bool {
+inline fn StripCounts.covers(self, owner: ProductId) -> Bool {
   row_of(owner) * best_seller_count < @counts.size()
 }
 
@@ -141,7 +141,19 @@ pub fn StripCounts.add_together(
   }
 }
 
-// Returns 0 for a pair that didn't survive. The owner has to be covered.
-pub inline fn StripCounts.get(self, owner: ProductId, best_seller: ProductId) -> Size {
-  @counts.get(row_of(owner) * best_seller_count + Int(best_seller))
+// Visits the owner's covered survivors, as a best seller and a count.
+pub inline fn StripCounts.each_of(self, owner: ProductId, visit: fn(ProductId, Size)) {
+  if not @covers(owner) { return }
+  first = row_of(owner) * best_seller_count
+  each_bit(@counts.above_zero(first), k => visit(k, @counts.get(first + Int(k))))
+}
+
+// Visits the best seller's covered survivors, as the owner's row and a count.
+pub inline fn StripCounts.each_with(self, best_seller: ProductId, visit: fn(Int, Size)) {
+  for row in 0..@counts.size() / best_seller_count {
+    at = row * best_seller_count + Int(best_seller)
+    @counts.prefetch(at + 24 * best_seller_count)
+    count = @counts.get(at)
+    if count > 0 { visit(row, count) }
+  }
 }

@@ -25,6 +25,9 @@ test "a strip's counter doesn't wrap, and its exact count goes past 16 bits" {
     (of, partner, amount) => elsewhere.push((of, partner, amount)),
   )
   expect elsewhere.all(pair => pair.0 == u32(owner) and pair.1 == 3)
-  covered = if counts.covers(u32(owner)) { counts.get(u32(owner), 3) } else { 0 }
+  var covered = 0, as_partner = 0
+  counts.each_of(u32(owner), (partner, amount) => { covered += amount * Int(partner == 3) })
+  counts.each_with(3, (row, amount) => { as_partner += amount * Int(row == owner / shard_count) })
+  expect as_partner == covered
   expect covered + elsewhere.sum(pair => Int(pair.2)) == (if survives { count } else { 0 })
 }

@@ -166,6 +166,8 @@ pub inline fn BusyBuckets.each_in(self, start: u32, end: u32, visit: fn(u32)) {
   }
 }
 
+pub inline fn BusyBuckets.prefetch(self, bucket: u32) { @words.prefetch(bucket >> 6) }
+
 // Returns a bit for each of 64 buckets, which is set if it's busy.
 pub inline fn BusyBuckets.among(self, buckets: [u32]) -> u64 {
   require buckets.size == 64

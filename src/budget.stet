@@ -149,3 +149,7 @@ fn table_count_for(table_slots: Size, for_one_product: Size) -> TableCount {
 
   1
 }
+
+// Jobs of output are printed in order, so the other cores run out of work behind a best seller's
+// unless theirs are large too. But their text takes memory, so a small allowance gets small ones.
+pub fn lines_per_job(allowance: Allowance) -> Size { (allowance >> 11).clamp(1 << 12, 1 << 16) }

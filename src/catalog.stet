@@ -40,10 +40,10 @@ pub fn Catalog.size(self) -> Size { @starts.size - 1 }
 
 pub inline fn Catalog.name(self, id: ProductId) -> Str { @names[@starts[id]..@starts[id + 1]] }
 
-// Returns bytes that start with the name, and the name's size.
-pub inline fn Catalog.name_and_beyond(self, id: ProductId) -> ([u8], Size) {
-  (@names.bytes[@starts[id]..], @starts[id + 1] - @starts[id])
-}
+pub fn Catalog.name_start(self, id: ProductId) -> Size { @starts[id] }
+
+// Every name, one after another.
+pub inline fn Catalog.all_names(self) -> [u8] { @names.bytes }
 
 pub fn Catalog.find(self, name: [u8]) -> ProductId? { @find_hashed(name, hash_of(name)) }
 

@@ -3,11 +3,10 @@
 import parallel
 import ./baskets { best_seller_count }
 import ./best_sellers { StripCounts }
-import ./bits { each_bit }
 import ./catalog { ProductId }
 import ./first_pass { Survey, no_place }
 import ./pair_table { PairCount }
-import ./purchases { row_of, shard_of }
+import ./purchases { product_in, row_of, rows_before, shard_of }
 import ./row_counts { RowCounts }
 
 // One shard's exact counts, apart from those in a table.
@@ -41,40 +40,36 @@ pub inline fn Counted.each_outside_tables(
   survey: Survey,
   visit: fn(ProductId, Size),
 ) {
-  own = @shards[shard_of(product)]
-  if own.strips.covers(product) {
-    each_bit(survey.busy_strips[shard_of(product)].partners(product), best_seller => {
-      count = own.strips.get(product, best_seller)
-      if count > 0 { visit(best_seller, count) }
-    })
-  }
-
-  if product < best_seller_count {
-    for id in Int(product) + 1..survey.catalog.size() {
-      owner = ProductId(id)
-      strips = @shards[shard_of(owner)].strips
-      if not strips.covers(owner) { continue }
-      if (survey.busy_strips[shard_of(owner)].partners(owner) >> Int(product)) & 1 == 0 { continue }
-      count = strips.get(owner, product)
-      if count > 0 { visit(owner, count) }
-    }
-
-    return
-  }
-
-  own_busy = survey.busy[shard_of(product)]
-  row = own_busy.layout.row(product)
+  (own, busy) = (@shards[shard_of(product)], survey.busy[shard_of(product)])
+  own.strips.each_of(product, visit)
+  row = busy.layout.row(product)
   own.rows.each_in(
     row.start,
     row.width,
-    own_busy,
+    busy,
     (position, count) => visit(best_seller_count + position, count),
   )
-  for id in Int(product) + 1..survey.owners_end(product) {
-    owner = ProductId(id)
-    busy = survey.busy[shard_of(owner)]
-    bucket = busy.layout.row(owner).start + product - best_seller_count
-    if @shards[shard_of(owner)].rows.get(bucket, busy) is some(count) { visit(owner, count) }
+
+  // Its other pairs are owned by later products, which are in every shard.
+  for shard, counts in @shards {
+    if product < best_seller_count {
+      counts.strips.each_with(
+        product,
+        (owner_row, count) => visit(product_in(shard, owner_row), count),
+      )
+      continue
+    }
+
+    (first, end) =
+      (rows_before(Int(product) + 1, shard), rows_before(survey.owners_end(product), shard))
+    if first == end { continue }
+    owners = survey.busy[shard].layout.rows[first..end]
+    counts.rows.each_in_column(
+      owners,
+      product - best_seller_count,
+      survey.busy[shard],
+      (n, count) => { visit(product_in(shard, first + n), count) },
+    )
   }
 }
 
@@ -86,8 +81,8 @@ pub fn Counted.summary(self, survey: Survey) -> Text {
   "{products}, {frequent} of {survivors} surviving pairs frequent"
 }
 
-// Returns how many of those pairs are due with this product, and how many of those are
-// frequent.
+// Returns how many survivors outside the tables are due with this product, and how many of those
+// are frequent.
 fn Counted.totals_outside_tables(self, place: Size, survey: Survey) -> (Int, Int) {
   var survivors = 0, frequent = 0
   @each_outside_tables(survey.frequent[place], survey, (other, count) => {

@@ -21,6 +21,13 @@ pub inline fn ExactCounts.get(self, at: Int) -> Size {
   (high << 16) + Int(@low[at])
 }
 
+// Returns a word whose bit k is set if count `first + k` isn't 0.
+pub inline fn ExactCounts.above_zero(self, first: Int) -> u64 {
+  if first <= @last_high { return masks.bitmask_x64(k => @get(first + k) > 0) }
+  low = @low[first..first + 64]
+  masks.bitmask_x64(k => low[k] > 0)
+}
+
 pub inline fn ExactCounts.add(edit self, at: Int, amount: u32) {
   sum = Int(@low[at]) + Int(amount)
   @low[at] = u16.wrap(sum)

@@ -20,4 +20,7 @@ test "it agrees with a plain list" (steps: List<Step>) {
   }
 
   expect List.filled_by(70, at => counts.get(at)) == model
+  for k in 0..64 {
+    expect ((counts.above_zero(5) >> k) & 1 == 1) == (model[5 + k] > 0)
+  }
 }

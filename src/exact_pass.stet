@@ -52,8 +52,10 @@ pub fn ExactPass.new(
 // Returns none if nearly every purchase is wanted, when leaving out the rest would cost more than
 // it saves.
 fn interests_in(survey: Survey, first: Size, end: Size) -> List<Interest>? {
-  all = survey.counts.sum()
-  if survey.frequent[first..end].sum(id => survey.counts[id]) >= all - all / 16 { return none }
+  all = survey.products.sum(product => product.count)
+  if survey.frequent[first..end].sum(id => survey.products[id].count) >= all - all / 16 {
+    return none
+  }
 
   survey.places.map(place => {
     if place == no_place {

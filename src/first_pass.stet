@@ -37,6 +37,10 @@ pub type Place = u32
 // It comes after every real place.
 pub const no_place: Place = 0xffff_ffff
 
+// All that a line of output needs to know about a product, in one place. `count` is how many
+// baskets have it, and `standing` is its order by falling count, and then by name.
+pub data Product { count: Size, name_start: Size, name_size: u32, standing: u32 = 0 }
+
 // What the later passes need to know. A product that's rarer than the minimum count can't be in a
 // frequent pair, so only the frequent products have places.
 pub type Survey {
@@ -45,8 +49,7 @@ pub type Survey {
   pub readonly catalog: Catalog,
   pub readonly places: List<Place>,  // By id.
   pub readonly frequent: List<ProductId>,  // By place.
-  pub readonly counts: List<Size>,  // By id: how many baskets have the product.
-  pub readonly standings: List<u32>,  // By id: its order by falling count, and then by name.
+  pub readonly products: List<Product>,  // By id.
   pub readonly busy: List<BusyBuckets>,  // By shard.
   pub readonly busy_strips: List<BusyStrips>,  // By shard.
   last_owners: List<u32>,  // By id: the last product whose row has it, or else itself.
@@ -122,14 +125,20 @@ fn Shard.add(edit self, batch: [Baskets], together: Together, shard: Int) {
 
 pub fn FirstPass.finish(take self) -> Survey {
   ids = List.filled_by(@catalog.size(), id => ProductId(id))
-  counts = ids.map(id => @shards[shard_of(id)].product_counts[row_of(id)])
-  frequent = ids.filter(id => counts[id] >= @min_count).sorted_by(id => @catalog.name(id))
+  var products = ids.map(id => Product {
+    count: @shards[shard_of(id)].product_counts[row_of(id)],
+    name_start: @catalog.name_start(id),
+    name_size: u32(@catalog.name(id).size),
+  })
+
+  var frequent = ids.filter(id => products[id].count >= @min_count)
+  parallel.sort_by(edit frequent, id => @catalog.name(id))
   var places = List.filled(@catalog.size(), no_place)
   for place, id in frequent { places[id] = Place(place) }
 
-  var by_count = copy frequent, standings = List.filled(@catalog.size(), u32(0))
-  by_count.sort_by_int(id => -counts[id])
-  for standing, id in by_count { standings[id] = u32(standing) }
+  var by_count = copy frequent
+  by_count.sort_by_int(id => -products[id].count)
+  for standing, id in by_count { products[id].standing = u32(standing) }
 
   busy = parallel.map(@shards, shard => shard.counters.busy())
   var last_owners = ids
@@ -150,8 +159,7 @@ pub fn FirstPass.finish(take self) -> Survey {
     catalog: take @catalog,
     places,
     frequent,
-    counts,
-    standings,
+    products,
     busy,
     busy_strips: parallel.map(@shards, shard => shard.strips.busy(@min_count)),
     last_owners,

@@ -12,7 +12,7 @@ test "the frequent products are counted across blocks, and put in order of name"
     and survey.catalog.size() == decoys + 4
     and survey.frequent.size == 2
   expect survey.frequent.map(id => survey.catalog.name(id)) == ["ayran", "simit"]
-  expect survey.frequent.map(id => survey.counts[id]) == [2, 3]
+  expect survey.frequent.map(id => survey.products[id].count) == [2, 3]
   (owner, partner) = (survey.frequent[0], survey.frequent[1])
   busy = survey.busy[shard_of(owner)]
   expect if partner < best_seller_count {

@@ -15,7 +15,8 @@ pub type BucketCount = Int where 2 <= it <= 1 << 31
 pub data Row { start: u32, width: u32 }
 
 // One shard's buckets. The last row is empty, and stands for those of all the later products.
-pub type Layout { rows: List<Row>, pub readonly size: BucketCount } where rows.size >= 1
+pub type Layout { pub readonly rows: List<Row>, pub readonly size: BucketCount }
+  where rows.size >= 1
 
 // Returns each shard's layout. `widths` has the sizes of the rows, for the products after the best
 // sellers. They take all the earlier products at first, and once one doesn't, they never widen

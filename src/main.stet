@@ -78,7 +78,7 @@ fn run(options: Options) {
       io.print_error("pass {pass_number}: {counted.summary(survey)}")
     }
 
-    print_companions(counted, survey, plan.spare_slots, options.all)
+    print_companions(counted, survey, plan.spare_slots, options)
     first = counted.end
   }
 }
@@ -131,13 +131,13 @@ fn parse(text: [u8], options: Options, catalog: Catalog) -> Lines {
 }
 
 // One core prints a job's text while the others make the next jobs'.
-fn print_companions(counted: Counted, survey: Survey, room: Size, all: Bool) {
+fn print_companions(counted: Counted, survey: Survey, room: Size, options: Options) {
   report.each_round(counted, survey, room, round => {
     _ = cores.fold(
-      round.jobs(survey),
+      round.jobs(survey, budget.lines_per_job(options.memory.bytes)),
       :in_order,
       0,
-      job => round.text_of(job, counted, survey, all),
+      job => round.text_of(job, counted, survey, options.all),
       (edit _, take text) => print(text),
     )
   })

@@ -23,6 +23,13 @@ pub inline fn shard_of(product: ProductId) -> Int { Int(product) & (shard_count 
 // Numbers a shard's products from 0.
 pub inline fn row_of(product: ProductId) -> Int { Int(product) >> shard_bits }
 
+pub inline fn product_in(shard: Int, row: Int) -> ProductId { ProductId(row * shard_count + shard) }
+
+// Returns how many of the shard's products have ids below this one.
+pub inline fn rows_before(id: Size, shard: Int) -> Int {
+  (id + shard_count - 1 - shard) / shard_count
+}
+
 // A product in a basket, other than a best seller. It owns a pair with each of the basket's best
 // sellers, and with each of its partners.
 pub data Purchase { best_sellers: u64, owner: ProductId, first_partner: u32, partner_count: u32 }

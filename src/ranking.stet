@@ -1,15 +1,15 @@
 // Puts one product's companions in order, with the highest lift first.
 import sorted/numbers
-import ./catalog { ProductId }
+import ./first_pass { Product }
 
-// `count` is how many baskets have the companion, and `together` how many have the product too.
-// Companions with the same lift go by `together`, and then by name. That's the order of their
-// `standing`, which numbers all the frequent products by falling count, and then by name.
-pub data Companion { together: Size, count: Size, product: ProductId, standing: u32 }
+// `together` is how many baskets have both it and the product that it's a companion of.
+pub data Companion { together: Size, product: Product }
 
+// Companions with the same lift go by `together` and then by name, as their standings do.
 fn goes_before(a: Companion, b: Companion) -> Bool {
-  (of_a, of_b) = (i128(a.together) * i128(b.count), i128(b.together) * i128(a.count))
-  of_a > of_b or (of_a == of_b and a.standing < b.standing)
+  (of_a, of_b) =
+    (i128(a.together) * i128(b.product.count), i128(b.together) * i128(a.product.count))
+  of_a > of_b or (of_a == of_b and a.product.standing < b.product.standing)
 }
 
 // Sets `order` to the companions' positions, with the first to print first. No standing may need
@@ -25,7 +25,7 @@ pub fn rank(companions: [Companion], standing_bits: Int, edit order: List<u64>) 
   order.clear()
   for position, companion in companions {
     rough = falling_lift(companion) >> low_bits << low_bits
-    order.push(rough | (u64(companion.standing) << position_bits) | u64(position))
+    order.push(rough | (u64(companion.product.standing) << position_bits) | u64(position))
   }
 
   numbers.sort_u64s(edit order)
@@ -56,6 +56,6 @@ pub fn rank(companions: [Companion], standing_bits: Int, edit order: List<u64>) 
 // six bits hold its exponent. Rounding can't swap two shares, since a float holds a count exactly
 // in any file of less than 16 petabytes.
 inline fn falling_lift(companion: Companion) -> u64 {
-  share = F64(companion.together) / F64(companion.count)
+  share = F64(companion.together) / F64(companion.product.count)
   (F64(1.0).bits() - share.bits()) << 6
 }

@@ -1,11 +1,13 @@
+fn product_with(count: Size, standing: Size) -> Product {
+  Product { count, name_start: 0, name_size: 0, standing: u32(standing) }
+}
+
 // The counts are close together, so that many lifts are equal, or differ only in their last bits.
 test "it gives the order of the exact lifts" (offsets: List<(u8, u8)>, scale: u8, spare_bits: u8) {
   base = 1 << (scale % 50)
   companions = List.filled_by(offsets.size, n => Companion {
     together: base + Int(offsets[n].0 % 4),
-    count: 2 * base + 2 + Int(offsets[n].1 % 8),
-    product: u32(n),
-    standing: u32(n * 7919 % 10_007),
+    product: product_with(2 * base + 2 + Int(offsets[n].1 % 8), standing: n * 7919 % 10_007),
   })
 
   var order: List<u64> = [9]
@@ -13,15 +15,18 @@ test "it gives the order of the exact lifts" (offsets: List<(u8, u8)>, scale: u8
   expect order.sorted() == List.filled_by(companions.size, n => u64(n))
   for at in 1..order.size {
     (a, b) = (companions[Int(order[at - 1])], companions[Int(order[at])])
-    excess = i128(a.together) * i128(b.count) - i128(b.together) * i128(a.count)
-    expect (excess, b.standing) > (0, a.standing)
+    excess = i128(a.together) * i128(b.product.count) - i128(b.together) * i128(a.product.count)
+    expect (excess, b.product.standing) > (0, a.product.standing)
   }
 }
 
 test "the highest and lowest shares are in order" {
   shares = [(1, 1 << 56), (1, 1), (1, 2)]
-  companions =
-    shares.map(((together, count)) => Companion { together, count, product: 0, standing: 0 })
+  companions = shares.map(((together, count)) => Companion {
+    together,
+    product: product_with(count, standing: 0),
+  })
+
   var order = List<u64>()
   rank(companions, each(0, 32), edit order)
   expect order == [1, 2, 0]

@@ -1,15 +1,12 @@
 // Turns each product's companions into text, a line for each, with the highest lift first.
 import ./catalog { ProductId }
 import ./counted { Counted }
-import ./first_pass { Survey }
+import ./first_pass { Product, Survey }
 import ./lift { Counts }
 import ./line_text
 import ./ranking { Companion }
 
 pub const header = "product\tcompanion\ttogether\tlift\n"
-
-// A job has as many products as could have this many lines between them, or else just one.
-const lines_per_job = 16 << 10
 
 // It's no larger than a table's slot, which is the unit that room is given in.
 type Listed { product: ProductId, together: Size }
@@ -68,7 +65,8 @@ fn Round.listed_of(self, place: Size) -> [Listed] {
   @listed[@bounds[place - @first]..@bounds[place - @first + 1]]
 }
 
-pub fn Round.jobs(self, survey: Survey) -> List<Job> {
+// A job has as many products as could have `lines_per_job` lines between them, or else just one.
+pub fn Round.jobs(self, survey: Survey, lines_per_job: Size) -> List<Job> {
   var jobs = List<Job>(), lines = lines_per_job
   for place in @first..@end() {
     most = 1 + @listed_of(place).size + survey.most_outside_tables(survey.frequent[place])
@@ -86,17 +84,25 @@ pub fn Round.jobs(self, survey: Survey) -> List<Job> {
 
 // Returns the job's lines. They're just the suggestions, unless `all` is true.
 pub simd fn Round.text_of(self, job: Job, counted: Counted, survey: Survey, all: Bool) -> List<u8> {
-  var text = List<u8>(), companions = List<Companion>(), order = List<u64>()
+  var text = List<u8>(), found = List<Listed>(), companions = List<Companion>(), order = List<u64>()
+  names = survey.catalog.all_names()
   for place in job.first..job.end {
-    product = survey.frequent[place]
-    companions.clear()
-    for listed in @listed_of(place) {
-      offer(edit companions, product, listed.product, listed.together, survey, all)
-    }
-
-    counted.each_outside_tables(product, survey, (other, together) => {
-      offer(edit companions, product, other, together, survey, all)
+    // Each step fetches what the next one reads.
+    found.clear()
+    found.extend(@listed_of(place))
+    counted.each_outside_tables(survey.frequent[place], survey, (other, together) => {
+      survey.products.prefetch(other)
+      if together >= survey.min_count { found.push(Listed { product: other, together }) }
     })
+
+    product = survey.products[survey.frequent[place]]
+    companions.clear()
+    for listed in found {
+      companion = Companion { together: listed.together, product: survey.products[listed.product] }
+      names.prefetch(companion.product.name_start)
+      names.prefetch(companion.product.name_start + 31)
+      if all or counts_of(product, companion, survey).is_suggested() { companions.push(companion) }
+    }
 
     ranking.rank(companions, survey.frequent.size.bit_width(), edit order)
     write_lines(edit text, product, companions, order, survey)
@@ -105,37 +111,19 @@ pub simd fn Round.text_of(self, job: Job, counted: Counted, survey: Survey, all:
   text
 }
 
-inline fn offer(
-  edit companions: List<Companion>,
-  product: ProductId,
-  other: ProductId,
-  together: Size,
-  survey: Survey,
-  all: Bool,
-) {
-  if together < survey.min_count { return }
-  companion = Companion {
-    together,
-    count: survey.counts[other],
-    product: other,
-    standing: survey.standings[other],
-  }
-
-  if all or counts_of(product, companion, survey).is_suggested() { companions.push(companion) }
-}
-
 inline fn write_lines(
   edit text: List<u8>,
-  product: ProductId,
+  product: Product,
   companions: [Companion],
   order: [u64],
   survey: Survey,
 ) {
-  name = survey.catalog.name_and_beyond(product)
+  names = survey.catalog.all_names()
+  name = (names[product.name_start..], Size(product.name_size))
   var at = text.size
   for position in order {
     companion = companions[Int(position)]
-    other_name = survey.catalog.name_and_beyond(companion.product)
+    other_name = (names[companion.product.name_start..], Size(companion.product.name_size))
     room = name.1 + other_name.1 + line_text.room_besides_names
     if at + room > text.size { text.grow_by(room + 2048, 0) }
     lift = counts_of(product, companion, survey).lift_in_hundredths()
@@ -145,11 +133,11 @@ inline fn write_lines(
   text.truncate(at)
 }
 
-inline fn counts_of(product: ProductId, companion: Companion, survey: Survey) -> Counts {
+inline fn counts_of(product: Product, companion: Companion, survey: Survey) -> Counts {
   Counts {
     baskets: survey.basket_count,
-    product: survey.counts[product],
-    companion: companion.count,
+    product: product.count,
+    companion: companion.product.count,
     together: companion.together,
   }
 }

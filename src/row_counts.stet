@@ -2,8 +2,10 @@
 //
 // Such a pair has its bucket to itself, so it needs no key. Its counter is found by counting the
 // busy buckets before its own, and takes two bytes where a slot of the table takes sixteen.
+import ./bits { each_bit }
 import ./buckets { BusyBuckets }
 import ./exact_counts { ExactCounts, bytes_each }
+import ./layout { Row }
 
 pub type RowCounts {
   pub readonly end: u32,   // The buckets below this are covered. The rest are left to the table.
@@ -48,9 +50,34 @@ pub inline fn RowCounts.increment_each(edit self, counters: [u32]) {
   for counter in counters { @counts.add(counter, 1) }
 }
 
-// Returns none unless the bucket is busy and covered.
-pub inline fn RowCounts.get(self, bucket: u32, busy: BusyBuckets) -> Size? {
-  if bucket < @end and busy.has(bucket) { @counts.get(@counter_of(bucket, busy)) } else { none }
+// Visits the covered survivors at one position in each of these rows, as the row's index and a
+// count. They're far apart, so each loop fetches what the next one reads.
+pub inline fn RowCounts.each_in_column(
+  self,
+  rows: [Row],
+  position: u32,
+  busy: BusyBuckets,
+  visit: fn(Int, Size),
+) {
+  var counters = [u32(0); 64]
+  for first in 0..rows.size by 64 {
+    some_rows = rows[first..].first_items(64)
+    for row in some_rows {
+      busy.prefetch(row.start + position)
+      @busy_before.prefetch((row.start + position) >> 6)
+    }
+
+    var found: u64 = 0
+    for k, row in some_rows {
+      found |= u64(Int((row.start + position < @end) & busy.has(row.start + position))) << k
+    }
+
+    each_bit(found, k => {
+      counters[k] = @fetch_counter(some_rows[k].start + position, busy)
+    })
+
+    each_bit(found, k => visit(first + Int(k), @counts.get(counters[k])))
+  }
 }
 
 // Visits the covered survivors among these buckets, as a position among them and a count.

@@ -7,6 +7,15 @@ fn busy_buckets() -> BusyBuckets {
   survey_of(["{all}\n{all}\n{all}", evens], 4, decoy_count: 64).busy[2]
 }
 
+fn RowCounts.get(self, bucket: u32, busy: BusyBuckets) -> Size? {
+  var found: Size? = none
+  @each_in_column([Row { start: 0, width: bucket + 1 }], bucket, busy, (_, count) => {
+    found = count
+  })
+
+  found
+}
+
 test "each survivor that fits has its own counter" (room: u8, picks: List<u16>) {
   busy = busy_buckets()
   var rows = RowCounts.new(busy, 4 * Int(room)), covered = List<u32>()
@@ -33,4 +42,13 @@ test "a count goes on past 16 bits" {
   buckets = List.filled(count, u32(2)) + [4, 0]
   rows.increment_each(buckets.map(bucket => rows.fetch_counter(bucket, busy)))
   expect [0, 2, 4].map(bucket => rows.get(u32(bucket), busy)) == [1, count, 1]
+}
+
+test "a column may have more rows than are fetched at once" {
+  busy = busy_buckets()
+  var rows = RowCounts.new(busy, 1000), visited = List<(Int, Int)>()
+  rows.increment_each([rows.fetch_counter(2, busy)])
+  column = List.filled_by(each(64, 65, 200), n => Row { start: u32(n % 2), width: 3 })
+  rows.each_in_column(column, 2, busy, (index, count) => visited.push((index, count)))
+  expect visited == List.filled_by(column.size.ceil_div(2), n => (2 * n, 1))
 }
