@@ -163,7 +163,10 @@ pub fn Baskets.bytes(self) -> Size {
     :wide(ids) => 4 * ids.size
   }
 
-  overhead_bytes + product_bytes + 8 * (@best_sellers.size + @starts.size + @chosen_partners.size)
+  words = @best_sellers.size + @starts.size + @chosen_partners.size
+
+  // The allocator rounds the lists' sizes up, by about an eighth.
+  overhead_bytes + (product_bytes + 8 * words) * 9 / 8
 }
 
 // Visits each basket, as its best sellers and its other products.

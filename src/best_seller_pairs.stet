@@ -6,7 +6,7 @@ import ./baskets { Baskets, best_seller_count }
 // Counts are added this many at a time.
 const lanes = 16
 
-const blocks_per_job = 16
+const blocks_per_job = 6
 
 // Item [a][b] is how many baskets have both, if b isn't above a. So [a][a] is how many have a.
 pub type Together = List<[u32; best_seller_count]>

@@ -107,6 +107,7 @@ pub inline fn StripCounts.add(
   for purchase in purchases.list {
     @counts.prefetch(row_of(purchase.owner) * best_seller_count)
     @counts.prefetch(row_of(purchase.owner) * best_seller_count + best_seller_count / 2)
+    busy.bits.prefetch(row_of(purchase.owner))
   }
 
   for purchase in purchases.list {

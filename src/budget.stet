@@ -51,6 +51,9 @@ fn bucket_bytes(count: BucketCount, width: Width) -> Int {
 // The first pass's shape. `load` is how many pairs a scattered bucket is expected to get.
 pub data Filter { layouts: List<Layout>, strips: Size, load: F64, room_for_baskets: Size }
 
+// Huge pages speed up a large filter, but would only add memory to a small one.
+pub fn Filter.is_large(self) -> Bool { @layouts[0].size * shard_count > 32 << 20 }
+
 // It has just enough buckets that few will be busy by chance, since any more would only fall out of
 // the cache.
 pub fn filter(
@@ -113,7 +116,7 @@ pub fn room_for_baskets(
 
   // A busy bucket has as many pairs as any other, and a few more that made it busy.
   survivors = (F64(busy) * (filter.load + F64(min_count.clamp(1, 4)))).to_int_clamped(0, 1 << 48)
-  max(allowance - taken - (2 * survivors + 2 * shard_count * Int(products)) * slot_bytes, 0)
+  max(allowance - taken - (2 * survivors + shard_count * Int(products)) * slot_bytes, 0)
 }
 
 // `taken` is what the rest of the pass has taken.

@@ -3,7 +3,7 @@ import ./lines
 test "nearly all of the allowance is used" {
   expect affordable_buckets(64 << 20, 1000, :sixteen) == 1_939_903
   expect plan(64 << 20, 3_947_584, 50_000)
-    == Plan { table_count: 16, slots_per_table: 219_310, spare_slots: 438_608 }
+    == Plan { table_count: 16, slots_per_table: 197_379, spare_slots: 789_504 }
 }
 
 test "a small input gets few buckets" {
@@ -12,7 +12,7 @@ test "a small input gets few buckets" {
 }
 
 test "a tight allowance has fewer tables, and in the end room for just one product" {
-  expect plan(1 << 19, 100, 5000).table_count == 4
+  expect plan(1 << 20, 100, 5000).table_count == 4
   expect plan(1 << 10, 64, 5000)
     == Plan { table_count: 1, slots_per_table: 6668, spare_slots: 5000 }
 }
@@ -36,6 +36,6 @@ test "the counts get most of what the bits leave, unless the tables need it" {
 
 test "baskets are kept only in what the tables aren't expected to need" {
   shape = Filter { layouts: [], strips: 1, load: 2.0, room_for_baskets: 0 }
-  expect room_for_baskets(1_000_000, 100_000, shape, 1000, 10, 100) == 900_000 - 192_000 - 51_200
+  expect room_for_baskets(1_000_000, 100_000, shape, 1000, 10, 100) == 900_000 - 192_000 - 25_600
   expect room_for_baskets(1_000_000, 100_000, shape, 5000, 10, 100) == 0
 }

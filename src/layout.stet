@@ -109,6 +109,7 @@ pub inline fn Layout.each_batch(
   visit: fn(Batch, BatchSize),
 ) {
   simd512.enable()
+  for purchase in purchases.list { @rows.prefetch(row_of(purchase.owner)) }
   scattered = @scattered()
   var size = 0
   for purchase in purchases.list {

@@ -59,6 +59,7 @@ fn run(options: Options) {
   sampled = take_sample(file, options)
   filter =
     budget.filter(options.memory.bytes, options.min_count, sampled, file.size(), file.block_count())
+  if filter.is_large() { cores.use_huge_pages() }
   var kept = Kept.new(filter.room_for_baskets)
   var first_pass = FirstPass.new(sampled.catalog, filter.layouts, filter.strips, options.min_count)
   file.each_batch(numbers => {
@@ -153,7 +154,6 @@ fn report_error(exit_code: u8, message: Str) -> u8 {
 
 fn main() -> u8 {
   options = cli.read<Options>("bought-together") catch e { return cli.report(e) }
-  cores.use_huge_pages()
   name = options.file.text()
   run(options) catch e {
     return match e {

@@ -7,7 +7,7 @@ const initial_slots = 64
 
 // The last step of growth is by at least this factor, which limits the memory that the old slots
 // take beside the new ones.
-pub const last_growth = 8
+pub const last_growth = 4
 
 // Two different products. `due` is the one that a pass has to have in its range to count the pair.
 pub data Pair { due: Place, other: Place }
