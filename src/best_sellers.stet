@@ -11,7 +11,7 @@ import ./bits { each_bit, low_bits }
 import ./buckets { is_busy }
 import ./catalog { ProductId }
 import ./exact_counts { ExactCounts, bytes_each }
-import ./purchases { Purchases, row_of, shard_count }
+import ./purchases { Purchases, product_in, row_of, shard_count }
 
 // One shard's strips in the first pass. A counter stops when it's full. If the allowance is too
 // small for any, every pair with a best seller survives.
@@ -20,8 +20,9 @@ pub type Strips { counters: List<u8> }
 // For each strip, the best sellers that could be in a frequent pair with one of its products.
 pub type BusyStrips { bits: List<u64> }
 
-// The exact counts of a shard's first few products. The pairs of the rest are left to the table.
-pub type StripCounts { counts: ExactCounts }
+// The exact counts of a shard's first few products. The pairs of the rest are left to the table,
+// and `left_out` is how many of their buckets were busy.
+pub type StripCounts { counts: ExactCounts, pub readonly left_out: Size }
 
 pub fn Strips.new(count: Size) -> Strips {
   Strips { counters: List.filled(count * best_seller_count, u8(0)) }
@@ -83,10 +84,20 @@ pub fn BusyStrips.size(self) -> Int { @bits.size * best_seller_count }
 
 pub fn BusyStrips.count(self) -> Int { @bits.sum(word => word.count_ones()) }
 
-// Covers as many of the shard's first `rows` products as fit in `room` bytes.
-pub fn StripCounts.new(rows: Size, room: Size) -> StripCounts {
-  covered = min(rows, room / (bytes_each * best_seller_count))
-  StripCounts { counts: ExactCounts.new(covered * best_seller_count) }
+// Covers as many of the shard's first `rows` products as fit in `room` bytes, and as long as they
+// have enough survivors between them to be worth a strip each.
+pub fn StripCounts.new(busy: BusyStrips, shard: Int, rows: Size, room: Size) -> StripCounts {
+  affordable = room / (bytes_each * best_seller_count)
+  var survivors = 0, covered = 0, in_covered = 0
+  for row in 0..rows {
+    survivors += busy.partners(product_in(shard, row)).count_ones()
+    if row < affordable and survivors >= 2 * row { (covered, in_covered) = (row + 1, survivors) }
+  }
+
+  StripCounts {
+    counts: ExactCounts.new(covered * best_seller_count),
+    left_out: survivors - in_covered,
+  }
 }
 
 pub fn StripCounts.bytes(self) -> Size { bytes_each * @counts.size() }
@@ -149,12 +160,26 @@ pub inline fn StripCounts.each_of(self, owner: ProductId, visit: fn(ProductId, S
   each_bit(@counts.above_zero(first), k => visit(k, @counts.get(first + Int(k))))
 }
 
-// Visits the best seller's covered survivors, as the owner's row and a count.
-pub inline fn StripCounts.each_with(self, best_seller: ProductId, visit: fn(Int, Size)) {
-  for row in 0..@counts.size() / best_seller_count {
-    at = row * best_seller_count + Int(best_seller)
-    @counts.prefetch(at + 24 * best_seller_count)
-    count = @counts.get(at)
-    if count > 0 { visit(row, count) }
+// Visits the best seller's covered survivors in this shard, as the owner and a count.
+pub inline fn StripCounts.each_with(
+  self,
+  best_seller: ProductId,
+  shard: Int,
+  busy: BusyStrips,
+  visit: fn(ProductId, Size),
+) {
+  rows = @counts.size() / best_seller_count
+  for first in 0..rows by 64 {
+    var found: u64 = 0
+    for k in 0..min(rows - first, 64) {
+      found |= ((busy.partners(product_in(shard, first + k)) >> Int(best_seller)) & 1) << k
+    }
+
+    start = first * best_seller_count + Int(best_seller)
+    each_bit(found, k => @counts.prefetch(start + Int(k) * best_seller_count))
+    each_bit(found, k => {
+      count = @counts.get(start + Int(k) * best_seller_count)
+      if count > 0 { visit(product_in(shard, first + Int(k)), count) }
+    })
   }
 }

@@ -16,7 +16,8 @@ test "a strip's counter doesn't wrap, and its exact count goes past 16 bits" {
   expect busy.partners(u32(owner)) == (if survives { 1 << 3 } else { 0 })
   expect busy.count() == Int(survives)
 
-  var counts = StripCounts.new(10, each(0, 2000)), elsewhere = List<(u32, u32, u32)>()
+  var counts = StripCounts.new(each(busy, Strips.new(0).busy(1)), 0, 10, each(0, 2000))
+  var elsewhere = List<(u32, u32, u32)>()
   counts.add(purchases, busy, (of, partner, amount) => elsewhere.push((of, partner, amount)))
   counts.add_together(
     together,
@@ -27,7 +28,14 @@ test "a strip's counter doesn't wrap, and its exact count goes past 16 bits" {
   expect elsewhere.all(pair => pair.0 == u32(owner) and pair.1 == 3)
   var covered = 0, as_partner = 0
   counts.each_of(u32(owner), (partner, amount) => { covered += amount * Int(partner == 3) })
-  counts.each_with(3, (row, amount) => { as_partner += amount * Int(row == owner / shard_count) })
+  counts.each_with(3, 0, busy, (of, amount) => { as_partner += amount * Int(of == u32(owner)) })
   expect as_partner == covered
   expect covered + elsewhere.sum(pair => Int(pair.2)) == (if survives { count } else { 0 })
+}
+
+test "strips are given only as far as they have enough survivors" {
+  busy = BusyStrips { bits: [0b111, 0, 0b11, 0, 0, 0, 1] }
+  counts = StripCounts.new(busy, 0, 7, 10_000)
+  expect counts.bytes() == 3 * 128 and counts.left_out == 1
+  expect StripCounts.new(busy, 0, 7, 255).left_out == 3
 }

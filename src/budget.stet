@@ -27,7 +27,9 @@ const strip_bytes = best_seller_count + best_seller_count / 8
 fn strips(allowance: Allowance, sample: Sample, input_bytes: Size) -> Size {
   claim result <= most_strips(allowance)
 
-  wanted = max(sample.likely_products(), min(input_bytes, 1 << 18) / 32).ceil_div(shard_count)
+  wanted = sample.likely_products()
+    .clamp(min(input_bytes, 1 << 18) / 32, input_bytes / 2)
+    .ceil_div(shard_count)
   min(wanted, most_strips(allowance))
 }
 
@@ -51,8 +53,16 @@ fn bucket_bytes(count: BucketCount, width: Width) -> Int {
 // The first pass's shape. `load` is how many pairs a scattered bucket is expected to get.
 pub data Filter { layouts: List<Layout>, strips: Size, load: F64, room_for_baskets: Size }
 
-// Huge pages speed up a large filter, but would only add memory to a small one.
-pub fn Filter.is_large(self) -> Bool { @layouts[0].size * shard_count > 32 << 20 }
+// Huge pages speed up a large filter, but they take more memory, so it has to have some to spare.
+pub fn Filter.wants_huge_pages(self) -> Bool {
+  @layouts[0].size * shard_count > 32 << 20 and @room_for_baskets > 32 << 20
+}
+
+// Guesses how many pairs survive in this many busy scattered buckets. Each has as many pairs as any
+// other bucket, and a few more that made it busy.
+pub fn Filter.likely_survivors(self, busy: Size, min_count: Int) -> Size {
+  (F64(busy) * (@load + F64(min_count.clamp(1, 4)))).to_int_clamped(0, 1 << 48)
+}
 
 // It has just enough buckets that few will be busy by chance, since any more would only fall out of
 // the cache.
@@ -89,33 +99,32 @@ pub fn filter(
 }
 
 // Returns how many bytes each shard's exact counts may take, apart from its table. `bit_bytes` is
-// what the buckets' bits take, and `products` is the number of frequent products.
-pub fn room_for_counts(allowance: Allowance, bit_bytes: Size, products: u32) -> Size {
+// what the buckets' bits take, `survivors` is how many are expected in the tables, and `products`
+// is the number of frequent products.
+pub fn room_for_counts(
+  allowance: Allowance,
+  bit_bytes: Size,
+  survivors: Size,
+  products: u32,
+) -> Size {
   require bit_bytes <= allowance
 
   // They get nothing that the tables need for one product's companions.
   claim result == 0
     or bit_bytes + shard_count * result + 3 * Int(products) * slot_bytes <= allowance
 
+  // They're for every product, so in a long run of passes they'd mostly be for ones out of range.
   left = allowance - bit_bytes
+  if survivors * slot_bytes > 10 * left { return 0 }
   max(min(left * 3 / 5, left - 3 * Int(products) * slot_bytes), 0) / shard_count
 }
 
 // Returns how many bytes of baskets the second pass may start with. `taken` is what its bits and
-// counts take, and `busy` is how many scattered buckets were busy.
-pub fn room_for_baskets(
-  allowance: Allowance,
-  taken: Size,
-  filter: Filter,
-  busy: Size,
-  min_count: Int,
-  products: u32,
-) -> Size {
+// counts take.
+pub fn room_for_baskets(allowance: Allowance, taken: Size, survivors: Size, products: u32) -> Size {
   // They get nothing that the tables need for one product's companions.
   claim result == 0 or taken + result + 3 * Int(products) * slot_bytes <= allowance
 
-  // A busy bucket has as many pairs as any other, and a few more that made it busy.
-  survivors = (F64(busy) * (filter.load + F64(min_count.clamp(1, 4)))).to_int_clamped(0, 1 << 48)
   max(allowance - taken - (2 * survivors + shard_count * Int(products)) * slot_bytes, 0)
 }
 
@@ -143,11 +152,13 @@ pub fn plan(allowance: Allowance, taken: Size, products: u32) -> Plan {
 spec fn slots_in(plan: Plan) -> Int { plan.table_count * plan.slots_per_table + plan.spare_slots }
 
 // One product's pairs may all be in one table, so shards share a table if the allowance is tight.
+// A pass's range is cut short as soon as one table fills up, so there are only many if they're
+// large.
 fn table_count_for(table_slots: Size, for_one_product: Size) -> TableCount {
   claim result == 1 or table_slots / result >= for_one_product
 
   for count in [16, 8, 4, 2] {
-    if table_slots / count >= for_one_product { return count }
+    if table_slots / count >= for_one_product * max(count / 4, 1) { return count }
   }
 
   1

@@ -3,7 +3,7 @@ import ./lines
 test "nearly all of the allowance is used" {
   expect affordable_buckets(64 << 20, 1000, :sixteen) == 1_939_903
   expect plan(64 << 20, 3_947_584, 50_000)
-    == Plan { table_count: 16, slots_per_table: 197_379, spare_slots: 789_504 }
+    == Plan { table_count: 8, slots_per_table: 394_758, spare_slots: 789_512 }
 }
 
 test "a small input gets few buckets" {
@@ -29,13 +29,15 @@ test "the buckets fit the allowance, however many the sample asks for" (kilobyte
 }
 
 test "the counts get most of what the bits leave, unless the tables need it" {
-  expect room_for_counts(1_000_064, 64, 100) * shard_count == 600_000
-  expect room_for_counts(1_000_064, 64, 20_000) * shard_count == 40_000
-  expect room_for_counts(1_000_064, 64, 30_000) == 0
+  expect room_for_counts(1_000_064, 64, 1000, 100) * shard_count == 600_000
+  expect room_for_counts(1_000_064, 64, 1000, 20_000) * shard_count == 40_000
+  expect room_for_counts(1_000_064, 64, 1000, 30_000) == 0
+  expect room_for_counts(1_000_064, 64, 700_000, 100) == 0
 }
 
 test "baskets are kept only in what the tables aren't expected to need" {
   shape = Filter { layouts: [], strips: 1, load: 2.0, room_for_baskets: 0 }
-  expect room_for_baskets(1_000_000, 100_000, shape, 1000, 10, 100) == 900_000 - 192_000 - 25_600
-  expect room_for_baskets(1_000_000, 100_000, shape, 5000, 10, 100) == 0
+  expect room_for_baskets(1_000_000, 100_000, shape.likely_survivors(1000, 10), 100)
+    == 900_000 - 192_000 - 25_600
+  expect room_for_baskets(1_000_000, 100_000, shape.likely_survivors(5000, 10), 100) == 0
 }

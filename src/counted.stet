@@ -15,9 +15,10 @@ pub data ShardCounts { rows: RowCounts, strips: StripCounts }
 // Returns each shard's counters for a pass, which take at most `room` bytes each.
 pub fn new_counts(survey: Survey, room: Size) -> List<ShardCounts> {
   strip_count = row_of(survey.frequent.max() else 0) + 1
-  parallel.map(survey.busy, busy => {
-    rows = RowCounts.new(busy, room)
-    ShardCounts { strips: StripCounts.new(strip_count, room - rows.bytes()), rows }
+  parallel.filled_by(survey.busy.size, shard => {
+    rows = RowCounts.new(survey.busy[shard], room)
+    strips = StripCounts.new(survey.busy_strips[shard], shard, strip_count, room - rows.bytes())
+    ShardCounts { rows, strips }
   })
 }
 
@@ -51,12 +52,10 @@ pub inline fn Counted.each_outside_tables(
   )
 
   // Its other pairs are owned by later products, which are in every shard.
+  if product >= best_seller_count and survey.owners_end(product) == Int(product) + 1 { return }
   for shard, counts in @shards {
     if product < best_seller_count {
-      counts.strips.each_with(
-        product,
-        (owner_row, count) => visit(product_in(shard, owner_row), count),
-      )
+      counts.strips.each_with(product, shard, survey.busy_strips[shard], visit)
       continue
     }
 

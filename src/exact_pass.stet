@@ -1,6 +1,6 @@
 // A pass that counts the surviving pairs exactly.
 //
-// It sets out to count every pair of the products from `first` on. Whenever a table fills up, it
+// It sets out to count every pair of the products in first..end. Whenever a table fills up, it
 // gives up on the last of those products, and leaves them for another pass. So it ends with all the
 // pairs of a range of products, which can be printed and forgotten.
 //
@@ -36,8 +36,8 @@ pub fn ExactPass.new(
   take shards: List<ShardCounts>,
   plan: Plan,
   first: Size,
+  end: Size,
 ) -> ExactPass {
-  end = survey.frequent.size
   var tallies = List<Tally>()
   for number in reverse 0..plan.table_count {
     own = shards.split_off(number * shard_count / plan.table_count)
@@ -49,13 +49,23 @@ pub fn ExactPass.new(
   ExactPass { interests, tallies, first, end }
 }
 
+// Returns where to end the range that comes after first..end. It has a few times as many purchases,
+// since a pass wastes its work on any products that it has to give up on.
+pub fn next_end(survey: Survey, first: Size, end: Size) -> Size {
+  var left = 3 * survey.purchases_in(first, end), next = end
+  while next < survey.frequent.size and left > 0 {
+    left -= survey.purchases_in(next, next + 1)
+    next += 1
+  }
+
+  next
+}
+
 // Returns none if nearly every purchase is wanted, when leaving out the rest would cost more than
 // it saves.
 fn interests_in(survey: Survey, first: Size, end: Size) -> List<Interest>? {
   all = survey.products.sum(product => product.count)
-  if survey.frequent[first..end].sum(id => survey.products[id].count) >= all - all / 16 {
-    return none
-  }
+  if survey.purchases_in(first, end) >= all - all / 16 { return none }
 
   survey.places.map(place => {
     if place == no_place {
@@ -69,10 +79,12 @@ fn interests_in(survey: Survey, first: Size, end: Size) -> List<Interest>? {
 }
 
 pub fn ExactPass.add(edit self, batch: [Baskets], survey: Survey) {
-  if @interests is some(interests) {
-    @count(parallel.map(batch, block => block.narrowed(interests)), survey)
-  } else {
-    @count(batch, survey)
+  if @interests is none { return @count(batch, survey) }
+
+  // Narrowed blocks are larger, so there are fewer at a time.
+  for blocks in batch.chunks(32) {
+    interests = @interests else panic("a range that has shrunk is still narrow")
+    @count(parallel.map(blocks, block => block.narrowed(interests)), survey)
   }
 }
 

@@ -24,9 +24,9 @@ fn check_passes(
   survey = survey_of(blocks, min_count, 2, decoy_count, strips)
   products = survey.frequent.map(id => survey.catalog.name(id)[0] - 'a')
 
-  var first = 0, passes = 0
+  var first = 0, end = products.size, passes = 0
   while first < products.size {
-    var pass = ExactPass.new(survey, new_counts(survey, room), plan, first)
+    var pass = ExactPass.new(survey, new_counts(survey, room), plan, first, end)
     for block in blocks {
       pass.add([Baskets.of(parse(block, ',', survey.catalog))], survey)
     }
@@ -45,7 +45,7 @@ fn check_passes(
     }
 
     expect pairs_in(found, survey, min_count) == expected
-    first = found.end
+    (first, end) = (found.end, next_end(survey, first, found.end))
     passes += 1
   }
 
@@ -107,7 +107,7 @@ test "a pair in a quiet bucket never enters a table" {
   block = "a,b\na,b\na,c\nb,c\n"
   survey = survey_of([block], 2, 1000, each(0, 64))
   plan = Plan { table_count: 1, slots_per_table: 16, spare_slots: 0 }
-  var pass = ExactPass.new(survey, new_counts(survey, each(0, 2000)), plan, 0)
+  var pass = ExactPass.new(survey, new_counts(survey, each(0, 2000)), plan, 0, 3)
   pass.add([Baskets.of(parse(block, ',', survey.catalog))], survey)
   expect survey.frequent.size == 3
   expect pairs_in(pass.finish(1), survey, 1) == [(0, 1, 2)]

@@ -177,6 +177,11 @@ pub fn Survey.most_outside_tables(self, product: ProductId) -> Int {
     + Int(@last_owners[product] - product)
 }
 
+// Returns how many times the products with these places were bought.
+pub fn Survey.purchases_in(self, first: Size, end: Size) -> Size {
+  @frequent[first..end].sum(id => @products[id].count)
+}
+
 pub fn Survey.summary(self) -> Text {
   baskets_read = @basket_count.with_noun("basket", "baskets")
   products = "{@frequent.size} of {@catalog.size()} products frequent"

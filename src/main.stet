@@ -59,7 +59,7 @@ fn run(options: Options) {
   sampled = take_sample(file, options)
   filter =
     budget.filter(options.memory.bytes, options.min_count, sampled, file.size(), file.block_count())
-  if filter.is_large() { cores.use_huge_pages() }
+  if filter.wants_huge_pages() { cores.use_huge_pages() }
   var kept = Kept.new(filter.room_for_baskets)
   var first_pass = FirstPass.new(sampled.catalog, filter.layouts, filter.strips, options.min_count)
   file.each_batch(numbers => {
@@ -71,20 +71,20 @@ fn run(options: Options) {
   if options.stats { io.print_error("pass 1: {survey.summary()}") }
 
   print(report.header)
-  var first = 0, pass_number = 1
+  var first = 0, end = survey.frequent.size, pass_number = 1
   while first < survey.frequent.size {
     pass_number += 1
-    (counted, plan) = count_exactly(file, options, survey, filter, edit kept, first)
+    (counted, plan) = count_exactly(file, options, survey, filter, edit kept, first, end)
     if options.stats {
       io.print_error("pass {pass_number}: {counted.summary(survey)}")
     }
 
     print_companions(counted, survey, plan.spare_slots, options)
-    first = counted.end
+    (first, end) = (counted.end, exact_pass.next_end(survey, first, counted.end))
   }
 }
 
-// Makes a pass for the products from `first` on, which uses up any baskets that were kept.
+// Makes a pass for the products in first..end, which uses up any baskets that were kept.
 fn count_exactly(
   file: BasketFile,
   options: Options,
@@ -92,23 +92,18 @@ fn count_exactly(
   filter: Filter,
   edit kept: Kept,
   first: Size,
+  end: Size,
 ) -> (Counted, Plan) {
   (allowance, products) = (options.memory.bytes, u32(survey.frequent.size))
-  counts = new_counts(survey, budget.room_for_counts(allowance, survey.bit_bytes(), products))
+  scattered = filter.likely_survivors(survey.busy_scattered(), survey.min_count)
+  room = budget.room_for_counts(allowance, survey.bit_bytes(), scattered, products)
+  counts = new_counts(survey, room)
   taken = survey.bit_bytes() + counts.sum(own => own.bytes())
-  kept.trim(
-    budget.room_for_baskets(
-      allowance,
-      taken,
-      filter,
-      survey.busy_scattered(),
-      survey.min_count,
-      products,
-    )
-  )
+  survivors = scattered + counts.sum(own => own.strips.left_out)
+  kept.trim(budget.room_for_baskets(allowance, taken, survivors, products))
   plan = budget.plan(allowance, taken + kept.bytes, products)
 
-  var pass = ExactPass.new(survey, counts, plan, first)
+  var pass = ExactPass.new(survey, counts, plan, first, end)
   file.each_batch(numbers => {
     batch = kept.next()
       else file.map_blocks(numbers, text => Baskets.of(parse(text, options, survey.catalog)))

@@ -59,11 +59,14 @@ pub fn Sample.ranked(take self) -> Sample {
   Sample { ..self, catalog: @catalog.subset(ids), counts: ids.map(id => @counts[id]) }
 }
 
-// Returns a guess at how many products there are. Those that were seen once stand in for those that
-// weren't seen.
-pub fn Sample.likely_products(self) -> Size { @counts.size + @seen_once() }
+// Guesses how many products there are. The more were seen only once, the more weren't seen at all,
+// by Chao's estimate.
+pub fn Sample.likely_products(self) -> Size {
+  (once, twice) = (@seen(1), @seen(2))
+  @counts.size + max(once, once / (2 * twice + 1) * once)
+}
 
-fn Sample.seen_once(self) -> Size { @counts.count(count => count == 1) }
+fn Sample.seen(self, times: Int) -> Size { @counts.count(count => count == times) }
 
 // The width of each row of buckets, and how many of the file's pairs have neither a best seller nor
 // a place in a row.
@@ -74,12 +77,12 @@ pub data Forecast { widths: List<u32>, other_pairs: F64 }
 pub fn Sample.forecast(self, block_count: Size, least: F64) -> Forecast {
   require least > 0.0
 
-  purchases = F64(max(@counts.sum() + @seen_once(), 1))
+  purchases = F64(max(@counts.sum() + @seen(1), 1))
   all_pairs = @pair_count * F64(block_count) / F64(max(@block_count, 1))
   scale = 2.0 * all_pairs / (purchases * purchases)
 
   counts = @counts[min(best_seller_count, @counts.size)..]
-  others = F64(counts.sum() + @seen_once())
+  others = F64(counts.sum() + @seen(1))
 
   // `in_row` is the sum of the counts of the row's products.
   var widths = List<u32>(), other_pairs = scale * others * others / 2.0, width = 0, in_row = 0
