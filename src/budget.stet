@@ -18,6 +18,9 @@ const least_buckets_per_byte = 4
 
 pub type TableCount = Int where 1 <= it <= shard_count
 
+// A line that waits to be printed takes this many of the spare slots.
+pub const slots_per_line = 2
+
 pub data Plan { table_count: TableCount, slots_per_table: Size, spare_slots: Size }
 
 // A strip has a byte and a bit for each best seller.
@@ -111,21 +114,21 @@ pub fn room_for_counts(
 
   // They get nothing that the tables need for one product's companions.
   claim result == 0
-    or bit_bytes + shard_count * result + 3 * Int(products) * slot_bytes <= allowance
+    or bit_bytes + shard_count * result + 4 * Int(products) * slot_bytes <= allowance
 
   // They're for every product, so in a long run of passes they'd mostly be for ones out of range.
   left = allowance - bit_bytes
   if survivors * slot_bytes > 10 * left { return 0 }
-  max(min(left * 3 / 5, left - 3 * Int(products) * slot_bytes), 0) / shard_count
+  max(min(left * 3 / 5, left - 4 * Int(products) * slot_bytes), 0) / shard_count
 }
 
 // Returns how many bytes of baskets the second pass may start with. `taken` is what its bits and
 // counts take.
 pub fn room_for_baskets(allowance: Allowance, taken: Size, survivors: Size, products: u32) -> Size {
   // They get nothing that the tables need for one product's companions.
-  claim result == 0 or taken + result + 3 * Int(products) * slot_bytes <= allowance
+  claim result == 0 or taken + result + 4 * Int(products) * slot_bytes <= allowance
 
-  max(allowance - taken - (2 * survivors + shard_count * Int(products)) * slot_bytes, 0)
+  max(allowance - taken - (3 * survivors + shard_count * Int(products)) * slot_bytes, 0)
 }
 
 // `taken` is what the rest of the pass has taken.
@@ -133,19 +136,22 @@ pub fn plan(allowance: Allowance, taken: Size, products: u32) -> Plan {
   require taken <= allowance
 
   // There's always room for one product's companions, so every pass gets somewhere.
-  claim capacity(result.slots_per_table) >= products and result.spare_slots >= products
+  claim capacity(result.slots_per_table) >= products
+    and result.spare_slots >= slots_per_line * Int(products)
 
   // The plan fits the allowance, unless that leaves too little for one product's companions.
   claim taken + slots_in(result) * slot_bytes <= allowance
-    or slots_in(result) <= 9 * Int(products) + 2
+    or slots_in(result) <= 4 * Int(products) + 2
   claim result.spare_slots >= result.table_count * (result.slots_per_table / last_growth)
 
   affordable = (allowance - taken) / slot_bytes
   for_one_product = Int(products) * 4 / 3 + 2
-  table_slots = affordable * last_growth / (last_growth + 1)
+  for_one_products_lines = slots_per_line * Int(products)
+  table_slots =
+    max(min(affordable * last_growth / (last_growth + 1), affordable - for_one_products_lines), 0)
   table_count = table_count_for(table_slots, for_one_product)
   slots_per_table = max(table_slots / table_count, for_one_product)
-  spare_slots = max(table_count * (slots_per_table / last_growth), Int(products))
+  spare_slots = max(table_count * (slots_per_table / last_growth), for_one_products_lines)
   Plan { table_count, slots_per_table, spare_slots }
 }
 

@@ -3,7 +3,7 @@ import ./lines
 test "nearly all of the allowance is used" {
   expect affordable_buckets(64 << 20, 1000, :sixteen) == 1_939_903
   expect plan(64 << 20, 3_947_584, 50_000)
-    == Plan { table_count: 8, slots_per_table: 394_758, spare_slots: 789_512 }
+    == Plan { table_count: 16, slots_per_table: 394_758, spare_slots: 1_579_024 }
 }
 
 test "a small input gets few buckets" {
@@ -12,9 +12,9 @@ test "a small input gets few buckets" {
 }
 
 test "a tight allowance has fewer tables, and in the end room for just one product" {
-  expect plan(1 << 20, 100, 5000).table_count == 4
+  expect plan(1 << 19, 100, 5000).table_count == 4
   expect plan(1 << 10, 64, 5000)
-    == Plan { table_count: 1, slots_per_table: 6668, spare_slots: 5000 }
+    == Plan { table_count: 1, slots_per_table: 6668, spare_slots: 10_000 }
 }
 
 test "the buckets fit the allowance, however many the sample asks for" (kilobytes: u8, count: u16) {
@@ -30,14 +30,14 @@ test "the buckets fit the allowance, however many the sample asks for" (kilobyte
 
 test "the counts get most of what the bits leave, unless the tables need it" {
   expect room_for_counts(1_000_064, 64, 1000, 100) * shard_count == 600_000
-  expect room_for_counts(1_000_064, 64, 1000, 20_000) * shard_count == 40_000
-  expect room_for_counts(1_000_064, 64, 1000, 30_000) == 0
-  expect room_for_counts(1_000_064, 64, 700_000, 100) == 0
+  expect room_for_counts(1_000_064, 64, 1000, 30_000) * shard_count == 40_000
+  expect room_for_counts(1_000_064, 64, 1000, 40_000) == 0
+  expect room_for_counts(1_000_064, 64, 1_300_000, 100) == 0
 }
 
 test "baskets are kept only in what the tables aren't expected to need" {
   shape = Filter { layouts: [], strips: 1, load: 2.0, room_for_baskets: 0 }
   expect room_for_baskets(1_000_000, 100_000, shape.likely_survivors(1000, 10), 100)
-    == 900_000 - 192_000 - 25_600
-  expect room_for_baskets(1_000_000, 100_000, shape.likely_survivors(5000, 10), 100) == 0
+    == 900_000 - 144_000 - 12_800
+  expect room_for_baskets(1_000_000, 100_000, shape.likely_survivors(10_000, 10), 100) == 0
 }

@@ -5,7 +5,7 @@ import ./baskets { best_seller_count }
 import ./best_sellers { StripCounts }
 import ./catalog { ProductId }
 import ./first_pass { Survey, no_place }
-import ./pair_table { PairCount }
+import ./pair_table { PairCounts }
 import ./purchases { product_in, row_of, rows_before, shard_of }
 import ./row_counts { RowCounts }
 
@@ -29,7 +29,7 @@ pub fn ShardCounts.bytes(self) -> Size { @rows.bytes() + @strips.bytes() }
 pub data Counted {
   first: Size,
   end: Size,
-  lists: List<List<PairCount>>,
+  lists: List<PairCounts>,
   table_survivors: Size,
   shards: List<ShardCounts>,
 }
@@ -75,7 +75,7 @@ pub inline fn Counted.each_outside_tables(
 pub fn Counted.summary(self, survey: Survey) -> Text {
   outside = parallel.filled_by(@end - @first, n => @totals_outside_tables(@first + n, survey))
   survivors = @table_survivors + outside.sum(totals => totals.0)
-  frequent = @lists.sum(list => list.size) + outside.sum(totals => totals.1)
+  frequent = @lists.sum(list => list.size()) + outside.sum(totals => totals.1)
   products = if @end - @first == 1 { "product {@end}" } else { "products {@first + 1} to {@end}" }
   "{products}, {frequent} of {survivors} surviving pairs frequent"
 }

@@ -19,7 +19,7 @@ import ./catalog { ProductId }
 import ./counted { Counted, ShardCounts }
 import ./first_pass { Survey, no_place }
 import ./layout { Batch, BatchSize, batch_room }
-import ./pair_table { Pair, PairCount, PairTable }
+import ./pair_table { Pair, PairCounts, PairTable }
 import ./purchases { Purchases, shard_count }
 import ./row_counts { RowCounts }
 
@@ -38,10 +38,11 @@ pub fn ExactPass.new(
   first: Size,
   end: Size,
 ) -> ExactPass {
+  place_bits = max(survey.frequent.size.bit_width(), 1)
   var tallies = List<Tally>()
   for number in reverse 0..plan.table_count {
     own = shards.split_off(number * shard_count / plan.table_count)
-    table = RangeTable { pairs: PairTable.new(plan.slots_per_table), first, end }
+    table = RangeTable { pairs: PairTable.new(plan.slots_per_table, place_bits), first, end }
     tallies.insert(0, Tally { shards: own, table })
   }
 
@@ -110,9 +111,9 @@ fn ExactPass.count(edit self, batch: [Baskets], survey: Survey) {
 
 pub fn ExactPass.finish(take self, min_count: Int) -> Counted {
   table_survivors = @tallies.sum(tally => Int(tally.table.pairs.size))
-  var lists = List<List<PairCount>>(), shards = List<ShardCounts>()
+  var lists = List<PairCounts>(), shards = List<ShardCounts>()
   for tally in take @tallies {
-    lists.push((take tally.table.pairs).into_counts(entry => entry.count >= min_count))
+    lists.push((take tally.table.pairs).into_counts(min_count))
     shards.append(take tally.shards)
   }
 

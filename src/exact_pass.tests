@@ -54,7 +54,13 @@ fn check_passes(
 
 // Returns each pair once, as its places and its count.
 fn pairs_in(found: Counted, survey: Survey, min_count: Int) -> List<(Int, Int, Int)> {
-  var pairs = found.lists.flatten().map(as_tuple)
+  var pairs = List<(Int, Int, Int)>()
+  for list in found.lists {
+    list.each(
+      (pair, count) => pairs.push((min(pair.due, pair.other), max(pair.due, pair.other), count))
+    )
+  }
+
   for place in found.first..found.end {
     found.each_outside_tables(survey.frequent[place], survey, (other, count) => {
       other_place = Int(survey.places[other])
@@ -65,10 +71,6 @@ fn pairs_in(found: Counted, survey: Survey, min_count: Int) -> List<(Int, Int, I
   }
 
   pairs.sorted()
-}
-
-fn as_tuple(entry: PairCount) -> (Int, Int, Int) {
-  (min(entry.pair.due, entry.pair.other), max(entry.pair.due, entry.pair.other), entry.count)
 }
 
 test "each pass is exact for its range" (

@@ -79,7 +79,7 @@ fn run(options: Options) {
       io.print_error("pass {pass_number}: {counted.summary(survey)}")
     }
 
-    print_companions(counted, survey, plan.spare_slots, options)
+    print_companions(counted, survey, plan.spare_slots / budget.slots_per_line, options)
     (first, end) = (counted.end, exact_pass.next_end(survey, first, counted.end))
   }
 }

@@ -2,7 +2,7 @@
 // size.
 import ./first_pass { Place }
 
-pub const slot_bytes = 16
+pub const slot_bytes = 8
 const initial_slots = 64
 
 // The last step of growth is by at least this factor, which limits the memory that the old slots
@@ -12,18 +12,28 @@ pub const last_growth = 4
 // Two different products. `due` is the one that a pass has to have in its range to count the pair.
 pub data Pair { due: Place, other: Place }
 
-// A slot is empty if its count is 0.
-pub data PairCount { pair: Pair, count: Size }
+pub type PlaceBits = Int where 1 <= it <= 32
 
-const empty = PairCount { pair: Pair { due: 0, other: 0 }, count: 0 }
+// From the top, a slot has the pair's two places, and then as much of its count as there's room
+// for. The places differ, so only an empty slot is 0.
+type Slots {
+  words: List<u64>,
+  place_bits: PlaceBits,
+  high: Map<Pair, Size> = Map(),  // What a count has above its slot's bits, if it has anything.
+}
 
-pub type PairTable { slots: List<PairCount>, pub readonly size: Size = 0, max_slots: Size }
+pub type PairTable { slots: Slots, pub readonly size: Size = 0, max_slots: Size }
+
+// The pairs that a table ended with, in no particular order.
+pub type PairCounts { slots: Slots }
 
 // Returns how many pairs fit in this many slots. The rest stay empty, so that a search soon ends.
 pub fn capacity(slots: Size) -> Size { slots * 3 / 4 }
 
-pub fn PairTable.new(max_slots: Size) -> PairTable {
-  PairTable { slots: List.filled(size_within(initial_slots, max_slots), empty), max_slots }
+// No place may need more than `place_bits`.
+pub fn PairTable.new(max_slots: Size, place_bits: PlaceBits) -> PairTable {
+  words = List.filled(size_within(initial_slots, max_slots), u64(0))
+  PairTable { slots: Slots { words, place_bits }, max_slots }
 }
 
 fn size_within(wanted: Size, max_slots: Size) -> Size {
@@ -34,51 +44,92 @@ fn size_within(wanted: Size, max_slots: Size) -> Size {
 
 pub inline fn PairTable.is_full(self) -> Bool { @size == capacity(@max_slots) }
 
-pub inline fn PairTable.prefetch(self, pair: Pair) { @slots.prefetch(home_slot(pair, @slots.size)) }
+pub inline fn PairTable.prefetch(self, pair: Pair) {
+  @slots.words.prefetch(home_slot(pair, @slots.words.size))
+}
 
 pub inline fn PairTable.add(edit self, pair: Pair, amount: u32) {
-  require not @is_full(), amount > 0
+  require not @is_full(), pair.due != pair.other
 
-  edit slot = @slots[find_slot(@slots, pair)]
-  slot.count += amount
-  if slot.count == amount {
-    slot.pair = pair
+  at = @slots.find(pair)
+  word = @slots.words[at]
+  sum = (word & @slots.count_mask()) + u64(amount)
+  @slots.words[at] = @slots.key_of(pair) | (sum & @slots.count_mask())
+  if sum > @slots.count_mask() {
+    @slots.high.get_or_insert(pair, 0) += Int(sum & ~@slots.count_mask())
+  }
+
+  if word == 0 {
     @size += 1
-    if @size == capacity(@slots.size) and not @is_full() { @grow() }
+    if @size == capacity(@slots.words.size) and not @is_full() { @grow() }
   }
 }
 
 fn PairTable.grow(edit self) {
-  var larger = List.filled(size_within(2 * @slots.size, @max_slots), empty)
-  for entry in @slots {
-    if entry.count > 0 { larger[find_slot(larger, entry.pair)] = entry }
+  size = size_within(2 * @slots.words.size, @max_slots)
+  for word in replace(edit @slots.words, List.filled(size, u64(0))) {
+    if word != 0 { @slots.put_back(word) }
   }
-
-  @slots = larger
 }
 
 // Removes the pairs whose `due` is `end` or above, without a second table.
 pub fn PairTable.keep_due_below(edit self, end: Int) {
   // A gap could hide the entries after it, so each one is taken out and put back. The sweep starts
   // at an empty slot, so that it never begins in the middle of a run.
-  var at = @slots.find_where(entry => entry.count == 0) else panic("some slots are always empty")
-  for _ in 1..@slots.size {
-    at = next_slot(at, @slots.size)
-    if @slots[at].count == 0 { continue }
-    entry = replace(edit @slots[at], empty)
-    if entry.pair.due < end { @slots[find_slot(@slots, entry.pair)] = entry } else { @size -= 1 }
+  var at = @slots.words.find(0) else panic("some slots are always empty")
+  for _ in 1..@slots.words.size {
+    at = next_slot(at, @slots.words.size)
+    if @slots.words[at] == 0 { continue }
+    word = replace(edit @slots.words[at], 0)
+    if @slots.pair_in(word).due < end { @slots.put_back(word) } else { @size -= 1 }
+  }
+
+  @slots.high.retain((pair, _) => pair.due < end)
+}
+
+// Keeps the pairs that reach the minimum count. They stay in the table's memory.
+pub fn PairTable.into_counts(take self, min_count: Int) -> PairCounts {
+  var slots = take @slots
+  slots.words =
+    slots.words.take().into_filtered(word => word != 0 and slots.count_in(word) >= min_count)
+  PairCounts { slots }
+}
+
+pub fn PairCounts.size(self) -> Size { @slots.words.size }
+
+pub inline fn PairCounts.each(self, visit: fn(Pair, Size)) {
+  for word in @slots.words { visit(@slots.pair_in(word), @slots.count_in(word)) }
+}
+
+inline fn Slots.count_bits(self) -> Int { 64 - 2 * @place_bits }
+
+inline fn Slots.count_mask(self) -> u64 { (u64(1) << @count_bits()) - 1 }
+
+inline fn Slots.key_of(self, pair: Pair) -> u64 {
+  require u64(pair.due | pair.other) >> @place_bits == 0
+
+  ((u64(pair.due) << @place_bits) | u64(pair.other)) << @count_bits()
+}
+
+inline fn Slots.pair_in(self, word: u64) -> Pair {
+  Pair {
+    due: u32(word >> (64 - @place_bits)),
+    other: u32((word <<% @place_bits) >> (64 - @place_bits)),
   }
 }
 
-// Returns the pairs that pass the test, in no particular order. They stay in the table's memory.
-pub fn PairTable.into_counts(take self, keep: fn(PairCount) -> Bool) -> List<PairCount> {
-  (take @slots).into_filtered(entry => entry.count > 0 and keep(entry))
+inline fn Slots.count_in(self, word: u64) -> Size {
+  high = if @high.is_empty() { 0 } else { @high.get(@pair_in(word)) else 0 }
+  high + Int(word & @count_mask())
 }
 
+inline fn Slots.put_back(edit self, word: u64) { @words[@find(@pair_in(word))] = word }
+
 // Returns the slot that holds the pair, or else the empty one where it belongs.
-inline fn find_slot(slots: [PairCount], pair: Pair) -> Int {
-  var at = home_slot(pair, slots.size)
-  while slots[at].pair != pair and slots[at].count > 0 { at = next_slot(at, slots.size) }
+inline fn Slots.find(self, pair: Pair) -> Int {
+  key = @key_of(pair)
+  var at = home_slot(pair, @words.size)
+  while (@words[at] & ~@count_mask() != key) & (@words[at] != 0) { at = next_slot(at, @words.size) }
   at
 }
 

@@ -8,7 +8,7 @@ import ./ranking { Companion }
 
 pub const header = "product\tcompanion\ttogether\tlift\n"
 
-// It's no larger than a table's slot, which is the unit that room is given in.
+// It takes the room of `budget.slots_per_line` of a table's slots.
 type Listed { product: ProductId, together: Size }
 
 // Some products with consecutive places, whose text one core makes.
@@ -53,11 +53,10 @@ fn Round.gather(edit self, counted: Counted, survey: Survey) {
 // product's number in that range, the other one's place and their count.
 inline fn each_listed(counted: Counted, first: Size, end: Size, visit: fn(Int, u32, Size)) {
   for list in counted.lists {
-    for entry in list {
-      (due, other) = (entry.pair.due, entry.pair.other)
-      if first <= due < end { visit(due - first, other, entry.count) }
-      if first <= other < end { visit(other - first, due, entry.count) }
-    }
+    list.each((pair, count) => {
+      if first <= pair.due < end { visit(pair.due - first, pair.other, count) }
+      if first <= pair.other < end { visit(pair.other - first, pair.due, count) }
+    })
   }
 }
 

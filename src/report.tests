@@ -1,14 +1,18 @@
 import ./counted { new_counts }
-import ./pair_table { Pair, PairCount }
+import ./pair_table { Pair, PairCounts, PairTable }
 import ./surveys { survey_of }
 
-fn text_from(
-  first: Size,
-  end: Size,
-  lists: List<List<PairCount>>,
-  survey: Survey,
-  room: Size,
-) -> Text {
+// Each entry is a pair's two places and its count.
+fn list_of(entries: [(Int, Int, Int)]) -> PairCounts {
+  var table = PairTable.new(2 * entries.size + 2, 8)
+  for (due, other, count) in entries {
+    table.add(Pair { due: u32(due), other: u32(other) }, u32(count))
+  }
+
+  table.into_counts(1)
+}
+
+fn text_from(first: Size, end: Size, lists: List<PairCounts>, survey: Survey, room: Size) -> Text {
   counted = Counted { first, end, lists, table_survivors: 0, shards: new_counts(survey, 0) }
   var text = ""
   each_round(counted, survey, room, round => {
@@ -23,10 +27,7 @@ fn text_from(
 // Reports on the products in first..end, of which a is 0 and e is 4.
 fn report_on(first: Size, end: Size, room: Size) -> Text {
   survey = survey_of(["a,b,c,d,e\na,c\nc\nf\nf\nf\n"], 1)
-  lists = [(1, 0, 1), (0, 2, 2), (0, 4, 1), (0, 3, 1)].map(((due, other, count)) => {
-    List.filled(1, PairCount { pair: Pair { due: u32(due), other: u32(other) }, count })
-  })
-
+  lists = [(1, 0, 1), (0, 2, 2), (0, 4, 1), (0, 3, 1)].map(entry => list_of([entry]))
   text_from(first, end, lists, survey, room)
 }
 
@@ -50,17 +51,14 @@ test "only the products in the range get lines" {
 
 test "more lines than one job's are printed in order" {
   names = List.filled_by(200, number => number.zero_pad(3))
-  var entries = List<PairCount>(), expected = ""
+  var entries = List<(Int, Int, Int)>(), expected = ""
   survey = survey_of([names.join(",")], 1)
   for a in 0..200 {
     for b in 0..200 {
-      if a < b {
-        entries.push(PairCount { pair: Pair { due: u32(a), other: u32(b) }, count: 1 })
-      }
-
+      if a < b { entries.push((a, b, 1)) }
       if a != b { expected.add("{names[a]}\t{names[b]}\t1\t1.00\n") }
     }
   }
 
-  expect text_from(0, 200, [entries.reversed()], survey, 40_000) == expected
+  expect text_from(0, 200, [list_of(entries)], survey, 40_000) == expected
 }
