@@ -35,6 +35,12 @@ inline fn strip_of(owner: ProductId, count: Size) -> Int {
   if row_of(owner) < count { row_of(owner) } else { count - 1 - row_of(owner) % count }
 }
 
+inline fn raised(counter: u8, amount: u32) -> u8 {
+  claim Int(result) == min(Int(counter) + Int(amount), 0xff)
+
+  counter.saturating_add(u8(min(amount, 0xff)))
+}
+
 // Adds the pair of each purchase with each of its basket's best sellers.
 pub simd fn Strips.add(edit self, purchases: Purchases) {
   simd512.enable()
@@ -49,7 +55,7 @@ pub simd fn Strips.add(edit self, purchases: Purchases) {
     bits = purchase.best_sellers
     edit strip = counters.chunk(strip_of(purchase.owner, count), best_seller_count)
     for k in 0..best_seller_count {
-      strip[k] = if (bits >> k) & 1 == 1 { strip[k].saturating_add(1) } else { strip[k] }
+      strip[k] = if (bits >> k) & 1 == 1 { raised(strip[k], 1) } else { strip[k] }
     }
   }
 }
@@ -60,9 +66,7 @@ pub fn Strips.add_together(edit self, together: Together, shard: Int) {
   for owner in shard..best_seller_count by shard_count {
     number = strip_of(u32(owner), @counters.size / best_seller_count)
     edit strip = @counters.chunk(number, best_seller_count)
-    for k in 0..owner {
-      strip[k] = strip[k].saturating_add(u8(min(together[owner][k], 0xff)))
-    }
+    for k in 0..owner { strip[k] = raised(strip[k], together[owner][k]) }
   }
 }
 

@@ -81,6 +81,7 @@ pub fn filter(
   affordable = affordable_buckets(allowance, strip_count, width)
   fewest = 2 + min(input_bytes, 1 << 18) * least_buckets_per_byte / shard_count
 
+  // The load is kept well below the minimum count. These ratios were found by timing.
   var load = min(F64(min_count) / 5.5, 8.0 + F64(min(min_count, 0xffff)) / 16.0)
   loop {
     forecast = sample.forecast(block_count, 0.6 * load)

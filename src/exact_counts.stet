@@ -1,5 +1,4 @@
 // Exact counts of any size, which take two bytes each until they outgrow them.
-import hint
 import masks
 
 pub type ExactCounts {
@@ -49,7 +48,6 @@ pub inline fn ExactCounts.add_bits(edit self, first: Int, bits: u64) {
 }
 
 fn ExactCounts.carry(edit self, at: Int, amount: Size) {
-  hint.no_inline()
   @high.get_or_insert(at, 0) += amount
   @last_high = max(@last_high, at)
 }

@@ -1,7 +1,7 @@
 // The hash that sends each pair without a best seller to one of its shard's buckets.
 //
-// Most of these pairs are of popular products. So each product has a *row* of buckets, one
-// for each of the first few after the best sellers, as far as the sample says that they're worth
+// Most of these pairs are of popular products. So each product has a *row* of buckets, one for each
+// of the first few products after the best sellers, as far as the sample says that they're worth
 // it. The rows stay in the cache, and no rare pair shares their buckets. The other pairs are
 // scattered over the buckets that follow the rows.
 import cpu/simd512
@@ -79,6 +79,7 @@ inline fn bucket_in(row: Row, scattered: Scattered, rotation: u32, partner: Prod
   if position < row.width { row.start +% position } else { elsewhere }
 }
 
+// The tests compare the batches with this.
 pub fn Layout.bucket_of(self, owner: ProductId, partner: ProductId) -> u32 {
   bucket_in(@row(owner), @scattered(), @scattered().rotation(owner), partner)
 }
