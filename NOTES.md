@@ -4,9 +4,13 @@
 - **Is a frequent pair printed if it isn't a suggestion?** The spec says that no pair that reaches
   the minimum count is missed, and also that a companion has to beat its general popularity. Every
   such pair is found, but only the suggestions are printed unless `--all` is given.
-- **What does the memory allowance cover?** Here it's all that grows with the number of pairs: the
-  counters, the bits, the exact table and the pairs that wait to be printed. The list of products
-  and the buffers for input and output come on top of it.
+- **What does the memory allowance cover?** Here it's all that grows with the number of pairs or
+  baskets: the counters, the bits, the exact counts, the pairs that wait to be printed and any
+  baskets that are kept for the second pass. The list of products and the buffers for input and
+  output come on top of it. A buffer for output holds at least all of one product's lines.
+- **May a popular pair have a bucket to itself?** The spec says that pairs go into anonymous hash
+  buckets. Every pair does go to a counter with no key, and is counted exactly only if its bit is
+  set. But the hash is shaped by a sample of the file, so that popular pairs don't share.
 - **What does the input look like?** The spec doesn't say. It's a UTF-8 file with a basket on each
   line. There's no quoting, so a name such as `süt 1,5 L` needs another separator than the comma.
 
@@ -33,3 +37,7 @@
   in what order, so a suggestion can show 1.00.
 - A change to the file is noticed by its size and its time of modification, at the end of each pass.
   The lines that earlier passes printed are right for the file as it was.
+- The baskets that were kept in memory aren't read again, but the second pass still fails if the
+  file has changed.
+- The buckets and survivors that `--stats` counts depend on the allowance and the sample. A pass may
+  end early although its pairs would just have fit, since the room is divided by estimates.
