@@ -13,6 +13,11 @@
   set. But the hash is shaped by a sample of the file, so that popular pairs don't share.
 - **What does the input look like?** The spec doesn't say. It's a UTF-8 file with a basket on each
   line. There's no quoting, so a name such as `süt 1,5 L` needs another separator than the comma.
+- **Is it worth reading the file again to notice a write that leaves no trace?** Text that's read
+  twice is compared by checksum, whatever the file's times say. But baskets that were kept in memory
+  are compared only if the system has recorded a change, which it does even when the time of
+  modification is put back. It may not for a write through a memory mapping, or on a FAT disk. Such a
+  write during the first pass could give the counts of a mix of both versions.
 
 ## Rules that must always hold
 1. No pair that's in at least the minimum number of baskets is missed.
@@ -35,9 +40,8 @@
 - Companions with the same lift go by their count, highest first, and then by name.
 - Lift is rounded to two places, with a half going up. The exact value decides what's suggested and
   in what order, so a suggestion can show 1.00.
-- A change to the file is noticed by its size and its time of modification, at the end of each pass.
-  The lines that earlier passes printed are right for the file as it was.
-- The baskets that were kept in memory aren't read again, but the second pass still fails if the
-  file has changed.
+- A new size or time of modification counts as a change, at the end of any pass, even one that used
+  kept baskets. A new name or mode doesn't, but each pass then reads the file once more to make
+  sure. The lines that earlier passes printed are right for the file as it was.
 - The buckets and survivors that `--stats` counts depend on the allowance and the sample. A pass may
   end early although its pairs would just have fit, since the room is divided by estimates.

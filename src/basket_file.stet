@@ -2,8 +2,15 @@
 //
 // The file is cut into blocks of equal size, and a line belongs to the block that it starts in. So
 // any block can be read without the ones before it.
+//
+// The passes' counts belong together only if they read the same text. A file's size and times can't
+// promise that, so the first pass keeps a checksum of each block, which every later read must
+// match.
 import cores
+import crc
+import file_details
 import io
+import unix
 
 const byte_order_mark: [u8] = [0xef, 0xbb, 0xbf]
 
@@ -20,14 +27,19 @@ const overhang_bytes = 1 << 11
 
 type BlockBytes = Int where 1 <= it <= 1 << 30
 
-pub type BasketFile { file: io.File, when_opened: io.Stat, block_bytes: BlockBytes }
+pub type BasketFile {
+  file: io.File,
+  when_opened: unix.Metadata,
+  block_bytes: BlockBytes,
+  checksums: List<u64> = [],  // Of the blocks that the first pass has read.
+}
 
 // A pipe can't be read twice, and nor can a terminal.
 pub type NotRegular {}
 
 pub fn BasketFile.open(path: Path, block_bytes: BlockBytes = default_block_bytes) -> BasketFile {
   file = io.open(path)
-  when_opened = file.stat()
+  when_opened = file_details.metadata_of(file)
   if when_opened.kind is :folder { fail file.error(:is_folder) }
   if when_opened.kind is not :file { fail NotRegular {} }
   BasketFile { file, when_opened, block_bytes }
@@ -37,22 +49,21 @@ pub fn BasketFile.size(self) -> Size { @when_opened.size }
 
 pub fn BasketFile.block_count(self) -> Size { @size().ceil_div(@block_bytes) }
 
-// Visits the numbers of the blocks, a batch at a time. It then fails if the file has changed since
-// it was opened, because the passes' counts wouldn't belong together.
-pub fn BasketFile.each_batch<E>(self, visit: fn([Int]) fails E) {
-  var first = 0
+// Returns the numbers of the blocks, in the batches that every pass goes through.
+pub fn BasketFile.batches(self) -> List<List<Int>> {
+  var batches = List<List<Int>>(), first = 0
   while first < @block_count() {
     size = min((first / 3).clamp(fewest_per_batch, most_per_batch), @block_count() - first)
-    visit(List.filled_by(size, n => first + n))
+    batches.push(List.filled_by(size, n => first + n))
     first += size
   }
 
-  now = @file.stat()
-  if now.size != @size() or now.modified != @when_opened.modified { fail @file.error(:changed) }
+  batches
 }
 
-// Returns what `convert` makes of each block's whole lines.
-pub inline fn BasketFile.map_blocks<R: Copy + Owned>(
+// Returns what `convert` makes of each block's whole lines. Nothing checks that they're the lines
+// that the passes see, so no count may depend on them.
+pub inline fn BasketFile.peek<R: Copy + Owned>(
   self,
   numbers: [Int],
   convert: concurrent fn([u8]) -> R,
@@ -61,6 +72,48 @@ pub inline fn BasketFile.map_blocks<R: Copy + Owned>(
     (bytes, start) = @read_block(number)
     convert(bytes[start..])
   })
+}
+
+// Does the same for the first pass's next batch, and keeps the checksums.
+pub inline fn BasketFile.read_first<R: Copy + Owned>(
+  edit self,
+  numbers: [Int],
+  convert: concurrent fn([u8]) -> R,
+) -> List<R> {
+  require every n, number in numbers { number == @checksums.size + n }
+
+  var blocks = List<R>()
+  for (checksum, block) in take @peek(numbers, text => (crc.crc64(0, text), convert(text))) {
+    @checksums.push(checksum)
+    blocks.push(block)
+  }
+
+  blocks
+}
+
+// Does the same for a later pass, but fails before converting a block that isn't as it was.
+pub inline fn BasketFile.read_again<R: Copy + Owned>(
+  self,
+  numbers: [Int],
+  convert: concurrent fn([u8]) -> R,
+) -> List<R> {
+  cores.map(numbers, number => {
+    (bytes, start) = @read_block(number)
+    if crc.crc64(0, bytes[start..]) != @checksums[number] { fail @file.error(:changed) }
+    convert(bytes[start..])
+  })
+}
+
+// Every pass ends with this, since it may have read a block before that changed, or used kept
+// baskets in its place.
+pub fn BasketFile.fail_if_changed(self) {
+  now = file_details.metadata_of(@file)
+  if now.size != @size() or now.modified != @when_opened.modified { fail @file.error(:changed) }
+
+  // A writer can't put this time back. But a new name or mode moves it too, so the text decides.
+  if now.changed != @when_opened.changed {
+    for numbers in @batches() { _ = @read_again(numbers, text => text.size) }
+  }
 }
 
 // Returns bytes that end with the block's lines, and where the first of them starts.

@@ -3,15 +3,31 @@ import tasks
 
 with Fs, Disk, FileInfo, FileControl = FakeDisk.new()
 
-fn BasketFile.blocks(self) -> List<Text> {
+fn BasketFile.first_pass(edit self) -> List<Text> {
   var blocks = List<Text>()
-  @each_batch(numbers => blocks.append(@map_blocks(numbers, block => block.utf8_lossy())))
+  for numbers in @batches() {
+    blocks.append(@read_first(numbers, block => block.utf8_lossy()))
+  }
+
+  @fail_if_changed()
   blocks
 }
 
 fn blocks_of(text: Str, block_bytes: Size) -> List<Text> {
   io.save("baskets", text)
-  BasketFile.open("baskets", block_bytes).blocks().filter(block => not block.is_empty())
+  var file = BasketFile.open("baskets", block_bytes)
+  blocks = file.first_pass()
+  expect file.read_again(file.batches().flatten(), block => block.utf8_lossy()) == blocks
+  blocks.filter(block => not block.is_empty())
+}
+
+// Returns a file of two blocks.
+fn after_first_pass() -> BasketFile {
+  io.save("baskets", "a,b\nc,d\n")
+  var file = BasketFile.open("baskets", 4)
+  _ = file.first_pass()
+  _ = tasks.sleep(1s)  // A file's time goes up in steps, and reading takes no simulated time.
+  file
 }
 
 test "the blocks are whole lines, and add up to the file" (line_sizes: List<u8>, block_bytes: u8) {
@@ -33,11 +49,7 @@ test "a byte-order mark is dropped from the start of the file" {
 }
 
 test "a pass fails if the file has changed since it was opened" {
-  io.save("baskets", "a,b\nc,d\n")
-  file = BasketFile.open("baskets")
-  _ = file.blocks()
-
-  _ = tasks.sleep(1s)  // A file's time goes up in steps, and reading takes no simulated time.
+  file = after_first_pass()
   writer = io.open_to_write("baskets")
   match each(0..3) {
     0 => writer.add("e\n")
@@ -45,13 +57,27 @@ test "a pass fails if the file has changed since it was opened" {
     else => writer.write_at(0, "x")
   }
 
-  expect file.blocks() fails io.Error { reason: :changed, .. }
+  expect file.fail_if_changed() fails io.Error { reason: :changed, .. }
+}
+
+test "a change to any byte is noticed, even if the time is put back" {
+  file = after_first_pass()
+  io.open_to_write("baskets").write_at(each(0..8), "x")
+  file_details.set_times("baskets", file.when_opened.modified, file.when_opened.accessed)
+  expect file.read_again([0, 1], block => block.size) fails io.Error { reason: :changed, .. }
+  expect file.fail_if_changed() fails io.Error { reason: :changed, .. }
+}
+
+test "a new name or mode isn't a change" {
+  file = after_first_pass()
+  if each(false, true) { io.rename("baskets", "old") } else { file_details.chmod("baskets", 0o400) }
+  expect file.fail_if_changed() succeeds
 }
 
 test "a failed read isn't taken for the end of the file" {
   io.save("baskets", "a,b\nc,d\n")
   file = BasketFile.open("baskets", 4)
-  _ = file.map_blocks([0], block => block.size)
+  _ = file.peek([0], block => block.size)
   Disk.read_at.answer_next(:failed(:denied))
-  expect file.map_blocks([1], block => block.size) fails io.Error { reason: :denied, .. }
+  expect file.peek([1], block => block.size) fails io.Error { reason: :denied, .. }
 }

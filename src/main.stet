@@ -55,18 +55,19 @@ Memory is FromText {
 type OutputLost { cause: io.Error }
 
 fn run(options: Options) {
-  file = BasketFile.open(options.file.path())
+  var file = BasketFile.open(options.file.path())
   sampled = take_sample(file, options)
   filter =
     budget.filter(options.memory.bytes, options.min_count, sampled, file.size(), file.block_count())
   if filter.wants_huge_pages() { cores.use_huge_pages() }
   var kept = Kept.new(filter.room_for_baskets)
   var first_pass = FirstPass.new(sampled.catalog, filter.layouts, filter.strips, options.min_count)
-  file.each_batch(numbers => {
-    blocks = file.map_blocks(numbers, text => Parsed.of(parse(text, options, first_pass.catalog)))
+  for numbers in file.batches() {
+    blocks = file.read_first(numbers, text => Parsed.of(parse(text, options, first_pass.catalog)))
     kept.offer(first_pass.add(blocks))
-  })
+  }
 
+  file.fail_if_changed()
   survey = first_pass.finish()
   if options.stats { io.print_error("pass 1: {survey.summary()}") }
 
@@ -94,6 +95,13 @@ fn count_exactly(
   first: Size,
   end: Size,
 ) -> (Counted, Plan) {
+  // It reads only what's compared with the first pass's text, and gives no counts for a file that
+  // was found to have changed.
+  claim never uses files except [BasketFile.read_again, BasketFile.fail_if_changed]
+  claim if succeeds {
+    BasketFile.fail_if_changed returned _ and BasketFile.read_again never failed
+  }
+
   (allowance, products) = (options.memory.bytes, u32(survey.frequent.size))
   scattered = filter.likely_survivors(survey.busy_scattered(), survey.min_count)
   room = budget.room_for_counts(allowance, survey.bit_bytes(), scattered, products)
@@ -104,19 +112,20 @@ fn count_exactly(
   plan = budget.plan(allowance, taken + kept.bytes, products)
 
   var pass = ExactPass.new(survey, counts, plan, first, end)
-  file.each_batch(numbers => {
+  for numbers in file.batches() {
     batch = kept.next()
-      else file.map_blocks(numbers, text => Baskets.of(parse(text, options, survey.catalog)))
+      else file.read_again(numbers, text => Baskets.of(parse(text, options, survey.catalog)))
     pass.add(batch, survey)
-  })
+  }
 
+  file.fail_if_changed()
   (pass.finish(survey.min_count), plan)
 }
 
 fn take_sample(file: BasketFile, options: Options) -> Sample {
   var found = Sample.new()
   for numbers in sample.batches(file.block_count()) {
-    found.add(file.map_blocks(numbers, text => parse(text, options, found.catalog)))
+    found.add(file.peek(numbers, text => parse(text, options, found.catalog)))
   }
 
   found.ranked()

@@ -29,20 +29,37 @@ tail -n +2 roomy | sort | cmp - expected
 cmp roomy tight
 [ "$(wc -l < stats)" -gt 4 ] || fail "expected extra passes, but got: $(cat stats)"
 
-# Once the second pass has begun to print, a full pipe holds the program back while the file is
-# changed. What it prints before it notices still has to be right.
-{
-  code=0
-  "$PROGRAM" baskets --min-count 3 --memory 1M 2> err || code=$?
-  echo "$code" > code
-} | {
-  read -r header
-  read -r first_line
-  echo 'çay 0,ekmek 0' >> baskets
-  cat > partial
+# Once the second pass has begun to print, a full pipe holds the program back while a command
+# changes the file. What it prints before it notices still has to be right.
+expect_noticed() {
+  cp -p baskets changing
+  {
+    code=0
+    "$PROGRAM" changing --min-count 3 --memory 1M 2> err || code=$?
+    echo "$code" > code
+  } | {
+    read -r header
+    read -r first_line
+    "$1"
+    cat > partial
+  }
+  [ "$(cat code)" -eq 2 ] && grep -q changed err || fail "$1 went unnoticed: $(cat code err)"
+  tail -n +3 roomy | head -n "$(wc -l < partial)" | cmp - partial
 }
-[ "$(cat code)" -eq 2 ] && grep -q changed err || fail "a change went unnoticed: $(cat code err)"
-tail -n +3 roomy | head -n "$(wc -l < partial)" | cmp - partial
+
+# This keeps the file's size, and puts its time of modification back.
+overwrite_start() {
+  cat 1<> changing
+  touch -r baskets changing
+}
+
+add_a_basket() { echo 'çay 0,ekmek 0' >> changing; }
+blank_a_megabyte() { head -c 1000000 /dev/zero | tr '\0' '\n' | overwrite_start; }
+repeat_a_pair() { yes 'çay 996,ekmek 996' | head -n 50000 | overwrite_start; }
+
+expect_noticed add_a_basket
+expect_noticed blank_a_megabyte
+expect_noticed repeat_a_pair
 
 # Two baskets of several megabytes each have the same thousand products, 400 times over.
 awk 'BEGIN {
