@@ -49,11 +49,15 @@ pub fn BasketFile.size(self) -> Size { @when_opened.size }
 
 pub fn BasketFile.block_count(self) -> Size { @size().ceil_div(@block_bytes) }
 
-// Returns the numbers of the blocks, in the batches that every pass goes through.
-pub fn BasketFile.batches(self) -> List<List<Int>> {
+// Returns the numbers of the blocks, in batches of at most `limit`, unless that's very few.
+pub fn BasketFile.batches(self, limit: Size = most_per_batch) -> List<List<Int>> {
+  // A pass has every block once, and in order.
+  claim result.flat_map(batch => batch) == range_list(0, @block_count())
+
   var batches = List<List<Int>>(), first = 0
   while first < @block_count() {
-    size = min((first / 3).clamp(fewest_per_batch, most_per_batch), @block_count() - first)
+    wanted = min(first / 3, limit).clamp(fewest_per_batch, most_per_batch)
+    size = min(wanted, @block_count() - first)
     batches.push(List.filled_by(size, n => first + n))
     first += size
   }

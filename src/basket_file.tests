@@ -81,3 +81,10 @@ test "a failed read isn't taken for the end of the file" {
   Disk.read_at.answer_next(:failed(:denied))
   expect file.peek([1], block => block.size) fails io.Error { reason: :denied, .. }
 }
+
+test "the batches grow to their limit, but are never tiny" {
+  io.save("baskets", "\n".repeat(2000))
+  file = BasketFile.open("baskets", 1)
+  largest = [0, 40, 1000].map(limit => file.batches(limit).map(batch => batch.size).max() else 0)
+  expect largest == [fewest_per_batch, 40, most_per_batch]
+}

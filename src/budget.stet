@@ -53,8 +53,15 @@ fn bucket_bytes(count: BucketCount, width: Width) -> Int {
   (count * width.bits).ceil_div(8) + count.ceil_div(64) * 8
 }
 
-// The first pass's shape. `load` is how many pairs a scattered bucket is expected to get.
-pub data Filter { layouts: List<Layout>, strips: Size, load: F64, room_for_baskets: Size }
+// The first pass's shape. `load` is how many pairs a scattered bucket is expected to get. The later
+// passes have to use the same batches, since those are what's kept.
+pub data Filter {
+  layouts: List<Layout>,
+  strips: Size,
+  load: F64,
+  room_for_baskets: Size,
+  blocks_per_batch: Size,
+}
 
 // Huge pages speed up a large filter, but they take more memory, so it has to have some to spare.
 pub fn Filter.wants_huge_pages(self) -> Bool {
@@ -95,11 +102,17 @@ pub fn filter(
         load: max(forecast.other_pairs, 0.0) / F64(shard_count * (size - in_rows)),
         room_for_baskets: allowance
           - shard_count * (strip_count * strip_bytes + bucket_bytes(size, width)),
+        blocks_per_batch: blocks_per_batch(allowance, sample),
       }
     }
 
     load *= 1.2
   }
+}
+
+// The batch that's being counted comes on top of the allowance, so a small one gets small batches.
+fn blocks_per_batch(allowance: Allowance, sample: Sample) -> Size {
+  min(allowance / 2, 16 << 20) / max(sample.bytes_per_block(), 1)
 }
 
 // Returns how many bytes each shard's exact counts may take, apart from its table. `bit_bytes` is

@@ -62,7 +62,7 @@ fn run(options: Options) {
   if filter.wants_huge_pages() { cores.use_huge_pages() }
   var kept = Kept.new(filter.room_for_baskets)
   var first_pass = FirstPass.new(sampled.catalog, filter.layouts, filter.strips, options.min_count)
-  for numbers in file.batches() {
+  for numbers in file.batches(filter.blocks_per_batch) {
     blocks = file.read_first(numbers, text => Parsed.of(parse(text, options, first_pass.catalog)))
     kept.offer(first_pass.add(blocks))
   }
@@ -112,7 +112,7 @@ fn count_exactly(
   plan = budget.plan(allowance, taken + kept.bytes, products)
 
   var pass = ExactPass.new(survey, counts, plan, first, end)
-  for numbers in file.batches() {
+  for numbers in file.batches(filter.blocks_per_batch) {
     batch = kept.next()
       else file.read_again(numbers, text => Baskets.of(parse(text, options, survey.catalog)))
     pass.add(batch, survey)

@@ -1,0 +1,50 @@
+#!/bin/sh
+# Measures the peak memory of the built program, $PROGRAM. Each input strains one use of memory, and
+# would go well over its limit if that use ignored the allowance.
+set -eu
+export LC_ALL=C
+
+# Each core has its own buffers, so the limits are for this many.
+export STET_CORES=4
+
+if ! /usr/bin/time -f %M -o peak true 2> /dev/null; then
+  echo "it needs GNU time" > "$SKIP_FILE"
+  exit 0
+fi
+
+# expect_within ALLOWANCE EXTRA FILE [OPTIONS], where the sizes are in megabytes. The extra is for
+# the list of products, the buffers and the allocator's slack.
+expect_within() {
+  allowance=$1
+  limit=$(($1 + $2))
+  shift 2
+  /usr/bin/time -f %M -o peak "$PROGRAM" "$@" --memory "${allowance}M" > /dev/null
+  echo "$* --memory ${allowance}M: $(($(cat peak) / 1024))M, where the limit is ${limit}M"
+  [ "$(cat peak)" -le $((limit * 1024)) ]
+}
+
+# Twelve million baskets of four products, out of 1,000. Parsed, they take over 200M, so they strain
+# the batches and the kept baskets.
+awk 'BEGIN {
+  srand(1)
+  for (i = 0; i < 500000; i++) {
+    printf "%d,%d,%d,%d\n", rand() * 1000, rand() * 1000, rand() * 1000, rand() * 1000
+  }
+}' > part
+for _ in $(seq 24); do cat part; done > small_baskets
+expect_within 2 40 small_baskets --min-count 1000
+expect_within 64 64 small_baskets --min-count 1000
+rm small_baskets
+
+# Baskets of 200 products, out of 20,000. Each is bought twice, so 11 million pairs are frequent.
+# They strain the counters, the exact counts and the lines that wait to be printed.
+awk 'BEGIN {
+  srand(2)
+  for (i = 0; i < 600; i++) {
+    line = ""
+    for (k = 0; k < 200; k++) line = line int(rand() * 20000) ","
+    print line "\n" line
+  }
+}' > large_baskets
+expect_within 8 40 large_baskets --min-count 2
+expect_within 64 64 large_baskets --min-count 2
