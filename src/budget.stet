@@ -16,7 +16,8 @@ pub type Allowance = Int where 1 << 10 <= it <= 1 << 48
 // In case the sample misleads, a file gets this many buckets for each of its first 256K bytes.
 const least_buckets_per_byte = 4
 
-pub type TableCount = Int where 1 <= it <= shard_count
+// Each table serves the same number of shards.
+pub type TableCount = Int where 1 <= it <= shard_count and shard_count % it == 0
 
 // A line that waits to be printed takes this many of the spare slots.
 pub const slots_per_line = 2

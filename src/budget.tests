@@ -41,3 +41,7 @@ test "baskets are kept only in what the tables aren't expected to need" {
     == 900_000 - 144_000 - 12_800
   expect room_for_baskets(1_000_000, 100_000, shape.likely_survivors(10_000, 10), 100) == 0
 }
+
+test "the tables always divide the shards evenly" {
+  expect List.filled_by(20, n => n).filter(n => TableCount.of(n) is not none) == [1, 2, 4, 8, 16]
+}

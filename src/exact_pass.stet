@@ -38,10 +38,25 @@ pub fn ExactPass.new(
   first: Size,
   end: Size,
 ) -> ExactPass {
+  require shards.size == shard_count
+
+  // Each shard's counts are in just one tally, and at the position that `count` works out.
+  claim every number, tally in result.tallies {
+    result.tallies.size * tally.shards.size == shard_count
+      and identical(tally.shards, (old shards)[number * tally.shards.size..][..tally.shards.size])
+  }
+
   place_bits = max(survey.frequent.size.bit_width(), 1)
   var tallies = List<Tally>()
+  per_table = shard_count / plan.table_count
   for number in reverse 0..plan.table_count {
-    own = shards.split_off(number * shard_count / plan.table_count)
+    invariant tallies.size == plan.table_count - number
+    invariant identical(shards, (old shards)[..number * per_table])
+    invariant every n, tally in tallies {
+      identical(tally.shards, (old shards)[(number + n) * per_table..][..per_table])
+    }
+
+    own = shards.split_off(number * per_table)
     table = RangeTable { pairs: PairTable.new(plan.slots_per_table, place_bits), first, end }
     tallies.insert(0, Tally { shards: own, table })
   }
