@@ -24,7 +24,15 @@ pub type BusyStrips { bits: List<u64> }
 // and `left_out` is how many of their buckets were busy.
 pub type StripCounts { counts: ExactCounts, pub readonly left_out: Size }
 
+// A strip has a byte and a bit for each best seller.
+pub const strip_bytes = best_seller_count + best_seller_count / 8
+
+// What they take at their peak, when their bits have just been made.
+pub spec fn Strips.peak_bytes(self) -> Int { @counters.size + @counters.size / 8 }
+
 pub fn Strips.new(count: Size) -> Strips {
+  claim result.peak_bytes() == count * strip_bytes
+
   Strips { counters: List.filled(count * best_seller_count, u8(0)) }
 }
 
@@ -86,11 +94,15 @@ pub inline fn BusyStrips.partners(self, owner: ProductId) -> u64 {
 
 pub fn BusyStrips.size(self) -> Int { @bits.size * best_seller_count }
 
+pub fn BusyStrips.bytes(self) -> Size { 8 * @bits.size }
+
 pub fn BusyStrips.count(self) -> Int { @bits.sum(word => word.count_ones()) }
 
 // Covers as many of the shard's first `rows` products as fit in `room` bytes, and as long as they
 // have enough survivors between them to be worth a strip each.
 pub fn StripCounts.new(busy: BusyStrips, shard: Int, rows: Size, room: Size) -> StripCounts {
+  claim result.bytes() <= room
+
   affordable = room / (bytes_each * best_seller_count)
   var survivors = 0, covered = 0, in_covered = 0
   for row in 0..rows {

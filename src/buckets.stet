@@ -3,7 +3,7 @@
 // needn't be counted exactly.
 import masks
 import cpu/simd
-import ./layout { Batch, Layout, fetch_ahead }
+import ./layout { Batch, BucketCount, Layout, fetch_ahead }
 import ./purchases { Purchases }
 
 // A counter stops when it's full instead of wrapping, so a full one stands for any larger count.
@@ -20,11 +20,25 @@ pub fn Width.for_count(min_count: Int) -> Width {
 
 // A byte holds two counters of four bits, with the first in its low half.
 pub type Counters { layout: Layout, min_count: Int, bytes: List<u8> }
+  claim @bytes.size == (@layout.size * Width.for_count(@min_count).bits).ceil_div(8)
 
 // One bit for each bucket, which is set if a frequent pair could be in it.
 pub type BusyBuckets { pub readonly layout: Layout, words: List<u64> }
+  claim @words.size == @layout.size.ceil_div(64)
+
+// Returns how much this many counters take, together with their bits.
+pub fn bytes_for(count: BucketCount, width: Width) -> Int {
+  (count * width.bits).ceil_div(8) + count.ceil_div(64) * 8
+}
+
+// What they take at their peak, when their bits have just been made.
+pub spec fn Counters.peak_bytes(self) -> Int { @bytes.size + 8 * @layout.size.ceil_div(64) }
+
+pub fn BusyBuckets.bytes(self) -> Size { 8 * @words.size }
 
 pub fn Counters.new(take layout: Layout, min_count: Int) -> Counters {
+  claim result.peak_bytes() == bytes_for(layout.size, Width.for_count(min_count))
+
   size = (layout.size * Width.for_count(min_count).bits).ceil_div(8)
   Counters { layout, min_count, bytes: List.filled(size, u8(0)) }
 }

@@ -3,8 +3,11 @@
 // strips. What's left goes to the exact tables and to some spare room, which holds a table's old
 // slots while it grows, and then the companions that wait to be printed. Baskets are kept for the
 // second pass in what none of those is expected to need.
-import ./baskets { best_seller_count }
+import ./best_sellers { strip_bytes }
 import ./buckets { Width }
+import ./counted { ShardCounts, new_counts }
+import ./first_pass { Survey }
+import ./kept { Kept }
 import ./layout { BucketCount, Layout }
 import ./pair_table { capacity, last_growth, slot_bytes }
 import ./purchases { shard_count }
@@ -24,9 +27,6 @@ pub const slots_per_line = 2
 
 pub data Plan { table_count: TableCount, slots_per_table: Size, spare_slots: Size }
 
-// A strip has a byte and a bit for each best seller.
-const strip_bytes = best_seller_count + best_seller_count / 8
-
 // Returns how many strips each shard gets.
 fn strips(allowance: Allowance, sample: Sample, input_bytes: Size) -> Size {
   claim result <= most_strips(allowance)
@@ -44,14 +44,10 @@ fn affordable_buckets(allowance: Allowance, strip_count: Size, width: Width) -> 
   require strip_count <= most_strips(allowance)
 
   // The counters and their bits fit together.
-  claim shard_count * (strip_count * strip_bytes + bucket_bytes(result, width)) <= allowance
+  claim shard_count * (strip_count * strip_bytes + buckets.bytes_for(result, width)) <= allowance
 
   // The last byte of counters and the last word of bits may be partly unused.
   min((allowance / shard_count - strip_count * strip_bytes - 10) * 8 / (width.bits + 1), 1 << 31)
-}
-
-fn bucket_bytes(count: BucketCount, width: Width) -> Int {
-  (count * width.bits).ceil_div(8) + count.ceil_div(64) * 8
 }
 
 // The first pass's shape. `load` is how many pairs a scattered bucket is expected to get. The later
@@ -84,6 +80,12 @@ pub fn filter(
   input_bytes: Size,
   block_count: Size,
 ) -> Filter {
+  // The first pass's counters, their bits and the kept baskets fit the allowance together.
+  claim first_pass.bytes_for(result.layouts, result.strips, Width.for_count(min_count))
+      + result.room_for_baskets
+    <= allowance
+  claim result.layouts.size == shard_count
+
   width = Width.for_count(min_count)
   strip_count = strips(allowance, sample, input_bytes)
   affordable = affordable_buckets(allowance, strip_count, width)
@@ -102,7 +104,7 @@ pub fn filter(
         strips: strip_count,
         load: max(forecast.other_pairs, 0.0) / F64(shard_count * (size - in_rows)),
         room_for_baskets: allowance
-          - shard_count * (strip_count * strip_bytes + bucket_bytes(size, width)),
+          - shard_count * (strip_count * strip_bytes + buckets.bytes_for(size, width)),
         blocks_per_batch: blocks_per_batch(allowance, sample),
       }
     }
@@ -116,38 +118,63 @@ fn blocks_per_batch(allowance: Allowance, sample: Sample) -> Size {
   min(allowance / 2, 16 << 20) / max(sample.bytes_per_block(), 1)
 }
 
+// Divides the allowance for a later pass, and forgets any kept baskets that there's no room for.
+pub fn for_exact_pass(
+  allowance: Allowance,
+  survey: Survey,
+  shape: Filter,
+  edit kept: Kept,
+) -> (List<ShardCounts>, Plan) {
+  // It all fits the allowance, unless the bits leave too little for one product's companions. Then
+  // the tables get just enough for those, and nothing else gets anything.
+  claim survey.bit_bytes() + besides_tables(result.0, kept) + slots_in(result.1) * slot_bytes
+      <= allowance
+    or (besides_tables(result.0, kept) == 0 and slots_in(result.1) <= 4 * survey.frequent.size + 2)
+
+  products = u32(survey.frequent.size)
+  scattered = shape.likely_survivors(survey.busy_scattered(), survey.min_count)
+  counts = new_counts(survey, room_for_counts(allowance, survey.bit_bytes(), scattered, products))
+  taken = survey.bit_bytes() + counts.sum(own => own.bytes())
+  survivors = scattered + counts.sum(own => own.strips.left_out)
+  kept.trim(room_for_baskets(allowance, taken, survivors, products))
+  (counts, plan(allowance, taken + kept.bytes, products))
+}
+
+spec fn besides_tables(counts: [ShardCounts], kept: Kept) -> Int {
+  counts.sum(own => own.bytes()) + kept.bytes
+}
+
+// The most slots that one product's companions can need, in a table and waiting to be printed.
+fn slots_for_one_product(products: u32) -> Size { 4 * Int(products) + 2 }
+
 // Returns how many bytes each shard's exact counts may take, apart from its table. `bit_bytes` is
 // what the buckets' bits take, `survivors` is how many are expected in the tables, and `products`
 // is the number of frequent products.
-pub fn room_for_counts(
-  allowance: Allowance,
-  bit_bytes: Size,
-  survivors: Size,
-  products: u32,
-) -> Size {
+fn room_for_counts(allowance: Allowance, bit_bytes: Size, survivors: Size, products: u32) -> Size {
   require bit_bytes <= allowance
 
   // They get nothing that the tables need for one product's companions.
   claim result == 0
-    or bit_bytes + shard_count * result + 4 * Int(products) * slot_bytes <= allowance
+    or bit_bytes + shard_count * result + slots_for_one_product(products) * slot_bytes <= allowance
 
   // They're for every product, so in a long run of passes they'd mostly be for ones out of range.
   left = allowance - bit_bytes
   if survivors * slot_bytes > 10 * left { return 0 }
-  max(min(left * 3 / 5, left - 4 * Int(products) * slot_bytes), 0) / shard_count
+  max(min(left * 3 / 5, left - slots_for_one_product(products) * slot_bytes), 0) / shard_count
 }
 
 // Returns how many bytes of baskets the second pass may start with. `taken` is what its bits and
 // counts take.
-pub fn room_for_baskets(allowance: Allowance, taken: Size, survivors: Size, products: u32) -> Size {
+fn room_for_baskets(allowance: Allowance, taken: Size, survivors: Size, products: u32) -> Size {
   // They get nothing that the tables need for one product's companions.
-  claim result == 0 or taken + result + 4 * Int(products) * slot_bytes <= allowance
+  claim result == 0 or taken + result + slots_for_one_product(products) * slot_bytes <= allowance
 
-  max(allowance - taken - (3 * survivors + shard_count * Int(products)) * slot_bytes, 0)
+  for_tables = 3 * survivors + max(shard_count * Int(products), slots_for_one_product(products))
+  max(allowance - taken - for_tables * slot_bytes, 0)
 }
 
 // `taken` is what the rest of the pass has taken.
-pub fn plan(allowance: Allowance, taken: Size, products: u32) -> Plan {
+fn plan(allowance: Allowance, taken: Size, products: u32) -> Plan {
   require taken <= allowance
 
   // There's always room for one product's companions, so every pass gets somewhere.

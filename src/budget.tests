@@ -30,7 +30,7 @@ test "the buckets fit the allowance, however many the sample asks for" (kilobyte
 
 test "the counts get most of what the bits leave, unless the tables need it" {
   expect room_for_counts(1_000_064, 64, 1000, 100) * shard_count == 600_000
-  expect room_for_counts(1_000_064, 64, 1000, 30_000) * shard_count == 40_000
+  expect room_for_counts(1_000_064, 64, 1000, 30_000) * shard_count == 39_984
   expect room_for_counts(1_000_064, 64, 1000, 40_000) == 0
   expect room_for_counts(1_000_064, 64, 1_300_000, 100) == 0
 }

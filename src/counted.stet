@@ -6,16 +6,18 @@ import ./best_sellers { StripCounts }
 import ./catalog { ProductId }
 import ./first_pass { Survey, no_place }
 import ./pair_table { PairCounts }
-import ./purchases { product_in, row_of, rows_before, shard_of }
+import ./purchases { product_in, row_of, rows_before, shard_count, shard_of }
 import ./row_counts { RowCounts }
 
 // One shard's exact counts, apart from those in a table.
 pub data ShardCounts { rows: RowCounts, strips: StripCounts }
 
-// Returns each shard's counters for a pass, which take at most `room` bytes each.
+// Returns each shard's counters for a pass.
 pub fn new_counts(survey: Survey, room: Size) -> List<ShardCounts> {
+  claim result.size == shard_count and every counts in result { counts.bytes() <= room }
+
   strip_count = row_of(survey.frequent.max() else 0) + 1
-  parallel.filled_by(survey.busy.size, shard => {
+  parallel.filled_by(shard_count, shard => {
     rows = RowCounts.new(survey.busy[shard], room)
     strips = StripCounts.new(survey.busy_strips[shard], shard, strip_count, room - rows.bytes())
     ShardCounts { rows, strips }

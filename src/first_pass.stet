@@ -2,8 +2,8 @@
 import parallel
 import ./baskets { Baskets, best_seller_count }
 import ./best_seller_pairs { Together }
-import ./best_sellers { BusyStrips, Strips }
-import ./buckets { BusyBuckets, Counters }
+import ./best_sellers { BusyStrips, Strips, strip_bytes }
+import ./buckets { BusyBuckets, Counters, Width }
 import ./catalog { Catalog, ProductId }
 import ./layout { Batch, Layout }
 import ./lines { Lines }
@@ -55,6 +55,11 @@ pub type Survey {
   last_owners: List<u32>,  // By id: the last product whose row has it, or else itself.
 }
 
+// What the counters of a pass with this shape take, together with their bits.
+pub spec fn bytes_for(layouts: [Layout], strips: Size, width: Width) -> Int {
+  layouts.sum(layout => strips * strip_bytes + buckets.bytes_for(layout.size, width))
+}
+
 // The catalog has the products that the layouts were made for.
 pub fn FirstPass.new(
   take catalog: Catalog,
@@ -62,6 +67,9 @@ pub fn FirstPass.new(
   strips: Size,
   min_count: Int,
 ) -> FirstPass {
+  claim result.shards.sum(shard => shard.strips.peak_bytes() + shard.counters.peak_bytes())
+    == bytes_for(layouts, strips, Width.for_count(min_count))
+
   shards = layouts.map(layout => Shard {
     strips: Strips.new(strips),
     counters: Counters.new(layout, min_count),
@@ -196,5 +204,5 @@ fn Survey.bucket_count(self) -> Size {
 }
 
 pub fn Survey.bit_bytes(self) -> Size {
-  @busy.sum(busy => busy.layout.size.ceil_div(64) * 8) + @busy_strips.sum(busy => busy.size() / 8)
+  @busy.sum(busy => busy.bytes()) + @busy_strips.sum(busy => busy.bytes())
 }

@@ -10,7 +10,7 @@ import ./basket_file { BasketFile, NotRegular }
 import ./baskets { Baskets }
 import ./budget { Allowance, Filter, Plan }
 import ./catalog { Catalog }
-import ./counted { Counted, new_counts }
+import ./counted { Counted }
 import ./exact_pass { ExactPass }
 import ./first_pass { FirstPass, Parsed, Survey }
 import ./kept { Kept }
@@ -102,15 +102,7 @@ fn count_exactly(
     BasketFile.fail_if_changed returned _ and BasketFile.read_again never failed
   }
 
-  (allowance, products) = (options.memory.bytes, u32(survey.frequent.size))
-  scattered = filter.likely_survivors(survey.busy_scattered(), survey.min_count)
-  room = budget.room_for_counts(allowance, survey.bit_bytes(), scattered, products)
-  counts = new_counts(survey, room)
-  taken = survey.bit_bytes() + counts.sum(own => own.bytes())
-  survivors = scattered + counts.sum(own => own.strips.left_out)
-  kept.trim(budget.room_for_baskets(allowance, taken, survivors, products))
-  plan = budget.plan(allowance, taken + kept.bytes, products)
-
+  (counts, plan) = budget.for_exact_pass(options.memory.bytes, survey, filter, edit kept)
   var pass = ExactPass.new(survey, counts, plan, first, end)
   for numbers in file.batches(filter.blocks_per_batch) {
     batch = kept.next()

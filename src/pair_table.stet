@@ -23,6 +23,8 @@ type Slots {
 }
 
 pub type PairTable { slots: Slots, pub readonly size: Size = 0, max_slots: Size }
+  // It stays in its room.
+  claim @slots.words.size <= @max_slots
 
 // The pairs that a table ended with, in no particular order.
 pub type PairCounts { slots: Slots }

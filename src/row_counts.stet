@@ -15,6 +15,8 @@ pub type RowCounts {
 
 // Covers as many of the rows' buckets as fit in `room` bytes.
 pub simd fn RowCounts.new(busy: BusyBuckets, room: Size) -> RowCounts {
+  claim result.bytes() <= room
+
   var busy_before = List<u32>(), total = 0, end = 0
   while end < busy.layout.rows_end() {
     step = min(Int(busy.layout.rows_end()) - end, 64)
