@@ -19,7 +19,8 @@ import ./catalog { ProductId }
 import ./counted { Counted, ShardCounts }
 import ./first_pass { Survey, no_place }
 import ./layout { Batch, BatchSize, batch_room }
-import ./pair_table { Pair, PairCounts, PairTable }
+import ./packing { Pair }
+import ./pair_table { PairCounts, PairTable }
 import ./purchases { Purchases, shard_count }
 import ./row_counts { RowCounts }
 

@@ -1,6 +1,6 @@
 // The exact table: a hash table of pairs and their counts, with open addressing and a limit on its
 // size.
-import ./first_pass { Place }
+import ./packing { Packing, Pair, PlaceBits }
 
 pub const slot_bytes = 8
 const initial_slots = 64
@@ -9,16 +9,10 @@ const initial_slots = 64
 // take beside the new ones.
 pub const last_growth = 4
 
-// Two different products. `due` is the one that a pass has to have in its range to count the pair.
-pub data Pair { due: Place, other: Place }
-
-pub type PlaceBits = Int where 1 <= it <= 32
-
-// From the top, a slot has the pair's two places, and then as much of its count as there's room
-// for. The places differ, so only an empty slot is 0.
+// An empty slot is 0.
 type Slots {
   words: List<u64>,
-  place_bits: PlaceBits,
+  packing: Packing,
   high: Map<Pair, Size> = Map(),  // What a count has above its slot's bits, if it has anything.
 }
 
@@ -35,7 +29,7 @@ pub fn capacity(slots: Size) -> Size { slots * 3 / 4 }
 // No place may need more than `place_bits`.
 pub fn PairTable.new(max_slots: Size, place_bits: PlaceBits) -> PairTable {
   words = List.filled(size_within(initial_slots, max_slots), u64(0))
-  PairTable { slots: Slots { words, place_bits }, max_slots }
+  PairTable { slots: Slots { words, packing: Packing { place_bits } }, max_slots }
 }
 
 fn size_within(wanted: Size, max_slots: Size) -> Size {
@@ -55,12 +49,9 @@ pub inline fn PairTable.add(edit self, pair: Pair, amount: u32) {
 
   at = @slots.find(pair)
   word = @slots.words[at]
-  sum = (word & @slots.count_mask()) + u64(amount)
-  @slots.words[at] = @slots.key_of(pair) | (sum & @slots.count_mask())
-  if sum > @slots.count_mask() {
-    @slots.high.get_or_insert(pair, 0) += Int(sum & ~@slots.count_mask())
-  }
-
+  (updated, carried) = @slots.packing.added(word, pair, amount)
+  @slots.words[at] = updated
+  if carried > 0 { @slots.high.get_or_insert(pair, 0) += carried }
   if word == 0 {
     @size += 1
     if @size == capacity(@slots.words.size) and not @is_full() { @grow() }
@@ -83,7 +74,7 @@ pub fn PairTable.keep_due_below(edit self, end: Int) {
     at = next_slot(at, @slots.words.size)
     if @slots.words[at] == 0 { continue }
     word = replace(edit @slots.words[at], 0)
-    if @slots.pair_in(word).due < end { @slots.put_back(word) } else { @size -= 1 }
+    if @slots.packing.pair_in(word).due < end { @slots.put_back(word) } else { @size -= 1 }
   }
 
   @slots.high.retain((pair, _) => pair.due < end)
@@ -100,38 +91,21 @@ pub fn PairTable.into_counts(take self, min_count: Int) -> PairCounts {
 pub fn PairCounts.size(self) -> Size { @slots.words.size }
 
 pub inline fn PairCounts.each(self, visit: fn(Pair, Size)) {
-  for word in @slots.words { visit(@slots.pair_in(word), @slots.count_in(word)) }
-}
-
-inline fn Slots.count_bits(self) -> Int { 64 - 2 * @place_bits }
-
-inline fn Slots.count_mask(self) -> u64 { (u64(1) << @count_bits()) - 1 }
-
-inline fn Slots.key_of(self, pair: Pair) -> u64 {
-  require u64(pair.due | pair.other) >> @place_bits == 0
-
-  ((u64(pair.due) << @place_bits) | u64(pair.other)) << @count_bits()
-}
-
-inline fn Slots.pair_in(self, word: u64) -> Pair {
-  Pair {
-    due: u32(word >> (64 - @place_bits)),
-    other: u32((word <<% @place_bits) >> (64 - @place_bits)),
-  }
+  for word in @slots.words { visit(@slots.packing.pair_in(word), @slots.count_in(word)) }
 }
 
 inline fn Slots.count_in(self, word: u64) -> Size {
-  high = if @high.is_empty() { 0 } else { @high.get(@pair_in(word)) else 0 }
-  high + Int(word & @count_mask())
+  high = if @high.is_empty() { 0 } else { @high.get(@packing.pair_in(word)) else 0 }
+  high + @packing.count_in(word)
 }
 
-inline fn Slots.put_back(edit self, word: u64) { @words[@find(@pair_in(word))] = word }
+inline fn Slots.put_back(edit self, word: u64) { @words[@find(@packing.pair_in(word))] = word }
 
 // Returns the slot that holds the pair, or else the empty one where it belongs.
 inline fn Slots.find(self, pair: Pair) -> Int {
-  key = @key_of(pair)
+  key = @packing.key_of(pair)
   var at = home_slot(pair, @words.size)
-  while (@words[at] & ~@count_mask() != key) & (@words[at] != 0) { at = next_slot(at, @words.size) }
+  while (@packing.key_in(@words[at]) != key) & (@words[at] != 0) { at = next_slot(at, @words.size) }
   at
 }
 

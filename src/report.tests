@@ -1,5 +1,6 @@
 import ./counted { new_counts }
-import ./pair_table { Pair, PairCounts, PairTable }
+import ./packing { Pair }
+import ./pair_table { PairCounts, PairTable }
 import ./surveys { survey_of }
 
 // Each entry is a pair's two places and its count.
