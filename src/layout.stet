@@ -7,7 +7,7 @@
 import cpu/simd512
 import ./baskets { best_seller_count }
 import ./catalog { ProductId }
-import ./purchases { Purchases, lanes, row_of, shard_count, shard_of }
+import ./purchases { OwnedPair, Purchases, lanes, row_of, shard_count, shard_of }
 
 // Two of these can be added in a u32.
 pub type BucketCount = Int where 2 <= it <= 1 << 31
@@ -17,31 +17,44 @@ pub data Row { start: u32, width: u32 }
 // One shard's buckets. The last row is empty, and stands for those of all the later products.
 pub type Layout { pub readonly rows: List<Row>, pub readonly size: BucketCount }
   where rows.size >= 1
+  // No two rows overlap, and the scattered buckets come after them all.
+  claim are_apart(@rows) and @rows[@rows.size - 1].width == 0
+  claim @rows[@rows.size - 1].start + 2 <= @size
+
+spec fn are_apart(rows: [Row]) -> Bool {
+  every later in 0..rows.size {
+    every earlier in 0..later {
+      rows[earlier].start + rows[earlier].width <= rows[later].start
+    }
+  }
+}
 
 // Returns each shard's layout. `widths` has the sizes of the rows, for the products after the best
 // sellers. They take all the earlier products at first, and once one doesn't, they never widen
 // again.
 pub fn by_shard(widths: [u32], size: BucketCount) -> List<Layout> {
-  require row_buckets(widths) + 2 <= size
   require every id in 0..widths.size {
     widths[id] == id or (id > 0 and widths[id] <= widths[id - 1])
   }
 
   require every id in 1..widths.size { widths[id] < id or widths[id - 1] == id - 1 }
 
-  var rows =
-    List.filled(shard_count, List.filled(row_of(best_seller_count), Row { start: 0, width: 0 }))
-  var ends = [u32(0); shard_count]
-  for id, width in widths {
-    shard = shard_of(u32(id))
-    rows[shard].push(Row { start: ends[shard], width })
-    ends[shard] += width
+  List.filled_by(shard_count, shard => Layout.new(widths, shard, size))
+}
+
+fn Layout.new(widths: [u32], shard: Size, size: BucketCount) -> Layout {
+  claim result.size == size
+
+  var rows = List.filled(row_of(best_seller_count), Row { start: 0, width: 0 }), end: u32 = 0
+  for id in shard..widths.size by shard_count {
+    invariant are_apart(rows) and every row in rows { row.start + row.width <= end }
+
+    rows.push(Row { start: end, width: widths[id] })
+    end += widths[id]
   }
 
-  List.filled_by(shard_count, shard => Layout {
-    rows: rows[shard] + [Row { start: ends[shard], width: 0 }],
-    size,
-  })
+  if Int(end) + 2 > size { panic("the rows leave some buckets for the other pairs") }
+  Layout { rows: rows + [Row { start: end, width: 0 }], size }
 }
 
 // Returns the most buckets that these rows take in one shard.
@@ -62,11 +75,16 @@ pub inline fn Layout.rows_end(self) -> u32 { @rows[@rows.size - 1].start }
 type Scattered { start: u32, size: u32, shift: Int where 0 <= it < 32 }
 
 inline fn Layout.scattered(self) -> Scattered {
+  claim result.start == @rows_end() and result.start + result.size == @size
+  claim every hash: u32 { hash >> result.shift < result.size }
+
   size = u32(@size) - @rows_end()
   Scattered { start: @rows_end(), size, shift: size.leading_zeros() + 1 }
 }
 
 inline fn Scattered.rotation(self, owner: ProductId) -> u32 {
+  claim result < max(@size, 1)
+
   hash = ((u64(owner) * u64(owner)) *% 0xd6e8_feb8_6659_fd93) >> 32
   u32((hash * u64(@size)) >> 32)
 }
@@ -79,9 +97,24 @@ inline fn bucket_in(row: Row, scattered: Scattered, rotation: u32, partner: Prod
   if position < row.width { row.start +% position } else { elsewhere }
 }
 
-// The tests compare the batches with this.
+// The bucket that every pass uses for the pair.
 pub fn Layout.bucket_of(self, owner: ProductId, partner: ProductId) -> u32 {
+  claim never panics
+  claim if 0 <= partner - best_seller_count < @row(owner).width {
+    result == @row(owner).start + partner - best_seller_count and result < @rows_end()
+  } else {
+    @rows_end() <= result < @size
+  }
+
   bucket_in(@row(owner), @scattered(), @scattered().rotation(owner), partner)
+}
+
+// The rows' exact counts have no keys, so they'd add up any two of a shard's pairs that shared a
+// bucket.
+pub proof fn a_pair_in_a_row_has_its_bucket_to_itself(layout: Layout, a: OwnedPair, b: OwnedPair) {
+  require shard_of(a.owner) == shard_of(b.owner), a != b
+  require layout.bucket_of(a.owner, a.partner) < layout.rows_end()
+  claim layout.bucket_of(a.owner, a.partner) != layout.bucket_of(b.owner, b.partner)
 }
 
 // A loop over a batch fetches the counter that it will need this many pairs later.

@@ -34,6 +34,8 @@ pub inline fn rows_before(id: Size, shard: Int) -> Int {
 // sellers, and with each of its partners.
 pub data Purchase { best_sellers: u64, owner: ProductId, first_partner: u32, partner_count: u32 }
 
+pub data OwnedPair { owner: ProductId, partner: ProductId }
+
 // What comes before one of the block's words of starts: how many baskets start there, and where the
 // last of them does.
 type Earlier { baskets: u32, last_start: u32 }
