@@ -44,17 +44,20 @@ pub fn Counters.new(take layout: Layout, min_count: Int) -> Counters {
 }
 
 // Adds the pair of each purchase with each of its partners.
-pub simd fn Counters.add_pairs(edit self, purchases: Purchases, edit scratch: Batch) {
+pub simd fn Counters.add_pairs(edit self, purchases: Purchases, edit batch: Batch) {
   width = Width.for_count(@min_count)
   edit bytes = @bytes[..]
-  @layout.each_batch(purchases, edit scratch, false, (batch, size) => {
+  var progress = @layout.start(purchases)
+  while progress.purchases < purchases.list.size {
+    size = @layout.next_batch(purchases, edit progress, edit batch, false)
+
     // Each width gets its own copy of the loop.
     match width {
       :four => add_batch(edit bytes, batch.buckets, size, :four)
       :eight => add_batch(edit bytes, batch.buckets, size, :eight)
       :sixteen => add_batch(edit bytes, batch.buckets, size, :sixteen)
     }
-  })
+  }
 }
 
 inline fn add_batch(edit bytes: [u8], buckets: [u32], size: Size, width: Width) {

@@ -150,16 +150,18 @@ simd fn count_shard(
     table.add(table.pair_of(owner, partner, survey), amount)
   })
 
-  var purchases = Purchases.new(), scratch = Batch {}, survivors = Survivors {}
+  var purchases = Purchases.new(), batch = Batch {}, survivors = Survivors {}
   for number in 0..blocks.size {
     purchases.pick(blocks, number, shard)
     counts.strips.add(purchases, busy_strips, (owner, partner, amount) => {
       table.add(table.pair_of(owner, partner, survey), amount)
     })
 
-    busy.layout.each_batch(purchases, edit scratch, true, (batch, size) => {
+    var progress = busy.layout.start(purchases)
+    while progress.purchases < purchases.list.size {
+      size = busy.layout.next_batch(purchases, edit progress, edit batch, true)
       count_survivors(edit counts.rows, edit table, batch, size, edit survivors, busy, survey)
-    })
+    }
   }
 }
 

@@ -109,12 +109,20 @@ pub fn Layout.bucket_of(self, owner: ProductId, partner: ProductId) -> u32 {
   bucket_in(@row(owner), @scattered(), @scattered().rotation(owner), partner)
 }
 
+pub spec fn Layout.bucket(self, pair: OwnedPair) -> u32 {
+  opaque
+
+  claim result < @size
+
+  @bucket_of(pair.owner, pair.partner)
+}
+
 // The rows' exact counts have no keys, so they'd add up any two of a shard's pairs that shared a
 // bucket.
 pub proof fn a_pair_in_a_row_has_its_bucket_to_itself(layout: Layout, a: OwnedPair, b: OwnedPair) {
   require shard_of(a.owner) == shard_of(b.owner), a != b
-  require layout.bucket_of(a.owner, a.partner) < layout.rows_end()
-  claim layout.bucket_of(a.owner, a.partner) != layout.bucket_of(b.owner, b.partner)
+  require layout.bucket(a) < layout.rows_end()
+  claim layout.bucket(a) != layout.bucket(b)
 }
 
 // A loop over a batch fetches the counter that it will need this many pairs later.
@@ -131,46 +139,123 @@ pub data Batch {
   buckets: [u32; batch_room] = [0; batch_room],
   owners: [ProductId; batch_room] = [0; batch_room],
   partners: [ProductId; batch_room] = [0; batch_room],
+  pairs: ProofOnly<List<OwnedPair>> = proof_only([]),
 }
 
-// Visits all the pairs of these purchases. The batch has only their buckets, unless
-// `with_products`.
-pub inline fn Layout.each_batch(
+// How far the batches have got: past this many purchases, and this many partners of the next.
+pub data Progress { purchases: Size = 0, partners: Size = 0 }
+
+pub spec fn Progress.pairs_done(self, purchases: Purchases) -> [OwnedPair] {
+  next = purchases.list.get(@purchases) else return purchases.pairs()
+  purchases.pairs_before(@purchases) + purchases.first_pairs(next, @partners)
+}
+
+// Whether the lists start with the buckets of the batch's pairs, and perhaps with their products.
+pub spec fn Batch.has_its_pairs(self, layout: Layout, with_products: Bool) -> Bool {
+  @pairs.size <= batch_room and every n in 0..@pairs.size {
+    @buckets[n] == layout.bucket(@pairs[n])
+      and if with_products {
+        @owners[n] == @pairs[n].owner and @partners[n] == @pairs[n].partner
+      }
+  }
+}
+
+pub inline fn Layout.start(self, purchases: Purchases) -> Progress {
+  claim result.pairs_done(purchases).size == 0
+
+  for purchase in purchases.list { @rows.prefetch(row_of(purchase.owner)) }
+  Progress {}
+}
+
+// Fills the batch with the next pairs of these purchases, and returns how many there are. It has
+// only their buckets, unless `with_products`. Both passes get their buckets from here.
+pub inline fn Layout.next_batch(
   self,
   purchases: Purchases,
+  edit progress: Progress,
   edit batch: Batch,
   with_products: Bool,
-  visit: fn(Batch, BatchSize),
-) {
+) -> BatchSize {
+  // No pair is skipped or repeated.
+  claim progress.pairs_done(purchases) == (old progress).pairs_done(purchases) + batch.pairs
+  claim result == batch.pairs.size and batch.has_its_pairs(self, with_products)
+
   simd512.enable()
-  for purchase in purchases.list { @rows.prefetch(row_of(purchase.owner)) }
+  spec earlier = progress.pairs_done(purchases)
   scattered = @scattered()
-  var size = 0
-  for purchase in purchases.list {
+  var size = 0, number = progress.purchases, done = progress.partners
+  batch.pairs = proof_only([])
+  while number < purchases.list.size {
+    invariant size == batch.pairs.size
+      and size < batch_size
+      and batch.has_its_pairs(self, with_products)
+    invariant Progress { purchases: number, partners: done }.pairs_done(purchases)
+      == earlier + batch.pairs
+
+    purchase = purchases.list[number]
     (row, rotation) = (@row(purchase.owner), scattered.rotation(purchase.owner))
-    var at = Int(purchase.first_partner)
-    end = at + Int(purchase.partner_count)
     loop {
+      invariant size == batch.pairs.size
+        and size < batch_size
+        and batch.has_its_pairs(self, with_products)
+      invariant purchases.pairs_before(number) + purchases.first_pairs(purchase, done)
+        == earlier + batch.pairs
+
+      at = Int(purchase.first_partner) + done
       partners = purchases.partners[at..at + lanes]
-      for k in 0..lanes {
-        batch.buckets[size + k] = bucket_in(row, scattered, rotation, partners[k])
-      }
+      count = Size(min(Int(purchase.partner_count) - done, lanes))
+      batch.put_lanes(size, purchase.owner, partners, (row, scattered, rotation), with_products)
 
-      if with_products {
-        for k in 0..lanes { batch.owners[size + k] = purchase.owner }
-        for k in 0..lanes { batch.partners[size + k] = partners[k] }
-      }
-
-      size += min(end - at, lanes)
+      spec more = partners[..count].map(partner => OwnedPair { owner: purchase.owner, partner })
+      prove purchases.first_pairs(purchase, done + count)
+        == purchases.first_pairs(purchase, done) + more
+      batch.pairs = proof_only(batch.pairs + more)
+      size += count
+      done += count
+      prove batch.has_its_pairs(self, with_products)
       if size >= batch_size {
-        visit(batch, size)
-        size = 0
+        progress = Progress { purchases: number, partners: done }
+        return size
       }
 
-      at += lanes
-      if at >= end { break }
+      if done == purchase.partner_count { break }
     }
+
+    (number, done) = (number + 1, 0)
   }
 
-  visit(batch, size)
+  progress = Progress { purchases: number }
+  size
+}
+
+// Writes a whole vector of pairs, even if the last are just padding.
+inline fn Batch.put_lanes(
+  edit self,
+  at: Size,
+  owner: ProductId,
+  partners: [ProductId],
+  hash: (Row, Scattered, u32),
+  with_products: Bool,
+) {
+  require at < batch_size, partners.size == lanes
+  claim @pairs == old @pairs
+  claim every n in 0..at {
+    @buckets[n] == (old @buckets)[n]
+      and @owners[n] == (old @owners)[n]
+      and @partners[n] == (old @partners)[n]
+  }
+
+  claim every n in at..at + lanes {
+    @buckets[n] == bucket_in(hash.0, hash.1, hash.2, partners[n - at])
+      and if with_products { @owners[n] == owner and @partners[n] == partners[n - at] }
+  }
+
+  for k in 0..lanes {
+    @buckets[at + k] = bucket_in(hash.0, hash.1, hash.2, partners[k])
+  }
+
+  if with_products {
+    for k in 0..lanes { @owners[at + k] = owner }
+    for k in 0..lanes { @partners[at + k] = partners[k] }
+  }
 }

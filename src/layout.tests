@@ -19,12 +19,12 @@ test "the batches have each pair once, with its bucket" (
     }
   }
 
-  var scratch = Batch {}
-  layout.each_batch(purchases, edit scratch, true, (batch, size) => {
-    for at in 0..size {
+  var batch = Batch {}, progress = layout.start(purchases)
+  while progress.purchases < purchases.list.size {
+    for at in 0..layout.next_batch(purchases, edit progress, edit batch, true) {
       found.push((batch.owners[at], batch.partners[at], batch.buckets[at]))
     }
-  })
+  }
 
   expect found == expected and found.all(((_, _, bucket)) => bucket < layout.size)
 }

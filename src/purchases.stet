@@ -50,6 +50,22 @@ pub type Purchases {
 
 pub fn Purchases.new() -> Purchases { Purchases {} }
 
+// The pair of each purchase with each of its partners.
+pub spec fn Purchases.pairs(self) -> [OwnedPair] { @pairs_before(@list.size) }
+
+// Those of the first `count` purchases.
+pub spec fn Purchases.pairs_before(self, count: Int) -> [OwnedPair] {
+  if not 0 < count <= @list.size { return [] }
+  @pairs_before(count - 1) + @first_pairs(@list[count - 1], @list[count - 1].partner_count)
+}
+
+pub spec fn Purchases.first_pairs(self, purchase: Purchase, count: Int) -> [OwnedPair] {
+  range_list(0, max(count, 0)).map(n => OwnedPair {
+    owner: purchase.owner,
+    partner: @partners.get(purchase.first_partner + n) else 0,
+  })
+}
+
 // Replaces the purchases with those of the shard's products in one of the blocks.
 pub simd fn Purchases.pick(edit self, blocks: [Baskets], number: Int, shard: Int) {
   simd512.enable()
