@@ -4,7 +4,7 @@
 import masks
 import cpu/simd
 import ./layout { Batch, BucketCount, Layout, fetch_ahead }
-import ./purchases { Purchases }
+import ./purchases { OwnedPair, Purchases }
 
 // A counter stops when it's full instead of wrapping, so a full one stands for any larger count.
 // The narrower the counters are, the more of them stay in the cache.
@@ -19,8 +19,35 @@ pub fn Width.for_count(min_count: Int) -> Width {
 }
 
 // A byte holds two counters of four bits, with the first in its low half.
-pub type Counters { layout: Layout, min_count: Int, bytes: List<u8> }
+pub type Counters {
+  pub readonly layout: Layout,
+  pub readonly min_count: Int,
+  bytes: List<u8>,
+  pub readonly added: ProofOnly<List<OwnedPair>> = proof_only([]),
+}
   claim @bytes.size == (@layout.size * Width.for_count(@min_count).bits).ceil_div(8)
+  claim has_counted(@bytes, Width.for_count(@min_count), @layout, @added)
+
+spec fn counter_of(bytes: [u8], width: Width, bucket: Int) -> Int {
+  match width {
+    :four => if bucket % 2 == 0 {
+      byte_at(bytes, bucket / 2) % 16
+    } else {
+      byte_at(bytes, bucket / 2) / 16
+    }
+    :eight => byte_at(bytes, bucket)
+    :sixteen => byte_at(bytes, 2 * bucket) + 256 * byte_at(bytes, 2 * bucket + 1)
+  }
+}
+
+spec fn byte_at(bytes: [u8], at: Int) -> Int { Int(bytes.get(at) else 0) }
+
+// Each counter is the number of these pairs that are in its bucket, unless it's full.
+spec fn has_counted(bytes: [u8], width: Width, layout: Layout, pairs: [OwnedPair]) -> Bool {
+  every bucket in 0..layout.size {
+    counter_of(bytes, width, bucket) == min(layout.load(bucket, pairs), width.full)
+  }
+}
 
 // One bit for each bucket, which is set if a frequent pair could be in it.
 pub type BusyBuckets { pub readonly layout: Layout, words: List<u64> }
@@ -38,6 +65,7 @@ pub fn BusyBuckets.bytes(self) -> Size { 8 * @words.size }
 
 pub fn Counters.new(take layout: Layout, min_count: Int) -> Counters {
   claim result.peak_bytes() == bytes_for(layout.size, Width.for_count(min_count))
+  claim result.added.size == 0 and result.min_count == min_count
 
   size = (layout.size * Width.for_count(min_count).bits).ceil_div(8)
   Counters { layout, min_count, bytes: List.filled(size, u8(0)) }
@@ -45,11 +73,17 @@ pub fn Counters.new(take layout: Layout, min_count: Int) -> Counters {
 
 // Adds the pair of each purchase with each of its partners.
 pub simd fn Counters.add_pairs(edit self, purchases: Purchases, edit batch: Batch) {
+  claim @added == old @added + purchases.pairs()
+
   width = Width.for_count(@min_count)
   edit bytes = @bytes[..]
   var progress = @layout.start(purchases)
   while progress.purchases < purchases.list.size {
+    invariant bytes.size == old @bytes.size
+    invariant has_counted(bytes, width, @layout, @added + progress.pairs_done(purchases))
+
     size = @layout.next_batch(purchases, edit progress, edit batch, false)
+    proof layout.loads_are_listed(batch, @layout, false)
 
     // Each width gets its own copy of the loop.
     match width {
@@ -58,20 +92,40 @@ pub simd fn Counters.add_pairs(edit self, purchases: Purchases, edit batch: Batc
       :sixteen => add_batch(edit bytes, batch.buckets, size, :sixteen)
     }
   }
+
+  @added = proof_only(@added + purchases.pairs())
 }
 
 inline fn add_batch(edit bytes: [u8], buckets: [u32], size: Size, width: Width) {
   require size + fetch_ahead <= buckets.size
+  claim every bucket: u32 {
+    counter_of(bytes, width, bucket)
+      == min(counter_of(old bytes, width, bucket) + buckets[..size].count_of(bucket), width.full)
+  }
 
   for bucket in buckets[..fetch_ahead] { bytes.prefetch(Int(bucket) * width.bits / 8) }
   for n in 0..size {
-    bytes.prefetch(Int(buckets[n + fetch_ahead]) * width.bits / 8)
-    at = Int(buckets[n]) * width.bits / 8
-    match width {
-      :four => bytes[at] = half_incremented[buckets[n] % 2][bytes[at]]
-      :eight => bytes[at] = u8(incremented(bytes[at], width))
-      :sixteen => bytes.store_le16(at, incremented(bytes.load_le16(at), width))
+    invariant every bucket: u32 {
+      counter_of(bytes, width, bucket)
+        == min(counter_of(old bytes, width, bucket) + buckets[..n].count_of(bucket), width.full)
     }
+
+    bytes.prefetch(Int(buckets[n + fetch_ahead]) * width.bits / 8)
+    increment(edit bytes, buckets[n], width)
+  }
+}
+
+inline fn increment(edit bytes: [u8], bucket: u32, width: Width) {
+  claim every other: u32 {
+    counter_of(bytes, width, other)
+      == min(counter_of(old bytes, width, other) + Int(other == bucket), width.full)
+  }
+
+  at = Int(bucket) * width.bits / 8
+  match width {
+    :four => bytes[at] = half_incremented[bucket % 2][bytes[at]]
+    :eight => bytes[at] = u8(incremented(bytes[at], width))
+    :sixteen => bytes.store_le16(at, incremented(bytes.load_le16(at), width))
   }
 }
 
@@ -120,24 +174,69 @@ pub proof fn a_counter_never_hides_a_frequent_pair(pairs: Size, min_count: Int, 
 
 // Keeps one bit of each counter.
 pub simd fn Counters.busy(self) -> BusyBuckets {
-  width = Width.for_count(@min_count)
-  step = 8 * width.bits
-  var words = List.filled(@layout.size.ceil_div(64), u64(0)), padded = [u8(0); 128]
-  for n in 0..@bytes.size / step {
-    words[n] = busy_bits(@bytes.chunk(n, step), @min_count, width)
+  // No frequent pair is missed.
+  claim every pair: OwnedPair {
+    if @added.count_of(pair) >= @min_count { result.lets_through(pair) }
   }
 
-  if @bytes.size % step > 0 {
-    rest = @bytes.last_items(@bytes.size % step)
-    padded[..rest.size].copy_from(rest)
-    words[words.size - 1] = busy_bits(padded, @min_count, width)
+  // A bucket that too few pairs were added to keeps them out.
+  claim every bucket in 0..@layout.size {
+    result.is_set(bucket) == (@layout.load(bucket, @added) >= min(@min_count, 0xffff))
+  }
+
+  claim result.layout == @layout
+
+  words = busy_words(@bytes, @layout.size, @min_count, Width.for_count(@min_count))
+  prove every pair: OwnedPair {
+    @added.count_of(pair) <= @layout.load(@layout.bucket(pair), @added)
   }
 
   BusyBuckets { layout: @layout, words }
 }
 
+inline fn busy_words(bytes: [u8], count: BucketCount, min_count: Int, width: Width) -> List<u64> {
+  proved require bytes.size == (count * width.bits).ceil_div(8)
+  claim result.size == count.ceil_div(64) and marks_busy(result, bytes, count, min_count, width)
+
+  step = 8 * width.bits
+  var words = List.filled(count.ceil_div(64), u64(0)), padded = [u8(0); 128]
+  for n in 0..bytes.size / step {
+    invariant words.size == count.ceil_div(64)
+      and marks_busy(words, bytes, 64 * n, min_count, width)
+
+    words[n] = busy_bits(bytes.chunk(n, step), min_count, width)
+  }
+
+  if bytes.size % step > 0 {
+    rest = bytes.last_items(bytes.size % step)
+    padded[..rest.size].copy_from(rest)
+    spec first = 64 * (words.size - 1)
+    prove bytes.size / step == words.size - 1
+    prove every bucket in first..count {
+      counter_of(padded, width, bucket - first) == counter_of(bytes, width, bucket)
+    } by {
+      cases width
+    }
+
+    words[words.size - 1] = busy_bits(padded, min_count, width)
+  }
+
+  words
+}
+
+spec fn marks_busy(words: [u64], bytes: [u8], count: Int, min_count: Int, width: Width) -> Bool {
+  count <= 64 * words.size and every bucket in 0..count {
+    has_bit(words[bucket / 64], bucket % 64)
+      == (counter_of(bytes, width, bucket) >= min(min_count, width.full))
+  }
+}
+
 // Returns the bits of the first 64 counters.
 inline fn busy_bits(bytes: [u8], min_count: Int, width: Width) -> u64 {
+  claim every k in 0..64 {
+    has_bit(result, k) == (counter_of(bytes, width, k) >= min(min_count, width.full))
+  }
+
   match width {
     :four => {
       own = bytes[..32]
@@ -155,6 +254,8 @@ inline fn busy_bits(bytes: [u8], min_count: Int, width: Width) -> u64 {
 
 // Moves each bit k to bit 2k.
 inline fn spread(bits: u32) -> u64 {
+  claim every k in 0..64 { has_bit(result, k) == (k % 2 == 0 and has_bit(bits, k / 2)) }
+
   var word = u64(bits)
   word = (word | (word <<% 16)) & 0x0000_ffff_0000_ffff
   word = (word | (word <<% 8)) & 0x00ff_00ff_00ff_00ff
@@ -163,8 +264,18 @@ inline fn spread(bits: u32) -> u64 {
   (word | (word <<% 1)) & 0x5555_5555_5555_5555
 }
 
+pub spec fn BusyBuckets.is_set(self, bucket: Int) -> Bool {
+  0 <= bucket < 64 * @words.size and has_bit(@words[bucket / 64], bucket % 64)
+}
+
+pub spec fn BusyBuckets.lets_through(self, pair: OwnedPair) -> Bool {
+  @is_set(@layout.bucket(pair))
+}
+
 // Returns false only if each of the bucket's pairs is in fewer baskets than the minimum count.
 pub inline fn BusyBuckets.has(self, bucket: u32) -> Bool {
+  claim result == @is_set(bucket)
+
   (@word(bucket) >> Int(bucket & 63)) & 1 == 1
 }
 
@@ -188,11 +299,14 @@ pub inline fn BusyBuckets.prefetch(self, bucket: u32) { @words.prefetch(bucket >
 // Returns a bit for each of 64 buckets, which is set if it's busy.
 pub inline fn BusyBuckets.among(self, buckets: [u32]) -> u64 {
   require buckets.size == 64
+  claim every k in 0..64 { has_bit(result, k) == @is_set(buckets[k]) }
 
   simd.enable_gathers()
   all_words = @words[..]
   var found: u64 = 0
   for step in 0..4 {
+    invariant every k in 0..64 { has_bit(found, k) == (k < 16 * step and @is_set(buckets[k])) }
+
     some_buckets = buckets[16 * step..16 * step + 16]
     var at = [u32(0); 16], words = [u64(0); 16]
     for k in 0..16 { at[k] = some_buckets[k] >> 6 }

@@ -117,6 +117,11 @@ pub spec fn Layout.bucket(self, pair: OwnedPair) -> u32 {
   @bucket_of(pair.owner, pair.partner)
 }
 
+// How many of these pairs are in the bucket.
+pub spec fn Layout.load(self, bucket: Int, pairs: [OwnedPair]) -> Int {
+  pairs.count(pair => @bucket(pair) == bucket)
+}
+
 // The rows' exact counts have no keys, so they'd add up any two of a shard's pairs that shared a
 // bucket.
 pub proof fn a_pair_in_a_row_has_its_bucket_to_itself(layout: Layout, a: OwnedPair, b: OwnedPair) {
@@ -157,6 +162,13 @@ pub spec fn Batch.has_its_pairs(self, layout: Layout, with_products: Bool) -> Bo
       and if with_products {
         @owners[n] == @pairs[n].owner and @partners[n] == @pairs[n].partner
       }
+  }
+}
+
+pub proof fn loads_are_listed(batch: Batch, layout: Layout, with_products: Bool) {
+  require batch.has_its_pairs(layout, with_products)
+  claim every bucket: u32 {
+    batch.buckets[..batch.pairs.size].count_of(bucket) == layout.load(bucket, batch.pairs)
   }
 }
 
