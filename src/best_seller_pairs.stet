@@ -2,6 +2,7 @@
 import parallel
 import cpu/simd512
 import ./baskets { Baskets, best_seller_count }
+import ./purchases { shard_count }
 
 // Counts are added this many at a time.
 const lanes = 16
@@ -10,6 +11,15 @@ const blocks_per_job = 6
 
 // Item [a][b] is how many baskets have both, if b isn't above a. So [a][a] is how many have a.
 pub type Together = List<[u32; best_seller_count]>
+
+// How many baskets have the pair, if it's of two best sellers and the shard owns it.
+pub spec fn owned(together: Together, shard: Int, owner: Int, partner: Int) -> Int {
+  if 0 <= partner < owner < min(best_seller_count, together.size) and owner % shard_count == shard {
+    Int(together[owner][partner])
+  } else {
+    0
+  }
+}
 
 // For each best seller, a bit for each of 64 baskets, which is set if the basket has it.
 type Columns = [u64; best_seller_count]

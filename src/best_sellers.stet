@@ -6,12 +6,12 @@
 import masks
 import cpu/simd512
 import ./baskets { best_seller_count }
-import ./best_seller_pairs { Together }
+import ./best_seller_pairs { Together, owned }
 import ./bits { each_bit, low_bits }
 import ./buckets { is_busy }
 import ./catalog { ProductId }
 import ./exact_counts { ExactCounts, bytes_each }
-import ./purchases { Purchases, product_in, row_of, shard_count }
+import ./purchases { OwnedPair, Purchases, product_in, row_of, shard_count, with_best_seller }
 
 // One shard's strips in the first pass. A counter stops when it's full. If the allowance is too
 // small for any, every pair with a best seller survives.
@@ -39,8 +39,26 @@ pub fn Strips.new(count: Size) -> Strips {
 // If there are more products than strips, the extra ones share those of the least popular.
 inline fn strip_of(owner: ProductId, count: Size) -> Int {
   require count > 0
+  claim 0 <= result < count
 
   if row_of(owner) < count { row_of(owner) } else { count - 1 - row_of(owner) % count }
+}
+
+// The counter of a pair whose partner is a best seller. Having none is like having a full one.
+pub spec fn Strips.counter(self, pair: OwnedPair) -> Int { counter_in(@counters, pair) }
+
+spec fn counter_in(counters: [u8], pair: OwnedPair) -> Int {
+  count = counters.size / best_seller_count
+  if count == 0 or pair.partner >= best_seller_count { return 0xff }
+  Int(counters[strip_number(pair.owner, count) * best_seller_count + pair.partner])
+}
+
+spec fn strip_number(owner: ProductId, count: Int) -> Int {
+  opaque
+
+  claim 0 <= result < max(count, 1)
+
+  if 0 < count <= 1 << 56 { strip_of(owner, count) } else { 0 }
 }
 
 inline fn raised(counter: u8, amount: u32) -> u8 {
@@ -51,6 +69,13 @@ inline fn raised(counter: u8, amount: u32) -> u8 {
 
 // Adds the pair of each purchase with each of its basket's best sellers.
 pub simd fn Strips.add(edit self, purchases: Purchases) {
+  claim every pair: OwnedPair {
+    @counter(pair) >= min(
+      (old self).counter(pair) + with_best_seller(purchases.list, pair.owner, pair.partner),
+      0xff,
+    )
+  }
+
   simd512.enable()
   count = @counters.size / best_seller_count
   if count == 0 { return }
@@ -59,33 +84,97 @@ pub simd fn Strips.add(edit self, purchases: Purchases) {
     counters.prefetch(row_of(purchase.owner) * best_seller_count)
   }
 
-  for purchase in purchases.list {
-    bits = purchase.best_sellers
-    edit strip = counters.chunk(strip_of(purchase.owner, count), best_seller_count)
-    for k in 0..best_seller_count {
-      strip[k] = if (bits >> k) & 1 == 1 { raised(strip[k], 1) } else { strip[k] }
+  for n, purchase in purchases.list {
+    invariant counters.size == old @counters.size
+    invariant every pair: OwnedPair {
+      counter_in(counters, pair) >= min(
+        (old self).counter(pair) + with_best_seller(purchases.list[..n], pair.owner, pair.partner),
+        0xff,
+      )
     }
+
+    raise_each(edit counters, strip_of(purchase.owner, count), purchase.best_sellers)
+  }
+}
+
+inline fn raise_each(edit counters: [u8], number: Int, bits: u64) {
+  claim every at in 0..counters.size {
+    counters[at]
+      == min((old counters)[at] + Int(has_bit(bits, at - number * best_seller_count)), 0xff)
+  }
+
+  edit strip = counters.chunk(number, best_seller_count)
+  for k in 0..best_seller_count {
+    strip[k] = if (bits >> k) & 1 == 1 { raised(strip[k], 1) } else { strip[k] }
   }
 }
 
 // Adds the pairs that the shard's own best sellers own.
 pub fn Strips.add_together(edit self, together: Together, shard: Int) {
-  if @counters.is_empty() { return }
-  for owner in shard..best_seller_count by shard_count {
-    number = strip_of(u32(owner), @counters.size / best_seller_count)
-    edit strip = @counters.chunk(number, best_seller_count)
-    for k in 0..owner { strip[k] = raised(strip[k], together[owner][k]) }
+  require 0 <= shard < shard_count
+  claim every pair: OwnedPair {
+    @counter(pair)
+      >= min((old self).counter(pair) + owned(together, shard, pair.owner, pair.partner), 0xff)
   }
+
+  if @counters.is_empty() { return }
+  for row in 0..row_of(best_seller_count) {
+    invariant @counters.size == old @counters.size
+    invariant every pair: OwnedPair {
+      @counter(pair) >= min(
+        (old self).counter(pair)
+          + if row_of(pair.owner) < row {
+            owned(together, shard, pair.owner, pair.partner)
+          } else {
+            0
+          },
+        0xff,
+      )
+    }
+
+    owner = product_in(shard, row)
+    raise_by(
+      edit @counters,
+      strip_of(owner, @counters.size / best_seller_count),
+      together[owner][..owner],
+    )
+  }
+}
+
+fn raise_by(edit counters: [u8], number: Int, amounts: [u32]) {
+  claim every at in 0..counters.size {
+    counters[at]
+      == min((old counters)[at] + (amounts.get(at - number * best_seller_count) else 0), 0xff)
+  }
+
+  edit strip = counters.chunk(number, best_seller_count)
+  for k, amount in amounts { strip[k] = raised(strip[k], amount) }
 }
 
 // Keeps one bit of each counter.
 pub simd fn Strips.busy(self, min_count: Int) -> BusyStrips {
+  claim every pair: OwnedPair {
+    if pair.partner < best_seller_count {
+      result.lets_through(pair) == (@counter(pair) >= min(min_count, 0xff))
+    }
+  }
+
   BusyStrips {
     bits: List.filled_by(@counters.size / best_seller_count, number => {
-      strip = @counters.chunk(number, best_seller_count)
-      masks.bitmask_x64(k => is_busy(strip[k], min_count, :eight))
+      busy_bits(@counters.chunk(number, best_seller_count), min_count)
     }),
   }
+}
+
+inline fn busy_bits(strip: [u8], min_count: Int) -> u64 {
+  require strip.size == best_seller_count
+  claim every k in 0..64 { has_bit(result, k) == (strip[k] >= min(min_count, 0xff)) }
+
+  masks.bitmask_x64(k => is_busy(strip[k], min_count, :eight))
+}
+
+pub spec fn BusyStrips.lets_through(self, pair: OwnedPair) -> Bool {
+  has_bit(@partners(pair.owner), pair.partner)
 }
 
 pub inline fn BusyStrips.partners(self, owner: ProductId) -> u64 {

@@ -50,6 +50,11 @@ pub type Purchases {
 
 pub fn Purchases.new() -> Purchases { Purchases {} }
 
+// How many of the purchases are of `owner`, in a basket that has the best seller.
+pub spec fn with_best_seller(list: [Purchase], owner: ProductId, best_seller: Int) -> Int {
+  list.count(purchase => purchase.owner == owner and has_bit(purchase.best_sellers, best_seller))
+}
+
 // The pair of each purchase with each of its partners.
 pub spec fn Purchases.pairs(self) -> [OwnedPair] { @pairs_before(@list.size) }
 
