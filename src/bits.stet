@@ -35,3 +35,39 @@ pub inline fn low_bits(count: Int) -> u64 {
 
   if count >= 64 { u64.max_value() } else { (u64(1) << count) - 1 }
 }
+
+// Whether a row of bits has this one set. Each word holds 64, from its lowest.
+pub spec fn is_set(words: [u64], at: Int) -> Bool {
+  0 <= at < 64 * words.size and has_bit(words[at / 64], at % 64)
+}
+
+// How many of the bits before this one are set.
+pub spec fn set_before(words: [u64], at: Int) -> Int {
+  claim 0 <= result <= max(at, 0)
+
+  if at <= 0 { 0 } else { set_before(words, at - 1) + Int(is_set(words, at - 1)) }
+}
+
+pub proof fn set_before_rises(words: [u64], at: Int, later: Int) {
+  require at < later
+  claim set_before(words, at) + Int(is_set(words, at)) <= set_before(words, later)
+}
+
+pub proof fn set_before_within_word(words: [u64], word: Int, count: Int) {
+  require 0 <= word < words.size, 0 <= count <= 64
+  claim set_before(words, 64 * word + count)
+    == set_before(words, 64 * word) + (words[word] & low_bits(count)).count_ones()
+
+  if count > 0 {
+    set_before_within_word(words, word, count - 1)
+    one_more_bit(words[word], count - 1)
+  }
+}
+
+proof fn one_more_bit(bits: u64, k: Int) {
+  require 0 <= k < 64
+  claim (bits & low_bits(k + 1)).count_ones()
+      == (bits & low_bits(k)).count_ones() + Int(has_bit(bits, k)) by {
+    cases k
+  }
+}

@@ -3,6 +3,7 @@
 // needn't be counted exactly.
 import masks
 import cpu/simd
+import ./bits { is_set }
 import ./layout { Batch, BucketCount, Layout, fetch_ahead }
 import ./purchases { OwnedPair, Purchases }
 
@@ -50,7 +51,7 @@ spec fn has_counted(bytes: [u8], width: Width, layout: Layout, pairs: [OwnedPair
 }
 
 // One bit for each bucket, which is set if a frequent pair could be in it.
-pub type BusyBuckets { pub readonly layout: Layout, words: List<u64> }
+pub type BusyBuckets { pub readonly layout: Layout, pub readonly words: List<u64> }
   claim @words.size == @layout.size.ceil_div(64)
 
 // Returns how much this many counters take, together with their bits.
@@ -264,9 +265,7 @@ inline fn spread(bits: u32) -> u64 {
   (word | (word <<% 1)) & 0x5555_5555_5555_5555
 }
 
-pub spec fn BusyBuckets.is_set(self, bucket: Int) -> Bool {
-  0 <= bucket < 64 * @words.size and has_bit(@words[bucket / 64], bucket % 64)
-}
+pub spec fn BusyBuckets.is_set(self, bucket: Int) -> Bool { is_set(@words, bucket) }
 
 pub spec fn BusyBuckets.lets_through(self, pair: OwnedPair) -> Bool {
   @is_set(@layout.bucket(pair))

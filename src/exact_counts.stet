@@ -43,7 +43,7 @@ pub inline fn ExactCounts.above_zero(self, first: Int) -> u64 {
 
 pub inline fn ExactCounts.add(edit self, at: Int, amount: u32) {
   // It carries rightly, and changes no other count.
-  claim @size() == (old self).size()
+  claim @size() == (old self).size() and 0 <= at < @size()
   claim every n in 0..@size() {
     @value(n) == (old self).value(n) + if n == at { Int(amount) } else { 0 }
   }

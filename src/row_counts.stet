@@ -1,8 +1,8 @@
 // Exact counts for the survivors in one shard's rows of buckets.
 //
 // Such a pair has its bucket to itself, so it needs no key. Its counter is found by counting the
-// busy buckets before its own, and takes two bytes where a slot of the table takes sixteen.
-import ./bits { each_bit }
+// busy buckets before its own, and takes two bytes where a slot of the table takes eight.
+import ./bits { each_bit, low_bits, set_before, set_before_rises, set_before_within_word }
 import ./buckets { BusyBuckets }
 import ./exact_counts { ExactCounts, bytes_each }
 import ./layout { Row }
@@ -13,14 +13,43 @@ pub type RowCounts {
   counts: ExactCounts,
 }
 
+// Whether these counters are numbered by these bits.
+pub spec fn RowCounts.is_for(self, busy: BusyBuckets) -> Bool {
+  every word in 0..@busy_before.size { @busy_before[word] == set_before(busy.words, 64 * word) }
+}
+
+pub spec fn RowCounts.value(self, counter: Int) -> Int { @counts.value(counter) }
+
+// The count of a bucket that's busy and covered.
+pub spec fn RowCounts.count_of(self, bucket: Int, busy: BusyBuckets) -> Int {
+  @value(set_before(busy.words, bucket))
+}
+
+pub proof fn no_two_survivors_share_a_counter(busy: BusyBuckets, a: Int, b: Int) {
+  claim if busy.is_set(a) and busy.is_set(b) and a != b {
+    set_before(busy.words, a) != set_before(busy.words, b)
+  }
+
+  if a != b { set_before_rises(busy.words, min(a, b), max(a, b)) }
+}
+
 // Covers as many of the rows' buckets as fit in `room` bytes.
 pub simd fn RowCounts.new(busy: BusyBuckets, room: Size) -> RowCounts {
   claim result.bytes() <= room
+  claim result.is_for(busy) and result.end <= busy.layout.rows_end()
+  claim every counter: Int { result.value(counter) == 0 }
 
   var busy_before = List<u32>(), total = 0, end = 0
   while end < busy.layout.rows_end() {
+    invariant total == set_before(busy.words, end)
+      and end == min(64 * busy_before.size, busy.layout.rows_end())
+    invariant every word in 0..busy_before.size {
+      busy_before[word] == set_before(busy.words, 64 * word)
+    }
+
     step = min(Int(busy.layout.rows_end()) - end, 64)
-    more = (busy.word(u32(end)) <<% (64 - step)).count_ones()
+    more = (busy.word(u32(end)) & low_bits(step)).count_ones()
+    proof set_before_within_word(busy.words, end / 64, step)
     if bytes_for(busy_before.size + 1, total + more) > room { break }
     busy_before.push(u32(total))
     total += more
@@ -37,7 +66,10 @@ pub fn RowCounts.bytes(self) -> Size { bytes_for(@busy_before.size, @counts.size
 
 // Returns how many busy buckets come before this one, which has to be covered.
 inline fn RowCounts.counter_of(self, bucket: u32, busy: BusyBuckets) -> u32 {
-  earlier = busy.word(bucket) & ((u64(1) << Int(bucket & 63)) - 1)
+  claim if @is_for(busy) { result == set_before(busy.words, bucket) }
+
+  earlier = busy.word(bucket) & low_bits(bucket & 63)
+  proof set_before_within_word(busy.words, bucket >> 6, bucket & 63)
   @busy_before[bucket >> 6] + u32(earlier.count_ones())
 }
 
@@ -49,7 +81,19 @@ pub inline fn RowCounts.fetch_counter(self, bucket: u32, busy: BusyBuckets) -> u
 }
 
 pub inline fn RowCounts.increment_each(edit self, counters: [u32]) {
-  for counter in counters { @counts.add(counter, 1) }
+  claim every counter: u32 {
+    @value(counter) == (old self).value(counter) + counters.count_of(counter)
+  }
+
+  claim @end == old @end and @busy_before == old @busy_before
+
+  for n, counter in counters {
+    invariant every other: u32 {
+      @value(other) == (old self).value(other) + counters[..n].count_of(other)
+    }
+
+    @counts.add(counter, 1)
+  }
 }
 
 // Visits the covered survivors at one position in each of these rows, as the row's index and a
