@@ -3,10 +3,6 @@
 // It sets out to count every pair of the products in first..end. Whenever a table fills up, it
 // gives up on the last of those products, and leaves them for another pass. So it ends with all the
 // pairs of a range of products, which can be printed and forgotten.
-//
-// Products are given by their places here. A pair is *due* with its lower product, unless that one
-// was dealt with in an earlier pass. So if a product is in the range, all its pairs are due in it,
-// however much the range shrinks.
 import masks
 import parallel
 import cpu/simd512
@@ -15,17 +11,14 @@ import ./best_seller_pairs { Together }
 import ./bits { each_bit, low_bits }
 import ./buckets { BusyBuckets }
 import ./budget { Plan }
-import ./catalog { ProductId }
 import ./counted { Counted, ShardCounts }
 import ./first_pass { Survey, no_place }
 import ./layout { Batch, BatchSize, batch_room }
 import ./packing { Pair }
-import ./pair_table { PairCounts, PairTable }
-import ./purchases { Purchases, shard_count }
+import ./pair_table { PairCounts }
+import ./purchases { OwnedPair, Purchases, shard_count }
+import ./range_table { RangeTable, key_of }
 import ./row_counts { RowCounts }
-
-// It has every survivor so far that's due in first..end, of those that its shards leave to it.
-type RangeTable { pairs: PairTable, first: Size, end: Size }
 
 // The counts of some consecutive shards.
 type Tally { shards: List<ShardCounts>, table: RangeTable }
@@ -58,7 +51,7 @@ pub fn ExactPass.new(
     }
 
     own = shards.split_off(number * per_table)
-    table = RangeTable { pairs: PairTable.new(plan.slots_per_table, place_bits), first, end }
+    table = RangeTable.new(plan.slots_per_table, place_bits, first, end)
     tallies.insert(0, Tally { shards: own, table })
   }
 
@@ -126,10 +119,10 @@ fn ExactPass.count(edit self, batch: [Baskets], survey: Survey) {
 }
 
 pub fn ExactPass.finish(take self, min_count: Int) -> Counted {
-  table_survivors = @tallies.sum(tally => Int(tally.table.pairs.size))
+  table_survivors = @tallies.sum(tally => tally.table.size())
   var lists = List<PairCounts>(), shards = List<ShardCounts>()
   for tally in take @tallies {
-    lists.push((take tally.table.pairs).into_counts(min_count))
+    lists.push((take tally.table).into_counts(min_count))
     shards.append(take tally.shards)
   }
 
@@ -147,14 +140,14 @@ simd fn count_shard(
 ) {
   (busy, busy_strips) = (survey.busy[shard], survey.busy_strips[shard])
   counts.strips.add_together(together, shard, busy_strips, (owner, partner, amount) => {
-    table.add(table.pair_of(owner, partner, survey), amount)
+    table.add(key_of(OwnedPair { owner, partner }, table.first, survey), amount)
   })
 
   var purchases = Purchases.new(), batch = Batch {}, survivors = Survivors {}
   for number in 0..blocks.size {
     purchases.pick(blocks, number, shard)
     counts.strips.add(purchases, busy_strips, (owner, partner, amount) => {
-      table.add(table.pair_of(owner, partner, survey), amount)
+      table.add(key_of(OwnedPair { owner, partner }, table.first, survey), amount)
     })
 
     var progress = busy.layout.start(purchases)
@@ -193,8 +186,12 @@ simd fn count_survivors(
     })
 
     each_bit(surviving & ~in_rows, k => {
-      pair = table.pair_of(batch.owners[first + k], batch.partners[first + k], survey)
-      table.pairs.prefetch(pair)
+      pair = key_of(
+        OwnedPair { owner: batch.owners[first + k], partner: batch.partners[first + k] },
+        table.first,
+        survey,
+      )
+      table.prefetch(pair)
       survivors.for_table[table_count] = pair
       table_count += 1
     })
@@ -202,30 +199,4 @@ simd fn count_survivors(
 
   rows.increment_each(survivors.for_rows[..row_count])
   for pair in survivors.for_table[..table_count] { table.add(pair, 1) }
-}
-
-inline fn RangeTable.pair_of(self, one: ProductId, other: ProductId, survey: Survey) -> Pair {
-  (a, b) = (survey.places[one], survey.places[other])
-  (low, high) = (min(a, b), max(a, b))
-  if low >= @first { Pair { due: low, other: high } } else { Pair { due: high, other: low } }
-}
-
-inline fn RangeTable.add(edit self, pair: Pair, amount: u32) {
-  if not @first <= pair.due < @end or pair.other == no_place { return }
-  @pairs.add(pair, amount)
-  while @pairs.is_full() { @shrink_range(shorter_end(@first, @end)) }
-}
-
-fn RangeTable.shrink_range(edit self, end: Size) {
-  @end = end
-  @pairs.keep_due_below(end)
-}
-
-// Gives up a quarter of the range. The plan has room for one product's pairs, so a table that's
-// full has those of at least two.
-fn shorter_end(first: Size, end: Size) -> Size {
-  require end - first >= 2
-  claim first < result < end
-
-  first + (end - first) * 3 / 4
 }

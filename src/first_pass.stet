@@ -7,7 +7,7 @@ import ./buckets { BusyBuckets, Counters, Width }
 import ./catalog { Catalog, ProductId }
 import ./layout { Batch, Layout }
 import ./lines { Lines }
-import ./purchases { Purchases, row_of, shard_count, shard_of }
+import ./purchases { OwnedPair, Purchases, row_of, shard_count, shard_of }
 
 // A block is as far along as it can get before its new names are in the catalog.
 pub type Parsed = ready(Baskets, line_count: Size) | has_new_names(Lines)
@@ -53,6 +53,18 @@ pub type Survey {
   pub readonly busy: List<BusyBuckets>,  // By shard.
   pub readonly busy_strips: List<BusyStrips>,  // By shard.
   last_owners: List<u32>,  // By id: the last product whose row has it, or else itself.
+}
+  // No two products have the same place.
+  claim every id, place in @places {
+    place == no_place or (place < @frequent.size and @frequent[place] == id)
+  }
+
+pub spec fn Survey.place_of(self, product: ProductId) -> Place {
+  @places.get(product) else no_place
+}
+
+pub spec fn Survey.has_places(self, pair: OwnedPair) -> Bool {
+  @place_of(pair.owner) != no_place and @place_of(pair.partner) != no_place
 }
 
 // What the counters of a pass with this shape take, together with their bits.
