@@ -32,6 +32,7 @@ pub inline fn list_bits(bits: u64, offset: Int, usual: Int, edit out: [u32]) -> 
 // Returns a word whose lowest `count` bits are set.
 pub inline fn low_bits(count: Int) -> u64 {
   require count >= 0
+  claim every k in 0..64 { has_bit(result, k) == (k < count) }
 
   if count >= 64 { u64.max_value() } else { (u64(1) << count) - 1 }
 }
@@ -69,5 +70,38 @@ proof fn one_more_bit(bits: u64, k: Int) {
   claim (bits & low_bits(k + 1)).count_ones()
       == (bits & low_bits(k)).count_ones() + Int(has_bit(bits, k)) by {
     cases k
+  }
+}
+
+// The items whose bits are set, in the order that a loop over those bits comes to them.
+pub spec fn picked<T: Exact>(items: [T], bits: u64) -> [T] {
+  decreases bits
+
+  if bits == 0 or masks.first_set_bit(bits) >= items.size { return [] }
+  [items[masks.first_set_bit(bits)]] + picked(items, masks.clear_first_set_bit(bits))
+}
+
+pub proof fn picking_is_filtering<T: Exact>(
+  items: [T],
+  bits: u64,
+  from: Int,
+  is_chosen: fn(T) -> Bool,
+) {
+  require 0 <= from <= items.size <= 64
+  require every k in 0..64 {
+    has_bit(bits, k) == (from <= k < items.size and is_chosen(items[k]))
+  }
+
+  claim identical(picked(items, bits), items[from..].filter(is_chosen))
+  decreases items.size - from
+
+  if from < items.size {
+    prove identical(items[from..], [items[from]] + items[from + 1..])
+    if is_chosen(items[from]) {
+      prove masks.first_set_bit(bits) == from
+      picking_is_filtering(items, masks.clear_first_set_bit(bits), from + 1, is_chosen)
+    } else {
+      picking_is_filtering(items, bits, from + 1, is_chosen)
+    }
   }
 }

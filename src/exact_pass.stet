@@ -3,9 +3,7 @@
 // It sets out to count every pair of the products in first..end. Whenever a table fills up, it
 // gives up on the last of those products, and leaves them for another pass. So it ends with all the
 // pairs of a range of products, which can be printed and forgotten.
-import masks
 import parallel
-import cpu/simd512
 import ./baskets { Baskets, Interest }
 import ./best_seller_pairs { Together }
 import ./bits { each_bit, low_bits }
@@ -18,7 +16,7 @@ import ./packing { Pair }
 import ./pair_table { PairCounts }
 import ./purchases { OwnedPair, Purchases, shard_count }
 import ./range_table { RangeTable, key_of }
-import ./row_counts { RowCounts }
+import ./survivors { Survivors, count_with_partners }
 
 // The counts of some consecutive shards.
 type Tally { shards: List<ShardCounts>, table: RangeTable }
@@ -129,7 +127,6 @@ pub fn ExactPass.finish(take self, min_count: Int) -> Counted {
   Counted { first: @first, end: @end, lists, table_survivors, shards }
 }
 
-// Each loop over a batch of pairs fetches what the next one reads.
 simd fn count_shard(
   edit counts: ShardCounts,
   edit table: RangeTable,
@@ -150,53 +147,14 @@ simd fn count_shard(
       table.add(key_of(OwnedPair { owner, partner }, table.first, survey), amount)
     })
 
-    var progress = busy.layout.start(purchases)
-    while progress.purchases < purchases.list.size {
-      size = busy.layout.next_batch(purchases, edit progress, edit batch, true)
-      count_survivors(edit counts.rows, edit table, batch, size, edit survivors, busy, survey)
-    }
+    count_with_partners(
+      edit counts.rows,
+      edit table,
+      purchases,
+      edit batch,
+      edit survivors,
+      busy,
+      survey,
+    )
   }
-}
-
-// A batch's survivors, as the buckets of those that the rows cover, and the pairs of the rest.
-type Survivors {
-  for_rows: [u32; batch_room] = [0; batch_room],
-  for_table: [Pair; batch_room] = [Pair { due: 0, other: 0 }; batch_room],
-}
-
-simd fn count_survivors(
-  edit rows: RowCounts,
-  edit table: RangeTable,
-  batch: Batch,
-  size: BatchSize,
-  edit survivors: Survivors,
-  busy: BusyBuckets,
-  survey: Survey,
-) {
-  simd512.enable()
-  rows_end = rows.end
-  var row_count = 0, table_count = 0
-  for first in 0..size by 64 {
-    buckets = batch.buckets[first..first + 64]
-    surviving = busy.among(buckets) & low_bits(size - first)
-    in_rows = masks.bitmask_x64(k => buckets[k] < rows_end)
-    each_bit(surviving & in_rows, k => {
-      survivors.for_rows[row_count] = rows.fetch_counter(buckets[k], busy)
-      row_count += 1
-    })
-
-    each_bit(surviving & ~in_rows, k => {
-      pair = key_of(
-        OwnedPair { owner: batch.owners[first + k], partner: batch.partners[first + k] },
-        table.first,
-        survey,
-      )
-      table.prefetch(pair)
-      survivors.for_table[table_count] = pair
-      table_count += 1
-    })
-  }
-
-  rows.increment_each(survivors.for_rows[..row_count])
-  for pair in survivors.for_table[..table_count] { table.add(pair, 1) }
 }

@@ -147,6 +147,10 @@ pub data Batch {
   pairs: ProofOnly<List<OwnedPair>> = proof_only([]),
 }
 
+pub inline fn Batch.pair(self, n: Int) -> OwnedPair {
+  OwnedPair { owner: @owners[n], partner: @partners[n] }
+}
+
 // How far the batches have got: past this many purchases, and this many partners of the next.
 pub data Progress { purchases: Size = 0, partners: Size = 0 }
 
@@ -158,10 +162,7 @@ pub spec fn Progress.pairs_done(self, purchases: Purchases) -> [OwnedPair] {
 // Whether the lists start with the buckets of the batch's pairs, and perhaps with their products.
 pub spec fn Batch.has_its_pairs(self, layout: Layout, with_products: Bool) -> Bool {
   @pairs.size <= batch_room and every n in 0..@pairs.size {
-    @buckets[n] == layout.bucket(@pairs[n])
-      and if with_products {
-        @owners[n] == @pairs[n].owner and @partners[n] == @pairs[n].partner
-      }
+    @buckets[n] == layout.bucket(@pairs[n]) and if with_products { @pair(n) == @pairs[n] }
   }
 }
 

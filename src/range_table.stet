@@ -99,6 +99,26 @@ pub inline fn RangeTable.add(edit self, pair: Pair, amount: u32) {
   }
 }
 
+pub inline fn RangeTable.increment_each(edit self, pairs: [Pair]) {
+  claim @is_within(old self)
+  claim every pair: Pair {
+    if @wants(pair) {
+      @count_of(pair) == (old self).count_of(pair) + pairs.count_of(pair)
+    }
+  }
+
+  for n, next in pairs {
+    invariant @is_within(old self)
+    invariant every pair: Pair {
+      if @wants(pair) {
+        @count_of(pair) == (old self).count_of(pair) + pairs[..n].count_of(pair)
+      }
+    }
+
+    @add(next, 1)
+  }
+}
+
 pub fn RangeTable.shrink_range(edit self, end: Size) {
   require end <= @end
   claim @first == old @first and @end == end

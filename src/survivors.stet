@@ -1,0 +1,260 @@
+// Sends each of one shard's surviving pairs to just one exact count: in a strip or a row if those
+// cover it, and otherwise in the table.
+import masks
+import cpu/simd512
+import ./baskets { best_seller_count }
+import ./bits { low_bits, picked, picking_is_filtering, set_before }
+import ./buckets { BusyBuckets }
+import ./first_pass { Survey }
+import ./layout { Batch, BatchSize, batch_room }
+import ./packing { Pair }
+import ./purchases { OwnedPair, Purchases }
+import ./range_table { RangeTable, key, key_of }
+import ./row_counts { RowCounts }
+
+// A batch's survivors, as the counters of those that the rows cover, and the keys of the rest.
+pub data Survivors {
+  for_rows: [u32; batch_room] = [0; batch_room],
+  for_table: [Pair; batch_room] = [Pair { due: 0, other: 0 }; batch_room],
+}
+
+spec fn goes_to_rows(pair: OwnedPair, rows_end: u32, busy: BusyBuckets) -> Bool {
+  busy.lets_through(pair) and busy.layout.bucket(pair) < rows_end
+}
+
+spec fn goes_to_table(pair: OwnedPair, rows_end: u32, busy: BusyBuckets) -> Bool {
+  busy.lets_through(pair) and busy.layout.bucket(pair) >= rows_end
+}
+
+spec fn counters_of(pairs: [OwnedPair], busy: BusyBuckets) -> [u32] {
+  pairs.map(pair => u32(set_before(busy.words, busy.layout.bucket(pair))))
+}
+
+spec fn keys_of(pairs: [OwnedPair], first: Size, survey: Survey) -> [Pair] {
+  pairs.map(pair => key(pair, first, survey))
+}
+
+spec fn rows_gained(
+  before: RowCounts,
+  after: RowCounts,
+  pairs: [OwnedPair],
+  busy: BusyBuckets,
+) -> Bool {
+  after.end == before.end and after.is_for(busy) and every counter: u32 {
+    after.value(counter)
+      == before.value(counter)
+        + counters_of(pairs.filter(pair => goes_to_rows(pair, before.end, busy)), busy)
+          .count_of(counter)
+  }
+}
+
+spec fn table_gained(
+  before: RangeTable,
+  after: RangeTable,
+  pairs: [OwnedPair],
+  survey: Survey,
+) -> Bool {
+  after.is_within(before) and every pair: Pair {
+    if after.wants(pair) {
+      after.count_of(pair)
+        == before.count_of(pair) + keys_of(pairs, before.first, survey).count_of(pair)
+    }
+  }
+}
+
+// Counts the survivors among the purchases' pairs that have no best seller.
+pub inline fn count_with_partners(
+  edit rows: RowCounts,
+  edit table: RangeTable,
+  purchases: Purchases,
+  edit batch: Batch,
+  edit survivors: Survivors,
+  busy: BusyBuckets,
+  survey: Survey,
+) {
+  claim if (old rows).is_for(busy) { rows_gained(old rows, rows, purchases.pairs(), busy) }
+  claim table_gained(
+    old table,
+    table,
+    purchases.pairs().filter(pair => goes_to_table(pair, rows.end, busy)),
+    survey,
+  )
+
+  var progress = busy.layout.start(purchases)
+  while progress.purchases < purchases.list.size {
+    invariant rows.end == old rows.end
+    invariant if (old rows).is_for(busy) {
+      rows_gained(old rows, rows, progress.pairs_done(purchases), busy)
+    }
+
+    invariant table_gained(
+      old table,
+      table,
+      progress.pairs_done(purchases).filter(pair => goes_to_table(pair, rows.end, busy)),
+      survey,
+    )
+
+    size = busy.layout.next_batch(purchases, edit progress, edit batch, true)
+    count_batch(edit rows, edit table, batch, size, edit survivors, busy, survey)
+  }
+}
+
+// Each loop over the batch fetches what the next one reads.
+simd fn count_batch(
+  edit rows: RowCounts,
+  edit table: RangeTable,
+  batch: Batch,
+  size: BatchSize,
+  edit survivors: Survivors,
+  busy: BusyBuckets,
+  survey: Survey,
+) {
+  proved require size == batch.pairs.size and batch.has_its_pairs(busy.layout, true)
+  claim rows.end == old rows.end
+  claim if (old rows).is_for(busy) { rows_gained(old rows, rows, batch.pairs, busy) }
+  claim table_gained(
+    old table,
+    table,
+    batch.pairs.filter(pair => goes_to_table(pair, rows.end, busy)),
+    survey,
+  )
+
+  simd512.enable()
+  rows_end = rows.end
+  var row_count: Size = 0, table_count: Size = 0
+  for step in 0..size.ceil_div(64) {
+    spec done = batch.pairs[..min(64 * step, size)]
+
+    invariant row_count <= batch_room and table_count <= batch_room
+    invariant if rows.is_for(busy) {
+      survivors.for_rows[..row_count]
+        == counters_of(done.filter(pair => goes_to_rows(pair, rows_end, busy)), busy)
+    }
+
+    invariant survivors.for_table[..table_count]
+      == keys_of(done.filter(pair => goes_to_table(pair, rows_end, busy)), table.first, survey)
+
+    first = 64 * step
+    spec pairs = batch.pairs[first..min(first + 64, size)]
+    (to_rows, to_table) = destinations(batch, first, size, rows_end, busy)
+    row_count = list_counters(edit survivors.for_rows, row_count, batch, first, to_rows, rows, busy)
+    table_count =
+      list_keys(edit survivors.for_table, table_count, batch, first, to_table, table, survey)
+    prove batch.pairs[..min(first + 64, size)] == done + pairs
+  }
+
+  rows.increment_each(survivors.for_rows[..row_count])
+  table.increment_each(survivors.for_table[..table_count])
+}
+
+// Up to 64 of the batch's pairs.
+spec fn pairs_from(batch: Batch, first: Size) -> [OwnedPair] {
+  batch.pairs[min(first, batch.pairs.size)..min(first + 64, batch.pairs.size)]
+}
+
+// Returns which of those go to the rows, and which to the table.
+inline fn destinations(
+  batch: Batch,
+  first: Size,
+  size: BatchSize,
+  rows_end: u32,
+  busy: BusyBuckets,
+) -> (u64, u64) {
+  proved require size == batch.pairs.size and batch.has_its_pairs(busy.layout, true)
+  spec pairs = pairs_from(batch, first)
+  claim picked(pairs, result.0) == pairs.filter(pair => goes_to_rows(pair, rows_end, busy))
+  claim picked(pairs, result.1) == pairs.filter(pair => goes_to_table(pair, rows_end, busy))
+  claim every k in pairs.size..64 { not has_bit(result.0, k) and not has_bit(result.1, k) }
+
+  buckets = batch.buckets[first..first + 64]
+  surviving = busy.among(buckets) & low_bits(size - first)
+  in_rows = masks.bitmask_x64(k => buckets[k] < rows_end)
+  prove every k in 0..64 {
+    has_bit(surviving, k) == (k < pairs.size and busy.lets_through(pairs[k]))
+  }
+
+  prove every k in 0..pairs.size {
+    has_bit(in_rows, k) == (busy.layout.bucket(pairs[k]) < rows_end)
+  }
+
+  proof picking_is_filtering(
+    pairs,
+    surviving & in_rows,
+    0,
+    pair => goes_to_rows(pair, rows_end, busy),
+  )
+  proof picking_is_filtering(
+    pairs,
+    surviving & ~in_rows,
+    0,
+    pair => goes_to_table(pair, rows_end, busy),
+  )
+  (surviving & in_rows, surviving & ~in_rows)
+}
+
+// Lists the chosen pairs' counters from `start` on, and returns where they end.
+inline fn list_counters(
+  edit out: [u32],
+  start: Size,
+  batch: Batch,
+  first: Size,
+  chosen: u64,
+  rows: RowCounts,
+  busy: BusyBuckets,
+) -> Size {
+  spec pairs = pairs_from(batch, first)
+  proved require start <= out.size and batch.has_its_pairs(busy.layout, true)
+  proved require every k in pairs.size..64 { not has_bit(chosen, k) }
+  claim result <= out.size
+  claim if rows.is_for(busy) {
+    out[..result] == (old out)[..start] + counters_of(picked(pairs, chosen), busy)
+  }
+
+  var end = start, left = chosen
+  while left != 0 {
+    invariant end <= out.size and every k in pairs.size..64 { not has_bit(left, k) }
+    invariant if rows.is_for(busy) {
+      out[..end] + counters_of(picked(pairs, left), busy)
+        == (old out)[..start] + counters_of(picked(pairs, chosen), busy)
+    }
+
+    out[end] = rows.fetch_counter(batch.buckets[first + masks.first_set_bit(left)], busy)
+    end += 1
+    left = masks.clear_first_set_bit(left)
+  }
+
+  end
+}
+
+// Does the same for their keys.
+inline fn list_keys(
+  edit out: [Pair],
+  start: Size,
+  batch: Batch,
+  first: Size,
+  chosen: u64,
+  table: RangeTable,
+  survey: Survey,
+) -> Size {
+  spec pairs = pairs_from(batch, first)
+  proved require start <= out.size
+    and batch.pairs.size <= batch_room
+    and every n in 0..batch.pairs.size { batch.pair(n) == batch.pairs[n] }
+  proved require every k in pairs.size..64 { not has_bit(chosen, k) }
+  claim result <= out.size
+  claim out[..result] == (old out)[..start] + keys_of(picked(pairs, chosen), table.first, survey)
+
+  var end = start, left = chosen
+  while left != 0 {
+    invariant end <= out.size and every k in pairs.size..64 { not has_bit(left, k) }
+    invariant out[..end] + keys_of(picked(pairs, left), table.first, survey)
+      == (old out)[..start] + keys_of(picked(pairs, chosen), table.first, survey)
+
+    out[end] = key_of(batch.pair(first + masks.first_set_bit(left)), table.first, survey)
+    table.prefetch(out[end])
+    end += 1
+    left = masks.clear_first_set_bit(left)
+  }
+
+  end
+}
