@@ -11,7 +11,9 @@ import ./bits { each_bit, low_bits }
 import ./buckets { is_busy }
 import ./catalog { ProductId }
 import ./exact_counts { ExactCounts, bytes_each }
-import ./purchases { OwnedPair, Purchases, product_in, row_of, shard_count, with_best_seller }
+import ./purchases {
+  OwnedPair, Purchase, Purchases, product_in, row_of, shard_count, shard_of, with_best_seller,
+}
 
 // One shard's strips in the first pass. A counter stops when it's full. If the allowance is too
 // small for any, every pair with a best seller survives.
@@ -181,6 +183,25 @@ pub inline fn BusyStrips.partners(self, owner: ProductId) -> u64 {
   if @bits.is_empty() { u64.max_value() } else { @bits[strip_of(owner, @bits.size)] }
 }
 
+// Returns the best sellers whose pairs with this purchase survive.
+pub inline fn BusyStrips.survivors_of(self, purchase: Purchase) -> u64 {
+  purchase.best_sellers & @partners(purchase.owner)
+}
+
+// How often these purchases have the pair, if it has a best seller and survives.
+pub spec fn BusyStrips.surviving(self, list: [Purchase], pair: OwnedPair) -> Int {
+  if @lets_through(pair) { with_best_seller(list, pair.owner, pair.partner) } else { 0 }
+}
+
+pub proof fn one_more_purchase(busy: BusyStrips, list: [Purchase], n: Int) {
+  require 0 <= n < list.size
+  claim every pair: OwnedPair {
+    busy.surviving(list[..n + 1], pair)
+      == busy.surviving(list[..n], pair)
+        + Int(pair.owner == list[n].owner and has_bit(busy.survivors_of(list[n]), pair.partner))
+  }
+}
+
 pub fn BusyStrips.size(self) -> Int { @bits.size * best_seller_count }
 
 pub fn BusyStrips.bytes(self) -> Size { 8 * @bits.size }
@@ -191,6 +212,7 @@ pub fn BusyStrips.count(self) -> Int { @bits.sum(word => word.count_ones()) }
 // have enough survivors between them to be worth a strip each.
 pub fn StripCounts.new(busy: BusyStrips, shard: Int, rows: Size, room: Size) -> StripCounts {
   claim result.bytes() <= room
+  claim every pair: OwnedPair { result.count_of(pair) == 0 }
 
   affordable = room / (bytes_each * best_seller_count)
   var survivors = 0, covered = 0, in_covered = 0
@@ -207,18 +229,36 @@ pub fn StripCounts.new(busy: BusyStrips, shard: Int, rows: Size, room: Size) -> 
 
 pub fn StripCounts.bytes(self) -> Size { bytes_each * @counts.size() }
 
-inline fn StripCounts.covers(self, owner: ProductId) -> Bool {
+pub inline fn StripCounts.covers(self, owner: ProductId) -> Bool {
   row_of(owner) * best_seller_count < @counts.size()
 }
 
-// Counts the survivors among the purchases' pairs with best sellers. It passes those that it
-// doesn't cover to `count_elsewhere`, as the owner, the best seller and how many baskets have both.
-pub inline fn StripCounts.add(
-  edit self,
-  purchases: Purchases,
-  busy: BusyStrips,
-  count_elsewhere: fn(ProductId, ProductId, u32),
-) {
+pub spec fn StripCounts.count_of(self, pair: OwnedPair) -> Int {
+  if pair.partner < best_seller_count {
+    @counts.value(row_of(pair.owner) * best_seller_count + pair.partner)
+  } else {
+    0
+  }
+}
+
+// Counts the covered survivors among the purchases' pairs with best sellers. Returns false if some
+// survivors weren't covered.
+pub inline fn StripCounts.add(edit self, purchases: Purchases, busy: BusyStrips) -> Bool {
+  claim @bytes() == (old self).bytes()
+  claim every pair: OwnedPair {
+    if purchases.are_in(shard_of(pair.owner)) {
+      @count_of(pair)
+        == (old self).count_of(pair)
+          + if @covers(pair.owner) { busy.surviving(purchases.list, pair) } else { 0 }
+    }
+  }
+
+  claim if result {
+    every pair: OwnedPair {
+      @covers(pair.owner) or busy.surviving(purchases.list, pair) == 0
+    }
+  }
+
   simd512.enable()
   for purchase in purchases.list {
     @counts.prefetch(row_of(purchase.owner) * best_seller_count)
@@ -226,36 +266,46 @@ pub inline fn StripCounts.add(
     busy.bits.prefetch(row_of(purchase.owner))
   }
 
-  for purchase in purchases.list {
-    owner = purchase.owner
-    survivors = purchase.best_sellers & busy.partners(owner)
-    if @covers(owner) {
-      @counts.add_bits(row_of(owner) * best_seller_count, survivors)
-    } else {
-      each_bit(survivors, partner => count_elsewhere(owner, partner, 1))
+  var is_complete = true
+  for n, purchase in purchases.list {
+    invariant @counts.size() == (old @counts).size()
+    invariant every pair: OwnedPair {
+      if purchases.are_in(shard_of(pair.owner)) {
+        @count_of(pair)
+          == (old self).count_of(pair)
+            + if @covers(pair.owner) { busy.surviving(purchases.list[..n], pair) } else { 0 }
+      }
+    }
+
+    invariant if is_complete {
+      every pair: OwnedPair {
+        @covers(pair.owner) or busy.surviving(purchases.list[..n], pair) == 0
+      }
+    }
+
+    survivors = busy.survivors_of(purchase)
+    proof one_more_purchase(busy, purchases.list, n)
+    if @covers(purchase.owner) {
+      @counts.add_bits(row_of(purchase.owner) * best_seller_count, survivors)
+    } else if survivors != 0 {
+      is_complete = false
     }
   }
+
+  is_complete
 }
 
-// Does the same for the pairs that the shard's own best sellers own.
-pub fn StripCounts.add_together(
-  edit self,
-  together: Together,
-  shard: Int,
-  busy: BusyStrips,
-  count_elsewhere: fn(ProductId, ProductId, u32),
-) {
-  for id in shard..best_seller_count by shard_count {
-    owner = ProductId(id)
-    each_bit(busy.partners(owner) & low_bits(id), partner => {
-      amount = together[owner][partner]
-      if @covers(owner) {
-        @counts.add(row_of(owner) * best_seller_count + Int(partner), amount)
-      } else if amount > 0 {
-        count_elsewhere(owner, partner, amount)
-      }
-    })
+// The pair has to be covered.
+pub inline fn StripCounts.add_pair(edit self, pair: OwnedPair, amount: u32) {
+  require pair.partner < best_seller_count
+  claim @bytes() == (old self).bytes()
+  claim every other: OwnedPair {
+    if shard_of(other.owner) == shard_of(pair.owner) {
+      @count_of(other) == (old self).count_of(other) + if other == pair { Int(amount) } else { 0 }
+    }
   }
+
+  @counts.add(row_of(pair.owner) * best_seller_count + Int(pair.partner), amount)
 }
 
 // Visits the owner's covered survivors, as a best seller and a count.

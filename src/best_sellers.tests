@@ -1,5 +1,7 @@
 import ./best_seller_pairs
-import ./surveys { numbered, picked }
+import ./range_table { RangeTable }
+import ./surveys { numbered, picked, survey_of }
+import ./survivors
 
 // Product 16 is a best seller and 80 isn't. They're both in shard 0.
 test "a strip's counter doesn't wrap, and its exact count goes past 16 bits" {
@@ -17,20 +19,17 @@ test "a strip's counter doesn't wrap, and its exact count goes past 16 bits" {
   expect busy.count() == Int(survives)
 
   var counts = StripCounts.new(each(busy, Strips.new(0).busy(1)), 0, 10, each(0, 2000))
-  var elsewhere = List<(u32, u32, u32)>()
-  counts.add(purchases, busy, (of, partner, amount) => elsewhere.push((of, partner, amount)))
-  counts.add_together(
-    together,
-    0,
-    busy,
-    (of, partner, amount) => elsewhere.push((of, partner, amount)),
-  )
+  survey = survey_of([List.filled_by(81, id => id.zero_pad(2)).join(",")], 1)  // Places are ids.
+  var table = RangeTable.new(16, 7, 0, 81), elsewhere = List<(u32, u32, Int)>()
+  survivors.count_with_best_sellers(edit counts, edit table, purchases, busy, survey)
+  survivors.count_together(edit counts, edit table, together, 0, busy, survey)
+  table.into_counts(1).each((pair, amount) => elsewhere.push((pair.other, pair.due, amount)))
   expect elsewhere.all(pair => pair.0 == u32(owner) and pair.1 == 3)
   var covered = 0, as_partner = 0
   counts.each_of(u32(owner), (partner, amount) => { covered += amount * Int(partner == 3) })
   counts.each_with(3, 0, busy, (of, amount) => { as_partner += amount * Int(of == u32(owner)) })
   expect as_partner == covered
-  expect covered + elsewhere.sum(pair => Int(pair.2)) == (if survives { count } else { 0 })
+  expect covered + elsewhere.sum(pair => pair.2) == (if survives { count } else { 0 })
 }
 
 test "strips are given only as far as they have enough survivors" {

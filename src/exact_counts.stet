@@ -55,7 +55,7 @@ pub inline fn ExactCounts.add(edit self, at: Int, amount: u32) {
 
 // Adds 1 to count `first + k` for each bit k that's set.
 pub inline fn ExactCounts.add_bits(edit self, first: Int, bits: u64) {
-  claim @size() == (old self).size()
+  claim @size() == (old self).size() and 0 <= first <= @size() - 64
   claim every n in 0..@size() {
     @value(n) == (old self).value(n) + Int(has_bit(bits, n - first))
   }

@@ -16,7 +16,7 @@ import ./packing { Pair }
 import ./pair_table { PairCounts }
 import ./purchases { OwnedPair, Purchases, shard_count }
 import ./range_table { RangeTable, key_of }
-import ./survivors { Survivors, count_with_partners }
+import ./survivors { Survivors, count_together, count_with_best_sellers, count_with_partners }
 
 // The counts of some consecutive shards.
 type Tally { shards: List<ShardCounts>, table: RangeTable }
@@ -136,17 +136,11 @@ simd fn count_shard(
   survey: Survey,
 ) {
   (busy, busy_strips) = (survey.busy[shard], survey.busy_strips[shard])
-  counts.strips.add_together(together, shard, busy_strips, (owner, partner, amount) => {
-    table.add(key_of(OwnedPair { owner, partner }, table.first, survey), amount)
-  })
-
+  count_together(edit counts.strips, edit table, together, shard, busy_strips, survey)
   var purchases = Purchases.new(), batch = Batch {}, survivors = Survivors {}
   for number in 0..blocks.size {
     purchases.pick(blocks, number, shard)
-    counts.strips.add(purchases, busy_strips, (owner, partner, amount) => {
-      table.add(key_of(OwnedPair { owner, partner }, table.first, survey), amount)
-    })
-
+    count_with_best_sellers(edit counts.strips, edit table, purchases, busy_strips, survey)
     count_with_partners(
       edit counts.rows,
       edit table,

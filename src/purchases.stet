@@ -55,6 +55,10 @@ pub spec fn with_best_seller(list: [Purchase], owner: ProductId, best_seller: In
   list.count(purchase => purchase.owner == owner and has_bit(purchase.best_sellers, best_seller))
 }
 
+pub spec fn Purchases.are_in(self, shard: Int) -> Bool {
+  every purchase in @list { shard_of(purchase.owner) == shard }
+}
+
 // The pair of each purchase with each of its partners.
 pub spec fn Purchases.pairs(self) -> [OwnedPair] { @pairs_before(@list.size) }
 

@@ -78,7 +78,7 @@ pub proof fn no_two_pairs_share_a_key(a: OwnedPair, b: OwnedPair, first: Size, s
   }
 }
 
-pub inline fn RangeTable.add(edit self, pair: Pair, amount: u32) {
+inline fn RangeTable.add(edit self, pair: Pair, amount: u32) {
   claim @is_within(old self)
   claim every other: Pair {
     if @wants(other) {
@@ -97,6 +97,30 @@ pub inline fn RangeTable.add(edit self, pair: Pair, amount: u32) {
 
     @shrink_range(shorter_end(@first, @end))
   }
+}
+
+// Whether the pair is of two frequent products, and is due in the range.
+pub spec fn RangeTable.is_counting(self, pair: OwnedPair, survey: Survey) -> Bool {
+  pair.partner < pair.owner and survey.has_places(pair) and @wants(key(pair, @first, survey))
+}
+
+pub spec fn RangeTable.count_for(self, pair: OwnedPair, survey: Survey) -> Int {
+  @count_of(key(pair, @first, survey))
+}
+
+pub inline fn RangeTable.add_pair(edit self, pair: OwnedPair, amount: u32, survey: Survey) {
+  require pair.partner < pair.owner
+  claim @is_within(old self)
+  claim every other: OwnedPair {
+    if @is_counting(other, survey) {
+      @count_for(other, survey)
+        == (old self).count_for(other, survey) + if other == pair { Int(amount) } else { 0 }
+    }
+  } by {
+    no_two_pairs_share_a_key(other, pair, @first, survey)
+  }
+
+  @add(key_of(pair, @first, survey), amount)
 }
 
 pub inline fn RangeTable.increment_each(edit self, pairs: [Pair]) {

@@ -3,12 +3,15 @@
 import masks
 import cpu/simd512
 import ./baskets { best_seller_count }
+import ./best_seller_pairs { Together, owned }
+import ./best_sellers { BusyStrips, StripCounts, one_more_purchase }
+import ./catalog { ProductId }
 import ./bits { low_bits, picked, picking_is_filtering, set_before }
 import ./buckets { BusyBuckets }
 import ./first_pass { Survey }
 import ./layout { Batch, BatchSize, batch_room }
 import ./packing { Pair }
-import ./purchases { OwnedPair, Purchases }
+import ./purchases { OwnedPair, Purchases, product_in, row_of, shard_count, shard_of }
 import ./range_table { RangeTable, key, key_of }
 import ./row_counts { RowCounts }
 
@@ -257,4 +260,140 @@ inline fn list_keys(
   }
 
   end
+}
+
+// The pair's count has grown by `amount` in the strips if they cover it, and else in the table.
+pub spec fn one_gained(
+  before: (StripCounts, RangeTable),
+  after: (StripCounts, RangeTable),
+  pair: OwnedPair,
+  amount: Int,
+  survey: Survey,
+) -> Bool {
+  in_strips = if before.0.covers(pair.owner) { amount } else { 0 }
+  after.0.count_of(pair) == before.0.count_of(pair) + in_strips
+    and if after.1.is_counting(pair, survey) {
+      after.1.count_for(pair, survey) == before.1.count_for(pair, survey) + amount - in_strips
+    }
+}
+
+// Counts the survivors among the purchases' pairs with best sellers.
+pub inline fn count_with_best_sellers(
+  edit strips: StripCounts,
+  edit table: RangeTable,
+  purchases: Purchases,
+  busy: BusyStrips,
+  survey: Survey,
+) {
+  claim table.is_within(old table) and strips.bytes() == (old strips).bytes()
+  claim every pair: OwnedPair {
+    if purchases.are_in(shard_of(pair.owner)) {
+      one_gained(
+        (old strips, old table),
+        (strips, table),
+        pair,
+        busy.surviving(purchases.list, pair),
+        survey,
+      )
+    }
+  }
+
+  if strips.add(purchases, busy) { return }
+  for n, purchase in purchases.list {
+    invariant table.is_within(old table)
+    invariant every pair: OwnedPair {
+      if table.is_counting(pair, survey) {
+        table.count_for(pair, survey)
+          == (old table).count_for(pair, survey)
+            + if strips.covers(pair.owner) { 0 } else { busy.surviving(purchases.list[..n], pair) }
+      }
+    }
+
+    proof one_more_purchase(busy, purchases.list, n)
+    if not strips.covers(purchase.owner) {
+      add_each_bit(edit table, purchase.owner, busy.survivors_of(purchase), survey)
+    }
+  }
+}
+
+inline fn add_each_bit(edit table: RangeTable, owner: ProductId, partners: u64, survey: Survey) {
+  claim table.is_within(old table)
+  claim every pair: OwnedPair {
+    if table.is_counting(pair, survey) {
+      table.count_for(pair, survey)
+        == (old table).count_for(pair, survey)
+          + Int(pair.owner == owner and has_bit(partners, pair.partner))
+    }
+  }
+
+  var left = partners
+  while left != 0 {
+    invariant table.is_within(old table)
+    invariant every pair: OwnedPair {
+      if table.is_counting(pair, survey) {
+        table.count_for(pair, survey) + Int(pair.owner == owner and has_bit(left, pair.partner))
+          == (old table).count_for(pair, survey)
+            + Int(pair.owner == owner and has_bit(partners, pair.partner))
+      }
+    }
+
+    table.add_pair(OwnedPair { owner, partner: u32(masks.first_set_bit(left)) }, 1, survey)
+    left = masks.clear_first_set_bit(left)
+  }
+}
+
+// Counts the survivors among the shard's pairs of two best sellers.
+pub fn count_together(
+  edit strips: StripCounts,
+  edit table: RangeTable,
+  together: Together,
+  shard: Int,
+  busy: BusyStrips,
+  survey: Survey,
+) {
+  claim table.is_within(old table) and strips.bytes() == (old strips).bytes()
+  claim every pair: OwnedPair {
+    if shard_of(pair.owner) == shard {
+      one_gained(
+        (old strips, old table),
+        (strips, table),
+        pair,
+        if busy.lets_through(pair) { owned(together, shard, pair.owner, pair.partner) } else { 0 },
+        survey,
+      )
+    }
+  }
+
+  for at in 0..row_of(best_seller_count) * best_seller_count {
+    invariant table.is_within(old table) and strips.bytes() == (old strips).bytes()
+    invariant every pair: OwnedPair {
+      if shard_of(pair.owner) == shard {
+        one_gained(
+          (old strips, old table),
+          (strips, table),
+          pair,
+          if row_of(pair.owner) * best_seller_count + pair.partner < at
+              and busy.lets_through(pair) {
+            owned(together, shard, pair.owner, pair.partner)
+          } else {
+            0
+          },
+          survey,
+        )
+      }
+    }
+
+    (owner, partner) =
+      (product_in(shard, at / best_seller_count), ProductId(at % best_seller_count))
+    amount = together[owner][partner]
+    if partner >= owner or amount == 0 or (busy.partners(owner) >> Int(partner)) & 1 == 0 {
+      continue
+    }
+
+    if strips.covers(owner) {
+      strips.add_pair(OwnedPair { owner, partner }, amount)
+    } else {
+      table.add_pair(OwnedPair { owner, partner }, amount, survey)
+    }
+  }
 }
