@@ -1,19 +1,13 @@
 // Turns parsed lines into baskets. A basket's best sellers are the bits of a word, and its other
 // products are a list in ascending order, with no repeats.
-import masks
 import cpu/simd512
 import ./bits { each_bit }
 import ./catalog { ProductId, Span, unknown }
+import ./distinct { lanes, sort_distinct }
 import ./lines { Lines }
 
 // The products with the lowest ids are the best sellers.
 pub const best_seller_count = 64
-
-// Products are compared this many at a time.
-const lanes = 16
-
-// Sorting by comparing each product with all the others is slower for a longer list than this.
-const longest_to_rank = 63
 
 // The baskets of one block. They're compact, since they go from core to core and may be kept.
 pub type Baskets {
@@ -69,10 +63,20 @@ pub simd fn Baskets.of(block: Lines) -> Baskets {
   Baskets { best_sellers, products: Ids.of(sorted[..to]), size: to, starts }
 }
 
+spec fn others_in(line: [ProductId]) -> [ProductId] {
+  line.filter(id => id >= best_seller_count and id != unknown)
+}
+
 // Returns the line's best sellers, and how many other products it has put in `others`.
 inline fn split(line: [ProductId], edit others: [ProductId]) -> (u64, Size) {
+  claim every k in 0..64 { has_bit(result.0, k) == line.has(u32(k)) }
+  claim result.1 <= others.size and others[..result.1] == others_in(line)
+
   var bits: u64 = 0, size = 0
-  for product in line {
+  for at, product in line {
+    invariant every k in 0..64 { has_bit(bits, k) == line[..at].has(u32(k)) }
+    invariant 0 <= size <= others.size and others[..size] == others_in(line[..at])
+
     is_best_seller = product < best_seller_count
     bits |= u64(Int(is_best_seller)) << Int(product % best_seller_count)
     others[size] = product
@@ -80,48 +84,6 @@ inline fn split(line: [ProductId], edit others: [ProductId]) -> (u64, Size) {
   }
 
   (bits, size)
-}
-
-// Sorts the first `sorted.size` products, which some padding has to follow. It leaves out the
-// repeats, and returns how many that leaves.
-inline fn sort_distinct(products: [ProductId], edit sorted: [ProductId]) -> Size {
-  size = sorted.size
-  if size <= longest_to_rank {
-    // A product's position is the number of lower ones. If it's repeated, a position stays empty.
-    all = (u64(1) << size) - 1
-    var filled: u64 = 0
-    first = products[..lanes]
-    for product in products[..size] {
-      var lower = u64(masks.bitmask_x16(k => first[k] < product))
-      for at in lanes..size by lanes {
-        more = products[at..at + lanes]
-        lower |= u64(masks.bitmask_x16(k => more[k] < product)) <<% at
-      }
-
-      position = (lower & all).count_ones()
-      sorted[position] = product
-      filled |= u64(1) << position
-    }
-
-    if filled == all { return size }
-  }
-
-  sorted.copy_from(products[..size])
-  plain_sort_distinct(edit sorted)
-}
-
-// Moves one of each product to the front, in ascending order, and returns how many there are.
-fn plain_sort_distinct(edit products: [ProductId]) -> Size {
-  products.sort()
-  var size = 0
-  for at in 0..products.size {
-    if size == 0 or products[size - 1] != products[at] {
-      products[size] = products[at]
-      size += 1
-    }
-  }
-
-  size
 }
 
 inline fn Ids.of(ids: [ProductId]) -> Ids {
