@@ -42,6 +42,13 @@ pub spec fn is_set(words: [u64], at: Int) -> Bool {
   0 <= at < 64 * words.size and has_bit(words[at / 64], at % 64)
 }
 
+pub inline fn set_bit(edit words: [u64], at: Size) {
+  claim at < 64 * words.size
+  claim every n in 0..64 * words.size { is_set(words, n) == (n == at or is_set(old words, n)) }
+
+  words[at / 64] |= u64(1) << (at % 64)
+}
+
 // How many of the bits before this one are set.
 pub spec fn set_before(words: [u64], at: Int) -> Int {
   claim 0 <= result <= max(at, 0)

@@ -2,6 +2,15 @@ import ./surveys { numbered }
 
 fn batch_of(size: Size) -> List<Baskets> { [numbered(List.filled(size, [u8(1), 100].list()))] }
 
+fn contents(batch: [Baskets]) -> List<(Int, u64, List<u32>)> {
+  var baskets = List<(Int, u64, List<u32>)>()
+  for number, block in batch {
+    block.each((bits, others) => baskets.push((number, bits, copy others)))
+  }
+
+  baskets
+}
+
 test "it gives back an unbroken run of the first batches, as many as fit" (
   sizes: List<u8>,
   room: u16,
@@ -16,7 +25,8 @@ test "it gives back an unbroken run of the first batches, as many as fit" (
   var total = 0
   for batch in batches {
     total += bytes_in(batch)
-    expect kept.next() == (if total <= min(room % 4000, later_room % 4000) { batch } else { none })
+    fits = total <= min(room % 4000, later_room % 4000)
+    expect kept.next().map(given => contents(given)) == (if fits { contents(batch) } else { none })
   }
 
   expect kept.bytes == 0

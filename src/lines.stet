@@ -30,6 +30,16 @@ pub type Lines {
   new_text: List<u8> = [],
 }
 
+// Each line's fields.
+pub spec fn Lines.all(self) -> [List<ProductId>] {
+  range_list(0, @ends.size).map(number => @line(number))
+}
+
+pub spec fn Lines.line(self, number: Int) -> List<ProductId> {
+  (start, end) = (@ends.get(number - 1) else 0, @ends.get(number) else 0)
+  if start <= end <= @products.size { @products[start..end] } else { [] }
+}
+
 // The fields that wait to be looked up. Field n is text[starts[n]..starts[n + 1] - 1].
 type Batch {
   starts: [u32; batch_room + 1] = [0; batch_room + 1],
