@@ -272,6 +272,8 @@ inline fn Ids.of(ids: [ProductId]) -> Ids {
 
 // Puts the products at the start of `out`, and leaves it at least `padding` more items.
 pub inline fn Baskets.copy_products(self, edit out: List<ProductId>, padding: Size) {
+  claim out.size >= @ids().size + padding and out[..@ids().size] == @ids()
+
   match @products {
     :narrow(ids) => {
       out.grow_to(ids.size + padding, 0)

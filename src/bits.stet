@@ -13,20 +13,53 @@ pub inline fn each_bit(bits: u64, visit: fn(u32)) {
 // writes the `usual` number, since a loop that stopped exactly would be mispredicted.
 pub inline fn list_bits(bits: u64, offset: Int, usual: Int, edit out: [u32]) -> Int {
   require 0 <= offset < (1 << 32) - 64, 0 <= usual <= 64, out.size == 64
+  claim 0 <= result <= 64
+    and out[..result].map(at => Int(at)) == picked(range_list(offset, offset + 64), bits)
 
   var left = bits
   for k in 0..usual {
+    invariant left == without_first(bits, k) and every n in 0..k {
+      out[n] == offset + masks.first_set_bit(without_first(bits, n))
+    }
+
     out[k] = u32(offset + masks.first_set_bit(left))
     left = masks.clear_first_set_bit(left)
   }
 
   count = bits.count_ones()
   for k in usual..count {
+    invariant left == without_first(bits, k) and every n in 0..k {
+      out[n] == offset + masks.first_set_bit(without_first(bits, n))
+    }
+
     out[k] = u32(offset + masks.first_set_bit(left))
     left = masks.clear_first_set_bit(left)
   }
 
+  proof picked_one_by_one(range_list(offset, offset + 64), bits, 0)
   count
+}
+
+// Clears the lowest `count` set bits.
+spec fn without_first(bits: u64, count: Int) -> u64 {
+  if count <= 0 { bits } else { masks.clear_first_set_bit(without_first(bits, count - 1)) }
+}
+
+proof fn picked_one_by_one(items: [Int], bits: u64, done: Int) {
+  require items.size == 64, done >= 0
+
+  spec left = without_first(bits, done)
+  claim picked(items, left).size == left.count_ones()
+  claim every n in done..done + left.count_ones() {
+    items.get(masks.first_set_bit(without_first(bits, n))) == picked(items, left)[n - done]
+  }
+
+  decreases without_first(bits, done)
+
+  if left != 0 {
+    prove masks.clear_first_set_bit(left).count_ones() == left.count_ones() - 1
+    picked_one_by_one(items, bits, done + 1)
+  }
 }
 
 // Returns a word whose lowest `count` bits are set.

@@ -8,9 +8,12 @@
 // than its products.
 import masks
 import cpu/simd512
-import ./baskets { Baskets }
-import ./bits { list_bits, low_bits }
+import ./baskets { Baskets, best_seller_count }
+import ./bits {
+  is_set, list_bits, low_bits, picking_is_filtering, set_before, set_before_within_word,
+}
 import ./catalog { ProductId }
+import ./entries { Entry, is_start_of, times_in }
 
 const shard_bits = 4
 pub const shard_count = 1 << shard_bits
@@ -75,25 +78,51 @@ pub spec fn Purchases.first_pairs(self, purchase: Purchase, count: Int) -> [Owne
   })
 }
 
+// How often the purchases have the pair. A product's pair with itself stands for the product.
+pub spec fn Purchases.times(self, pair: OwnedPair) -> Int { @times_before(@list.size, pair) }
+
+spec fn Purchases.times_before(self, count: Int, pair: OwnedPair) -> Int {
+  list = @list[..count.clamp(0, @list.size)]
+  with_best_seller(list, pair.owner, pair.partner)
+    + @pairs_before(count).count_of(pair)
+    + if pair.partner == pair.owner {
+      list.count(purchase => purchase.owner == pair.owner)
+    } else {
+      0
+    }
+}
+
+// Whether they have just the block's pairs that the shard owns, apart from those of two best
+// sellers.
+pub spec fn Purchases.are_from(self, block: Baskets, shard: Int) -> Bool {
+  @are_in(shard) and are_tidy(@pairs()) and every pair: OwnedPair {
+    @times(pair) == if shard_of(pair.owner) == shard { times_in(block.entries, pair) } else { 0 }
+  }
+}
+
+pub spec fn are_tidy(pairs: [OwnedPair]) -> Bool {
+  every pair in pairs { best_seller_count <= pair.partner < pair.owner }
+}
+
 // Replaces the purchases with those of the shard's products in one of the blocks.
 pub simd fn Purchases.pick(edit self, blocks: [Baskets], number: Int, shard: Int) {
+  claim if blocks[number].is_sound() { @are_from(blocks[number], shard) }
+
   simd512.enable()
   block = blocks[number]
   block.copy_products(edit @partners, 64)
   count = @find_own(block, u32(shard), blocks[min(number + 1, blocks.size - 1)])
+  spec own = own_positions(@partners, block.size, shard)
   @list.grow_to(count, Purchase { best_sellers: 0, owner: 0, first_partner: 0, partner_count: 0 })
   @list.truncate(count)
   for n, edit purchase in @list {
-    at = @positions[n]
-    (word, earlier) = (at >> 6, @earlier[at >> 6])
-    starts = block.starts[word] & (u64.max_value() >> Int(63 - at % 64))
-    start = if starts == 0 { earlier.last_start } else { last_set(starts, word) }
-    purchase = Purchase {
-      best_sellers: block.best_sellers[Int(earlier.baskets) + starts.count_ones() - 1],
-      owner: @partners[at],
-      first_partner: start,
-      partner_count: at - start,
+    invariant if block.is_sound() {
+      every k in 0..n { @list[k].stands_for(block.entries[own[k]], @partners) }
     }
+
+    at = @positions[n]
+    prove at == own[n]
+    purchase = purchase_at(at, @partners, @earlier[at >> 6], block)
   }
 
   if not block.chosen_partners.is_empty() {
@@ -102,32 +131,193 @@ pub simd fn Purchases.pick(edit self, blocks: [Baskets], number: Int, shard: Int
       (purchase.first_partner, purchase.partner_count) = (span.start, span.end - span.start)
     }
   }
+
+  prove if block.is_sound() { @are_from(block, shard) } by {
+    purchases_stand_for_entries(self, block.entries, own, count)
+    own_positions_have_all(block.entries, @partners, block.size, shard)
+  }
+}
+
+spec fn Purchase.stands_for(self, entry: Entry, partners: [ProductId]) -> Bool {
+  end = @first_partner + @partner_count
+  entry.is_tidy()
+    and @best_sellers == entry.best_sellers
+    and @owner == entry.owner
+    and end <= partners.size
+    and partners[@first_partner..end] == entry.partners
+}
+
+// Where the shard's products are, among the first `count`.
+spec fn own_positions(products: [ProductId], count: Int, shard: Int) -> [Int] {
+  claim every at in result { 0 <= at < count }
+
+  range_list(0, max(count, 0)).filter(at => is_own(products, at, shard))
+}
+
+spec fn is_own(products: [ProductId], at: Int, shard: Int) -> Bool {
+  products.get(at) is some(id) and shard_of(id) == shard
+}
+
+spec fn times_at(entries: [Entry], positions: [Int], pair: OwnedPair) -> Int {
+  positions.sum(at => if entries.get(at) is some(entry) { entry.times(pair) } else { 0 })
+}
+
+proof fn purchases_stand_for_entries(
+  purchases: Purchases,
+  entries: [Entry],
+  own: [Int],
+  count: Int,
+) {
+  require 0 <= count <= own.size, own.size == purchases.list.size
+  require every k in 0..own.size {
+    0 <= own[k] < entries.size and purchases.list[k].stands_for(entries[own[k]], purchases.partners)
+  }
+
+  claim are_tidy(purchases.pairs_before(count))
+  claim every pair: OwnedPair {
+    purchases.times_before(count, pair) == times_at(entries, own[..count], pair)
+  }
+
+  if count > 0 {
+    purchases_stand_for_entries(purchases, entries, own, count - 1)
+    spec (purchase, entry) = (purchases.list[count - 1], entries[own[count - 1]])
+    spec pairs = entry.partners.map(partner => OwnedPair { owner: entry.owner, partner })
+    prove purchases.first_pairs(purchase, purchase.partner_count) == pairs
+    prove every pair: OwnedPair {
+      pairs.count_of(pair)
+        == if pair.owner == entry.owner { entry.partners.count_of(pair.partner) } else { 0 }
+    }
+  }
+}
+
+proof fn own_positions_have_all(entries: [Entry], products: [ProductId], count: Int, shard: Int) {
+  require 0 <= count <= entries.size <= products.size,
+    every at in 0..entries.size { entries[at].owner == products[at] }
+  claim every pair: OwnedPair {
+    times_at(entries, own_positions(products, count, shard), pair)
+      == if shard_of(pair.owner) == shard { times_in(entries[..count], pair) } else { 0 }
+  }
+
+  if count > 0 {
+    own_positions_have_all(entries, products, count - 1, shard)
+    prove own_positions(products, count, shard)
+      == own_positions(products, count - 1, shard)
+        + if is_own(products, count - 1, shard) { [count - 1] } else { [] }
+  }
+}
+
+inline fn purchase_at(
+  at: u32,
+  products: [ProductId],
+  earlier: Earlier,
+  block: Baskets,
+) -> Purchase {
+  proved require at < block.size
+    and earlier.is_before(block.starts, at / 64 * 64)
+    and block.ids().is_prefix_of(products)
+  claim if block.is_sound() { result.stands_for(block.entries[at], products) }
+
+  so_far = earlier.with_starts(block.starts, at >> 6, 1 + at % 64)
+  Purchase {
+    best_sellers: block.best_sellers[Int(so_far.baskets) - 1],
+    owner: products[at],
+    first_partner: so_far.last_start,
+    partner_count: at - so_far.last_start,
+  }
 }
 
 // Lists the positions of the shard's products, and returns how many there are. Meanwhile it fetches
 // the next block, which another core may have made.
 inline fn Purchases.find_own(edit self, block: Baskets, shard: u32, next: Baskets) -> Size {
+  require block.starts.size == block.size.ceil_div(64)
+  claim result <= @positions.size
+    and @positions[..result].map(at => Int(at)) == own_positions(@partners, block.size, shard)
+  claim block.starts.size <= @earlier.size
+    and every word in 0..block.starts.size { @earlier[word].is_before(block.starts, 64 * word) }
+
   @positions.grow_to(block.size + 64, 0)
   @earlier.grow_to(block.starts.size, Earlier { baskets: 0, last_start: 0 })
   var count = 0, earlier = Earlier { baskets: 0, last_start: 0 }
-  for word, starts in block.starts {
+  for word in 0..block.starts.size {
+    invariant 0 <= count <= @positions.size
+      and @positions[..count].map(at => Int(at))
+        == own_positions(@partners, min(64 * word, block.size), shard)
+    invariant earlier.is_before(block.starts, 64 * word)
+    invariant block.starts.size <= @earlier.size
+      and every n in 0..word { @earlier[n].is_before(block.starts, 64 * n) }
+
     next.prefetch(word)
-    products = @partners[64 * word..64 * word + 64]
-    own = masks.bitmask_x64(k => products[k] & (shard_count - 1) == shard)
-    count += list_bits(
-      own & low_bits(block.size - 64 * word),
-      64 * word,
-      96 / shard_count + 1,
-      edit @positions[count..count + 64],
-    )
+    spec listed = @positions[..count]
+    more = list_own(@partners, 64 * word, block.size, shard, edit @positions[count..count + 64])
+    prove @positions[..count + more] == listed + @positions[count..count + 64][..more]
+    count += more
     @earlier[word] = earlier
-    earlier = Earlier {
-      baskets: earlier.baskets + u32(starts.count_ones()),
-      last_start: if starts == 0 { earlier.last_start } else { last_set(starts, u32(word)) },
-    }
+    earlier = earlier.with_starts(block.starts, u32(word), 64)
   }
 
   count
 }
 
-inline fn last_set(bits: u64, word: u32) -> u32 { 64 * word + u32((bits | 1).bit_width() - 1) }
+// Does that for up to 64 of the first `size` products.
+inline fn list_own(
+  products: [ProductId],
+  first: Size,
+  size: Size,
+  shard: u32,
+  edit out: [u32],
+) -> Int {
+  claim 0 <= result <= out.size
+    and own_positions(products, first, shard) + out[..result].map(at => Int(at))
+      == own_positions(products, min(first + 64, size), shard)
+
+  step = products[first..first + 64]
+  own = masks.bitmask_x64(k => step[k] & (shard_count - 1) == shard) & low_bits(size - first)
+  prove every k in 0..64 {
+    has_bit(own, k) == (first + k < size and is_own(products, first + k, shard))
+  }
+
+  proof picking_is_filtering(
+    range_list(first, first + 64),
+    own,
+    0,
+    at => at < size and is_own(products, at, shard),
+  )
+  prove every end in first..first + 65 {
+    own_positions(products, first, shard)
+        + range_list(first, end).filter(at => at < size and is_own(products, at, shard))
+      == own_positions(products, min(end, size), shard)
+  }
+
+  list_bits(own, first, 96 / shard_count + 1, edit out)
+}
+
+spec fn Earlier.is_before(self, starts: [u64], end: Int) -> Bool {
+  @baskets == set_before(starts, end)
+    and if end > 0 and is_set(starts, 0) { is_start_of(starts, @last_start, end - 1) }
+}
+
+// Goes on past the first `count` bits of a word of starts.
+inline fn Earlier.with_starts(self, starts: [u64], word: u32, count: Int) -> Earlier {
+  require 1 <= count <= 64
+  claim if @is_before(starts, 64 * word) { result.is_before(starts, 64 * word + count) }
+
+  bits = starts[word] & (u64.max_value() >> (64 - count))
+  prove bits == starts[word] & low_bits(count)
+  prove every at in 64 * word..64 * word + 64 {
+    has_bit(bits, at - 64 * word) == (at < 64 * word + count and is_set(starts, at))
+  }
+
+  proof set_before_within_word(starts, word, count)
+  Earlier {
+    baskets: @baskets + u32(bits.count_ones()),
+    last_start: if bits == 0 { @last_start } else { 64 * word + last_set(bits) },
+  }
+}
+
+inline fn last_set(bits: u64) -> u32 {
+  claim result < 64
+    and (bits == 0 or has_bit(bits, result))
+    and every k in 0..64 { k <= result or not has_bit(bits, k) }
+
+  u32((bits | 1).bit_width() - 1)
+}
