@@ -36,6 +36,8 @@ pub spec fn Baskets.ids(self) -> [ProductId] { @products.all() }
 
 // Whether the lists hold just the entries.
 pub spec fn Baskets.is_sound(self) -> Bool {
+  opaque
+
   @entries.size == @size
     and @ids().size == @size
     and @starts.size == @size.ceil_div(64)
@@ -48,6 +50,24 @@ pub spec fn Baskets.times(self, pair: OwnedPair) -> Int {
   claim result >= 0
 
   having_both(@best_sellers, pair.owner, pair.partner) + times_in(@entries, pair)
+}
+
+pub spec fn are_sound(blocks: [Baskets]) -> Bool {
+  every block in blocks { block.is_sound() }
+}
+
+// How many of all the blocks' baskets have the pair.
+pub spec fn times_in_all(blocks: [Baskets], pair: OwnedPair) -> Int {
+  claim result >= 0
+
+  blocks.sum(block => block.times(pair))
+}
+
+// The same, but 0 for a pair of two best sellers.
+pub spec fn times_in_entries(blocks: [Baskets], pair: OwnedPair) -> Int {
+  claim result >= 0
+
+  blocks.sum(block => times_in(block.entries, pair))
 }
 
 pub spec fn having_both(best_sellers: [u64], a: Int, b: Int) -> Int {

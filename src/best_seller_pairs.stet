@@ -1,10 +1,10 @@
 // Adds up a batch's pairs of two best sellers, so that their counters are updated only once for it.
 import parallel
 import cpu/simd512
-import ./baskets { Baskets, best_seller_count, having_both }
+import ./baskets { Baskets, best_seller_count, having_both, times_in_all, times_in_entries }
 import ./bits { set_before, set_before_within_word }
 import ./bit_square { transpose }
-import ./purchases { shard_count }
+import ./purchases { OwnedPair, shard_count, shard_of }
 
 // Counts are added this many at a time.
 const lanes = 16
@@ -33,6 +33,25 @@ pub spec fn in_blocks(blocks: [Baskets], a: Int, b: Int) -> Int {
 pub spec fn is_count_of(together: Together, blocks: [Baskets]) -> Bool {
   together.size == best_seller_count and every a in 0..best_seller_count {
     every b in 0..a + 1 { together[a][b] == in_blocks(blocks, a, b) }
+  }
+}
+
+// What's left of a pair's count after `together` is in the blocks' entries.
+pub proof fn the_entries_have_the_rest(together: Together, blocks: [Baskets], pair: OwnedPair) {
+  require is_count_of(together, blocks)
+  claim if pair.partner <= pair.owner {
+    times_in_all(blocks, pair) == of_pair(together, pair) + times_in_entries(blocks, pair)
+  }
+
+  prove times_in_all(blocks, pair)
+    == in_blocks(blocks, pair.owner, pair.partner) + times_in_entries(blocks, pair)
+}
+
+pub spec fn of_pair(together: Together, pair: OwnedPair) -> Int {
+  if pair.partner <= pair.owner < min(best_seller_count, together.size) {
+    Int(together[pair.owner][pair.partner])
+  } else {
+    0
   }
 }
 

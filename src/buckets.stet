@@ -74,7 +74,7 @@ pub fn Counters.new(take layout: Layout, min_count: Int) -> Counters {
 
 // Adds the pair of each purchase with each of its partners.
 pub simd fn Counters.add_pairs(edit self, purchases: Purchases, edit batch: Batch) {
-  claim @added == old @added + purchases.pairs()
+  claim @added == old @added + purchases.pairs() and @min_count == old @min_count
 
   width = Width.for_count(@min_count)
   edit bytes = @bytes[..]

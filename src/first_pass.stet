@@ -1,10 +1,11 @@
 // The first pass counts the baskets and each product exactly, and the pairs only by their buckets.
 import parallel
-import ./baskets { Baskets, best_seller_count }
-import ./best_seller_pairs { Together }
+import ./baskets { Baskets, are_sound, best_seller_count, times_in_all, times_in_entries }
+import ./best_seller_pairs { Together, is_count_of, of_pair, the_entries_have_the_rest }
 import ./best_sellers { BusyStrips, Strips, strip_bytes }
 import ./buckets { BusyBuckets, Counters, Width }
 import ./catalog { Catalog, ProductId }
+import ./first_shard { Shard }
 import ./layout { Batch, Layout }
 import ./lines { Lines }
 import ./purchases { OwnedPair, Purchases, row_of, shard_count, shard_of }
@@ -20,16 +21,18 @@ pub fn Parsed.of(take lines: Lines) -> Parsed {
   }
 }
 
-// The product counts are by row.
-type Shard { strips: Strips, counters: Counters, product_counts: List<Size> }
-
 pub type FirstPass {
   min_count: Int,
   pub readonly catalog: Catalog,
   line_count: Size = 0,
   basket_count: Size = 0,
   shards: List<Shard>,
+  pub readonly seen: ProofOnly<List<Baskets>> = proof_only([]),
 }
+  claim @shards.size == shard_count and @basket_count == @seen.sum(block => block.best_sellers.size)
+  claim every number, shard in @shards {
+    shard.counters.min_count == @min_count and shard.has_counted(@seen, number)
+  }
 
 // A frequent product's position among them all, in order of name.
 pub type Place = u32
@@ -63,6 +66,15 @@ pub spec fn Survey.place_of(self, product: ProductId) -> Place {
   @places.get(product) else no_place
 }
 
+// Whether the pair's bit is set. The first pass's claims and the later ones' meet here.
+pub spec fn Survey.lets_through(self, pair: OwnedPair) -> Bool {
+  if pair.partner < best_seller_count {
+    @busy_strips.get(shard_of(pair.owner)) is some(busy) and busy.lets_through(pair)
+  } else {
+    @busy.get(shard_of(pair.owner)) is some(busy) and busy.lets_through(pair)
+  }
+}
+
 pub spec fn Survey.has_places(self, pair: OwnedPair) -> Bool {
   @place_of(pair.owner) != no_place and @place_of(pair.partner) != no_place
 }
@@ -79,6 +91,7 @@ pub fn FirstPass.new(
   strips: Size,
   min_count: Int,
 ) -> FirstPass {
+  require layouts.size == shard_count
   claim result.shards.sum(shard => shard.strips.peak_bytes() + shard.counters.peak_bytes())
     == bytes_for(layouts, strips, Width.for_count(min_count))
 
@@ -98,6 +111,8 @@ fn rows_for(catalog: Catalog) -> Size {
 
 // The blocks have to have been parsed with this pass's catalog. Returns their baskets.
 pub fn FirstPass.add(edit self, take blocks: List<Parsed>) -> ignorable List<Baskets> {
+  claim if succeeds { identical(@seen, old @seen + result) }
+
   // The blocks take turns at this, so the ids don't depend on which thread was first.
   for edit block in blocks {
     if edit block is :has_new_names(lines) { lines.add_new_products(@line_count, edit @catalog) }
@@ -117,33 +132,50 @@ pub fn FirstPass.add(edit self, take blocks: List<Parsed>) -> ignorable List<Bas
     batch.push(baskets)
   }
 
-  together = best_seller_pairs.count(batch)
-  @basket_count += batch.sum(block => block.best_sellers.size)
-  @shards.parallel_each((number, edit shard) => {
-    shard.product_counts.grow_to(rows_for(@catalog), 0)
-    shard.add(batch, together, number)
-  })
-
+  @count(batch)
   batch
 }
 
-fn Shard.add(edit self, batch: [Baskets], together: Together, shard: Int) {
-  for id in shard..best_seller_count by shard_count {
-    @product_counts[row_of(u32(id))] += together[id][id]
-  }
+fn FirstPass.count(edit self, batch: [Baskets]) {
+  claim identical(@seen, old @seen + batch)
 
-  @strips.add_together(together, shard)
+  together = best_seller_pairs.count(batch)
+  @basket_count += batch.sum(block => block.best_sellers.size)
+  @shards.parallel_each((number, edit shard) => {
+    invariant every n, each in @shards {
+      each.counters.min_count == @min_count
+        and each.has_counted(if n < number { @seen + batch } else { @seen }, n)
+    }
 
-  var purchases = Purchases.new(), scratch = Batch {}
-  for number in 0..batch.size {
-    purchases.pick(batch, number, shard)
-    for purchase in purchases.list { @product_counts[row_of(purchase.owner)] += 1 }
-    @strips.add(purchases)
-    @counters.add_pairs(purchases, edit scratch)
-  }
+    shard.add(batch, together, number, rows_for(@catalog), @seen)
+  })
+
+  @seen = proof_only(@seen + batch)
 }
 
 pub fn FirstPass.finish(take self) -> Survey {
+  spec seen = (old self).seen
+
+  // No pair that reaches the minimum count is filtered out.
+  claim every pair: OwnedPair {
+    if are_sound(seen)
+        and pair.partner < pair.owner
+        and times_in_all(seen, pair) >= result.min_count {
+      result.lets_through(pair)
+    }
+  }
+
+  // The baskets and each product are counted exactly, and just the frequent products have places.
+  claim result.basket_count == seen.sum(block => block.best_sellers.size)
+    and result.min_count == (old self).min_count
+  claim every id: ProductId {
+    if are_sound(seen) and id < result.catalog.size() {
+      id < result.products.size
+        and result.products[id].count == times_in_all(seen, OwnedPair { owner: id, partner: id })
+        and (result.place_of(id) != no_place) == (result.products[id].count >= result.min_count)
+    }
+  }
+
   ids = List.filled_by(@catalog.size(), id => ProductId(id))
   var products = ids.map(id => Product {
     count: @shards[shard_of(id)].product_counts[row_of(id)],
@@ -151,28 +183,10 @@ pub fn FirstPass.finish(take self) -> Survey {
     name_size: u32(@catalog.name(id).size),
   })
 
-  var frequent = ids.filter(id => products[id].count >= @min_count)
-  parallel.sort_by(edit frequent, id => @catalog.name(id))
-  var places = List.filled(@catalog.size(), no_place)
-  for place, id in frequent { places[id] = Place(place) }
-
-  var by_count = copy frequent
-  by_count.sort_by_int(id => -products[id].count)
-  for standing, id in by_count { products[id].standing = u32(standing) }
-
+  (frequent, places) = place_frequent(products, @catalog, @min_count)
+  set_standings(edit products, frequent)
   busy = parallel.map(@shards, shard => shard.counters.busy())
-  var last_owners = ids
-  for owner in 0..last_owners.size {
-    width = busy[shard_of(u32(owner))].layout.row(u32(owner)).width
-    if width > 0 { last_owners[best_seller_count + width - 1] = u32(owner) }
-  }
-
-  for id in reverse best_seller_count + 1..last_owners.size {
-    if last_owners[id] > id {
-      last_owners[id - 1] = max(last_owners[id - 1], last_owners[id])
-    }
-  }
-
+  last_owners = last_owners_in(busy, products.size)
   Survey {
     min_count: @min_count,
     basket_count: @basket_count,
@@ -184,6 +198,67 @@ pub fn FirstPass.finish(take self) -> Survey {
     busy_strips: parallel.map(@shards, shard => shard.strips.busy(@min_count)),
     last_owners,
   }
+}
+
+// Returns the frequent products in order of name, and each product's place among them.
+fn place_frequent(
+  products: [Product],
+  catalog: Catalog,
+  min_count: Int,
+) -> (List<ProductId>, List<Place>) {
+  require products.size < no_place
+  claim result.1.size == products.size
+  claim every id, place in result.1 {
+    if products[id].count >= min_count {
+      place != no_place and result.0.get(place) == ProductId(id)
+    } else {
+      place == no_place
+    }
+  }
+
+  ids = List.filled_by(products.size, id => ProductId(id))
+  var frequent = ids.filter(id => products[id].count >= min_count)
+  parallel.sort_by(edit frequent, id => catalog.name(id))
+  prove every id in 0..products.size { frequent.has(ids[id]) == (products[id].count >= min_count) }
+  var places = List.filled(products.size, no_place)
+  for place, product in frequent {
+    invariant places.size == products.size
+    invariant every id in 0..places.size {
+      if frequent[..place].has(ids[id]) {
+        frequent.get(places[id]) == ids[id]
+      } else {
+        places[id] == no_place
+      }
+    }
+
+    places[product] = Place(place)
+  }
+
+  (frequent, places)
+}
+
+fn set_standings(edit products: [Product], frequent: [ProductId]) {
+  claim every id, product in products { product.count == (old products)[id].count }
+
+  var by_count = copy frequent
+  by_count.sort_by_int(id => -products[id].count)
+  for standing, id in by_count { products[id].standing = u32(standing) }
+}
+
+fn last_owners_in(busy: [BusyBuckets], product_count: Size) -> List<ProductId> {
+  var last_owners = List.filled_by(product_count, id => ProductId(id))
+  for owner in 0..last_owners.size {
+    width = busy[shard_of(u32(owner))].layout.row(u32(owner)).width
+    if width > 0 { last_owners[best_seller_count + width - 1] = u32(owner) }
+  }
+
+  for id in reverse best_seller_count + 1..last_owners.size {
+    if last_owners[id] > id {
+      last_owners[id - 1] = max(last_owners[id - 1], last_owners[id])
+    }
+  }
+
+  last_owners
 }
 
 // The products between this one and the result have it in their rows, and no others do.

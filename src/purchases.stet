@@ -53,6 +53,10 @@ pub type Purchases {
 
 pub fn Purchases.new() -> Purchases { Purchases {} }
 
+pub spec fn of_product(list: [Purchase], id: ProductId) -> Int {
+  list.count(purchase => purchase.owner == id)
+}
+
 // How many of the purchases are of `owner`, in a basket that has the best seller.
 pub spec fn with_best_seller(list: [Purchase], owner: ProductId, best_seller: Int) -> Int {
   list.count(purchase => purchase.owner == owner and has_bit(purchase.best_sellers, best_seller))
@@ -85,18 +89,33 @@ spec fn Purchases.times_before(self, count: Int, pair: OwnedPair) -> Int {
   list = @list[..count.clamp(0, @list.size)]
   with_best_seller(list, pair.owner, pair.partner)
     + @pairs_before(count).count_of(pair)
-    + if pair.partner == pair.owner {
-      list.count(purchase => purchase.owner == pair.owner)
-    } else {
-      0
-    }
+    + if pair.partner == pair.owner { of_product(list, pair.owner) } else { 0 }
 }
 
 // Whether they have just the block's pairs that the shard owns, apart from those of two best
 // sellers.
 pub spec fn Purchases.are_from(self, block: Baskets, shard: Int) -> Bool {
-  @are_in(shard) and are_tidy(@pairs()) and every pair: OwnedPair {
+  @are_tidy_in(shard) and every pair: OwnedPair {
     @times(pair) == if shard_of(pair.owner) == shard { times_in(block.entries, pair) } else { 0 }
+  }
+}
+
+pub spec fn Purchases.are_tidy_in(self, shard: Int) -> Bool {
+  @are_in(shard)
+    and are_tidy(@pairs())
+    and every purchase in @list { purchase.owner >= best_seller_count }
+}
+
+pub proof fn each_pair_is_of_one_kind(purchases: Purchases, pair: OwnedPair) {
+  claim if purchases.are_tidy_in(shard_of(pair.owner)) {
+    purchases.times(pair)
+      == if pair.partner == pair.owner {
+        of_product(purchases.list, pair.owner)
+      } else if pair.partner < best_seller_count {
+        with_best_seller(purchases.list, pair.owner, pair.partner)
+      } else {
+        purchases.pairs().count_of(pair)
+      }
   }
 }
 
