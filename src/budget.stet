@@ -130,6 +130,7 @@ pub fn for_exact_pass(
   claim survey.bit_bytes() + besides_tables(result.0, kept) + slots_in(result.1) * slot_bytes
       <= allowance
     or (besides_tables(result.0, kept) == 0 and slots_in(result.1) <= 4 * survey.frequent.size + 2)
+  claim every shard, counts in result.0 { counts.is_for(shard, survey) and counts.is_blank() }
 
   products = u32(survey.frequent.size)
   scattered = shape.likely_survivors(survey.busy_scattered(), survey.min_count)

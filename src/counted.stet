@@ -6,7 +6,7 @@ import ./best_sellers { StripCounts }
 import ./catalog { ProductId }
 import ./first_pass { Survey, no_place }
 import ./pair_table { PairCounts }
-import ./purchases { product_in, row_of, rows_before, shard_count, shard_of }
+import ./purchases { OwnedPair, product_in, row_of, rows_before, shard_count, shard_of }
 import ./row_counts { RowCounts }
 
 // One shard's exact counts, apart from those in a table.
@@ -15,6 +15,7 @@ pub data ShardCounts { rows: RowCounts, strips: StripCounts }
 // Returns each shard's counters for a pass.
 pub fn new_counts(survey: Survey, room: Size) -> List<ShardCounts> {
   claim result.size == shard_count and every counts in result { counts.bytes() <= room }
+  claim every shard, counts in result { counts.is_for(shard, survey) and counts.is_blank() }
 
   strip_count = row_of(survey.frequent.max() else 0) + 1
   parallel.filled_by(shard_count, shard => {
@@ -22,6 +23,26 @@ pub fn new_counts(survey: Survey, room: Size) -> List<ShardCounts> {
     strips = StripCounts.new(survey.busy_strips[shard], shard, strip_count, room - rows.bytes())
     ShardCounts { rows, strips }
   })
+}
+
+pub spec fn ShardCounts.is_for(self, shard: Int, survey: Survey) -> Bool {
+  0 <= shard < survey.busy.size and @rows.is_for(survey.busy[shard])
+}
+
+pub spec fn ShardCounts.is_blank(self) -> Bool {
+  (every counter: Int { @rows.value(counter) == 0 })
+    and every pair: OwnedPair { @strips.count_of(pair) == 0 }
+}
+
+// The count of one of the shard's survivors, or none if it's left to the table.
+pub spec fn ShardCounts.count_of(self, pair: OwnedPair, survey: Survey) -> Int? {
+  if pair.partner < best_seller_count {
+    return if @strips.covers(pair.owner) { @strips.count_of(pair) } else { none }
+  }
+
+  busy = survey.busy.get(shard_of(pair.owner)) else return none
+  bucket = busy.layout.bucket(pair)
+  if bucket < @rows.end { @rows.count_of(bucket, busy) } else { none }
 }
 
 pub fn ShardCounts.bytes(self) -> Size { @rows.bytes() + @strips.bytes() }

@@ -4,24 +4,43 @@
 // gives up on the last of those products, and leaves them for another pass. So it ends with all the
 // pairs of a range of products, which can be printed and forgotten.
 import parallel
-import ./baskets { Baskets, Interest }
-import ./best_seller_pairs { Together }
-import ./bits { each_bit, low_bits }
-import ./buckets { BusyBuckets }
+import ./baskets { Baskets, Interest, are_sound }
+import ./best_seller_pairs { Together, is_count_of }
 import ./budget { Plan }
 import ./counted { Counted, ShardCounts }
+import ./exact_shard { count_shard, is_exact, other_shards_stay_exact }
 import ./first_pass { Survey, no_place }
-import ./layout { Batch, BatchSize, batch_room }
-import ./packing { Pair }
 import ./pair_table { PairCounts }
-import ./purchases { OwnedPair, Purchases, shard_count }
-import ./range_table { RangeTable, key_of }
-import ./survivors { Survivors, count_together, count_with_best_sellers, count_with_partners }
+import ./purchases { shard_count }
+import ./range_table { RangeTable }
 
 // The counts of some consecutive shards.
 type Tally { shards: List<ShardCounts>, table: RangeTable }
 
-pub type ExactPass { interests: List<Interest>?, tallies: List<Tally>, first: Size, end: Size }
+// Tally number n has the nth run of shards.
+spec fn Tally.is_exact(self, number: Int, blocks: [Baskets], survey: Survey) -> Bool {
+  every n, counts in @shards {
+    is_exact(counts, @table, blocks, number * @shards.size + n, survey)
+  }
+}
+
+pub type ExactPass {
+  interests: List<Interest>?,
+  tallies: List<Tally>,
+  first: Size,
+  end: Size,
+  seen: ProofOnly<List<Baskets>> = proof_only([]),
+}
+
+// Whether each survivor that's due in the range has its exact count, over the blocks so far.
+pub spec fn ExactPass.is_exact(self, survey: Survey) -> Bool {
+  @tallies.size > 0 and every number, tally in @tallies {
+    @tallies.size * tally.shards.size == shard_count
+      and tally.table.first == @first
+      and tally.table.end == @end
+      and tally.is_exact(number, @seen, survey)
+  }
+}
 
 pub fn ExactPass.new(
   survey: Survey,
@@ -38,6 +57,12 @@ pub fn ExactPass.new(
       and identical(tally.shards, (old shards)[number * tally.shards.size..][..tally.shards.size])
   }
 
+  claim if every shard, counts in old shards {
+    counts.is_for(shard, survey) and counts.is_blank()
+  } {
+    result.is_exact(survey)
+  }
+
   place_bits = max(survey.frequent.size.bit_width(), 1)
   var tallies = List<Tally>()
   per_table = shard_count / plan.table_count
@@ -46,6 +71,10 @@ pub fn ExactPass.new(
     invariant identical(shards, (old shards)[..number * per_table])
     invariant every n, tally in tallies {
       identical(tally.shards, (old shards)[(number + n) * per_table..][..per_table])
+    }
+
+    invariant every tally in tallies {
+      tally.table.first == first and tally.table.end == end and tally.table.is_blank()
     }
 
     own = shards.split_off(number * per_table)
@@ -87,32 +116,123 @@ fn interests_in(survey: Survey, first: Size, end: Size) -> List<Interest>? {
 }
 
 pub fn ExactPass.add(edit self, batch: [Baskets], survey: Survey) {
+  proved require @is_exact(survey)
+  claim @is_exact(survey)
+  claim if old @interests is none { identical(@seen, old @seen + batch) }
+
   if @interests is none { return @count(batch, survey) }
 
   // Narrowed blocks are larger, so there are fewer at a time.
   for blocks in batch.chunks(32) {
+    invariant @is_exact(survey)
+
     interests = @interests else panic("a range that has shrunk is still narrow")
     @count(parallel.map(blocks, block => block.narrowed(interests)), survey)
   }
 }
 
 fn ExactPass.count(edit self, batch: [Baskets], survey: Survey) {
+  proved require @is_exact(survey)
+  claim @is_exact(survey) and identical(@seen, old @seen + batch)
+
   together = best_seller_pairs.count(batch)
   @tallies.parallel_each((number, edit tally) => {
-    first_shard = number * tally.shards.size
-    for n, edit counts in tally.shards {
-      count_shard(edit counts, edit tally.table, batch, together, first_shard + n, survey)
+    invariant every n, each in @tallies {
+      @tallies.size * each.shards.size == shard_count
+        and each.table.first == @first
+        and each.table.end <= @end
+        and each.is_exact(n, if n < number { @seen + batch } else { @seen }, survey)
     }
+
+    tally.count(number, batch, together, survey, @seen)
   })
 
-  // The range is only complete as far as every table has kept up.
-  if @tallies.any(tally => tally.table.end < @end) {
-    for tally in @tallies { @end = min(@end, tally.table.end) }
-    @tallies.parallel_each((_, edit tally) => if tally.table.end > @end {
-      tally.table.shrink_range(@end)
+  @seen = proof_only(@seen + batch)
+  @settle_end(survey)
+}
+
+// The range is only complete as far as every table has kept up.
+fn ExactPass.settle_end(edit self, survey: Survey) {
+  proved require @tallies.size > 0 and every n, tally in @tallies {
+    @tallies.size * tally.shards.size == shard_count
+      and tally.table.first == @first
+      and tally.table.end <= @end
+      and tally.is_exact(n, @seen, survey)
+  }
+
+  claim @is_exact(survey) and identical(@seen, old @seen)
+
+  end = @tallies.map(tally => tally.table.end).min() else @end
+  if end < @end {
+    @end = end
+    @tallies.parallel_each((number, edit tally) => {
+      invariant every n, each in @tallies {
+        @tallies.size * each.shards.size == shard_count
+          and each.table.first == @first
+          and (n >= number or each.table.end == end)
+          and each.is_exact(n, @seen, survey)
+      }
+
+      spec before = tally.table
+      if tally.table.end > end { tally.table.shrink_range(end) }
+      prove every n, counts in tally.shards {
+        is_exact(counts, tally.table, @seen, number * tally.shards.size + n, survey)
+      } by {
+        other_shards_stay_exact(
+          counts,
+          before,
+          tally.table,
+          @seen,
+          number * tally.shards.size + n,
+          -1,
+          survey,
+        )
+      }
     })
 
     @interests = interests_in(survey, @first, @end)
+  }
+}
+
+fn Tally.count(
+  edit self,
+  number: Int,
+  batch: [Baskets],
+  together: Together,
+  survey: Survey,
+  seen: ProofOnly<List<Baskets>>,
+) {
+  proved require is_count_of(together, batch) and @is_exact(number, seen, survey)
+  claim @is_exact(number, seen + batch, survey)
+  claim @shards.size == old @shards.size and @table.is_within(old @table)
+
+  first = number * @shards.size
+  for n in 0..@shards.size {
+    invariant @shards.size == old @shards.size and @table.is_within(old @table)
+    invariant every k, counts in @shards { counts.is_for(first + k, survey) }
+    invariant every k, counts in @shards {
+      if are_sound(batch) {
+        is_exact(counts, @table, if k < n { seen + batch } else { seen }, first + k, survey)
+      }
+    }
+
+    spec before = @table
+    count_shard(edit @shards[n], edit @table, batch, together, first + n, survey, seen)
+    prove every k, counts in @shards {
+      if are_sound(batch) {
+        is_exact(counts, @table, if k <= n { seen + batch } else { seen }, first + k, survey)
+      }
+    } by {
+      other_shards_stay_exact(
+        counts,
+        before,
+        @table,
+        if k <= n { seen + batch } else { seen },
+        first + k,
+        first + n,
+        survey,
+      )
+    }
   }
 }
 
@@ -125,30 +245,4 @@ pub fn ExactPass.finish(take self, min_count: Int) -> Counted {
   }
 
   Counted { first: @first, end: @end, lists, table_survivors, shards }
-}
-
-simd fn count_shard(
-  edit counts: ShardCounts,
-  edit table: RangeTable,
-  blocks: [Baskets],
-  together: Together,
-  shard: Int,
-  survey: Survey,
-) {
-  (busy, busy_strips) = (survey.busy[shard], survey.busy_strips[shard])
-  count_together(edit counts.strips, edit table, together, shard, busy_strips, survey)
-  var purchases = Purchases.new(), batch = Batch {}, survivors = Survivors {}
-  for number in 0..blocks.size {
-    purchases.pick(blocks, number, shard)
-    count_with_best_sellers(edit counts.strips, edit table, purchases, busy_strips, survey)
-    count_with_partners(
-      edit counts.rows,
-      edit table,
-      purchases,
-      edit batch,
-      edit survivors,
-      busy,
-      survey,
-    )
-  }
 }

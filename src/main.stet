@@ -105,6 +105,8 @@ fn count_exactly(
   (counts, plan) = budget.for_exact_pass(options.memory.bytes, survey, filter, edit kept)
   var pass = ExactPass.new(survey, counts, plan, first, end)
   for numbers in file.batches(filter.blocks_per_batch) {
+    invariant pass.is_exact(survey)
+
     batch = kept.next()
       else file.read_again(numbers, text => Baskets.of(parse(text, options, survey.catalog)))
     pass.add(batch, survey)

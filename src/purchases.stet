@@ -103,6 +103,7 @@ pub spec fn Purchases.are_from(self, block: Baskets, shard: Int) -> Bool {
 pub spec fn Purchases.are_tidy_in(self, shard: Int) -> Bool {
   @are_in(shard)
     and are_tidy(@pairs())
+    and are_owned_by(@pairs(), shard)
     and every purchase in @list { purchase.owner >= best_seller_count }
 }
 
@@ -117,6 +118,17 @@ pub proof fn each_pair_is_of_one_kind(purchases: Purchases, pair: OwnedPair) {
         purchases.pairs().count_of(pair)
       }
   }
+}
+
+pub spec fn are_owned_by(pairs: [OwnedPair], shard: Int) -> Bool {
+  every pair in pairs { shard_of(pair.owner) == shard }
+}
+
+proof fn pairs_stay_in_their_shard(purchases: Purchases, count: Int, shard: Int) {
+  require purchases.are_in(shard)
+  claim are_owned_by(purchases.pairs_before(count), shard)
+
+  if count > 0 { pairs_stay_in_their_shard(purchases, count - 1, shard) }
 }
 
 pub spec fn are_tidy(pairs: [OwnedPair]) -> Bool {
@@ -153,6 +165,7 @@ pub simd fn Purchases.pick(edit self, blocks: [Baskets], number: Int, shard: Int
 
   prove if block.is_sound() { @are_from(block, shard) } by {
     purchases_stand_for_entries(self, block.entries, own, count)
+    pairs_stay_in_their_shard(self, count, shard)
     own_positions_have_all(block.entries, @partners, block.size, shard)
   }
 }

@@ -23,12 +23,16 @@ pub fn RangeTable.new(
   first: Size,
   end: Size,
 ) -> RangeTable {
-  claim every pair: Pair { result.count_of(pair) == 0 }
+  claim result.is_blank() and result.first == first and result.end == end
 
   RangeTable { pairs: PairTable.new(max_slots, place_bits), first, end }
 }
 
 pub spec fn RangeTable.count_of(self, pair: Pair) -> Int { @pairs.count_of(pair) }
+
+pub spec fn RangeTable.is_blank(self) -> Bool {
+  every pair: Pair { @count_of(pair) == 0 }
+}
 
 pub spec fn RangeTable.wants(self, pair: Pair) -> Bool { is_due(pair, @first, @end) }
 

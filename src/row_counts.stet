@@ -15,7 +15,9 @@ pub type RowCounts {
 
 // Whether these counters are numbered by these bits.
 pub spec fn RowCounts.is_for(self, busy: BusyBuckets) -> Bool {
-  every word in 0..@busy_before.size { @busy_before[word] == set_before(busy.words, 64 * word) }
+  @end <= busy.layout.rows_end() and every word in 0..@busy_before.size {
+    @busy_before[word] == set_before(busy.words, 64 * word)
+  }
 }
 
 pub spec fn RowCounts.value(self, counter: Int) -> Int { @counts.value(counter) }
@@ -36,7 +38,7 @@ pub proof fn no_two_survivors_share_a_counter(busy: BusyBuckets, a: Int, b: Int)
 // Covers as many of the rows' buckets as fit in `room` bytes.
 pub simd fn RowCounts.new(busy: BusyBuckets, room: Size) -> RowCounts {
   claim result.bytes() <= room
-  claim result.is_for(busy) and result.end <= busy.layout.rows_end()
+  claim result.is_for(busy)
   claim every counter: Int { result.value(counter) == 0 }
 
   var busy_before = List<u32>(), total = 0, end = 0

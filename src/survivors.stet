@@ -11,8 +11,10 @@ import ./buckets { BusyBuckets }
 import ./first_pass { Survey }
 import ./layout { Batch, BatchSize, batch_room }
 import ./packing { Pair }
-import ./purchases { OwnedPair, Purchases, product_in, row_of, shard_count, shard_of }
-import ./range_table { RangeTable, key, key_of }
+import ./purchases {
+  OwnedPair, Purchases, are_owned_by, are_tidy, product_in, row_of, shard_count, shard_of,
+}
+import ./range_table { RangeTable, key, key_of, no_two_pairs_share_a_key }
 import ./row_counts { RowCounts }
 
 // A batch's survivors, as the counters of those that the rows cover, and the keys of the rest.
@@ -21,19 +23,19 @@ pub data Survivors {
   for_table: [Pair; batch_room] = [Pair { due: 0, other: 0 }; batch_room],
 }
 
-spec fn goes_to_rows(pair: OwnedPair, rows_end: u32, busy: BusyBuckets) -> Bool {
+pub spec fn goes_to_rows(pair: OwnedPair, rows_end: u32, busy: BusyBuckets) -> Bool {
   busy.lets_through(pair) and busy.layout.bucket(pair) < rows_end
 }
 
-spec fn goes_to_table(pair: OwnedPair, rows_end: u32, busy: BusyBuckets) -> Bool {
+pub spec fn goes_to_table(pair: OwnedPair, rows_end: u32, busy: BusyBuckets) -> Bool {
   busy.lets_through(pair) and busy.layout.bucket(pair) >= rows_end
 }
 
-spec fn counters_of(pairs: [OwnedPair], busy: BusyBuckets) -> [u32] {
+pub spec fn counters_of(pairs: [OwnedPair], busy: BusyBuckets) -> [u32] {
   pairs.map(pair => u32(set_before(busy.words, busy.layout.bucket(pair))))
 }
 
-spec fn keys_of(pairs: [OwnedPair], first: Size, survey: Survey) -> [Pair] {
+pub spec fn keys_of(pairs: [OwnedPair], first: Size, survey: Survey) -> [Pair] {
   pairs.map(pair => key(pair, first, survey))
 }
 
@@ -62,6 +64,56 @@ spec fn table_gained(
       after.count_of(pair)
         == before.count_of(pair) + keys_of(pairs, before.first, survey).count_of(pair)
     }
+  }
+}
+
+pub proof fn a_key_counts_one_pair(
+  pairs: [OwnedPair],
+  pair: OwnedPair,
+  rows_end: u32,
+  busy: BusyBuckets,
+  first: Size,
+  survey: Survey,
+) {
+  require are_tidy(pairs)
+
+  spec chosen = pairs.filter(each => goes_to_table(each, rows_end, busy))
+  claim if pair.partner < pair.owner and survey.has_places(pair) {
+    keys_of(chosen, first, survey).count_of(key(pair, first, survey))
+      == if goes_to_table(pair, rows_end, busy) { pairs.count_of(pair) } else { 0 }
+  }
+
+  if pairs.last() is some(last) {
+    a_key_counts_one_pair(pairs[..pairs.size - 1], pair, rows_end, busy, first, survey)
+    no_two_pairs_share_a_key(pair, last, first, survey)
+  }
+}
+
+pub proof fn a_counter_counts_one_pair(
+  pairs: [OwnedPair],
+  pair: OwnedPair,
+  rows_end: u32,
+  busy: BusyBuckets,
+) {
+  require rows_end <= busy.layout.rows_end(), are_owned_by(pairs, shard_of(pair.owner))
+
+  spec chosen = pairs.filter(each => goes_to_rows(each, rows_end, busy))
+  claim if goes_to_rows(pair, rows_end, busy) {
+    counters_of(chosen, busy).count_of(u32(set_before(busy.words, busy.layout.bucket(pair))))
+      == pairs.count_of(pair)
+  }
+
+  if pairs.last() is some(last) and goes_to_rows(pair, rows_end, busy) {
+    a_counter_counts_one_pair(pairs[..pairs.size - 1], pair, rows_end, busy)
+    if last != pair {
+      layout.a_pair_in_a_row_has_its_bucket_to_itself(busy.layout, pair, last)
+    }
+
+    row_counts.no_two_survivors_share_a_counter(
+      busy,
+      busy.layout.bucket(pair),
+      busy.layout.bucket(last),
+    )
   }
 }
 
@@ -298,6 +350,12 @@ pub inline fn count_with_best_sellers(
     }
   }
 
+  claim every pair: OwnedPair {
+    if busy.surviving(purchases.list, pair) == 0 and table.is_counting(pair, survey) {
+      table.count_for(pair, survey) == (old table).count_for(pair, survey)
+    }
+  }
+
   if strips.add(purchases, busy) { return }
   for n, purchase in purchases.list {
     invariant table.is_within(old table)
@@ -342,6 +400,20 @@ inline fn add_each_bit(edit table: RangeTable, owner: ProductId, partners: u64, 
   }
 }
 
+// Several shards may share a table.
+pub spec fn leaves_other_shards(
+  before: RangeTable,
+  after: RangeTable,
+  shard: Int,
+  survey: Survey,
+) -> Bool {
+  after.is_within(before) and every pair: OwnedPair {
+    if shard_of(pair.owner) != shard and after.is_counting(pair, survey) {
+      after.count_for(pair, survey) == before.count_for(pair, survey)
+    }
+  }
+}
+
 // Counts the survivors among the shard's pairs of two best sellers.
 pub fn count_together(
   edit strips: StripCounts,
@@ -351,6 +423,7 @@ pub fn count_together(
   busy: BusyStrips,
   survey: Survey,
 ) {
+  require 0 <= shard < shard_count
   claim table.is_within(old table) and strips.bytes() == (old strips).bytes()
   claim every pair: OwnedPair {
     if shard_of(pair.owner) == shard {
@@ -364,7 +437,10 @@ pub fn count_together(
     }
   }
 
+  claim leaves_other_shards(old table, table, shard, survey)
+
   for at in 0..row_of(best_seller_count) * best_seller_count {
+    invariant leaves_other_shards(old table, table, shard, survey)
     invariant table.is_within(old table) and strips.bytes() == (old strips).bytes()
     invariant every pair: OwnedPair {
       if shard_of(pair.owner) == shard {
