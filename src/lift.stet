@@ -22,6 +22,13 @@ pub fn Counts.is_suggested(self) -> Bool {
 pub fn Counts.lift_in_hundredths(self) -> Int {
   require @product > 0, @companion > 0
 
+  // 100 times the exact lift is at least `result` - 1/2, and below `result` + 1/2.
+  claim (2 * result - 1) * (@product * @companion) <= 200 * @together * @baskets
+  claim 200 * @together * @baskets < (2 * result + 1) * (@product * @companion)
+
+  // A suggestion never shows a lift below 1.00.
+  claim if @is_suggested() { result >= 100 }
+
   by_chance = i128(@product) * i128(@companion)
   (above, below) = (200 * i128(@together) * i128(@baskets) + by_chance, 2 * by_chance)
 

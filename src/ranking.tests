@@ -12,6 +12,11 @@ test "it gives the order of the exact lifts" (offsets: List<(u8, u8)>, scale: u8
 
   var order: List<u64> = [9]
   rank(companions, 14 + spare_bits % 19, edit order)
+
+  // The slow sort would hide a mistake in the quick one.
+  var quick_order = List<u64>()
+  rank_quickly(companions, 14 + spare_bits % 19, edit quick_order)
+  expect quick_order == order
   expect order.sorted() == List.filled_by(companions.size, n => u64(n))
   for at in 1..order.size {
     (a, b) = (companions[Int(order[at - 1])], companions[Int(order[at])])
@@ -30,4 +35,18 @@ test "the highest and lowest shares are in order" {
   var order = List<u64>()
   rank(companions, each(0, 32), edit order)
   expect order == [1, 2, 0]
+}
+
+test "two lifts that floats put the wrong way round are still in order" {
+  big = 1 << 53
+  companions = [
+    Companion { together: big - 2, product: product_with(big + 1, standing: 0) },
+    Companion { together: big + 1, product: product_with(big + 3, standing: 1) },
+  ]
+
+  var order = List<u64>()
+  rank_quickly(companions, 1, edit order)
+  expect order == [0, 1]
+  rank(companions, 1, edit order)
+  expect order == [1, 0]
 }
