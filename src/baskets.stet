@@ -2,12 +2,12 @@
 // products are a list in ascending order, with no repeats.
 import masks
 import cpu/simd512
-import ./bits { each_bit, is_set, set_before, set_bit }
+import ./bits { each_bit, is_set, next_set, set_before, set_bit }
 import ./catalog { ProductId, Span, unknown }
 import ./distinct { is_set_of, lanes, sort_distinct }
 import ./entries {
-  Entry, a_basket_has_each_pair_once, are_stored, dropping_unused_starts, entries_of, has_new_start,
-  storing_a_basket, times_in,
+  Entry, a_basket_has_each_pair_once, are_chosen, are_stored, dropping_unused_starts, entries_of,
+  has_new_start, have_best_sellers, storing_a_basket, times_in,
 }
 import ./lines { Lines }
 import ./purchases { OwnedPair }
@@ -31,18 +31,21 @@ pub type Baskets {
 
   pub readonly entries: ProofOnly<List<Entry>> = proof_only([]),
 }
+  claim @is_sound()
 
 pub spec fn Baskets.ids(self) -> [ProductId] { @products.all() }
 
 // Whether the lists hold just the entries.
 pub spec fn Baskets.is_sound(self) -> Bool {
-  opaque
-
   @entries.size == @size
-    and @ids().size == @size
+    and @ids().size >= @size
     and @starts.size == @size.ceil_div(64)
-    and @chosen_partners.size == 0
-    and are_stored(@entries, @ids(), @starts, @best_sellers)
+    and if @chosen_partners.size == 0 {
+      are_stored(@entries, @ids(), @starts, @best_sellers)
+    } else {
+      are_chosen(@entries, @ids(), @chosen_partners)
+        and have_best_sellers(@entries, @starts, @best_sellers)
+    }
 }
 
 // How many of the baskets have the pair, or the product if it's paired with itself.
@@ -100,7 +103,6 @@ pub simd fn Baskets.of(block: Lines) -> Baskets {
 
   // Each line that names a product is one basket.
   claim result.best_sellers.size == block.all().count(line => line.any(id => id != unknown))
-  claim result.is_sound()
 
   simd512.enable()
   Unsorted.of(block).sorted()
@@ -204,7 +206,7 @@ proof fn a_line_is_split_whole(fields: [ProductId], bits: u64) {
 }
 
 inline fn Unsorted.sorted(take self) -> Baskets {
-  claim result.is_sound() and result.best_sellers == old @best_sellers
+  claim result.best_sellers == old @best_sellers
   claim every pair: OwnedPair {
     times_in(result.entries, pair) == (old @lines).count(line => line.has(pair))
   }
@@ -340,60 +342,34 @@ pub inline fn Baskets.each(self, visit: fn(u64, [ProductId])) {
   for n, bits in @best_sellers { visit(bits, products[bounds[n]..bounds[n + 1]]) }
 }
 
-// Which of a product's pairs a pass counts: none, those with a `wanted` product, or all.
-pub type Interest = ignored | partner | wanted
+// Returns where the basket that starts at `start` ends.
+pub inline fn Baskets.basket_end(self, start: Size) -> Size {
+  require start <= @size
+  claim min(start + 1, @size) <= result <= @size and (result == @size or is_set(@starts, result))
+  claim every at in start + 1..result { not is_set(@starts, at) }
 
-// Returns baskets that have all the pairs of interest, and no others but some with a best seller.
-// There's an interest for each product.
-pub fn Baskets.narrowed(self, interests: [Interest]) -> Baskets {
-  var wanted_best_sellers: u64 = 0
-  for id, interest in interests.first_items(best_seller_count) {
-    wanted_best_sellers |= u64(Int(interest is :wanted)) << id
-  }
+  next_set(@starts, start + 1, @size)
+}
 
-  // A product that isn't wanted itself has its partners in `wanted`, which will follow `kept`.
-  var kept = List<ProductId>(), wanted = List<ProductId>(), spans = List<Span>()
-  var best_sellers = List<u64>(), without_others = List<u64>()
-  var starts = List.filled(@starts.size, u64(0))
-  @each((bits, products) => {
-    if bits & wanted_best_sellers == 0 and not products.any(id => interests[id] is :wanted) {
-      return
-    }
+// Returns baskets whose products have these partners. The first `spans.size` ids are the products.
+pub fn Baskets.with_partners(
+  take best_sellers: List<u64>,
+  take ids: List<ProductId>,
+  take starts: List<u64>,
+  take spans: List<Span>,
+  entries: ProofOnly<List<Entry>>,
+) -> Baskets {
+  proved require starts.size == spans.size.ceil_div(64)
+    and are_chosen(entries, ids, spans)
+    and have_best_sellers(entries, starts, best_sellers)
+  claim result.entries == entries and result.best_sellers == old best_sellers
 
-    (start, wanted_start) = (kept.size, wanted.size)
-    for id in products {
-      match interests[id] {
-        :ignored => continue
-        :partner => spans.push(Span { start: u32(wanted_start), end: u32(wanted.size) })
-        :wanted => {
-          spans.push(Span { start: u32(start), end: u32(kept.size) })
-          wanted.push(id)
-        }
-      }
-
-      kept.push(id)
-    }
-
-    if kept.size > start {
-      starts[start / 64] |= u64(1) << (start % 64)
-      best_sellers.push(bits)
-    } else {
-      without_others.push(bits)
-    }
-  })
-
-  size = kept.size
-  for n, edit span in spans {
-    offset = if interests[kept[n]] is :wanted { 0 } else { u32(size) }
-    span = Span { start: span.start + offset, end: span.end + offset }
-  }
-
-  starts.truncate(size.ceil_div(64))
   Baskets {
-    best_sellers: best_sellers + without_others,
-    products: :wide(kept + wanted),
-    size,
+    best_sellers,
+    products: :wide(ids),
+    size: spans.size,
     starts,
     chosen_partners: spans,
+    entries,
   }
 }

@@ -82,6 +82,28 @@ pub inline fn set_bit(edit words: [u64], at: Size) {
   words[at / 64] |= u64(1) << (at % 64)
 }
 
+// Returns the first set bit in from..end, or else `end`.
+pub inline fn next_set(words: [u64], from: Size, end: Size) -> Size {
+  claim min(from, end) <= result <= end and (result == end or is_set(words, result))
+  claim every n in from..result { not is_set(words, n) }
+
+  var at = from
+  while at < end {
+    invariant from <= at and every n in from..at { not is_set(words, n) }
+
+    first = at / 64 * 64
+    later = words[at / 64] & ~low_bits(at % 64)
+    prove every n in first..first + 64 {
+      has_bit(later, n - first) == (n >= at and is_set(words, n))
+    }
+
+    if later != 0 { return min(first + masks.first_set_bit(later), end) }
+    at = first + 64
+  }
+
+  end
+}
+
 // How many of the bits before this one are set.
 pub spec fn set_before(words: [u64], at: Int) -> Int {
   claim 0 <= result <= max(at, 0)

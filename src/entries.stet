@@ -2,7 +2,7 @@
 // proofs.
 import ./baskets { best_seller_count }
 import ./bits { is_set, set_before }
-import ./catalog { ProductId }
+import ./catalog { ProductId, Span }
 import ./distinct { is_ascending }
 import ./purchases { OwnedPair }
 
@@ -164,4 +164,75 @@ pub proof fn dropping_unused_starts(
   claim are_stored(entries, ids, starts[..words], best_sellers)
 
   prove every at in 0..64 * words + 1 { set_before(starts[..words], at) == set_before(starts, at) }
+}
+
+pub spec fn have_best_sellers(entries: [Entry], starts: [u64], best_sellers: [u64]) -> Bool {
+  every at in 0..entries.size {
+    best_sellers.get(set_before(starts, at + 1) - 1) == entries[at].best_sellers
+  }
+}
+
+pub spec fn Entry.has_span(self, ids: [ProductId], span: Span) -> Bool {
+  @is_tidy() and span.start <= span.end <= ids.size and ids[span.start..span.end] == @partners
+}
+
+// Whether a narrowed block's lists have these entries' products and partners.
+pub spec fn are_chosen(entries: [Entry], ids: [ProductId], spans: [Span]) -> Bool {
+  entries.size == spans.size and spans.size <= ids.size and every at in 0..entries.size {
+    entries[at].owner == ids[at] and entries[at].has_span(ids, spans[at])
+  }
+}
+
+pub proof fn adding_best_sellers(
+  entries: [Entry],
+  end: Int,
+  before: [u64],
+  after: [u64],
+  best_sellers: [u64],
+  bits: u64,
+) {
+  require 0 <= end < entries.size, have_best_sellers(entries[..end], before, best_sellers)
+  require has_new_start(before, after, end), set_before(before, end) == best_sellers.size
+  require every at in end..entries.size { entries[at].best_sellers == bits }
+  claim have_best_sellers(entries, after, best_sellers + [bits])
+  claim set_before(after, entries.size) == best_sellers.size + 1
+
+  baskets_up_to(before, after, end, entries.size)
+  prove every at in 0..entries.size {
+    (best_sellers + [bits]).get(set_before(after, at + 1) - 1) == entries[at].best_sellers
+  } by {
+    baskets_up_to(before, after, end, at + 1)
+  }
+}
+
+pub proof fn reading_a_basket(
+  entries: [Entry],
+  ids: [ProductId],
+  starts: [u64],
+  best_sellers: [u64],
+  number: Int,
+  start: Int,
+  end: Int,
+) {
+  require are_stored(entries, ids, starts, best_sellers),
+    0 <= start < end <= entries.size,
+    end <= ids.size
+  require is_start_of(starts, start, end - 1), set_before(starts, start) == number
+  claim number < best_sellers.size and set_before(starts, end) == number + 1
+  claim entries[start..end] == entries_of(best_sellers.get(number) else 0, ids[start..end])
+  claim is_ascending(ids[start..end]) and every id in ids[start..end] { id >= best_seller_count }
+
+  prove every at in start + 1..end + 1 { set_before(starts, at) == number + 1 }
+  prove entries[start].is_stored(start, ids, starts, best_sellers)
+  prove every at in start..end { entries[at].partners.size == at - start }
+  prove every at in start..end {
+    entries[at]
+      == Entry { best_sellers: best_sellers[number], owner: ids[at], partners: ids[start..at] }
+  }
+
+  prove every at in start..end {
+    every earlier in start..at {
+      entries[at].partners[earlier - start] == ids[earlier] and ids[earlier] < ids[at]
+    }
+  }
 }

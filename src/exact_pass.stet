@@ -4,12 +4,13 @@
 // gives up on the last of those products, and leaves them for another pass. So it ends with all the
 // pairs of a range of products, which can be printed and forgotten.
 import parallel
-import ./baskets { Baskets, Interest, are_sound }
+import ./baskets { Baskets, are_sound }
 import ./best_seller_pairs { Together, is_count_of }
 import ./budget { Plan }
 import ./counted { Counted, ShardCounts }
 import ./exact_shard { count_shard, is_exact, other_shards_stay_exact }
 import ./first_pass { Survey, no_place }
+import ./narrowing { Interest, is_of_interest, narrowed }
 import ./pair_table { PairCounts }
 import ./purchases { shard_count }
 import ./range_table { RangeTable }
@@ -127,7 +128,7 @@ pub fn ExactPass.add(edit self, batch: [Baskets], survey: Survey) {
     invariant @is_exact(survey)
 
     interests = @interests else panic("a range that has shrunk is still narrow")
-    @count(parallel.map(blocks, block => block.narrowed(interests)), survey)
+    @count(parallel.map(blocks, block => narrowed(block, interests)), survey)
   }
 }
 

@@ -137,7 +137,7 @@ pub spec fn are_tidy(pairs: [OwnedPair]) -> Bool {
 
 // Replaces the purchases with those of the shard's products in one of the blocks.
 pub simd fn Purchases.pick(edit self, blocks: [Baskets], number: Int, shard: Int) {
-  claim if blocks[number].is_sound() { @are_from(blocks[number], shard) }
+  claim @are_from(blocks[number], shard)
 
   simd512.enable()
   block = blocks[number]
@@ -147,9 +147,7 @@ pub simd fn Purchases.pick(edit self, blocks: [Baskets], number: Int, shard: Int
   @list.grow_to(count, Purchase { best_sellers: 0, owner: 0, first_partner: 0, partner_count: 0 })
   @list.truncate(count)
   for n, edit purchase in @list {
-    invariant if block.is_sound() {
-      every k in 0..n { @list[k].stands_for(block.entries[own[k]], @partners) }
-    }
+    invariant every k in 0..n { @list[k].is_at(own[k], block, @partners) }
 
     at = @positions[n]
     prove at == own[n]
@@ -158,16 +156,26 @@ pub simd fn Purchases.pick(edit self, blocks: [Baskets], number: Int, shard: Int
 
   if not block.chosen_partners.is_empty() {
     for n, edit purchase in @list {
+      invariant every k in 0..count { @list[k].is_at(own[k], block, @partners) }
+      invariant every k in 0..n { @list[k].stands_for(block.entries[own[k]], @partners) }
+
+      prove @positions[n] == own[n]
       span = block.chosen_partners[@positions[n]]
       (purchase.first_partner, purchase.partner_count) = (span.start, span.end - span.start)
     }
   }
 
-  prove if block.is_sound() { @are_from(block, shard) } by {
-    purchases_stand_for_entries(self, block.entries, own, count)
-    pairs_stay_in_their_shard(self, count, shard)
-    own_positions_have_all(block.entries, @partners, block.size, shard)
-  }
+  proof purchases_stand_for_entries(self, block.entries, own, count)
+  proof pairs_stay_in_their_shard(self, count, shard)
+  proof own_positions_have_all(block.entries, @partners, block.size, shard)
+}
+
+// A narrowed block's partners are filled in later.
+spec fn Purchase.is_at(self, at: Int, block: Baskets, partners: [ProductId]) -> Bool {
+  block.entries.get(at) is some(entry)
+    and @best_sellers == entry.best_sellers
+    and @owner == entry.owner
+    and (block.chosen_partners.size > 0 or @stands_for(entry, partners))
 }
 
 spec fn Purchase.stands_for(self, entry: Entry, partners: [ProductId]) -> Bool {
@@ -247,7 +255,7 @@ inline fn purchase_at(
   proved require at < block.size
     and earlier.is_before(block.starts, at / 64 * 64)
     and block.ids().is_prefix_of(products)
-  claim if block.is_sound() { result.stands_for(block.entries[at], products) }
+  claim result.is_at(at, block, products)
 
   so_far = earlier.with_starts(block.starts, at >> 6, 1 + at % 64)
   Purchase {

@@ -1,5 +1,6 @@
-import ./baskets { Interest, best_seller_count }
+import ./baskets { best_seller_count }
 import ./best_seller_pairs
+import ./narrowing { Interest, narrowed }
 import ./surveys { numbered }
 
 // Returns the shard's pairs, each as often as it comes up, and its products as their own partners.
@@ -63,7 +64,7 @@ test "narrowed baskets have every pair of interest" (
   choices: [Interest; 5],
 ) {
   interests = List.filled_by(256, id => choices[id % 5])
-  block = numbered(lines).narrowed(interests)
+  block = narrowed(numbered(lines), interests)
   for shard in 0..shard_count {
     dealt = pairs_of([block], shard).filter(((owner, partner)) => partner < owner)
     expected = pairs_in(lines, shard).filter(pair => pair.1 < pair.0 and is_wanted(pair, interests))
