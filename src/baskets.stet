@@ -55,10 +55,6 @@ pub spec fn Baskets.times(self, pair: OwnedPair) -> Int {
   having_both(@best_sellers, pair.owner, pair.partner) + times_in(@entries, pair)
 }
 
-pub spec fn are_sound(blocks: [Baskets]) -> Bool {
-  every block in blocks { block.is_sound() }
-}
-
 // How many of all the blocks' baskets have the pair.
 pub spec fn times_in_all(blocks: [Baskets], pair: OwnedPair) -> Int {
   claim result >= 0

@@ -1,5 +1,5 @@
 // One shard's share of an exact pass.
-import ./baskets { Baskets, are_sound, times_in_all, times_in_entries }
+import ./baskets { Baskets, times_in_all, times_in_entries }
 import ./best_seller_pairs { Together, is_count_of, of_pair, the_entries_have_the_rest }
 import ./counted { ShardCounts }
 import ./first_pass { Survey }
@@ -41,7 +41,7 @@ pub spec fn is_exact(
   opaque
 
   counts.is_for(shard, survey) and every pair: OwnedPair {
-    if are_sound(blocks) and is_survivor(pair, shard, survey) {
+    if is_survivor(pair, shard, survey) {
       is_counted(pair, times_in_all(blocks, pair), counts, table, survey)
     }
   }
@@ -71,19 +71,16 @@ pub simd fn count_shard(
   survey: Survey,
   earlier: ProofOnly<List<Baskets>>,
 ) {
-  proved require is_count_of(together, blocks) and counts.is_for(shard, survey)
-  proved require if are_sound(blocks) { is_exact(counts, table, earlier, shard, survey) }
+  proved require is_count_of(together, blocks) and is_exact(counts, table, earlier, shard, survey)
   claim is_exact(counts, table, earlier + blocks, shard, survey)
-  claim leaves_other_shards(old table, table, shard, survey) or not are_sound(blocks)
-  claim table.is_within(old table)
+  claim leaves_other_shards(old table, table, shard, survey)
 
   count_together(edit counts.strips, edit table, together, shard, survey.busy_strips[shard], survey)
   var purchases = Purchases.new(), scratch = Scratch {}
   for number in 0..blocks.size {
-    invariant counts.is_for(shard, survey) and table.is_within(old table)
-    invariant if are_sound(blocks) { leaves_other_shards(old table, table, shard, survey) }
+    invariant counts.is_for(shard, survey) and leaves_other_shards(old table, table, shard, survey)
     invariant every pair: OwnedPair {
-      if are_sound(earlier) and are_sound(blocks) and is_survivor(pair, shard, survey) {
+      if is_survivor(pair, shard, survey) {
         is_counted(
           pair,
           times_in_all(earlier, pair)
@@ -101,7 +98,7 @@ pub simd fn count_shard(
   }
 
   prove every pair: OwnedPair {
-    if are_sound(earlier + blocks) and is_survivor(pair, shard, survey) {
+    if is_survivor(pair, shard, survey) {
       is_counted(pair, times_in_all(earlier + blocks, pair), counts, table, survey)
     }
   } by {

@@ -1,6 +1,6 @@
 // The first pass counts the baskets and each product exactly, and the pairs only by their buckets.
 import parallel
-import ./baskets { Baskets, are_sound, best_seller_count, times_in_all, times_in_entries }
+import ./baskets { Baskets, best_seller_count, times_in_all, times_in_entries }
 import ./best_seller_pairs { Together, is_count_of, of_pair, the_entries_have_the_rest }
 import ./best_sellers { BusyStrips, Strips, strip_bytes }
 import ./buckets { BusyBuckets, Counters, Width }
@@ -158,9 +158,7 @@ pub fn FirstPass.finish(take self) -> Survey {
 
   // No pair that reaches the minimum count is filtered out.
   claim every pair: OwnedPair {
-    if are_sound(seen)
-        and pair.partner < pair.owner
-        and times_in_all(seen, pair) >= result.min_count {
+    if pair.partner < pair.owner and times_in_all(seen, pair) >= result.min_count {
       result.lets_through(pair)
     }
   }
@@ -169,7 +167,7 @@ pub fn FirstPass.finish(take self) -> Survey {
   claim result.basket_count == seen.sum(block => block.best_sellers.size)
     and result.min_count == (old self).min_count
   claim every id: ProductId {
-    if are_sound(seen) and id < result.catalog.size() {
+    if id < result.catalog.size() {
       id < result.products.size
         and result.products[id].count == times_in_all(seen, OwnedPair { owner: id, partner: id })
         and (result.place_of(id) != no_place) == (result.products[id].count >= result.min_count)

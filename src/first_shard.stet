@@ -1,5 +1,5 @@
 // One shard's share of the first pass.
-import ./baskets { Baskets, are_sound, best_seller_count, times_in_all, times_in_entries }
+import ./baskets { Baskets, best_seller_count, times_in_all, times_in_entries }
 import ./best_seller_pairs { Together, is_count_of, of_pair, the_entries_have_the_rest }
 import ./best_sellers { Strips }
 import ./buckets { Counters }
@@ -40,7 +40,7 @@ spec fn owns(shard: Int, pair: OwnedPair) -> Bool {
 
 pub spec fn Shard.has_counted(self, blocks: [Baskets], shard: Int) -> Bool {
   every pair: OwnedPair {
-    if are_sound(blocks) and owns(shard, pair) { @has(pair, times_in_all(blocks, pair)) }
+    if owns(shard, pair) { @has(pair, times_in_all(blocks, pair)) }
   }
 }
 
@@ -63,7 +63,7 @@ pub fn Shard.add(
   for number in 0..blocks.size {
     invariant @counters.min_count == old @counters.min_count
     invariant every pair: OwnedPair {
-      if are_sound(blocks) and owns(shard, pair) {
+      if owns(shard, pair) {
         @has(
           pair,
           (old self).count_of(pair)
@@ -78,7 +78,7 @@ pub fn Shard.add(
   }
 
   prove every pair: OwnedPair {
-    if are_sound(blocks) and owns(shard, pair) {
+    if owns(shard, pair) {
       @has(pair, (old self).count_of(pair) + times_in_all(blocks, pair))
     }
   } by {

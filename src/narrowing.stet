@@ -1,6 +1,7 @@
 // Leaves out of a block the pairs that a pass isn't counting, so that it needn't look at them.
 import masks
-import ./baskets { Baskets, best_seller_count, having_both }
+import parallel
+import ./baskets { Baskets, best_seller_count, having_both, times_in_all }
 import ./bits { is_set, set_before, set_bit }
 import ./catalog { ProductId, Span }
 import ./distinct { is_ascending }
@@ -23,6 +24,14 @@ pub spec fn is_of_interest(pair: OwnedPair, interests: [Interest]) -> Bool {
     and a is not :ignored
     and b is not :ignored
     and (a is :wanted or b is :wanted)
+}
+
+pub fn narrow_all(blocks: [Baskets], interests: [Interest]) -> List<Baskets> {
+  claim every pair: OwnedPair {
+    if is_of_interest(pair, interests) { times_in_all(result, pair) == times_in_all(blocks, pair) }
+  }
+
+  parallel.map(blocks, block => narrowed(block, interests))
 }
 
 // Returns baskets that have no pairs but those of interest, and some with a best seller. There's an
