@@ -83,8 +83,12 @@ pub fn Round.jobs(self, survey: Survey, lines_per_job: Size) -> List<Job> {
 
 // Returns the job's lines. They're just the suggestions, unless `all` is true.
 pub simd fn Round.text_of(self, job: Job, counted: Counted, survey: Survey, all: Bool) -> List<u8> {
+  // Nothing else is written.
+  claim before write_lines(_, of, written, _, _) {
+    every companion in written { is_printed(of, companion, survey, all) }
+  }
+
   var text = List<u8>(), found = List<Listed>(), companions = List<Companion>(), order = List<u64>()
-  names = survey.catalog.all_names()
   for place in job.first..job.end {
     // Each step fetches what the next one reads.
     found.clear()
@@ -95,19 +99,46 @@ pub simd fn Round.text_of(self, job: Job, counted: Counted, survey: Survey, all:
     })
 
     product = survey.products[survey.frequent[place]]
-    companions.clear()
-    for listed in found {
-      companion = Companion { together: listed.together, product: survey.products[listed.product] }
-      names.prefetch(companion.product.name_start)
-      names.prefetch(companion.product.name_start + 31)
-      if all or counts_of(product, companion, survey).is_suggested() { companions.push(companion) }
-    }
-
+    choose(found, product, survey, all, edit companions)
     ranking.rank(companions, survey.frequent.size.bit_width(), edit order)
     write_lines(edit text, product, companions, order, survey)
   }
 
   text
+}
+
+// The companion's share of the product's baskets has to be above its share of all baskets.
+spec fn is_printed(product: Product, companion: Companion, survey: Survey, all: Bool) -> Bool {
+  all or companion.together * survey.basket_count > companion.product.count * product.count
+}
+
+spec fn companion_of(listed: Listed, survey: Survey) -> Companion {
+  Companion {
+    together: listed.together,
+    product: survey.products.get(listed.product)
+      else Product { count: 0, name_start: 0, name_size: 0 },
+  }
+}
+
+inline fn choose(
+  found: [Listed],
+  product: Product,
+  survey: Survey,
+  all: Bool,
+  edit companions: List<Companion>,
+) {
+  claim companions == found
+    .map(listed => companion_of(listed, survey))
+    .filter(companion => is_printed(product, companion, survey, all))
+
+  names = survey.catalog.all_names()
+  companions.clear()
+  for listed in found {
+    companion = Companion { together: listed.together, product: survey.products[listed.product] }
+    names.prefetch(companion.product.name_start)
+    names.prefetch(companion.product.name_start + 31)
+    if all or counts_of(product, companion, survey).is_suggested() { companions.push(companion) }
+  }
 }
 
 inline fn write_lines(
