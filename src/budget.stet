@@ -205,6 +205,7 @@ spec fn slots_in(plan: Plan) -> Int { plan.table_count * plan.slots_per_table + 
 // large.
 fn table_count_for(table_slots: Size, for_one_product: Size) -> TableCount {
   claim result == 1 or table_slots / result >= for_one_product
+  claim never panics
 
   for count in [16, 8, 4, 2] {
     if table_slots / count >= for_one_product * max(count / 4, 1) { return count }

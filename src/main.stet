@@ -8,11 +8,12 @@ import settings
 import system
 import ./basket_file { BasketFile, NotRegular }
 import ./baskets { Baskets }
+import ./buckets { Width }
 import ./budget { Allowance, Filter, Plan }
 import ./catalog { Catalog }
 import ./counted { Counted }
 import ./exact_pass { ExactPass }
-import ./first_pass { FirstPass, Parsed, Survey }
+import ./first_pass { FirstPass, Parsed, Survey, bytes_for }
 import ./kept { Kept }
 import ./lines { BadLine, Lines, Separator }
 import ./report
@@ -55,6 +56,13 @@ Memory is FromText {
 type OutputLost { cause: io.Error }
 
 fn run(options: Options) {
+  claim before FirstPass.new(_, layouts, strips, min_count) {
+    last Kept.new(room) returned _
+      and bytes_for(layouts, strips, Width.for_count(min_count)) + room <= options.memory.bytes
+  }
+
+  claim before FirstPass.finish(_) { BasketFile.fail_if_changed returned _ }
+
   var file = BasketFile.open(options.file.path())
   sampled = take_sample(file, options)
   filter =

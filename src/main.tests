@@ -1,5 +1,7 @@
 // These tests run the real main on a simulated machine.
 import random
+import sim
+import tasks
 import server/scenarios { CommandResult, run_command, start_command, write_file }
 import ./model
 
@@ -93,6 +95,33 @@ test "a reader that goes away ends the tool with 141" with scenarios {
     process = start_command("in")
     process.close_output()
     expect process.wait_for_exit(1m) == 141
+  })
+}
+
+test "a file that's rewritten at any moment gives one version's answer, or an error"
+    with scenarios {
+  with_tool(() => {
+    write_file("baskets", "a,b\nc\n")
+    operation = each(1..=12)
+    (outcome, rewrite) = sim.pause_at_file_operation(
+      operation,
+      1m,
+      () => run_command("baskets -c 1"),
+      _ => {
+        _ = tasks.sleep(1s)  // A file's time goes up in steps.
+        write_file("baskets", "a,c\nb\n")
+      },
+    )
+
+    if operation == 12 { expect rewrite is none }  // So no operation was left out.
+    if rewrite is none {
+      expect outcome == printing(["a\tb\t1\t2.00", "b\ta\t1\t2.00"])
+    } else if outcome.exit_code == 0 {
+      expect outcome == printing(["a\tc\t1\t2.00", "c\ta\t1\t2.00"])
+    } else {
+      expect outcome.exit_code == 2 and outcome.stderr.contains("changed")
+      expect printing([]).stdout.starts_with(outcome.stdout)
+    }
   })
 }
 
