@@ -1,13 +1,12 @@
 // Turns parsed lines into baskets. A basket's best sellers are the bits of a word, and its other
 // products are a list in ascending order, with no repeats.
-import masks
 import cpu/simd512
 import ./bits { each_bit, is_set, next_set, set_before, set_bit }
 import ./catalog { ProductId, Span, unknown }
 import ./distinct { is_set_of, lanes, sort_distinct }
 import ./entries {
   Entry, a_basket_has_each_pair_once, are_chosen, are_stored, dropping_unused_starts, entries_of,
-  has_new_start, have_best_sellers, storing_a_basket, times_in,
+  have_best_sellers, storing_a_basket, times_in,
 }
 import ./lines { Lines }
 import ./purchases { OwnedPair }
@@ -197,8 +196,6 @@ proof fn a_line_is_split_whole(fields: [ProductId], bits: u64) {
   }
 
   claim fields.any(id => id != unknown) == (bits != 0 or others_in(fields).size > 0)
-
-  prove bits == 0 or has_bit(bits, masks.first_set_bit(bits))
 }
 
 inline fn Unsorted.sorted(take self) -> Baskets {
@@ -218,9 +215,6 @@ inline fn Unsorted.sorted(take self) -> Baskets {
     invariant set_before(starts, to) == n
       and every at in to..64 * starts.size { not is_set(starts, at) }
     invariant are_stored(entries, sorted[..to], starts, @best_sellers)
-    invariant every pair: OwnedPair {
-      times_in(entries, pair) == @lines[..n].count(line => line.has(pair))
-    }
 
     spec (earlier, earlier_starts, line) = (sorted[..to], starts, @lines[n])
     set_bit(edit starts, to)
@@ -229,7 +223,6 @@ inline fn Unsorted.sorted(take self) -> Baskets {
     spec basket = sorted[to..to + count]
     prove is_set_of(basket, line.others) and basket.has(line.others[0])
     prove every id in basket { line.others.has(id) and id >= best_seller_count }
-    prove sorted[..to + count] == earlier + basket
     proof storing_a_basket(entries, earlier, earlier_starts, starts, @best_sellers, n, basket)
     prove every pair: OwnedPair {
       times_in(entries_of(line.best_sellers, basket), pair) == Int(line.has(pair))
@@ -262,10 +255,7 @@ inline fn split(line: [ProductId], edit others: [ProductId]) -> (u64, Size) {
   claim result.1 <= others.size and others[..result.1] == others_in(line)
 
   var bits: u64 = 0, size = 0
-  for at, product in line {
-    invariant every k in 0..64 { has_bit(bits, k) == line[..at].has(u32(k)) }
-    invariant 0 <= size <= others.size and others[..size] == others_in(line[..at])
-
+  for product in line {
     is_best_seller = product < best_seller_count
     bits |= u64(Int(is_best_seller)) << Int(product % best_seller_count)
     others[size] = product

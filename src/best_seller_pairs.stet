@@ -4,7 +4,7 @@ import cpu/simd512
 import ./baskets { Baskets, best_seller_count, having_both, times_in_all, times_in_entries }
 import ./bits { set_before, set_before_within_word }
 import ./bit_square { transpose }
-import ./purchases { OwnedPair, shard_count, shard_of }
+import ./purchases { OwnedPair, shard_count }
 
 // Counts are added this many at a time.
 const lanes = 16
@@ -66,11 +66,6 @@ pub fn count(blocks: [Baskets]) -> Together {
   for job, part in parts {
     invariant is_count_of(total, blocks.first_items(job * blocks_per_job))
 
-    prove is_count_of(part, blocks_of(job, blocks))
-    prove identical(
-      blocks.first_items((job + 1) * blocks_per_job),
-      blocks.first_items(job * blocks_per_job) + blocks_of(job, blocks),
-    )
     add(edit total, part)
   }
 
@@ -99,14 +94,7 @@ simd fn count_some(blocks: [Baskets]) -> Together {
   simd512.enable()
   all_columns = columns_in(blocks)
   var together: Together = List.filled(best_seller_count, [0; best_seller_count])
-  for a in 0..best_seller_count {
-    invariant together.size == best_seller_count
-    invariant every done in 0..a {
-      every b in 0..done + 1 { together[done][b] == in_columns(all_columns, done, b) }
-    }
-
-    count_row(all_columns, a, edit together[a])
-  }
+  for a in 0..best_seller_count { count_row(all_columns, a, edit together[a]) }
 
   together
 }
@@ -124,8 +112,6 @@ inline fn count_row(all_columns: [Columns], a: Int, edit row: [u32; best_seller_
   claim every b in 0..a + 1 { row[b] == in_columns(all_columns, a, b) }
 
   for step in 0..a / lanes + 1 {
-    invariant every b in 0..step * lanes { row[b] == in_columns(all_columns, a, b) }
-
     var sums = [u64(0); lanes]
     for n, columns in all_columns {
       invariant every k in 0..lanes { sums[k] == in_columns(all_columns[..n], a, step * lanes + k) }
@@ -154,7 +140,6 @@ inline fn columns_in(blocks: [Baskets]) -> List<Columns> {
 
     var at = 0
     while at < block.best_sellers.size {
-      invariant 0 <= at <= block.best_sellers.size
       invariant every a in 0..64 {
         every b in 0..64 {
           in_columns(all_columns, a, b)

@@ -7,7 +7,7 @@ import masks
 import cpu/simd512
 import ./baskets { best_seller_count }
 import ./best_seller_pairs { Together, owned }
-import ./bits { each_bit, low_bits }
+import ./bits { each_bit }
 import ./buckets { is_busy }
 import ./catalog { ProductId }
 import ./exact_counts { ExactCounts, bytes_each }
@@ -86,14 +86,8 @@ pub simd fn Strips.add(edit self, purchases: Purchases) {
     counters.prefetch(row_of(purchase.owner) * best_seller_count)
   }
 
-  for n, purchase in purchases.list {
+  for purchase in purchases.list {
     invariant counters.size == old @counters.size
-    invariant every pair: OwnedPair {
-      counter_in(counters, pair) >= min(
-        (old self).counter(pair) + with_best_seller(purchases.list[..n], pair.owner, pair.partner),
-        0xff,
-      )
-    }
 
     raise_each(edit counters, strip_of(purchase.owner, count), purchase.best_sellers)
   }
@@ -121,19 +115,6 @@ pub fn Strips.add_together(edit self, together: Together, shard: Int) {
 
   if @counters.is_empty() { return }
   for row in 0..row_of(best_seller_count) {
-    invariant @counters.size == old @counters.size
-    invariant every pair: OwnedPair {
-      @counter(pair) >= min(
-        (old self).counter(pair)
-          + if row_of(pair.owner) < row {
-            owned(together, shard, pair.owner, pair.partner)
-          } else {
-            0
-          },
-        0xff,
-      )
-    }
-
     owner = product_in(shard, row)
     raise_by(
       edit @counters,
@@ -268,7 +249,6 @@ pub inline fn StripCounts.add(edit self, purchases: Purchases, busy: BusyStrips)
 
   var is_complete = true
   for n, purchase in purchases.list {
-    invariant @counts.size() == (old @counts).size()
     invariant every pair: OwnedPair {
       if purchases.are_in(shard_of(pair.owner)) {
         @count_of(pair)
@@ -284,7 +264,6 @@ pub inline fn StripCounts.add(edit self, purchases: Purchases, busy: BusyStrips)
     }
 
     survivors = busy.survivors_of(purchase)
-    proof one_more_purchase(busy, purchases.list, n)
     if @covers(purchase.owner) {
       @counts.add_bits(row_of(purchase.owner) * best_seller_count, survivors)
     } else if survivors != 0 {

@@ -9,19 +9,10 @@ pub inline fn transpose(edit bits: [u64; 64]) {
   }
 
   swap_blocks(edit bits, 32)
-  prove has_traded(old bits, bits, 32)
-  spec after_32 = bits
   swap_blocks(edit bits, 16)
-  proof trades_add_up(old bits, after_32, bits, 32, 16)
-  spec after_16 = bits
   swap_blocks(edit bits, 8)
-  proof trades_add_up(old bits, after_16, bits, 48, 8)
-  spec after_8 = bits
   swap_blocks(edit bits, 4)
-  proof trades_add_up(old bits, after_8, bits, 56, 4)
-  spec after_4 = bits
   swap_blocks(edit bits, 2)
-  proof trades_add_up(old bits, after_4, bits, 60, 2)
   spec after_2 = bits
   swap_blocks(edit bits, 1)
   proof trades_add_up(old bits, after_2, bits, 62, 1)
@@ -124,7 +115,7 @@ inline fn swap_blocks(edit bits: [u64; 64], side: Int) {
           }
       }
 
-      prove k & side == 0 and (k + side) & side != 0 by { cases side }
+      prove k & side == 0 and (k + side) & side != 0
       (bits[k], bits[k + side]) = swapped(bits[k], bits[k + side], side)
     }
   }

@@ -89,13 +89,8 @@ pub inline fn next_set(words: [u64], from: Size, end: Size) -> Size {
 
   var at = from
   while at < end {
-    invariant from <= at and every n in from..at { not is_set(words, n) }
-
     first = at / 64 * 64
     later = words[at / 64] & ~low_bits(at % 64)
-    prove every n in first..first + 64 {
-      has_bit(later, n - first) == (n >= at and is_set(words, n))
-    }
 
     if later != 0 { return min(first + masks.first_set_bit(later), end) }
     at = first + 64
@@ -109,11 +104,6 @@ pub spec fn set_before(words: [u64], at: Int) -> Int {
   claim 0 <= result <= max(at, 0)
 
   if at <= 0 { 0 } else { set_before(words, at - 1) + Int(is_set(words, at - 1)) }
-}
-
-pub proof fn set_before_rises(words: [u64], at: Int, later: Int) {
-  require at < later
-  claim set_before(words, at) + Int(is_set(words, at)) <= set_before(words, later)
 }
 
 pub proof fn set_before_within_word(words: [u64], word: Int, count: Int) {
@@ -130,9 +120,7 @@ pub proof fn set_before_within_word(words: [u64], word: Int, count: Int) {
 proof fn one_more_bit(bits: u64, k: Int) {
   require 0 <= k < 64
   claim (bits & low_bits(k + 1)).count_ones()
-      == (bits & low_bits(k)).count_ones() + Int(has_bit(bits, k)) by {
-    cases k
-  }
+    == (bits & low_bits(k)).count_ones() + Int(has_bit(bits, k))
 }
 
 // The items whose bits are set, in the order that a loop over those bits comes to them.
@@ -158,9 +146,7 @@ pub proof fn picking_is_filtering<T: Exact>(
   decreases items.size - from
 
   if from < items.size {
-    prove identical(items[from..], [items[from]] + items[from + 1..])
     if is_chosen(items[from]) {
-      prove masks.first_set_bit(bits) == from
       picking_is_filtering(items, masks.clear_first_set_bit(bits), from + 1, is_chosen)
     } else {
       picking_is_filtering(items, bits, from + 1, is_chosen)

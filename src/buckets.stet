@@ -106,11 +106,6 @@ inline fn add_batch(edit bytes: [u8], buckets: [u32], size: Size, width: Width) 
 
   for bucket in buckets[..fetch_ahead] { bytes.prefetch(Int(bucket) * width.bits / 8) }
   for n in 0..size {
-    invariant every bucket: u32 {
-      counter_of(bytes, width, bucket)
-        == min(counter_of(old bytes, width, bucket) + buckets[..n].count_of(bucket), width.full)
-    }
-
     bytes.prefetch(Int(buckets[n + fetch_ahead]) * width.bits / 8)
     increment(edit bytes, buckets[n], width)
   }
@@ -188,9 +183,6 @@ pub simd fn Counters.busy(self) -> BusyBuckets {
   claim result.layout == @layout
 
   words = busy_words(@bytes, @layout.size, @min_count, Width.for_count(@min_count))
-  prove every pair: OwnedPair {
-    @added.count_of(pair) <= @layout.load(@layout.bucket(pair), @added)
-  }
 
   BusyBuckets { layout: @layout, words }
 }
@@ -215,8 +207,6 @@ inline fn busy_words(bytes: [u8], count: BucketCount, min_count: Int, width: Wid
     prove bytes.size / step == words.size - 1
     prove every bucket in first..count {
       counter_of(padded, width, bucket - first) == counter_of(bytes, width, bucket)
-    } by {
-      cases width
     }
 
     words[words.size - 1] = busy_bits(padded, min_count, width)
@@ -304,8 +294,6 @@ pub inline fn BusyBuckets.among(self, buckets: [u32]) -> u64 {
   all_words = @words[..]
   var found: u64 = 0
   for step in 0..4 {
-    invariant every k in 0..64 { has_bit(found, k) == (k < 16 * step and @is_set(buckets[k])) }
-
     some_buckets = buckets[16 * step..16 * step + 16]
     var at = [u32(0); 16], words = [u64(0); 16]
     for k in 0..16 { at[k] = some_buckets[k] >> 6 }

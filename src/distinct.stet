@@ -69,16 +69,8 @@ proof fn ranks_sort(products: [ProductId], sorted: [ProductId]) {
 
   claim is_set_of(sorted, products)
 
-  prove every later in 0..sorted.size {
-    every earlier in 0..later { sorted[earlier] < sorted[later] }
-  } by {
-    ranks_rise(products, sorted[later], sorted[earlier])
-  }
-
   prove every id in products { sorted.has(id) } by {
-    prove 0 <= lower_than(id, products) < products.size
     ranks_rise(products, id, sorted[lower_than(id, products)])
-    ranks_rise(products, sorted[lower_than(id, products)], id)
   }
 }
 
@@ -90,7 +82,6 @@ inline fn count_lower(product: ProductId, products: [ProductId], size: Size) -> 
   first = products[..lanes]
   var lower = u64(masks.bitmask_x16(k => first[k] < product)), at = lanes
   while at < size {
-    invariant at is 16 | 32 | 48 | 64
     invariant every k in 0..size { has_bit(lower, k) == (k < at and products[k] < product) }
 
     more = products[at..at + lanes]

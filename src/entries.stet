@@ -136,20 +136,7 @@ pub proof fn storing_a_basket(
   )
   claim set_before(after, ids.size + basket.size) == number + 1
 
-  spec added = entries_of(best_sellers[number], basket)
   baskets_up_to(before, after, ids.size, ids.size + basket.size)
-  prove every at in 0..entries.size {
-    entries[at].is_stored(at, ids + basket, after, best_sellers)
-  } by {
-    baskets_up_to(before, after, ids.size, at + 1)
-  }
-
-  prove every at in ids.size..ids.size + basket.size {
-    added[at - ids.size].is_tidy()
-      and added[at - ids.size].is_stored(at, ids + basket, after, best_sellers)
-  } by {
-    baskets_up_to(before, after, ids.size, at + 1)
-  }
 }
 
 pub proof fn dropping_unused_starts(
@@ -162,8 +149,6 @@ pub proof fn dropping_unused_starts(
   require are_stored(entries, ids, starts, best_sellers),
     entries.size <= 64 * words <= 64 * starts.size
   claim are_stored(entries, ids, starts[..words], best_sellers)
-
-  prove every at in 0..64 * words + 1 { set_before(starts[..words], at) == set_before(starts, at) }
 }
 
 pub spec fn have_best_sellers(entries: [Entry], starts: [u64], best_sellers: [u64]) -> Bool {
@@ -196,13 +181,6 @@ pub proof fn adding_best_sellers(
   require every at in end..entries.size { entries[at].best_sellers == bits }
   claim have_best_sellers(entries, after, best_sellers + [bits])
   claim set_before(after, entries.size) == best_sellers.size + 1
-
-  baskets_up_to(before, after, end, entries.size)
-  prove every at in 0..entries.size {
-    (best_sellers + [bits]).get(set_before(after, at + 1) - 1) == entries[at].best_sellers
-  } by {
-    baskets_up_to(before, after, end, at + 1)
-  }
 }
 
 pub proof fn reading_a_basket(
@@ -221,18 +199,4 @@ pub proof fn reading_a_basket(
   claim number < best_sellers.size and set_before(starts, end) == number + 1
   claim entries[start..end] == entries_of(best_sellers.get(number) else 0, ids[start..end])
   claim is_ascending(ids[start..end]) and every id in ids[start..end] { id >= best_seller_count }
-
-  prove every at in start + 1..end + 1 { set_before(starts, at) == number + 1 }
-  prove entries[start].is_stored(start, ids, starts, best_sellers)
-  prove every at in start..end { entries[at].partners.size == at - start }
-  prove every at in start..end {
-    entries[at]
-      == Entry { best_sellers: best_sellers[number], owner: ids[at], partners: ids[start..at] }
-  }
-
-  prove every at in start..end {
-    every earlier in start..at {
-      entries[at].partners[earlier - start] == ids[earlier] and ids[earlier] < ids[at]
-    }
-  }
 }

@@ -67,7 +67,6 @@ pub inline fn ExactCounts.add_bits(edit self, first: Int, bits: u64) {
   }
 
   while wrapping != 0 {
-    invariant @size() == (old self).size()
     invariant every n in 0..@size() {
       @value(n) + 0x1_0000 * Int(has_bit(wrapping, n - first))
         == (old self).value(n) + Int(has_bit(bits, n - first))

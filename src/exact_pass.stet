@@ -205,7 +205,6 @@ fn ExactPass.count_narrowed(edit self, batch: [Baskets], survey: Survey) {
 
   var done = 0
   while done < batch.size {
-    invariant 0 <= done <= batch.size and @has_counted(survey) and @follows(old self)
     invariant have_the_same_pairs(@seen, @given + batch[..done], @first, @end, survey)
 
     blocks = batch[done..min(done + 32, batch.size)]
@@ -258,20 +257,9 @@ fn ExactPass.settle_end(edit self, survey: Survey) {
           and each.is_exact(n, @seen, survey)
       }
 
-      spec before = tally.table
       if tally.table.end > end { tally.table.shrink_range(end) }
       prove every n, counts in tally.shards {
         is_exact(counts, tally.table, @seen, number * tally.shards.size + n, survey)
-      } by {
-        other_shards_stay_exact(
-          counts,
-          before,
-          tally.table,
-          @seen,
-          number * tally.shards.size + n,
-          -1,
-          survey,
-        )
       }
     })
 
@@ -293,8 +281,6 @@ fn Tally.count(
 
   first = number * @shards.size
   for n in 0..@shards.size {
-    invariant @shards.size == old @shards.size and @table.is_within(old @table)
-    invariant @has_only_its_own(number, survey)
     invariant every k, counts in @shards {
       is_exact(counts, @table, if k < n { seen + batch } else { seen }, first + k, survey)
     }

@@ -78,7 +78,6 @@ pub simd fn count_shard(
   count_together(edit counts.strips, edit table, together, shard, survey.busy_strips[shard], survey)
   var purchases = Purchases.new(), scratch = Scratch {}
   for number in 0..blocks.size {
-    invariant counts.is_for(shard, survey) and leaves_other_shards(old table, table, shard, survey)
     invariant every pair: OwnedPair {
       if is_survivor(pair, shard, survey) {
         is_counted(
@@ -183,11 +182,6 @@ inline fn count_purchases(
     }
   } by {
     each_pair_is_of_one_kind(purchases, pair)
-    prove if pair.partner < 64 {
-      pairs.count_of(pair) == 0
-    } else {
-      busy_strips.surviving(purchases.list, pair) == 0
-    }
 
     a_counter_counts_one_pair(pairs, pair, counts.rows.end, busy)
   }

@@ -1,14 +1,14 @@
 // The first pass counts the baskets and each product exactly, and the pairs only by their buckets.
 import parallel
-import ./baskets { Baskets, best_seller_count, times_in_all, times_in_entries }
-import ./best_seller_pairs { Together, is_count_of, of_pair, the_entries_have_the_rest }
+import ./baskets { Baskets, best_seller_count, times_in_all }
+import ./best_seller_pairs
 import ./best_sellers { BusyStrips, Strips, strip_bytes }
 import ./buckets { BusyBuckets, Counters, Width }
 import ./catalog { Catalog, ProductId }
 import ./first_shard { Shard }
-import ./layout { Batch, Layout }
+import ./layout { Layout }
 import ./lines { Lines }
-import ./purchases { OwnedPair, Purchases, row_of, shard_count, shard_of }
+import ./purchases { OwnedPair, row_of, shard_count, shard_of }
 
 // A block is as far along as it can get before its new names are in the catalog.
 pub type Parsed = ready(Baskets, line_count: Size) | has_new_names(Lines)
@@ -142,11 +142,6 @@ fn FirstPass.count(edit self, batch: [Baskets]) {
   together = best_seller_pairs.count(batch)
   @basket_count += batch.sum(block => block.best_sellers.size)
   @shards.parallel_each((number, edit shard) => {
-    invariant every n, each in @shards {
-      each.counters.min_count == @min_count
-        and each.has_counted(if n < number { @seen + batch } else { @seen }, n)
-    }
-
     shard.add(batch, together, number, rows_for(@catalog), @seen)
   })
 
@@ -217,10 +212,8 @@ fn place_frequent(
   ids = List.filled_by(products.size, id => ProductId(id))
   var frequent = ids.filter(id => products[id].count >= min_count)
   parallel.sort_by(edit frequent, id => catalog.name(id))
-  prove every id in 0..products.size { frequent.has(ids[id]) == (products[id].count >= min_count) }
   var places = List.filled(products.size, no_place)
   for place, product in frequent {
-    invariant places.size == products.size
     invariant every id in 0..places.size {
       if frequent[..place].has(ids[id]) {
         frequent.get(places[id]) == ids[id]

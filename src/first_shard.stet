@@ -4,10 +4,7 @@ import ./best_seller_pairs { Together, is_count_of, of_pair, the_entries_have_th
 import ./best_sellers { Strips }
 import ./buckets { Counters }
 import ./layout { Batch }
-import ./purchases {
-  OwnedPair, Purchases, each_pair_is_of_one_kind, of_product, product_in, row_of, shard_count,
-  shard_of,
-}
+import ./purchases { OwnedPair, Purchases, of_product, product_in, row_of, shard_count, shard_of }
 
 // The product counts are by row.
 pub data Shard { strips: Strips, counters: Counters, product_counts: List<Size> }
@@ -57,11 +54,9 @@ pub fn Shard.add(
   claim @has_counted(earlier + blocks, shard) and @counters.min_count == old @counters.min_count
 
   @product_counts.grow_to(rows, 0)
-  prove every pair: OwnedPair { @count_of(pair) == (old self).count_of(pair) }
   @add_together(together, shard)
   var purchases = Purchases.new(), batch = Batch {}
   for number in 0..blocks.size {
-    invariant @counters.min_count == old @counters.min_count
     invariant every pair: OwnedPair {
       if owns(shard, pair) {
         @has(
@@ -109,8 +104,6 @@ inline fn Shard.add_purchases(edit self, purchases: Purchases, edit batch: Batch
     if pair.partner <= pair.owner and purchases.are_tidy_in(shard_of(pair.owner)) {
       @has(pair, (old self).count_of(pair) + purchases.times(pair))
     }
-  } by {
-    each_pair_is_of_one_kind(purchases, pair)
   }
 
   count_products(edit @product_counts, purchases)
@@ -126,14 +119,5 @@ inline fn count_products(edit counts: [Size], purchases: Purchases) {
     }
   }
 
-  for n, purchase in purchases.list {
-    invariant every id: u32 {
-      if purchases.are_in(shard_of(id)) {
-        (counts.get(row_of(id)) else 0)
-          == ((old counts).get(row_of(id)) else 0) + of_product(purchases.list[..n], id)
-      }
-    }
-
-    counts[row_of(purchase.owner)] += 1
-  }
+  for purchase in purchases.list { counts[row_of(purchase.owner)] += 1 }
 }

@@ -47,8 +47,6 @@ fn Layout.new(widths: [u32], shard: Size, size: BucketCount) -> Layout {
 
   var rows = List.filled(row_of(best_seller_count), Row { start: 0, width: 0 }), end: u32 = 0
   for id in shard..widths.size by shard_count {
-    invariant are_apart(rows) and every row in rows { row.start + row.width <= end }
-
     rows.push(Row { start: end, width: widths[id] })
     end += widths[id]
   }
@@ -199,12 +197,6 @@ pub inline fn Layout.next_batch(
   var size = 0, number = progress.purchases, done = progress.partners
   batch.pairs = proof_only([])
   while number < purchases.list.size {
-    invariant size == batch.pairs.size
-      and size < batch_size
-      and batch.has_its_pairs(self, with_products)
-    invariant Progress { purchases: number, partners: done }.pairs_done(purchases)
-      == earlier + batch.pairs
-
     purchase = purchases.list[number]
     (row, rotation) = (@row(purchase.owner), scattered.rotation(purchase.owner))
     loop {

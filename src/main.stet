@@ -113,6 +113,7 @@ fn count_exactly(
   (counts, plan) = budget.for_exact_pass(options.memory.bytes, survey, filter, edit kept)
   var pass = ExactPass.new(survey, counts, plan, first, end)
   for numbers in file.batches(filter.blocks_per_batch) {
+    // The budget's counts start blank, and each batch keeps them exact.
     invariant pass.is_exact(survey)
 
     batch = kept.next()

@@ -6,8 +6,7 @@ import ./bits { is_set, set_before, set_bit }
 import ./catalog { ProductId, Span }
 import ./distinct { is_ascending }
 import ./entries {
-  Entry, a_basket_has_each_pair_once, adding_best_sellers, entries_of, have_best_sellers,
-  reading_a_basket, times_in,
+  Entry, adding_best_sellers, entries_of, have_best_sellers, reading_a_basket, times_in,
 }
 import ./purchases { OwnedPair }
 
@@ -63,7 +62,6 @@ pub fn narrowed(block: Baskets, interests: [Interest]) -> Baskets {
       reading_a_basket(block.entries, block.ids(), block.starts, block.best_sellers, n, start, end)
     }
 
-    prove products == block.ids()[start..end]
     prove block.entries[..end] == block.entries[..start] + entries_of(bits, products)
     if is_worth_keeping(bits, products, wanted, interests) { narrow.add(bits, products, interests) }
     start = end
@@ -101,8 +99,6 @@ inline fn is_worth_keeping(
       times_in(entries_of(bits, products), pair) == 0
         and not (has_bit(bits, pair.owner) and has_bit(bits, pair.partner))
     }
-  } by {
-    a_basket_has_each_pair_once(bits, products, pair)
   }
 
   bits & wanted != 0 or products.any(id => interests[id] is :wanted)
@@ -245,7 +241,6 @@ fn Narrow.finish(take self, interests: [Interest]) -> Baskets {
   }
 
   starts.truncate(kept.size.ceil_div(64))
-  prove every at in 0..kept.size + 1 { set_before(starts, at) == set_before(old @starts, at) }
   Baskets.with_partners(
     @best_sellers + @without_others,
     kept + @chosen.wanted,

@@ -180,7 +180,6 @@ inline fn Slots.put_back(edit self, word: u64) {
   }
 
   at = @find(@packing.pair_in(word))
-  proof writing_where_found(@words, @packing, at, word)
   @words[at] = word
 }
 

@@ -82,10 +82,6 @@ proof fn writing_where_found(words: [u64], packing: Packing, at: Int, word: u64)
     word_of(words.with_item_at(at, word), packing, pair)
       == if pair == packing.pair_in(word) { word } else { word_of(words, packing, pair) }
   }
-
-  prove every other in 0..words.size {
-    other == at or not holds(words[other], packing, packing.pair_in(word))
-  }
 }
 
 // `after` has no new words, and has lost none that's due below `end`.
@@ -150,8 +146,6 @@ proof fn sweep_puts_back(
   require not is_on_the_way(home_of(packing.pair_in(word), words.size), gap, at)
   require search_ends_at(words, packing, packing.pair_in(word), slot)
   claim words[slot] == 0 and is_swept(words.with_item_at(slot, word), packing, gap, at, end)
-
-  prove slot == at or is_on_the_way(home_of(packing.pair_in(word), words.size), slot, at)
 }
 
 proof fn sweep_ends(words: [u64], packing: Packing, gap: Int, last: Int, end: Int) {

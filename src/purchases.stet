@@ -150,16 +150,11 @@ pub simd fn Purchases.pick(edit self, blocks: [Baskets], number: Int, shard: Int
     invariant every k in 0..n { @list[k].is_at(own[k], block, @partners) }
 
     at = @positions[n]
-    prove at == own[n]
     purchase = purchase_at(at, @partners, @earlier[at >> 6], block)
   }
 
   if not block.chosen_partners.is_empty() {
     for n, edit purchase in @list {
-      invariant every k in 0..count { @list[k].is_at(own[k], block, @partners) }
-      invariant every k in 0..n { @list[k].stands_for(block.entries[own[k]], @partners) }
-
-      prove @positions[n] == own[n]
       span = block.chosen_partners[@positions[n]]
       (purchase.first_partner, purchase.partner_count) = (span.start, span.end - span.start)
     }
@@ -238,12 +233,7 @@ proof fn own_positions_have_all(entries: [Entry], products: [ProductId], count: 
       == if shard_of(pair.owner) == shard { times_in(entries[..count], pair) } else { 0 }
   }
 
-  if count > 0 {
-    own_positions_have_all(entries, products, count - 1, shard)
-    prove own_positions(products, count, shard)
-      == own_positions(products, count - 1, shard)
-        + if is_own(products, count - 1, shard) { [count - 1] } else { [] }
-  }
+  if count > 0 { own_positions_have_all(entries, products, count - 1, shard) }
 }
 
 inline fn purchase_at(
@@ -283,13 +273,9 @@ inline fn Purchases.find_own(edit self, block: Baskets, shard: u32, next: Basket
       and @positions[..count].map(at => Int(at))
         == own_positions(@partners, min(64 * word, block.size), shard)
     invariant earlier.is_before(block.starts, 64 * word)
-    invariant block.starts.size <= @earlier.size
-      and every n in 0..word { @earlier[n].is_before(block.starts, 64 * n) }
 
     next.prefetch(word)
-    spec listed = @positions[..count]
     more = list_own(@partners, 64 * word, block.size, shard, edit @positions[count..count + 64])
-    prove @positions[..count + more] == listed + @positions[count..count + 64][..more]
     count += more
     @earlier[word] = earlier
     earlier = earlier.with_starts(block.starts, u32(word), 64)

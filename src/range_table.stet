@@ -92,15 +92,7 @@ inline fn RangeTable.add(edit self, pair: Pair, amount: u32) {
 
   if not is_due(pair, @first, @end) { return }
   @pairs.add(pair, amount)
-  spec added = self
-  while @pairs.is_full() {
-    invariant @is_within(added)
-    invariant every other: Pair {
-      if @wants(other) { @count_of(other) == added.count_of(other) }
-    }
-
-    @shrink_range(shorter_end(@first, @end))
-  }
+  while @pairs.is_full() { @shrink_range(shorter_end(@first, @end)) }
 }
 
 // Whether the pair is of two frequent products, and is due in the range.
@@ -135,16 +127,7 @@ pub inline fn RangeTable.increment_each(edit self, pairs: [Pair]) {
     }
   }
 
-  for n, next in pairs {
-    invariant @is_within(old self)
-    invariant every pair: Pair {
-      if @wants(pair) {
-        @count_of(pair) == (old self).count_of(pair) + pairs[..n].count_of(pair)
-      }
-    }
-
-    @add(next, 1)
-  }
+  for next in pairs { @add(next, 1) }
 }
 
 pub fn RangeTable.shrink_range(edit self, end: Size) {

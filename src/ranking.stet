@@ -17,14 +17,6 @@ spec fn are_consistent(a: Companion, b: Companion, c: Companion) -> Bool {
   outranks(a, b) != outranks(b, c) or outranks(a, c) == outranks(a, b)
 }
 
-proof fn ranking_is_transitive(a: Companion, b: Companion, c: Companion) {
-  claim are_consistent(a, b, c)
-
-  prove (a.together * c.product.count - c.together * a.product.count) * b.product.count
-    == (a.together * b.product.count - b.together * a.product.count) * c.product.count
-      + (b.together * c.product.count - c.together * b.product.count) * a.product.count
-}
-
 // Whether `order` has each companion's position once, and none outranks the one before it.
 pub spec fn is_ranking(order: [u64], companions: [Companion]) -> Bool {
   has_each_position(order, companions.size) and every at in 1..order.size {
@@ -73,8 +65,6 @@ fn rank_slowly(companions: [Companion], edit order: [u64]) {
     every b in companions {
       every c in companions { are_consistent(a, b, c) }
     }
-  } by {
-    ranking_is_transitive(a, b, c)
   }
 
   order.sort_with((a, b) => goes_before(companions[Int(a)], companions[Int(b)]))

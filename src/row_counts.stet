@@ -2,7 +2,7 @@
 //
 // Such a pair has its bucket to itself, so it needs no key. Its counter is found by counting the
 // busy buckets before its own, and takes two bytes where a slot of the table takes eight.
-import ./bits { each_bit, low_bits, set_before, set_before_rises, set_before_within_word }
+import ./bits { each_bit, low_bits, set_before, set_before_within_word }
 import ./buckets { BusyBuckets }
 import ./exact_counts { ExactCounts, bytes_each }
 import ./layout { Row }
@@ -31,8 +31,6 @@ pub proof fn no_two_survivors_share_a_counter(busy: BusyBuckets, a: Int, b: Int)
   claim if busy.is_set(a) and busy.is_set(b) and a != b {
     set_before(busy.words, a) != set_before(busy.words, b)
   }
-
-  if a != b { set_before_rises(busy.words, min(a, b), max(a, b)) }
 }
 
 // Covers as many of the rows' buckets as fit in `room` bytes.
@@ -89,13 +87,7 @@ pub inline fn RowCounts.increment_each(edit self, counters: [u32]) {
 
   claim @end == old @end and @busy_before == old @busy_before
 
-  for n, counter in counters {
-    invariant every other: u32 {
-      @value(other) == (old self).value(other) + counters[..n].count_of(other)
-    }
-
-    @counts.add(counter, 1)
-  }
+  for counter in counters { @counts.add(counter, 1) }
 }
 
 // Visits the covered survivors at one position in each of these rows, as the row's index and a

@@ -224,13 +224,6 @@ inline fn destinations(
   buckets = batch.buckets[first..first + 64]
   surviving = busy.among(buckets) & low_bits(size - first)
   in_rows = masks.bitmask_x64(k => buckets[k] < rows_end)
-  prove every k in 0..64 {
-    has_bit(surviving, k) == (k < pairs.size and busy.lets_through(pairs[k]))
-  }
-
-  prove every k in 0..pairs.size {
-    has_bit(in_rows, k) == (busy.layout.bucket(pairs[k]) < rows_end)
-  }
 
   proof picking_is_filtering(
     pairs,
@@ -358,7 +351,6 @@ pub inline fn count_with_best_sellers(
 
   if strips.add(purchases, busy) { return }
   for n, purchase in purchases.list {
-    invariant table.is_within(old table)
     invariant every pair: OwnedPair {
       if table.is_counting(pair, survey) {
         table.count_for(pair, survey)
@@ -386,7 +378,6 @@ inline fn add_each_bit(edit table: RangeTable, owner: ProductId, partners: u64, 
 
   var left = partners
   while left != 0 {
-    invariant table.is_within(old table)
     invariant every pair: OwnedPair {
       if table.is_counting(pair, survey) {
         table.count_for(pair, survey) + Int(pair.owner == owner and has_bit(left, pair.partner))
@@ -440,8 +431,6 @@ pub fn count_together(
   claim leaves_other_shards(old table, table, shard, survey)
 
   for at in 0..row_of(best_seller_count) * best_seller_count {
-    invariant leaves_other_shards(old table, table, shard, survey)
-    invariant table.is_within(old table) and strips.bytes() == (old strips).bytes()
     invariant every pair: OwnedPair {
       if shard_of(pair.owner) == shard {
         one_gained(
