@@ -7,17 +7,20 @@
 - **What does the memory allowance cover?** Here it's all that grows with the number of pairs or
   baskets: the counters, the bits, the exact counts, the pairs that wait to be printed and any
   baskets that are kept for the second pass. The list of products and the buffers for input and
-  output come on top of it. A buffer for output holds at least all of one product's lines.
+  output come on top of it. So does an entry in a map for each count that outgrows its place, as one
+  in a row or a strip does at 65,536 baskets. The input's buffer holds at least 2M of the file, as
+  baskets, and a buffer for output holds at least all of one product's lines.
 - **May a popular pair have a bucket to itself?** The spec says that pairs go into anonymous hash
   buckets. Every pair does go to a counter with no key, and is counted exactly only if its bit is
   set. But the hash is shaped by a sample of the file, so that popular pairs don't share.
 - **What does the input look like?** The spec doesn't say. It's a UTF-8 file with a basket on each
   line. There's no quoting, so a name such as `süt 1,5 L` needs another separator than the comma.
-- **Is it worth reading the file again to notice a write that leaves no trace?** Text that's read
-  twice is compared by checksum, whatever the file's times say. But baskets that were kept in memory
-  are compared only if the system has recorded a change, which it does even when the time of
-  modification is put back. It may not for a write through a memory mapping, or on a FAT disk. Such a
-  write during the first pass could give the counts of a mix of both versions.
+- **Is rule 6 worth one more reading of the file?** Text that's read twice is compared by checksum,
+  whatever the file's times say. But baskets that were kept in memory are compared with the file only
+  if the system has recorded a change, which it does even when the time of modification is put back.
+  It may not for a write through a memory mapping, within one tick of its clock, or on a FAT disk.
+  Such a write goes unnoticed there, and during the first pass it could give the counts of a mix of
+  both versions.
 
 ## Rules that must always hold
 1. No pair that's in at least the minimum number of baskets is missed.

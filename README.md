@@ -47,7 +47,7 @@ repeat them. If there are many passes, raise the allowance or the minimum count.
 | 20 million (4 GB) | `-c 40` | 2 | 7.8 million | 6.5 s | 583M |
 
 The list of products, the buffers and the allocator's slack come on top of the allowance. With
-50,000 products that's 25M to 70M.
+50,000 products that's 25M to 70M, and with 1,000 it's 20M to 35M.
 
 ## How it works
 A small sample of the file first numbers the products by popularity. That only shapes the hash, and
@@ -61,27 +61,46 @@ the matching kind of exact count.
 | anything else | is shared with others (layout, buckets) | a hash table (pair_table) |
 
 Survivors that don't get the first two kinds go to the table as well, and a full table leaves some
-products for another pass (exact_pass). Whatever the allowance has to spare keeps parsed baskets, so
-that the second pass needn't read them again (kept, budget).
+products for another pass (survivors, range_table). Whatever the allowance has to spare keeps parsed
+baskets, so that the second pass needn't read them again (kept, budget).
 
 ## What's proved, and what's only tested
-**Proved:**
-- Given its counts, a companion passes the test for a suggestion exactly when it beats its
-  popularity, with no rounding. A product that's in every basket never passes.
-- Adding to a bucket's counter never wraps it or changes the one that shares its byte, and a counter
-  that was added to at least the minimum number of times passes the test for being busy.
-- The most counters that the first pass may be given fit the allowance with their bits. Beside what
-  the rest of a later pass has taken, the sizes that are planned for its tables fit too, or else the
-  tables get no more than about 32 bytes for each frequent product. They always have room for one
-  product's companions.
+The proofs cover the counting, from lines whose names have been looked up to the counts that a pass
+holds. Reading the text before that, and reading the counts out after it, are only tested. So the
+spec's rules are proved of the passes, and tested of the whole command.
 
-**Only tested:** that no frequent pair is missed, that every count is exact, that a repeated product
-counts once, and that neither the allowance nor the sample changes the answer. That includes finding
-each pair's counter and its bit, and that the exact counts and the kept baskets stay in their room.
-The whole command is compared with a plain model on generated baskets at many allowances, with a
-plain count in awk on 97,000 products, and with known answers on two million baskets. Reading the
-file, noticing that it has changed, and the output's order and rounding are tested too. The memory
-that's really used was only measured by hand.
+**Proved, for calls that return:**
+- **A repeated product counts once.** A block's baskets have a product or a pair once for each line
+  that names it (`Baskets.of`).
+- **No frequent pair is filtered out.** If a pair is in at least the minimum number of the baskets
+  that the first pass counted, its bit is set, and that's the bit that the later passes test. The
+  counts of baskets and of each product are exact (`FirstPass.finish`).
+- **Every survivor's count is exact.** If a pair's bit is set, both its products are frequent and
+  one is in a pass's range, its count is the number of that pass's baskets that have it. The count
+  is in just one strip, row or table, however the tables are divided, grow or give up products, and
+  however far it carries (`every_survivor_has_its_exact_count`).
+- **Just the companions that beat their popularity are suggested,** of those that were read out,
+  with no rounding. A product that's in every basket never is (report, lift).
+- **Companions are ranked by their exact lift,** with none lost or repeated, and a lift is rounded to
+  the nearest hundredth, with a half going up (ranking, lift).
+- **Each pass's share of the allowance fits it.** In the first, that's the counters, their bits and
+  the kept baskets. In a later one, it's the bits, the rows and strips, the kept baskets and the
+  sizes that are planned for the tables and the waiting lines. If the bits leave too little for one
+  product's companions, the last two get about 32 bytes for each frequent product, and the rest get
+  nothing. A table never outgrows its limit (budget, kept, pair_table). These are the sizes of
+  lists, and an estimate for baskets. They leave out the carries of counts that outgrow their place.
 
-**Checked at run time:** the indexes and arithmetic that aren't proved, where a slip stops the
-program.
+**Only tested:**
+- Reading the file, splitting its lines and looking up names.
+- That every pass gets the same baskets, that a changed file is noticed, and that the passes' ranges
+  cover all the frequent products.
+- Reading each product's counts back out of the strips, rows and tables.
+- The order of products, the order of companions whose lifts tie, and the text of a line.
+- The memory that's really used, which test/memory.sh measures on two inputs at two allowances each.
+
+For these, the whole command is compared with a plain model on generated baskets at many allowances,
+with a plain count in awk on 97,000 products, and with known answers on two million baskets.
+
+**Checked at run time:** each block that's read again has to match its checksum from the first pass.
+The indexes, arithmetic and `require` lines that aren't proved stop the program if they fail. Nothing
+proves that they never do, or that a run ends.
