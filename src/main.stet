@@ -110,6 +110,11 @@ fn count_exactly(
     BasketFile.fail_if_changed returned _ and BasketFile.read_again never failed
   }
 
+  // Every batch has just been compared with the file, even one that was kept.
+  claim before ExactPass.add(_, batch, _) {
+    last BasketFile.read_again(_, numbers, _) returned _ and numbers.size == batch.size
+  }
+
   (counts, plan) = budget.for_exact_pass(options.memory.bytes, survey, filter, edit kept)
   var pass = ExactPass.new(survey, counts, plan, first, end)
   for numbers in file.batches(filter.blocks_per_batch) {
