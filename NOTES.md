@@ -15,12 +15,6 @@
   set. But the hash is shaped by a sample of the file, so that popular pairs don't share.
 - **What does the input look like?** The spec doesn't say. It's a UTF-8 file with a basket on each
   line. There's no quoting, so a name such as `süt 1,5 L` needs another separator than the comma.
-- **Is rule 6 worth one more reading of the file?** Text that's read twice is compared by checksum,
-  whatever the file's times say. But baskets that were kept in memory are compared with the file only
-  if the system has recorded a change, which it does even when the time of modification is put back.
-  It may not for a write through a memory mapping, within one tick of its clock, or on a FAT disk.
-  Such a write goes unnoticed there, and during the first pass it could give the counts of a mix of
-  both versions.
 
 ## Rules that must always hold
 1. No pair that's in at least the minimum number of baskets is missed.
@@ -43,8 +37,8 @@
 - Companions with the same lift go by their count, highest first, and then by name.
 - Lift is rounded to two places, with a half going up. The exact value decides what's suggested and
   in what order, so a suggestion can show 1.00.
-- A new size or time of modification counts as a change, at the end of any pass, even one that used
-  kept baskets. A new name or mode doesn't, but each pass then reads the file once more to make
-  sure. The lines that earlier passes printed are right for the file as it was.
+- A new size or time of modification counts as a change, at the end of any pass. A new name or mode
+  doesn't, but each pass then reads the file once more to make sure. The lines that earlier passes
+  printed are right for the file as it was.
 - The buckets and survivors that `--stats` counts depend on the allowance and the sample. A pass may
   end early although its pairs would just have fit, since the room is divided by estimates.

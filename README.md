@@ -62,7 +62,7 @@ the matching kind of exact count.
 
 Survivors that don't get the first two kinds go to the table as well, and a full table leaves some
 products for another pass (survivors, range_table). Whatever the allowance has to spare keeps parsed
-baskets, so that the second pass needn't read them again (kept, budget).
+baskets, so that the second pass needn't parse them again (kept, budget).
 
 ## What's proved, and what's only tested
 The proofs cover the counting, from lines whose names have been looked up to the counts that a pass
@@ -101,6 +101,6 @@ spec's rules are proved of the passes, and tested of the whole command.
 For these, the whole command is compared with a plain model on generated baskets at many allowances,
 with a plain count in awk on 97,000 products, and with known answers on two million baskets.
 
-**Checked at run time:** each block that's read again has to match its checksum from the first pass.
-The indexes, arithmetic and `require` lines that aren't proved stop the program if they fail. Nothing
-proves that they never do, or that a run ends.
+**Checked at run time:** a later pass reads every block, even one whose baskets were kept, and it has
+to match its checksum from the first pass. The indexes, arithmetic and `require` lines that aren't
+proved stop the program if they fail. Nothing proves that they never do, or that a run ends.

@@ -101,6 +101,8 @@ pub inline fn BasketFile.read_again<R: Copy + Owned>(
   numbers: [Int],
   convert: concurrent fn([u8]) -> R,
 ) -> List<R> {
+  claim if succeeds { result.size == numbers.size }
+
   cores.map(numbers, number => {
     (bytes, start) = @read_block(number)
     if crc.crc64(0, bytes[start..]) != @checksums[number] { fail @file.error(:changed) }
@@ -108,8 +110,7 @@ pub inline fn BasketFile.read_again<R: Copy + Owned>(
   })
 }
 
-// Every pass ends with this, since it may have read a block before that changed, or used kept
-// baskets in its place.
+// Every pass ends with this, since it may have read a block before that changed.
 pub fn BasketFile.fail_if_changed(self) {
   now = file_details.metadata_of(@file)
   if now.size != @size() or now.modified != @when_opened.modified { fail @file.error(:changed) }

@@ -121,8 +121,14 @@ fn count_exactly(
     // The budget's counts start blank, and each batch keeps them exact.
     invariant pass.is_exact(survey)
 
-    batch = kept.next()
-      else file.read_again(numbers, text => Baskets.of(parse(text, options, survey.catalog)))
+    batch = if kept.next() is some(blocks) {
+      if blocks.size != numbers.size { panic("every pass has the same batches") }
+      _ = file.read_again(numbers, text => text.size)
+      blocks
+    } else {
+      file.read_again(numbers, text => Baskets.of(parse(text, options, survey.catalog)))
+    }
+
     pass.add(batch, survey)
   }
 
