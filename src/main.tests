@@ -70,6 +70,13 @@ test "it reads a spreadsheet's export, and an empty file" with scenarios {
   })
 }
 
+test "exports that were joined are counted as one file" with scenarios {
+  with_tool(() => {
+    write_file("joined", "\u{feff}çay,simit\r\nekmek\r\n".repeat(2))
+    expect run_command("joined -c 2") == printing(["simit\tçay\t2\t2.00", "çay\tsimit\t2\t2.00"])
+  })
+}
+
 test "a bad line or a missing file prints nothing but the error" with scenarios {
   with_tool(() => {
     write_file("tabs", "a,b\n\na\tb\n")
