@@ -22,6 +22,17 @@ test "it splits as a plain parser would, wherever the 64-byte steps fall" (choic
   }
 }
 
+test "no padding around a name makes it another product" (before: List<u8>, after: List<u8>) {
+  paddings = [" ", "\t", "\r", "\u{feff}"]
+  name = each("", "çay", "\u{fefb}", "büyük boy çikolatalı gofret paketi")
+  field = before.map(choice => paddings[choice % 4]).join("")
+    + name
+    + after.map(choice => paddings[choice % 4]).join("")
+  var catalog = Catalog.new(), lines = parse("{field},{field}\n".repeat(20), ',', catalog)
+  lines.add_new_products(0, edit catalog)
+  expect lines.names(catalog).flatten() == List.filled(if name == "" { 0 } else { 40 }, "{name}")
+}
+
 test "a batch has room for nothing but separators" {
   text = ",".repeat(each(0..64)) + "a" + each(",", "\n").repeat(1000) + "a"
   var catalog = Catalog.new()
