@@ -12,8 +12,6 @@ import file_details
 import io
 import unix
 
-const byte_order_mark: [u8] = [0xef, 0xbb, 0xbf]
-
 // A block's text stays in its core's cache while it's parsed.
 const default_block_bytes = 1 << 17
 
@@ -127,11 +125,7 @@ fn BasketFile.read_block(self, number: Size) -> (List<u8>, Size) {
   from = max(number * @block_bytes - 1, 0)
   last = min((number + 1) * @block_bytes, @size()) - 1 - from
   var bytes = @read(from, last + overhang_bytes)
-  start = if number == 0 {
-    if bytes.starts_with(byte_order_mark) { byte_order_mark.size } else { 0 }
-  } else {
-    1 + (bytes[..last].find('\n') else return ([], 0))
-  }
+  start = if number == 0 { 0 } else { 1 + (bytes[..last].find('\n') else return ([], 0)) }
 
   // The file's last line needn't have a line break.
   var end = last + bytes[last..].find_or_end('\n')

@@ -43,11 +43,6 @@ test "a line may go on for long after its block" {
   expect blocks_of("x\n{long}\n{longer}", 100) == ["x\n{long}\n", longer]
 }
 
-test "a byte-order mark is dropped from the start of the file" {
-  expect blocks_of("\u{feff}a\n\u{feff}b", each(1..12)).join("") == "a\n\u{feff}b"
-  expect blocks_of("\u{feff}", each(1..5)).join("") == ""
-}
-
 test "a pass fails if the file has changed since it was opened" {
   file = after_first_pass()
   writer = io.open_to_write("baskets")

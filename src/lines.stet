@@ -10,6 +10,9 @@ const batch_size = 192
 // A step of 64 bytes can add that many fields to a batch that wasn't full.
 const batch_room = batch_size + 64
 
+// Each export starts with one, so a file that joins several has some in the middle.
+const byte_order_mark: [u8] = [0xef, 0xbb, 0xbf]
+
 pub table Separator | byte: u8 {
   comma             | ','
   semicolon         | ';'
@@ -156,11 +159,21 @@ fn Lines.add_last_fields(edit self, text: [u8], from: Size, separator: u8, edit 
   }
 }
 
-// A field that has nothing but blanks is left out.
+// A field that has nothing but blanks and byte order marks is left out.
 inline fn Missed.add(edit self, field: u32, text: [u8], field_start: Size, field_end: Size) {
   var start = field_start, end = field_end
-  while start < end and is_blank(text[start]) { start += 1 }
-  while start < end and is_blank(text[end - 1]) { end -= 1 }
+  loop {
+    while start < end and is_blank(text[start]) { start += 1 }
+    while start < end and is_blank(text[end - 1]) { end -= 1 }
+    if text[start..end].starts_with(byte_order_mark) {
+      start += byte_order_mark.size
+    } else if text[start..end].ends_with(byte_order_mark) {
+      end -= byte_order_mark.size
+    } else {
+      break
+    }
+  }
+
   if start < end {
     @fields.push(field)
     @names.push(Span { start: u32(start), end: u32(end) })
