@@ -11,6 +11,7 @@ import crc
 import file_details
 import io
 import unix
+import ./lines { max_text_bytes }
 
 // A block's text stays in its core's cache while it's parsed.
 const default_block_bytes = 1 << 17
@@ -121,6 +122,9 @@ pub fn BasketFile.fail_if_changed(self) {
 
 // Returns bytes that end with the block's lines, and where the first of them starts.
 fn BasketFile.read_block(self, number: Size) -> (List<u8>, Size) {
+  // No block is too large to parse.
+  claim if succeeds { result.0.size <= max_text_bytes }
+
   // A line starts after a line break, so each block is searched from the byte before it.
   from = max(number * @block_bytes - 1, 0)
   last = min((number + 1) * @block_bytes, @size()) - 1 - from

@@ -4,6 +4,9 @@ import ./bits { list_bits }
 import ./catalog { BadName, Catalog, ProductId, Span, unknown }
 import ./short_names { Key, ShortNames, key_bytes }
 
+// A position in the text fits in a u32, even after a step of 64 bytes.
+pub const max_text_bytes = (1 << 32) - 65
+
 // The fields are looked up about this many at a time, while their text is still in the cache.
 const batch_size = 192
 
@@ -56,6 +59,8 @@ type Missed { fields: List<u32> = [], names: List<Span> = [] }
 
 // Tests 64 bytes at a time for the ends of fields.
 pub simd fn parse(text: [u8], separator: u8, catalog: Catalog) -> Lines {
+  require text.size <= max_text_bytes
+
   var lines = Lines {}, batch = Batch {}, missed = Missed {}, at = 0, size = 0
   var line_ends = [u32(0); batch_room], line_count = 0
   lines.products.reserve(text.size / 12)
