@@ -36,6 +36,9 @@ pub type BasketFile {
 // A pipe can't be read twice, and nor can a terminal.
 pub type NotRegular {}
 
+// A line is too long to parse.
+pub type LongLine {}
+
 pub fn BasketFile.open(path: Path, block_bytes: BlockBytes = default_block_bytes) -> BasketFile {
   file = io.open(path)
   when_opened = file_details.metadata_of(file)
@@ -131,15 +134,26 @@ fn BasketFile.read_block(self, number: Size) -> (List<u8>, Size) {
   var bytes = @read(from, last + overhang_bytes)
   start = if number == 0 { 0 } else { 1 + (bytes[..last].find('\n') else return ([], 0)) }
 
-  // The file's last line needn't have a line break.
-  var end = last + bytes[last..].find_or_end('\n')
-  while end == bytes.size and from + end < @size() {
-    bytes.append(@read(from + end, end))
-    end += bytes[end..].find_or_end('\n')
+  size = if bytes[last..].find('\n') is some(at) {
+    last + at + 1
+  } else {
+    @line_end(from + bytes.size) - from
   }
 
-  bytes.truncate(end + 1)
+  if size > max_text_bytes { fail LongLine {} }
+  if size > bytes.size { bytes = @read(from, size) }
+  bytes.truncate(size)
   (bytes, start)
+}
+
+// Returns where the next line starts, or else the file's end. It keeps none of the text, since the
+// line may be too long to hold.
+fn BasketFile.line_end(self, from: Size) -> Size {
+  for at in from..@size() by @block_bytes {
+    if @read(at, @block_bytes).find('\n') is some(offset) { return at + offset + 1 }
+  }
+
+  @size()
 }
 
 // Reads fewer bytes only where the file ended when it was opened.

@@ -6,7 +6,7 @@ import cores
 import io
 import settings
 import system
-import ./basket_file { BasketFile, NotRegular }
+import ./basket_file { BasketFile, LongLine, NotRegular }
 import ./baskets { Baskets }
 import ./buckets { Width }
 import ./budget { Allowance, Filter, Plan }
@@ -176,6 +176,7 @@ fn main() -> u8 {
   run(options) catch e {
     return match e {
       BadLine(line) => report_error(1, "{name}:{line.number}: {line.problem.message}")
+      LongLine(_) => report_error(1, "{name}: a line is longer than 4 GB")
       NotRegular(_) => report_error(2, "{name}: it's read more than once, so it has to be a file")
       io.Error(cause) => report_error(2, cause.unquoted())
       OutputLost(lost) => report_error(3, "the output is incomplete: {lost.cause.unquoted()}")
