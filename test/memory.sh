@@ -36,6 +36,12 @@ expect_within 2 40 small_baskets --min-count 1000
 expect_within 64 64 small_baskets --min-count 1000
 rm small_baskets
 
+# Most lines are empty, and a kept block mustn't hold room for them.
+awk 'BEGIN { while (length(gap) < 80) gap = gap "\n" } { print $0 gap }' part > spaced_part
+for _ in $(seq 6); do cat spaced_part; done > spaced
+expect_within 64 64 spaced --min-count 1000
+rm spaced spaced_part
+
 # Baskets of 200 products, out of 20,000. Each is bought twice, so 11 million pairs are frequent.
 # They strain the counters, the exact counts and the lines that wait to be printed.
 awk 'BEGIN {
