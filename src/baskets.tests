@@ -1,3 +1,4 @@
+import tasks
 import ./catalog { Catalog }
 import ./lines { Separator, parse }
 import ./surveys { numbered }
@@ -70,3 +71,17 @@ test "ids of any size are kept whole" (ids: List<u32>, narrow_ids: List<u16>) {
 }
 
 expect Ids.of([1, 0xffff]) is :narrow(_) and Ids.of([1, 0x1_0000]) is :wide(_)
+
+// The budget goes by `bytes`, so nothing that a block leaves out may still take memory.
+test "baskets take no more memory than they say" {
+  filler = each("\n", ",", ",7", ",100", "\n7", "\n100", "\nunknown").repeat(each(0, 2000))
+  var catalog = Catalog.new()
+  for id in 0..=100 { _ = catalog.find_or_add("{id}") }
+  block = parse("7,100{filler}", ',', catalog)
+  (copies, scratch_bytes) = (400, 100_000)
+  memory = copies * Baskets.of(block).bytes() + scratch_bytes
+  expect tasks.isolated(
+    limits: tasks.Limits { memory },
+    () => List.filled_by(copies, _ => Baskets.of(block)).size,
+  ) == copies
+}
