@@ -182,6 +182,7 @@ inline fn Unsorted.of(block: Lines) -> Unsorted {
   }
 
   best_sellers.extend(without_others)
+  best_sellers.shrink_to_fit()
   Unsorted { best_sellers, others, ends, lines: proof_only(lines) }
 }
 
@@ -236,6 +237,7 @@ inline fn Unsorted.sorted(take self) -> Baskets {
 
   proof dropping_unused_starts(entries, sorted[..to], starts, @best_sellers, to.ceil_div(64))
   starts.truncate(to.ceil_div(64))
+  starts.shrink_to_fit()
   Baskets {
     best_sellers: take @best_sellers,
     products: Ids.of(sorted[..to]),
@@ -307,6 +309,7 @@ pub inline fn Baskets.prefetch(self, word: Int) {
   @best_sellers.prefetch(12 * word + 6)
 }
 
+// It goes by the lists' sizes, so `Baskets.of` mustn't leave them any spare capacity.
 pub fn Baskets.bytes(self) -> Size {
   product_bytes = match @products {
     :narrow(ids) => 2 * ids.size
