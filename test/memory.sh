@@ -42,6 +42,17 @@ for _ in $(seq 6); do cat spaced_part; done > spaced
 expect_within 64 64 spaced --min-count 1000
 rm spaced spaced_part
 
+# The range changes as time goes on, so most names are new when they're read. Until they have ids,
+# they take many times the memory of their baskets.
+awk 'BEGIN {
+  for (n = 0; n < 6000; n += 4) {
+    line = n "," n + 1 "," n + 2 "," n + 3
+    for (i = 0; i < 7000; i++) print line
+  }
+}' > seasons
+expect_within 32 64 seasons --min-count 1000
+rm seasons
+
 # Baskets of 200 products, out of 20,000. Each is bought twice, so 11 million pairs are frequent.
 # They strain the counters, the exact counts and the lines that wait to be printed.
 awk 'BEGIN {
