@@ -53,6 +53,20 @@ awk 'BEGIN {
 expect_within 32 64 seasons --min-count 1000
 rm seasons
 
+# Blocks differ most in the memory that they take when some have a few long lines, and the rest have
+# many baskets, many empty fields or many empty lines, with or without a new name now and then.
+for line in 7 ,,,,,,,7 ''; do
+  for new_names in 0 1; do
+    yes "$(printf '%500s' tuz)" | head -n 400000 > uneven
+    awk -v line="$line" -v new_names=$new_names 'BEGIN {
+      for (text = line "\n"; length(text) < 65536;) text = text text
+      for (n = 0; n < 400; n++) print text n * new_names
+    }' >> uneven
+    expect_within 32 64 uneven
+  done
+done
+rm uneven
+
 # Baskets of 200 products, out of 20,000. Each is bought twice, so 11 million pairs are frequent.
 # They strain the counters, the exact counts and the lines that wait to be printed.
 awk 'BEGIN {
