@@ -16,10 +16,9 @@ import ./lines { max_text_bytes }
 // A block's text stays in its core's cache while it's parsed.
 const default_block_bytes = 1 << 17
 
-// A shard's counters are fetched into the cache once for each batch, so large ones are faster. But
-// the first are small, since a block that has a new name takes more memory until it's counted.
-const fewest_per_batch = 16
-const most_per_batch = 256
+// The first pass reads few blocks at a time, since one that has a new name may take over ten times
+// the memory of its text until the name has an id.
+const blocks_per_step = 16
 
 // This much more is read with a block, which is usually enough to finish its last line.
 const overhang_bytes = 1 << 11
@@ -51,20 +50,19 @@ pub fn BasketFile.size(self) -> Size { @when_opened.size }
 
 pub fn BasketFile.block_count(self) -> Size { @size().ceil_div(@block_bytes) }
 
-// Returns the numbers of the blocks, in batches of at most `limit`, unless that's very few.
-pub fn BasketFile.batches(self, limit: Size = most_per_batch) -> List<List<Int>> {
+// Returns the numbers of the blocks, a few at a time.
+pub fn BasketFile.steps(self) -> List<List<Int>> {
   // A pass has every block once, and in order.
-  claim result.flat_map(batch => batch) == range_list(0, @block_count())
+  claim result.flat_map(step => step) == range_list(0, @block_count())
 
-  var batches = List<List<Int>>(), first = 0
+  var steps = List<List<Int>>(), first = 0
   while first < @block_count() {
-    wanted = min(first / 3, limit).clamp(fewest_per_batch, most_per_batch)
-    size = min(wanted, @block_count() - first)
-    batches.push(List.filled_by(size, n => first + n))
+    size = min(blocks_per_step, @block_count() - first)
+    steps.push(List.filled_by(size, n => first + n))
     first += size
   }
 
-  batches
+  steps
 }
 
 // Returns what `convert` makes of each block's whole lines. Nothing checks that they're the lines
@@ -80,7 +78,7 @@ pub inline fn BasketFile.peek<R: Copy + Owned>(
   })
 }
 
-// Does the same for the first pass's next batch, and keeps the checksums.
+// Does the same for the first pass's next step, and keeps the checksums.
 pub inline fn BasketFile.read_first<R: Copy + Owned>(
   edit self,
   numbers: [Int],
@@ -119,7 +117,7 @@ pub fn BasketFile.fail_if_changed(self) {
 
   // A writer can't put this time back. But a new name or mode moves it too, so the text decides.
   if now.changed != @when_opened.changed {
-    for numbers in @batches() { _ = @read_again(numbers, text => text.size) }
+    for numbers in @steps() { _ = @read_again(numbers, text => text.size) }
   }
 }
 

@@ -5,7 +5,7 @@ with Fs, Disk, FileInfo, FileControl = FakeDisk.new()
 
 fn BasketFile.first_pass(edit self) -> List<Text> {
   var blocks = List<Text>()
-  for numbers in @batches() {
+  for numbers in @steps() {
     blocks.append(@read_first(numbers, block => block.utf8_lossy()))
   }
 
@@ -17,7 +17,7 @@ fn blocks_of(text: Str, block_bytes: Size) -> List<Text> {
   io.save("baskets", text)
   var file = BasketFile.open("baskets", block_bytes)
   blocks = file.first_pass()
-  expect file.read_again(file.batches().flatten(), block => block.utf8_lossy()) == blocks
+  expect file.read_again(file.steps().flatten(), block => block.utf8_lossy()) == blocks
   blocks.filter(block => not block.is_empty())
 }
 
@@ -75,11 +75,4 @@ test "a failed read isn't taken for the end of the file" {
   _ = file.peek([0], block => block.size)
   Disk.read_at.answer_next(:failed(:denied))
   expect file.peek([1], block => block.size) fails io.Error { reason: :denied, .. }
-}
-
-test "the batches grow to their limit, but are never tiny" {
-  io.save("baskets", "\n".repeat(2000))
-  file = BasketFile.open("baskets", 1)
-  largest = [0, 40, 1000].map(limit => file.batches(limit).map(batch => batch.size).max() else 0)
-  expect largest == [fewest_per_batch, 40, most_per_batch]
 }

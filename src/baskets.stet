@@ -322,6 +322,8 @@ pub fn Baskets.bytes(self) -> Size {
   overhead_bytes + (product_bytes + 8 * words) * 9 / 8
 }
 
+pub fn bytes_in(blocks: [Baskets]) -> Size { blocks.sum(block => block.bytes()) }
+
 // Visits each basket, as its best sellers and its other products.
 pub inline fn Baskets.each(self, visit: fn(u64, [ProductId])) {
   var products = List<ProductId>(), bounds = List<Int>()

@@ -50,15 +50,8 @@ fn affordable_buckets(allowance: Allowance, strip_count: Size, width: Width) -> 
   min((allowance / shard_count - strip_count * strip_bytes - 10) * 8 / (width.bits + 1), 1 << 31)
 }
 
-// The first pass's shape. `load` is how many pairs a scattered bucket is expected to get. The later
-// passes have to use the same batches, since those are what's kept.
-pub data Filter {
-  layouts: List<Layout>,
-  strips: Size,
-  load: F64,
-  room_for_baskets: Size,
-  blocks_per_batch: Size,
-}
+// The first pass's shape. `load` is how many pairs a scattered bucket is expected to get.
+pub data Filter { layouts: List<Layout>, strips: Size, load: F64, room_for_baskets: Size }
 
 // Huge pages speed up a large filter, but they take more memory, so it has to have some to spare.
 pub fn Filter.wants_huge_pages(self) -> Bool {
@@ -105,7 +98,6 @@ pub fn filter(
         load: max(forecast.other_pairs, 0.0) / F64(shard_count * (size - in_rows)),
         room_for_baskets: allowance
           - shard_count * (strip_count * strip_bytes + buckets.bytes_for(size, width)),
-        blocks_per_batch: blocks_per_batch(allowance, sample),
       }
     }
 
@@ -114,9 +106,7 @@ pub fn filter(
 }
 
 // The batch that's being counted comes on top of the allowance, so a small one gets small batches.
-fn blocks_per_batch(allowance: Allowance, sample: Sample) -> Size {
-  min(allowance / 2, 16 << 20) / max(sample.bytes_per_block(), 1)
-}
+pub fn room_for_batch(allowance: Allowance) -> Size { min(allowance / 2, 16 << 20) }
 
 // Divides the allowance for a later pass, and forgets any kept baskets that there's no room for.
 pub fn for_exact_pass(

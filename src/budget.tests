@@ -36,7 +36,7 @@ test "the counts get most of what the bits leave, unless the tables need it" {
 }
 
 test "baskets are kept only in what the tables aren't expected to need" {
-  shape = Filter { layouts: [], strips: 1, load: 2.0, room_for_baskets: 0, blocks_per_batch: 1 }
+  shape = Filter { layouts: [], strips: 1, load: 2.0, room_for_baskets: 0 }
   expect room_for_baskets(1_000_000, 100_000, shape.likely_survivors(1000, 10), 100)
     == 900_000 - 144_000 - 12_800
   expect room_for_baskets(1_000_000, 100_000, shape.likely_survivors(10_000, 10), 100) == 0

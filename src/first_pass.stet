@@ -109,9 +109,9 @@ fn rows_for(catalog: Catalog) -> Size {
   max(catalog.size(), best_seller_count).ceil_div(shard_count)
 }
 
-// The blocks have to have been parsed with this pass's catalog. Returns their baskets.
-pub fn FirstPass.add(edit self, take blocks: List<Parsed>) -> ignorable List<Baskets> {
-  claim if succeeds { identical(@seen, old @seen + result) }
+// Gives the new names their ids. The blocks have to have been parsed with this pass's catalog.
+pub fn FirstPass.baskets_of(edit self, take blocks: List<Parsed>) -> List<Baskets> {
+  claim identical(@seen, old @seen)
 
   // The blocks take turns at this, so the ids don't depend on which thread was first.
   for edit block in blocks {
@@ -132,11 +132,10 @@ pub fn FirstPass.add(edit self, take blocks: List<Parsed>) -> ignorable List<Bas
     batch.push(baskets)
   }
 
-  @count(batch)
   batch
 }
 
-fn FirstPass.count(edit self, batch: [Baskets]) {
+pub fn FirstPass.add(edit self, batch: [Baskets]) {
   claim identical(@seen, old @seen + batch)
 
   together = best_seller_pairs.count(batch)

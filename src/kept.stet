@@ -1,6 +1,6 @@
 // Keeps the first batches of baskets in memory, as far as the allowance has room to spare, so that
 // the second pass needn't parse them again.
-import ./baskets { Baskets }
+import ./baskets { Baskets, bytes_in }
 
 pub type Kept {
   batches: Deque<List<Baskets>> = Deque(),
@@ -50,5 +50,3 @@ pub fn Kept.next(edit self) -> List<Baskets>? {
   @bytes -= bytes_in(batch)
   batch
 }
-
-fn bytes_in(batch: [Baskets]) -> Size { batch.sum(block => block.bytes()) }

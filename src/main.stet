@@ -8,6 +8,7 @@ import settings
 import system
 import ./basket_file { BasketFile, LongLine, NotRegular }
 import ./baskets { Baskets }
+import ./batches { Batches }
 import ./buckets { Width }
 import ./budget { Allowance, Filter, Plan }
 import ./catalog { Catalog }
@@ -70,9 +71,12 @@ fn run(options: Options) {
   if filter.wants_huge_pages() { cores.use_huge_pages() }
   var kept = Kept.new(filter.room_for_baskets)
   var first_pass = FirstPass.new(sampled.catalog, filter.layouts, filter.strips, options.min_count)
-  for numbers in file.batches(filter.blocks_per_batch) {
+  var batches = Batches.new(file.block_count(), budget.room_for_batch(options.memory.bytes))
+  for numbers in file.steps() {
     blocks = file.read_first(numbers, text => Parsed.of(parse(text, options, first_pass.catalog)))
-    kept.offer(first_pass.add(blocks))
+    batch = batches.add(first_pass.baskets_of(blocks)) else continue
+    first_pass.add(batch)
+    kept.offer(batch)
   }
 
   file.fail_if_changed()
@@ -83,7 +87,7 @@ fn run(options: Options) {
   var first = 0, end = survey.frequent.size, pass_number = 1
   while first < survey.frequent.size {
     pass_number += 1
-    (counted, plan) = count_exactly(file, options, survey, filter, edit kept, first, end)
+    (counted, plan) = count_exactly(file, batches, options, survey, filter, edit kept, first, end)
     if options.stats {
       io.print_error("pass {pass_number}: {counted.summary(survey)}")
     }
@@ -96,6 +100,7 @@ fn run(options: Options) {
 // Makes a pass for the products in first..end, which uses up any baskets that were kept.
 fn count_exactly(
   file: BasketFile,
+  batches: Batches,
   options: Options,
   survey: Survey,
   filter: Filter,
@@ -117,7 +122,7 @@ fn count_exactly(
 
   (counts, plan) = budget.for_exact_pass(options.memory.bytes, survey, filter, edit kept)
   var pass = ExactPass.new(survey, counts, plan, first, end)
-  for numbers in file.batches(filter.blocks_per_batch) {
+  for numbers in batches.numbers {
     // The budget's counts start blank, and each batch keeps them exact.
     invariant pass.is_exact(survey)
 

@@ -16,7 +16,6 @@ pub type Sample {
   pub readonly catalog: Catalog = Catalog.new(),
   counts: List<Size> = [],
   block_count: Size = 0,
-  basket_bytes: Size = 0,
   pair_count: F64 = 0.0,
 }
 
@@ -44,7 +43,6 @@ pub fn Sample.add(edit self, take blocks: List<Lines>) {
   @counts.grow_to(@catalog.size(), 0)
   @block_count += blocks.size
   for baskets in parallel.map(blocks, Baskets.of) {
-    @basket_bytes += baskets.bytes()
     baskets.each((best_sellers, others) => {
       each_bit(best_sellers, product => { @counts[product] += 1 })
       for product in others { @counts[product] += 1 }
@@ -67,9 +65,6 @@ pub fn Sample.likely_products(self) -> Size {
   (once, twice) = (@seen(1), @seen(2))
   @counts.size + max(once, once / (2 * twice + 1) * once)
 }
-
-// Guesses how much memory a block's baskets take. With short names, it's more than their text.
-pub fn Sample.bytes_per_block(self) -> Size { @basket_bytes / max(@block_count, 1) }
 
 fn Sample.seen(self, times: Int) -> Size { @counts.count(count => count == times) }
 

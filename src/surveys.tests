@@ -33,7 +33,11 @@ pub fn survey_of(
   widths = ranked.forecast(1 << 30, 1.0).widths
   layouts = layout.by_shard(widths, layout.row_buckets(widths) + scattered_buckets)
   var pass = FirstPass.new(ranked.catalog, layouts, strips, min_count)
-  for block in blocks { pass.add([Parsed.of(lines.parse(block, ',', pass.catalog))]) }
+  for block in blocks {
+    batch = pass.baskets_of([Parsed.of(lines.parse(block, ',', pass.catalog))])
+    pass.add(batch)
+  }
+
   pass.finish()
 }
 
