@@ -79,3 +79,7 @@ awk 'BEGIN {
 }' > large_baskets
 expect_within 8 40 large_baskets --min-count 2
 expect_within 64 64 large_baskets --min-count 2
+
+# A million lines of output, with names of 1,000 bytes, strain the text that waits to be printed.
+awk 'BEGIN { for (n = 0; n < 1000; n++) printf "%01000d,", n }' > long_names
+expect_within 64 64 long_names --min-count 1 --all
