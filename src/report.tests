@@ -1,3 +1,4 @@
+import ./budget
 import ./counted { new_counts }
 import ./packing { Pair }
 import ./pair_table { PairCounts, PairTable }
@@ -62,4 +63,24 @@ test "more lines than one job's are printed in order" {
   }
 
   expect text_from(0, 200, [list_of(entries)], survey, 40_000) == expected
+}
+
+test "a job's text fits its room whatever the names, unless it's just one product's" (
+  name_sizes: List<u16>,
+) {
+  names = List.filled_by(30, n => "{n}" + "x".repeat((name_sizes.get(n) else 0) % 5000))
+  survey = survey_of([names.join(",")], 1)
+  var entries = List<(Int, Int, Int)>()
+  for b in 0..30 {
+    for a in 0..b { entries.push((a, b, 1)) }
+  }
+
+  lists = [list_of(entries)].list()
+  counted = Counted { first: 0, end: 30, lists, table_survivors: 0, shards: new_counts(survey, 0) }
+  each_round(counted, survey, 1000, round => {
+    for job in round.jobs(survey, budget.lines_per_job(1 << 20)) {
+      text = round.text_of(job, counted, survey, true)
+      if job.end - job.first > 1 { expect text.size <= 256 << 10 }
+    }
+  })
 }
