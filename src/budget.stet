@@ -205,5 +205,10 @@ fn table_count_for(table_slots: Size, for_one_product: Size) -> TableCount {
 }
 
 // Jobs of output are printed in order, so the other cores run out of work behind a best seller's
-// unless theirs are large too. But their text takes memory, so a small allowance gets small ones.
-pub fn lines_per_job(allowance: Allowance) -> Size { (allowance >> 11).clamp(1 << 12, 1 << 16) }
+// unless theirs are large too. But each core may hold the text of four, so they're small if the
+// allowance is, or if there are many cores.
+pub fn room_for_job(allowance: Allowance, core_count: Int) -> Size {
+  require core_count >= 1
+
+  (allowance / 8 / core_count).clamp(256 << 10, 4 << 20)
+}

@@ -158,7 +158,7 @@ fn parse(text: [u8], options: Options, catalog: Catalog) -> Lines {
 fn print_companions(counted: Counted, survey: Survey, room: Size, options: Options) {
   report.each_round(counted, survey, room, round => {
     _ = cores.fold(
-      round.jobs(survey, budget.lines_per_job(options.memory.bytes)),
+      round.jobs(survey, budget.room_for_job(options.memory.bytes, cores.count())),
       :in_order,
       0,
       job => round.text_of(job, counted, survey, options.all),

@@ -64,18 +64,24 @@ fn Round.listed_of(self, place: Size) -> [Listed] {
   @listed[@bounds[place - @first]..@bounds[place - @first + 1]]
 }
 
-// A job has as many products as could have `lines_per_job` lines between them, or else just one.
-pub fn Round.jobs(self, survey: Survey, lines_per_job: Size) -> List<Job> {
-  var jobs = List<Job>(), lines = lines_per_job
+// A job has as many products as are sure to fit their text in `room` bytes, or else just one.
+pub fn Round.jobs(self, survey: Survey, room: Size) -> List<Job> {
+  longest_name = survey.frequent.map(id => Int(survey.products[id].name_size)).max() else 0
+
+  // Neither a count nor a lift is above the number of baskets.
+  rest_of_line = "\t\t{survey.basket_count}\t{survey.basket_count}.00\n".size
+  var jobs = List<Job>(), bytes = room
   for place in @first..@end() {
-    most = 1 + @listed_of(place).size + survey.most_outside_tables(survey.frequent[place])
-    if lines + most > lines_per_job {
+    id = survey.frequent[place]
+    lines = 1 + @listed_of(place).size + survey.most_outside_tables(id)
+    most = lines * (Int(survey.products[id].name_size) + longest_name + rest_of_line)
+    if bytes + most > room {
       jobs.push(Job { first: place, end: place })
-      lines = 0
+      bytes = 0
     }
 
     jobs[jobs.size - 1].end += 1
-    lines += most
+    bytes += most
   }
 
   jobs

@@ -18,7 +18,7 @@ fn text_from(first: Size, end: Size, lists: List<PairCounts>, survey: Survey, ro
   counted = Counted { first, end, lists, table_survivors: 0, shards: new_counts(survey, 0) }
   var text = ""
   each_round(counted, survey, room, round => {
-    for job in round.jobs(survey, 1000) {
+    for job in round.jobs(survey, 15_000) {
       text.add(round.text_of(job, counted, survey, true).utf8_lossy())
     }
   })
@@ -78,7 +78,7 @@ test "a job's text fits its room whatever the names, unless it's just one produc
   lists = [list_of(entries)].list()
   counted = Counted { first: 0, end: 30, lists, table_survivors: 0, shards: new_counts(survey, 0) }
   each_round(counted, survey, 1000, round => {
-    for job in round.jobs(survey, budget.lines_per_job(1 << 20)) {
+    for job in round.jobs(survey, budget.room_for_job(1 << 20, 4)) {
       text = round.text_of(job, counted, survey, true)
       if job.end - job.first > 1 { expect text.size <= 256 << 10 }
     }
