@@ -34,6 +34,12 @@ mkfifo pipe
 expect_exit 2 "$PROGRAM" pipe
 expect_text err 'has to be a file'
 
+# Its size is given as 0, although it has text.
+if [ -r /proc/version ]; then
+  expect_exit 2 "$PROGRAM" /proc/version
+  expect_text err 'has to be a file'
+fi
+
 if [ -w /dev/full ]; then
   expect_exit 3 sh -c '"$PROGRAM" in > /dev/full'
   expect_text err 'the output is incomplete'
