@@ -34,6 +34,7 @@
 - A name is refused if it isn't UTF-8, has a control character or begins with `"`. The error gives
   the first such line, and nothing else is printed.
 - A line of more than about 4 GB is refused too, with no line number.
+- A file that goes on past its size, as those in /proc do, is refused like a pipe.
 - Products are printed in the order of their bytes, so `çay` comes after `zeytin`.
 - Companions with the same lift go by their count, highest first, and then by name.
 - Lift is rounded to two places, with a half going up. The exact value decides what's suggested and

@@ -32,7 +32,8 @@ pub type BasketFile {
   checksums: List<u64> = [],  // Of the blocks that the first pass has read.
 }
 
-// A pipe can't be read twice, and nor can a terminal.
+// A pipe can't be read twice, and nor can a terminal. A file that's made on demand, as in /proc,
+// may go on past its size.
 pub type NotRegular {}
 
 // A line is too long to parse.
@@ -43,6 +44,11 @@ pub fn BasketFile.open(path: Path, block_bytes: BlockBytes = default_block_bytes
   when_opened = file_details.metadata_of(file)
   if when_opened.kind is :folder { fail file.error(:is_folder) }
   if when_opened.kind is not :file { fail NotRegular {} }
+  if file.read_exact(when_opened.size, 1) is not none {
+    if file.size() != when_opened.size { fail file.error(:changed) }
+    fail NotRegular {}
+  }
+
   BasketFile { file, when_opened, block_bytes }
 }
 

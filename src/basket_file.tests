@@ -76,3 +76,19 @@ test "a failed read isn't taken for the end of the file" {
   Disk.read_at.answer_next(:failed(:denied))
   expect file.peek([1], block => block.size) fails io.Error { reason: :denied, .. }
 }
+
+test "a file is read whole or refused, whatever size the system gives" {
+  text = "a,b\nc,d\n"
+  io.save("baskets", text)
+  size = each(0..12)
+  metadata = unix.Metadata { ..file_details.metadata_of(io.open("baskets")), size }
+  for _ in 0..2 { FileInfo.stat_of.answer_next(:ok(metadata)) }
+  found = {
+    var file = BasketFile.open("baskets", 4)
+    file.first_pass().join("")
+  } catch _ {
+    "refused"
+  }
+
+  expect found == if size == text.size { text } else { "refused" }
+}

@@ -182,7 +182,8 @@ fn main() -> u8 {
     return match e {
       BadLine(line) => report_error(1, "{name}:{line.number}: {line.problem.message}")
       LongLine(_) => report_error(1, "{name}: a line is longer than 4 GB")
-      NotRegular(_) => report_error(2, "{name}: it's read more than once, so it has to be a file")
+      NotRegular(_) =>
+        report_error(2, "{name}: it's read more than once, so it has to be a file of known size")
       io.Error(cause) => report_error(2, cause.unquoted())
       OutputLost(lost) => report_error(3, "the output is incomplete: {lost.cause.unquoted()}")
     }
