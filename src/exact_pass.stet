@@ -45,7 +45,7 @@ pub type ExactPass {
   tallies: List<Tally>,
   first: Size,
   end: Size,
-  given: ProofOnly<List<Baskets>> = proof_only([]),
+  pub readonly given: ProofOnly<List<Baskets>> = proof_only([]),
   seen: ProofOnly<List<Baskets>> = proof_only([]),  // The same blocks, after any narrowing.
 }
 
@@ -134,6 +134,10 @@ pub fn ExactPass.new(
   } {
     result.is_exact(survey) and result.given.size == 0
   }
+
+  // The tables are as many and as large as the budget planned.
+  claim result.tallies.size == plan.table_count
+  claim every tally in result.tallies { tally.table.max_slots() == plan.slots_per_table }
 
   place_bits = max(survey.frequent.size.bit_width(), 1)
   var tallies = List<Tally>()

@@ -120,11 +120,17 @@ fn count_exactly(
     last BasketFile.read_again(_, numbers, _) returned _ and numbers.size == batch.size
   }
 
+  // No batch is left out.
+  claim before ExactPass.finish(finished, _) {
+    finished.given.size == batches.numbers.sum(numbers => numbers.size)
+  }
+
   (counts, plan) = budget.for_exact_pass(options.memory.bytes, survey, filter, edit kept)
   var pass = ExactPass.new(survey, counts, plan, first, end)
-  for numbers in batches.numbers {
+  for n, numbers in batches.numbers {
     // The budget's counts start blank, and each batch keeps them exact.
     invariant pass.is_exact(survey)
+    invariant pass.given.size == batches.numbers[..n].sum(earlier => earlier.size)
 
     batch = if kept.next() is some(blocks) {
       if blocks.size != numbers.size { panic("every pass has the same batches") }

@@ -18,7 +18,7 @@ type Slots {
   high: Map<Pair, Size> = Map(),  // What a count has above its slot's bits, if it has anything.
 }
 
-pub type PairTable { slots: Slots, pub readonly size: Size = 0, max_slots: Size }
+pub type PairTable { slots: Slots, pub readonly size: Size = 0, pub readonly max_slots: Size }
   // It stays in its room.
   claim @slots.words.size <= @max_slots
   // No pair has two slots, and a search finds each one.

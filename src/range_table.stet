@@ -24,9 +24,12 @@ pub fn RangeTable.new(
   end: Size,
 ) -> RangeTable {
   claim result.is_blank() and result.first == first and result.end == end
+  claim result.max_slots() == max_slots
 
   RangeTable { pairs: PairTable.new(max_slots, place_bits), first, end }
 }
+
+pub spec fn RangeTable.max_slots(self) -> Int { @pairs.max_slots }
 
 pub spec fn RangeTable.count_of(self, pair: Pair) -> Int { @pairs.count_of(pair) }
 

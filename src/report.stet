@@ -94,6 +94,13 @@ pub simd fn Round.text_of(self, job: Job, counted: Counted, survey: Survey, all:
     every companion in written { is_printed(of, companion, survey, all) }
   }
 
+  // Each is written once, with the highest lift first.
+  claim before write_lines(_, _, written, positions, _) {
+    if every companion in written { companion.product.count > 0 } {
+      ranking.is_ranking(positions, written)
+    }
+  }
+
   var text = List<u8>(), found = List<Listed>(), companions = List<Companion>(), order = List<u64>()
   for place in job.first..job.end {
     // Each step fetches what the next one reads.
