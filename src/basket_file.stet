@@ -91,6 +91,7 @@ pub inline fn BasketFile.read_first<R: Copy + Owned>(
   convert: concurrent fn([u8]) -> R,
 ) -> List<R> {
   require every n, number in numbers { number == @checksums.size + n }
+  claim if succeeds { result.size == numbers.size }
 
   var blocks = List<R>()
   for (checksum, block) in take @peek(numbers, text => (crc.crc64(0, text), convert(text))) {

@@ -6,13 +6,13 @@
 import ./baskets { Baskets, bytes_in }
 
 pub type Batches {
-  block_count: Size,
+  pub readonly block_count: Size,
   room: Size,
 
   // The blocks of each finished batch. The later passes use the same, since those are what's kept.
   pub readonly numbers: List<List<Int>> = [],
-  finished: Size = 0,
-  waiting: List<Baskets> = [],
+  pub readonly finished: Size = 0,
+  pub readonly waiting: List<Baskets> = [],
 }
   // The batches have every block so far once, and in order.
   claim @numbers.flat_map(batch => batch) == range_list(0, @finished)

@@ -92,6 +92,7 @@ pub fn FirstPass.new(
   min_count: Int,
 ) -> FirstPass {
   require layouts.size == shard_count
+  claim result.seen.size == 0
   claim result.shards.sum(shard => shard.strips.peak_bytes() + shard.counters.peak_bytes())
     == bytes_for(layouts, strips, Width.for_count(min_count))
 
@@ -111,7 +112,7 @@ fn rows_for(catalog: Catalog) -> Size {
 
 // Gives the new names their ids. The blocks have to have been parsed with this pass's catalog.
 pub fn FirstPass.baskets_of(edit self, take blocks: List<Parsed>) -> List<Baskets> {
-  claim identical(@seen, old @seen)
+  claim identical(@seen, old @seen) and if succeeds { result.size == old blocks.size }
 
   // The blocks take turns at this, so the ids don't depend on which thread was first.
   for edit block in blocks {

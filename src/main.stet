@@ -72,13 +72,21 @@ fn run(options: Options) {
   var kept = Kept.new(filter.room_for_baskets)
   var first_pass = FirstPass.new(sampled.catalog, filter.layouts, filter.strips, options.min_count)
   var batches = Batches.new(file.block_count(), budget.room_for_batch(options.memory.bytes))
-  for numbers in file.steps() {
+  steps = file.steps()
+  for n, numbers in steps {
+    invariant batches.finished + batches.waiting.size == steps[..n].flat_map(step => step).size
+    invariant first_pass.seen.size == batches.finished
+    invariant batches.waiting.size == 0
+      or batches.finished + batches.waiting.size < batches.block_count
+
     blocks = file.read_first(numbers, text => Parsed.of(parse(text, options, first_pass.catalog)))
     batch = batches.add(first_pass.baskets_of(blocks)) else continue
     first_pass.add(batch)
     kept.offer(batch)
   }
 
+  // No block was left out of this pass, or of the later ones' batches.
+  prove first_pass.seen.size == file.block_count() and batches.finished == file.block_count()
   file.fail_if_changed()
   survey = first_pass.finish()
   if options.stats { io.print_error("pass 1: {survey.summary()}") }
