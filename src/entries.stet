@@ -136,6 +136,7 @@ pub proof fn storing_a_basket(
   )
   claim set_before(after, ids.size + basket.size) == number + 1
 
+  // The new start adds one basket, and renumbers none of the earlier ones.
   baskets_up_to(before, after, ids.size, ids.size + basket.size)
 }
 

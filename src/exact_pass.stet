@@ -143,6 +143,7 @@ pub fn ExactPass.new(
   var tallies = List<Tally>()
   per_table = shard_count / plan.table_count
   for number in reverse 0..plan.table_count {
+    // The tallies are made from the last to the first.
     invariant tallies.size == plan.table_count - number
     invariant identical(shards, (old shards)[..number * per_table])
     invariant every n, tally in tallies {
@@ -285,10 +286,6 @@ fn Tally.count(
 
   first = number * @shards.size
   for n in 0..@shards.size {
-    invariant every k, counts in @shards {
-      is_exact(counts, @table, if k < n { seen + batch } else { seen }, first + k, survey)
-    }
-
     spec before = @table
     count_shard(edit @shards[n], edit @table, batch, together, first + n, survey, seen)
     prove every k, counts in @shards {

@@ -135,10 +135,9 @@ fn count_exactly(
 
   (counts, plan) = budget.for_exact_pass(options.memory.bytes, survey, filter, edit kept)
   var pass = ExactPass.new(survey, counts, plan, first, end)
-  for n, numbers in batches.numbers {
+  for numbers in batches.numbers {
     // The budget's counts start blank, and each batch keeps them exact.
     invariant pass.is_exact(survey)
-    invariant pass.given.size == batches.numbers[..n].sum(earlier => earlier.size)
 
     batch = if kept.next() is some(blocks) {
       if blocks.size != numbers.size { panic("every pass has the same batches") }
