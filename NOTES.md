@@ -8,13 +8,19 @@
   baskets: the counters, the bits, the exact counts, the pairs that wait to be printed and any
   baskets that are kept for the second pass. The list of products and the buffers for input and
   output come on top of it. So does an entry in a map for each count that outgrows its place, as one
-  in a row or a strip does at 65,536 baskets. The input's buffer holds at least 2M of the file, as
-  baskets, and a buffer for output holds at least all of one product's lines.
+  in a row or a strip does at 65,536 baskets: about 4M for 250,000 such pairs. The input's buffer
+  holds at least 2M of the file, in whole lines, and each of the output's buffers, of which a core
+  may have four, holds at least all of one product's lines.
 - **May a popular pair have a bucket to itself?** The spec says that pairs go into anonymous hash
   buckets. Every pair does go to a counter with no key, and is counted exactly only if its bit is
   set. But the hash is shaped by a sample of the file, so that popular pairs don't share.
 - **What does the input look like?** The spec doesn't say. It's a UTF-8 file with a basket on each
   line. There's no quoting, so a name such as `süt 1,5 L` needs another separator than the comma.
+  Nothing warns of the wrong separator: a file with semicolons that's read with commas has one
+  product in each basket, and no pairs.
+- **Should a carriage return by itself end a line?** Here only a line feed does. A file with old Mac
+  line endings is usually refused for a control character. But if each of its lines ends with a
+  separator, it's read as one basket.
 
 ## Rules that must always hold
 1. No pair that's in at least the minimum number of baskets is missed.
@@ -29,7 +35,7 @@
 
 ## Other rules
 - Names are compared byte for byte, so `ıhlamur`, `Ihlamur` and `ihlamur` are three products.
-- Spaces, tabs and carriage returns around a name are ignored, and so is a byte order mark.
+- Spaces, tabs, carriage returns and byte order marks around a name are ignored.
 - An empty name is ignored, and a line with no names isn't a basket. A line with one name is.
 - A name is refused if it isn't UTF-8, has a control character or begins with `"`. The error gives
   the first such line, and nothing else is printed.

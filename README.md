@@ -39,15 +39,16 @@ repeat them. If there are many passes, raise the allowance or the minimum count.
 
 | Baskets | Options | Passes | Lines printed | Time | Peak memory |
 |-|-|-|-|-|-|
-| 5 million (1 GB) | | 2 | 8.3 million | 1.8 s | 199M |
-| 5 million | `-c 100` | 2 | 0.8 million | 1.2 s | 164M |
-| 5 million | `-m 128M` | 2 | 8.3 million | 1.9 s | 168M |
-| 5 million | `-c 100 -m 16M` | 2 | 0.8 million | 1.7 s | 41M |
-| 5 million | `-c 100 -m 8M` | 4 | 0.8 million | 4.5 s | 44M |
-| 20 million (4 GB) | `-c 40` | 2 | 7.8 million | 6.5 s | 583M |
+| 5 million (1 GB) | | 2 | 8.3 million | 1.9 s | 195M |
+| 5 million | `-c 100` | 2 | 0.8 million | 1.4 s | 163M |
+| 5 million | `-m 128M` | 2 | 8.3 million | 1.9 s | 162M |
+| 5 million | `-c 100 -m 16M` | 2 | 0.8 million | 1.8 s | 44M |
+| 5 million | `-c 100 -m 8M` | 4 | 0.8 million | 4.0 s | 43M |
+| 20 million (4 GB) | `-c 40` | 2 | 7.8 million | 6.3 s | 585M |
 
 The list of products, the buffers and the allocator's slack come on top of the allowance. With
-50,000 products that's 25M to 70M, and with 1,000 it's 20M to 35M.
+50,000 products that's 25M to 70M, and with 1,000 it's 20M to 35M. Each core has buffers of its
+own. Each distinct name takes about 90 bytes, so cut out any column of order numbers first.
 
 ## How it works
 A small sample of the file first numbers the products by popularity. That only shapes the hash, and
@@ -79,16 +80,19 @@ spec's rules are proved of the passes, and tested of the whole command.
   one is in a pass's range, its count is the number of that pass's baskets that have it. The count
   is in just one strip, row or table, however the tables are divided, grow or give up products, and
   however far it carries (`every_survivor_has_its_exact_count`).
+- **Each pass counts as many blocks as the file has** (main, batches).
 - **Just the companions that beat their popularity are suggested,** of those that were read out,
   with no rounding. A product that's in every basket never is (report, lift).
-- **Companions are ranked by their exact lift,** with none lost or repeated, and a lift is rounded to
-  the nearest hundredth, with a half going up (ranking, lift).
+- **Companions are ranked by their exact lift,** with none lost or repeated, and that's the order that
+  the writer of lines is given. A lift is rounded to the nearest hundredth, with a half going up
+  (ranking, report, lift).
 - **Each pass's share of the allowance fits it.** In the first, that's the counters, their bits and
   the kept baskets. In a later one, it's the bits, the rows and strips, the kept baskets and the
   sizes that are planned for the tables and the waiting lines. If the bits leave too little for one
   product's companions, the last two get about 32 bytes for each frequent product, and the rest get
-  nothing. A table never outgrows its limit (budget, kept, pair_table). These are the sizes of
-  lists, and an estimate for baskets. They leave out the carries of counts that outgrow their place.
+  nothing. A table starts with its planned limit, and never outgrows its limit (budget, kept,
+  exact_pass, pair_table). These are the sizes of lists, and an estimate for baskets. They leave out
+  the carries of counts that outgrow their place.
 
 **Only tested:**
 - Reading the file, splitting its lines and looking up names.
@@ -96,7 +100,8 @@ spec's rules are proved of the passes, and tested of the whole command.
   cover all the frequent products.
 - Reading each product's counts back out of the strips, rows and tables.
 - The order of products, the order of companions whose lifts tie, and the text of a line.
-- The memory that's really used, which test/memory.sh measures on two inputs at two allowances each.
+- The memory that's really used, which test/memory.sh measures on inputs that strain each use of
+  it. That includes the estimate for baskets, and the sizes of the buffers.
 
 For these, the whole command is compared with a plain model on generated baskets at many allowances,
 with a plain count in awk on 97,000 products, and with known answers on two million baskets.
