@@ -80,7 +80,8 @@ spec's rules are proved of the passes, and tested of the whole command.
   one is in a pass's range, its count is the number of that pass's baskets that have it. The count
   is in just one strip, row or table, however the tables are divided, grow or give up products, and
   however far it carries (`every_survivor_has_its_exact_count`).
-- **Each pass counts as many blocks as the file has** (main, batches).
+- **Each pass counts as many blocks as the file has** (main, batches). A kept batch's size is
+  checked each time that one is used.
 - **Just the companions that beat their popularity are suggested,** of those that were read out,
   with no rounding. A product that's in every basket never is (report, lift).
 - **Companions are ranked by their exact lift,** with none lost or repeated, and that's the order that
