@@ -1,26 +1,7 @@
 # Notes
 
 ## Open questions
-- **Is a frequent pair printed if it isn't a suggestion?** The spec says that no pair that reaches
-  the minimum count is missed, and also that a companion has to beat its general popularity. Every
-  such pair is found, but only the suggestions are printed unless `--all` is given.
-- **What does the memory allowance cover?** Here it's all that grows with the number of pairs or
-  baskets: the counters, the bits, the exact counts, the pairs that wait to be printed and any
-  baskets that are kept for the second pass. The list of products and the buffers for input and
-  output come on top of it. So does an entry in a map for each count that outgrows its place, as one
-  in a row or a strip does at 65,536 baskets: about 4M for 250,000 such pairs. The input's buffer
-  holds at least 2M of the file, in whole lines, and each of the output's buffers, of which a core
-  may have four, holds at least all of one product's lines.
-- **May a popular pair have a bucket to itself?** The spec says that pairs go into anonymous hash
-  buckets. Every pair does go to a counter with no key, and is counted exactly only if its bit is
-  set. But the hash is shaped by a sample of the file, so that popular pairs don't share.
-- **What does the input look like?** The spec doesn't say. It's a UTF-8 file with a basket on each
-  line. There's no quoting, so a name such as `süt 1,5 L` needs another separator than the comma.
-  Nothing warns of the wrong separator: a file with semicolons that's read with commas has one
-  product in each basket, and no pairs.
-- **Should a carriage return by itself end a line?** Here only a line feed does. A file with old Mac
-  line endings is usually refused for a control character. But if each of its lines ends with a
-  separator, it's read as one basket.
+None.
 
 ## Rules that must always hold
 1. No pair that's in at least the minimum number of baskets is missed.
@@ -32,8 +13,30 @@
    allowance, unless it's too small for even one product's companions, when they take that much.
 6. A file that isn't valid text, or that changes between passes, gives an error and never wrong
    counts.
+7. A shortlist is exactly the first companions that its options allow: none that's barred is shown,
+   and no better one that's allowed is left out. A skipped companion uses no place.
+8. Every line of a shortlist is a line of the full list, in the same order, and the allowance never
+   changes it.
+9. No rounding decides whether a companion passes `--lift-above` and `--margin`, however many
+   baskets there are.
+10. A run with none of the shortlist's options prints the full list, and isn't slowed by them.
 
 ## Other rules
+- Every frequent pair is found, but only the suggestions are printed unless `--all` is given.
+- The allowance covers all that grows with the number of pairs or baskets: the counters, the bits,
+  the exact counts, the pairs that wait to be printed and any baskets that are kept for the second
+  pass. The baskets' products, the `--products` LIST and the buffers for input and output come on
+  top of it. So does an entry in a map for each count that outgrows its place, as one in a row or a
+  strip does at 65,536 baskets: about 4M for 250,000 such pairs. The input's buffer holds at least
+  2M of the file, in whole lines, and each of the output's buffers, of which a core may have four,
+  holds at least all of one product's lines.
+- A popular pair may have a bucket to itself. Every pair goes to a counter with no key, and is
+  counted exactly only if its bit is set, but the hash is shaped by a sample of the file.
+- The input has no quoting, so a name such as `süt 1,5 L` needs another separator than the comma.
+- Nothing warns of the wrong separator: a file with semicolons that's read with commas has one
+  product in each basket, and no pairs.
+- Only a line feed ends a line. A file with old Mac line endings is usually refused for a control
+  character. But if each of its lines ends with a separator, it's read as one basket.
 - Names are compared byte for byte, so `ıhlamur`, `Ihlamur` and `ihlamur` are three products.
 - Spaces, tabs, carriage returns and byte order marks around a name are ignored.
 - An empty name is ignored, and a line with no names isn't a basket. A line with one name is.
@@ -50,3 +53,8 @@
   printed are right for the file as it was.
 - The buckets and survivors that `--stats` counts depend on the allowance and the sample. A pass may
   end early although its pairs would just have fit, since the room is divided by estimates.
+- Empty names are ignored in LIST too, so `simit,,fırın` gives simit a category, and `,fırın` lists
+  a product called fırın. A repeated name isn't, so `çay,çay,çay` has too many.
+- LIST may be a pipe. If both it and the baskets are at fault, the error is about LIST.
+- `--all` is refused even with an option that's given its default, as in `--margin 0`.
+- `--top` and `--per-category` take any whole number that `--min-count` does, up to 2^63 - 1.
