@@ -1,5 +1,12 @@
 // A pair's lift is how often it's bought, over how often it would be if its products had nothing to
 // do with each other. All of this is in whole numbers, so rounding never decides a suggestion.
+import big
+
+pub type Hundredths = Int where 100 <= it <= 100 * 1_000_000
+pub type Margin = Int where 0 <= it <= 10, "has to be from 0 to 10"
+
+// The lift has to be above this, even with `together` lowered by `margin` times its square root.
+pub data Threshold { hundredths: Hundredths = 100, margin: Margin = 0 }
 
 // Numbers of baskets: all of them, those with the product, with the companion, and with both.
 pub data Counts { baskets: Size, product: Size, companion: Size, together: Size }
@@ -16,6 +23,40 @@ pub fn Counts.is_suggested(self) -> Bool {
   claim if @together == 0 { not result }
 
   i128(@together) * i128(@baskets) > i128(@product) * i128(@companion)
+}
+
+// The rule is (together - margin * √together) * baskets / (product * companion) > hundredths / 100.
+// That's excess > luck * √together, whose sides are squared to be rid of the root.
+pub spec fn Counts.is_above(self, threshold: Threshold) -> Bool {
+  excess = 100 * @together * @baskets - threshold.hundredths * @product * @companion
+  luck = 100 * threshold.margin * @baskets
+  excess > 0 and excess * excess > luck * luck * @together
+}
+
+pub inline fn Counts.passes(self, threshold: Threshold) -> Bool {
+  claim result == @is_above(threshold)
+
+  if threshold == Threshold {} { return @is_suggested() }
+
+  // With larger counts, the squares might not fit in 128 bits.
+  observed = i128(@together) * i128(@baskets)
+  if observed >= 1 << 56 or max(@baskets, max(@product, @companion)) >= 1 << 48 {
+    return @passes_at_any_size(threshold)
+  }
+
+  excess = 100 * observed - i128(threshold.hundredths) * i128(@product) * i128(@companion)
+  luck = i128(100 * threshold.margin * @baskets)
+  excess > 0 and excess * excess > luck * luck * i128(@together)
+}
+
+fn Counts.passes_at_any_size(self, threshold: Threshold) -> Bool {
+  claim result == @is_above(threshold)
+
+  baskets = big.Integer.from_int(@baskets)
+  needed = big.Integer.from_int(threshold.hundredths).mul_int(@product).mul_int(@companion)
+  excess = baskets.mul_int(100 * @together).sub(needed)
+  luck = baskets.mul_int(100 * threshold.margin)
+  excess.sign() > 0 and excess.mul(excess).compare(luck.mul(luck).mul_int(@together)) > 0
 }
 
 // A half is rounded up.

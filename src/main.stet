@@ -16,6 +16,7 @@ import ./counted { Counted }
 import ./exact_pass { ExactPass }
 import ./first_pass { FirstPass, Parsed, Survey, bytes_for }
 import ./kept { Kept }
+import ./lift { Hundredths, Margin, Threshold }
 import ./lines { BadLine, Lines, Separator }
 import ./report
 import ./sample { Sample }
@@ -26,15 +27,26 @@ data Options {
   min_count: MinCount = 10,  // how many baskets a pair has to be in
   memory: Memory = Memory { bytes: 512 << 20 },  // how much the pairs may take, such as 500K or 2G
   separator: Separator = :comma,  // what's between the products on a line
+  lift_above: LiftAbove?,  // suggest a companion only if its lift is above this (default: 1)
+  margin: Margin?,  // for that, first lower its count by Z times its square root (default: 0)
   all: Bool,  // print every pair that reaches the minimum count, even if it's not a suggestion
   stats: Bool,  // say what each pass found, on standard error
 }
+  where not all or (lift_above is none and margin is none),
+    "--all can't be used with --lift-above or --margin"
 
 Options is cli.Cli {
   file as "FILE",
   min_count as "-c --min-count N",
   memory as "-m --memory SIZE",
-  separator as "-s --separator"
+  separator as "-s --separator",
+  lift_above as "--lift-above X",
+  margin as "--margin Z"
+}
+
+fn Options.threshold(self) -> Threshold? {
+  if @all { return none }
+  Threshold { hundredths: @lift_above?.hundredths else 100, margin: @margin else 0 }
 }
 
 type MinCount = Int where it >= 1, "has to be at least 1"
@@ -51,6 +63,24 @@ Memory is FromText {
 
   fn read(text: Str) -> Memory? {
     Memory { bytes: try Allowance.of(try settings.SizeBase.binary.parse_size(text)) }
+  }
+}
+
+type LiftAbove { hundredths: Hundredths }
+
+LiftAbove is Shown {
+  fn text(self) -> Text { "{@hundredths / 100}.{(@hundredths % 100).zero_pad(2)}" }
+}
+
+LiftAbove is FromText {
+  misfit = "has to be from 1 to 1000000, with at most two decimals, such as 2.5"
+
+  fn read(text: Str) -> LiftAbove? {
+    (whole, after_point) = text.cut('.')
+    decimals = after_point else "00"
+    if decimals.size is not 1..=2 { return none }
+    digits = "{whole}{decimals.pad_end(2, '0')}"
+    LiftAbove { hundredths: try Hundredths.of(try digits.parse_digits(10)) }
   }
 }
 
@@ -174,7 +204,7 @@ fn print_companions(counted: Counted, survey: Survey, room: Size, options: Optio
       round.jobs(survey, budget.room_for_job(options.memory.bytes, cores.count())),
       :in_order,
       0,
-      job => round.text_of(job, counted, survey, options.all),
+      job => round.text_of(job, counted, survey, options.threshold()),
       (edit _, take text) => print(text),
     )
   })

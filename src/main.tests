@@ -243,3 +243,86 @@ test "a damaged byte gives the right answer for what's there, or an error" (
     }
   })
 }
+
+fn write_tea_shop() {
+  with_tea =
+    "çay,simit,şeker\n".repeat(3) + "çay,poğaça,sigara\n".repeat(2) + "çay,limon\n".repeat(2)
+  write_file("baskets", with_tea + "çay\nşeker\nlimon\nlimon\n" + "ekmek\n".repeat(9))
+}
+
+test "--lift-above leaves out a lift that only equals it" with scenarios {
+  with_tool(() => {
+    write_tea_shop()
+    expect run_command("baskets -c 2 --lift-above 2.5") == printing([
+      "poğaça\tsigara\t2\t10.00",
+      "sigara\tpoğaça\t2\t10.00",
+      "simit\tşeker\t3\t5.00",
+      "şeker\tsimit\t3\t5.00",
+    ])
+  })
+}
+
+test "--margin leaves out what may be luck, and prints the real counts" with scenarios {
+  with_tool(() => {
+    pairs = "çay,simit\n".repeat(9) + "un,maya\n".repeat(8) + "havyar,trüf\n"
+    write_file("baskets", pairs + "ekmek\n".repeat(9))
+    expect run_command("baskets -c 1 --lift-above 2 --margin 1") == printing([
+      "maya\tun\t8\t3.38",
+      "un\tmaya\t8\t3.38",
+    ])
+  })
+}
+
+test "a lift is written in digits, with one or two decimals if it has a point" {
+  texts = ["1", "1.0", "1.01", "1.1", "002.50", "1000000", "1000000.00"]
+  expect texts.map(text => LiftAbove.read(text)?.hundredths)
+    == [100, 100, 101, 110, 250, 100_000_000, 100_000_000]
+  expect LiftAbove.read(each("0.99", "1000000.01", "99999999999999999999", "-2")) is none
+  expect LiftAbove.read(each("", ".", "2.", ".99", "2.500", "2..5", "2.+5", "2,5")) is none
+  expect LiftAbove.read(each("+2", " 2", "2 ", "1e2", "1_0", "inf")) is none
+}
+
+fn expect_refused(options: Str, named: Str) {
+  outcome = run_command("in {options}")
+  expect outcome.exit_code == 2 and outcome.stdout == ""
+  expect outcome.stderr.lines()[0].contains(named)
+}
+
+test "a bad value for a shortlist is refused, by its option's name" with scenarios {
+  with_tool(() => {
+    expect_refused("--lift-above 0.99", "--lift-above")
+    for value in ["-1", "11", "1.5"] { expect_refused("--margin {value}", "--margin") }
+  })
+}
+
+test "--all is refused with any option of a shortlist, even at its default" with scenarios {
+  with_tool(() => {
+    for option in ["--lift-above 1", "--margin 0"] { expect_refused("--all {option}", "--all") }
+  })
+}
+
+test "a shortlist matches the model whatever the allowance" (seed: u64, extra_bytes: u16)
+    with scenarios {
+  var rng = random.new(seed), shortlist = model.Shortlist {}
+
+  // Baskets of just bread raise the other lifts, so that some pass even with a margin.
+  baskets = random_baskets(seed) + List.filled<List<Text>>(rng.below(200), ["ekmek"])
+  min_count = 1 + rng.below(3)
+  var command = "baskets -c {min_count} -m {1024 + Int(extra_bytes) % 8192}"
+  if rng.below(2) == 0 {
+    lift = 100 + 5 * rng.below(30)
+    shortlist.lift_in_hundredths = lift
+    command.add(" --lift-above {lift / 100}.{(lift % 100).zero_pad(2)}")
+  }
+
+  if rng.below(2) == 0 {
+    shortlist.margin = rng.below(3)
+    command.add(" --margin {shortlist.margin}")
+  }
+
+  with_tool(() => {
+    write_baskets(baskets)
+    expect run_command(command)
+      == CommandResult { stdout: model.expected_output(baskets, min_count, false, shortlist) }
+  })
+}

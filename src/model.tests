@@ -2,7 +2,14 @@
 
 data Line { product: Text, companion: Text, together: Int, lift: F64 }
 
-pub fn expected_output(baskets: [List<Text>], min_count: Int, all: Bool) -> Text {
+pub data Shortlist { lift_in_hundredths: Int = 100, margin: Int = 0 }
+
+pub fn expected_output(
+  baskets: [List<Text>],
+  min_count: Int,
+  all: Bool,
+  shortlist: Shortlist = Shortlist {},
+) -> Text {
   sets = baskets.filter(basket => not basket.is_empty()).map(basket => Set.of(basket))
   products = Set.of(baskets.flatten()).keys()
   var lines = List<Line>()
@@ -15,7 +22,12 @@ pub fn expected_output(baskets: [List<Text>], min_count: Int, all: Bool) -> Text
       // One division of small whole numbers is exact enough to keep every tie.
       with_companion = sets.count(set => set.has(companion))
       lift = F64(together * sets.size) / F64(with_product.size * with_companion)
-      if all or lift > 1.0 { lines.push(Line { product, companion, together, lift }) }
+
+      // There can only be a tie if the root is whole, and then all of this is exact.
+      lowered = F64(together) - F64(shortlist.margin) * F64(together).sqrt()
+      passes = lowered * F64(100 * sets.size)
+        > F64(shortlist.lift_in_hundredths * with_product.size * with_companion)
+      if all or passes { lines.push(Line { product, companion, together, lift }) }
     }
   }
 

@@ -2,7 +2,7 @@
 import ./catalog { ProductId }
 import ./counted { Counted }
 import ./first_pass { Product, Survey }
-import ./lift { Counts }
+import ./lift { Counts, Threshold }
 import ./line_text
 import ./ranking { Companion }
 
@@ -87,11 +87,17 @@ pub fn Round.jobs(self, survey: Survey, room: Size) -> List<Job> {
   jobs
 }
 
-// Returns the job's lines. They're just the suggestions, unless `all` is true.
-pub simd fn Round.text_of(self, job: Job, counted: Counted, survey: Survey, all: Bool) -> List<u8> {
+// Returns the job's lines. With no threshold, every frequent pair has its lines.
+pub simd fn Round.text_of(
+  self,
+  job: Job,
+  counted: Counted,
+  survey: Survey,
+  threshold: Threshold?,
+) -> List<u8> {
   // Nothing else is written.
   claim before write_lines(_, of, written, _, _) {
-    every companion in written { is_printed(of, companion, survey, all) }
+    every companion in written { is_printed(of, companion, survey, threshold) }
   }
 
   // Each is written once, with the highest lift first.
@@ -112,7 +118,7 @@ pub simd fn Round.text_of(self, job: Job, counted: Counted, survey: Survey, all:
     })
 
     product = survey.products[survey.frequent[place]]
-    choose(found, product, survey, all, edit companions)
+    choose(found, product, survey, threshold, edit companions)
     ranking.rank(companions, survey.frequent.size.bit_width(), edit order)
     write_lines(edit text, product, companions, order, survey)
   }
@@ -120,9 +126,23 @@ pub simd fn Round.text_of(self, job: Job, counted: Counted, survey: Survey, all:
   text
 }
 
-// The companion's share of the product's baskets has to be above its share of all baskets.
-spec fn is_printed(product: Product, companion: Companion, survey: Survey, all: Bool) -> Bool {
-  all or companion.together * survey.basket_count > companion.product.count * product.count
+// The companion's share of the product's baskets has to be above its share of all baskets, and by
+// as much as the threshold asks.
+spec fn is_printed(
+  product: Product,
+  companion: Companion,
+  survey: Survey,
+  threshold: Threshold?,
+) -> Bool {
+  least = threshold else return true
+  counts = Counts {
+    baskets: survey.basket_count,
+    product: product.count,
+    companion: companion.product.count,
+    together: companion.together,
+  }
+
+  counts.together * counts.baskets > counts.companion * counts.product and counts.is_above(least)
 }
 
 spec fn companion_of(listed: Listed, survey: Survey) -> Companion {
@@ -137,12 +157,12 @@ inline fn choose(
   found: [Listed],
   product: Product,
   survey: Survey,
-  all: Bool,
+  threshold: Threshold?,
   edit companions: List<Companion>,
 ) {
   claim companions == found
     .map(listed => companion_of(listed, survey))
-    .filter(companion => is_printed(product, companion, survey, all))
+    .filter(companion => is_printed(product, companion, survey, threshold))
 
   names = survey.catalog.all_names()
   companions.clear()
@@ -150,7 +170,9 @@ inline fn choose(
     companion = Companion { together: listed.together, product: survey.products[listed.product] }
     names.prefetch(companion.product.name_start)
     names.prefetch(companion.product.name_start + 31)
-    if all or counts_of(product, companion, survey).is_suggested() { companions.push(companion) }
+    counts = counts_of(product, companion, survey)
+    if threshold is some(least) and not counts.passes(least) { continue }
+    companions.push(companion)
   }
 }
 
