@@ -20,6 +20,7 @@ import ./lift { Hundredths, Margin, Threshold }
 import ./lines { BadLine, Lines, Separator }
 import ./report
 import ./sample { Sample }
+import ./shortlist { Limit, Rules }
 
 // Suggests products that are often bought together. FILE has a basket on each line.
 data Options {
@@ -27,19 +28,21 @@ data Options {
   min_count: MinCount = 10,  // how many baskets a pair has to be in
   memory: Memory = Memory { bytes: 512 << 20 },  // how much the pairs may take, such as 500K or 2G
   separator: Separator = :comma,  // what's between the products on a line
+  top: Limit?,  // print at most N companions for each product
   lift_above: LiftAbove?,  // suggest a companion only if its lift is above this (default: 1)
   margin: Margin?,  // for that, first lower its count by Z times its square root (default: 0)
   all: Bool,  // print every pair that reaches the minimum count, even if it's not a suggestion
   stats: Bool,  // say what each pass found, on standard error
 }
-  where not all or (lift_above is none and margin is none),
-    "--all can't be used with --lift-above or --margin"
+  where not all or (top is none and lift_above is none and margin is none),
+    "--all can't be used with --top, --lift-above or --margin"
 
 Options is cli.Cli {
   file as "FILE",
   min_count as "-c --min-count N",
   memory as "-m --memory SIZE",
   separator as "-s --separator",
+  top as "--top N",
   lift_above as "--lift-above X",
   margin as "--margin Z"
 }
@@ -94,6 +97,7 @@ fn run(options: Options) {
 
   claim before FirstPass.finish(_) { BasketFile.fail_if_changed returned _ }
 
+  rules = Rules { top: options.top }
   var file = BasketFile.open(options.file.path())
   sampled = take_sample(file, options)
   filter =
@@ -130,7 +134,7 @@ fn run(options: Options) {
       io.print_error("pass {pass_number}: {counted.summary(survey)}")
     }
 
-    print_companions(counted, survey, plan.spare_slots / budget.slots_per_line, options)
+    print_companions(counted, survey, plan.spare_slots / budget.slots_per_line, options, rules)
     (first, end) = (counted.end, exact_pass.next_end(survey, first, counted.end))
   }
 }
@@ -198,13 +202,13 @@ fn parse(text: [u8], options: Options, catalog: Catalog) -> Lines {
 }
 
 // One core prints a job's text while the others make the next jobs'.
-fn print_companions(counted: Counted, survey: Survey, room: Size, options: Options) {
+fn print_companions(counted: Counted, survey: Survey, room: Size, options: Options, rules: Rules) {
   report.each_round(counted, survey, room, round => {
     _ = cores.fold(
       round.jobs(survey, budget.room_for_job(options.memory.bytes, cores.count())),
       :in_order,
       0,
-      job => round.text_of(job, counted, survey, options.threshold()),
+      job => round.text_of(job, counted, survey, options.threshold(), rules),
       (edit _, take text) => print(text),
     )
   })

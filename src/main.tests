@@ -250,6 +250,26 @@ fn write_tea_shop() {
   write_file("baskets", with_tea + "çay\nşeker\nlimon\nlimon\n" + "ekmek\n".repeat(9))
 }
 
+test "--top prints each product's best companions" with scenarios {
+  with_tool(() => {
+    write_tea_shop()
+    expect run_command("baskets -c 2 --top 2") == printing([
+      "limon\tçay\t2\t1.25",
+      "poğaça\tsigara\t2\t10.00",
+      "poğaça\tçay\t2\t2.50",
+      "sigara\tpoğaça\t2\t10.00",
+      "sigara\tçay\t2\t2.50",
+      "simit\tşeker\t3\t5.00",
+      "simit\tçay\t3\t2.50",
+      "çay\tsimit\t3\t2.50",
+      "çay\tpoğaça\t2\t2.50",
+      "şeker\tsimit\t3\t5.00",
+      "şeker\tçay\t3\t1.88",
+    ])
+    expect run_command("baskets -c 2 --top 9223372036854775807") == run_command("baskets -c 2")
+  })
+}
+
 test "--lift-above leaves out a lift that only equals it" with scenarios {
   with_tool(() => {
     write_tea_shop()
@@ -292,12 +312,15 @@ test "a bad value for a shortlist is refused, by its option's name" with scenari
   with_tool(() => {
     expect_refused("--lift-above 0.99", "--lift-above")
     for value in ["-1", "11", "1.5"] { expect_refused("--margin {value}", "--margin") }
+    for value in ["-1", "0", "1.5"] { expect_refused("--top {value}", "--top") }
   })
 }
 
 test "--all is refused with any option of a shortlist, even at its default" with scenarios {
   with_tool(() => {
-    for option in ["--lift-above 1", "--margin 0"] { expect_refused("--all {option}", "--all") }
+    for option in ["--top 3", "--lift-above 1", "--margin 0"] {
+      expect_refused("--all {option}", "--all")
+    }
   })
 }
 
@@ -318,6 +341,12 @@ test "a shortlist matches the model whatever the allowance" (seed: u64, extra_by
   if rng.below(2) == 0 {
     shortlist.margin = rng.below(3)
     command.add(" --margin {shortlist.margin}")
+  }
+
+  if rng.below(2) == 0 {
+    top = 1 + rng.below(6)
+    shortlist.top = top
+    command.add(" --top {top}")
   }
 
   with_tool(() => {

@@ -2,7 +2,7 @@
 
 data Line { product: Text, companion: Text, together: Int, lift: F64 }
 
-pub data Shortlist { lift_in_hundredths: Int = 100, margin: Int = 0 }
+pub data Shortlist { lift_in_hundredths: Int = 100, margin: Int = 0, top: Int? = none }
 
 pub fn expected_output(
   baskets: [List<Text>],
@@ -33,7 +33,11 @@ pub fn expected_output(
 
   lines.sort_by(line => (line.product[..], -line.lift, -line.together, line.companion[..]))
   var output = "product\tcompanion\ttogether\tlift\n"
+  var shown = Map<Text, List<Text>>()
   for line in lines {
+    edit earlier = shown.get_or_insert(line.product, [])
+    if shortlist.top == earlier.size { continue }
+    earlier.push(line.companion)
     lift = (line.lift + 1e-9).to_fixed(2)  // A half is rounded up.
     output.add("{line.product}\t{line.companion}\t{line.together}\t{lift}\n")
   }

@@ -5,6 +5,7 @@ import ./first_pass { Product, Survey }
 import ./lift { Counts, Threshold }
 import ./line_text
 import ./ranking { Companion }
+import ./shortlist { Rules }
 
 pub const header = "product\tcompanion\ttogether\tlift\n"
 
@@ -87,24 +88,27 @@ pub fn Round.jobs(self, survey: Survey, room: Size) -> List<Job> {
   jobs
 }
 
-// Returns the job's lines. With no threshold, every frequent pair has its lines.
+// Returns the job's lines. With no threshold, any lift will do.
 pub simd fn Round.text_of(
   self,
   job: Job,
   counted: Counted,
   survey: Survey,
   threshold: Threshold?,
+  rules: Rules,
 ) -> List<u8> {
   // Nothing else is written.
   claim before write_lines(_, of, written, _, _) {
     every companion in written { is_printed(of, companion, survey, threshold) }
   }
 
-  // Each is written once, with the highest lift first.
+  // What's written is the shortlist of them all, each ranked once, with the highest lift first.
   claim before write_lines(_, _, written, positions, _) {
-    if every companion in written { companion.product.count > 0 } {
-      ranking.is_ranking(positions, written)
-    }
+    last Rules.pick(_, ranked) returned shown
+      and shown == positions
+      and if every companion in written { companion.product.count > 0 } {
+        ranking.is_ranking(ranked, written)
+      }
   }
 
   var text = List<u8>(), found = List<Listed>(), companions = List<Companion>(), order = List<u64>()
@@ -120,7 +124,7 @@ pub simd fn Round.text_of(
     product = survey.products[survey.frequent[place]]
     choose(found, product, survey, threshold, edit companions)
     ranking.rank(companions, survey.frequent.size.bit_width(), edit order)
-    write_lines(edit text, product, companions, order, survey)
+    write_lines(edit text, product, companions, rules.pick(order), survey)
   }
 
   text
