@@ -136,7 +136,7 @@ inline fn mixed(word: u64) -> u64 {
 
 // A tab in a name would shift the output's columns, and a quoted name from a CSV file would be cut
 // at its commas without anyone noticing.
-fn checked_name(name: [u8]) -> Str {
+pub fn checked_name(name: [u8]) -> Str {
   text = name.utf8() else fail BadName.not_utf8
   if text.chars.any(is_control) { fail BadName.control }
   if text.starts_with("\"") { fail BadName.quoted }

@@ -166,6 +166,15 @@ fn Lines.add_last_fields(edit self, text: [u8], from: Size, separator: u8, edit 
 
 // A field that has nothing but blanks and byte order marks is left out.
 inline fn Missed.add(edit self, field: u32, text: [u8], field_start: Size, field_end: Size) {
+  (start, end) = unpadded(text, field_start, field_end)
+  if start < end {
+    @fields.push(field)
+    @names.push(Span { start: u32(start), end: u32(end) })
+  }
+}
+
+// Returns where the field's name starts and ends.
+pub inline fn unpadded(text: [u8], field_start: Size, field_end: Size) -> (Size, Size) {
   var start = field_start, end = field_end
   loop {
     while start < end and is_blank(text[start]) { start += 1 }
@@ -179,10 +188,7 @@ inline fn Missed.add(edit self, field: u32, text: [u8], field_start: Size, field
     }
   }
 
-  if start < end {
-    @fields.push(field)
-    @names.push(Span { start: u32(start), end: u32(end) })
-  }
+  (start, end)
 }
 
 inline fn is_blank(byte: u8) -> Bool { byte is ' ' | '\t' | '\r' }

@@ -18,6 +18,7 @@ import ./first_pass { FirstPass, Parsed, Survey, bytes_for }
 import ./kept { Kept }
 import ./lift { Hundredths, Margin, Threshold }
 import ./lines { BadLine, Lines, Separator }
+import ./product_list { BadListLine, ProductList }
 import ./report
 import ./sample { Sample }
 import ./shortlist { Limit, Rules }
@@ -29,13 +30,14 @@ data Options {
   memory: Memory = Memory { bytes: 512 << 20 },  // how much the pairs may take, such as 500K or 2G
   separator: Separator = :comma,  // what's between the products on a line
   top: Limit?,  // print at most N companions for each product
-  lift_above: LiftAbove?,  // suggest a companion only if its lift is above this (default: 1)
-  margin: Margin?,  // for that, first lower its count by Z times its square root (default: 0)
+  lift_above: LiftAbove?,  // suggest a companion only if its lift is above this (1 by default)
+  margin: Margin?,  // for that, first lower its count by Z times its square root (0 by default)
+  products: cli.File?,  // suggest only these, one on each line, perhaps with its category
   all: Bool,  // print every pair that reaches the minimum count, even if it's not a suggestion
   stats: Bool,  // say what each pass found, on standard error
 }
-  where not all or (top is none and lift_above is none and margin is none),
-    "--all can't be used with --top, --lift-above or --margin"
+  where not all or (top is none and lift_above is none and margin is none and products is none),
+    "--all can't be used with --top, --lift-above, --margin or --products"
 
 Options is cli.Cli {
   file as "FILE",
@@ -44,7 +46,8 @@ Options is cli.Cli {
   separator as "-s --separator",
   top as "--top N",
   lift_above as "--lift-above X",
-  margin as "--margin Z"
+  margin as "--margin Z",
+  products as "--products LIST"
 }
 
 fn Options.threshold(self) -> Threshold? {
@@ -97,7 +100,11 @@ fn run(options: Options) {
 
   claim before FirstPass.finish(_) { BasketFile.fail_if_changed returned _ }
 
-  rules = Rules { top: options.top }
+  var rules = Rules { top: options.top }
+  if options.products is some(list) {
+    rules.products = ProductList.read(list.path(), options.separator.byte)
+  }
+
   var file = BasketFile.open(options.file.path())
   sampled = take_sample(file, options)
   filter =
@@ -228,6 +235,10 @@ fn main() -> u8 {
   run(options) catch e {
     return match e {
       BadLine(line) => report_error(1, "{name}:{line.number}: {line.problem.message}")
+      BadListLine(line) => {
+        list = options.products else panic("only --products names a list")
+        report_error(1, "{list.text()}:{line.number}: {line.problem.message()}")
+      }
       LongLine(_) => report_error(1, "{name}: a line is longer than 4 GB")
       NotRegular(_) =>
         report_error(2, "{name}: it's read more than once, so it has to be a file of known size")

@@ -293,6 +293,32 @@ test "--margin leaves out what may be luck, and prints the real counts" with sce
   })
 }
 
+test "a product that isn't in --products still counts and gets companions, but uses no place"
+    with scenarios {
+  with_tool(() => {
+    write_tea_shop()
+    write_file("stock", "şeker\nkahve\n")
+    expect run_command("baskets -c 2 --products stock --top 1")
+      == printing(["simit\tşeker\t3\t5.00", "çay\tşeker\t3\t1.88"])
+    expect run_command("baskets -c 2 --products stock --top 1 --margin 1 --stats").stderr
+      == run_command("baskets -c 2 --stats").stderr
+    write_file("stock", "")
+    expect run_command("baskets -c 2 --products stock") == printing([])
+  })
+}
+
+test "a list's first bad line is reported, before the baskets are opened" with scenarios {
+  with_tool(() => {
+    write_tea_shop()
+    write_file("stock", "simit,fırın\n\nçay,içecek\nsimit\nlimon,meyve,sebze\n")
+    for baskets in ["baskets", "missing"] {
+      expect run_command("{baskets} -c 2 --products stock")
+        == failing(1, "stock:4: the product's category isn't the same as on an earlier line")
+      expect run_command("{baskets} --products x") == failing(2, "x: no such file or folder")
+    }
+  })
+}
+
 test "a lift is written in digits, with one or two decimals if it has a point" {
   texts = ["1", "1.0", "1.01", "1.1", "002.50", "1000000", "1000000.00"]
   expect texts.map(text => LiftAbove.read(text)?.hundredths)
@@ -318,7 +344,7 @@ test "a bad value for a shortlist is refused, by its option's name" with scenari
 
 test "--all is refused with any option of a shortlist, even at its default" with scenarios {
   with_tool(() => {
-    for option in ["--top 3", "--lift-above 1", "--margin 0"] {
+    for option in ["--top 3", "--products in", "--lift-above 1", "--margin 0"] {
       expect_refused("--all {option}", "--all")
     }
   })
@@ -349,7 +375,20 @@ test "a shortlist matches the model whatever the allowance" (seed: u64, extra_by
     command.add(" --top {top}")
   }
 
+  var stock = Map<Text, Text>()
+  for n in 0..35 {
+    if rng.below(4) > 0 {
+      stock["ürün {n}"] = ["", "fırın", "Fırın", "ürün 0"][rng.below(4)]
+    }
+  }
+
+  if rng.below(3) > 0 {
+    shortlist.products = stock
+    command.add(" --products stock")
+  }
+
   with_tool(() => {
+    write_file("stock", stock.map((product, category) => "{product},{category}").join("\n"))
     write_baskets(baskets)
     expect run_command(command)
       == CommandResult { stdout: model.expected_output(baskets, min_count, false, shortlist) }

@@ -2,7 +2,12 @@
 
 data Line { product: Text, companion: Text, together: Int, lift: F64 }
 
-pub data Shortlist { lift_in_hundredths: Int = 100, margin: Int = 0, top: Int? = none }
+pub data Shortlist {
+  lift_in_hundredths: Int = 100,
+  margin: Int = 0,
+  top: Int? = none,
+  products: Map<Text, Text>? = none,  // Each one's category, which is empty if it has none.
+}
 
 pub fn expected_output(
   baskets: [List<Text>],
@@ -37,6 +42,7 @@ pub fn expected_output(
   for line in lines {
     edit earlier = shown.get_or_insert(line.product, [])
     if shortlist.top == earlier.size { continue }
+    if shortlist.products is some(listed) and not listed.has(line.companion) { continue }
     earlier.push(line.companion)
     lift = (line.lift + 1e-9).to_fixed(2)  // A half is rounded up.
     output.add("{line.product}\t{line.companion}\t{line.together}\t{lift}\n")

@@ -5,7 +5,7 @@ import ./first_pass { Product, Survey }
 import ./lift { Counts, Threshold }
 import ./line_text
 import ./ranking { Companion }
-import ./shortlist { Rules }
+import ./shortlist { Candidates, Rules }
 
 pub const header = "product\tcompanion\ttogether\tlift\n"
 
@@ -104,7 +104,8 @@ pub simd fn Round.text_of(
 
   // What's written is the shortlist of them all, each ranked once, with the highest lift first.
   claim before write_lines(_, _, written, positions, _) {
-    last Rules.pick(_, ranked) returned shown
+    last Rules.pick(_, ranked, candidates) returned shown
+      and candidates.companions == written
       and shown == positions
       and if every companion in written { companion.product.count > 0 } {
         ranking.is_ranking(ranked, written)
@@ -124,7 +125,8 @@ pub simd fn Round.text_of(
     product = survey.products[survey.frequent[place]]
     choose(found, product, survey, threshold, edit companions)
     ranking.rank(companions, survey.frequent.size.bit_width(), edit order)
-    write_lines(edit text, product, companions, rules.pick(order), survey)
+    shown = rules.pick(order, Candidates { companions, names: survey.catalog.all_names() })
+    write_lines(edit text, product, companions, shown, survey)
   }
 
   text

@@ -34,6 +34,13 @@ mkfifo pipe
 expect_exit 2 "$PROGRAM" pipe
 expect_text err 'has to be a file'
 
+# The list of products is read just once, so it may be a pipe.
+expect_exit 0 sh -c 'printf "çay\nsimit\n" | "$PROGRAM" in --min-count 2 --products /dev/stdin'
+diff expected out
+
+expect_exit 2 "$PROGRAM" in --products folder
+expect_text err "folder: it's a folder"
+
 # Its size is given as 0, although it has text.
 if [ -r /proc/version ]; then
   expect_exit 2 "$PROGRAM" /proc/version

@@ -1,0 +1,58 @@
+// The products that may be suggested. Each line of their file has one, and perhaps its category.
+import io
+import ./catalog { BadName, checked_name }
+import ./lines { unpadded }
+
+// Categories are numbered apart from products, so one may have a product's name.
+pub type CategoryId = Size
+
+pub data Listing { category: CategoryId? = none }
+
+// It's no part of the catalog, so it can't affect what the passes count.
+pub type ProductList {
+  pub readonly listings: Map<List<u8>, Listing> = Map(),  // By the product's name.
+  categories: Map<Text, CategoryId> = Map(),
+}
+
+pub type Problem = bad_name(BadName) | too_many_names | other_category
+
+pub fn Problem.message(self) -> Text {
+  match self {
+    :bad_name(problem) => problem.message
+    :too_many_names => "a line can only have a product and its category"
+    :other_category => "the product's category isn't the same as on an earlier line"
+  }
+}
+
+// The number counts from 1.
+pub data BadListLine { number: Int, problem: Problem }
+
+pub fn ProductList.new() -> ProductList { ProductList {} }
+
+pub fn ProductList.read(path: Path, separator: u8) -> ProductList {
+  var list = ProductList.new(), number = 0
+  io.reader(path).each_line(line => {
+    number += 1
+    list.add_line(line, separator) catch problem { fail BadListLine { number, problem } }
+  })
+
+  list
+}
+
+pub fn ProductList.add_line(edit self, line: [u8], separator: u8) {
+  var names = List<Text>()
+  for field in line.split(separator) {
+    (start, end) = unpadded(field, 0, field.size)
+    if start == end { continue }
+    if names.size == 2 { fail Problem.too_many_names }
+    names.push(checked_name(field[start..end]) catch problem { fail Problem.bad_name(problem) })
+  }
+
+  product = names.first() else return
+  var listing = Listing {}
+  if names.get(1) is some(category) {
+    listing.category = @categories.get_or_insert(category, @categories.size)
+  }
+
+  if @listings.get_or_insert(product.bytes, listing) != listing { fail Problem.other_category }
+}
