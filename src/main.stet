@@ -33,11 +33,18 @@ data Options {
   lift_above: LiftAbove?,  // suggest a companion only if its lift is above this (1 by default)
   margin: Margin?,  // for that, first lower its count by Z times its square root (0 by default)
   products: cli.File?,  // suggest only these, one on each line, perhaps with its category
+  per_category: Limit?,  // print at most K companions of any one category for each product
   all: Bool,  // print every pair that reaches the minimum count, even if it's not a suggestion
   stats: Bool,  // say what each pass found, on standard error
 }
-  where not all or (top is none and lift_above is none and margin is none and products is none),
-    "--all can't be used with --top, --lift-above, --margin or --products"
+  where not all
+      or (top is none
+        and lift_above is none
+        and margin is none
+        and products is none
+        and per_category is none),
+    "--all can't be used with --top, --lift-above, --margin, --products or --per-category",
+    per_category is none or products is not none, "--per-category needs --products"
 
 Options is cli.Cli {
   file as "FILE",
@@ -47,7 +54,8 @@ Options is cli.Cli {
   top as "--top N",
   lift_above as "--lift-above X",
   margin as "--margin Z",
-  products as "--products LIST"
+  products as "--products LIST",
+  per_category as "--per-category K"
 }
 
 fn Options.threshold(self) -> Threshold? {
@@ -100,7 +108,7 @@ fn run(options: Options) {
 
   claim before FirstPass.finish(_) { BasketFile.fail_if_changed returned _ }
 
-  var rules = Rules { top: options.top }
+  var rules = Rules { top: options.top, per_category: options.per_category }
   if options.products is some(list) {
     rules.products = ProductList.read(list.path(), options.separator.byte)
   }

@@ -307,6 +307,49 @@ test "a product that isn't in --products still counts and gets companions, but u
   })
 }
 
+test "a full category leaves its places to the next companions" with scenarios {
+  with_tool(() => {
+    write_tea_shop()
+    bakery = "\u{feff}simit,fırın\r\n poğaça , fırın\r\n\r\n"
+    write_file("stock", bakery + "şeker\r\nlimon,\r\nçay,çay\r\nkahve,çay\r\nsimit,fırın")
+    expect run_command("baskets -c 2 --products stock --per-category 1 --top 3") == printing([
+      "limon\tçay\t2\t1.25",
+      "poğaça\tçay\t2\t2.50",
+      "sigara\tpoğaça\t2\t10.00",
+      "sigara\tçay\t2\t2.50",
+      "simit\tşeker\t3\t5.00",
+      "simit\tçay\t3\t2.50",
+      "çay\tsimit\t3\t2.50",
+      "çay\tşeker\t3\t1.88",
+      "çay\tlimon\t2\t1.25",
+      "şeker\tsimit\t3\t5.00",
+      "şeker\tçay\t3\t1.88",
+    ])
+  })
+}
+
+// Açma has tea's highest lift, but fails the margin.
+test "neither the product nor a companion that fails the lift uses a category's place"
+    with scenarios {
+  with_tool(() => {
+    with_tea =
+      "çay;açma\n".repeat(2) + "çay;simit\n".repeat(9) + "çay;poğaça;şeker 0,5 kg\n".repeat(9)
+    alone = "simit\n" + "poğaça\n".repeat(3) + "şeker 0,5 kg\n".repeat(6) + "ekmek\n".repeat(30)
+    write_file("baskets", with_tea + alone)
+    breakfast = "açma;kahvaltı\nsimit;kahvaltı\npoğaça;kahvaltı\nçay;kahvaltı\n"
+    write_file("stock", breakfast + "şeker 0,5 kg;şeker\n")
+    options = "--margin 1 --products stock --per-category 1 --top 2"
+    expect run_command("baskets -c 2 -s semicolon -m 1K {options}") == printing([
+      "poğaça\tşeker 0,5 kg\t9\t3.00",
+      "poğaça\tçay\t9\t2.25",
+      "simit\tçay\t9\t2.70",
+      "çay\tsimit\t9\t2.70",
+      "çay\tşeker 0,5 kg\t9\t1.80",
+      "şeker 0,5 kg\tpoğaça\t9\t3.00",
+    ])
+  })
+}
+
 test "a list's first bad line is reported, before the baskets are opened" with scenarios {
   with_tool(() => {
     write_tea_shop()
@@ -339,12 +382,14 @@ test "a bad value for a shortlist is refused, by its option's name" with scenari
     expect_refused("--lift-above 0.99", "--lift-above")
     for value in ["-1", "11", "1.5"] { expect_refused("--margin {value}", "--margin") }
     for value in ["-1", "0", "1.5"] { expect_refused("--top {value}", "--top") }
+    expect_refused("--products in --per-category 0", "--per-category")
+    expect_refused("--per-category 1", "--per-category needs --products")
   })
 }
 
 test "--all is refused with any option of a shortlist, even at its default" with scenarios {
   with_tool(() => {
-    for option in ["--top 3", "--products in", "--lift-above 1", "--margin 0"] {
+    for option in ["--top 3", "--per-category 1", "--products in", "--lift-above 1", "--margin 0"] {
       expect_refused("--all {option}", "--all")
     }
   })
@@ -385,6 +430,11 @@ test "a shortlist matches the model whatever the allowance" (seed: u64, extra_by
   if rng.below(3) > 0 {
     shortlist.products = stock
     command.add(" --products stock")
+    if rng.below(3) > 0 {
+      places = 1 + rng.below(3)
+      shortlist.per_category = places
+      command.add(" --per-category {places}")
+    }
   }
 
   with_tool(() => {

@@ -7,6 +7,7 @@ pub data Shortlist {
   margin: Int = 0,
   top: Int? = none,
   products: Map<Text, Text>? = none,  // Each one's category, which is empty if it has none.
+  per_category: Int? = none,
 }
 
 pub fn expected_output(
@@ -42,7 +43,12 @@ pub fn expected_output(
   for line in lines {
     edit earlier = shown.get_or_insert(line.product, [])
     if shortlist.top == earlier.size { continue }
-    if shortlist.products is some(listed) and not listed.has(line.companion) { continue }
+    if shortlist.products is some(listed) {
+      category = listed.get(line.companion) else continue
+      alike = earlier.count(other => listed[other] == category)
+      if category != "" and shortlist.per_category == alike { continue }
+    }
+
     earlier.push(line.companion)
     lift = (line.lift + 1e-9).to_fixed(2)  // A half is rounded up.
     output.add("{line.product}\t{line.companion}\t{line.together}\t{lift}\n")

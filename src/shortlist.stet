@@ -1,11 +1,11 @@
 // Cuts one product's ranked companions down to those that the app can show.
-import ./product_list { Listing, ProductList }
+import ./product_list { CategoryId, Listing, ProductList }
 import ./ranking { Companion }
 
 pub type Limit = Int where it >= 1, "has to be at least 1"
 
 // Each rule that's none bars nothing.
-pub data Rules { top: Limit? = none, products: ProductList? = none }
+pub data Rules { top: Limit? = none, products: ProductList? = none, per_category: Limit? = none }
 
 // One product's companions, and the text that their names are in.
 pub data Candidates { companions: [Companion], names: [u8] }
@@ -14,10 +14,16 @@ pub data Candidates { companions: [Companion], names: [u8] }
 pub fn Rules.pick(self, order: [u64], candidates: Candidates) -> List<u64> {
   claim result == @shortlist(order, candidates)
 
-  var shown = List<u64>()
+  var shown = List<u64>(), places_used = Map<CategoryId, Int>()
   for position in order {
     if @top == shown.size { break }
-    if @look_up(position, candidates) is not none { shown.push(position) }
+    listing = @look_up(position, candidates) else continue
+    if @per_category is some(places) and listing.category is some(category) {
+      if places_used.get(category) == places { continue }
+      places_used.increment(category)
+    }
+
+    shown.push(position)
   }
 
   shown
@@ -40,7 +46,14 @@ pub spec fn Rules.shortlist(self, order: [u64], candidates: Candidates) -> [u64]
 
 spec fn Rules.may_follow(self, shown: [u64], position: u64, candidates: Candidates) -> Bool {
   if @top is some(top) and shown.size >= top { return false }
-  @listing(position, candidates) is not none
+  listing = @listing(position, candidates) else return false
+  category = listing.category else return true
+  places = @per_category else return true
+  @count_in(category, shown, candidates) < places
+}
+
+spec fn Rules.count_in(self, category: CategoryId, shown: [u64], candidates: Candidates) -> Int {
+  shown.count(position => @listing(position, candidates) == Listing { category })
 }
 
 spec fn Rules.listing(self, position: u64, candidates: Candidates) -> Listing? {
