@@ -22,7 +22,8 @@ awk 'BEGIN {
 }' > baskets
 
 # Lists each pair that is in three baskets or more, in both directions and in order. The first
-# column is 1 for a suggestion, and the second is its share of the baskets of the companion.
+# column is 1 for a suggestion, and the second is its share of the baskets of the companion. The
+# last is the lift that's left after a margin of 1.
 awk -F, '{
   split("", seen)
   size = 0
@@ -38,8 +39,8 @@ awk -F, '{
 function report(a, b, both,    chance, lift) {
   chance = count[a] * count[b]
   lift = int((200 * both * NR + chance) / (2 * chance))
-  printf "%d\t%.17f\t%s\t%s\t%d\t%d.%02d\n", (both * NR > chance), both / count[b], a, b, both,
-    int(lift / 100), lift % 100
+  printf "%d\t%.17f\t%s\t%s\t%d\t%d.%02d\t%.17f\n", (both * NR > chance), both / count[b], a, b,
+    both, int(lift / 100), lift % 100, (both - sqrt(both)) * NR / chance
 }
 END {
   for (pair in together) if (together[pair] >= 3) {
@@ -52,7 +53,7 @@ END {
 # check MIN_COUNT LEAST_FLAG [OPTIONS]
 check() {
   min_count=$1
-  awk -F "$tab" -v least="$1" -v flag="$2" '$5 >= least && $1 >= flag' pairs | cut -f3- > expected
+  awk -F "$tab" -v least="$1" -v flag="$2" '$5 >= least && $1 >= flag' pairs | cut -f3-6 > expected
   [ -s expected ]
   shift 2
   "$PROGRAM" baskets --min-count "$min_count" --stats "$@" > out 2> stats
@@ -68,4 +69,19 @@ check 3 0 --all --memory 1M
 # counts have counters of each width.
 for memory in 512M 6M 4M 3M 2M 300K; do
   for min_count in 10 20 300; do check "$min_count" 1 --memory "$memory"; done
+done
+
+# A fifth of the products are out of stock, and some of the rest have no category.
+cut -f3 pairs | uniq | awk 'NR % 5 { print $0 "," (NR % 7 ? "reyon " NR % 7 : "") }' > stock
+awk -F "[,$tab]" '
+  NR == FNR { category[$1] = $2; next }
+  $7 <= 1.25 || !($4 in category) || shown[$3] == 8 { next }
+  category[$4] != "" && used[$3, category[$4]] == 2 { next }
+  { shown[$3]++; used[$3, category[$4]]++; print }
+' stock pairs | cut -f3-6 > expected
+[ "$(wc -l < expected)" -gt 1000 ]
+for memory in 512M 1M; do
+  "$PROGRAM" baskets --min-count 3 --memory "$memory" --top 8 --lift-above 1.25 --margin 1 \
+    --products stock --per-category 2 > out
+  tail -n +2 out | cmp - expected
 done
