@@ -33,8 +33,33 @@ pub spec fn Counts.is_above(self, threshold: Threshold) -> Bool {
   excess > 0 and excess * excess > luck * luck * @together
 }
 
+// Where the root is whole, that can be checked against the rule itself.
+pub proof fn squaring_keeps_the_rule(counts: Counts, threshold: Threshold, root: Size) {
+  require root * root == counts.together
+
+  spec lowered = counts.together - threshold.margin * root
+  spec needed = threshold.hundredths * counts.product * counts.companion
+  claim counts.is_above(threshold) == (100 * lowered * counts.baskets > needed)
+
+  spec luck = 100 * threshold.margin * counts.baskets
+  prove (luck * root) * (luck * root) == luck * luck * counts.together
+  squares_keep_their_order(100 * counts.together * counts.baskets - needed, luck * root)
+}
+
+proof fn squares_keep_their_order(a: Int, b: Int) {
+  require b >= 0
+  claim (a > b) == (a > 0 and a * a > b * b)
+}
+
 pub inline fn Counts.passes(self, threshold: Threshold) -> Bool {
   claim result == @is_above(threshold)
+
+  // No threshold adds a suggestion, or passes a count that its margin takes to zero or below.
+  claim if result {
+    @is_suggested() and @together > threshold.margin * threshold.margin
+  }
+
+  claim if threshold == Threshold {} { result == @is_suggested() }
 
   if threshold == Threshold {} { return @is_suggested() }
 

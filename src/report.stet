@@ -104,8 +104,10 @@ pub simd fn Round.text_of(
 
   // What's written is the shortlist of them all, each ranked once, with the highest lift first.
   claim before write_lines(_, _, written, positions, _) {
-    last Rules.pick(_, ranked, candidates) returned shown
+    last Rules.pick(used, ranked, candidates) returned shown
+      and identical(used, rules)
       and candidates.companions == written
+      and candidates.names == survey.catalog.all_names()
       and shown == positions
       and if every companion in written { companion.product.count > 0 } {
         ranking.is_ranking(ranked, written)

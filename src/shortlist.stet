@@ -15,11 +15,22 @@ pub fn Rules.pick(self, order: [u64], candidates: Candidates) -> List<u64> {
   claim result == @shortlist(order, candidates)
 
   var shown = List<u64>(), places_used = Map<CategoryId, Int>()
-  for position in order {
-    if @top == shown.size { break }
+  for at, position in order {
+    invariant shown == @shortlist(order[..at], candidates)
+    invariant if @per_category is not none {
+      every category: CategoryId {
+        (places_used.get(category) else 0) == @count_in(category, shown, candidates)
+      }
+    }
+
+    if @top is some(top) and shown.size >= top {
+      proof a_full_shortlist_stays_as_it_is(self, order, at, candidates)
+      break
+    }
+
     listing = @look_up(position, candidates) else continue
     if @per_category is some(places) and listing.category is some(category) {
-      if places_used.get(category) == places { continue }
+      if (places_used.get(category) else 0) >= places { continue }
       places_used.increment(category)
     }
 
@@ -62,4 +73,68 @@ spec fn Rules.listing(self, position: u64, candidates: Candidates) -> Listing? {
   list.listings.get(
     try candidates.names.slice(product.name_start, product.name_start + product.name_size)
   )
+}
+
+proof fn a_full_shortlist_stays_as_it_is(
+  rules: Rules,
+  order: [u64],
+  at: Int,
+  candidates: Candidates,
+) {
+  require 0 <= at <= order.size
+  require rules.top is some(top) and rules.shortlist(order[..at], candidates).size >= top
+  claim rules.shortlist(order, candidates) == rules.shortlist(order[..at], candidates)
+
+  if at < order.size {
+    a_full_shortlist_stays_as_it_is(rules, order[..order.size - 1], at, candidates)
+  }
+}
+
+pub proof fn nothing_barred_is_shown(rules: Rules, order: [u64], candidates: Candidates) {
+  spec shown = rules.shortlist(order, candidates)
+  claim if rules.top is some(top) { shown.size <= top }
+  claim every position in shown { rules.listing(position, candidates) is not none }
+  claim if rules.per_category is some(places) {
+    every category: CategoryId { rules.count_in(category, shown, candidates) <= places }
+  }
+
+  if order.size > 0 {
+    nothing_barred_is_shown(rules, order[..order.size - 1], candidates)
+  }
+}
+
+// Only better companions that are really shown can keep one out.
+pub proof fn nothing_allowed_is_left_out(
+  rules: Rules,
+  order: [u64],
+  at: Int,
+  candidates: Candidates,
+) {
+  require 0 <= at < order.size
+
+  spec shown = rules.shortlist(order, candidates)
+  spec better = rules.shortlist(order[..at], candidates)
+  claim better.size <= shown.size and shown[..better.size] == better
+  claim if rules.may_follow(better, order[at], candidates) { shown.get(better.size) == order[at] }
+
+  if at < order.size - 1 {
+    nothing_allowed_is_left_out(rules, order[..order.size - 1], at, candidates)
+  }
+}
+
+pub proof fn a_shortlist_keeps_the_full_order(rules: Rules, order: [u64], candidates: Candidates) {
+  spec shown = rules.shortlist(order, candidates)
+  claim is_subsequence(shown, order)
+  claim if rules.top is none and rules.products is none { shown == order }
+
+  if order.size > 0 {
+    a_shortlist_keeps_the_full_order(rules, order[..order.size - 1], candidates)
+  }
+}
+
+spec fn is_subsequence(part: [u64], whole: [u64]) -> Bool {
+  last = whole.last() else return part.size == 0
+  rest = whole[..whole.size - 1]
+  is_subsequence(part, rest)
+    or (part.last() == last and is_subsequence(part[..part.size - 1], rest))
 }
