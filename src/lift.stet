@@ -42,7 +42,6 @@ pub proof fn squaring_keeps_the_rule(counts: Counts, threshold: Threshold, root:
   claim counts.is_above(threshold) == (100 * lowered * counts.baskets > needed)
 
   spec luck = 100 * threshold.margin * counts.baskets
-  prove (luck * root) * (luck * root) == luck * luck * counts.together
   squares_keep_their_order(100 * counts.together * counts.baskets - needed, luck * root)
 }
 
