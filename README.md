@@ -26,11 +26,31 @@ companions are printed with the highest lift first.
 | `-c`, `--min-count N` | How many baskets a pair has to be in | 10 |
 | `-m`, `--memory SIZE` | How much memory the pairs may take | 512M |
 | `-s`, `--separator NAME` | `comma`, `semicolon`, `tab` or `space` | `comma` |
-| `--all` | Print every pair that reaches the minimum count, whatever its lift | |
+| `--top N` | Print at most N companions for each product | no limit |
+| `--lift-above X` | Suggest a companion only if its exact lift is above X, which is from 1 to 1000000, with at most two decimals | 1 |
+| `--margin Z` | For that comparison alone, lower `together` by Z times its square root. Z is a whole number from 0 to 10 | 0 |
+| `--products LIST` | Suggest only the products that the file LIST names | |
+| `--per-category K` | Print at most K companions of any one category for each product. It needs `--products` | no limit |
+| `--all` | Print every pair that reaches the minimum count, whatever its lift. It can't be used with the five options above | |
 | `--stats` | Say what each pass found, on standard error | |
 
 It exits with 1 for a bad line, 2 for a bad option or a file that's unreadable or has changed, and 3
 if the output can't be written. NOTES.md has the finer rules.
+
+## A shortlist for the app
+
+    tmp/bought-together tmp/baskets --top 5 --lift-above 2 --margin 3 --products stock --per-category 2
+
+This goes down each product's companions in the usual order. It skips any that fails the lift, isn't
+in LIST or whose category is full, and stops once N are printed. So A may be suggested for B without
+B being suggested for A. The margin allows for luck in small counts: with a margin of 3, a count of
+100 is taken as 70, and one of 9 or less never passes. The printed counts and lifts stay the same.
+
+LIST has a product on each line, optionally followed by its category, as in `simit,fırın`. It has
+the baskets' separator and their rules for names. A line is refused if it has more than two names,
+or gives a product another category than an earlier line did (having none counts as another).
+Companions with no category aren't limited by K. A product that isn't in LIST still counts in the
+baskets, and still gets companions of its own.
 
 ## Speed
 These are from four cores with AVX-512, on made-up baskets of about 12 products out of 50,000, with
@@ -49,6 +69,9 @@ repeat them. If there are many passes, raise the allowance or the minimum count.
 The list of products, the buffers and the allocator's slack come on top of the allowance. With
 50,000 products that's 25M to 70M, and with 1,000 it's 20M to 35M. Each core has buffers of its
 own. Each distinct name takes about 90 bytes, so cut out any column of order numbers first.
+
+A shortlist takes about as long as the full list, and as many passes, since every frequent pair is
+still counted. LIST comes on top of the allowance too: about 7M for 45,000 products.
 
 ## How it works
 A small sample of the file first numbers the products by popularity. That only shapes the hash, and
@@ -82,11 +105,18 @@ spec's rules are proved of the passes, and tested of the whole command.
   however far it carries (`every_survivor_has_its_exact_count`).
 - **Each pass counts as many blocks as the file has** (main, batches). A kept batch's size is
   checked each time that one is used.
-- **Just the companions that beat their popularity are suggested,** of those that were read out,
-  with no rounding. A product that's in every basket never is (report, lift).
+- **Just the companions whose lift is above X, after the margin, are ranked,** of those that were
+  read out, with no rounding. By default that's those that beat their popularity, and only `--all`
+  adds any others. A product that's in every basket never passes, and nor does a count that the
+  margin takes to zero or below. The rule is stated with both sides squared. That's proved to be
+  the same wherever the square root is whole, and tested for other counts (report, lift).
 - **Companions are ranked by their exact lift,** with none lost or repeated, and that's the order that
-  the writer of lines is given. A lift is rounded to the nearest hundredth, with a half going up
+  a shortlist is picked in. A lift is rounded to the nearest hundredth, with a half going up
   (ranking, report, lift).
+- **A shortlist is exactly the first of the ranked companions that are allowed,** by LIST as it was
+  read. It has at most N, at most K of a category, and none that LIST lacks. Only better companions
+  that are shown can use up a place. It keeps their order, is all of them if there's no N or LIST,
+  and is what the writer of lines is given (shortlist, report).
 - **Each pass's share of the allowance fits it.** In the first, that's the counters, their bits and
   the kept baskets. In a later one, it's the bits, the rows and strips, the kept baskets and the
   sizes that are planned for the tables and the waiting lines. If the bits leave too little for one
@@ -97,6 +127,7 @@ spec's rules are proved of the passes, and tested of the whole command.
 
 **Only tested:**
 - Reading the file, splitting its lines and looking up names.
+- Reading the options and LIST, and that the allowance never changes a shortlist.
 - That every pass gets the same baskets, that a changed file is noticed, and that the passes' ranges
   cover all the frequent products.
 - Reading each product's counts back out of the strips, rows and tables.
