@@ -1,7 +1,8 @@
 # Notes
 
 ## Open questions
-None.
+- Should the offer be shown where its lift is 1 or less? Its ticket frees it from `--lift-above` and
+  `--margin`, but doesn't name rules 4 and 8, and SPEC.md rules out such a suggestion. So it isn't.
 
 ## Rules that must always hold
 1. No pair that's in at least the minimum number of baskets is missed.
@@ -14,12 +15,16 @@ None.
 6. A file that isn't valid text, or that changes between passes, gives an error and never wrong
    counts.
 7. A shortlist is exactly the first companions that its options allow: none that's barred is shown,
-   and no better one that's allowed is left out. A skipped companion uses no place.
+   and no better one that's allowed is left out. A skipped companion uses no place. The offer comes
+   on top of those, and uses no place either, among the N or in its category.
 8. Every line of a shortlist is a line of the full list, in the same order, and the allowance never
-   changes it.
+   changes it, or where the offer is shown.
 9. No rounding decides whether a companion passes `--lift-above` and `--margin`, however many
    baskets there are.
 10. A run with none of the shortlist's options prints the full list, and isn't slowed by them.
+11. The offer keeps every line that it has as a companion in the full list, whatever `--lift-above`,
+    `--margin`, `--top` and `--per-category` say. But with `--products`, it has to be in LIST.
+12. The offer never costs another companion its line.
 
 ## Other rules
 - Every frequent pair is found, but only the suggestions are printed unless `--all` is given.
@@ -58,3 +63,7 @@ None.
 - LIST may be a pipe. If both it and the baskets are at fault, the error is about LIST.
 - `--all` is refused even with an option that's given its default, as in `--margin 0`.
 - `--top` and `--per-category` take any whole number that `--min-count` does, up to 2^63 - 1.
+- The offer's NAME isn't trimmed, split or checked as a basket's names are. So one with a space
+  around it, or that isn't UTF-8, is just a name that nobody bought.
+- A NAME that looks like an option has to be joined on, as in `--offer=-x`, so that a forgotten one
+  is noticed. A second `--offer` is refused.
