@@ -66,4 +66,4 @@
 - The offer's NAME isn't trimmed, split or checked as a basket's names are. So one with a space
   around it, or that isn't UTF-8, is just a name that nobody bought.
 - A NAME that looks like an option has to be joined on, as in `--offer=-x`, so that a forgotten one
-  is noticed. A second `--offer` is refused.
+  is noticed. A second `--offer` replaces the first, as with any option.

@@ -34,6 +34,7 @@ data Options {
   margin: Margin?,  // for that, first lower its count by Z times its square root (0 by default)
   products: cli.File?,  // suggest only these, one on each line, perhaps with its category
   per_category: Limit?,  // print at most K companions of any one category for each product
+  offer: OfferName?,  // keep this product on every shortlist that it's suggested for
   all: Bool,  // print every pair that reaches the minimum count, even if it's not a suggestion
   stats: Bool,  // say what each pass found, on standard error
 }
@@ -42,8 +43,9 @@ data Options {
         and lift_above is none
         and margin is none
         and products is none
-        and per_category is none),
-    "--all can't be used with --top, --lift-above, --margin, --products or --per-category",
+        and per_category is none
+        and offer is none),
+    "--all can't be used with --top, --lift-above, --margin, --products, --per-category or --offer",
     per_category is none or products is not none, "--per-category needs --products"
 
 Options is cli.Cli {
@@ -55,7 +57,8 @@ Options is cli.Cli {
   lift_above as "--lift-above X",
   margin as "--margin Z",
   products as "--products LIST",
-  per_category as "--per-category K"
+  per_category as "--per-category K",
+  offer as "--offer NAME"
 }
 
 fn Options.threshold(self) -> Threshold? {
@@ -64,6 +67,7 @@ fn Options.threshold(self) -> Threshold? {
 }
 
 type MinCount = Int where it >= 1, "has to be at least 1"
+type OfferName = Text where not it.is_empty(), "can't be empty"
 type Memory { bytes: Allowance }
 
 Memory is Shown {
@@ -109,6 +113,7 @@ fn run(options: Options) {
   claim before FirstPass.finish(_) { BasketFile.fail_if_changed returned _ }
 
   var rules = Rules { top: options.top, per_category: options.per_category }
+  if options.offer is some(name) { rules.offer = system.raw_name_bytes(name) }
   if options.products is some(list) {
     rules.products = ProductList.read(list.path(), options.separator.byte)
   }

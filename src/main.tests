@@ -395,6 +395,107 @@ test "--all is refused with any option of a shortlist, even at its default" with
   })
 }
 
+test "--top never cuts the offer, however far down it comes" with scenarios {
+  with_tool(() => {
+    write_tea_shop()
+    expect run_command("baskets -c 2 --top 1 --offer limon") == printing([
+      "limon\tçay\t2\t1.25",
+      "poğaça\tsigara\t2\t10.00",
+      "sigara\tpoğaça\t2\t10.00",
+      "simit\tşeker\t3\t5.00",
+      "çay\tsimit\t3\t2.50",
+      "çay\tlimon\t2\t1.25",
+      "şeker\tsimit\t3\t5.00",
+    ])
+    expect run_command("baskets -c 2 --top 1 --offer limon --stats").stderr
+      == run_command("baskets -c 2 --stats").stderr
+  })
+}
+
+test "the offer uses no place, among the top or in its category" with scenarios {
+  with_tool(() => {
+    write_tea_shop()
+    write_file("stock", "simit,fırın\npoğaça,fırın\nçay,içecek\nşeker\n")
+    options = "--top 1 --per-category 1 --offer simit --products stock"
+    expect run_command("baskets -c 2 {options}") == printing([
+      "limon\tçay\t2\t1.25",
+      "poğaça\tçay\t2\t2.50",
+      "sigara\tpoğaça\t2\t10.00",
+      "simit\tşeker\t3\t5.00",
+      "çay\tsimit\t3\t2.50",
+      "çay\tpoğaça\t2\t2.50",
+      "şeker\tsimit\t3\t5.00",
+      "şeker\tçay\t3\t1.88",
+    ])
+  })
+}
+
+test "a full category never cuts the offer" with scenarios {
+  with_tool(() => {
+    write_tea_shop()
+    write_file("stock", "simit,fırın\npoğaça,fırın\nçay,içecek\nşeker\nlimon\n")
+    options = "--top 2 --per-category 1 --offer poğaça --products stock"
+    expect run_command("baskets -c 2 {options}") == printing([
+      "limon\tçay\t2\t1.25",
+      "poğaça\tçay\t2\t2.50",
+      "sigara\tpoğaça\t2\t10.00",
+      "sigara\tçay\t2\t2.50",
+      "simit\tşeker\t3\t5.00",
+      "simit\tçay\t3\t2.50",
+      "çay\tsimit\t3\t2.50",
+      "çay\tpoğaça\t2\t2.50",
+      "çay\tşeker\t3\t1.88",
+      "şeker\tsimit\t3\t5.00",
+      "şeker\tçay\t3\t1.88",
+    ])
+  })
+}
+
+test "an offer that isn't in --products has sold out" with scenarios {
+  with_tool(() => {
+    write_tea_shop()
+    write_file("stock", "simit\nçay\n")
+    options = "--top 1 --offer limon --products stock"
+    expect run_command("baskets -c 2 {options}") == printing([
+      "limon\tçay\t2\t1.25",
+      "poğaça\tçay\t2\t2.50",
+      "sigara\tçay\t2\t2.50",
+      "simit\tçay\t3\t2.50",
+      "çay\tsimit\t3\t2.50",
+      "şeker\tsimit\t3\t5.00",
+    ])
+  })
+}
+
+test "the offer's name is compared just as it's given" with scenarios {
+  with_tool(() => {
+    write_tea_shop()
+    for name in ["Limon", " limon", "limon ", " ", "limo", "limonata", "limon,şeker", "\"limon\""] {
+      expect run_command("baskets -c 2 --top 1 --offer '{name}'")
+        == run_command("baskets -c 2 --top 1")
+    }
+
+    write_file("baskets", "a,-x,-y\nb\n")
+    expect run_command("baskets -c 1 --top 1 --offer=-y").stdout.contains("a\t-y\t1\t2.00\n")
+  })
+}
+
+test "a second --offer replaces the first" with scenarios {
+  with_tool(() => {
+    write_tea_shop()
+    expect run_command("baskets -c 2 --top 1 --offer limon --offer simit")
+      == run_command("baskets -c 2 --top 1 --offer simit")
+  })
+}
+
+test "--offer is refused without a name, or with --all" with scenarios {
+  with_tool(() => {
+    expect_refused("--top 1 --offer ''", "--offer")
+    expect_refused("--offer --stats", "--offer")
+    expect_refused("--all --offer limon", "--offer")
+  })
+}
+
 test "a shortlist matches the model whatever the allowance" (seed: u64, extra_bytes: u16)
     with scenarios {
   var rng = random.new(seed), shortlist = model.Shortlist {}
@@ -437,10 +538,19 @@ test "a shortlist matches the model whatever the allowance" (seed: u64, extra_by
     }
   }
 
+  offer = "ürün {rng.below(1 + rng.below(35))}"
+  with_offer = model.Shortlist { ..shortlist, offer }
   with_tool(() => {
     write_file("stock", stock.map((product, category) => "{product},{category}").join("\n"))
     write_baskets(baskets)
-    expect run_command(command)
+    plain = run_command(command)
+    expect plain
       == CommandResult { stdout: model.expected_output(baskets, min_count, false, shortlist) }
+    offered = run_command("{command} --offer '{offer}'")
+    expect offered
+      == CommandResult { stdout: model.expected_output(baskets, min_count, false, with_offer) }
+
+    // The offer costs no other companion its line.
+    expect Set.of(offered.stdout.lines()).has_all(Set.of(plain.stdout.lines()))
   })
 }

@@ -8,6 +8,7 @@ pub data Shortlist {
   top: Int? = none,
   products: Map<Text, Text>? = none,  // Each one's category, which is empty if it has none.
   per_category: Int? = none,
+  offer: Text? = none,
 }
 
 pub fn expected_output(
@@ -42,14 +43,15 @@ pub fn expected_output(
   var shown = Map<Text, List<Text>>()
   for line in lines {
     edit earlier = shown.get_or_insert(line.product, [])
-    if shortlist.top == earlier.size { continue }
+    is_offer = shortlist.offer == line.companion
+    if not is_offer and shortlist.top == earlier.size { continue }
     if shortlist.products is some(listed) {
       category = listed.get(line.companion) else continue
       alike = earlier.count(other => listed[other] == category)
-      if category != "" and shortlist.per_category == alike { continue }
+      if not is_offer and category != "" and shortlist.per_category == alike { continue }
     }
 
-    earlier.push(line.companion)
+    if not is_offer { earlier.push(line.companion) }
     lift = (line.lift + 1e-9).to_fixed(2)  // A half is rounded up.
     output.add("{line.product}\t{line.companion}\t{line.together}\t{lift}\n")
   }

@@ -1,11 +1,17 @@
 // Cuts one product's ranked companions down to those that the app can show.
+import ./first_pass { Product }
 import ./product_list { CategoryId, Listing, ProductList }
 import ./ranking { Companion }
 
 pub type Limit = Int where it >= 1, "has to be at least 1"
 
 // Each rule that's none bars nothing.
-pub data Rules { top: Limit? = none, products: ProductList? = none, per_category: Limit? = none }
+pub data Rules {
+  top: Limit? = none,
+  products: ProductList? = none,
+  per_category: Limit? = none,
+  offer: List<u8>? = none,  // The name of the product that needs no place, and uses none.
+}
 
 // One product's companions, and the text that their names are in.
 pub data Candidates { companions: [Companion], names: [u8] }
@@ -14,30 +20,45 @@ pub data Candidates { companions: [Companion], names: [u8] }
 pub fn Rules.pick(self, order: [u64], candidates: Candidates) -> List<u64> {
   claim result == @shortlist(order, candidates)
 
-  var shown = List<u64>(), places_used = Map<CategoryId, Int>()
+  var shown = List<u64>(), used = 0, used_by_category = Map<CategoryId, Int>()
   for at, position in order {
     invariant shown == @shortlist(order[..at], candidates)
+    invariant used == @places_used(shown, candidates)
     invariant if @per_category is not none {
       every category: CategoryId {
-        (places_used.get(category) else 0) == @count_in(category, shown, candidates)
+        (used_by_category.get(category) else 0) == @count_in(category, shown, candidates)
       }
     }
 
-    if @top is some(top) and shown.size >= top {
+    if @names_offer(candidates.companions[Int(position)].product, candidates.names) {
+      if @look_up(position, candidates) is not none { shown.push(position) }
+      continue
+    }
+
+    if @top is some(top) and used >= top {
+      if @offer is not none { continue }  // It may be further down.
       proof a_full_shortlist_stays_as_it_is(self, order, at, candidates)
       break
     }
 
     listing = @look_up(position, candidates) else continue
     if @per_category is some(places) and listing.category is some(category) {
-      if (places_used.get(category) else 0) >= places { continue }
-      places_used.increment(category)
+      if (used_by_category.get(category) else 0) >= places { continue }
+      used_by_category.increment(category)
     }
 
+    used += 1
     shown.push(position)
   }
 
   shown
+}
+
+pub inline fn Rules.names_offer(self, product: Product, names: [u8]) -> Bool {
+  claim result == @is_offer(product, names)
+
+  offer = @offer else return false
+  names[product.name_start..product.name_start + product.name_size] == offer
 }
 
 inline fn Rules.look_up(self, position: u64, candidates: Candidates) -> Listing? {
@@ -56,15 +77,33 @@ pub spec fn Rules.shortlist(self, order: [u64], candidates: Candidates) -> [u64]
 }
 
 spec fn Rules.may_follow(self, shown: [u64], position: u64, candidates: Candidates) -> Bool {
-  if @top is some(top) and shown.size >= top { return false }
   listing = @listing(position, candidates) else return false
+  if @has_offer_at(position, candidates) { return true }
+  if @top is some(top) and @places_used(shown, candidates) >= top { return false }
   category = listing.category else return true
   places = @per_category else return true
   @count_in(category, shown, candidates) < places
 }
 
+spec fn Rules.places_used(self, shown: [u64], candidates: Candidates) -> Int {
+  shown.count(position => not @has_offer_at(position, candidates))
+}
+
 spec fn Rules.count_in(self, category: CategoryId, shown: [u64], candidates: Candidates) -> Int {
-  shown.count(position => @listing(position, candidates) == Listing { category })
+  shown.count(position => {
+    not @has_offer_at(position, candidates)
+      and @listing(position, candidates) == Listing { category }
+  })
+}
+
+spec fn Rules.has_offer_at(self, position: u64, candidates: Candidates) -> Bool {
+  companion = candidates.companions.get(position) else return false
+  @is_offer(companion.product, candidates.names)
+}
+
+pub spec fn Rules.is_offer(self, product: Product, names: [u8]) -> Bool {
+  offer = @offer else return false
+  names.slice(product.name_start, product.name_start + product.name_size) == offer[..]
 }
 
 spec fn Rules.listing(self, position: u64, candidates: Candidates) -> Listing? {
@@ -82,7 +121,9 @@ proof fn a_full_shortlist_stays_as_it_is(
   candidates: Candidates,
 ) {
   require 0 <= at <= order.size
-  require rules.top is some(top) and rules.shortlist(order[..at], candidates).size >= top
+  require rules.offer is none
+  require rules.top is some(top)
+    and rules.places_used(rules.shortlist(order[..at], candidates), candidates) >= top
   claim rules.shortlist(order, candidates) == rules.shortlist(order[..at], candidates)
 
   if at < order.size {
@@ -92,7 +133,8 @@ proof fn a_full_shortlist_stays_as_it_is(
 
 pub proof fn nothing_barred_is_shown(rules: Rules, order: [u64], candidates: Candidates) {
   spec shown = rules.shortlist(order, candidates)
-  claim if rules.top is some(top) { shown.size <= top }
+  claim if rules.top is some(top) { rules.places_used(shown, candidates) <= top }
+  claim if rules.offer is none { rules.places_used(shown, candidates) == shown.size }
   claim every position in shown { rules.listing(position, candidates) is not none }
   claim if rules.per_category is some(places) {
     every category: CategoryId { rules.count_in(category, shown, candidates) <= places }
