@@ -34,7 +34,8 @@ pub fn expected_output(
       lowered = F64(together) - F64(shortlist.margin) * F64(together).sqrt()
       passes = lowered * F64(100 * sets.size)
         > F64(shortlist.lift_in_hundredths * with_product.size * with_companion)
-      if all or passes { lines.push(Line { product, companion, together, lift }) }
+      is_kept_offer = shortlist.offer == companion and lift > 1.0
+      if all or passes or is_kept_offer { lines.push(Line { product, companion, together, lift }) }
     }
   }
 

@@ -99,7 +99,7 @@ pub simd fn Round.text_of(
 ) -> List<u8> {
   // Nothing else is written.
   claim before write_lines(_, of, written, _, _) {
-    every companion in written { is_printed(of, companion, survey, threshold) }
+    every companion in written { is_printed(of, companion, survey, threshold, rules) }
   }
 
   // What's written is the shortlist of them all, each ranked once, with the highest lift first.
@@ -125,7 +125,7 @@ pub simd fn Round.text_of(
     })
 
     product = survey.products[survey.frequent[place]]
-    choose(found, product, survey, threshold, edit companions)
+    choose(found, product, survey, threshold, rules, edit companions)
     ranking.rank(companions, survey.frequent.size.bit_width(), edit order)
     shown = rules.pick(order, Candidates { companions, names: survey.catalog.all_names() })
     write_lines(edit text, product, companions, shown, survey)
@@ -135,12 +135,13 @@ pub simd fn Round.text_of(
 }
 
 // The companion's share of the product's baskets has to be above its share of all baskets, and by
-// as much as the threshold asks.
+// as much as the threshold asks, unless it's the offer.
 spec fn is_printed(
   product: Product,
   companion: Companion,
   survey: Survey,
   threshold: Threshold?,
+  rules: Rules,
 ) -> Bool {
   least = threshold else return true
   counts = Counts {
@@ -150,7 +151,8 @@ spec fn is_printed(
     together: companion.together,
   }
 
-  counts.together * counts.baskets > counts.companion * counts.product and counts.is_above(least)
+  counts.together * counts.baskets > counts.companion * counts.product
+    and (counts.is_above(least) or rules.is_offer(companion.product, survey.catalog.all_names()))
 }
 
 spec fn companion_of(listed: Listed, survey: Survey) -> Companion {
@@ -166,11 +168,12 @@ inline fn choose(
   product: Product,
   survey: Survey,
   threshold: Threshold?,
+  rules: Rules,
   edit companions: List<Companion>,
 ) {
   claim companions == found
     .map(listed => companion_of(listed, survey))
-    .filter(companion => is_printed(product, companion, survey, threshold))
+    .filter(companion => is_printed(product, companion, survey, threshold, rules))
 
   names = survey.catalog.all_names()
   companions.clear()
@@ -179,7 +182,11 @@ inline fn choose(
     names.prefetch(companion.product.name_start)
     names.prefetch(companion.product.name_start + 31)
     counts = counts_of(product, companion, survey)
-    if threshold is some(least) and not counts.passes(least) { continue }
+    if threshold is some(least) and not counts.passes(least) {
+      // Even the offer has to beat its popularity.
+      if not (rules.names_offer(companion.product, names) and counts.is_suggested()) { continue }
+    }
+
     companions.push(companion)
   }
 }
