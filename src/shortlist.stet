@@ -174,6 +174,79 @@ pub proof fn a_shortlist_keeps_the_full_order(rules: Rules, order: [u64], candid
   }
 }
 
+// The offer stays if it's listed, and the others are picked as if it had never been ranked.
+pub proof fn the_offer_is_kept_and_uses_no_place(
+  rules: Rules,
+  order: [u64],
+  candidates: Candidates,
+) {
+  spec shown = rules.shortlist(order, candidates)
+  claim every position in order {
+    if rules.has_offer_at(position, candidates)
+        and rules.listing(position, candidates) is not none {
+      shown.has(position)
+    }
+  }
+
+  claim rules.others(shown, candidates)
+    == rules.without_offer().shortlist(rules.others(order, candidates), candidates)
+
+  if order.last() is some(last) {
+    rest = order[..order.size - 1]
+    the_offer_is_kept_and_uses_no_place(rules, rest, candidates)
+    only_the_others_use_places(rules, rules.shortlist(rest, candidates), candidates)
+    prove rules.others(order, candidates)
+      == rules.others(rest, candidates) + rules.others([last], candidates)
+  }
+}
+
+proof fn only_the_others_use_places(rules: Rules, shown: [u64], candidates: Candidates) {
+  spec plain = rules.without_offer()
+  spec others = rules.others(shown, candidates)
+  claim rules.places_used(shown, candidates) == plain.places_used(others, candidates)
+  claim every category: CategoryId {
+    rules.count_in(category, shown, candidates) == plain.count_in(category, others, candidates)
+  }
+
+  if shown.size > 0 {
+    only_the_others_use_places(rules, shown[..shown.size - 1], candidates)
+  }
+}
+
+// Whatever is shown with no offer is still shown with one.
+pub proof fn the_offer_costs_no_line(rules: Rules, order: [u64], candidates: Candidates) {
+  spec plain = rules.without_offer()
+  spec shown = rules.shortlist(order, candidates)
+  spec before = plain.shortlist(order, candidates)
+  claim every position in before { shown.has(position) }
+
+  // Until the plain shortlist is full, the two differ only by the places that the offer gave up.
+  spec freed = plain.places_used(before, candidates) - rules.places_used(shown, candidates)
+  claim freed >= 0
+  claim (rules.top is some(top) and plain.places_used(before, candidates) >= top)
+    or every category: CategoryId {
+      0
+        <= plain.count_in(category, before, candidates)
+          - rules.count_in(category, shown, candidates)
+        <= if rules.category_of_offer() == category { freed } else { 0 }
+    }
+
+  if order.size > 0 {
+    the_offer_costs_no_line(rules, order[..order.size - 1], candidates)
+  }
+}
+
+spec fn Rules.without_offer(self) -> Rules { Rules { ..self, offer: none } }
+
+spec fn Rules.others(self, positions: [u64], candidates: Candidates) -> [u64] {
+  positions.filter(position => not @has_offer_at(position, candidates))
+}
+
+spec fn Rules.category_of_offer(self) -> CategoryId? {
+  list = try @products
+  (try list.listings.get(try @offer)).category
+}
+
 spec fn is_subsequence(part: [u64], whole: [u64]) -> Bool {
   last = whole.last() else return part.size == 0
   rest = whole[..whole.size - 1]
