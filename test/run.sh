@@ -54,3 +54,10 @@ fi
 
 expect_exit 0 "$PROGRAM" --help
 expect_text out usage
+
+# An offer that isn't UTF-8 matches neither U+FFFD nor U+10FEFF, which may stand in for its byte.
+printf 'a,b,\357\277\275,\364\217\273\277\nc\n' > odd_names
+"$PROGRAM" odd_names -c 1 --lift-above 9 --offer "$(printf '\377')" > offered
+[ "$(wc -l < offered)" -eq 1 ]
+"$PROGRAM" odd_names -c 1 --lift-above 9 --offer "$(printf '\364\217\273\277')" > offered
+[ "$(wc -l < offered)" -eq 4 ]
