@@ -31,7 +31,8 @@ companions are printed with the highest lift first.
 | `--margin Z` | For that comparison alone, lower `together` by Z times its square root. Z is a whole number from 0 to 10 | 0 |
 | `--products LIST` | Suggest only the products that the file LIST names | |
 | `--per-category K` | Print at most K companions of any one category for each product. It needs `--products` | no limit |
-| `--all` | Print every pair that reaches the minimum count, whatever its lift. It can't be used with the five options above | |
+| `--offer NAME` | Keep this product on the shortlist of every product that it's suggested for in the full list | |
+| `--all` | Print every pair that reaches the minimum count, whatever its lift. It can't be used with the six options above | |
 | `--stats` | Say what each pass found, on standard error | |
 
 It exits with 1 for a bad line, 2 for a bad option or a file that's unreadable or has changed, and 3
@@ -51,6 +52,12 @@ the baskets' separator and their rules for names. A line is refused if it has mo
 or gives a product another category than an earlier line did (having none counts as another).
 Companions with no category aren't limited by K. A product that isn't in LIST still counts in the
 baskets, and still gets companions of its own.
+
+`--offer NAME` names this week's offer, byte for byte. As a companion it's free of `--lift-above`,
+`--margin`, `--top` and `--per-category`. It uses no place, among the N or in its category, so a
+product may have N + 1 lines. It still needs the minimum count and a lift above 1, and with
+`--products` it has to be in LIST. Its line comes at its usual point in the order, unmarked. Its own
+companions are chosen as usual, and a name that nobody bought changes nothing.
 
 ## Speed
 These are from four cores with AVX-512, on made-up baskets of about 12 products out of 50,000, with
@@ -109,14 +116,18 @@ spec's rules are proved of the passes, and tested of the whole command.
   read out, with no rounding. By default that's those that beat their popularity, and only `--all`
   adds any others. A product that's in every basket never passes, and nor does a count that the
   margin takes to zero or below. The rule is stated with both sides squared. That's proved to be
-  the same wherever the square root is whole, and tested for other counts (report, lift).
+  the same wherever the square root is whole, and tested for other counts. The offer is the one
+  exception: it's ranked just where it beats its popularity, whatever X and Z are (report, lift).
 - **Companions are ranked by their exact lift,** with none lost or repeated, and that's the order that
   a shortlist is picked in. A lift is rounded to the nearest hundredth, with a half going up
   (ranking, report, lift).
 - **A shortlist is exactly the first of the ranked companions that are allowed,** by LIST as it was
-  read. It has at most N, at most K of a category, and none that LIST lacks. Only better companions
-  that are shown can use up a place. It keeps their order, is all of them if there's no N or LIST,
-  and is what the writer of lines is given (shortlist, report).
+  read. It has none that LIST lacks and, besides the offer, at most N and at most K of a category.
+  Only better companions that are shown can use up a place. It keeps their order, is all of them if
+  there's no N or LIST, and is what the writer of lines is given (shortlist, report).
+- **Once it's ranked, the offer is shown unless LIST lacks it, and costs no companion its line.**
+  The others are picked as if it weren't in the ranking, and all that the same ranking would show
+  without `--offer` is still shown (shortlist).
 - **Each pass's share of the allowance fits it.** In the first, that's the counters, their bits and
   the kept baskets. In a later one, it's the bits, the rows and strips, the kept baskets and the
   sizes that are planned for the tables and the waiting lines. If the bits leave too little for one
@@ -127,7 +138,8 @@ spec's rules are proved of the passes, and tested of the whole command.
 
 **Only tested:**
 - Reading the file, splitting its lines and looking up names.
-- Reading the options and LIST, and that the allowance never changes a shortlist.
+- Reading the options and LIST, and that the allowance never changes a shortlist or the offer's lines.
+- That adding the offer to a ranking leaves the others in the same order.
 - That every pass gets the same baskets, that a changed file is noticed, and that the passes' ranges
   cover all the frequent products.
 - Reading each product's counts back out of the strips, rows and tables.
