@@ -96,60 +96,55 @@ products for another pass (survivors, range_table). Whatever the allowance has t
 baskets, so that the second pass needn't parse them again (kept, budget).
 
 ## What's proved, and what's only tested
-The proofs cover the counting, from lines whose names have been looked up to the counts that a pass
-holds. Reading the text before that, and reading the counts out after it, are only tested. So the
-spec's rules are proved of the passes, and tested of the whole command.
+The proofs cover counting the pairs, and choosing and ordering a product's companions. Reading the
+file, getting the counts from the one job to the other, and printing are only tested. So each rule
+below is proved of its own step, if that step finishes, and tested of the whole command. The names
+in brackets say where the claims are.
 
-**Proved, for calls that return:**
-- **A repeated product counts once.** A block's baskets have a product or a pair once for each line
-  that names it (`Baskets.of`).
-- **No frequent pair is filtered out.** If a pair is in at least the minimum number of the baskets
-  that the first pass counted, its bit is set, and that's the bit that the later passes test. The
-  counts of baskets and of each product are exact (`FirstPass.finish`).
-- **Every survivor's count is exact.** If a pair's bit is set, both its products are frequent and
-  one is in a pass's range, its count is the number of that pass's baskets that have it. The count
-  is in just one strip, row or table, however the tables are divided, grow or give up products, and
-  however far it carries (`every_survivor_has_its_exact_count`).
-- **Each pass counts as many blocks as the file has** (main, batches). A kept batch's size is
-  checked each time that one is used.
-- **Just the companions whose lift is above X, after the margin, are ranked,** of those that were
-  read out, with no rounding. By default that's those that beat their popularity, and only `--all`
-  adds any others. A product that's in every basket never passes, and nor does a count that the
-  margin takes to zero or below. The rule is stated with both sides squared. That's proved to be
-  the same wherever the square root is whole, and tested for other counts. The offer is the one
-  exception: it's ranked just where it beats its popularity, whatever X and Z are (report, lift).
-- **Companions are ranked by their exact lift,** with none lost or repeated, and that's the order that
-  a shortlist is picked in. A lift is rounded to the nearest hundredth, with a half going up
-  (ranking, report, lift).
-- **A shortlist is exactly the first of the ranked companions that are allowed,** by LIST as it was
-  read. It has none that LIST lacks and, besides the offer, at most N and at most K of a category.
-  Only better companions that are shown can use up a place. It keeps their order, is all of them if
-  there's no N or LIST, and is what the writer of lines is given (shortlist, report).
-- **Once it's ranked, the offer is shown unless LIST lacks it, and costs no companion its line.**
-  The others are picked as if it weren't in the ranking, and all that the same ranking would show
-  without `--offer` is still shown (shortlist).
-- **Each pass's share of the allowance fits it.** In the first, that's the counters, their bits and
-  the kept baskets. In a later one, it's the bits, the rows and strips, the kept baskets and the
-  sizes that are planned for the tables and the waiting lines. If the bits leave too little for one
-  product's companions, the last two get about 32 bytes for each frequent product, and the rest get
-  nothing. A table starts with its planned limit, and never outgrows its limit (budget, kept,
-  exact_pass, pair_table). These are the sizes of lists, and an estimate for baskets. They leave out
-  the carries of counts that outgrow their place.
+**Proved of the counting:**
+- **A product that's repeated in a basket counts once,** and so does each of its pairs (`Baskets.of`).
+- **The first pass never filters out a pair that reaches the minimum count.** It counts the baskets
+  and each product exactly (`FirstPass.finish`).
+- **The later passes' counts are exact,** however large they get and however little memory there is.
+  That's for every pair that got through the filter, if both its products reach the minimum count
+  and the pass deals with one of them (`every_survivor_has_its_exact_count`).
+- **Each pass counts as many blocks as the file has.** A block is a piece of about 128K (main,
+  batches).
+- **The memory that's planned for each pass fits the allowance,** and the hash tables never outgrow
+  their share. If the allowance is too small for even one product's companions, the plan goes over
+  by at most about 32 bytes for each product that reaches the minimum count (budget, kept,
+  exact_pass, pair_table).
+
+**Proved of a product's companions, given their counts:**
+- **A companion passes if and only if its lift is above X, after the margin,** with no rounding. So
+  it has to be bought with the product more often than its popularity predicts, which one that's in
+  every basket never is. The offer needs only that, whatever X and Z are, and `--all` skips the
+  test. The margin's formula is used with both sides squared, which is proved to be the same where
+  the count's square root is whole, and tested elsewhere (report, lift).
+- **Companions are ranked by their exact lift,** with none lost or repeated. For printing, a lift is
+  rounded to the nearest hundredth, with a half going up (ranking, report, lift).
+- **A shortlist is exactly the first companions in the ranking that are allowed,** in that order. It
+  has none that LIST lacks and, besides the offer, at most N, and at most K of a category. A skipped
+  companion uses no place. With no N or LIST, it's the whole ranking (shortlist, report).
+- **If the offer passes, it's on the shortlist unless LIST lacks it, and costs no companion its
+  line.** The others are picked as if it weren't in the ranking (shortlist).
 
 **Only tested:**
-- Reading the file, splitting its lines and looking up names.
-- Reading the options and LIST, and that the allowance never changes a shortlist or the offer's lines.
-- That adding the offer to a ranking leaves the others in the same order.
-- That every pass gets the same baskets, that a changed file is noticed, and that the passes' ranges
-  cover all the frequent products.
-- Reading each product's counts back out of the strips, rows and tables.
+- Reading the options, LIST and the file, and matching each product with its name.
+- That every pass gets the same baskets, and that a changed file is noticed.
+- Reading the counts back out of a pass, and leaving out the pairs that are below the minimum count.
+- That nothing is lost between the steps: some pass deals with each product, every companion that
+  passes is handed on to be ranked, and every product's shortlist is printed.
+- That the allowance never changes the output, and that adding the offer to a ranking leaves the
+  others in the same order.
 - The order of products, the order of companions whose lifts tie, and the text of a line.
-- The memory that's really used, which test/memory.sh measures on inputs that strain each use of
-  it. That includes the estimate for baskets, and the sizes of the buffers.
+- The memory that's really used, which test/memory.sh measures. The plan only estimates the size of
+  kept baskets, and leaves out what NOTES.md says comes on top of the allowance.
 
 For these, the whole command is compared with a plain model on generated baskets at many allowances,
 with a plain count in awk on 97,000 products, and with known answers on two million baskets.
 
-**Checked at run time:** a later pass reads every block, even one whose baskets were kept, and it has
-to match its checksum from the first pass. The indexes, arithmetic and `require` lines that aren't
-proved stop the program if they fail. Nothing proves that they never do, or that a run ends.
+**Checked at run time:** each later pass reads the whole file again, and every block has to match its
+checksum from the first pass. Baskets that were kept in memory have to stand for the right number of
+blocks. The indexes, arithmetic and `require` lines that aren't proved stop the program if they fail.
+Nothing proves that they never do, that a run ends, or how many passes it takes.
