@@ -59,3 +59,67 @@ NOTES.md or README.md names each of these. All were tried, and all exit with 0 a
 - A file that's cut short, added to, overwritten, replaced or removed during a run, also with its
   size and time kept. Each gave exit code 2 after only right lines, or one version's whole answer.
 - 3 million baskets: sorted, doubled, with order numbers, with a changing range, and with no best sellers.
+
+## 2027-01-08, a second review, of 5d6433c
+The code is the same as above, so this looked where that review didn't. One small new bug, about
+memory. No wrong count, wrong line or panic was found.
+
+### The bug above is still there, and the large baskets needn't be at the end
+With that review's `shop` and `stocktake`, put the stocktake after line 2,000 of the 200,000:
+
+    { head -2000 shop; cat stocktake; tail -n +2001 shop; } > baskets && time tmp/main baskets --stats
+
+**Right:** seconds. With the stocktake after line 1,000, it takes 3.4 s and 2 passes.
+
+**What it did:** it took **171 s** and 78 passes, for the same output. So try a fix on this order too.
+
+### Bug, small: it goes further over the allowance than README.md says
+The input is 5 million baskets of 50,000 products, from the project's own generator.
+
+    stet build bench/make_baskets.stet -o tmp/make_baskets
+    tmp/make_baskets 5000000 1000 > baskets && /usr/bin/time -f %MK tmp/main baskets -c 2 | cksum
+
+| Baskets | Options, on four cores | Peak, in three runs | Over the allowance |
+|-|-|-|-|
+| `make_baskets 5000000 1000` | `-c 2` | 608M to 630M | 96M to 118M |
+| `make_baskets 5000000`, as in README.md | `-c 2 -m 256M` | 343M to 361M | 87M to 105M |
+
+**Right:** at most 582M and 326M. README.md says that with 50,000 products, 25M to 70M comes on top
+of the allowance, and that's the figure that someone would size a container by.
+
+**What it did:** it printed the right answer, but took up to 48M more than that. `--top 1` doesn't
+help. The most seen with 50,000 products was 135M over, when all sold equally well.
+
+### More for the owner to decide
+All were tried, and all exit with 0 and no warning. The first three use the baskets `çay,simit`
+twice and `un` once, with `-c 2`.
+- **An empty LIST takes away every suggestion.** LIST may be a pipe, so a failed stock export, as in
+  `--products <(cat missing)`, gives just the header. Should an empty LIST be refused?
+- **A second `--products` or `--offer` drops the first.** With `çay` in one LIST and `simit` in a
+  second, `çay` is never suggested. Should a repeat be refused?
+- **Names that look the same split a count.** If one `çay` ends in a no-break or zero-width space, or
+  has its `ç` as `c` and a combining cedilla, the pair is lost. Likewise `fırın` and `Fırın` are two
+  categories, each with K places. Should such names be joined, or warned of?
+- **Joining exports invents a product if the first lacks its last line feed.**
+  `çay,simit<BOM>çay,simit` is one basket, and `-c 1` suggests `simit<BOM>çay`. A file that was cut
+  short before the run is accepted too. Should a byte order mark inside a name be refused?
+- **A database's way of writing a list becomes part of the names.** `{çay,simit}` and `{simit,çay}`
+  are four products, so their pair is missed, as it is in `['çay', 'simit']`. A `NULL` that pads short
+  rows is suggested as a companion. Only a leading `"` is refused. Should there be a warning?
+
+### What was tried
+- About 110 runs on files of 300,000 to 5 million baskets and up to 2 million products, compared by
+  checksum with a new model in whole numbers. They had departments, a range for each store, long
+  tails, up to 384 passes and up to 8 GB of output. Some used 3 to 256 cores, a low `STET_MEMORY` or
+  a build with `--no-avx512`. One, with 2 million products and `-m 32M`, was stopped after 40 s and
+  43 passes. The rest all matched.
+- All of a shortlist's options together on 5 million baskets, with four offers, against a filter of
+  the model's list. Without `--offer`, it's as fast as 8598fbb, within this machine's noise.
+- Known answers on 4.3 billion baskets (17 GB), with a count, a minimum count and a lift above 2^32,
+  and on a line of exactly the greatest length.
+- Output to a stalled, non-blocking pipe, socket and terminal, closed streams, a limit on the file's
+  size, and signals. LIST from a late or slow pipe. UTF-16, Windows-1254 and gzip files, and file
+  names that aren't UTF-8.
+- Time and memory alone, on up to 25 million baskets. A single basket of 200,000 products (1.5 MB)
+  takes 32 s, although no product is frequent. That isn't counted as a bug, since SPEC.md has the
+  first pass hash the pairs.
