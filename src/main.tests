@@ -86,6 +86,25 @@ test "a bad line or a missing file prints nothing but the error" with scenarios 
   })
 }
 
+const stray_return = "a carriage return is between two names, but only a line feed ends a line"
+
+test "old Mac line endings are refused, in the baskets or in a list" with scenarios {
+  with_tool(() => {
+    write_file("baskets", "ekmek,tuz\r\n\nçay,simit,\rçay,simit,\run,\r")
+    expect run_command("baskets -c 1 --all") == failing(1, "baskets:3: {stray_return}")
+    write_file("baskets", "çay,simit\nçay,simit\nun\n")
+    write_file("stock", "çay,içecek\r\nsimit\r,fırın\r\n")
+    expect run_command("baskets -c 2 --products stock") == failing(1, "stock:2: {stray_return}")
+  })
+}
+
+test "a carriage return before a line's first name or after its last is ignored" with scenarios {
+  with_tool(() => {
+    write_file("baskets", "çay,simit,\r,\r\r\n\r,çay, simit \r\n\r\r\n\run,\r")
+    expect run_command("baskets -c 2") == printing(["simit\tçay\t2\t1.50", "çay\tsimit\t2\t1.50"])
+  })
+}
+
 test "a bad option is refused" with scenarios {
   with_tool(() => {
     for options in ["", "in -c 0", "in -m 64", "in -m lots", "in -m 257T", "in -s colon"] {
