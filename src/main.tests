@@ -263,6 +263,58 @@ test "a damaged byte gives the right answer for what's there, or an error" (
   })
 }
 
+// Returns up to two of the things that may stand around a name, apart from a carriage return.
+fn padding(separator: Str, edit rng: random.Rng) -> Text {
+  List.filled_by(rng.below(3), _ => "{[" ", "\t", "\u{feff}", separator][rng.below(4)]}").join("")
+}
+
+// Each record is what someone meant as a line. It may end in any way, so several may share a line.
+test "records are read apart however they end, or else the first line that joins two is refused" (
+  seed: u64,
+  is_list: Bool,
+) with scenarios {
+  var rng = random.new(seed)
+  option = Separator.all[rng.below(4)]
+  separator = "{Char(option.byte)}"
+  var records: List<List<Text>> = [["çay", "simit"]], text = "çay{separator}simit\n"
+
+  // The rest may be in a block that the sample doesn't read.
+  if rng.below(8) == 0 { text.add(" ".repeat(1 << 17)) }
+  var line = 2, line_has_names = false, bad_line: Int? = none
+  for _ in 0..rng.below(14) {
+    record = [["un"], ["çay", "simit"], ["tuz", "un"], List<Text>()][rng.below(4)]
+    if line_has_names and not record.is_empty() and bad_line is none { bad_line = line }
+    for name in record {
+      text.add("{padding(separator, edit rng)}{name}{padding(separator, edit rng)}{separator}")
+    }
+
+    ending = ["\n", "\r\n", "\r\r\n", "\n\r", "\r", "\r{separator}"][rng.below(6)]
+    text.add(padding(separator, edit rng) + ending)
+    line += ending.count("\n")
+    line_has_names = (line_has_names or not record.is_empty()) and not ending.contains("\n")
+    records.push(record)
+  }
+
+  baskets: List<List<Text>> = [["çay", "un"], ["çay", "tuz"], ["simit"]]
+  with_tool(() => {
+    write_file("drawn", text)
+    write_file("baskets", baskets.map(basket => basket.join(separator)).join("\n"))
+    files = if is_list { "baskets --products drawn" } else { "drawn --all" }
+    outcome = run_command("{files} -c 1 -s {option.name} -m {1 + rng.below(64)}K")
+    if bad_line is some(number) {
+      expect outcome.exit_code == 1 and outcome.stdout == ""
+      expect outcome.stderr.starts_with("bought-together: drawn:{number}: ")
+    } else if is_list {
+      var products = Map<Text, Text>()
+      for names in records.filter(names => not names.is_empty()) { products[names[0]] = "" }
+      expect outcome.stdout
+        == model.expected_output(baskets, 1, false, model.Shortlist { products })
+    } else {
+      expect outcome == CommandResult { stdout: model.expected_output(records, 1, true) }
+    }
+  })
+}
+
 fn write_tea_shop() {
   with_tea =
     "çay,simit,şeker\n".repeat(3) + "çay,poğaça,sigara\n".repeat(2) + "çay,limon\n".repeat(2)
