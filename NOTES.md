@@ -40,10 +40,11 @@
 - The input has no quoting, so a name such as `süt 1,5 L` needs another separator than the comma.
 - Nothing warns of the wrong separator: a file with semicolons that's read with commas has one
   product in each basket, and no pairs.
-- Only a line feed ends a line. A file with old Mac line endings is usually refused for a control
-  character. But if each of its lines ends with a separator, it's read as one basket.
+- Only a line feed ends a line. A carriage return anywhere between two names on a line makes it a bad
+  line, in the baskets or LIST, so old Mac line endings are refused.
 - Names are compared byte for byte, so `ıhlamur`, `Ihlamur` and `ihlamur` are three products.
-- Spaces, tabs, carriage returns and byte order marks around a name are ignored.
+- Spaces, tabs and byte order marks around a name are ignored. So are carriage returns before a
+  line's first name, or after its last.
 - An empty name is ignored, and a line with no names isn't a basket. A line with one name is.
 - A name is refused if it isn't UTF-8, has a control character or begins with `"`. The error gives
   the first such line, and nothing else is printed.

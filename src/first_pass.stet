@@ -10,15 +10,12 @@ import ./layout { Layout }
 import ./lines { Lines }
 import ./purchases { OwnedPair, row_of, shard_count, shard_of }
 
-// A block is as far along as it can get before its new names are in the catalog.
-pub type Parsed = ready(Baskets, line_count: Size) | has_new_names(Lines)
+// A block is as far along as it can get before its new names are in the catalog, and before the
+// lines ahead of it have been counted, to number a bad one.
+pub type Parsed = ready(Baskets, line_count: Size) | waiting(Lines)
 
 pub fn Parsed.of(take lines: Lines) -> Parsed {
-  if lines.has_new_names() {
-    :has_new_names(lines)
-  } else {
-    :ready(Baskets.of(lines), lines.ends.size)
-  }
+  if lines.is_ready() { :ready(Baskets.of(lines), lines.ends.size) } else { :waiting(lines) }
 }
 
 pub type FirstPass {
@@ -116,15 +113,15 @@ pub fn FirstPass.baskets_of(edit self, take blocks: List<Parsed>) -> List<Basket
 
   // The blocks take turns at this, so the ids don't depend on which thread was first.
   for edit block in blocks {
-    if edit block is :has_new_names(lines) { lines.add_new_products(@line_count, edit @catalog) }
+    if edit block is :waiting(lines) { lines.add_new_products(@line_count, edit @catalog) }
     @line_count += match block {
       :ready(_, line_count) => line_count
-      :has_new_names(lines) => lines.ends.size
+      :waiting(lines) => lines.ends.size
     }
   }
 
   blocks.parallel_each((_, edit block) => {
-    if block is :has_new_names(lines) { block = :ready(Baskets.of(lines), lines.ends.size) }
+    if block is :waiting(lines) { block = :ready(Baskets.of(lines), lines.ends.size) }
   })
 
   var batch = List<Baskets>()

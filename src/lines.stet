@@ -2,6 +2,7 @@
 import masks
 import ./bits { list_bits }
 import ./catalog { BadName, Catalog, ProductId, Span, unknown }
+import ./returns
 import ./short_names { Key, ShortNames, key_bytes }
 
 // A position in the text fits in a u32, even after a step of 64 bytes.
@@ -23,8 +24,17 @@ pub table Separator | byte: u8 {
   space             | ' '
 }
 
+pub type Problem = bad_name(BadName) | stray_return
+
+pub fn Problem.message(self) -> Text {
+  match self {
+    :bad_name(problem) => problem.message
+    :stray_return => returns.message
+  }
+}
+
 // The number counts from 1.
-pub data BadLine { number: Int, problem: BadName }
+pub data BadLine { number: Int, problem: Problem }
 
 // A name that wasn't in the catalog, and where its bytes are in `new_text`.
 type NewName { field: u32, span: Span }
@@ -34,6 +44,7 @@ pub type Lines {
   pub readonly ends: List<u32> = [],            // For each line, where its fields end.
   new_names: List<NewName> = [],
   new_text: List<u8> = [],
+  stray_line: Size? = none,  // The first with a carriage return between two names, counting from 0.
 }
 
 // Each line's fields.
@@ -87,6 +98,7 @@ pub simd fn parse(text: [u8], separator: u8, catalog: Catalog) -> Lines {
   lines.ends.extend(line_ends[..line_count])
   lines.add_last_fields(text, batch.starts[0], separator, edit missed)
   lines.look_up(text, missed, catalog)
+  lines.stray_line = returns.lines_before_stray(text, separator)
   lines
 }
 
@@ -206,15 +218,22 @@ fn Lines.look_up(edit self, text: [u8], missed: Missed, catalog: Catalog) {
   }
 }
 
-// Adds the names that weren't in the catalog, and gives their fields the new ids.
+// Adds the names that weren't in the catalog, and gives their fields the new ids. It fails at
+// the first bad line.
 pub fn Lines.add_new_products(edit self, lines_before: Size, edit catalog: Catalog) {
   for name in @new_names {
     bytes = @new_text[name.span.start..name.span.end]
     @products[name.field] = catalog.find_or_add(bytes) catch problem {
       line = @ends.partition_point(end => end <= name.field)
-      fail BadLine { number: lines_before + line + 1, problem }
+      if @stray_line is some(stray) and stray < line { break }
+      fail BadLine { number: lines_before + line + 1, problem: :bad_name(problem) }
     }
+  }
+
+  if @stray_line is some(line) {
+    fail BadLine { number: lines_before + line + 1, problem: :stray_return }
   }
 }
 
-pub fn Lines.has_new_names(self) -> Bool { not @new_names.is_empty() }
+// Whether `add_new_products` has nothing to add or to refuse.
+pub fn Lines.is_ready(self) -> Bool { @new_names.is_empty() and @stray_line is none }

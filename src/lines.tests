@@ -28,7 +28,10 @@ test "no padding around a name makes it another product" (before: List<u8>, afte
   field = before.map(choice => paddings[choice % 4]).join("")
     + name
     + after.map(choice => paddings[choice % 4]).join("")
-  var catalog = Catalog.new(), lines = parse("{field},{field}\n".repeat(20), ',', catalog)
+
+  // A carriage return between two names is refused, so such a field gets a line to itself.
+  between = if field.contains("\r") { ",\n," } else { "," }
+  var catalog = Catalog.new(), lines = parse("{field}{between}{field}\n".repeat(20), ',', catalog)
   lines.add_new_products(0, edit catalog)
   expect lines.names(catalog).flatten() == List.filled(if name == "" { 0 } else { 40 }, "{name}")
 }

@@ -247,7 +247,7 @@ fn main() -> u8 {
   name = options.file.text()
   run(options) catch e {
     return match e {
-      BadLine(line) => report_error(1, "{name}:{line.number}: {line.problem.message}")
+      BadLine(line) => report_error(1, "{name}:{line.number}: {line.problem.message()}")
       BadListLine(line) => {
         list = options.products else panic("only --products names a list")
         report_error(1, "{list.text()}:{line.number}: {line.problem.message()}")

@@ -15,6 +15,7 @@ const breakfasts = """
   """
 
 const blank = ascii_set(" \t\r")
+const blank_or_comma = ascii_set(" \t\r,")
 
 fn with_tool(scene: fn()) {
   scenarios.run(main, autostart: false, files: [("in", breakfasts)], scene)
@@ -255,7 +256,10 @@ test "a damaged byte gives the right answer for what's there, or an error" (
       name.starts_with("\"") or name.chars.any(c => c is '\u{0}'..='\u{1f}' | '\u{7f}'..='\u{9f}')
     })
 
-    if is_damaged {
+    joins_lines =
+      input.utf8_lossy().split('\n').any(line => { line.trim_chars(blank_or_comma).contains("\r") })
+
+    if is_damaged or joins_lines {
       expect outcome.exit_code == 1 and outcome.stdout == ""
     } else {
       expect outcome == CommandResult { stdout: model.expected_output(baskets, 1, false) }

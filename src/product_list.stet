@@ -2,6 +2,7 @@
 import io
 import ./catalog { BadName, checked_name }
 import ./lines { unpadded }
+import ./returns
 
 // Categories are numbered apart from products, so one may have a product's name.
 pub type CategoryId = Size
@@ -14,12 +15,13 @@ pub type ProductList {
   categories: Map<Text, CategoryId> = Map(),
 }
 
-pub type Problem = bad_name(BadName) | too_many_names | other_category
+pub type Problem = bad_name(BadName) | too_many_names | stray_return | other_category
 
 pub fn Problem.message(self) -> Text {
   match self {
     :bad_name(problem) => problem.message
     :too_many_names => "a line can only have a product and its category"
+    :stray_return => returns.message
     :other_category => "the product's category isn't the same as on an earlier line"
   }
 }
@@ -48,6 +50,7 @@ pub fn ProductList.add_line(edit self, line: [u8], separator: u8) {
     names.push(checked_name(field[start..end]) catch problem { fail Problem.bad_name(problem) })
   }
 
+  if returns.has_stray(line, separator) { fail Problem.stray_return }
   product = names.first() else return
   var listing = Listing {}
   if names.get(1) is some(category) {

@@ -35,7 +35,7 @@ pub fn batches(block_count: Size) -> List<List<Int>> {
 
 // The blocks have to have been parsed with this sample's catalog.
 pub fn Sample.add(edit self, take blocks: List<Lines>) {
-  // The first pass will come to a bad name too, and report the first one in the file.
+  // The first pass will come to a bad line too, and report the first one in the file.
   for edit block in blocks {
     block.add_new_products(0, edit @catalog) catch _ {}
   }
