@@ -377,8 +377,6 @@ test "a product that isn't in --products still counts and gets companions, but u
       == printing(["simit\tşeker\t3\t5.00", "çay\tşeker\t3\t1.88"])
     expect run_command("baskets -c 2 --products stock --top 1 --margin 1 --stats").stderr
       == run_command("baskets -c 2 --stats").stderr
-    write_file("stock", "")
-    expect run_command("baskets -c 2 --products stock") == printing([])
   })
 }
 
@@ -433,6 +431,17 @@ test "a list's first bad line is reported, before the baskets are opened" with s
       expect run_command("{baskets} -c 2 --products stock")
         == failing(1, "stock:4: the product's category isn't the same as on an earlier line")
       expect run_command("{baskets} --products x") == failing(2, "x: no such file or folder")
+    }
+  })
+}
+
+test "a list with no names is refused, ahead of any fault in the baskets" with scenarios {
+  with_tool(() => {
+    write_file("stock", each("", "\u{feff}\r\n , \n"))
+    write_file("quoted", "çay,\"simit\n")
+    write_file("empty", "")
+    for baskets in ["in", "quoted", "empty", "missing"] {
+      expect run_command("{baskets} -c 2 --products stock") == failing(1, "stock: no products")
     }
   })
 }
