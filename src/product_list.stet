@@ -32,6 +32,9 @@ pub data BadListLine { number: Int, problem: Problem }
 pub fn ProductList.new() -> ProductList { ProductList {} }
 
 pub fn ProductList.read(path: Path, separator: u8) -> ProductList {
+  // No run goes ahead with nothing that it may suggest.
+  claim if succeeds { result.listings.size > 0 }
+
   var list = ProductList.new(), number = 0
   io.reader(path).each_line(line => {
     number += 1
