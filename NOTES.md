@@ -61,7 +61,8 @@
   end early although its pairs would just have fit, since the room is divided by estimates.
 - Empty names are ignored in LIST too, so `simit,,fırın` gives simit a category, and `,fırın` lists
   a product called fırın. A repeated name isn't, so `çay,çay,çay` has too many.
-- LIST may be a pipe. If both it and the baskets are at fault, the error is about LIST.
+- LIST may be a pipe. If it's unreadable or has a bad line or no names, that's reported ahead of any
+  fault in the baskets.
 - `--all` is refused even with an option that's given its default, as in `--margin 0`.
 - `--top` and `--per-category` take any whole number that `--min-count` does, up to 2^63 - 1.
 - The offer's NAME isn't trimmed, split or checked as a basket's names are. So one with a space

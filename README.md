@@ -49,9 +49,9 @@ B being suggested for A. The margin allows for luck in small counts: with a marg
 
 LIST has a product on each line, optionally followed by its category, as in `simit,fırın`. It has
 the baskets' separator and their rules for names. A line is refused if it has more than two names,
-or gives a product another category than an earlier line did (having none counts as another).
-Companions with no category aren't limited by K. A product that isn't in LIST still counts in the
-baskets, and still gets companions of its own.
+or gives a product another category than an earlier line did (having none counts as another). A LIST
+with no names is refused too. Companions with no category aren't limited by K. A product that isn't
+in LIST still counts in the baskets, and still gets companions of its own.
 
 `--offer NAME` names this week's offer, byte for byte. As a companion it's free of `--lift-above`,
 `--margin`, `--top` and `--per-category`. It uses no place, among the N or in its category, so a

@@ -18,7 +18,7 @@ import ./first_pass { FirstPass, Parsed, Survey, bytes_for }
 import ./kept { Kept }
 import ./lift { Hundredths, Margin, Threshold }
 import ./lines { BadLine, Lines, Separator }
-import ./product_list { BadListLine, ProductList }
+import ./product_list { BadListLine, EmptyList, ProductList }
 import ./report
 import ./sample { Sample }
 import ./shortlist { Limit, Rules }
@@ -64,6 +64,11 @@ Options is cli.Cli {
 fn Options.threshold(self) -> Threshold? {
   if @all { return none }
   Threshold { hundredths: @lift_above?.hundredths else 100, margin: @margin else 0 }
+}
+
+fn Options.list_name(self) -> Text {
+  list = @products else panic("only --products names a list")
+  "{list.text()}"
 }
 
 type MinCount = Int where it >= 1, "has to be at least 1"
@@ -248,10 +253,9 @@ fn main() -> u8 {
   run(options) catch e {
     return match e {
       BadLine(line) => report_error(1, "{name}:{line.number}: {line.problem.message()}")
-      BadListLine(line) => {
-        list = options.products else panic("only --products names a list")
-        report_error(1, "{list.text()}:{line.number}: {line.problem.message()}")
-      }
+      BadListLine(line) =>
+        report_error(1, "{options.list_name()}:{line.number}: {line.problem.message()}")
+      EmptyList(_) => report_error(1, "{options.list_name()}: no products")
       LongLine(_) => report_error(1, "{name}: a line is longer than 4 GB")
       NotRegular(_) =>
         report_error(2, "{name}: it's read more than once, so it has to be a file of known size")

@@ -29,6 +29,9 @@ pub fn Problem.message(self) -> Text {
 // The number counts from 1.
 pub data BadListLine { number: Int, problem: Problem }
 
+// The file has no names, as when its export has failed.
+pub type EmptyList {}
+
 pub fn ProductList.new() -> ProductList { ProductList {} }
 
 pub fn ProductList.read(path: Path, separator: u8) -> ProductList {
@@ -41,6 +44,7 @@ pub fn ProductList.read(path: Path, separator: u8) -> ProductList {
     list.add_line(line, separator) catch problem { fail BadListLine { number, problem } }
   })
 
+  if list.listings.is_empty() { fail EmptyList {} }
   list
 }
 
