@@ -61,13 +61,43 @@ test "--stats says what each pass found" with scenarios {
   })
 }
 
-test "it reads a spreadsheet's export, and an empty file" with scenarios {
+test "it reads a spreadsheet's export" with scenarios {
   with_tool(() => {
     write_file("export", "\u{feff}süt 1,5 L;un\r\nun;süt 1,5 L\r\ntuz;\r\n;\r\n")
     expect run_command("export -c 2 -s semicolon")
       == printing(["süt 1,5 L\tun\t2\t1.50", "un\tsüt 1,5 L\t2\t1.50"])
-    write_file("empty", "")
-    expect run_command("empty") == printing([])
+  })
+}
+
+const no_pairs = "no basket has two different products, so check --separator"
+const none_bought = "none of its products is in any basket, so check --separator"
+
+test "a file in which no basket has two different products is refused" with scenarios {
+  with_tool(() => {
+    write_file("baskets", each("çay;simit\nçay;simit\nun,un\n", "çay;simit\nçay;simit\nun", ""))
+    write_file("stock", "kahve\n")
+    for options in ["-c 2", "--all", "-m 1K", "--products stock"] {
+      expect run_command("baskets {options}") == failing(1, "baskets: {no_pairs}")
+    }
+  })
+}
+
+test "a list is refused unless one of its products was bought, however seldom" with scenarios {
+  with_tool(() => {
+    write_file("baskets", "çay,simit\nçay,simit\nun\n")
+    write_file("stock", "simit;fırın\nkahve,çay\n")
+    expect run_command("baskets -c 2 -m 1K --products stock") == failing(1, "stock: {none_bought}")
+    write_file("stock", "kahve\nun,bakliyat\n")
+    expect run_command("baskets -c 2 --products stock") == printing([])
+  })
+}
+
+test "a bad line is reported ahead of a wrong separator" with scenarios {
+  with_tool(() => {
+    write_file("baskets", "{each("çay;simit", "çay,simit")}\nun\tmaya\n")
+    write_file("stock", "kahve\n")
+    expect run_command("baskets --products stock")
+      == failing(1, "baskets:2: a product's name has a control character, such as a tab")
   })
 }
 
