@@ -212,6 +212,22 @@ fn write_baskets(baskets: [List<Text>]) {
   write_file("baskets", baskets.map(basket => basket.join(",")).join("\n"))
 }
 
+// What should come of these baskets in the file `baskets`, with any list in the file `stock`.
+fn by_model(
+  baskets: [List<Text>],
+  min_count: Int,
+  all: Bool,
+  shortlist: model.Shortlist = model.Shortlist {},
+) -> CommandResult {
+  refusal = model.refusal(baskets, shortlist)
+    else return CommandResult { stdout: model.expected_output(baskets, min_count, all, shortlist) }
+  match refusal {
+    :empty_list => failing(1, "stock: no products")
+    :no_pairs => failing(1, "baskets: {no_pairs}")
+    :none_bought => failing(1, "stock: {none_bought}")
+  }
+}
+
 // Some products come up far more often than others, as they would in a shop.
 fn random_baskets(seed: u64) -> List<List<Text>> {
   var rng = random.new(seed), baskets = List<List<Text>>()
@@ -229,7 +245,7 @@ test "it matches the model on a few baskets" (lines: List<List<u8>>, threshold: 
   with_tool(() => {
     write_baskets(baskets)
     expect run_command("baskets -c {min_count} {if all { "--all" } else { "" }}")
-      == CommandResult { stdout: model.expected_output(baskets, min_count, all) }
+      == by_model(baskets, min_count, all)
   })
 }
 
@@ -241,7 +257,7 @@ test "it matches the model whatever the allowance" (seed: u64, extra_bytes: u16,
   with_tool(() => {
     write_baskets(baskets)
     expect run_command("baskets -c {min_count} -m {memory} {if all { "--all" } else { "" }}")
-      == CommandResult { stdout: model.expected_output(baskets, min_count, all) }
+      == by_model(baskets, min_count, all)
   })
 }
 
@@ -255,7 +271,33 @@ test "it matches the model in a larger shop" (seed: u64, kilobytes: u8, all: Boo
     write_baskets(baskets)
     expect run_command(
       "baskets -c {min_count} -m {8 + Int(kilobytes)}K {if all { "--all" } else { "" }}"
-    ) == CommandResult { stdout: model.expected_output(baskets, min_count, all) }
+    ) == by_model(baskets, min_count, all)
+  })
+}
+
+// Most baskets have just one product, perhaps repeated, and most of the list was never bought. So
+// one basket or one name decides, and its products may or may not be best sellers.
+test "a run succeeds just when it had a pair to count and a product to suggest" (
+  seed: u64,
+  kilobytes: u8,
+) with scenarios {
+  var rng = random.new(seed), shortlist = model.Shortlist {}
+  var baskets = List.filled_by(rng.below(100), n => List.filled(1 + rng.below(3), "{n}"))
+  for _ in 0..rng.below(3) {
+    baskets.insert(rng.below(baskets.size + 1), List.filled_by(2, _ => "{rng.below(100)}"))
+  }
+
+  // Every category has a product's name.
+  var stock = Map<Text, Text>()
+  for _ in 0..rng.below(4) { stock["{rng.below(200)}"] = "{rng.below(10)}" }
+  min_count = 1 + rng.below(3)
+  option = ["", "--all", "--products stock", "--products stock"][rng.below(4)]
+  if option == "--products stock" { shortlist.products = stock }
+  with_tool(() => {
+    write_baskets(baskets)
+    write_file("stock", stock.map((product, category) => "{product},{category}").join("\n"))
+    expect run_command("baskets -c {min_count} -m {1 + Int(kilobytes)}K {option}")
+      == by_model(baskets, min_count, option == "--all", shortlist)
   })
 }
 
@@ -690,11 +732,9 @@ test "a shortlist matches the model whatever the allowance" (seed: u64, extra_by
     write_file("stock", stock.map((product, category) => "{product},{category}").join("\n"))
     write_baskets(baskets)
     plain = run_command(command)
-    expect plain
-      == CommandResult { stdout: model.expected_output(baskets, min_count, false, shortlist) }
+    expect plain == by_model(baskets, min_count, false, shortlist)
     offered = run_command("{command} --offer '{offer}'")
-    expect offered
-      == CommandResult { stdout: model.expected_output(baskets, min_count, false, with_offer) }
+    expect offered == by_model(baskets, min_count, false, with_offer)
 
     // The offer costs no other companion its line.
     expect Set.of(offered.stdout.lines()).has_all(Set.of(plain.stdout.lines()))

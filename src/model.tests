@@ -11,6 +11,16 @@ pub data Shortlist {
   offer: Text? = none,
 }
 
+pub type Refusal = empty_list | no_pairs | none_bought
+
+// Returns why there's no table at all, for files that have no bad line.
+pub fn refusal(baskets: [List<Text>], shortlist: Shortlist) -> Refusal? {
+  if shortlist.products is some(listed) and listed.is_empty() { return :empty_list }
+  if baskets.all(basket => Set.of(basket).size < 2) { return :no_pairs }
+  listed = try shortlist.products
+  if baskets.flatten().any(product => listed.has(product)) { none } else { :none_bought }
+}
+
 pub fn expected_output(
   baskets: [List<Text>],
   min_count: Int,
