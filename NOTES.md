@@ -25,6 +25,8 @@
 11. The offer keeps every line that it has as a companion in the full list, whatever `--lift-above`,
     `--margin`, `--top` and `--per-category` say. But with `--products`, it has to be in LIST.
 12. The offer never costs another companion its line.
+13. A run that's refused for a bad line, a LIST with no names, baskets with no pair or a LIST of
+    which nothing was bought prints nothing on standard output, at any allowance.
 
 ## Other rules
 - Every frequent pair is found, but only the suggestions are printed unless `--all` is given.
@@ -38,8 +40,6 @@
 - A popular pair may have a bucket to itself. Every pair goes to a counter with no key, and is
   counted exactly only if its bit is set, but the hash is shaped by a sample of the file.
 - The input has no quoting, so a name such as `süt 1,5 L` needs another separator than the comma.
-- Nothing warns of the wrong separator: a file with semicolons that's read with commas has one
-  product in each basket, and no pairs.
 - Only a line feed ends a line. A carriage return anywhere between two names on a line makes it a bad
   line, in the baskets or LIST, so old Mac line endings are refused.
 - Names are compared byte for byte, so `ıhlamur`, `Ihlamur` and `ihlamur` are three products.

@@ -35,8 +35,27 @@ companions are printed with the highest lift first.
 | `--all` | Print every pair that reaches the minimum count, whatever its lift. It can't be used with the six options above | |
 | `--stats` | Say what each pass found, on standard error | |
 
-It exits with 1 for a bad line, 2 for a bad option or a file that's unreadable or has changed, and 3
-if the output can't be written. NOTES.md has the finer rules.
+It exits with 1 for input that's refused, 2 for a bad option or a file that's unreadable or has
+changed, and 3 if the output can't be written. NOTES.md has the finer rules.
+
+These are refused, with nothing on standard output. If there are several, the first here is reported.
+1. A LIST that has a bad line, or no names.
+2. A bad line in the baskets, such as one with a carriage return between two names.
+3. A file in which no basket has two different products, even with `--all`. That usually means the
+   wrong `--separator`.
+4. A LIST none of whose products is in any basket, for the same reason. One purchase is enough,
+   whatever the minimum count, and categories aren't products.
+
+Any other run that finds nothing prints just the header, and exits with 0.
+
+**Some mistakes in the input still go unnoticed,** since names are taken byte for byte:
+- Stray separators. A comma in `süt 1,5 L` makes two products. And one such line is enough to get a
+  file with semicolons accepted.
+- Names that only look the same, as with a no-break space, another case, or `ç` written as `c` and a
+  combining cedilla. Each is a product of its own.
+- Brackets, as in `{çay,simit}` or `['çay', 'simit']`, which become part of the names.
+- Exports that were joined in mid-line, because the first lacked its last line feed. Two baskets
+  become one, and two names may too.
 
 ## A shortlist for the app
 
@@ -49,9 +68,9 @@ B being suggested for A. The margin allows for luck in small counts: with a marg
 
 LIST has a product on each line, optionally followed by its category, as in `simit,fırın`. It has
 the baskets' separator and their rules for names. A line is refused if it has more than two names,
-or gives a product another category than an earlier line did (having none counts as another). A LIST
-with no names is refused too. Companions with no category aren't limited by K. A product that isn't
-in LIST still counts in the baskets, and still gets companions of its own.
+or gives a product another category than an earlier line did (having none counts as another).
+Companions with no category aren't limited by K. A product that isn't in LIST still counts in the
+baskets, and still gets companions of its own.
 
 `--offer NAME` names this week's offer, byte for byte. As a companion it's free of `--lift-above`,
 `--margin`, `--top` and `--per-category`. It uses no place, among the N or in its category, so a

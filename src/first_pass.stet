@@ -260,6 +260,13 @@ pub fn Survey.most_outside_tables(self, product: ProductId) -> Int {
     + Int(@last_owners[product] - product)
 }
 
+// Whether some basket has two different products. Each has at least one, and counts it once.
+pub fn Survey.has_a_pair(self) -> Bool { @products.sum(product => product.count) > @basket_count }
+
+pub fn Survey.was_bought(self, name: [u8]) -> Bool {
+  @catalog.find(name) is some(id) and @products[id].count > 0
+}
+
 // Returns how many times the products with these places were bought.
 pub fn Survey.purchases_in(self, first: Size, end: Size) -> Size {
   @frequent[first..end].sum(id => @products[id].count)

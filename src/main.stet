@@ -109,6 +109,10 @@ LiftAbove is FromText {
 
 type OutputLost { cause: io.Error }
 
+// What comes of the wrong separator, in the baskets or in the list. An empty table would pass for
+// success.
+type NothingToFind = no_pairs | none_bought
+
 fn run(options: Options) {
   claim before FirstPass.new(_, layouts, strips, min_count) {
     last Kept.new(room) returned _
@@ -116,6 +120,11 @@ fn run(options: Options) {
   }
 
   claim before FirstPass.finish(_) { BasketFile.fail_if_changed returned _ }
+
+  // Input that's refused prints nothing, not even the header.
+  claim if fails BadLine(_) | BadListLine(_) | EmptyList(_) | NothingToFind(_) {
+    print never called
+  }
 
   var rules = Rules { top: options.top, per_category: options.per_category }
   if options.offer is some(name) { rules.offer = system.raw_name_bytes(name) }
@@ -149,6 +158,10 @@ fn run(options: Options) {
   file.fail_if_changed()
   survey = first_pass.finish()
   if options.stats { io.print_error("pass 1: {survey.summary()}") }
+  if not survey.has_a_pair() { fail NothingToFind.no_pairs }
+  if rules.products is some(list) and not list.listings.any((name, _) => survey.was_bought(name)) {
+    fail NothingToFind.none_bought
+  }
 
   print(report.header)
   var first = 0, end = survey.frequent.size, pass_number = 1
@@ -256,6 +269,12 @@ fn main() -> u8 {
       BadListLine(line) =>
         report_error(1, "{options.list_name()}:{line.number}: {line.problem.message()}")
       EmptyList(_) => report_error(1, "{options.list_name()}: no products")
+      NothingToFind(:no_pairs) =>
+        report_error(1, "{name}: no basket has two different products, so check --separator")
+      NothingToFind(:none_bought) => report_error(
+        1,
+        "{options.list_name()}: none of its products is in any basket, so check --separator",
+      )
       LongLine(_) => report_error(1, "{name}: a line is longer than 4 GB")
       NotRegular(_) =>
         report_error(2, "{name}: it's read more than once, so it has to be a file of known size")

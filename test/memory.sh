@@ -62,6 +62,7 @@ for line in 7 ,,,,,,,7 ''; do
       for (text = line "\n"; length(text) < 65536;) text = text text
       for (n = 0; n < 400; n++) print text n * new_names
     }' >> uneven
+    echo tuz,un >> uneven  # A file with no pair would be refused.
     expect_within 32 64 uneven
   done
 done
