@@ -1,0 +1,46 @@
+#!/bin/sh
+# A few large baskets may have nearly all of a file's pairs. Wherever they stand, the built program,
+# $PROGRAM, has to print the same, and take about as long. Passes are counted in place of seconds.
+set -eu
+export LC_ALL=C
+
+# draw SEED BASKETS SIZE PRODUCTS
+draw() {
+  awk -v seed="$1" -v baskets="$2" -v size="$3" -v products="$4" 'BEGIN {
+    srand(seed)
+    for (i = 0; i < baskets; i++) {
+      for (k = 0; k < size; k++) printf "p%d,", rand() * products
+      print ""
+    }
+  }'
+}
+
+# run LINE [OPTIONS] puts the file `large` after that line of `shop`.
+run() {
+  { head -n "$1" shop; cat large; tail -n +$(($1 + 1)) shop; } > baskets
+  shift
+  "$PROGRAM" baskets --all --stats "$@" > out 2> stats
+  passes=$(wc -l < stats)
+}
+
+# compare 'LINE ...' [OPTIONS] tries them after each of those lines, against having them first.
+compare() {
+  places=$1
+  shift
+  run 0 "$@"
+  mv out expected
+  limit=$((2 * passes))
+  for line in $places; do
+    run "$line" "$@"
+    echo "$(wc -l < large) large after line $line, with '$*': $passes passes, of at most $limit"
+    cmp out expected
+    [ "$passes" -le "$limit" ]
+  done
+}
+
+# These are wholesale orders, and then a stocktake.
+draw 1 200000 10 50000 > shop
+draw 2 100 3000 50000 > large
+compare 200000
+seq -f p%.0f 0 49999 | paste -sd, - > large
+compare '2000 200000'
