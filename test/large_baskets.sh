@@ -44,3 +44,21 @@ draw 2 100 3000 50000 > large
 compare 200000
 seq -f p%.0f 0 49999 | paste -sd, - > large
 compare '2000 200000'
+
+# These shops are smaller, and of every shape. Some have one large basket and some have hundreds,
+# which may have products that the other baskets lack. The allowance has about a byte for each pair.
+for seed in $(seq 12); do
+  set -- $(awk -v seed="$seed" 'BEGIN {
+    srand(seed)
+    split("2 3 5 10 20", counts)
+    baskets = 20000 + int(rand() * 100000)
+    large = 1 + int(rand() ^ 3 * 300)
+    pairs = 10e6 + rand() * 30e6
+    print baskets, 3 + int(rand() * 8), 1000 + int(rand() * 30000),
+      large, int(sqrt(2 * pairs / large)), 20000 + int(rand() * 20000),
+      int(rand() * baskets), counts[1 + int(rand() * 5)], int(pairs * (0.7 + rand()))
+  }')
+  draw "$seed" "$1" "$2" "$3" > shop
+  draw "$((seed + 100))" "$4" "$5" "$6" > large
+  compare "$7 $1" --min-count "$8" --memory "$9"
+done
