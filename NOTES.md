@@ -27,6 +27,8 @@
 12. The offer never costs another companion its line.
 13. A run that's refused for a bad line, a LIST with no names, baskets with no pair or a LIST of
     which nothing was bought prints nothing on standard output, at any allowance.
+14. The baskets' order never changes the output. Wherever a few large baskets stand, a run takes at
+    most about three times as long as with them first.
 
 ## Other rules
 - Every frequent pair is found, but only the suggestions are printed unless `--all` is given.
@@ -58,7 +60,8 @@
   doesn't, but each pass then reads the file once more to make sure. The lines that earlier passes
   printed are right for the file as it was.
 - The buckets and survivors that `--stats` counts depend on the allowance and the sample. A pass may
-  end early although its pairs would just have fit, since the room is divided by estimates.
+  end early although its pairs would just have fit, since the room is divided by estimates. If the
+  first pass is made again, `--stats` has a line for each time, and counts both as passes.
 - Empty names are ignored in LIST too, so `simit,,fırın` gives simit a category, and `,fırın` lists
   a product called fırın. A repeated name isn't, so `çay,çay,çay` has too many.
 - LIST may be a pipe. If it's unreadable or has a bad line or no names, that's reported ahead of any

@@ -110,6 +110,10 @@ the matching kind of exact count.
 | two popular products | is its own, in a *row* (layout, buckets) | a count with no key (row_counts) |
 | anything else | is shared with others (layout, buckets) | a hash table (pair_table) |
 
+The sample also says how many buckets to have. It may miss a few large baskets that have most of the
+pairs, such as a stocktake. So the first pass counts the pairs that it really meets, and is made once
+more with more buckets if that saves time (budget).
+
 Survivors that don't get the first two kinds go to the table as well, and a full table leaves some
 products for another pass (survivors, range_table). Whatever the allowance has to spare keeps parsed
 baskets, so that the second pass needn't parse them again (kept, budget).

@@ -84,18 +84,19 @@ pub inline fn BasketFile.peek<R: Copy + Owned>(
   })
 }
 
-// Does the same for the first pass's next step, and keeps the checksums.
+// Does the same for the first pass's next step, and keeps the checksums. If that pass is being made
+// again, they have to match.
 pub inline fn BasketFile.read_first<R: Copy + Owned>(
   edit self,
   numbers: [Int],
   convert: concurrent fn([u8]) -> R,
 ) -> List<R> {
-  require every n, number in numbers { number == @checksums.size + n }
   claim if succeeds { result.size == numbers.size }
 
   var blocks = List<R>()
-  for (checksum, block) in take @peek(numbers, text => (crc.crc64(0, text), convert(text))) {
-    @checksums.push(checksum)
+  for n, (checksum, block) in take @peek(numbers, text => (crc.crc64(0, text), convert(text))) {
+    if numbers[n] == @checksums.size { @checksums.push(checksum) }
+    if checksum != @checksums[numbers[n]] { fail @file.error(:changed) }
     blocks.push(block)
   }
 

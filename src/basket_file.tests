@@ -63,6 +63,13 @@ test "a change to any byte is noticed, even if the time is put back" {
   expect file.fail_if_changed() fails io.Error { reason: :changed, .. }
 }
 
+test "a first pass that's made again has to read the same text" {
+  var file = after_first_pass()
+  expect file.first_pass() == ["a,b\n", "c,d\n"]
+  io.open_to_write("baskets").write_at(each(0..8), "x")
+  expect file.read_first([0, 1], block => block.size) fails io.Error { reason: :changed, .. }
+}
+
 test "a new name or mode isn't a change" {
   file = after_first_pass()
   if each(false, true) { io.rename("baskets", "old") } else { file_details.chmod("baskets", 0o400) }

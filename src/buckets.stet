@@ -24,6 +24,7 @@ pub type Counters {
   pub readonly layout: Layout,
   pub readonly min_count: Int,
   bytes: List<u8>,
+  pub readonly scattered_pairs: Size = 0,  // How many were added outside the rows.
   pub readonly added: ProofOnly<List<OwnedPair>> = proof_only([]),
 }
   claim @bytes.size == (@layout.size * Width.for_count(@min_count).bits).ceil_div(8)
@@ -76,7 +77,7 @@ pub fn Counters.new(take layout: Layout, min_count: Int) -> Counters {
 pub simd fn Counters.add_pairs(edit self, purchases: Purchases, edit batch: Batch) {
   claim @added == old @added + purchases.pairs() and @min_count == old @min_count
 
-  width = Width.for_count(@min_count)
+  (width, rows_end) = (Width.for_count(@min_count), @layout.rows_end())
   edit bytes = @bytes[..]
   var progress = @layout.start(purchases)
   while progress.purchases < purchases.list.size {
@@ -85,6 +86,7 @@ pub simd fn Counters.add_pairs(edit self, purchases: Purchases, edit batch: Batc
 
     size = @layout.next_batch(purchases, edit progress, edit batch, false)
     proof layout.loads_are_listed(batch, @layout, false)
+    @scattered_pairs += batch.buckets[..size].count(bucket => bucket >= rows_end)
 
     // Each width gets its own copy of the loop.
     match width {

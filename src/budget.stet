@@ -83,9 +83,7 @@ pub fn filter(
   strip_count = strips(allowance, sample, input_bytes)
   affordable = affordable_buckets(allowance, strip_count, width)
   fewest = 2 + min(input_bytes, 1 << 18) * least_buckets_per_byte / shard_count
-
-  // The load is kept well below the minimum count. These ratios were found by timing.
-  var load = min(F64(min_count) / 5.5, 8.0 + F64(min(min_count, 0xffff)) / 16.0)
+  var load = best_load(min_count)
   loop {
     forecast = sample.forecast(block_count, 0.6 * load)
     in_rows = layout.row_buckets(forecast.widths)
@@ -96,12 +94,66 @@ pub fn filter(
         layouts: layout.by_shard(forecast.widths, size),
         strips: strip_count,
         load: max(forecast.other_pairs, 0.0) / F64(shard_count * (size - in_rows)),
-        room_for_baskets: allowance
-          - shard_count * (strip_count * strip_bytes + buckets.bytes_for(size, width)),
+        room_for_baskets: room_beside(allowance, strip_count, size, width),
       }
     }
 
     load *= 1.2
+  }
+}
+
+// The load is kept well below the minimum count. These ratios were found by timing.
+fn best_load(min_count: Int) -> F64 {
+  min(F64(min_count) / 5.5, 8.0 + F64(min(min_count, 0xffff)) / 16.0)
+}
+
+// What's left of the allowance if each shard has this many strips and buckets.
+fn room_beside(allowance: Allowance, strip_count: Size, size: BucketCount, width: Width) -> Int {
+  allowance - shard_count * (strip_count * strip_bytes + buckets.bytes_for(size, width))
+}
+
+// A few large baskets may have most of a file's pairs, so a sample that misses them asks for far
+// too few buckets. Returns a filter for the pairs that the first pass really met, if it's worth
+// making that pass again.
+pub fn wider_filter(
+  allowance: Allowance,
+  survey: Survey,
+  shape: Filter,
+  input_bytes: Size,
+) -> Filter? {
+  require shape.layouts.size == shard_count
+
+  // It fits the allowance as the first one did.
+  claim if result is some(wider) {
+    first_pass.bytes_for(wider.layouts, wider.strips, Width.for_count(survey.min_count))
+        + wider.room_for_baskets
+      <= allowance
+  }
+
+  // With a minimum count of 1, every pair survives any filter.
+  if survey.min_count == 1 { return none }
+
+  width = Width.for_count(survey.min_count)
+  old_size = shape.layouts[0].size
+  in_rows = shape.layouts.map(own => Int(own.rows_end())).max() else 0
+  pairs_each = F64(survey.scattered_pairs) / F64(shard_count)
+  found = Filter { ..shape, load: pairs_each / F64(old_size - in_rows) }
+  scattered = (pairs_each / best_load(survey.min_count)).to_int_clamped(2, 1 << 40)
+  size = min(in_rows + scattered, affordable_buckets(allowance, shape.strips, width))
+  if found.load < 1.5 * shape.load or size < old_size * 5 / 4 { return none }
+
+  // A survivor takes about as long as hashing 16 pairs, or parsing 64 bytes. It takes far longer if
+  // it doesn't fit in the tables.
+  most = F64(survey.frequent.size) * F64(survey.frequent.size) / 2.0
+  survivors = min(F64(found.likely_survivors(survey.busy_scattered(), survey.min_count)), most)
+  worth_a_pass = min(survey.scattered_pairs / 16 + input_bytes / 64, allowance / 2 / slot_bytes)
+  if survivors < F64(worth_a_pass) { return none }
+
+  Filter {
+    layouts: shape.layouts.map(own => own.widened(size)),
+    strips: shape.strips,
+    load: pairs_each / F64(size - in_rows),
+    room_for_baskets: room_beside(allowance, shape.strips, size, width),
   }
 }
 

@@ -1,4 +1,5 @@
 import ./lines
+import ./surveys { survey_of }
 
 test "nearly all of the allowance is used" {
   expect affordable_buckets(64 << 20, 1000, :sixteen) == 1_939_903
@@ -26,6 +27,28 @@ test "the buckets fit the allowance, however many the sample asks for" (kilobyte
     expect own.size
       <= affordable_buckets(allowance, most_strips(allowance), Width.for_count(min_count))
   }
+}
+
+// The file is one basket twice over, which has 200 products and no best seller. The sample saw
+// none.
+test "the filter is widened only if the sample misled, and there's room and need for more" {
+  basket = List.filled_by(200, n => "{n}").join(",")
+  survey = survey_of(["", "{basket}\n{basket}"], 2, decoy_count: 64)
+  shape = Filter {
+    layouts: survey.busy.map(busy => busy.layout),
+    strips: 0,
+    load: 0.0,
+    room_for_baskets: 0,
+  }
+
+  expect survey.scattered_pairs == 200 * 199
+  wider = wider_filter(1 << 20, survey, shape, 1000) else panic("it's worth a second try")
+  expect wider.layouts.all(own => own.size == 200 * 199 * 11 / 4 / shard_count)
+  expect wider_filter(1 << 20, survey, wider, 1000) is none
+
+  expect wider_filter(1 << 20, survey, Filter { ..shape, load: 20.0 }, 1000) is none
+  expect wider_filter(1 << 10, survey, shape, 1000) is none
+  expect wider_filter(1 << 20, survey, shape, 1 << 30) is none
 }
 
 test "the counts get most of what the bits leave, unless the tables need it" {

@@ -52,6 +52,7 @@ pub type Survey {
   pub readonly products: List<Product>,  // By id.
   pub readonly busy: List<BusyBuckets>,  // By shard.
   pub readonly busy_strips: List<BusyStrips>,  // By shard.
+  pub readonly scattered_pairs: Size,  // How many went to the scattered buckets, with repeats.
   last_owners: List<u32>,  // By id: the last product whose row has it, or else itself.
 }
   // No two products have the same place.
@@ -186,9 +187,12 @@ pub fn FirstPass.finish(take self) -> Survey {
     products,
     busy,
     busy_strips: parallel.map(@shards, shard => shard.strips.busy(@min_count)),
+    scattered_pairs: @shards.sum(shard => shard.counters.scattered_pairs),
     last_owners,
   }
 }
+
+pub fn Survey.into_catalog(take self) -> Catalog { take @catalog }
 
 // Returns the frequent products in order of name, and each product's place among them.
 fn place_frequent(

@@ -55,6 +55,14 @@ fn Layout.new(widths: [u32], shard: Size, size: BucketCount) -> Layout {
   Layout { rows: rows + [Row { start: end, width: 0 }], size }
 }
 
+// Has the same rows, and more scattered buckets.
+pub fn Layout.widened(self, size: BucketCount) -> Layout {
+  require size >= @size
+  claim result.size == size
+
+  Layout { rows: @rows, size }
+}
+
 // Returns the most buckets that these rows take in one shard.
 pub fn row_buckets(widths: [u32]) -> Size {
   var totals = [0; shard_count]

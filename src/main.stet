@@ -119,7 +119,11 @@ fn run(options: Options) {
       and bytes_for(layouts, strips, Width.for_count(min_count)) + room <= options.memory.bytes
   }
 
-  claim before FirstPass.finish(_) { BasketFile.fail_if_changed returned _ }
+  // Each time that the first pass is made, it ends with a check of its own.
+  claim before FirstPass.finish(_) {
+    last BasketFile.fail_if_changed returned _
+      and BasketFile.fail_if_changed.calls.size > FirstPass.finish.calls.size
+  }
 
   // Input that's refused prints nothing, not even the header.
   claim if fails BadLine(_) | BadListLine(_) | EmptyList(_) | NothingToFind(_) {
@@ -134,11 +138,52 @@ fn run(options: Options) {
 
   var file = BasketFile.open(options.file.path())
   sampled = take_sample(file, options)
-  filter =
+  var filter =
     budget.filter(options.memory.bytes, options.min_count, sampled, file.size(), file.block_count())
+  var (survey, batches, kept) = count_buckets(edit file, sampled.catalog, filter, options)
+  var pass_number = 1
+  if options.stats { io.print_error("pass 1: {survey.summary()}") }
+  if budget.wider_filter(options.memory.bytes, survey, filter, file.size()) is some(wider) {
+    // The new counters need the room that the old bits and the kept baskets took.
+    _ = take kept
+    (filter, pass_number) = (wider, 2)
+    (survey, batches, kept) = count_buckets(edit file, survey.into_catalog(), filter, options)
+    if options.stats { io.print_error("pass 2: {survey.summary()}") }
+  }
+
+  if not survey.has_a_pair() { fail NothingToFind.no_pairs }
+  if rules.products is some(list) and not list.listings.any((name, _) => survey.was_bought(name)) {
+    fail NothingToFind.none_bought
+  }
+
+  print(report.header)
+  var first = 0, end = survey.frequent.size
+  while first < survey.frequent.size {
+    pass_number += 1
+    (counted, plan) = count_exactly(file, batches, options, survey, filter, edit kept, first, end)
+    if options.stats {
+      io.print_error("pass {pass_number}: {counted.summary(survey)}")
+    }
+
+    print_companions(counted, survey, plan.spare_slots / budget.slots_per_line, options, rules)
+    (first, end) = (counted.end, exact_pass.next_end(survey, first, counted.end))
+  }
+}
+
+// Makes the first pass. It also returns the batches that it read, and those that it could keep.
+fn count_buckets(
+  edit file: BasketFile,
+  take catalog: Catalog,
+  filter: Filter,
+  options: Options,
+) -> (Survey, Batches, Kept) {
+  // No block is left out of this pass, or of the later ones' batches.
+  claim before FirstPass.finish(finished) { finished.seen.size == (old file).block_count() }
+  claim if succeeds { result.1.finished == file.block_count() }
+
   if filter.wants_huge_pages() { cores.use_huge_pages() }
   var kept = Kept.new(filter.room_for_baskets)
-  var first_pass = FirstPass.new(sampled.catalog, filter.layouts, filter.strips, options.min_count)
+  var first_pass = FirstPass.new(catalog, filter.layouts, filter.strips, options.min_count)
   var batches = Batches.new(file.block_count(), budget.room_for_batch(options.memory.bytes))
   steps = file.steps()
   for n, numbers in steps {
@@ -153,28 +198,8 @@ fn run(options: Options) {
     kept.offer(batch)
   }
 
-  // No block was left out of this pass, or of the later ones' batches.
-  prove first_pass.seen.size == file.block_count() and batches.finished == file.block_count()
   file.fail_if_changed()
-  survey = first_pass.finish()
-  if options.stats { io.print_error("pass 1: {survey.summary()}") }
-  if not survey.has_a_pair() { fail NothingToFind.no_pairs }
-  if rules.products is some(list) and not list.listings.any((name, _) => survey.was_bought(name)) {
-    fail NothingToFind.none_bought
-  }
-
-  print(report.header)
-  var first = 0, end = survey.frequent.size, pass_number = 1
-  while first < survey.frequent.size {
-    pass_number += 1
-    (counted, plan) = count_exactly(file, batches, options, survey, filter, edit kept, first, end)
-    if options.stats {
-      io.print_error("pass {pass_number}: {counted.summary(survey)}")
-    }
-
-    print_companions(counted, survey, plan.spare_slots / budget.slots_per_line, options, rules)
-    (first, end) = (counted.end, exact_pass.next_end(survey, first, counted.end))
-  }
+  (first_pass.finish(), batches, kept)
 }
 
 // Makes a pass for the products in first..end, which uses up any baskets that were kept.

@@ -1,6 +1,6 @@
 // A look at a small part of the file, before the first pass. It numbers the products by popularity,
 // so that the busiest counters end up side by side, and says how many buckets are worth having. A
-// sample that's misleading costs time, and never changes the answer.
+// sample that's misleading may have the first pass made again, and never changes the answer.
 import parallel
 import ./baskets { Baskets, best_seller_count }
 import ./bits { each_bit }

@@ -81,6 +81,18 @@ awk 'BEGIN {
 expect_within 8 40 large_baskets --min-count 2
 expect_within 64 64 large_baskets --min-count 2
 
+# Kept baskets fill the allowance, and then wholesale orders have the first pass made again. Its new
+# counters need all of that room.
+awk 'BEGIN {
+  srand(3)
+  for (i = 0; i < 3000060; i++) {
+    for (k = i < 3000000 ? 10 : 3000; k > 0; k--) printf "%d,", rand() * 50000
+    print ""
+  }
+}' > wholesale_last
+expect_within 128 70 wholesale_last
+rm wholesale_last
+
 # A million lines of output, with names of 1,000 bytes, strain the text that waits to be printed.
 awk 'BEGIN { for (n = 0; n < 1000; n++) printf "%01000d,", n }' > long_names
 expect_within 64 64 long_names --min-count 1 --all
