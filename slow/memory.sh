@@ -1,0 +1,40 @@
+#!/bin/sh
+# memory.sh PROGRAM MAKE_BASKETS
+#
+# Holds the built program to README.md's figure for 50,000 products, at full size. It takes some
+# minutes and 2 GB of disk. bench/time.sh says how to build MAKE_BASKETS.
+set -eu
+export LC_ALL=C STET_CORES=4
+program=$1
+dir=$(mktemp -d)
+trap 'rm -r "$dir"' EXIT
+status=0
+
+# check ALLOWANCE FILE [OPTIONS], where the allowance is in megabytes.
+check() {
+  allowance=$1
+  file=$2
+  shift 2
+  limit=70
+  /usr/bin/time -f '%x %M' -o "$dir/peak" "$program" "$dir/$file" -m "${allowance}M" "$@" > /dev/null
+  read -r code peak < "$dir/peak"
+  echo "$file $* -m ${allowance}M: $((peak / 1024 - allowance))M over, where the limit is ${limit}M"
+  [ "$code" = 0 ] && [ "$peak" -le $(((allowance + limit) * 1024)) ] || status=1
+}
+
+# draw BASKETS SIZE NAME, where NAME is a format for a product's number. All sell equally well.
+draw() {
+  awk -v baskets="$1" -v size="$2" -v name="$3," 'BEGIN {
+    srand(1)
+    for (i = 0; i < baskets; i++) {
+      for (k = 0; k < size; k++) printf name, rand() * 50000
+      print ""
+    }
+  }'
+}
+
+draw 5000000 10 p%d > "$dir/even"
+"$2" 5000000 > "$dir/shop"
+check 512 even -c 2
+check 256 shop -c 2
+exit $status
