@@ -93,7 +93,11 @@ repeat them. If there are many passes, raise the allowance or the minimum count.
 | 20 million (4 GB) | `-c 40` | 2 | 7.8 million | 6.3 s | 585M |
 
 The list of products, the buffers and the allocator's slack come on top of the allowance. With
-50,000 products that's 25M to 70M, and with 1,000 it's 20M to 35M. Each core has buffers of its
+50,000 products, at any minimum count, that's **at most 150M plus a tenth of the allowance.** So with
+the default 512M, at most 201M comes on top, and a container needs 713M. Only a run whose exact
+tables fill up comes near that, as with `-c 1` or `-c 2`.
+
+That figure is measured, on four cores and with names of up to 30 bytes. Each core has buffers of its
 own. Each distinct name takes about 90 bytes, so cut out any column of order numbers first.
 
 A shortlist takes about as long as the full list, and as many passes, since every frequent pair is
@@ -161,8 +165,8 @@ in brackets say where the claims are.
 - That the allowance never changes the output, and that adding the offer to a ranking leaves the
   others in the same order.
 - The order of products, the order of companions whose lifts tie, and the text of a line.
-- The memory that's really used, which test/memory.sh measures. The plan only estimates the size of
-  kept baskets, and leaves out what NOTES.md says comes on top of the allowance.
+- The memory that's really used, which test/memory.sh and slow/memory.sh measure. The plan only
+  estimates the size of kept baskets, and leaves out what NOTES.md says comes on top of the allowance.
 
 For these, the whole command is compared with a plain model on generated baskets at many allowances,
 with a plain count in awk on 97,000 products, and with known answers on two million baskets.

@@ -20,7 +20,7 @@ check() {
   allowance=$1
   file=$2
   shift 2
-  limit=70
+  limit=$((150 + allowance / 10))
   /usr/bin/time -f '%x %M' -o "$dir/peak" "$program" "$dir/$file" -m "${allowance}M" "$@" | read_slowly
   read -r code peak < "$dir/peak"
   echo "$file $* -m ${allowance}M: $((peak / 1024 - allowance))M over, where the limit is ${limit}M"

@@ -93,6 +93,18 @@ awk 'BEGIN {
 expect_within 128 70 wholesale_last
 rm wholesale_last
 
+# Most of 50,000 products are bought, and every pair is printed. This limit is README.md's,
+# which slow/memory.sh tries at full size.
+awk 'BEGIN {
+  srand(4)
+  for (i = 0; i < 100; i++) {
+    for (k = 0; k < 700; k++) printf "a product with long name %05d,", rand() * 50000
+    print ""
+  }
+}' > dense
+expect_within 256 $((150 + 256 / 10)) dense --min-count 1 --all
+rm dense
+
 # A million lines of output, with names of 1,000 bytes, strain the text that waits to be printed.
 awk 'BEGIN { for (n = 0; n < 1000; n++) printf "%01000d,", n }' > long_names
 expect_within 64 64 long_names --min-count 1 --all
