@@ -1,8 +1,7 @@
 # Notes
 
 ## Open questions
-- Should the offer be shown where its lift is 1 or less? Its ticket frees it from `--lift-above` and
-  `--margin`, but doesn't name rules 4 and 8, and SPEC.md rules out such a suggestion. So it isn't.
+None.
 
 ## Rules that must always hold
 1. No pair that's in at least the minimum number of baskets is missed.
@@ -71,4 +70,5 @@
 - The offer's NAME isn't trimmed, split or checked as a basket's names are. So one with a space
   around it, or that isn't UTF-8, is just a name that nobody bought.
 - A NAME that looks like an option has to be joined on, as in `--offer=-x`, so that a forgotten one
-  is noticed. A second `--offer` replaces the first, as with any option.
+  is noticed.
+- A repeated option, such as a second `--offer` or `--products`, replaces the first.

@@ -97,8 +97,12 @@ The list of products, the buffers and the allocator's slack come on top of the a
 the default 512M, at most 201M comes on top, and a container needs 713M. Only a run whose exact
 tables fill up comes near that, as with `-c 1` or `-c 2`.
 
-That figure is measured, on four cores and with names of up to 30 bytes. Each core has buffers of its
-own. Each distinct name takes about 90 bytes, so cut out any column of order numbers first.
+That figure is measured, on four cores and with names of up to 30 bytes. Each core has buffers of
+its own. Each distinct name takes about 90 bytes, so cut out any column of order numbers first.
+
+Large baskets take time for each of their pairs, and may cost one more pass if they come late in the
+file. 200,000 baskets of 10 products take 0.1 s. With a stocktake of all 50,000 they take 3.7 s if
+it's first, and 4.4 s if it's last.
 
 A shortlist takes about as long as the full list, and as many passes, since every frequent pair is
 still counted. LIST comes on top of the allowance too: about 7M for 45,000 products.
@@ -115,8 +119,8 @@ the matching kind of exact count.
 | anything else | is shared with others (layout, buckets) | a hash table (pair_table) |
 
 The sample also says how many buckets to have. It may miss a few large baskets that have most of the
-pairs, such as a stocktake. So the first pass counts the pairs that it really meets, and is made once
-more with more buckets if that saves time (budget).
+pairs, such as a stocktake. So the first pass counts the pairs that it really meets, and is made
+once more with more buckets if that saves time (budget).
 
 Survivors that don't get the first two kinds go to the table as well, and a full table leaves some
 products for another pass (survivors, range_table). Whatever the allowance has to spare keeps parsed
@@ -156,8 +160,17 @@ in brackets say where the claims are.
 - **If the offer passes, it's on the shortlist unless LIST lacks it, and costs no companion its
   line.** The others are picked as if it weren't in the ranking (shortlist).
 
+**Proved of the refusals:**
+- **A run that's refused for one of the four reasons above has printed nothing** on standard output
+  (main). For a line of over 4 GB, that's only tested.
+- **A LIST that's accepted has at least one product** (`ProductList.read`).
+
 **Only tested:**
 - Reading the options, LIST and the file, and matching each product with its name.
+- Finding a bad line, a file with no pair or a LIST of which nothing was bought, and which of those
+  is reported.
+- That the baskets' order never changes the output, and that large baskets cost few extra passes
+  wherever they stand (test/large_baskets.sh).
 - That every pass gets the same baskets, and that a changed file is noticed.
 - Reading the counts back out of a pass, and leaving out the pairs that are below the minimum count.
 - That nothing is lost between the steps: some pass deals with each product, every companion that
@@ -166,7 +179,8 @@ in brackets say where the claims are.
   others in the same order.
 - The order of products, the order of companions whose lifts tie, and the text of a line.
 - The memory that's really used, which test/memory.sh and slow/memory.sh measure. The plan only
-  estimates the size of kept baskets, and leaves out what NOTES.md says comes on top of the allowance.
+  estimates the size of kept baskets, and leaves out what NOTES.md says comes on top of the
+  allowance.
 
 For these, the whole command is compared with a plain model on generated baskets at many allowances,
 with a plain count in awk on 97,000 products, and with known answers on two million baskets.
