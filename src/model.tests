@@ -2,9 +2,10 @@
 
 data Line { product: Text, companion: Text, together: Int, lift: F64 }
 
+// Each option is none if it wasn't given.
 pub data Shortlist {
-  lift_in_hundredths: Int = 100,
-  margin: Int = 0,
+  lift_in_hundredths: Int? = none,
+  margin: Int? = none,
   top: Int? = none,
   products: Map<Text, Text>? = none,  // Each one's category, which is empty if it has none.
   per_category: Int? = none,
@@ -41,9 +42,9 @@ pub fn expected_output(
       lift = F64(together * sets.size) / F64(with_product.size * with_companion)
 
       // There can only be a tie if the root is whole, and then all of this is exact.
-      lowered = F64(together) - F64(shortlist.margin) * F64(together).sqrt()
+      lowered = F64(together) - F64(shortlist.margin else 0) * F64(together).sqrt()
       passes = lowered * F64(100 * sets.size)
-        > F64(shortlist.lift_in_hundredths * with_product.size * with_companion)
+        > F64((shortlist.lift_in_hundredths else 100) * with_product.size * with_companion)
       is_kept_offer = shortlist.offer == companion and lift > 1.0
       if all or passes or is_kept_offer { lines.push(Line { product, companion, together, lift }) }
     }
