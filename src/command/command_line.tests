@@ -1,6 +1,6 @@
 // Options that are refused or repeated.
-import server/scenarios { run_command }
-import ./tool { with_tool, write_tea_shop }
+import server/scenarios { run_command, write_file }
+import ./tool { printing, with_tool, write_tea_shop }
 
 fn expect_refused(options: Str, named: Str) {
   outcome = run_command("in {options}")
@@ -50,5 +50,15 @@ test "a second --offer replaces the first" with scenarios {
     write_tea_shop()
     expect run_command("baskets -c 2 --top 1 --offer limon --offer simit")
       == run_command("baskets -c 2 --top 1 --offer simit")
+  })
+}
+
+test "a second --products replaces the first" with scenarios {
+  with_tool(() => {
+    write_file("baskets", "çay,simit\nçay,simit\nun\n")
+    write_file("old", "çay\n")
+    write_file("stock", "simit\n")
+    expect run_command("baskets -c 2 --products old --products stock")
+      == printing(["çay\tsimit\t2\t1.50"])
   })
 }

@@ -1,5 +1,5 @@
 // What a run with no shortlist prints.
-import server/scenarios { run_command, start_command }
+import server/scenarios { run_command, start_command, write_file }
 import ./tool { printing, with_tool }
 
 // The bag is in every basket, and tea is with olives just as often as chance predicts.
@@ -14,6 +14,20 @@ test "it suggests the frequent pairs that beat chance" with scenarios {
     expect run_command("in -c 3") == printing(["simit\tçay\t3\t1.50", "çay\tsimit\t3\t1.50"])
     expect run_command("in -c 4") == printing([])
     expect run_command("in -c 9223372036854775807 -m 256T") == printing([])
+  })
+}
+
+test "the minimum count is 10 by default" with scenarios {
+  with_tool(() => {
+    write_file("baskets", "çay,simit\n".repeat(10) + "un,maya\n".repeat(9))
+    expect run_command("baskets") == printing(["simit\tçay\t10\t1.90", "çay\tsimit\t10\t1.90"])
+  })
+}
+
+test "a lift that's only just above 1 is suggested, although it shows as 1.00" with scenarios {
+  with_tool(() => {
+    write_file("baskets", "un,su\n".repeat(201) + "tuz\n")
+    expect run_command("baskets") == printing(["su\tun\t201\t1.00", "un\tsu\t201\t1.00"])
   })
 }
 

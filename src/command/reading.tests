@@ -10,6 +10,28 @@ test "it reads a spreadsheet's export" with scenarios {
   })
 }
 
+test "tabs may separate the names, and a line with none isn't a basket" with scenarios {
+  with_tool(() => {
+    write_file("baskets", "çay 0,5 kg\tkahve\tkahve\nçay 0,5 kg\nçay 0,5 kg\t\n\t\nkahve\n\tkahve")
+    expect run_command("baskets -c 1 --all -s tab")
+      == printing(["kahve\tçay 0,5 kg\t1\t0.56", "çay 0,5 kg\tkahve\t1\t0.56"])
+  })
+}
+
+test "spaces may separate the names, and numbers are names like any other" with scenarios {
+  with_tool(() => {
+    write_file("baskets", "9 10  100\n 100 10 9 9 \n9\n7\n")
+    expect run_command("baskets -c 2 -s space") == printing([
+      "10\t100\t2\t2.00",
+      "10\t9\t2\t1.33",
+      "100\t10\t2\t2.00",
+      "100\t9\t2\t1.33",
+      "9\t10\t2\t1.33",
+      "9\t100\t2\t1.33",
+    ])
+  })
+}
+
 test "exports that were joined are counted as one file" with scenarios {
   with_tool(() => {
     write_file("joined", "\u{feff}çay,simit\r\nekmek\r\n".repeat(2))

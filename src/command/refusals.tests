@@ -2,13 +2,14 @@
 import server/scenarios { run_command, write_file }
 import ./tool { failing, no_pairs, none_bought, printing, with_tool, write_tea_shop }
 
+const control = "a product's name has a control character, such as a tab"
+const quoted = "names can't be quoted, so use a --separator that none of them contains"
 const stray_return = "a carriage return is between two names, but only a line feed ends a line"
 
 test "a bad line or a missing file prints nothing but the error" with scenarios {
   with_tool(() => {
     write_file("tabs", "a,b\n\na\tb\n")
-    expect run_command("tabs")
-      == failing(1, "tabs:3: a product's name has a control character, such as a tab")
+    expect run_command("tabs") == failing(1, "tabs:3: {control}")
     expect run_command("x") == failing(2, "x: no such file or folder")
   })
 }
@@ -20,6 +21,20 @@ test "old Mac line endings are refused, in the baskets or in a list" with scenar
     write_file("baskets", "çay,simit\nçay,simit\nun\n")
     write_file("stock", "çay,içecek\r\nsimit\r,fırın\r\n")
     expect run_command("baskets -c 2 --products stock") == failing(1, "stock:2: {stray_return}")
+  })
+}
+
+test "a stray carriage return is reported after its line's other faults, and ahead of later ones"
+    with scenarios {
+  with_tool(() => {
+    write_file("baskets", "çay,simit\nçay,\rsimit,\"un\n")
+    expect run_command("baskets -c 1") == failing(1, "baskets:2: {quoted}")
+    write_file("baskets", "çay,simit\nçay,\rsimit\n\"un\n")
+    expect run_command("baskets -c 1") == failing(1, "baskets:2: {stray_return}")
+    write_file("baskets", "çay,simit\nun\n")
+    write_file("stock", "çay,içecek,\rsimit,fırın,\r")
+    expect run_command("baskets -c 1 --products stock")
+      == failing(1, "stock:1: a line can only have a product and its category")
   })
 }
 
@@ -50,8 +65,7 @@ test "a bad line is reported ahead of a wrong separator" with scenarios {
   with_tool(() => {
     write_file("baskets", "{each("çay;simit", "çay,simit")}\nun\tmaya\n")
     write_file("stock", "kahve\n")
-    expect run_command("baskets --products stock")
-      == failing(1, "baskets:2: a product's name has a control character, such as a tab")
+    expect run_command("baskets --products stock") == failing(1, "baskets:2: {control}")
   })
 }
 
