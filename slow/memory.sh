@@ -5,6 +5,7 @@
 # minutes and 2 GB of disk. bench/time.sh says how to build MAKE_BASKETS.
 set -eu
 export LC_ALL=C STET_CORES=4
+. "$(dirname "$0")/../test/draw.sh"
 program=$1
 dir=$(mktemp -d)
 trap 'rm -r "$dir"' EXIT
@@ -27,24 +28,13 @@ check() {
   [ "$code" = 0 ] && [ "$peak" -le $(((allowance + limit) * 1024)) ] || status=1
 }
 
-# draw BASKETS SIZE NAME, where NAME is a format for a product's number. All sell equally well.
-draw() {
-  awk -v baskets="$1" -v size="$2" -v name="$3," 'BEGIN {
-    srand(1)
-    for (i = 0; i < baskets; i++) {
-      for (k = 0; k < size; k++) printf name, rand() * 50000
-      print ""
-    }
-  }'
-}
-
-draw 5000000 10 p%d > "$dir/even"
+draw 1 5000000 10 50000 p%d > "$dir/even"
 "$2" 5000000 > "$dir/shop"
 check 512 even -c 2
 check 256 shop -c 2
 
 # In the dense file, nearly every product has thousands of companions, and the names are long.
-draw 100 1500 'a product with long name %05d' > "$dir/dense"
+draw 1 100 1500 50000 'a product with long name %05d' > "$dir/dense"
 for count in 1 2 3 10 100; do
   for allowance in 128 512 1024; do
     check "$allowance" shop -c "$count" --all

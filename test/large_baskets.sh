@@ -3,17 +3,7 @@
 # $PROGRAM, has to print the same, and take about as long. Passes are counted in place of seconds.
 set -eu
 export LC_ALL=C
-
-# draw SEED BASKETS SIZE PRODUCTS
-draw() {
-  awk -v seed="$1" -v baskets="$2" -v size="$3" -v products="$4" 'BEGIN {
-    srand(seed)
-    for (i = 0; i < baskets; i++) {
-      for (k = 0; k < size; k++) printf "p%d,", rand() * products
-      print ""
-    }
-  }'
-}
+. "$(dirname "$0")/draw.sh"
 
 # run LINE [OPTIONS] puts the file `large` after that line of `shop`.
 run() {
@@ -39,8 +29,8 @@ compare() {
 }
 
 # These are wholesale orders, and then a stocktake.
-draw 1 200000 10 50000 > shop
-draw 2 100 3000 50000 > large
+draw 1 200000 10 50000 p%d > shop
+draw 2 100 3000 50000 p%d > large
 compare 200000
 seq -f p%.0f 0 49999 | paste -sd, - > large
 compare '2000 200000'
@@ -58,7 +48,7 @@ for seed in $(seq 12); do
       large, int(sqrt(2 * pairs / large)), 20000 + int(rand() * 20000),
       int(rand() * baskets), counts[1 + int(rand() * 5)], int(pairs * (0.7 + rand()))
   }')
-  draw "$seed" "$1" "$2" "$3" > shop
-  draw "$((seed + 100))" "$4" "$5" "$6" > large
+  draw "$seed" "$1" "$2" "$3" p%d > shop
+  draw "$((seed + 100))" "$4" "$5" "$6" p%d > large
   compare "$7 $1" --min-count "$8" --memory "$9"
 done

@@ -3,6 +3,7 @@
 # would go well over its limit if that use ignored the allowance.
 set -eu
 export LC_ALL=C
+. "$(dirname "$0")/draw.sh"
 
 # Each core has its own buffers, so the limits are for this many.
 export STET_CORES=4
@@ -25,12 +26,7 @@ expect_within() {
 
 # Twelve million baskets of four products, out of 1,000. Parsed, they take over 200M, so they strain
 # the batches and the kept baskets.
-awk 'BEGIN {
-  srand(1)
-  for (i = 0; i < 500000; i++) {
-    printf "%d,%d,%d,%d\n", rand() * 1000, rand() * 1000, rand() * 1000, rand() * 1000
-  }
-}' > part
+draw 1 500000 4 1000 %d | sed 's/,$//' > part
 for _ in $(seq 24); do cat part; done > small_baskets
 expect_within 2 40 small_baskets --min-count 1000
 expect_within 64 64 small_baskets --min-count 1000
@@ -70,38 +66,20 @@ rm uneven
 
 # Baskets of 200 products, out of 20,000. Each is bought twice, so 11 million pairs are frequent.
 # They strain the counters, the exact counts and the lines that wait to be printed.
-awk 'BEGIN {
-  srand(2)
-  for (i = 0; i < 600; i++) {
-    line = ""
-    for (k = 0; k < 200; k++) line = line int(rand() * 20000) ","
-    print line "\n" line
-  }
-}' > large_baskets
+draw 2 600 200 20000 %d | sed p > large_baskets
 expect_within 8 40 large_baskets --min-count 2
 expect_within 64 64 large_baskets --min-count 2
 
 # Kept baskets fill the allowance, and then wholesale orders have the first pass made again. Its new
 # counters need all of that room.
-awk 'BEGIN {
-  srand(3)
-  for (i = 0; i < 3000060; i++) {
-    for (k = i < 3000000 ? 10 : 3000; k > 0; k--) printf "%d,", rand() * 50000
-    print ""
-  }
-}' > wholesale_last
+draw 3 3000000 10 50000 %d > wholesale_last
+draw 5 60 3000 50000 %d >> wholesale_last
 expect_within 128 70 wholesale_last
 rm wholesale_last
 
 # Most of 50,000 products are bought, and every pair is printed. This limit is README.md's,
 # which slow/memory.sh tries at full size.
-awk 'BEGIN {
-  srand(4)
-  for (i = 0; i < 100; i++) {
-    for (k = 0; k < 700; k++) printf "a product with long name %05d,", rand() * 50000
-    print ""
-  }
-}' > dense
+draw 4 100 700 50000 'a product with long name %05d' > dense
 expect_within 256 $((150 + 256 / 10)) dense --min-count 1 --all
 rm dense
 

@@ -73,18 +73,26 @@ done
 
 # A fifth of the products are out of stock, and some of the rest have no category.
 cut -f3 pairs | uniq | awk 'NR % 5 { print $0 "," (NR % 7 ? "reyon " NR % 7 : "") }' > stock
-awk -F "[,$tab]" '
-  NR == FNR { category[$1] = $2; next }
-  $7 <= 1.25 || !($4 in category) || shown[$3] == 8 { next }
-  category[$4] != "" && used[$3, category[$4]] == 2 { next }
-  { shown[$3]++; used[$3, category[$4]]++; print }
-' stock pairs | cut -f3-6 > expected
+
+# check_shortlist [OFFER] leaves awk's lines in the file `expected`, and the program's in `out`.
+check_shortlist() {
+  awk -F "[,$tab]" -v offer="${1-}" '
+    NR == FNR { category[$1] = $2; next }
+    $4 == offer { if ($1) print; next }
+    $7 <= 1.25 || !($4 in category) || shown[$3] == 8 { next }
+    category[$4] != "" && used[$3, category[$4]] == 2 { next }
+    { shown[$3]++; used[$3, category[$4]]++; print }
+  ' stock pairs | cut -f3-6 > expected
+  for memory in 512M 1M; do
+    "$PROGRAM" baskets --min-count 3 --memory "$memory" --top 8 --lift-above 1.25 --margin 1 \
+      --products stock --per-category 2 ${1+--offer "$1"} > out
+    tail -n +2 out | cmp - expected
+  done
+}
+
+check_shortlist
 [ "$(wc -l < expected)" -gt 1000 ]
-for memory in 512M 1M; do
-  "$PROGRAM" baskets --min-count 3 --memory "$memory" --top 8 --lift-above 1.25 --margin 1 \
-    --products stock --per-category 2 > out
-  tail -n +2 out | cmp - expected
-done
+sort out > without_offer
 
 # The offer is the listed product that's in the most pairs, so it has lifts on both sides of 1.
 offer=$(awk -F "[,$tab]" '
@@ -92,18 +100,8 @@ offer=$(awk -F "[,$tab]" '
   category[$4] != "" && ++pairs[$4] > most { most = pairs[$4]; offer = $4 }
   END { print offer }
 ' stock pairs)
-sort out > without_offer
-awk -F "[,$tab]" -v offer="$offer" '
-  NR == FNR { category[$1] = $2; next }
-  $4 == offer { if ($1) print; next }
-  $7 <= 1.25 || !($4 in category) || shown[$3] == 8 { next }
-  category[$4] != "" && used[$3, category[$4]] == 2 { next }
-  { shown[$3]++; used[$3, category[$4]]++; print }
-' stock pairs | cut -f3-6 > expected
+check_shortlist "$offer"
 [ "$(wc -l < expected)" -gt "$(($(wc -l < without_offer) + 100))" ]
-for memory in 512M 1M; do
-  "$PROGRAM" baskets --min-count 3 --memory "$memory" --top 8 --lift-above 1.25 --margin 1 \
-    --products stock --per-category 2 --offer "$offer" > out
-  tail -n +2 out | cmp - expected
-  [ -z "$(sort out | comm -13 - without_offer)" ]
-done
+
+# The offer costs no other companion its line.
+[ -z "$(sort out | comm -13 - without_offer)" ]
