@@ -14,7 +14,7 @@ pub type Kept {
 pub fn Kept.new(room: Size) -> Kept { Kept { room } }
 
 // Keeps the file's next batch, if it fits and all the earlier ones did.
-pub fn Kept.offer(edit self, take batch: List<Baskets>) {
+pub fn Kept.add_if_it_fits(edit self, take batch: List<Baskets>) {
   // A gap would have the second pass count one batch twice, and miss another.
   claim identical(
     @batches.items(),

@@ -18,7 +18,7 @@ test "it gives back an unbroken run of the first batches, as many as fit" (
 ) {
   batches = sizes.map(size => batch_of(size % 50))
   var kept = Kept.new(room % 4000)
-  for batch in batches { kept.offer(batch) }
+  for batch in batches { kept.add_if_it_fits(batch) }
   expect kept.bytes <= room % 4000
   kept.trim(later_room % 4000)
 

@@ -195,7 +195,7 @@ fn count_buckets(
     blocks = file.read_first(numbers, text => Parsed.of(parse(text, options, first_pass.catalog)))
     batch = batches.add(first_pass.baskets_of(blocks)) else continue
     first_pass.add(batch)
-    kept.offer(batch)
+    kept.add_if_it_fits(batch)
   }
 
   file.fail_if_changed()

@@ -9,26 +9,28 @@ import ./shortlist { Candidates, Rules }
 
 pub const header = "product\tcompanion\ttogether\tlift\n"
 
-// It takes the room of `budget.slots_per_line` of a table's slots.
-type Listed { product: ProductId, together: Size }
+// A product that another was bought with, and in how many baskets. It takes the room of
+// `budget.slots_per_line` of a table's slots.
+type Pairing { product: ProductId, together: Size }
 
 // Some products with consecutive places, whose text one core makes.
 pub data Job { first: Size, end: Size }
 
 // The products from `first` on that are printed together. Product `first + n` has the companions
-// listed[bounds[n]..bounds[n + 1]], and those outside the tables.
-pub type Round { first: Size, bounds: List<Int>, listed: List<Listed> }
+// from_tables[bounds[n]..bounds[n + 1]], and those outside the tables.
+pub type Round { first: Size, bounds: List<Int>, from_tables: List<Pairing> }
 
-// Visits rounds that cover the counted range. The lists have a pair once, and it's printed for both
-// of its products, so its lines are gathered for a few products at a time, at most `room` of them.
+// Visits rounds that cover the counted range. The tables have a pair once, and it's printed for
+// both of its products, so its lines are gathered for a few products at a time, at most `room` of
+// them.
 pub fn each_round<E>(counted: Counted, survey: Survey, room: Size, visit: fn(Round) fails E) {
-  // The range's product number n has the listed companions from starts[n] to starts[n + 1].
+  // The range's product number n has the tables' pairs from starts[n] to starts[n + 1].
   var starts = List.filled(counted.end - counted.first + 1, 0)
-  each_listed(counted, counted.first, counted.end, (number, _, _) => { starts[number + 1] += 1 })
+  each_in_tables(counted, counted.first, counted.end, (number, _, _) => { starts[number + 1] += 1 })
   for number in 1..starts.size { starts[number] += starts[number - 1] }
 
-  listed = List.filled(min(room, starts[starts.size - 1]), Listed { product: 0, together: 0 })
-  var round = Round { first: counted.first, bounds: [], listed }
+  from_tables = List.filled(min(room, starts[starts.size - 1]), Pairing { product: 0, together: 0 })
+  var round = Round { first: counted.first, bounds: [], from_tables }
   while round.first < counted.end {
     rest = starts[round.first - counted.first..]
     round.bounds =
@@ -44,15 +46,15 @@ fn Round.end(self) -> Size { @first + @bounds.size - 1 }
 
 fn Round.gather(edit self, counted: Counted, survey: Survey) {
   var next = copy @bounds
-  each_listed(counted, @first, @end(), (number, other, together) => {
-    @listed[next[number]] = Listed { product: survey.frequent[other], together }
+  each_in_tables(counted, @first, @end(), (number, other, together) => {
+    @from_tables[next[number]] = Pairing { product: survey.frequent[other], together }
     next[number] += 1
   })
 }
 
-// Visits the listed pairs of the products in first..end, in no particular order. It gives the
+// Visits the tables' pairs of the products in first..end, in no particular order. It gives the
 // product's number in that range, the other one's place and their count.
-inline fn each_listed(counted: Counted, first: Size, end: Size, visit: fn(Int, u32, Size)) {
+inline fn each_in_tables(counted: Counted, first: Size, end: Size, visit: fn(Int, u32, Size)) {
   for list in counted.lists {
     list.each((pair, count) => {
       if first <= pair.due < end { visit(pair.due - first, pair.other, count) }
@@ -61,8 +63,8 @@ inline fn each_listed(counted: Counted, first: Size, end: Size, visit: fn(Int, u
   }
 }
 
-fn Round.listed_of(self, place: Size) -> [Listed] {
-  @listed[@bounds[place - @first]..@bounds[place - @first + 1]]
+fn Round.from_tables_of(self, place: Size) -> [Pairing] {
+  @from_tables[@bounds[place - @first]..@bounds[place - @first + 1]]
 }
 
 // A job has as many products as are sure to fit their text in `room` bytes, or else just one.
@@ -74,7 +76,7 @@ pub fn Round.jobs(self, survey: Survey, room: Size) -> List<Job> {
   var jobs = List<Job>(), bytes = room
   for place in @first..@end() {
     id = survey.frequent[place]
-    lines = 1 + @listed_of(place).size + survey.most_outside_tables(id)
+    lines = 1 + @from_tables_of(place).size + survey.most_outside_tables(id)
     most = lines * (Int(survey.products[id].name_size) + longest_name + rest_of_line)
     if bytes + most > room {
       jobs.push(Job { first: place, end: place })
@@ -114,18 +116,21 @@ pub simd fn Round.text_of(
       }
   }
 
-  var text = List<u8>(), found = List<Listed>(), companions = List<Companion>(), order = List<u64>()
+  var text = List<u8>()
+  var pairings = List<Pairing>()
+  var companions = List<Companion>()
+  var order = List<u64>()
   for place in job.first..job.end {
     // Each step fetches what the next one reads.
-    found.clear()
-    found.extend(@listed_of(place))
+    pairings.clear()
+    pairings.extend(@from_tables_of(place))
     counted.each_outside_tables(survey.frequent[place], survey, (other, together) => {
       survey.products.prefetch(other)
-      if together >= survey.min_count { found.push(Listed { product: other, together }) }
+      if together >= survey.min_count { pairings.push(Pairing { product: other, together }) }
     })
 
     product = survey.products[survey.frequent[place]]
-    choose(found, product, survey, threshold, rules, edit companions)
+    choose(pairings, product, survey, threshold, rules, edit companions)
     ranking.rank(companions, survey.frequent.size.bit_width(), edit order)
     shown = rules.pick(order, Candidates { companions, names: survey.catalog.all_names() })
     write_lines(edit text, product, companions, shown, survey)
@@ -155,30 +160,30 @@ spec fn is_printed(
     and (counts.is_above(least) or rules.is_offer(companion.product, survey.catalog.all_names()))
 }
 
-spec fn companion_of(listed: Listed, survey: Survey) -> Companion {
+spec fn companion_of(pairing: Pairing, survey: Survey) -> Companion {
   Companion {
-    together: listed.together,
-    product: survey.products.get(listed.product)
+    together: pairing.together,
+    product: survey.products.get(pairing.product)
       else Product { count: 0, name_start: 0, name_size: 0 },
   }
 }
 
 inline fn choose(
-  found: [Listed],
+  pairings: [Pairing],
   product: Product,
   survey: Survey,
   threshold: Threshold?,
   rules: Rules,
   edit companions: List<Companion>,
 ) {
-  claim companions == found
-    .map(listed => companion_of(listed, survey))
+  claim companions == pairings
+    .map(pairing => companion_of(pairing, survey))
     .filter(companion => is_printed(product, companion, survey, threshold, rules))
 
   names = survey.catalog.all_names()
   companions.clear()
-  for listed in found {
-    companion = Companion { together: listed.together, product: survey.products[listed.product] }
+  for pairing in pairings {
+    companion = Companion { together: pairing.together, product: survey.products[pairing.product] }
     names.prefetch(companion.product.name_start)
     names.prefetch(companion.product.name_start + 31)
     counts = counts_of(product, companion, survey)
