@@ -1,4 +1,5 @@
-// Gathers the first pass's blocks into batches.
+// Gathers the first pass's blocks into batches. A batch is some blocks of baskets that are counted
+// together.
 //
 // A shard's counters are fetched into the cache once for each batch, so large ones are faster. But
 // a batch comes on top of the allowance, and one block's baskets may take a thousand times the

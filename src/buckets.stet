@@ -4,7 +4,7 @@
 import masks
 import cpu/simd
 import ./bits { is_set }
-import ./layout { Batch, BucketCount, Layout, fetch_ahead }
+import ./layout { PairChunk, BucketCount, Layout, fetch_ahead }
 import ./purchases { OwnedPair, Purchases }
 
 // A counter stops when it's full instead of wrapping, so a full one stands for any larger count.
@@ -74,7 +74,7 @@ pub fn Counters.new(take layout: Layout, min_count: Int) -> Counters {
 }
 
 // Adds the pair of each purchase with each of its partners.
-pub simd fn Counters.add_pairs(edit self, purchases: Purchases, edit batch: Batch) {
+pub simd fn Counters.add_pairs(edit self, purchases: Purchases, edit chunk: PairChunk) {
   claim @added == old @added + purchases.pairs() and @min_count == old @min_count
 
   (width, rows_end) = (Width.for_count(@min_count), @layout.rows_end())
@@ -84,22 +84,22 @@ pub simd fn Counters.add_pairs(edit self, purchases: Purchases, edit batch: Batc
     invariant bytes.size == old @bytes.size
     invariant has_counted(bytes, width, @layout, @added + progress.pairs_done(purchases))
 
-    size = @layout.next_batch(purchases, edit progress, edit batch, false)
-    proof layout.loads_are_listed(batch, @layout, false)
-    @scattered_pairs += batch.buckets[..size].count(bucket => bucket >= rows_end)
+    size = @layout.next_chunk(purchases, edit progress, edit chunk, false)
+    proof layout.loads_are_listed(chunk, @layout, false)
+    @scattered_pairs += chunk.buckets[..size].count(bucket => bucket >= rows_end)
 
     // Each width gets its own copy of the loop.
     match width {
-      :four => add_batch(edit bytes, batch.buckets, size, :four)
-      :eight => add_batch(edit bytes, batch.buckets, size, :eight)
-      :sixteen => add_batch(edit bytes, batch.buckets, size, :sixteen)
+      :four => add_chunk(edit bytes, chunk.buckets, size, :four)
+      :eight => add_chunk(edit bytes, chunk.buckets, size, :eight)
+      :sixteen => add_chunk(edit bytes, chunk.buckets, size, :sixteen)
     }
   }
 
   @added = proof_only(@added + purchases.pairs())
 }
 
-inline fn add_batch(edit bytes: [u8], buckets: [u32], size: Size, width: Width) {
+inline fn add_chunk(edit bytes: [u8], buckets: [u32], size: Size, width: Width) {
   require size + fetch_ahead <= buckets.size
   claim every bucket: u32 {
     counter_of(bytes, width, bucket)

@@ -6,7 +6,7 @@ type Filter { shards: List<BusyBuckets> }
 // The products are numbered from the end of the best sellers. Each of the first has a row of up to
 // `row_width` buckets.
 fn busy_after(lines: [List<u8>], scattered: Size, min_count: Int, row_width: u32 = 0) -> Filter {
-  var shards = List<BusyBuckets>(), scratch = Batch {}
+  var shards = List<BusyBuckets>(), scratch = PairChunk {}
   block = numbered(lines, 64)
   widths = List.filled_by(16, id => min(u32(id), row_width))
   for shard, own in layout.by_shard(widths, layout.row_buckets(widths) + scattered) {

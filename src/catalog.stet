@@ -12,7 +12,7 @@ pub data Span { start: u32, end: u32 }
 const initial_slots = 16
 
 // A lookup reads three lists in turn, so each list is fetched for this many names before the next.
-const batch_size = 64
+const group_size = 64
 
 // The tag is part of the name's hash, which spares most comparisons. It's 0 in an empty slot.
 type Slot { tag: u32, id: ProductId }
@@ -49,16 +49,16 @@ pub fn Catalog.find(self, name: [u8]) -> ProductId? { @find_hashed(name, hash_of
 
 // Appends each name's id, or else `unknown`. It's faster than finding them one by one.
 pub fn Catalog.find_all(self, text: [u8], names: [Span], edit ids: List<ProductId>) {
-  var hashes = [u64(0); batch_size]
-  for batch in names.chunks(batch_size) {
-    for i, name in batch {
+  var hashes = [u64(0); group_size]
+  for group in names.chunks(group_size) {
+    for i, name in group {
       hashes[i] = hash_of(text[name.start..name.end])
       @slots.prefetch(@home_slot(hashes[i]))
     }
 
-    for hash in hashes[..batch.size] { @starts.prefetch(@slots[@home_slot(hash)].id) }
-    for hash in hashes[..batch.size] { @names.bytes.prefetch(@starts[@slots[@home_slot(hash)].id]) }
-    for i, name in batch {
+    for hash in hashes[..group.size] { @starts.prefetch(@slots[@home_slot(hash)].id) }
+    for hash in hashes[..group.size] { @names.bytes.prefetch(@starts[@slots[@home_slot(hash)].id]) }
+    for i, name in group {
       ids.push(@find_hashed(text[name.start..name.end], hashes[i]) else unknown)
     }
   }

@@ -3,7 +3,7 @@ import ./baskets { Baskets, times_in_all, times_in_entries }
 import ./best_seller_pairs { Together, is_count_of, of_pair, the_entries_have_the_rest }
 import ./counted { ShardCounts }
 import ./first_pass { Survey }
-import ./layout { Batch }
+import ./layout { PairChunk }
 import ./purchases { OwnedPair, Purchases, each_pair_is_of_one_kind, shard_of }
 import ./range_table { RangeTable }
 import ./survivors {
@@ -105,7 +105,7 @@ pub simd fn count_shard(
   }
 }
 
-type Scratch { batch: Batch = Batch {}, survivors: Survivors = Survivors {} }
+type Scratch { chunk: PairChunk = PairChunk {}, survivors: Survivors = Survivors {} }
 
 spec fn has_gained(
   pair: OwnedPair,
@@ -149,7 +149,7 @@ inline fn count_purchases(
     edit counts.rows,
     edit table,
     purchases,
-    edit scratch.batch,
+    edit scratch.chunk,
     edit scratch.survivors,
     busy,
     survey,

@@ -3,7 +3,7 @@ import ./baskets { Baskets, best_seller_count, times_in_all, times_in_entries }
 import ./best_seller_pairs { Together, is_count_of, of_pair, the_entries_have_the_rest }
 import ./best_sellers { Strips }
 import ./buckets { Counters }
-import ./layout { Batch }
+import ./layout { PairChunk }
 import ./purchases { OwnedPair, Purchases, of_product, product_in, row_of, shard_count, shard_of }
 
 // The product counts are by row.
@@ -55,7 +55,7 @@ pub fn Shard.add(
 
   @product_counts.grow_to(rows, 0)
   @add_together(together, shard)
-  var purchases = Purchases.new(), batch = Batch {}
+  var purchases = Purchases.new(), chunk = PairChunk {}
   for number in 0..blocks.size {
     invariant every pair: OwnedPair {
       if owns(shard, pair) {
@@ -69,7 +69,7 @@ pub fn Shard.add(
     }
 
     purchases.pick(blocks, number, shard)
-    @add_purchases(purchases, edit batch)
+    @add_purchases(purchases, edit chunk)
   }
 
   prove every pair: OwnedPair {
@@ -98,7 +98,7 @@ fn Shard.add_together(edit self, together: Together, shard: Int) {
   @strips.add_together(together, shard)
 }
 
-inline fn Shard.add_purchases(edit self, purchases: Purchases, edit batch: Batch) {
+inline fn Shard.add_purchases(edit self, purchases: Purchases, edit chunk: PairChunk) {
   claim @counters.min_count == old @counters.min_count
   claim every pair: OwnedPair {
     if pair.partner <= pair.owner and purchases.are_tidy_in(shard_of(pair.owner)) {
@@ -108,7 +108,7 @@ inline fn Shard.add_purchases(edit self, purchases: Purchases, edit batch: Batch
 
   count_products(edit @product_counts, purchases)
   @strips.add(purchases)
-  @counters.add_pairs(purchases, edit batch)
+  @counters.add_pairs(purchases, edit chunk)
 }
 
 inline fn count_products(edit counts: [Size], purchases: Purchases) {

@@ -136,28 +136,28 @@ pub proof fn a_pair_in_a_row_has_its_bucket_to_itself(layout: Layout, a: OwnedPa
   claim layout.bucket(a) != layout.bucket(b)
 }
 
-// A loop over a batch fetches the counter that it will need this many pairs later.
+// A loop over a chunk fetches the counter that it will need this many pairs later.
 pub const fetch_ahead = 40
 
-pub const batch_size = 1024
-pub const batch_room = batch_size + 64
+pub const chunk_size = 1024
+pub const chunk_room = chunk_size + 64
 
-pub type BatchSize = Int where 0 <= it < batch_size + lanes
+pub type ChunkSize = Int where 0 <= it < chunk_size + lanes
 
 // Some pairs and their buckets, in flat lists, so that no loop over them depends on a basket's
 // size.
-pub data Batch {
-  buckets: [u32; batch_room] = [0; batch_room],
-  owners: [ProductId; batch_room] = [0; batch_room],
-  partners: [ProductId; batch_room] = [0; batch_room],
+pub data PairChunk {
+  buckets: [u32; chunk_room] = [0; chunk_room],
+  owners: [ProductId; chunk_room] = [0; chunk_room],
+  partners: [ProductId; chunk_room] = [0; chunk_room],
   pairs: ProofOnly<List<OwnedPair>> = proof_only([]),
 }
 
-pub inline fn Batch.pair(self, n: Int) -> OwnedPair {
+pub inline fn PairChunk.pair(self, n: Int) -> OwnedPair {
   OwnedPair { owner: @owners[n], partner: @partners[n] }
 }
 
-// How far the batches have got: past this many purchases, and this many partners of the next.
+// How far the chunks have got: past this many purchases, and this many partners of the next.
 pub data Progress { purchases: Size = 0, partners: Size = 0 }
 
 pub spec fn Progress.pairs_done(self, purchases: Purchases) -> [OwnedPair] {
@@ -165,17 +165,17 @@ pub spec fn Progress.pairs_done(self, purchases: Purchases) -> [OwnedPair] {
   purchases.pairs_before(@purchases) + purchases.first_pairs(next, @partners)
 }
 
-// Whether the lists start with the buckets of the batch's pairs, and perhaps with their products.
-pub spec fn Batch.has_its_pairs(self, layout: Layout, with_products: Bool) -> Bool {
-  @pairs.size <= batch_room and every n in 0..@pairs.size {
+// Whether the lists start with the buckets of the chunk's pairs, and perhaps with their products.
+pub spec fn PairChunk.has_its_pairs(self, layout: Layout, with_products: Bool) -> Bool {
+  @pairs.size <= chunk_room and every n in 0..@pairs.size {
     @buckets[n] == layout.bucket(@pairs[n]) and if with_products { @pair(n) == @pairs[n] }
   }
 }
 
-pub proof fn loads_are_listed(batch: Batch, layout: Layout, with_products: Bool) {
-  require batch.has_its_pairs(layout, with_products)
+pub proof fn loads_are_listed(chunk: PairChunk, layout: Layout, with_products: Bool) {
+  require chunk.has_its_pairs(layout, with_products)
   claim every bucket: u32 {
-    batch.buckets[..batch.pairs.size].count_of(bucket) == layout.load(bucket, batch.pairs)
+    chunk.buckets[..chunk.pairs.size].count_of(bucket) == layout.load(bucket, chunk.pairs)
   }
 }
 
@@ -186,47 +186,47 @@ pub inline fn Layout.start(self, purchases: Purchases) -> Progress {
   Progress {}
 }
 
-// Fills the batch with the next pairs of these purchases, and returns how many there are. It has
+// Fills the chunk with the next pairs of these purchases, and returns how many there are. It has
 // only their buckets, unless `with_products`. Both passes get their buckets from here.
-pub inline fn Layout.next_batch(
+pub inline fn Layout.next_chunk(
   self,
   purchases: Purchases,
   edit progress: Progress,
-  edit batch: Batch,
+  edit chunk: PairChunk,
   with_products: Bool,
-) -> BatchSize {
+) -> ChunkSize {
   // No pair is skipped or repeated.
-  claim progress.pairs_done(purchases) == (old progress).pairs_done(purchases) + batch.pairs
-  claim result == batch.pairs.size and batch.has_its_pairs(self, with_products)
+  claim progress.pairs_done(purchases) == (old progress).pairs_done(purchases) + chunk.pairs
+  claim result == chunk.pairs.size and chunk.has_its_pairs(self, with_products)
 
   simd512.enable()
   spec earlier = progress.pairs_done(purchases)
   scattered = @scattered()
   var size = 0, number = progress.purchases, done = progress.partners
-  batch.pairs = proof_only([])
+  chunk.pairs = proof_only([])
   while number < purchases.list.size {
     purchase = purchases.list[number]
     (row, rotation) = (@row(purchase.owner), scattered.rotation(purchase.owner))
     loop {
-      invariant size == batch.pairs.size
-        and size < batch_size
-        and batch.has_its_pairs(self, with_products)
+      invariant size == chunk.pairs.size
+        and size < chunk_size
+        and chunk.has_its_pairs(self, with_products)
       invariant purchases.pairs_before(number) + purchases.first_pairs(purchase, done)
-        == earlier + batch.pairs
+        == earlier + chunk.pairs
 
       at = Int(purchase.first_partner) + done
       partners = purchases.partners[at..at + lanes]
       count = Size(min(Int(purchase.partner_count) - done, lanes))
-      batch.put_lanes(size, purchase.owner, partners, (row, scattered, rotation), with_products)
+      chunk.put_lanes(size, purchase.owner, partners, (row, scattered, rotation), with_products)
 
       spec more = partners[..count].map(partner => OwnedPair { owner: purchase.owner, partner })
       prove purchases.first_pairs(purchase, done + count)
         == purchases.first_pairs(purchase, done) + more
-      batch.pairs = proof_only(batch.pairs + more)
+      chunk.pairs = proof_only(chunk.pairs + more)
       size += count
       done += count
-      prove batch.has_its_pairs(self, with_products)
-      if size >= batch_size {
+      prove chunk.has_its_pairs(self, with_products)
+      if size >= chunk_size {
         progress = Progress { purchases: number, partners: done }
         return size
       }
@@ -242,7 +242,7 @@ pub inline fn Layout.next_batch(
 }
 
 // Writes a whole vector of pairs, even if the last are just padding.
-inline fn Batch.put_lanes(
+inline fn PairChunk.put_lanes(
   edit self,
   at: Size,
   owner: ProductId,
@@ -250,7 +250,7 @@ inline fn Batch.put_lanes(
   hash: (Row, Scattered, u32),
   with_products: Bool,
 ) {
-  require at < batch_size, partners.size == lanes
+  require at < chunk_size, partners.size == lanes
   claim @pairs == old @pairs
   claim every n in 0..at {
     @buckets[n] == (old @buckets)[n]

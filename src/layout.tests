@@ -1,11 +1,11 @@
 import ./surveys { numbered, picked }
 
-test "the batches have each pair once, with its bucket" (
+test "the chunks have each pair once, with its bucket" (
   lines: List<List<u8>>,
   width: u8,
   extra: u8,
 ) {
-  // The last basket has more pairs than a batch, and more partners than there are lanes.
+  // The last basket has more pairs than a chunk, and more partners than there are lanes.
   baskets = lines + [List.filled_by(200, id => u8(id))]
   widths = List.filled_by(100, id => min(u32(id), u32(width)))
   shard = Int(extra) % shard_count
@@ -19,10 +19,10 @@ test "the batches have each pair once, with its bucket" (
     }
   }
 
-  var batch = Batch {}, progress = layout.start(purchases)
+  var chunk = PairChunk {}, progress = layout.start(purchases)
   while progress.purchases < purchases.list.size {
-    for at in 0..layout.next_batch(purchases, edit progress, edit batch, true) {
-      found.push((batch.owners[at], batch.partners[at], batch.buckets[at]))
+    for at in 0..layout.next_chunk(purchases, edit progress, edit chunk, true) {
+      found.push((chunk.owners[at], chunk.partners[at], chunk.buckets[at]))
     }
   }
 

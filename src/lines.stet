@@ -9,10 +9,10 @@ import ./short_names { Key, ShortNames, key_bytes }
 pub const max_text_bytes = (1 << 32) - 65
 
 // The fields are looked up about this many at a time, while their text is still in the cache.
-const batch_size = 192
+const enough_pending = 192
 
-// A step of 64 bytes can add that many fields to a batch that wasn't full.
-const batch_room = batch_size + 64
+// A step of 64 bytes can add that many fields when there weren't quite enough.
+const pending_room = enough_pending + 64
 
 // Each export starts with one, so a file that joins several has some in the middle.
 const byte_order_mark: [u8] = [0xef, 0xbb, 0xbf]
@@ -58,11 +58,11 @@ pub spec fn Lines.line(self, number: Int) -> List<ProductId> {
 }
 
 // The fields that wait to be looked up. Field n is text[starts[n]..starts[n + 1] - 1].
-type Batch {
-  starts: [u32; batch_room + 1] = [0; batch_room + 1],
-  keys: [Key; batch_room] = [[0; 4]; batch_room],
-  products: [ProductId; batch_room] = [0; batch_room],
-  missed: [u8; batch_room] = [0; batch_room],
+type PendingFields {
+  starts: [u32; pending_room + 1] = [0; pending_room + 1],
+  keys: [Key; pending_room] = [[0; 4]; pending_room],
+  products: [ProductId; pending_room] = [0; pending_room],
+  missed: [u8; pending_room] = [0; pending_room],
 }
 
 // The fields that the shortcut didn't find, and their names without the blanks around them.
@@ -72,8 +72,8 @@ type Missed { fields: List<u32> = [], names: List<Span> = [] }
 pub simd fn parse(text: [u8], separator: u8, catalog: Catalog) -> Lines {
   require text.size <= max_text_bytes
 
-  var lines = Lines {}, batch = Batch {}, missed = Missed {}, at = 0, size = 0
-  var line_ends = [u32(0); batch_room], line_count = 0
+  var lines = Lines {}, pending = PendingFields {}, missed = Missed {}, at = 0, size = 0
+  var line_ends = [u32(0); pending_room], line_count = 0
   lines.products.reserve(text.size / 12)
   while at + 64 + key_bytes <= text.size {
     step = text[at..at + 64]
@@ -85,18 +85,18 @@ pub simd fn parse(text: [u8], separator: u8, catalog: Catalog) -> Lines {
       lines.products.size + size,
       edit line_ends[line_count..line_count + 64],
     )
-    size += list_bits(ends, at + 1, 6, edit batch.starts[size + 1..size + 65])
+    size += list_bits(ends, at + 1, 6, edit pending.starts[size + 1..size + 65])
     at += 64
-    if size >= batch_size {
-      lines.add_batch(text, edit batch, size, catalog.short_names, edit missed)
+    if size >= enough_pending {
+      lines.add_pending(text, edit pending, size, catalog.short_names, edit missed)
       lines.ends.extend(line_ends[..line_count])
       (size, line_count) = (0, 0)
     }
   }
 
-  lines.add_batch(text, edit batch, size, catalog.short_names, edit missed)
+  lines.add_pending(text, edit pending, size, catalog.short_names, edit missed)
   lines.ends.extend(line_ends[..line_count])
-  lines.add_last_fields(text, batch.starts[0], separator, edit missed)
+  lines.add_last_fields(text, pending.starts[0], separator, edit missed)
   lines.look_up(text, missed, catalog)
   lines.stray_line = returns.lines_before_stray(text, separator)
   lines
@@ -120,45 +120,45 @@ inline fn list_line_ends(breaks: u64, ends: u64, fields_before: Size, edit out: 
 }
 
 // The loops have no branch, and each fetches what the next one reads.
-inline fn Lines.add_batch(
+inline fn Lines.add_pending(
   edit self,
   text: [u8],
-  edit batch: Batch,
+  edit pending: PendingFields,
   size: Size,
   shortcut: ShortNames,
   edit missed: Missed,
 ) {
-  require size < batch_room
+  require size < pending_room
 
   first = u32(@products.size)
   var missed_count = 0
   for n in 0..size {
-    start = Int(batch.starts[n])
-    batch.keys[n] =
-      short_names.key_of(text[start..start + key_bytes], Int(batch.starts[n + 1]) - 1 - start)
+    start = Int(pending.starts[n])
+    pending.keys[n] =
+      short_names.key_of(text[start..start + key_bytes], Int(pending.starts[n + 1]) - 1 - start)
   }
 
-  for n in 0..size { batch.products[n] = shortcut.fetch_slot(batch.keys[n]) }
+  for n in 0..size { pending.products[n] = shortcut.fetch_slot(pending.keys[n]) }
   for n in 0..size {
-    batch.products[n] = shortcut.guess(batch.products[n])
-    shortcut.prefetch(batch.products[n])
+    pending.products[n] = shortcut.guess(pending.products[n])
+    shortcut.prefetch(pending.products[n])
   }
 
   for n in 0..size {
-    batch.missed[missed_count] = u8(n)
-    missed_count += Int(not shortcut.is_right(batch.products[n], batch.keys[n]))
+    pending.missed[missed_count] = u8(n)
+    missed_count += Int(not shortcut.is_right(pending.products[n], pending.keys[n]))
   }
 
-  for n in batch.missed[..missed_count] {
-    batch.products[n] = shortcut.second_guess(batch.keys[n])
-    if not shortcut.is_right(batch.products[n], batch.keys[n]) {
-      batch.products[n] = unknown
-      missed.add(first + n, text, batch.starts[n], batch.starts[Int(n) + 1] - 1)
+  for n in pending.missed[..missed_count] {
+    pending.products[n] = shortcut.second_guess(pending.keys[n])
+    if not shortcut.is_right(pending.products[n], pending.keys[n]) {
+      pending.products[n] = unknown
+      missed.add(first + n, text, pending.starts[n], pending.starts[Int(n) + 1] - 1)
     }
   }
 
-  @products.extend(batch.products[..size])
-  batch.starts[0] = batch.starts[size]
+  @products.extend(pending.products[..size])
+  pending.starts[0] = pending.starts[size]
 }
 
 // These are too near the end of the text to have keys. The last line needn't have a line break.

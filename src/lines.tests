@@ -36,7 +36,7 @@ test "no padding around a name makes it another product" (before: List<u8>, afte
   expect lines.names(catalog).flatten() == List.filled(if name == "" { 0 } else { 40 }, "{name}")
 }
 
-test "a batch has room for nothing but separators" {
+test "there's room for the pending fields, even with nothing but separators" {
   text = ",".repeat(each(0..64)) + "a" + each(",", "\n").repeat(1000) + "a"
   var catalog = Catalog.new()
   _ = catalog.find_or_add("a")

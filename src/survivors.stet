@@ -9,7 +9,7 @@ import ./catalog { ProductId }
 import ./bits { low_bits, picked, picking_is_filtering, set_before }
 import ./buckets { BusyBuckets }
 import ./first_pass { Survey }
-import ./layout { Batch, BatchSize, batch_room }
+import ./layout { PairChunk, ChunkSize, chunk_room }
 import ./packing { Pair }
 import ./purchases {
   OwnedPair, Purchases, are_owned_by, are_tidy, product_in, row_of, shard_count, shard_of,
@@ -17,10 +17,10 @@ import ./purchases {
 import ./range_table { RangeTable, key, key_of, no_two_pairs_share_a_key }
 import ./row_counts { RowCounts }
 
-// A batch's survivors, as the counters of those that the rows cover, and the keys of the rest.
+// A chunk's survivors, as the counters of those that the rows cover, and the keys of the rest.
 pub data Survivors {
-  for_rows: [u32; batch_room] = [0; batch_room],
-  for_table: [Pair; batch_room] = [Pair { due: 0, other: 0 }; batch_room],
+  for_rows: [u32; chunk_room] = [0; chunk_room],
+  for_table: [Pair; chunk_room] = [Pair { due: 0, other: 0 }; chunk_room],
 }
 
 pub spec fn goes_to_rows(pair: OwnedPair, rows_end: u32, busy: BusyBuckets) -> Bool {
@@ -122,7 +122,7 @@ pub inline fn count_with_partners(
   edit rows: RowCounts,
   edit table: RangeTable,
   purchases: Purchases,
-  edit batch: Batch,
+  edit chunk: PairChunk,
   edit survivors: Survivors,
   busy: BusyBuckets,
   survey: Survey,
@@ -149,28 +149,28 @@ pub inline fn count_with_partners(
       survey,
     )
 
-    size = busy.layout.next_batch(purchases, edit progress, edit batch, true)
-    count_batch(edit rows, edit table, batch, size, edit survivors, busy, survey)
+    size = busy.layout.next_chunk(purchases, edit progress, edit chunk, true)
+    count_chunk(edit rows, edit table, chunk, size, edit survivors, busy, survey)
   }
 }
 
-// Each loop over the batch fetches what the next one reads.
-simd fn count_batch(
+// Each loop over the chunk fetches what the next one reads.
+simd fn count_chunk(
   edit rows: RowCounts,
   edit table: RangeTable,
-  batch: Batch,
-  size: BatchSize,
+  chunk: PairChunk,
+  size: ChunkSize,
   edit survivors: Survivors,
   busy: BusyBuckets,
   survey: Survey,
 ) {
-  proved require size == batch.pairs.size and batch.has_its_pairs(busy.layout, true)
+  proved require size == chunk.pairs.size and chunk.has_its_pairs(busy.layout, true)
   claim rows.end == old rows.end
-  claim if (old rows).is_for(busy) { rows_gained(old rows, rows, batch.pairs, busy) }
+  claim if (old rows).is_for(busy) { rows_gained(old rows, rows, chunk.pairs, busy) }
   claim table_gained(
     old table,
     table,
-    batch.pairs.filter(pair => goes_to_table(pair, rows.end, busy)),
+    chunk.pairs.filter(pair => goes_to_table(pair, rows.end, busy)),
     survey,
   )
 
@@ -178,9 +178,9 @@ simd fn count_batch(
   rows_end = rows.end
   var row_count: Size = 0, table_count: Size = 0
   for step in 0..size.ceil_div(64) {
-    spec done = batch.pairs[..min(64 * step, size)]
+    spec done = chunk.pairs[..min(64 * step, size)]
 
-    invariant row_count <= batch_room and table_count <= batch_room
+    invariant row_count <= chunk_room and table_count <= chunk_room
     invariant if rows.is_for(busy) {
       survivors.for_rows[..row_count]
         == counters_of(done.filter(pair => goes_to_rows(pair, rows_end, busy)), busy)
@@ -190,38 +190,38 @@ simd fn count_batch(
       == keys_of(done.filter(pair => goes_to_table(pair, rows_end, busy)), table.first, survey)
 
     first = 64 * step
-    spec pairs = batch.pairs[first..min(first + 64, size)]
-    (to_rows, to_table) = destinations(batch, first, size, rows_end, busy)
-    row_count = list_counters(edit survivors.for_rows, row_count, batch, first, to_rows, rows, busy)
+    spec pairs = chunk.pairs[first..min(first + 64, size)]
+    (to_rows, to_table) = destinations(chunk, first, size, rows_end, busy)
+    row_count = list_counters(edit survivors.for_rows, row_count, chunk, first, to_rows, rows, busy)
     table_count =
-      list_keys(edit survivors.for_table, table_count, batch, first, to_table, table, survey)
-    prove batch.pairs[..min(first + 64, size)] == done + pairs
+      list_keys(edit survivors.for_table, table_count, chunk, first, to_table, table, survey)
+    prove chunk.pairs[..min(first + 64, size)] == done + pairs
   }
 
   rows.increment_each(survivors.for_rows[..row_count])
   table.increment_each(survivors.for_table[..table_count])
 }
 
-// Up to 64 of the batch's pairs.
-spec fn pairs_from(batch: Batch, first: Size) -> [OwnedPair] {
-  batch.pairs[min(first, batch.pairs.size)..min(first + 64, batch.pairs.size)]
+// Up to 64 of the chunk's pairs.
+spec fn pairs_from(chunk: PairChunk, first: Size) -> [OwnedPair] {
+  chunk.pairs[min(first, chunk.pairs.size)..min(first + 64, chunk.pairs.size)]
 }
 
 // Returns which of those go to the rows, and which to the table.
 inline fn destinations(
-  batch: Batch,
+  chunk: PairChunk,
   first: Size,
-  size: BatchSize,
+  size: ChunkSize,
   rows_end: u32,
   busy: BusyBuckets,
 ) -> (u64, u64) {
-  proved require size == batch.pairs.size and batch.has_its_pairs(busy.layout, true)
-  spec pairs = pairs_from(batch, first)
+  proved require size == chunk.pairs.size and chunk.has_its_pairs(busy.layout, true)
+  spec pairs = pairs_from(chunk, first)
   claim picked(pairs, result.0) == pairs.filter(pair => goes_to_rows(pair, rows_end, busy))
   claim picked(pairs, result.1) == pairs.filter(pair => goes_to_table(pair, rows_end, busy))
   claim every k in pairs.size..64 { not has_bit(result.0, k) and not has_bit(result.1, k) }
 
-  buckets = batch.buckets[first..first + 64]
+  buckets = chunk.buckets[first..first + 64]
   surviving = busy.among(buckets) & low_bits(size - first)
   in_rows = masks.bitmask_x64(k => buckets[k] < rows_end)
 
@@ -244,14 +244,14 @@ inline fn destinations(
 inline fn list_counters(
   edit out: [u32],
   start: Size,
-  batch: Batch,
+  chunk: PairChunk,
   first: Size,
   chosen: u64,
   rows: RowCounts,
   busy: BusyBuckets,
 ) -> Size {
-  spec pairs = pairs_from(batch, first)
-  proved require start <= out.size and batch.has_its_pairs(busy.layout, true)
+  spec pairs = pairs_from(chunk, first)
+  proved require start <= out.size and chunk.has_its_pairs(busy.layout, true)
   proved require every k in pairs.size..64 { not has_bit(chosen, k) }
   claim result <= out.size
   claim if rows.is_for(busy) {
@@ -266,7 +266,7 @@ inline fn list_counters(
         == (old out)[..start] + counters_of(picked(pairs, chosen), busy)
     }
 
-    out[end] = rows.fetch_counter(batch.buckets[first + masks.first_set_bit(left)], busy)
+    out[end] = rows.fetch_counter(chunk.buckets[first + masks.first_set_bit(left)], busy)
     end += 1
     left = masks.clear_first_set_bit(left)
   }
@@ -278,16 +278,16 @@ inline fn list_counters(
 inline fn list_keys(
   edit out: [Pair],
   start: Size,
-  batch: Batch,
+  chunk: PairChunk,
   first: Size,
   chosen: u64,
   table: RangeTable,
   survey: Survey,
 ) -> Size {
-  spec pairs = pairs_from(batch, first)
+  spec pairs = pairs_from(chunk, first)
   proved require start <= out.size
-    and batch.pairs.size <= batch_room
-    and every n in 0..batch.pairs.size { batch.pair(n) == batch.pairs[n] }
+    and chunk.pairs.size <= chunk_room
+    and every n in 0..chunk.pairs.size { chunk.pair(n) == chunk.pairs[n] }
   proved require every k in pairs.size..64 { not has_bit(chosen, k) }
   claim result <= out.size
   claim out[..result] == (old out)[..start] + keys_of(picked(pairs, chosen), table.first, survey)
@@ -298,7 +298,7 @@ inline fn list_keys(
     invariant out[..end] + keys_of(picked(pairs, left), table.first, survey)
       == (old out)[..start] + keys_of(picked(pairs, chosen), table.first, survey)
 
-    out[end] = key_of(batch.pair(first + masks.first_set_bit(left)), table.first, survey)
+    out[end] = key_of(chunk.pair(first + masks.first_set_bit(left)), table.first, survey)
     table.prefetch(out[end])
     end += 1
     left = masks.clear_first_set_bit(left)
