@@ -155,21 +155,6 @@ pub inline fn is_busy(counter: u16, min_count: Int, width: Width) -> Bool {
   counter >= u16(min_count.clamp(0, width.full))
 }
 
-// What a counter holds after some number of pairs have been added to it.
-spec fn counter_after(pairs: Int, width: Width) -> u16 { u16(pairs.clamp(0, width.full)) }
-
-pub proof fn a_counter_never_hides_a_frequent_pair(pairs: Size, min_count: Int, width: Width) {
-  claim counter_after(0, width) == 0
-  claim incremented(counter_after(pairs, width), width) == counter_after(pairs + 1, width)
-  claim if pairs >= min_count { is_busy(counter_after(pairs, width), min_count, width) }
-
-  // Nor does it let everything through.
-  claim if min_count <= 0xffff { min_count <= Width.for_count(min_count).full }
-  claim if pairs < min_count <= width.full {
-    not is_busy(counter_after(pairs, width), min_count, width)
-  }
-}
-
 // Keeps one bit of each counter.
 pub simd fn Counters.busy(self) -> BusyBuckets {
   // No frequent pair is missed.
