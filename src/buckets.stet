@@ -4,7 +4,7 @@
 import masks
 import cpu/simd
 import ./bits { is_set }
-import ./layout { PairChunk, BucketCount, Layout, fetch_ahead }
+import ./layout { BucketCount, Layout, PairChunk, fetch_ahead }
 import ./purchases { OwnedPair, Purchases }
 
 // A counter stops when it's full instead of wrapping, so a full one stands for any larger count.

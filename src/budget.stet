@@ -6,12 +6,13 @@
 import ./best_sellers { strip_bytes }
 import ./buckets { Width }
 import ./counted { ShardCounts, new_counts }
-import ./first_pass { Survey }
+import ./first_pass
 import ./kept { Kept }
 import ./layout { BucketCount, Layout }
 import ./pair_table { capacity, last_growth, slot_bytes }
 import ./purchases { shard_count }
 import ./sample { Sample }
+import ./survey { Survey }
 
 // In bytes. The upper limit is more than any machine can address.
 pub type Allowance = Int where 1 << 10 <= it <= 1 << 48

@@ -4,10 +4,11 @@ import parallel
 import ./baskets { best_seller_count }
 import ./best_sellers { StripCounts }
 import ./catalog { ProductId }
-import ./first_pass { Survey, no_place }
 import ./pair_table { PairCounts }
+import ./product { no_place }
 import ./purchases { OwnedPair, product_in, row_of, rows_before, shard_count, shard_of }
 import ./row_counts { RowCounts }
+import ./survey { Survey }
 
 // One shard's exact counts, apart from those in a table.
 pub data ShardCounts { rows: RowCounts, strips: StripCounts }

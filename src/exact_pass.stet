@@ -8,11 +8,12 @@ import ./best_seller_pairs { Together, is_count_of }
 import ./budget { Plan }
 import ./counted { Counted, ShardCounts }
 import ./exact_shard { count_shard, is_exact, other_shards_stay_exact }
-import ./first_pass { Survey, no_place }
 import ./narrowing { Interest, is_of_interest, narrow_all }
 import ./pair_table { PairCounts }
+import ./product { no_place }
 import ./purchases { OwnedPair, shard_count, shard_of }
 import ./range_table { RangeTable }
+import ./survey { Survey }
 
 // The counts of some consecutive shards.
 type Tally { shards: List<ShardCounts>, table: RangeTable }

@@ -2,10 +2,10 @@
 import ./baskets { Baskets, times_in_all, times_in_entries }
 import ./best_seller_pairs { Together, is_count_of, of_pair, the_entries_have_the_rest }
 import ./counted { ShardCounts }
-import ./first_pass { Survey }
 import ./layout { PairChunk }
 import ./purchases { OwnedPair, Purchases, each_pair_is_of_one_kind, shard_of }
 import ./range_table { RangeTable }
+import ./survey { Survey }
 import ./survivors {
   Survivors, a_counter_counts_one_pair, a_key_counts_one_pair, count_together,
   count_with_best_sellers, count_with_partners, leaves_other_shards,

@@ -14,7 +14,7 @@ import ./budget { Allowance, Filter, Plan }
 import ./catalog { Catalog }
 import ./counted { Counted }
 import ./exact_pass { ExactPass }
-import ./first_pass { FirstPass, Parsed, Survey, bytes_for }
+import ./first_pass { FirstPass, Parsed, bytes_for }
 import ./kept { Kept }
 import ./lift { Hundredths, Margin, Threshold }
 import ./lines { BadLine, Lines, Separator }
@@ -22,6 +22,7 @@ import ./product_list { BadListLine, EmptyList, ProductList }
 import ./report
 import ./sample { Sample }
 import ./shortlist { Limit, Rules }
+import ./survey { Survey }
 
 // Suggests products that are often bought together. FILE has a basket on each line.
 data Options {

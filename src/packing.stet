@@ -1,6 +1,6 @@
 // How a slot of the exact table holds a pair and its count in one word. From the top, it has the
 // pair's two places, and then as much of the count as there's room for.
-import ./first_pass { Place }
+import ./product { Place }
 
 // Two different products. `due` is the one that a pass has to have in its range to count the pair.
 pub data Pair { due: Place, other: Place }

@@ -3,10 +3,11 @@
 // Products are given by their places here. A pair is *due* with its lower product, unless that one
 // was dealt with in an earlier pass. So if a product is in the range, all its pairs are due in it,
 // however much the range shrinks.
-import ./first_pass { Survey, no_place }
 import ./packing { Pair, PlaceBits }
 import ./pair_table { PairCounts, PairTable }
+import ./product { no_place }
 import ./purchases { OwnedPair }
+import ./survey { Survey }
 
 pub type RangeTable { pairs: PairTable, pub readonly first: Size, pub readonly end: Size }
   // Nothing is left of a pair that it has given up, whose count would be too low.

@@ -1,6 +1,6 @@
 // Puts one product's companions in order, with the highest lift first.
 import sorted/numbers
-import ./first_pass { Product }
+import ./product { Product }
 
 // `together` is how many baskets have both it and the product that it's a companion of.
 pub data Companion { together: Size, product: Product }

@@ -1,11 +1,12 @@
 // Turns each product's companions into text, a line for each, with the highest lift first.
 import ./catalog { ProductId }
 import ./counted { Counted }
-import ./first_pass { Product, Survey }
 import ./lift { Counts, Threshold }
 import ./line_text
+import ./product { Product }
 import ./ranking { Companion }
 import ./shortlist { Candidates, Rules }
+import ./survey { Survey }
 
 pub const header = "product\tcompanion\ttogether\tlift\n"
 

@@ -1,5 +1,5 @@
 // Cuts one product's ranked companions down to those that the app can show.
-import ./first_pass { Product }
+import ./product { Product }
 import ./product_list { CategoryId, Listing, ProductList }
 import ./ranking { Companion }
 

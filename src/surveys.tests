@@ -1,11 +1,12 @@
 // Prepares the input of the tests of the passes.
 import ./baskets { Baskets }
 import ./catalog { Catalog }
-import ./first_pass { FirstPass, Parsed, Survey }
+import ./first_pass { FirstPass, Parsed }
 import ./layout
 import ./lines
 import ./purchases { Purchases }
 import ./sample { Sample }
+import ./survey { Survey }
 
 // Returns baskets whose products have these ids, plus `offset`.
 pub fn numbered(baskets: [List<u8>], offset: Size = 0) -> Baskets {

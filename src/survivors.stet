@@ -5,17 +5,17 @@ import cpu/simd512
 import ./baskets { best_seller_count }
 import ./best_seller_pairs { Together, owned }
 import ./best_sellers { BusyStrips, StripCounts, one_more_purchase }
-import ./catalog { ProductId }
 import ./bits { low_bits, picked, picking_is_filtering, set_before }
 import ./buckets { BusyBuckets }
-import ./first_pass { Survey }
-import ./layout { PairChunk, ChunkSize, chunk_room }
+import ./catalog { ProductId }
+import ./layout { ChunkSize, PairChunk, chunk_room }
 import ./packing { Pair }
 import ./purchases {
   OwnedPair, Purchases, are_owned_by, are_tidy, product_in, row_of, shard_count, shard_of,
 }
 import ./range_table { RangeTable, key, key_of, no_two_pairs_share_a_key }
 import ./row_counts { RowCounts }
+import ./survey { Survey }
 
 // A chunk's survivors, as the counters of those that the rows cover, and the keys of the rest.
 pub data Survivors {
