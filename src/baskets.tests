@@ -1,6 +1,7 @@
 import tasks
 import ./catalog { Catalog }
-import ./lines { Separator, parse }
+import ./line_rules { Separator }
+import ./lines { parse }
 import ./surveys { numbered }
 
 fn Baskets.lists(self) -> List<List<ProductId>> {

@@ -1,4 +1,5 @@
 // Gives each product's name a small number, so that a pair of products fits in one word.
+import ./line_rules { checked_name }
 import ./short_names { ShortNames }
 
 pub type ProductId = u32
@@ -26,12 +27,6 @@ pub type Catalog {
   names: Text = "",
   starts: List<Size> = [0],  // A product's name is names[starts[id]..starts[id + 1]].
   pub readonly short_names: ShortNames = ShortNames.new(),
-}
-
-pub table BadName | message: Str {
-  not_utf8        | "a product's name isn't UTF-8"
-  control         | "a product's name has a control character, such as a tab"
-  quoted          | "names can't be quoted, so use a --separator that none of them contains"
 }
 
 pub fn Catalog.new() -> Catalog { Catalog {} }
@@ -78,7 +73,7 @@ inline fn Catalog.find_hashed(self, name: [u8], hash: u64) -> ProductId? {
   none
 }
 
-// Returns the name's id, which is a new one if the name is new.
+// Returns the name's id, which is a new one if the name is new. It fails if that's a bad name.
 pub fn Catalog.find_or_add(edit self, name: [u8]) -> ProductId {
   @find(name) else @add(checked_name(name))
 }
@@ -133,14 +128,3 @@ inline fn hash_of(name: [u8]) -> u64 {
 inline fn mixed(word: u64) -> u64 {
   (word *% 0x9e37_79b9_7f4a_7c15) ^ word.mul_high(0x9e37_79b9_7f4a_7c15)
 }
-
-// A tab in a name would shift the output's columns, and a quoted name from a CSV file would be cut
-// at its commas without anyone noticing.
-pub fn checked_name(name: [u8]) -> Str {
-  text = name.utf8() else fail BadName.not_utf8
-  if text.chars.any(is_control) { fail BadName.control }
-  if text.starts_with("\"") { fail BadName.quoted }
-  text
-}
-
-fn is_control(c: Char) -> Bool { Int(c) is 0..=0x1f | 0x7f..=0x9f }

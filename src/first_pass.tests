@@ -1,4 +1,4 @@
-import ./lines { BadLine }
+import ./line_rules { BadLine }
 import ./surveys { survey_of }
 
 test "the frequent products are counted across blocks, and put in order of name" {
@@ -32,15 +32,22 @@ test "no input has no products" {
 test "a bad name is reported by its line in the whole file" {
   lines_before = each(0, 1, 100)
   expect survey_of(["a,b\n\nc\n", "a\n".repeat(lines_before) + "\nd,x\ty\ne\n"], 1) fails BadLine {
+    input: :baskets,
     number: 5 + lines_before,
-    problem: :bad_name(:control),
+    problem: :control,
   }
 }
 
 test "the earlier of a bad name and a stray carriage return is reported" {
-  expect survey_of(["a,b\na,\rb\nx\ty\n"], 1) fails BadLine { number: 2, problem: :stray_return }
-  expect survey_of([each("a,b\nx\ty\na,\rb\n", "a,b\na\rb\n")], 1) fails BadLine {
+  expect survey_of(["a,b\na,\rb\nx\ty\n"], 1) fails BadLine {
+    input: :baskets,
     number: 2,
-    problem: :bad_name(:control),
+    problem: :stray_return,
+  }
+
+  expect survey_of([each("a,b\nx\ty\na,\rb\n", "a,b\na\rb\n")], 1) fails BadLine {
+    input: :baskets,
+    number: 2,
+    problem: :control,
   }
 }

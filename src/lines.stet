@@ -1,8 +1,8 @@
-// Splits whole lines into fields, and looks up the product that each one names.
+// Splits whole lines of baskets into fields, and looks up the product that each one names.
 import masks
 import ./bits { list_bits }
-import ./catalog { BadName, Catalog, ProductId, Span, unknown }
-import ./returns
+import ./catalog { Catalog, ProductId, Span, unknown }
+import ./line_rules { BadLine, Problem, lines_before_stray_return, unpadded }
 import ./short_names { Key, ShortNames, key_bytes }
 
 // A position in the text fits in a u32, even after a step of 64 bytes.
@@ -13,28 +13,6 @@ const enough_pending = 192
 
 // A step of 64 bytes can add that many fields when there weren't quite enough.
 const pending_room = enough_pending + 64
-
-// Each export starts with one, so a file that joins several has some in the middle.
-const byte_order_mark: [u8] = [0xef, 0xbb, 0xbf]
-
-pub table Separator | byte: u8 {
-  comma             | ','
-  semicolon         | ';'
-  tab               | '\t'
-  space             | ' '
-}
-
-pub type Problem = bad_name(BadName) | stray_return
-
-pub fn Problem.message(self) -> Text {
-  match self {
-    :bad_name(problem) => problem.message
-    :stray_return => returns.message
-  }
-}
-
-// The number counts from 1.
-pub data BadLine { number: Int, problem: Problem }
 
 // A name that wasn't in the catalog, and where its bytes are in `new_text`.
 type NewName { field: u32, span: Span }
@@ -68,6 +46,9 @@ type PendingFields {
 // The fields that the shortcut didn't find, and their names without the blanks around them.
 type Missed { fields: List<u32> = [], names: List<Span> = [] }
 
+// What's wrong with one of the lines, which count from 0.
+type Fault { line: Size, problem: Problem }
+
 // Tests 64 bytes at a time for the ends of fields.
 pub simd fn parse(text: [u8], separator: u8, catalog: Catalog) -> Lines {
   require text.size <= max_text_bytes
@@ -98,7 +79,7 @@ pub simd fn parse(text: [u8], separator: u8, catalog: Catalog) -> Lines {
   lines.ends.extend(line_ends[..line_count])
   lines.add_last_fields(text, pending.starts[0], separator, edit missed)
   lines.look_up(text, missed, catalog)
-  lines.stray_line = returns.lines_before_stray(text, separator)
+  lines.stray_line = lines_before_stray_return(text, separator)
   lines
 }
 
@@ -185,26 +166,6 @@ inline fn Missed.add(edit self, field: u32, text: [u8], field_start: Size, field
   }
 }
 
-// Returns where the field's name starts and ends.
-pub inline fn unpadded(text: [u8], field_start: Size, field_end: Size) -> (Size, Size) {
-  var start = field_start, end = field_end
-  loop {
-    while start < end and is_blank(text[start]) { start += 1 }
-    while start < end and is_blank(text[end - 1]) { end -= 1 }
-    if text[start..end].starts_with(byte_order_mark) {
-      start += byte_order_mark.size
-    } else if text[start..end].ends_with(byte_order_mark) {
-      end -= byte_order_mark.size
-    } else {
-      break
-    }
-  }
-
-  (start, end)
-}
-
-inline fn is_blank(byte: u8) -> Bool { byte is ' ' | '\t' | '\r' }
-
 fn Lines.look_up(edit self, text: [u8], missed: Missed, catalog: Catalog) {
   var found = List<ProductId>()
   catalog.find_all(text, missed.names, edit found)
@@ -218,21 +179,33 @@ fn Lines.look_up(edit self, text: [u8], missed: Missed, catalog: Catalog) {
   }
 }
 
-// Adds the names that weren't in the catalog, and gives their fields the new ids. It fails at
-// the first bad line.
+// Adds the names that weren't in the catalog, and gives their fields the new ids. If there's a bad
+// line, it fails with the first.
 pub fn Lines.add_new_products(edit self, lines_before: Size, edit catalog: Catalog) {
+  bad_name = @add_until_bad_name(edit catalog)
+  if first_fault(bad_name, @stray_line) is some(fault) {
+    fail BadLine { input: :baskets, number: lines_before + fault.line + 1, problem: fault.problem }
+  }
+}
+
+// A name that's in the catalog has been checked already, so only a new one can be bad.
+fn Lines.add_until_bad_name(edit self, edit catalog: Catalog) -> Fault? {
   for name in @new_names {
     bytes = @new_text[name.span.start..name.span.end]
     @products[name.field] = catalog.find_or_add(bytes) catch problem {
-      line = @ends.partition_point(end => end <= name.field)
-      if @stray_line is some(stray) and stray < line { break }
-      fail BadLine { number: lines_before + line + 1, problem: :bad_name(problem) }
+      return Fault { line: @ends.partition_point(end => end <= name.field), problem }
     }
   }
 
-  if @stray_line is some(line) {
-    fail BadLine { number: lines_before + line + 1, problem: :stray_return }
-  }
+  none
+}
+
+// Bad names and stray returns are looked for separately, so this picks the one on the earlier line.
+// On the same line the name comes first, as it does in LIST.
+fn first_fault(bad_name: Fault?, stray_line: Size?) -> Fault? {
+  line = stray_line else return bad_name
+  if bad_name is some(fault) and fault.line <= line { return fault }
+  Fault { line, problem: :stray_return }
 }
 
 // Whether `add_new_products` has nothing to add or to refuse.

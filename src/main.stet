@@ -17,8 +17,9 @@ import ./exact_pass { ExactPass }
 import ./first_pass { FirstPass, Parsed, bytes_for }
 import ./kept { Kept }
 import ./lift { Hundredths, Margin, Threshold }
-import ./lines { BadLine, Lines, Separator }
-import ./product_list { BadListLine, EmptyList, ProductList }
+import ./line_rules { BadLine, Input, Separator }
+import ./lines { Lines }
+import ./product_list { EmptyList, ProductList }
 import ./report
 import ./sample { Sample }
 import ./shortlist { Limit, Rules }
@@ -67,9 +68,14 @@ fn Options.threshold(self) -> Threshold? {
   Threshold { hundredths: @lift_above?.hundredths else 100, margin: @margin else 0 }
 }
 
-fn Options.list_name(self) -> Text {
-  list = @products else panic("only --products names a list")
-  "{list.text()}"
+// Returns the file's name, as it was given.
+fn Options.name_of(self, input: Input) -> Text {
+  file = match input {
+    :baskets => @file
+    :list => @products else panic("only --products names a list")
+  }
+
+  "{file.text()}"
 }
 
 type MinCount = Int where it >= 1, "has to be at least 1"
@@ -127,9 +133,7 @@ fn run(options: Options) {
   }
 
   // Input that's refused prints nothing, not even the header.
-  claim if fails BadLine(_) | BadListLine(_) | EmptyList(_) | NothingToFind(_) {
-    print never called
-  }
+  claim if fails BadLine(_) | EmptyList(_) | NothingToFind(_) { print never called }
 
   var rules = Rules { top: options.top, per_category: options.per_category }
   if options.offer is some(name) { rules.offer = system.raw_name_bytes(name) }
@@ -288,18 +292,17 @@ fn report_error(exit_code: u8, message: Str) -> u8 {
 
 fn main() -> u8 {
   options = cli.read<Options>("bought-together") catch e { return cli.report(e) }
-  name = options.file.text()
+  name = options.name_of(:baskets)
   run(options) catch e {
     return match e {
-      BadLine(line) => report_error(1, "{name}:{line.number}: {line.problem.message()}")
-      BadListLine(line) =>
-        report_error(1, "{options.list_name()}:{line.number}: {line.problem.message()}")
-      EmptyList(_) => report_error(1, "{options.list_name()}: no products")
+      BadLine(line) =>
+        report_error(1, "{options.name_of(line.input)}:{line.number}: {line.problem.message}")
+      EmptyList(_) => report_error(1, "{options.name_of(:list)}: no products")
       NothingToFind(:no_pairs) =>
         report_error(1, "{name}: no basket has two different products, so check --separator")
       NothingToFind(:none_bought) => report_error(
         1,
-        "{options.list_name()}: none of its products is in any basket, so check --separator",
+        "{options.name_of(:list)}: none of its products is in any basket, so check --separator",
       )
       LongLine(_) => report_error(1, "{name}: a line is longer than 4 GB")
       NotRegular(_) =>

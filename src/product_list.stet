@@ -1,8 +1,6 @@
 // The products that may be suggested. Each line of their file has one, and perhaps its category.
 import io
-import ./catalog { BadName, checked_name }
-import ./lines { unpadded }
-import ./returns
+import ./line_rules { BadLine, Problem, checked_name, has_stray_return, unpadded }
 
 // Categories are numbered apart from products, so one may have a product's name.
 pub type CategoryId = Size
@@ -14,20 +12,6 @@ pub type ProductList {
   pub readonly listings: Map<List<u8>, Listing> = Map(),  // By the product's name.
   categories: Map<Text, CategoryId> = Map(),
 }
-
-pub type Problem = bad_name(BadName) | too_many_names | stray_return | other_category
-
-pub fn Problem.message(self) -> Text {
-  match self {
-    :bad_name(problem) => problem.message
-    :too_many_names => "a line can only have a product and its category"
-    :stray_return => returns.message
-    :other_category => "the product's category isn't the same as on an earlier line"
-  }
-}
-
-// The number counts from 1.
-pub data BadListLine { number: Int, problem: Problem }
 
 // The file has no names, as when its export has failed.
 pub type EmptyList {}
@@ -41,7 +25,7 @@ pub fn ProductList.read(path: Path, separator: u8) -> ProductList {
   var list = ProductList.new(), number = 0
   io.reader(path).each_line(line => {
     number += 1
-    list.add_line(line, separator) catch problem { fail BadListLine { number, problem } }
+    list.add_line(line, separator) catch problem { fail BadLine { input: :list, number, problem } }
   })
 
   if list.listings.is_empty() { fail EmptyList {} }
@@ -54,10 +38,10 @@ pub fn ProductList.add_line(edit self, line: [u8], separator: u8) {
     (start, end) = unpadded(field, 0, field.size)
     if start == end { continue }
     if names.size == 2 { fail Problem.too_many_names }
-    names.push(checked_name(field[start..end]) catch problem { fail Problem.bad_name(problem) })
+    names.push(checked_name(field[start..end]))
   }
 
-  if returns.has_stray(line, separator) { fail Problem.stray_return }
+  if has_stray_return(line, separator) { fail Problem.stray_return }
   product = names.first() else return
   var listing = Listing {}
   if names.get(1) is some(category) {

@@ -23,10 +23,10 @@ test "a line can't have more than two names, even if they're the same" {
 
 test "a name that baskets refuse is refused as a product or as a category" {
   before = each("", "simit,")
-  expect list_of("{before}a\rb") fails :bad_name(:control)
-  expect list_of("{before}\"a\"") fails :bad_name(:quoted)
+  expect list_of("{before}a\rb") fails :control
+  expect list_of("{before}\"a\"") fails :quoted
   var list = ProductList.new()
-  expect list.add_line(concat([before, [0xfc]]), ',') fails :bad_name(:not_utf8)
+  expect list.add_line(concat([before, [0xfc]]), ',') fails :not_utf8
 }
 
 test "a product can't change its category, gain one or lose one" {

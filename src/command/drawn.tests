@@ -1,7 +1,7 @@
 // Compares the command with the model, on drawn input.
 import random
 import server/scenarios { CommandResult, run_command, write_file }
-import ../lines { Separator }
+import ../line_rules { Separator }
 import ../model
 import ./tool { breakfasts, failing, no_pairs, none_bought, with_tool }
 
