@@ -1,11 +1,16 @@
 import ./purchases { shard_of }
 import ./surveys { numbered, picked }
 
-type Filter { shards: List<BusyBuckets> }
+type BusyShards { shards: List<BusyBuckets> }
 
 // The products are numbered from the end of the best sellers. Each of the first has a row of up to
 // `row_width` buckets.
-fn busy_after(lines: [List<u8>], scattered: Size, min_count: Int, row_width: u32 = 0) -> Filter {
+fn busy_after(
+  lines: [List<u8>],
+  scattered: Size,
+  min_count: Int,
+  row_width: u32 = 0,
+) -> BusyShards {
   var shards = List<BusyBuckets>(), scratch = PairChunk {}
   block = numbered(lines, 64)
   widths = List.filled_by(16, id => min(u32(id), row_width))
@@ -15,17 +20,17 @@ fn busy_after(lines: [List<u8>], scattered: Size, min_count: Int, row_width: u32
     shards.push(counters.busy())
   }
 
-  Filter { shards }
+  BusyShards { shards }
 }
 
-fn Filter.may_be_frequent(self, a: u32, b: u32) -> Bool {
+fn BusyShards.may_be_frequent(self, a: u32, b: u32) -> Bool {
   busy = @shards[shard_of(max(a, b))]
   busy.has(busy.layout.bucket_of(64 + max(a, b), 64 + min(a, b)))
 }
 
-fn Filter.busy_count(self) -> Int { @shards.sum(busy => busy.count()) }
+fn BusyShards.busy_count(self) -> Int { @shards.sum(busy => busy.count()) }
 
-fn Filter.size(self) -> Int { @shards.sum(busy => Int(busy.layout.size)) }
+fn BusyShards.size(self) -> Int { @shards.sum(busy => Int(busy.layout.size)) }
 
 type FewProducts = u8 where it < 20
 

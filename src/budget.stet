@@ -20,6 +20,15 @@ pub type Allowance = Int where 1 << 10 <= it <= 1 << 48
 // In case the sample misleads, a file gets this many buckets for each of its first 256K bytes.
 const least_buckets_per_byte = 4
 
+// A pair gets a bucket of its own, in a row, if it's expected to bring this share of a scattered
+// bucket's load. It would fill most of a bucket anyway, and in a row it makes no other pair
+// survive. The figure was found by timing.
+const share_for_a_row = 0.6
+
+// While the buckets don't fit, the load is raised by this factor. A smaller one would take more
+// tries, each through the whole sample, and a larger one would leave more of the allowance unused.
+const load_step = 1.2
+
 // Each table serves the same number of shards.
 pub type TableCount = Int where 1 <= it <= shard_count and shard_count % it == 0
 
@@ -40,67 +49,59 @@ fn strips(allowance: Allowance, sample: Sample, input_bytes: Size) -> Size {
 
 fn most_strips(allowance: Allowance) -> Size { allowance / 3 / shard_count / strip_bytes }
 
-// Returns the most buckets that a shard can have besides its strips.
-fn affordable_buckets(allowance: Allowance, strip_count: Size, width: Width) -> BucketCount {
-  require strip_count <= most_strips(allowance)
-
-  // The counters and their bits fit together.
-  claim shard_count * (strip_count * strip_bytes + buckets.bytes_for(result, width)) <= allowance
-
-  // The last byte of counters and the last word of bits may be partly unused.
-  min((allowance / shard_count - strip_count * strip_bytes - 10) * 8 / (width.bits + 1), 1 << 31)
-}
-
-// The first pass's shape. `load` is how many pairs a scattered bucket is expected to get.
+// How the first pass's counters are laid out, and what they leave of the allowance. `load` is how
+// many pairs a scattered bucket is expected to get.
 pub data Filter { layouts: List<Layout>, strips: Size, load: F64, room_for_baskets: Size }
+
+// The first pass's counters, their bits and the kept baskets fit the allowance together.
+spec fn Filter.fits(self, allowance: Allowance, width: Width) -> Bool {
+  first_pass.bytes_for(@layouts, @strips, width) + @room_for_baskets <= allowance
+}
 
 // Huge pages speed up a large filter, but they take more memory, so it has to have some to spare.
 pub fn Filter.wants_huge_pages(self) -> Bool {
   @layouts[0].size * shard_count > 32 << 20 and @room_for_baskets > 32 << 20
 }
 
-// Guesses how many pairs survive in this many busy scattered buckets. Each has as many pairs as any
-// other bucket, and a few more that made it busy.
-pub fn Filter.likely_survivors(self, busy: Size, min_count: Int) -> Size {
-  (F64(busy) * (@load + F64(min_count.clamp(1, 4)))).to_int_clamped(0, 1 << 48)
+// What's settled about a filter before it's given its buckets.
+type FilterSpace { allowance: Allowance, strips: Size, width: Width }
+  where strips <= most_strips(allowance)
+
+// Returns what the filter takes if each shard has this many buckets besides its strips.
+fn FilterSpace.bytes_for(self, size: BucketCount) -> Int {
+  shard_count * (@strips * strip_bytes + buckets.bytes_for(size, @width))
 }
 
-// It has just enough buckets that few will be busy by chance, since any more would only fall out of
-// the cache.
-pub fn filter(
-  allowance: Allowance,
-  min_count: Int,
-  sample: Sample,
-  input_bytes: Size,
-  block_count: Size,
-) -> Filter {
-  // The first pass's counters, their bits and the kept baskets fit the allowance together.
-  claim first_pass.bytes_for(result.layouts, result.strips, Width.for_count(min_count))
-      + result.room_for_baskets
-    <= allowance
-  claim result.layouts.size == shard_count
+fn FilterSpace.most_buckets(self) -> BucketCount {
+  // The counters and their bits fit together.
+  claim @bytes_for(result) <= @allowance
 
-  width = Width.for_count(min_count)
-  strip_count = strips(allowance, sample, input_bytes)
-  affordable = affordable_buckets(allowance, strip_count, width)
-  fewest = 2 + min(input_bytes, 1 << 18) * least_buckets_per_byte / shard_count
-  var load = best_load(min_count)
-  loop {
-    forecast = sample.forecast(block_count, 0.6 * load)
-    in_rows = layout.row_buckets(forecast.widths)
-    scattered = (forecast.other_pairs / load / F64(shard_count)).to_int_clamped(2, 1 << 40)
-    if in_rows + scattered <= affordable or in_rows == 0 {
-      size = min(in_rows + max(scattered, fewest), affordable)
-      return Filter {
-        layouts: layout.by_shard(forecast.widths, size),
-        strips: strip_count,
-        load: max(forecast.other_pairs, 0.0) / F64(shard_count * (size - in_rows)),
-        room_for_baskets: room_beside(allowance, strip_count, size, width),
-      }
-    }
+  // The last byte of counters and the last word of bits may be partly unused.
+  min((@allowance / shard_count - @strips * strip_bytes - 10) * 8 / (@width.bits + 1), 1 << 31)
+}
 
-    load *= 1.2
-  }
+// Every filter is made here.
+fn FilterSpace.filter(self, take layouts: List<Layout>, scattered_pairs: F64) -> Filter {
+  require layouts.size == shard_count, every own in layouts { own.size == layouts[0].size }
+  claim result.fits(@allowance, @width) and result.layouts.size == shard_count
+
+  load = load_in(layouts, scattered_pairs)
+  room_for_baskets = @allowance - @bytes_for(layouts[0].size)
+  Filter { layouts, strips: @strips, load, room_for_baskets }
+}
+
+// Returns how many scattered buckets each shard needs, to spread this many pairs at this load.
+fn buckets_for(scattered_pairs: F64, load: F64) -> Int {
+  (scattered_pairs / load / F64(shard_count)).to_int_clamped(2, 1 << 40)
+}
+
+// Returns the load that this many pairs put on these layouts' scattered buckets.
+fn load_in(layouts: [Layout], scattered_pairs: F64) -> F64 {
+  max(scattered_pairs, 0.0) / F64(shard_count * (layouts[0].size - buckets_in_rows(layouts)))
+}
+
+fn buckets_in_rows(layouts: [Layout]) -> Int {
+  layouts.map(own => Int(own.rows_end())).max() else 0
 }
 
 // The load is kept well below the minimum count. These ratios were found by timing.
@@ -108,54 +109,85 @@ fn best_load(min_count: Int) -> F64 {
   min(F64(min_count) / 5.5, 8.0 + F64(min(min_count, 0xffff)) / 16.0)
 }
 
-// What's left of the allowance if each shard has this many strips and buckets.
-fn room_beside(allowance: Allowance, strip_count: Size, size: BucketCount, width: Width) -> Int {
-  allowance - shard_count * (strip_count * strip_bytes + buckets.bytes_for(size, width))
+// Guesses how many pairs survive in this many busy scattered buckets. Each has as many pairs as
+// any other bucket, and a few more that made it busy.
+fn likely_survivors(busy: Size, load: F64, min_count: Int) -> Size {
+  (F64(busy) * (load + F64(min_count.clamp(1, 4)))).to_int_clamped(0, 1 << 48)
+}
+
+// Returns a filter for the pairs that the sample foretells. It has just enough buckets that few
+// will be busy by chance, since any more would only fall out of the cache.
+pub fn first_filter(
+  allowance: Allowance,
+  min_count: Int,
+  sample: Sample,
+  input_bytes: Size,
+  block_count: Size,
+) -> Filter {
+  claim result.fits(allowance, Width.for_count(min_count)) and result.layouts.size == shard_count
+
+  width = Width.for_count(min_count)
+  space = FilterSpace { allowance, strips: strips(allowance, sample, input_bytes), width }
+  fewest = 2 + min(input_bytes, 1 << 18) * least_buckets_per_byte / shard_count
+  var load = best_load(min_count)
+  loop {
+    forecast = sample.forecast(block_count, share_for_a_row * load)
+    in_rows = layout.row_buckets(forecast.widths)
+    scattered = buckets_for(forecast.other_pairs, load)
+    if in_rows + scattered <= space.most_buckets() or in_rows == 0 {
+      size = min(in_rows + max(scattered, fewest), space.most_buckets())
+      return space.filter(layout.by_shard(forecast.widths, size), forecast.other_pairs)
+    }
+
+    load *= load_step
+  }
 }
 
 // A few large baskets may have most of a file's pairs, so a sample that misses them asks for far
-// too few buckets. Returns a filter for the pairs that the first pass really met, if it's worth
-// making that pass again.
+// too few buckets. Returns a filter with the same rows, for the pairs that the first pass really
+// met, if it's worth making that pass again.
 pub fn wider_filter(
   allowance: Allowance,
   survey: Survey,
-  shape: Filter,
+  filter: Filter,
   input_bytes: Size,
 ) -> Filter? {
-  require shape.layouts.size == shard_count
-
-  // It fits the allowance as the first one did.
+  require filter.layouts.size == shard_count
   claim if result is some(wider) {
-    first_pass.bytes_for(wider.layouts, wider.strips, Width.for_count(survey.min_count))
-        + wider.room_for_baskets
-      <= allowance
+    wider.fits(allowance, Width.for_count(survey.min_count)) and wider.layouts.size == shard_count
   }
 
-  // With a minimum count of 1, every pair survives any filter.
-  if survey.min_count == 1 { return none }
+  space = FilterSpace { allowance, strips: filter.strips, width: Width.for_count(survey.min_count) }
+  pairs = F64(survey.scattered_pairs)
+  scattered = buckets_for(pairs, best_load(survey.min_count))
+  size = min(buckets_in_rows(filter.layouts) + scattered, space.most_buckets())
+  if not another_pass_pays(allowance, survey, filter, size, input_bytes) { return none }
+  space.filter(filter.layouts.map(own => own.widened(size)), pairs)
+}
 
-  width = Width.for_count(survey.min_count)
-  old_size = shape.layouts[0].size
-  in_rows = shape.layouts.map(own => Int(own.rows_end())).max() else 0
-  pairs_each = F64(survey.scattered_pairs) / F64(shard_count)
-  found = Filter { ..shape, load: pairs_each / F64(old_size - in_rows) }
-  scattered = (pairs_each / best_load(survey.min_count)).to_int_clamped(2, 1 << 40)
-  size = min(in_rows + scattered, affordable_buckets(allowance, shape.strips, width))
-  if found.load < 1.5 * shape.load or size < old_size * 5 / 4 { return none }
+// Whether to make the first pass again, with `size` buckets in each shard in place of the filter's.
+fn another_pass_pays(
+  allowance: Allowance,
+  survey: Survey,
+  filter: Filter,
+  size: Int,
+  input_bytes: Size,
+) -> Bool {
+  // With a minimum count of 1, every pair survives any filter.
+  if survey.min_count == 1 { return false }
+
+  // A sample is always somewhat off, and the best load is low enough to bear half as much again.
+  real_load = load_in(filter.layouts, F64(survey.scattered_pairs))
+  if real_load < 1.5 * filter.load { return false }
+
+  // Without a quarter more buckets, the load would fall too little to keep many more pairs out.
+  if size < filter.layouts[0].size * 5 / 4 { return false }
 
   // A survivor takes about as long as hashing 16 pairs, or parsing 64 bytes. It takes far longer if
   // it doesn't fit in the tables.
   most = F64(survey.frequent.size) * F64(survey.frequent.size) / 2.0
-  survivors = min(F64(found.likely_survivors(survey.busy_scattered(), survey.min_count)), most)
-  worth_a_pass = min(survey.scattered_pairs / 16 + input_bytes / 64, allowance / 2 / slot_bytes)
-  if survivors < F64(worth_a_pass) { return none }
-
-  Filter {
-    layouts: shape.layouts.map(own => own.widened(size)),
-    strips: shape.strips,
-    load: pairs_each / F64(size - in_rows),
-    room_for_baskets: room_beside(allowance, shape.strips, size, width),
-  }
+  survivors = min(F64(likely_survivors(survey.busy_scattered(), real_load, survey.min_count)), most)
+  survivors >= F64(min(survey.scattered_pairs / 16 + input_bytes / 64, allowance / 2 / slot_bytes))
 }
 
 // The batch that's being counted comes on top of the allowance, so a small one gets small batches.
@@ -165,7 +197,7 @@ pub fn room_for_batch(allowance: Allowance) -> Size { min(allowance / 2, 16 << 2
 pub fn for_exact_pass(
   allowance: Allowance,
   survey: Survey,
-  shape: Filter,
+  filter: Filter,
   edit kept: Kept,
 ) -> (List<ShardCounts>, Plan) {
   // It all fits the allowance, unless the bits leave too little for one product's companions. Then
@@ -176,7 +208,7 @@ pub fn for_exact_pass(
   claim every shard, counts in result.0 { counts.is_for(shard, survey) and counts.is_blank() }
 
   products = u32(survey.frequent.size)
-  scattered = shape.likely_survivors(survey.busy_scattered(), survey.min_count)
+  scattered = likely_survivors(survey.busy_scattered(), filter.load, survey.min_count)
   counts = new_counts(survey, room_for_counts(allowance, survey.bit_bytes(), scattered, products))
   taken = survey.bit_bytes() + counts.sum(own => own.bytes())
   survivors = scattered + counts.sum(own => own.strips.left_out)

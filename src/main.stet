@@ -143,8 +143,13 @@ fn run(options: Options) {
 
   var file = BasketFile.open(options.file.path())
   sampled = take_sample(file, options)
-  var filter =
-    budget.filter(options.memory.bytes, options.min_count, sampled, file.size(), file.block_count())
+  var filter = budget.first_filter(
+    options.memory.bytes,
+    options.min_count,
+    sampled,
+    file.size(),
+    file.block_count(),
+  )
   var (survey, batches, kept) = count_buckets(edit file, sampled.catalog, filter, options)
   var pass_number = 1
   if options.stats { io.print_error("pass 1: {survey.summary()}") }
