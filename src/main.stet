@@ -63,9 +63,16 @@ Options is cli.Cli {
   offer as "--offer NAME"
 }
 
-fn Options.threshold(self) -> Threshold? {
-  if @all { return none }
-  Threshold { hundredths: @lift_above?.hundredths else 100, margin: @margin else 0 }
+// This reads LIST, if there is one.
+fn Options.read_rules(self) -> Rules {
+  threshold = Threshold { hundredths: @lift_above?.hundredths else 100, margin: @margin else 0 }
+  Rules {
+    lift: if @all { :any_lift } else { :above(threshold) },
+    top: @top,
+    products: @products.map(list => ProductList.read(list.path(), @separator.byte)),
+    per_category: @per_category,
+    offer: @offer.map(name => system.raw_name_bytes(name)),
+  }
 }
 
 // Returns the file's name, as it was given.
@@ -135,12 +142,7 @@ fn run(options: Options) {
   // Input that's refused prints nothing, not even the header.
   claim if fails BadLine(_) | EmptyList(_) | NothingToFind(_) { print never called }
 
-  var rules = Rules { top: options.top, per_category: options.per_category }
-  if options.offer is some(name) { rules.offer = system.raw_name_bytes(name) }
-  if options.products is some(list) {
-    rules.products = ProductList.read(list.path(), options.separator.byte)
-  }
-
+  rules = options.read_rules()
   var file = BasketFile.open(options.file.path())
   sampled = take_sample(file, options)
   var filter = budget.first_filter(
@@ -281,7 +283,7 @@ fn print_companions(counted: Counted, survey: Survey, room: Size, options: Optio
       round.jobs(survey, budget.room_for_job(options.memory.bytes, cores.count())),
       :in_order,
       0,
-      job => round.text_of(job, counted, survey, options.threshold(), rules),
+      job => round.text_of(job, counted, survey, rules),
       (edit _, take text) => print(text),
     )
   })

@@ -1,7 +1,7 @@
 // Turns each product's companions into text, a line for each, with the highest lift first.
 import ./catalog { ProductId }
 import ./counted { Counted }
-import ./lift { Counts, Threshold }
+import ./lift { Counts }
 import ./line_text
 import ./product { Product }
 import ./ranking { Companion }
@@ -91,18 +91,17 @@ pub fn Round.jobs(self, survey: Survey, room: Size) -> List<Job> {
   jobs
 }
 
-// Returns the job's lines. With no threshold, any lift will do.
+// Returns the job's lines.
 pub simd fn Round.text_of(
   self,
   job: Job,
   counted: Counted,
   survey: Survey,
-  threshold: Threshold?,
   rules: Rules,
 ) -> List<u8> {
   // Nothing else is written.
   claim before write_lines(_, of, written, _, _) {
-    every companion in written { is_printed(of, companion, survey, threshold, rules) }
+    every companion in written { is_printed(of, companion, survey, rules) }
   }
 
   // What's written is the shortlist of them all, each ranked once, with the highest lift first.
@@ -131,7 +130,7 @@ pub simd fn Round.text_of(
     })
 
     product = survey.products[survey.frequent[place]]
-    choose(pairings, product, survey, threshold, rules, edit companions)
+    choose(pairings, product, survey, rules, edit companions)
     ranking.rank(companions, survey.frequent.size.bit_width(), edit order)
     shown = rules.pick(order, Candidates { companions, names: survey.catalog.all_names() })
     write_lines(edit text, product, companions, shown, survey)
@@ -142,14 +141,8 @@ pub simd fn Round.text_of(
 
 // The companion's share of the product's baskets has to be above its share of all baskets, and by
 // as much as the threshold asks, unless it's the offer.
-spec fn is_printed(
-  product: Product,
-  companion: Companion,
-  survey: Survey,
-  threshold: Threshold?,
-  rules: Rules,
-) -> Bool {
-  least = threshold else return true
+spec fn is_printed(product: Product, companion: Companion, survey: Survey, rules: Rules) -> Bool {
+  :above(least) = rules.lift else return true
   counts = Counts {
     baskets: survey.basket_count,
     product: product.count,
@@ -173,13 +166,12 @@ inline fn choose(
   pairings: [Pairing],
   product: Product,
   survey: Survey,
-  threshold: Threshold?,
   rules: Rules,
   edit companions: List<Companion>,
 ) {
   claim companions == pairings
     .map(pairing => companion_of(pairing, survey))
-    .filter(companion => is_printed(product, companion, survey, threshold, rules))
+    .filter(companion => is_printed(product, companion, survey, rules))
 
   names = survey.catalog.all_names()
   companions.clear()
@@ -188,12 +180,7 @@ inline fn choose(
     names.prefetch(companion.product.name_start)
     names.prefetch(companion.product.name_start + 31)
     counts = counts_of(product, companion, survey)
-    if threshold is some(least) and not counts.passes(least) {
-      // Even the offer has to beat its popularity.
-      if not (rules.names_offer(companion.product, names) and counts.is_suggested()) { continue }
-    }
-
-    companions.push(companion)
+    if rules.admits(companion.product, counts, names) { companions.push(companion) }
   }
 }
 
@@ -205,11 +192,11 @@ inline fn write_lines(
   survey: Survey,
 ) {
   names = survey.catalog.all_names()
-  name = (names[product.name_start..], Size(product.name_size))
+  name = product.name_onward(names)
   var at = text.size
   for position in order {
     companion = companions[Int(position)]
-    other_name = (names[companion.product.name_start..], Size(companion.product.name_size))
+    other_name = companion.product.name_onward(names)
     room = name.1 + other_name.1 + line_text.room_besides_names
     if at + room > text.size { text.grow_by(room + 2048, 0) }
     lift = counts_of(product, companion, survey).lift_in_hundredths()

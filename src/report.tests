@@ -19,7 +19,7 @@ fn text_from(first: Size, end: Size, lists: List<PairCounts>, survey: Survey, ro
   var text = ""
   each_round(counted, survey, room, round => {
     for job in round.jobs(survey, 15_000) {
-      text.add(round.text_of(job, counted, survey, none, Rules {}).utf8_lossy())
+      text.add(round.text_of(job, counted, survey, Rules { lift: :any_lift }).utf8_lossy())
     }
   })
 
@@ -79,7 +79,7 @@ test "a job's text fits its room whatever the names, unless it's just one produc
   counted = Counted { first: 0, end: 30, lists, table_survivors: 0, shards: new_counts(survey, 0) }
   each_round(counted, survey, 1000, round => {
     for job in round.jobs(survey, budget.room_for_job(1 << 20, 4)) {
-      text = round.text_of(job, counted, survey, none, Rules {})
+      text = round.text_of(job, counted, survey, Rules { lift: :any_lift })
       if job.end - job.first > 1 { expect text.size <= 256 << 10 }
     }
   })

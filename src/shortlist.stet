@@ -1,12 +1,18 @@
-// Cuts one product's ranked companions down to those that the app can show.
+// Decides which of one product's companions are shown. `Rules.admits` goes by a companion's lift,
+// before they're ranked, and `Rules.pick` then cuts the ranking down to what the app can show.
+import ./lift { Counts, Threshold }
 import ./product { Product }
 import ./product_list { CategoryId, Listing, ProductList }
 import ./ranking { Companion }
 
 pub type Limit = Int where it >= 1, "has to be at least 1"
 
-// Each rule that's none bars nothing.
+// `--all` accepts any lift.
+pub type LiftRule = any_lift | above(Threshold)
+
+// Each rule that's none bars nothing, so the defaults give the full list.
 pub data Rules {
+  lift: LiftRule = :above(Threshold {}),
   top: Limit? = none,
   products: ProductList? = none,
   per_category: Limit? = none,
@@ -16,57 +22,80 @@ pub data Rules {
 // One product's companions, and the text that their names are in.
 pub data Candidates { companions: [Companion], names: [u8] }
 
+// How many of a shortlist's places have been given out, in all and in each category.
+type Used { places: Int = 0, by_category: Map<CategoryId, Int> = Map() }
+
+// Whether the companion's lift is high enough. The offer only has to beat its popularity.
+pub inline fn Rules.admits(self, companion: Product, counts: Counts, names: [u8]) -> Bool {
+  match @lift {
+    :any_lift => true
+    :above(threshold) =>
+      counts.passes(threshold) or (@names_offer(companion, names) and counts.is_suggested())
+  }
+}
+
 // Returns the positions in `order` that are shown.
 pub fn Rules.pick(self, order: [u64], candidates: Candidates) -> List<u64> {
   claim result == @shortlist(order, candidates)
 
-  var shown = List<u64>(), used = 0, used_by_category = Map<CategoryId, Int>()
+  var shown = List<u64>(), used = Used {}
   for at, position in order {
     invariant shown == @shortlist(order[..at], candidates)
-    invariant used == @places_used(shown, candidates)
+    invariant used.places == @places_used(shown, candidates)
     invariant if @per_category is not none {
       every category: CategoryId {
-        (used_by_category.get(category) else 0) == @count_in(category, shown, candidates)
+        (used.by_category.get(category) else 0) == @count_in(category, shown, candidates)
       }
     }
 
-    if @names_offer(candidates.companions[Int(position)].product, candidates.names) {
-      if @look_up(position, candidates) is not none { shown.push(position) }
-      continue
-    }
-
-    if @top is some(top) and used >= top {
-      if @offer is not none { continue }  // It may be further down.
+    if @can_show_no_more(used) {
       proof a_full_shortlist_stays_as_it_is(self, order, at, candidates)
       break
     }
 
-    listing = @look_up(position, candidates) else continue
-    if @per_category is some(places) and listing.category is some(category) {
-      if (used_by_category.get(category) else 0) >= places { continue }
-      used_by_category.increment(category)
+    companion = candidates.companions[Int(position)].product
+    is_shown = if @names_offer(companion, candidates.names) {
+      @look_up(companion, candidates.names) is not none
+    } else {
+      @give_place(companion, candidates.names, edit used)
     }
 
-    used += 1
-    shown.push(position)
+    if is_shown { shown.push(position) }
   }
 
   shown
 }
 
-pub inline fn Rules.names_offer(self, product: Product, names: [u8]) -> Bool {
-  claim result == @is_offer(product, names)
+// Gives the companion a place, unless it isn't in LIST or there's none left for it.
+inline fn Rules.give_place(self, companion: Product, names: [u8], edit used: Used) -> Bool {
+  if @is_full(used) { return false }
+  listing = @look_up(companion, names) else return false
+  if @per_category is some(places) and listing.category is some(category) {
+    if (used.by_category.get(category) else 0) >= places { return false }
+    used.by_category.increment(category)
+  }
 
-  offer = @offer else return false
-  names[product.name_start..product.name_start + product.name_size] == offer
+  used.places += 1
+  true
 }
 
-inline fn Rules.look_up(self, position: u64, candidates: Candidates) -> Listing? {
-  claim result == @listing(position, candidates)
+inline fn Rules.is_full(self, used: Used) -> Bool { @top is some(top) and used.places >= top }
+
+// Stopping early only saves time. An offer may be anywhere in the ranking, so it rules that out.
+inline fn Rules.can_show_no_more(self, used: Used) -> Bool { @is_full(used) and @offer is none }
+
+inline fn Rules.names_offer(self, product: Product, names: [u8]) -> Bool {
+  claim result == @is_offer(product, names)
+
+  @offer is some(offer) and product.name(names) == offer
+}
+
+// With no LIST, every product counts as listed, with no category.
+inline fn Rules.look_up(self, product: Product, names: [u8]) -> Listing? {
+  claim result == @listing_of(product, names)
 
   list = @products else return Listing {}
-  product = candidates.companions[Int(position)].product
-  list.listings.get(candidates.names[product.name_start..product.name_start + product.name_size])
+  list.listings.get(product.name(names))
 }
 
 // Going down the ranking, each companion is shown if it may follow those that already are.
@@ -107,11 +136,13 @@ pub spec fn Rules.is_offer(self, product: Product, names: [u8]) -> Bool {
 }
 
 spec fn Rules.listing(self, position: u64, candidates: Candidates) -> Listing? {
+  if @products is none { return Listing {} }
+  @listing_of((try candidates.companions.get(position)).product, candidates.names)
+}
+
+spec fn Rules.listing_of(self, product: Product, names: [u8]) -> Listing? {
   list = @products else return Listing {}
-  product = (try candidates.companions.get(position)).product
-  list.listings.get(
-    try candidates.names.slice(product.name_start, product.name_start + product.name_size)
-  )
+  list.listings.get(try names.slice(product.name_start, product.name_start + product.name_size))
 }
 
 proof fn a_full_shortlist_stays_as_it_is(
