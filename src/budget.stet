@@ -54,7 +54,7 @@ fn most_strips(allowance: Allowance) -> Size { allowance / 3 / shard_count / str
 pub data Filter { layouts: List<Layout>, strips: Size, load: F64, room_for_baskets: Size }
 
 // The first pass's counters, their bits and the kept baskets fit the allowance together.
-spec fn Filter.fits(self, allowance: Allowance, width: Width) -> Bool {
+pub spec fn Filter.fits(self, allowance: Allowance, width: Width) -> Bool {
   first_pass.bytes_for(@layouts, @strips, width) + @room_for_baskets <= allowance
 }
 

@@ -1,5 +1,3 @@
-// The tests of the whole command are in command/, with a file for each topic.
-
 test "a lift is written in digits, with one or two decimals if it has a point" {
   texts = ["1", "1.0", "1.01", "1.1", "002.50", "1000000", "1000000.00"]
   expect texts.map(text => LiftAbove.read(text)?.hundredths)
