@@ -29,7 +29,7 @@ fn run(options: Options) {
   // Input that's refused prints nothing, not even the header.
   claim if fails BadLine(_) | EmptyList(_) | NothingToFind(_) { print never called }
 
-  // The claims of `count_buckets` cover every first pass.
+  // Every first pass goes through `count_buckets`, so its claims cover them all.
   claim never uses FirstPass.new except [Passes.count_buckets]
   claim never uses FirstPass.finish except [Passes.count_buckets]
 

@@ -40,11 +40,11 @@ pub fn Passes.take_sample(self) -> Sample {
 }
 
 // Makes the first pass, and repeats it once with more buckets if the sample misled.
-pub fn Passes.make_first(edit self, sample: Sample) -> Groundwork {
+pub fn Passes.make_first(edit self, take sample: Sample) -> Groundwork {
   allowance = @options.memory.bytes
   var filter =
     budget.first_filter(allowance, @options.min_count, sample, @file.size(), @file.block_count())
-  var catalog = sample.catalog, is_repeat = false
+  var catalog = sample.into_catalog(), is_repeat = false
   loop {
     groundwork = @count_buckets(catalog, filter)
     @note_pass(() => groundwork.survey.summary())

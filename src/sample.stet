@@ -59,6 +59,8 @@ pub fn Sample.ranked(take self) -> Sample {
   Sample { ..self, catalog: @catalog.subset(ids), counts: ids.map(id => @counts[id]) }
 }
 
+pub fn Sample.into_catalog(take self) -> Catalog { take @catalog }
+
 // Guesses how many products there are. The more were seen only once, the more weren't seen at all,
 // by Chao's estimate.
 pub fn Sample.likely_products(self) -> Size {
