@@ -1,11 +1,13 @@
 # Bought Together Counter
 
-Finds groceries that are often bought together, by the Park-Chen-Yu method. The first pass adds the
-pairs into hashed counters, and keeps one bit for each. The second counts just the pairs whose
-counter was busy enough. If those don't fit in the memory allowance, it takes more passes.
+This command tells a grocery shop which products its customers buy together, so that its app can
+suggest simit to someone who has picked tea. You give it a file of past baskets, and it prints each
+product's best companions, with exact counts. It gets through millions of baskets in seconds, and
+you choose how much memory it may use for counting.
 
 ## Running it
-The input is a UTF-8 file with a basket on each line. It's read several times, so it can't be a pipe.
+The input is a UTF-8 file with a basket on each line, and commas between the products. It's read
+several times, so it can't be a pipe. These commands build the program and run it on three baskets:
 
     stet build -o tmp/bought-together
     printf '%s\n' çay,simit,poşet simit,çay,çay,poşet ekmek,poşet > tmp/baskets
@@ -17,14 +19,15 @@ That prints these columns, with tabs between them:
     simit    çay        2         1.50
     çay      simit      2         1.50
 
-`together` is how many baskets have both. `lift` is that count over what their popularity predicts,
-and a companion is suggested only if it's above 1, which the bag (`poşet`) isn't. Each product's
-companions are printed with the highest lift first.
+`together` is how many baskets have both products, and it has to reach the minimum count. `lift`
+compares that with what their popularity alone predicts, so 1.50 means half as often again. A
+companion is suggested only if its lift is above 1. That's why the carrier bag (`poşet`), which is
+in every basket, is left out. Each product's companions are printed with the highest lift first.
 
 | Option | Meaning | Default |
 |-|-|-|
 | `-c`, `--min-count N` | How many baskets a pair has to be in | 10 |
-| `-m`, `--memory SIZE` | How much memory the pairs may take | 512M |
+| `-m`, `--memory SIZE` | The *allowance*, which is how much memory the pairs may take | 512M |
 | `-s`, `--separator NAME` | `comma`, `semicolon`, `tab` or `space` | `comma` |
 | `--top N` | Print at most N companions for each product | no limit |
 | `--lift-above X` | Suggest a companion only if its exact lift is above X, which is from 1 to 1000000, with at most two decimals | 1 |
@@ -38,7 +41,8 @@ companions are printed with the highest lift first.
 It exits with 1 for input that's refused, 2 for a bad option or a file that's unreadable or has
 changed, and 3 if the output can't be written. NOTES.md has the finer rules.
 
-These are refused, with nothing on standard output. If there are several, the first here is reported.
+Four kinds of input are refused, with nothing on standard output. If a run has several, the first in
+this list is reported.
 1. A LIST that has a bad line, or no names.
 2. A bad line in the baskets, such as one with a carriage return between two names.
 3. A file in which no basket has two different products, even with `--all`. That usually means the
@@ -49,8 +53,8 @@ These are refused, with nothing on standard output. If there are several, the fi
 Any other run that finds nothing prints just the header, and exits with 0.
 
 **Some mistakes in the input still go unnoticed,** since names are taken byte for byte:
-- Stray separators. A comma in `süt 1,5 L` makes two products. And one such line is enough to get a
-  file with semicolons accepted.
+- Stray separators. Names can't be quoted, so the comma in `süt 1,5 L` makes two products unless you
+  choose another separator. And one such line is enough to get a file with semicolons accepted.
 - Names that only look the same, as with a no-break space, another case, or `ç` written as `c` and a
   combining cedilla. Each is a product of its own.
 - Brackets, as in `{çay,simit}` or `['çay', 'simit']`, which become part of the names.
@@ -58,13 +62,35 @@ Any other run that finds nothing prints just the header, and exits with 0.
   become one, and two names may too.
 
 ## A shortlist for the app
+An app has room for only a few suggestions, and they have to be in stock. This example keeps at most
+two companions for each product, and at most one of any category:
 
-    tmp/bought-together tmp/baskets --top 5 --lift-above 2 --margin 3 --products stock --per-category 2
+    printf '%s\n' çay,simit,şeker çay,simit,şeker çay,poğaça çay,poğaça çay,limon çay,limon \
+      limon limon poğaça ekmek ekmek ekmek ekmek ekmek > tmp/baskets
+    printf '%s\n' simit,fırın poğaça,fırın limon,manav çay,içecek > tmp/stock
+    tmp/bought-together tmp/baskets --min-count 2 --top 2 --products tmp/stock --per-category 1
 
-This goes down each product's companions in the usual order. It skips any that fails the lift, isn't
-in LIST or whose category is full, and stops once N are printed. So A may be suggested for B without
-B being suggested for A. The margin allows for luck in small counts: with a margin of 3, a count of
-100 is taken as 70, and one of 9 or less never passes. The printed counts and lifts stay the same.
+It prints:
+
+    product  companion  together  lift
+    limon    çay        2         1.17
+    poğaça   çay        2         1.56
+    simit    çay        2         2.33
+    çay      simit      2         2.33
+    çay      limon      2         1.17
+    şeker    simit      2         7.00
+    şeker    çay        2         2.33
+
+Sugar (`şeker`) isn't in stock, so it's never suggested. Tea (`çay`) gets `limon` although `poğaça`
+has a higher lift, because `simit` has taken the bakery's one place.
+
+The program goes down each product's companions in the usual order. It skips any that fails the
+lift, isn't in LIST or whose category is full, and stops once N are printed. So A may be suggested
+for B without B being suggested for A.
+
+On real baskets, you can ask for stronger evidence, as with `--lift-above 2 --margin 3`. The margin
+allows for luck in small counts: with a margin of 3, a count of 100 is taken as 70, and one of 9 or
+less never passes. The printed counts and lifts stay the same.
 
 LIST has a product on each line, optionally followed by its category, as in `simit,fırın`. It has
 the baskets' separator and their rules for names. A line is refused if it has more than two names,
@@ -78,10 +104,11 @@ product may have N + 1 lines. It still needs the minimum count and a lift above 
 `--products` it has to be in LIST. Its line comes at its usual point in the order, unmarked. Its own
 companions are chosen as usual, and a name that nobody bought changes nothing.
 
-## Speed
-These are from four cores with AVX-512, on made-up baskets of about 12 products out of 50,000, with
-the output sent to a file. With only AVX2 it takes about a fifth longer. bench/time.sh says how to
-repeat them. If there are many passes, raise the allowance or the minimum count.
+## Speed and memory
+These times are from four cores with AVX-512, on made-up baskets of about 12 products out of 50,000,
+with the output sent to a file. With only AVX2 it takes about a fifth longer. bench/time.sh says how
+to repeat them. A *pass* is one reading of the whole file. If there are many, raise the allowance or
+the minimum count.
 
 | Baskets | Options | Passes | Lines printed | Time | Peak memory |
 |-|-|-|-|-|-|
@@ -108,9 +135,96 @@ A shortlist takes about as long as the full list, and as many passes, since ever
 still counted. LIST comes on top of the allowance too: about 7M for 45,000 products.
 
 ## How it works
-A small sample of the file first numbers the products by popularity. That only shapes the hash, and
-can't change the answer. Each pair then goes to one of three kinds of bucket, and its survivors to
-the matching kind of exact count.
+A shop has far too many possible pairs to count each one, so the program uses the Park-Chen-Yu
+method.
+1. **The first pass** counts each product, and adds each pair to a *bucket*. That's a small counter
+   which many pairs may share. If a bucket stays below the minimum count, so does every pair in it,
+   and those pairs are ruled out. The others *survive*.
+2. **An exact pass** counts just the survivors, each on its own, and their products' companions are
+   printed. If the survivors don't all fit in the allowance, some products wait for another pass.
+
+Before that, a small sample of the file finds the popular products, whose pairs get faster buckets,
+and says how many buckets to have. It can't change the answer. But it may miss a few large baskets
+that have most of the pairs, such as a stocktake, and the first pass is then made once more with
+more buckets if that saves time.
+
+## What's proved, and what's only tested
+Stet's compiler can prove that a piece of code keeps a rule for every possible input. Here that's
+done for counting the pairs, and for choosing and ordering a product's companions. Reading the file,
+carrying the counts from the one job to the other, and printing are only tested. So each rule below
+is proved of its own step, if that step finishes, and is tested of the command as a whole.
+
+**Proved of the counting, once the baskets have been read:**
+- A product that's repeated in a basket counts once, and so does each of its pairs.
+- The first pass never rules out a pair that reaches the minimum count. It counts the baskets and
+  each product exactly.
+- An exact pass has the true count of every survivor that it's responsible for, however large that
+  is and however little memory there is. It's responsible for a pair if both products reach the
+  minimum count, and one of them is among those that the pass deals with.
+- The file is read in pieces of about 128K, and each pass counts as many pieces as the file has.
+- The memory that's planned for each pass fits the allowance, and the hash tables that hold exact
+  counts never outgrow their share. If the allowance is too small for even one product's companions,
+  the plan goes over by at most about 32 bytes for each product that reaches the minimum count.
+
+**Proved of a product's companions, given their counts:**
+- A companion passes if and only if its lift is above `--lift-above`, after the margin, with no
+  rounding. So it has to be bought with the product more often than its popularity predicts, which
+  one that's in every basket never is. The offer needs only that, and `--all` skips the test.
+- The program avoids the margin's square root by squaring both sides of the comparison. That's
+  proved to give the same answer where the count's square root is whole, and is tested elsewhere.
+- Companions are ranked by their exact lift, with none lost or repeated. For printing, a lift is
+  rounded to the nearest hundredth, with a half going up.
+- A shortlist is exactly the first companions in that ranking that are allowed, in the same order.
+  It has none that LIST lacks. Besides the offer, it has at most N, and at most K of a category. A
+  skipped companion uses no place. With no `--top` or LIST, it's the whole ranking.
+- If the offer passes, it's on the shortlist unless LIST lacks it, and it costs no other companion
+  its line. The others are picked as if it weren't in the ranking.
+
+**Proved of the refusals:**
+- A run that's refused for one of the four reasons above has printed nothing on standard output. For
+  a line of over 4 GB, that's only tested.
+- A LIST that's accepted has at least one product.
+
+**The rest is only tested.** The tests compare the whole command with a slow, plain version on
+generated baskets at many allowances, with a plain count in awk on 97,000 products, and with known
+answers on two million baskets. They check that:
+- The options, LIST and the baskets are read rightly, and each product is matched with its name.
+- A bad line, a file with no pair and a LIST of which nothing was bought are found, and the right
+  one is reported.
+- Every pass gets the same baskets, and a changed file is noticed.
+- The counts are read back out of a pass rightly, and pairs below the minimum count are left out.
+- Nothing is lost between the steps. Some pass deals with each product, every companion that passes
+  goes on to be ranked, and every product's shortlist is printed.
+- Neither the allowance nor the baskets' order changes the output, and large baskets cost few extra
+  passes wherever they stand.
+- Adding the offer to a ranking leaves the others in the same order.
+- Products are in order, as are companions whose lifts tie, and each line has the right text.
+- The memory that's really used stays within the figure above. The proved plan leaves out what comes
+  on top of the allowance, and only estimates the size of any baskets that it holds in memory.
+
+**Some things are checked on every run.** Each later pass reads the whole file again, and every
+piece has to match its checksum from the first pass. Baskets that were held in memory have to stand
+for the right number of pieces. Any index, sum or assumption in the code that isn't proved safe is
+checked, and stops the program if it's wrong. Nothing proves that this never happens, that a run
+ends, or how many passes it takes.
+
+## Working on it
+`stet prove --thorough` proves the rules, and `stet test --thorough --scripts` runs the tests. The
+tests of the whole command are in src/command/, and the scripts in test/ try the built program on
+large inputs. slow/memory.sh, which is run by hand, checks the figure for memory at full size.
+
+Start reading at `run` in src/main.stet, which is the method's outline. Each proved rule is written
+as a `claim` in the module that does the job.
+
+| The job | Its main modules in src/ |
+|-|-|
+| Reading the options, LIST and the baskets | options, product_list, basket_file, line_rules, lines, baskets |
+| Making the passes, within the allowance | passes, budget, batches, kept |
+| The sample, and the first pass | sample, first_pass, survey |
+| An exact pass | exact_pass, survivors, range_table |
+| Choosing, ranking and printing companions | report, lift, ranking, shortlist |
+
+Each pair goes to one of three kinds of bucket, and its survivors to the matching kind of count.
 
 | The pair has | Its bucket | If it survives |
 |-|-|-|
@@ -118,74 +232,5 @@ the matching kind of exact count.
 | two popular products | is its own, in a *row* (layout, buckets) | a count with no key (row_counts) |
 | anything else | is shared with others (layout, buckets) | a hash table (pair_table) |
 
-The sample also says how many buckets to have. It may miss a few large baskets that have most of the
-pairs, such as a stocktake. So the first pass counts the pairs that it really meets, and is made
-once more with more buckets if that saves time (budget).
-
-Survivors that don't get the first two kinds go to the table as well, and a full table leaves some
-products for another pass (survivors, range_table). Whatever the allowance has to spare keeps parsed
-baskets, so that the second pass needn't parse them again (kept, budget).
-
-## What's proved, and what's only tested
-The proofs cover counting the pairs, and choosing and ordering a product's companions. Reading the
-file, getting the counts from the one job to the other, and printing are only tested. So each rule
-below is proved of its own step, if that step finishes, and tested of the whole command. The names
-in brackets say where the claims are.
-
-**Proved of the counting:**
-- **A product that's repeated in a basket counts once,** and so does each of its pairs (`Baskets.of`).
-- **The first pass never filters out a pair that reaches the minimum count.** It counts the baskets
-  and each product exactly (`FirstPass.finish`).
-- **The later passes' counts are exact,** however large they get and however little memory there is.
-  That's for every pair that got through the filter, if both its products reach the minimum count
-  and the pass deals with one of them (`every_survivor_has_its_exact_count`).
-- **Each pass counts as many blocks as the file has.** A block is a piece of about 128K (main,
-  batches).
-- **The memory that's planned for each pass fits the allowance,** and the hash tables never outgrow
-  their share. If the allowance is too small for even one product's companions, the plan goes over
-  by at most about 32 bytes for each product that reaches the minimum count (budget, kept,
-  exact_pass, pair_table).
-
-**Proved of a product's companions, given their counts:**
-- **A companion passes if and only if its lift is above X, after the margin,** with no rounding. So
-  it has to be bought with the product more often than its popularity predicts, which one that's in
-  every basket never is. The offer needs only that, whatever X and Z are, and `--all` skips the
-  test. The margin's formula is used with both sides squared, which is proved to be the same where
-  the count's square root is whole, and tested elsewhere (report, lift).
-- **Companions are ranked by their exact lift,** with none lost or repeated. For printing, a lift is
-  rounded to the nearest hundredth, with a half going up (ranking, report, lift).
-- **A shortlist is exactly the first companions in the ranking that are allowed,** in that order. It
-  has none that LIST lacks and, besides the offer, at most N, and at most K of a category. A skipped
-  companion uses no place. With no N or LIST, it's the whole ranking (shortlist, report).
-- **If the offer passes, it's on the shortlist unless LIST lacks it, and costs no companion its
-  line.** The others are picked as if it weren't in the ranking (shortlist).
-
-**Proved of the refusals:**
-- **A run that's refused for one of the four reasons above has printed nothing** on standard output
-  (main). For a line of over 4 GB, that's only tested.
-- **A LIST that's accepted has at least one product** (`ProductList.read`).
-
-**Only tested:**
-- Reading the options, LIST and the file, and matching each product with its name.
-- Finding a bad line, a file with no pair or a LIST of which nothing was bought, and which of those
-  is reported.
-- That the baskets' order never changes the output, and that large baskets cost few extra passes
-  wherever they stand (test/large_baskets.sh).
-- That every pass gets the same baskets, and that a changed file is noticed.
-- Reading the counts back out of a pass, and leaving out the pairs that are below the minimum count.
-- That nothing is lost between the steps: some pass deals with each product, every companion that
-  passes is handed on to be ranked, and every product's shortlist is printed.
-- That the allowance never changes the output, and that adding the offer to a ranking leaves the
-  others in the same order.
-- The order of products, the order of companions whose lifts tie, and the text of a line.
-- The memory that's really used, which test/memory.sh and slow/memory.sh measure. The plan only
-  estimates the size of kept baskets, and leaves out what NOTES.md says comes on top of the
-  allowance.
-
-For these, the whole command is compared with a plain model on generated baskets at many allowances,
-with a plain count in awk on 97,000 products, and with known answers on two million baskets.
-
-**Checked at run time:** each later pass reads the whole file again, and every block has to match its
-checksum from the first pass. Baskets that were kept in memory have to stand for the right number of
-blocks. The indexes, arithmetic and `require` lines that aren't proved stop the program if they fail.
-Nothing proves that they never do, that a run ends, or how many passes it takes.
+Survivors that there's no room for in the first two kinds go to the table as well. Whatever the
+allowance has to spare keeps parsed baskets, so that the second pass needn't parse them again.
